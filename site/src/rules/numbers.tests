@@ -1,0 +1,49 @@
+fn found(text: Str) -> List<Text> { numbers_in(text.char_list()) }
+
+fn only(take english: List<Text>, take arabic: List<Text>) -> Mismatch {
+  :different(Both { english, arabic })
+}
+
+test "a number is the same in Western, Arabic and Persian digits" {
+  expect compare("25 kg for 6 people", "٢٥ كغ لـ ۶ أفراد") is none
+  expect compare("25 kg", "2٥ كغ") is none
+  expect compare("No numbers", "") is none
+}
+
+test "numbers that differ are named on each side" {
+  expect compare("25 kg, gate 3", "٥٢ كغ، البوابة ٣") == only(["25"], ["52"])
+  expect compare("2 blankets", "بطانيتان") == only(["2"], [])
+  expect compare("3 bags", "٣ أكياس، البوابة ٣") == only([], ["3"])
+  expect compare("½ litre", "¼ لتر") == only(["½"], ["¼"])
+}
+
+test "numbers that have changed places are flagged" {
+  expect compare("2 blankets, 5 mats", "٥ بطانيات، ٢ حصيرة") == :reordered
+}
+
+test "marks inside a number are read as each language writes them" {
+  expect found("1,500 ١٬٥٠٠ 1500 1,500,000") == ["1500", "1500", "1500", "1500000"]
+  expect found("2.5 ٢٫٥ ٢,٥ 2.50") == ["2.5", "2.5", "2.5", "2.5"]
+  expect found("Gates 1, 2 and ٣،٤.") == ["1", "2", "3", "4"]
+  expect found("1\u{200f}5") == ["15"]
+}
+
+test "a dinar and a half isn't fifteen hundred dinars" {
+  expect compare("JOD 1.500", "١٬٥٠٠ دينار") == only(["1.5"], ["1500"])
+  expect found("100.000 100") == ["100", "100"]
+}
+
+test "a time is one number" {
+  expect found("09:00 9 ٩:٣٠ 10:00 0") == ["9", "9", "9:30", "10", "0"]
+  expect compare("9:30", "٣٠:٩") == only(["9:30"], ["30:9"])
+}
+
+test "a phone number's first zero counts" {
+  expect compare("0791234567", "٧٩١٢٣٤٥٦٧") == only(["0791234567"], ["791234567"])
+}
+
+test "two whole numbers are flagged just when they differ" (a: u32, b: u32, numerals: Numerals) {
+  english = "Bring {Int(a).with_commas()}."
+  expect compare(english, numerals.write("أحضر {a}.")) is none
+  expect (compare(english, numerals.write("أحضر {b}.")) is none) == (a == b)
+}
