@@ -1,0 +1,44 @@
+import ./language { texts }
+
+const known: List<Fact> = [
+  Fact { kind: :time, names: texts("shift 2", "الوردية"), entry: "09:00" },
+  Fact { kind: :phone, names: texts("helpline", "الهاتف"), entry: "06 555 0123" },
+  Fact { kind: :date, names: texts("date", "التاريخ"), entry: "" },
+]
+
+fn filled(text: Str, language: Language) -> Text {
+  fill(text, language, known, :eastern).map(span => span.text).join("")
+}
+
+fn pinned(text: Str, language: Language) -> List<Text> {
+  fill(text, language, known, :eastern).filter(span => span.is_pinned).map(span => span.text)
+}
+
+test "either name of a fact gives its value, in the text's language" {
+  expect filled(`From {shift 2} or { Shift 2 } or {الوردية}`, :english)
+    == "From 9:00 am or 9:00 am or 9:00 am"
+  expect filled(`من {shift 2}`, :arabic) == "من ٩:٠٠ صباحًا"
+}
+
+test "what can't be filled in stays in its braces" {
+  expect filled(`On {date} at {gate}`, :english) == `On {date} at {gate}`
+}
+
+test "a mention that has lost a brace is unknown" {
+  expect parse(`{date at {helpline}`, known)
+    == [:words(""), :unknown(`{`), :words("date at "), :mention(1), :words("")]
+  expect parse(`date}`, known).has(:unknown(`}`))
+}
+
+test "a digit in a fact's name isn't typed text" { expect typed_words(`1{shift 2}3`) == "1 3" }
+
+test "phone numbers are pinned wherever there's Arabic, whether they're shared or typed" {
+  expect pinned(`{helpline} / 079 555 0100`, :arabic) == ["06 555 0123", "079 555 0100"]
+  expect pinned(`Ask for سلمى {helpline}`, :english) == ["06 555 0123"]
+  expect pinned(`Call {helpline}`, :english) == []
+}
+
+test "text that names no fact is left as it is" (picks: List<u8>) {
+  text = picks.map(pick => [`{`, `}`, "م", "a"][pick % 4]).join("")
+  expect filled(text, :english) == text
+}
