@@ -1,0 +1,59 @@
+// A pair is one line of a notice in both languages. It remembers the wording that was last
+// confirmed, so there's no "stale" flag for a handler to forget to set.
+import json { Json }
+import unicode
+import ./direction { without_controls }
+import ./language { Both, Language, texts }
+
+pub type Pair {
+  pub readonly id: Int,
+  pub readonly text: Both<Text>,
+  pub readonly confirmed: Both<Text>,
+}
+
+pub Pair is Json
+
+pub fn Pair.new(id: Int) -> Pair { Pair { id, text: texts("", ""), confirmed: texts("", "") } }
+
+// For the wording that comes with the page, which nobody has to check.
+pub fn Pair.ready_made(id: Int, text: Both<Text>) -> Pair { Pair { id, text, confirmed: text } }
+
+// A translation is stale if its counterpart has changed since the two were last confirmed.
+pub fn Pair.is_stale_in(self, language: Language) -> Bool {
+  @text.get(language.other()) != @confirmed.get(language.other())
+}
+
+pub fn Pair.is_stale(self) -> Bool { @is_stale_in(:english) or @is_stale_in(:arabic) }
+
+pub fn Pair.is_blank_in(self, language: Language) -> Bool {
+  unicode.trim(without_controls(@text.get(language))).is_empty()
+}
+
+pub fn Pair.is_blank(self) -> Bool { @is_blank_in(:english) and @is_blank_in(:arabic) }
+
+pub fn Pair.is_one_sided(self) -> Bool { @is_blank_in(:english) != @is_blank_in(:arabic) }
+
+pub fn Pair.write(edit self, language: Language, text: Str) {
+  claim @text.get(language) == text
+  claim @text.get(language.other()) == (old self).text.get(language.other())
+
+  // An edit makes the other language stale, unless it puts back the very words that were confirmed.
+  claim @is_stale_in(language.other()) == (text != (old self).confirmed.get(language))
+
+  // Retyping a stale translation isn't the same as confirming it.
+  claim @is_stale_in(language) == (old self).is_stale_in(language)
+
+  @text.set(language, text)
+}
+
+// `seen` is the wording that the person read, which another tab may have changed since.
+pub fn Pair.confirm(edit self, seen: Both<Text>) {
+  claim @text == old @text
+  claim if seen == @text and not @is_one_sided() {
+    not @is_stale()
+  } else {
+    identical(self, old self)
+  }
+
+  if seen == @text and not @is_one_sided() { @confirmed = seen }
+}
