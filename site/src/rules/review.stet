@@ -1,0 +1,91 @@
+// Decides whether a notice may be exported, and says what's in the way.
+import ./facts { Fact }
+import ./language { Both, Language }
+import ./notice { Notice }
+import ./numbers { Mismatch }
+import ./pair { Pair }
+import ./wording { Part, parse, typed_words }
+
+// Each of these prevents an export. A fact is given by its position in the notice's list.
+pub type Problem =
+  | unwritten
+  | untranslated(missing: Language)
+  | stale
+  | unknown_fact(typed: Text)
+  | fact_without_value(position: Size)
+  | fact_left_out(position: Size, of: Language)
+
+pub fn problems(pair: Pair, facts: [Fact]) -> List<Problem> {
+  claim result.is_empty() == is_sound(pair, facts)
+
+  if pair.is_blank() { return [:unwritten] }
+  if pair.is_blank_in(:english) { return [:untranslated(:english)] }
+  if pair.is_blank_in(:arabic) { return [:untranslated(:arabic)] }
+
+  english = parse(pair.text.english, facts)
+  arabic = parse(pair.text.arabic, facts)
+  var found = english.filter_map(part => fact_problem(part, facts, arabic, :arabic))
+    + arabic.filter_map(part => fact_problem(part, facts, english, :english))
+  if pair.is_stale() { found.push(:stale) }
+  found
+}
+
+fn fact_problem(
+  part: Part,
+  facts: [Fact],
+  partner: [Part],
+  partner_language: Language,
+) -> Problem? {
+  match part {
+    :unknown(typed) => :unknown_fact(typed)
+    :mention(position) if not partner.has(part) => :fact_left_out(position, partner_language)
+    :mention(position) if facts.get(position)?.value() is none => :fact_without_value(position)
+    :mention(_) | :words(_) => none
+  }
+}
+
+// This flags a line and doesn't block it, since Arabic often says "two" with no numeral at all.
+pub fn number_mismatch(text: Both<Text>) -> Mismatch? {
+  numbers.compare(typed_words(text.english), typed_words(text.arabic))
+}
+
+// A line is fit to post if it's confirmed, has both languages, and gives the same facts in each.
+spec fn is_sound(pair: Pair, facts: [Fact]) -> Bool {
+  english = parse(pair.text.english, facts)
+  arabic = parse(pair.text.arabic, facts)
+  pair.text == pair.confirmed
+    and not pair.is_blank_in(:english)
+    and not pair.is_blank_in(:arabic)
+    and shares_its_facts(english, arabic, facts)
+    and shares_its_facts(arabic, english, facts)
+}
+
+spec fn shares_its_facts(parts: [Part], partner: [Part], facts: [Fact]) -> Bool {
+  every part in parts {
+    match part {
+      :words(_) => true
+      :mention(position) => partner.has(part) and facts.get(position)?.value() is not none
+      :unknown(_) => false
+    }
+  }
+}
+
+pub fn is_ready(notice: Notice) -> Bool {
+  claim result
+    == (not notice.blocks.is_empty()
+      and every pair in notice.pairs() { is_sound(pair, notice.facts) })
+
+  // Nobody is sent to the old gate because only the other language was corrected.
+  claim if result {
+    every block in notice.blocks {
+      block.title.text == block.title.confirmed
+        and every line in block.lines { line.text == line.confirmed }
+    }
+  }
+
+  not notice.blocks.is_empty() and unfinished(notice).is_empty()
+}
+
+pub fn unfinished(notice: Notice) -> List<Pair> {
+  notice.pairs().filter(pair => not problems(pair, notice.facts).is_empty())
+}

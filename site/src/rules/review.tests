@@ -1,0 +1,49 @@
+import ./helpers { example, example_saying }
+import ./language { texts }
+import ./starters
+
+fn all_problems(notice: Notice) -> List<Problem> {
+  notice.pairs().flat_map(pair => problems(pair, notice.facts))
+}
+
+test "the example is ready, and an unwritten notice isn't" {
+  expect is_ready(example())
+  expect example().pairs().all(pair => number_mismatch(pair.text) is none)
+  expect not is_ready(starters.blank()) and not is_ready(Notice {})
+}
+
+test "an edit to any line in either language stops the export until it's confirmed" {
+  var notice = example()
+  id = each(1..=11)
+  notice.apply(:write(id, each(Language.english, Language.arabic), "Changed"))
+  expect not is_ready(notice) and unfinished(notice).map(pair => pair.id) == [id]
+  for language in Language.all { notice.apply(:write(id, language, "Changed")) }
+  expect not is_ready(notice)
+  notice.apply(:confirm(id, texts("Changed", "Changed")))
+  expect is_ready(notice)
+}
+
+test "a new value for a fact makes nothing stale, but a missing one stops the export" {
+  var notice = example()
+  notice.apply(:enter_fact("helpline", "079 555 0199"))
+  expect is_ready(notice)
+  notice.apply(:enter_fact("helpline", "07"))
+  expect all_problems(notice).first() == :fact_without_value(3)
+}
+
+test "confirming doesn't let the two languages give different facts" {
+  expect all_problems(example_saying(`At {opens}`, `في {النهاية}`))
+    == [:fact_left_out(1, :arabic), :fact_left_out(2, :english)]
+  expect all_problems(example_saying(`At {open}`, "صباحًا")) == [:unknown_fact(`{open}`)]
+}
+
+test "the language that's missing is named" {
+  expect all_problems(example_saying("Gate", "")) == [:untranslated(:arabic)]
+  expect all_problems(example_saying("", "البوابة")) == [:untranslated(:english)]
+}
+
+test "numbers that differ can be confirmed, and a fact's name isn't one" {
+  expect is_ready(example_saying("2 blankets", "بطانيتان"))
+  expect number_mismatch(texts("2 blankets", "بطانيتان")) is not none
+  expect number_mismatch(texts(`On {day 2}`, `في {اليوم الثاني}`)) is none
+}
