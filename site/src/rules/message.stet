@@ -1,5 +1,5 @@
 // Writes a notice as a text message, and works out how many SMS parts that takes.
-import ./direction { after_phone, before_phone, is_right_to_left }
+import ./direction { is_right_to_left }
 import ./language { Language }
 import ./notice { Block, Notice }
 import ./pair { Pair }
@@ -25,13 +25,8 @@ fn paragraph(notice: Notice, block: Block, language: Language) -> Text {
 }
 
 fn sentence(notice: Notice, pair: Pair, language: Language) -> Text {
-  wording.fill(pair.text.get(language), language, notice.facts, notice.numerals)
-    .map(span => if span.is_pinned {
-      before_phone(language) + span.text + after_phone(language)
-    } else {
-      span.text
-    })
-    .join("")
+  spans = wording.fill(pair.text.get(language), language, notice.facts, notice.numerals)
+  spans.map(span => span.marked(language)).join("")
 }
 
 // A phone takes a line's direction from its first letter, which may be of the other language, as

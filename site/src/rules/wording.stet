@@ -1,6 +1,6 @@
 // What staff type is words, with the names of shared facts in braces. This fills the facts in.
 import ./digits { Numerals }
-import ./direction { is_right_to_left, without_controls }
+import ./direction { after_phone, before_phone, is_right_to_left, without_controls }
 import ./facts { Fact }
 import ./language { Language }
 import ./phones { split_at_phones }
@@ -44,6 +44,11 @@ pub fn typed_words(text: Str) -> Text {
 
 // A piece of finished text. One that `is_pinned` is a phone number whose order has to be held.
 pub data Span { text: Text, is_fact: Bool = false, is_phone: Bool = false, is_pinned: Bool = false }
+
+// The text as the poster and the messages both show it.
+pub fn Span.marked(self, language: Language) -> Text {
+  if @is_pinned { before_phone(language) + @text + after_phone(language) } else { @text }
+}
 
 pub fn fill(text: Str, language: Language, facts: [Fact], numerals: Numerals) -> List<Span> {
   claim if language == :arabic {

@@ -1,0 +1,163 @@
+// Lays a notice out on an A4 sheet, with English on the left and Arabic on the right. Lengths are
+// in tenths of a millimeter.
+import ./language { Both, Language, for_both }
+import ./lines { Line, Setting, Word, break_lines }
+import ./notice { BlockKind, Ink, Notice }
+import ./pair { Pair }
+import ./review
+import ./wording
+
+pub const sheet_width = 2100
+pub const sheet_height = 2970
+pub const column_width = 890
+const margin = 110
+
+// The sizes of type to try, as percentages of each style's own.
+const scales = [120, 110, 100, 92, 84, 76, 68, 60]
+
+pub table Style | size: Int | indent: Int | padding: Int | is_bold: Bool {
+  headline      | 112       | 0           | 14           | true
+  lead          | 52        | 0           | 12           | false
+  title         | 64        | 116         | 18           | true
+  plain         | 52        | 116         | 12           | false
+}
+
+const block_padding = 44
+const heading_padding = 100
+
+// A pair as it's set in type. `above` and `below` are the space around its text.
+pub data Row {
+  id: Int,
+  kind: BlockKind,
+  style: Style,
+  size: Size,
+  indent: Int,
+  above: Size,
+  below: Size,
+  lines: Both<List<Line>>,
+  is_unfinished: Bool,
+}
+
+pub fn Row.line_height(self) -> Int { @size + @size * 2 / 5 }
+
+pub fn Row.height(self) -> Int {
+  @above + max(@lines.english.size, @lines.arabic.size) * @line_height() + @below
+}
+
+// A row has just one top, which is how partners stay level.
+pub data Placed { row: Row, top: Int }
+
+// `height` is more than a sheet's only if the smallest type doesn't fit.
+pub data Poster { rows: List<Placed>, height: Int, ink: Ink, is_draft: Bool }
+
+// Returns the left edge of something that's `inset` from where this language's lines begin.
+pub fn left_edge(language: Language, inset: Int, width: Int = 0) -> Int {
+  match language {
+    :english => margin + inset
+    :arabic => sheet_width - margin - inset - width
+  }
+}
+
+// Folded down the middle, each thing lands on its partner, and nothing in a column crosses the
+// fold.
+pub proof fn columns_mirror(inset: u16, width: u16) {
+  claim left_edge(:english, inset, width: width) + left_edge(:arabic, inset, width: width) + width
+    == sheet_width
+  claim if Int(inset) + width <= column_width {
+    left_edge(:arabic, inset, width: width) > sheet_width / 2
+  }
+}
+
+// Uses the largest type that fits the sheet.
+pub fn lay_out(notice: Notice, measure: fn(Word) -> Int) -> Poster {
+  claim result.is_draft == not review.is_ready(notice)
+
+  var rows = List<Row>()
+  for scale in scales {
+    rows = set_rows(notice, scale, measure)
+    if height_of(rows) <= sheet_height { break }
+  }
+
+  Poster {
+    rows: stack(rows),
+    height: max(height_of(rows), sheet_height),
+    ink: notice.ink,
+    is_draft: not review.is_ready(notice),
+  }
+}
+
+fn height_of(rows: [Row]) -> Int { rows.sum(row => row.height()) + margin }
+
+fn stack(rows: [Row]) -> List<Placed> {
+  claim result.map(placed => placed.row) == rows
+
+  // However much longer one language runs, the next row begins below both.
+  claim every at in 1..result.size {
+    every language: Language { text_bottom(result[at - 1], language) <= result[at].top }
+  }
+
+  var placed = List<Placed>(), top = 0
+  for row in rows {
+    placed.push(Placed { row, top })
+    top += row.height()
+  }
+
+  placed
+}
+
+spec fn text_bottom(placed: Placed, language: Language) -> Int {
+  placed.top + placed.row.above + placed.row.lines.get(language).size * placed.row.line_height()
+}
+
+fn set_rows(notice: Notice, scale: Int, measure: fn(Word) -> Int) -> List<Row> {
+  notice.blocks.flat_map(block => {
+    is_heading = block.kind == :heading
+    var rows = List<Row>()
+    for at, pair in block.pairs() {
+      rows.push(set_row(notice, block.kind, pair, style_of(is_heading, at == 0), scale, measure))
+    }
+
+    padding = if is_heading { heading_padding } else { block_padding * scale / 100 }
+    rows[0].above += padding
+    rows[rows.size - 1].below += padding
+    rows
+  })
+}
+
+table style_of(is_heading: Bool, is_title: Bool) -> Style {
+  true  | true  => :headline
+  true  | false => :lead
+  false | true  => :title
+  false | false => :plain
+}
+
+fn set_row(
+  notice: Notice,
+  kind: BlockKind,
+  pair: Pair,
+  style: Style,
+  scale: Int,
+  measure: fn(Word) -> Int,
+) -> Row {
+  size = style.size * scale / 100
+  indent = style.indent * scale / 100
+  padding = style.padding * scale / 100
+  both = for_both(language => {
+    spans = wording.fill(pair.text.get(language), language, notice.facts, notice.numerals)
+    setting = Setting { language, size, is_bold: style.is_bold, room: column_width - indent }
+    break_lines(spans, setting, measure)
+  })
+
+  is_unfinished = not review.problems(pair, notice.facts).is_empty()
+  Row {
+    id: pair.id,
+    kind,
+    style,
+    size,
+    indent,
+    above: padding,
+    below: padding,
+    lines: both,
+    is_unfinished,
+  }
+}

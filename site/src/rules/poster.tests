@@ -1,0 +1,53 @@
+import ./helpers { example, example_saying, gate }
+
+// Every character is half as wide as the type is high.
+fn typewriter(word: Word) -> Int { word.text.char_count() * 50 }
+
+fn broken(text: Str, characters: Int) -> List<Line> {
+  setting = Setting { language: :english, size: 20, is_bold: false, room: characters * 10 }
+  break_lines(wording.fill(text, :english, example().facts, :eastern), setting, typewriter)
+}
+
+fn read_back(set: [Line]) -> List<Text> {
+  set.map(line => line.words.map(word => word.text).join(""))
+}
+
+test "lines are filled, and end where the writer ended them" {
+  expect read_back(broken("one two three four\nfive", 10))
+    == ["one two ", "three ", "four ", "five"]
+  expect broken("", 10) == []
+}
+
+test "facts and phone numbers aren't split, or parted from their punctuation" {
+  expect read_back(broken(`Call 079 555 0123, or come at {opens}.`, 16))
+    == ["Call ", "079 555 0123, ", "or come at ", "9:00 am."]
+}
+
+test "a word that's too wide gets smaller type" {
+  expect broken("see " + "w".repeat(20), 10).map(line => line.size) == [20, 10]
+}
+
+test "breaking loses no text, and no line is wider than its room" (sizes: List<u8>, room: u8) {
+  text = sizes.map(size => "a".repeat(size % 30 + 1)).join(" ")
+  set = broken(text, room)
+  expect read_back(set).join("") == text
+  expect set.all(line => line.words.sum(typewriter) * line.size <= Int(room) * 1000)
+}
+
+test "type shrinks to fit the sheet, and after that the sheet grows" {
+  posters =
+    [1, 70, 900].map(count => lay_out(example_saying("gate ".repeat(count), "باب"), typewriter))
+  expect posters[0].rows[0].row.size > posters[1].rows[0].row.size
+  expect posters.map(it => it.height == sheet_height) == [true, true, false]
+  for sheet in posters {
+    expect sheet.rows.all(placed => placed.top + placed.row.height() < sheet.height)
+  }
+}
+
+test "a draft marks just the rows that are unfinished" {
+  var notice = example()
+  notice.apply(:write(gate, :arabic, "البوابة ٤"))
+  sheet = lay_out(notice, typewriter)
+  expect sheet.is_draft
+  expect sheet.rows.filter(it => it.row.is_unfinished).map(it => it.row.id) == [gate]
+}
