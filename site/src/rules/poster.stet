@@ -24,6 +24,7 @@ pub table Style | size: Int | indent: Int | padding: Int | is_bold: Bool {
 
 const block_padding = 44
 const heading_padding = 100
+const most_extra_padding = 30
 
 // A pair as it's set in type. `above` and `below` are the space around its text.
 pub data Row {
@@ -78,6 +79,7 @@ pub fn lay_out(notice: Notice, measure: fn(Word) -> Int) -> Poster {
     if height_of(rows) <= sheet_height { break }
   }
 
+  spread(edit rows)
   Poster {
     rows: stack(rows),
     height: max(height_of(rows), sheet_height),
@@ -87,6 +89,16 @@ pub fn lay_out(notice: Notice, measure: fn(Word) -> Int) -> Poster {
 }
 
 fn height_of(rows: [Row]) -> Int { rows.sum(row => row.height()) + margin }
+
+// Shares spare height among the rows, though not so much that a short notice falls apart.
+fn spread(edit rows: List<Row>) {
+  if rows.is_empty() { return }
+  extra = ((sheet_height - height_of(rows)) / (2 * rows.size)).clamp(0, most_extra_padding)
+  for edit row in rows {
+    row.above += extra
+    row.below += extra
+  }
+}
 
 fn stack(rows: [Row]) -> List<Placed> {
   claim result.map(placed => placed.row) == rows
