@@ -1,8 +1,23 @@
+import icons { Icon }
+import ./phrases { say }
 import ./press
+import ./views/blocks { Blocks }
 import ./views/poster_view { PosterView }
 
 view Page() {
-  <main class="flow narrow">
-    if press.sheet is some(sheet) { <PosterView id="poster" sheet={sheet}/> }
-  </main>
+  <div class="app">
+    <header class="bar">
+      <h1><Icon name={icons.languages}/>{say(:brand)}</h1>
+    </header>
+    <main>
+      <div class="editor">
+        <Blocks/>
+      </div>
+      <aside class="output">
+        if press.sheet is some(sheet) {
+          <PosterView id="poster" aria-label={say(:poster)} sheet={sheet}/>
+        }
+      </aside>
+    </main>
+  </div>
 }

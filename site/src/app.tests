@@ -1,5 +1,6 @@
 import test_tabs { BrowserTab, css, open_tab }
 import ./rules/direction { without_controls }
+import ./steps
 
 with test_tabs
 
@@ -37,4 +38,12 @@ test "on the poster, each line is level with its partner and mirrors it" {
 
 test "a shared phone number reads from left to right in the poster's Arabic" {
   expect left_to_right(open_tab("/"), 8).starts_with("+962 6 555 0123")
+}
+
+test "so does a typed one, in any numerals, and it leaves its neighbors in their places" {
+  tab = open_tab("/")
+  for phone in ["079 555 0100", "٠٧٩ ٥٥٥ ٠١٠٠", "+۹۶۲ ۶ ۵۵۵"] {
+    tab.type(steps.arabic_gate, "هاتف {phone} / 24")
+    expect left_to_right(tab, steps.gate).words().list().join(" ") == "24 / {phone} هاتف"
+  }
 }

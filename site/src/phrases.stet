@@ -1,0 +1,58 @@
+// Everything that the page says in its own voice.
+import messages
+import ./rules/language { Language }
+import ./rules/notice { BlockKind }
+
+pub table Say                          | text: Literal? {
+  brand                                | `Notices`
+  english                              | `English`
+  arabic                               | `Arabic`
+
+  // Blocks and their lines.
+  blocks                               | `Blocks`
+  heading                              | `Heading`
+  schedule                             | `Schedule`
+  address                              | `Address`
+  checklist                            | `Checklist`
+  title_of(block: Text)                | `{block} title`
+  line_of(block: Text, n: Int)         | `{block} line {n}`
+  field(line: Text, language: Text)    | `{line} in {language}`
+
+  // What's wrong with a line.
+  stale                                | `Stale`
+  behind(stale: Text, edited: Text)    | `The {edited} has changed. Does the {stale} still match?`
+  both_changed                         | `Both languages have changed. Do they match?`
+  newly_written                        | `This line is new. Do the two languages match?`
+  unwritten                            | `This line is still empty.`
+  untranslated(language: Text)         | `The {language} is missing.`
+  unknown_fact(typed: Text)            | `{typed} isn’t a shared fact.`
+  no_value(fact: Text)                 | `{fact} needs a value, under Shared facts.`
+  left_out(fact: Text, language: Text) | `The {language} leaves out {fact}.`
+  numbers_differ                       | `The numbers differ.`
+  only_in(language: Text, list: Text)  | `Only the {language} has {list}.`
+  numbers_reordered                    | `The same numbers come in a different order.`
+  confirm                              | `Confirm`
+  confirm_anyway                       | `Confirm anyway`
+  labeled(action: Text, item: Text)    | `{action}: {item}`
+
+  // The preview and the exports.
+  poster                               | `Poster`
+}
+
+pub Say is translated
+
+pub fn language_name(language: Language) -> Text {
+  match language {
+    :english => say(:english)
+    :arabic => say(:arabic)
+  }
+}
+
+pub fn block_name(kind: BlockKind) -> Text {
+  match kind {
+    :heading => say(:heading)
+    :schedule => say(:schedule)
+    :address => say(:address)
+    :checklist => say(:checklist)
+  }
+}
