@@ -2,6 +2,7 @@ import icons { Icon }
 import ./phrases { say }
 import ./press
 import ./views/blocks { Blocks }
+import ./views/facts_panel { FactsPanel }
 import ./views/poster_view { PosterView }
 
 view Page() {
@@ -11,6 +12,7 @@ view Page() {
     </header>
     <main>
       <div class="editor">
+        <FactsPanel/>
         <Blocks/>
       </div>
       <aside class="output">

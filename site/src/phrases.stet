@@ -1,5 +1,7 @@
 // Everything that the page says in its own voice.
+import locale
 import messages
+import ./rules/facts { FactKind }
 import ./rules/language { Language }
 import ./rules/notice { BlockKind }
 
@@ -7,6 +9,26 @@ pub table Say                          | text: Literal? {
   brand                                | `Notices`
   english                              | `English`
   arabic                               | `Arabic`
+  cancel                               | `Cancel`
+
+  // Shared facts.
+  shared_facts                         | `Shared facts`
+  facts_hint                           | `Enter each one once, and both languages follow it.`
+  date                                 | `Date`
+  time                                 | `Time`
+  phone                                | `Phone number`
+  value_of(fact: Text)                 | `Value of {fact}`
+  remove(item: Text)                   | `Remove {item}`
+  used_in(n: Int)                      | `{n, plural, =0 {Not used yet} one {In # line} other {In # lines}}`
+  not_a_phone                          | `This isn’t a phone number.`
+  not_a_date                           | `Write the year in full.`
+  date_passed                          | `This date has passed.`
+  add_fact                             | `Add a fact`
+  add                                  | `Add`
+  fact_kind                            | `Kind`
+  name_in(language: Text)              | `Name in {language}`
+  bad_name                             | `Each name has to be filled in, with no braces.`
+  name_taken                           | `Another fact has that name.`
 
   // Blocks and their lines.
   blocks                               | `Blocks`
@@ -41,6 +63,10 @@ pub table Say                          | text: Literal? {
 
 pub Say is translated
 
+pub fn page_language() -> Language {
+  if locale.language() == "ar" { :arabic } else { :english }
+}
+
 pub fn language_name(language: Language) -> Text {
   match language {
     :english => say(:english)
@@ -54,5 +80,13 @@ pub fn block_name(kind: BlockKind) -> Text {
     :schedule => say(:schedule)
     :address => say(:address)
     :checklist => say(:checklist)
+  }
+}
+
+pub fn fact_kind_name(kind: FactKind) -> Text {
+  match kind {
+    :date => say(:date)
+    :time => say(:time)
+    :phone => say(:phone)
   }
 }

@@ -4,7 +4,7 @@ import locale
 import extra/diff_view
 import extra/prose_diff
 import ../desk
-import ../phrases { language_name, say }
+import ../phrases { language_name, page_language, say }
 import ../rules/language { Language }
 import ../rules/numbers { Mismatch }
 import ../rules/pair { Pair }
@@ -79,7 +79,7 @@ fn describe(problem: Problem, pair: Pair) -> Text {
     }
     :unknown_fact(typed) => say(:unknown_fact(typed))
     :fact_without_value(position) =>
-      say(:no_value(mention_of(desk.notice.facts[position], :english)))
+      say(:no_value(mention_of(desk.notice.facts[position], page_language())))
     :fact_left_out(position, language) =>
       say(:left_out(mention_of(desk.notice.facts[position], language), language_name(language)))
   }

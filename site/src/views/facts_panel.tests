@@ -1,0 +1,70 @@
+import test_tabs { BrowserTab, css, role, wait }
+import ../steps { flags, gate, is_draft, on_poster, open_ready, rewrite_gate }
+
+with test_tabs
+
+fn remarks(tab: BrowserTab) -> List<Text> { tab.texts(css(".fact small")) }
+
+fn name_fact(tab: BrowserTab, english: Str, arabic: Str) {
+  tab.type("Name in English", english)
+  tab.type("Name in Arabic", arabic)
+  tab.click("Add")
+}
+
+test "a new value reaches both languages, and nothing goes stale" {
+  tab = open_ready()
+  tab.type("Value of date", "2027-04-15")
+  tab.type("Value of closes", "16:45")
+  tab.type("Value of helpline", "٠٧٩ ٥٥٥ ٠١٩٩")
+  expect on_poster(tab, 4, :english) == "Thursday 15 April 2027"
+  expect on_poster(tab, 4, :arabic) == "الخميس ١٥ نيسان ٢٠٢٧"
+  expect on_poster(tab, 5, :english) == "From 9:00 am to 4:45 pm"
+  expect on_poster(tab, 5, :arabic) == "من ٩:٠٠ صباحًا إلى ٤:٤٥ مساءً"
+  expect on_poster(tab, 8, :english) == "For help, call 079 555 0199"
+  expect on_poster(tab, 8, :arabic) == "للمساعدة اتصلوا على 079 555 0199"
+  expect not is_draft(tab)
+}
+
+test "a half-typed phone number makes the notice a draft" {
+  tab = open_ready()
+  tab.type("Value of helpline", "07")
+  expect remarks(tab)[3] == "This isn’t a phone number."
+  expect flags(tab, 8) == [`{helpline} needs a value, under Shared facts.`] and is_draft(tab)
+}
+
+test "a date is pointed out once it has passed" {
+  tab = open_ready()
+  tab.type("Value of date", "2027-03-01")
+  expect remarks(tab)[0] == "In 1 line"
+  wait(16h)
+  expect remarks(tab)[0] == "This date has passed."
+}
+
+test "a new fact can be used, and can be removed while it isn't" {
+  tab = open_ready()
+  tab.click("Add a fact")
+  tab.type("Kind", "Phone number")
+  name_fact(tab, "clinic", "العيادة")
+  tab.type("Value of clinic", "06 555 0177")
+  expect remarks(tab)[4] == "Not used yet"
+
+  rewrite_gate(tab, `{clinic} {date}`, `{العيادة} {التاريخ}`)
+  expect on_poster(tab, gate, :arabic) == "06 555 0177 الثلاثاء ٩ آذار ٢٠٢٧"
+  expect remarks(tab) == ["In 2 lines", "In 1 line", "In 1 line", "In 1 line", "In 1 line"]
+  expect not tab.is_visible("Remove clinic")
+
+  rewrite_gate(tab, "Gate", "البوابة")
+  tab.click("Remove clinic")
+  expect remarks(tab).size == 4
+}
+
+test "a name that's missing or taken is refused, and Cancel adds nothing" {
+  tab = open_ready()
+  tab.click("Add a fact")
+  name_fact(tab, "clinic", "")
+  expect tab.has_text(role(:dialog), "Each name has to be filled in")
+  name_fact(tab, "clinic", "الهاتف")
+  expect tab.has_text(role(:dialog), "Another fact has that name.")
+  tab.click("Cancel")
+  expect remarks(tab).size == 4
+}
