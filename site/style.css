@@ -13,7 +13,7 @@
 }
 
 body { background: var(--desk) }
-.app :is(h1, h2, h3, p) { margin-block: 0 }
+h1, h2, h3, p { margin-block: 0 }
 
 /* The frame */
 

@@ -39,6 +39,10 @@ pub table Say                          | text: Literal? {
   title_of(block: Text)                | `{block} title`
   line_of(block: Text, n: Int)         | `{block} line {n}`
   field(line: Text, language: Text)    | `{line} in {language}`
+  lines_of(block: Text)                | `Lines of {block}`
+  add_line                             | `Add a line`
+  add_block                            | `Add a block`
+  no_blocks                            | `This notice has no blocks yet. A heading is a good place to start.`
 
   // What's wrong with a line.
   stale                                | `Stale`

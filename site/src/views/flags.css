@@ -8,3 +8,8 @@
 
 .question { display: flex; flex-wrap: wrap; align-items: center; justify-content: space-between; gap: 0.5rem }
 .question p { font-weight: 600; color: var(--stale) }
+
+/* A count of changed paragraphs says nothing about a single line. */
+.changes :global(.prose-toolbar) { display: none }
+.changes :global(del) { margin-inline-end: 0.3em }
+.changes { margin-bottom: 0.375rem }

@@ -5,6 +5,11 @@ import ../rules/language { Language }
 import ../rules/pair { Pair }
 import ./flags { Flags }
 
+pub fn focus_on(id: Int, language: Language) {
+  Window.focus("line-{id}-{language.name}")
+  Window.scroll_into_view("line-{id}")
+}
+
 pub view PairEditor(pair: Pair, name: Str) {
   <div class="pair" id="line-{pair.id}">
     <div class="sides">
