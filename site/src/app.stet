@@ -1,4 +1,5 @@
 import icons { Icon }
+import widgets/tooltips
 import ./phrases { say }
 import ./press
 import ./views/blocks { Blocks }
@@ -21,5 +22,6 @@ view Page() {
         }
       </aside>
     </main>
+    <tooltips.Tooltips/>
   </div>
 }

@@ -43,6 +43,7 @@ pub table Say                          | text: Literal? {
   add_line                             | `Add a line`
   add_block                            | `Add a block`
   no_blocks                            | `This notice has no blocks yet. A heading is a good place to start.`
+  mention_in_both                      | `Add a fact to both languages`
 
   // What's wrong with a line.
   stale                                | `Stale`
@@ -57,6 +58,7 @@ pub table Say                          | text: Literal? {
   numbers_differ                       | `The numbers differ.`
   only_in(language: Text, list: Text)  | `Only the {language} has {list}.`
   numbers_reordered                    | `The same numbers come in a different order.`
+  typed_phone(number: Text)            | `This field may turn a phone number around, but readers will see {number}.`
   confirm                              | `Confirm`
   confirm_anyway                       | `Confirm anyway`
   labeled(action: Text, item: Text)    | `{action}: {item}`

@@ -3,7 +3,7 @@
 
 .column-names {
   margin-bottom: -0.4rem;
-  padding-inline: calc(var(--gutter) + 0.9rem);
+  padding-inline: calc(var(--gutter) + 0.9rem) calc(2 * var(--gutter) + 0.9rem);
   font-weight: 600;
   color: var(--muted-foreground);
 }

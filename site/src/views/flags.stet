@@ -5,15 +5,18 @@ import extra/diff_view
 import extra/prose_diff
 import ../desk
 import ../phrases { language_name, page_language, say }
+import ../rules/direction { after_phone, before_phone, without_controls }
 import ../rules/language { Language }
 import ../rules/numbers { Mismatch }
 import ../rules/pair { Pair }
+import ../rules/phones { split_at_phones }
 import ../rules/review { Problem }
 import ../rules/wording { mention_of }
 
 pub view Flags(pair: Pair, name: Str) {
   live problems = review.problems(pair, desk.notice.facts)
   live mismatch = if pair.is_one_sided() { none } else { review.number_mismatch(pair.text) }
+  live typed_phones = split_at_phones(without_controls(pair.text.arabic)).filter(it => it.is_phone)
 
   // A fact that has no value is a problem in both languages, and is reported once.
   live sentences = Set.of(@problems.filter(it => it != :stale).map(it => describe(it, pair)))
@@ -26,6 +29,10 @@ pub view Flags(pair: Pair, name: Str) {
       <p class="flag numbers" class.quiet={not pair.is_stale()}>
         <Icon name={icons.equal_not}/>{describe_numbers(mismatch)}
       </p>
+    }
+    for at, phone in @typed_phones key at {
+      number = before_phone(page_language()) + phone.text + after_phone(page_language())
+      <p class="flag quiet"><Icon name={icons.phone}/>{say(:typed_phone(number))}</p>
     }
     if @problems.has(:stale) {
       <Review pair={pair} name={name} has_doubts={@mismatch is not none}/>

@@ -1,11 +1,20 @@
-.pair { flex: 1; min-width: 0; scroll-margin-block: 6rem }
+.pair {
+  display: grid;
+  grid-template-columns: minmax(0, 1fr) var(--gutter);
+  flex: 1;
+  min-width: 0;
+  scroll-margin-block: 6rem;
+}
 
-.wording { position: relative; display: grid }
+.insert { width: var(--gutter); height: 2.4rem; margin-inline-start: 0.125rem }
+
+.wording { position: relative; display: grid; grid-template: 1fr / minmax(0, 1fr) }
 
 textarea { min-height: 0; max-height: none; padding-block: 0.4rem; line-height: 1.5rem; resize: none }
+textarea:not(:hover, :focus) { border-color: color-mix(in srgb, var(--input) 55%, var(--card)) }
 textarea:lang(ar) { font-size: 1.08em }
 
-.stale textarea { border-color: var(--stale); background: var(--stale-wash) }
+.wording.stale textarea { border-color: var(--stale); background: var(--stale-wash) }
 
 .stale-tag {
   position: absolute;

@@ -1,8 +1,13 @@
 // One line of the notice, with a field for each language and whatever is wrong with it below.
+import icons { Icon }
+import widgets/combobox
+import widgets/menus
 import ../desk
-import ../phrases { language_name, say }
+import ../phrases { language_name, page_language, say }
+import ../rules/facts { Fact }
 import ../rules/language { Language }
 import ../rules/pair { Pair }
+import ../rules/wording { mention_of }
 import ./flags { Flags }
 
 pub fn focus_on(id: Int, language: Language) {
@@ -15,23 +20,80 @@ pub view PairEditor(pair: Pair, name: Str) {
     <div class="sides">
       for language in Language.all { <Side pair={pair} language={language} name={name}/> }
     </div>
+    <menus.Menu
+      class="ghost icon small insert"
+      aria-label={say(:labeled(say(:mention_in_both), name))}
+      data-tip={say(:mention_in_both)}
+      disabled={desk.notice.facts.is_empty()}
+    >
+      view label() { <Icon name={icons.braces}/> }
+      for fact in desk.notice.facts key fact.names.english {
+        <menus.MenuItem on.click={desk.apply(:mention_in_both(pair.id, fact))}>
+          <FactChoice fact={fact} language={page_language()}/>
+        </menus.MenuItem>
+      }
+    </menus.Menu>
     <Flags pair={pair} name={name}/>
   </div>
 }
 
+// Each hint is in its field's language, and not the page's.
+table placeholder(language: Language) -> Str {
+  :english => "English. Type @ for a shared fact"
+  :arabic  => "العربية. اكتب @ لمعلومة مشتركة"
+}
+
 view Side(pair: Pair, language: Language, name: Str) {
+  var caret = 0
+
   live is_stale = pair.is_stale_in(language) and not pair.is_blank_in(language)
+
+  // The @ is on the same key of an Arabic keyboard and an English one, which braces aren't.
+  live begun = combobox.word_at(pair.text.get(language), @caret, "@")
+  live offered = desk.notice.facts.filter(
+    fact => @begun is some(typed)
+      and fact.names.get(language).lower_ascii().contains(typed.word.lower_ascii())
+  )
+  live list = combobox.choices(@offered, mode: :in_text, on.pick: insert(value))
+
+  fn insert(fact: Fact) {
+    typed = copy (@begun else return)
+    start = typed.before + mention_of(fact, language)
+    desk.apply(:write(pair.id, language, start + typed.after))
+    Window.place_caret("line-{pair.id}-{language.name}", start)
+  }
 
   <div class="wording" class.stale={@is_stale} dir={language.direction}>
     <textarea
       id="line-{pair.id}-{language.name}"
       rows="1"
       lang={language.code}
+      placeholder={placeholder(language)}
       aria-label={say(:field(name, language_name(language)))}
       aria-describedby="flags-{pair.id}"
+      aria-autocomplete="list"
+      aria-controls={@list.id}
+      aria-activedescendant={@list.active_id}
       value={pair.text.get(language)}
-      on.input={desk.apply(:write(pair.id, language, value))}
+      on.input={
+        desk.apply(:write(pair.id, language, value))
+        @caret = event.selection?.1 else 0
+        @list.start_over()
+      }
+      on.keydown={_ = @list.press(event)}
+      on.blur={@list.close()}
     ></textarea>
+    <combobox.Listbox list={@list} popup_label={say(:shared_facts)}>
+      view row(fact) { <FactChoice fact={fact} language={language}/> }
+    </combobox.Listbox>
     if @is_stale { <span class="stale-tag">{say(:stale)}</span> }
   </div>
+}
+
+view FactChoice(fact: Fact, language: Language) {
+  <b>{fact.names.get(language)}</b>
+  if fact.value() is some(value) {
+    " "
+    <bdi class="muted">{value.spelled(language, desk.notice.numerals)}</bdi>
+  }
 }
