@@ -78,3 +78,15 @@ h1, h2, h3, p { margin-block: 0 }
   .bar, .editor, .output { padding-inline: 0.625rem }
   .sides { grid-template-columns: minmax(0, 1fr); gap: 0.25rem }
 }
+
+/* Paper gets the poster and nothing else. */
+
+@page { size: A4; margin: 0 }
+
+#printout { display: none }
+
+@media print {
+  body { background: white }
+  .app > :not(#printout) { display: none }
+  #printout { position: fixed; inset: 0; display: block; width: 100%; height: 100% }
+}

@@ -1,10 +1,17 @@
 import icons { Icon }
+import widgets/toasts
 import widgets/tooltips
+import ./exports
 import ./phrases { say }
 import ./press
 import ./views/blocks { Blocks }
 import ./views/facts_panel { FactsPanel }
+import ./views/output { Output }
 import ./views/poster_view { PosterView }
+
+// Nothing on the page gets around the check that each export makes.
+claim never uses Window.print except [exports.print_poster]
+claim never uses Clipboard.write except [exports.copy_message]
 
 view Page() {
   <div class="app">
@@ -16,12 +23,10 @@ view Page() {
         <FactsPanel/>
         <Blocks/>
       </div>
-      <aside class="output">
-        if press.sheet is some(sheet) {
-          <PosterView id="poster" aria-label={say(:poster)} sheet={sheet}/>
-        }
-      </aside>
+      <Output/>
     </main>
+    if press.sheet is some(sheet) { <PosterView id="printout" sheet={sheet}/> }
+    <toasts.ToastList/>
     <tooltips.Tooltips/>
   </div>
 }

@@ -65,6 +65,20 @@ pub table Say                          | text: Literal? {
 
   // The preview and the exports.
   poster                               | `Poster`
+  text_messages                        | `Text messages`
+  preview                              | `Preview`
+  ready                                | `Ready to export`
+  flagged(n: Int)                      | `{n, plural, one {# confirmed line has} other {# confirmed lines have}} numbers that differ.`
+  blocked(n: Int)                      | `{n, plural, =0 {There’s nothing to export yet} one {# line needs attention before export} other {# lines need attention before export}}`
+  show_me                              | `Show me`
+  print                                | `Print or save as PDF`
+  copy_text                            | `Copy`
+  send                                 | `Open in Messages`
+  copied(language: Text)               | `The {language} message is copied.`
+  copy_failed                          | `This browser wouldn’t copy it. Select the message and copy it yourself.`
+  draft_message                        | `DRAFT. Don’t send this.`
+  sms_cost(size: Int, parts: Int)      | `{size, plural, one {# character} other {# characters}}, {parts, plural, one {# SMS part} other {# SMS parts}}`
+  costly(sign: Text)                   | `Because of “{sign}”, each part holds less than half as much.`
 }
 
 pub Say is translated

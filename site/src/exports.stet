@@ -1,0 +1,28 @@
+// The ways in which a finished notice leaves the page. Each asks for itself whether it's ready.
+import widgets/toasts
+import ./phrases { language_name, say }
+import ./rules/language { Language }
+import ./rules/message
+import ./rules/notice { Notice }
+import ./rules/review
+
+pub fn print_poster(notice: Notice) {
+  claim before Window.print() { review.is_ready(notice) }
+
+  if review.is_ready(notice) { Window.print() }
+}
+
+pub fn copy_message(notice: Notice, language: Language) {
+  claim before Clipboard.write(_) { review.is_ready(notice) }
+
+  if not review.is_ready(notice) { return }
+  if await Clipboard.write(message.compose(notice, language)) {
+    toasts.show(say(:copied(language_name(language))), kind: :success)
+  } else {
+    toasts.show(say(:copy_failed), kind: :error)
+  }
+}
+
+pub fn message_link(notice: Notice, language: Language) -> Href? {
+  if review.is_ready(notice) { Href.sms("", body: message.compose(notice, language)) } else { none }
+}

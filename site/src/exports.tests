@@ -1,0 +1,67 @@
+import test_tabs { BrowserTab, css, open_tab }
+import ./steps { arabic_gate, english_gate, open_ready, rewrite_gate }
+
+with test_tabs
+
+fn status(tab: BrowserTab) -> List<Text> { tab.texts(css(".readiness p > *")) }
+
+test "a stale line shuts every export, and confirming it opens them" {
+  tab = open_tab("/")
+  expect tab.is_disabled("Print or save as PDF")
+  tab.click("Text messages")
+  expect tab.is_disabled("Copy: Arabic") and tab.is_disabled("Copy: English")
+  expect tab.count("Open in Messages") == 0 and tab.count(css(".bubble"), showing: "DRAFT") == 2
+
+  rewrite_gate(tab, "Gate 4", "البوابة ٤")
+  expect tab.is_enabled("Copy: Arabic") and tab.is_enabled("Copy: English")
+  expect tab.count("Open in Messages") == 2 and tab.count(css(".bubble"), showing: "DRAFT") == 0
+  tab.click("Poster")
+  expect tab.is_enabled("Print or save as PDF") and status(tab) == ["Ready to export"]
+}
+
+test "the lines in the way are counted, and Show me goes to the first" {
+  tab = open_tab("/")
+  tab.click("Show me")
+  expect tab.is_focused(arabic_gate)
+  tab.type("Schedule title in Arabic", "متى")
+  expect status(tab) == ["2 lines need attention before export"]
+  tab.click("Show me")
+  expect tab.is_focused("Schedule title in English")
+}
+
+test "numbers that were confirmed though they differ are mentioned beside the exports" {
+  tab = open_tab("/")
+  tab.click("Confirm anyway: Address line 1")
+  expect status(tab) == ["Ready to export", "1 confirmed line has numbers that differ."]
+}
+
+test "each Copy and each link has its own language's message" {
+  tab = open_ready()
+  tab.click("Text messages")
+  tab.click("Copy: English")
+  expect (tab.copied() else "").contains("Where:\nGate 4\nFor help, call +962 6 555 0123\n")
+  expect (tab.attribute(css("#message-english a"), "href") else "").contains("Gate%204")
+  tab.click("Copy: Arabic")
+  expect (tab.copied() else "").contains("\u{202d}+962 6 555 0123\u{202c}")
+  expect tab.has_text(css("#message-arabic"), "البوابة ٤")
+}
+
+test "a message's size is counted, and a costly character is named" {
+  tab = open_ready()
+  for name in ["Checklist", "Schedule", "Heading"] { tab.click("Remove {name}") }
+  tab.click("Text messages")
+  tab.type(english_gate, "a".repeat(40))
+  expect tab.texts(css("#message-english small")) == ["78 characters, 1 SMS part"]
+  tab.type(english_gate, "a".repeat(39) + "–")
+  expect tab.has_text(css("#message-english small"), "78 characters, 2 SMS parts. Because of “–”")
+}
+
+test "the browser's own Print gets only the poster, which is stamped until it's ready" {
+  tab = open_tab("/")
+  tab.set_printing(true)
+  expect tab.is_visible(css("#printout .stamp")) and not tab.is_visible(english_gate)
+  tab.set_printing(false)
+  rewrite_gate(tab, "Gate 4", "البوابة ٤")
+  tab.set_printing(true)
+  expect tab.has_text(css("#printout"), "Gate 4") and not tab.is_visible(css("#printout .stamp"))
+}

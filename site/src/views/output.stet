@@ -1,0 +1,115 @@
+// The side of the page that shows what readers will get, and exports it.
+import icons { Icon }
+import extra/zoomable { Zoomable }
+import widgets/tabs
+import ../desk
+import ../exports
+import ../phrases { language_name, page_language, say }
+import ../press
+import ../rules/language { Language }
+import ../rules/message
+import ../rules/pair { Pair }
+import ../rules/review
+import ./pair_editor { focus_on }
+import ./poster_view { PosterView }
+
+type Preview = poster | text_messages
+
+live is_ready = review.is_ready(desk.notice)
+
+pub view Output() {
+  var preview = Preview.poster
+
+  <aside class="output" aria-label={say(:preview)}>
+    <Readiness/>
+    <tabs.Tabs
+      id="preview"
+      aria-label={say(:preview)}
+      items={Preview.all}
+      selected={@preview}
+      on.select={@preview = value}
+    >
+      view label(tab) {
+        {say(if tab == :poster { :poster } else { :text_messages })}
+      }
+    </tabs.Tabs>
+    <tabs.Panel id="preview" class="panel">
+      match @preview {
+        :poster => <PosterPreview/>
+        :text_messages => for language in [Language.arabic, :english] {
+          <Message language={language}/>
+        }
+      }
+    </tabs.Panel>
+  </aside>
+}
+
+view Readiness() {
+  live unfinished = review.unfinished(desk.notice)
+  live flagged = desk.notice.pairs().filter(pair => review.number_mismatch(pair.text) is not none)
+
+  <div class="readiness" class.ready={@is_ready}>
+    <Icon name={if @is_ready { icons.circle_check } else { icons.lock }}/>
+    <p role="status">
+      <b>
+        {say(if @is_ready { :ready } else { :blocked(@unfinished.size) })}
+      </b>
+      if @is_ready and not @flagged.is_empty() { <small>{say(:flagged(@flagged.size))}</small> }
+    </p>
+    if (@unfinished + @flagged).first() is some(pair) {
+      <button class="small" on.click={go_to(pair)}>{say(:show_me)}</button>
+    }
+  </div>
+}
+
+// Goes to the side that's missing or has fallen behind, if one is.
+fn go_to(pair: Pair) {
+  behind = Language.all.filter(it => pair.is_blank_in(it))
+    + Language.all.filter(it => pair.is_stale_in(it))
+  focus_on(pair.id, behind.first() else page_language())
+}
+
+view PosterPreview() {
+  <div class="wall">
+    if press.sheet is some(sheet) {
+      <Zoomable class="paper" label={say(:poster)}>
+        <PosterView id="poster" sheet={sheet}/>
+      </Zoomable>
+    }
+  </div>
+  <div class="actions">
+    <button class="primary" disabled={not @is_ready} on.click={exports.print_poster(desk.notice)}>
+      <Icon name={icons.printer}/>{say(:print)}
+    </button>
+  </div>
+}
+
+view Message(language: Language) {
+  live text = message.compose(desk.notice, language)
+  live cost = message.cost(@text)
+  live name = language_name(language)
+
+  <section class="message" id="message-{language.name}" aria-label={@name}>
+    <div class="bubble" class.draft={not @is_ready}>
+      if not @is_ready { <b>{say(:draft_message)}</b> }
+      <p lang={language.code} dir={language.direction}>{@text}</p>
+    </div>
+    <div class="actions">
+      <small>
+        {say(:sms_cost(@cost.characters, @cost.parts))}
+        if language == :english and @cost.outside_gsm is some(sign) { ". {say(:costly("{sign}"))}" }
+      </small>
+      if exports.message_link(desk.notice, language) is some(link) {
+        <a class="button small" href={link}>{say(:send)}</a>
+      }
+      <button
+        class="primary small"
+        aria-label={say(:labeled(say(:copy_text), @name))}
+        disabled={not @is_ready}
+        on.click={await exports.copy_message(desk.notice, language)}
+      >
+        <Icon name={icons.copy_icon}/>{say(:copy_text)}
+      </button>
+    </div>
+  </section>
+}
