@@ -1,4 +1,5 @@
 import icons { Icon }
+import site
 import widgets/toasts
 import widgets/tooltips
 import ./exports
@@ -9,9 +10,13 @@ import ./views/facts_panel { FactsPanel }
 import ./views/output { Output }
 import ./views/poster_view { PosterView }
 
-// Nothing on the page gets around the check that each export makes.
-claim never uses Window.print except [exports.print_poster]
-claim never uses Clipboard.write except [exports.copy_message]
+// The only opt-out is in press.stet, and it adds no script.
+const config = site.Config { base: "./", permissions: [:script_reads(:by_opt_out, :only_text)] }
+
+// Nothing on the page gets around the check that each export makes. `address_of_drawing` is listed
+// because the compiler has to assume that its opt-out could do anything.
+claim never uses Window.print except [exports.print_poster, press.address_of_drawing]
+claim never uses Clipboard.write except [exports.copy_message, press.address_of_drawing]
 
 view Page() {
   <div class="app">

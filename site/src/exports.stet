@@ -1,6 +1,8 @@
 // The ways in which a finished notice leaves the page. Each asks for itself whether it's ready.
+import browser
 import widgets/toasts
 import ./phrases { language_name, say }
+import ./press
 import ./rules/language { Language }
 import ./rules/message
 import ./rules/notice { Notice }
@@ -10,6 +12,18 @@ pub fn print_poster(notice: Notice) {
   claim before Window.print() { review.is_ready(notice) }
 
   if review.is_ready(notice) { Window.print() }
+}
+
+// Makes a picture of the poster, to send by WhatsApp or the like.
+pub fn download_picture(notice: Notice) {
+  claim before Files.download(_) { review.is_ready(notice) }
+
+  if not review.is_ready(notice) { return }
+  if (await press.photograph() catch _ { none }) is some(picture) {
+    Files.download(File([picture], "{notice.file_name()}.png", type: "image/png"))
+  } else {
+    toasts.show(say(:picture_failed), kind: :error)
+  }
 }
 
 pub fn copy_message(notice: Notice, language: Language) {

@@ -1,4 +1,4 @@
-import test_tabs { BrowserTab, css, open_tab }
+import test_tabs { BrowserTab, becomes_true, css, open_tab }
 import ./steps { arabic_gate, english_gate, open_ready, rewrite_gate }
 
 with test_tabs
@@ -7,7 +7,7 @@ fn status(tab: BrowserTab) -> List<Text> { tab.texts(css(".readiness p > *")) }
 
 test "a stale line shuts every export, and confirming it opens them" {
   tab = open_tab("/")
-  expect tab.is_disabled("Print or save as PDF")
+  expect tab.is_disabled("Print or save as PDF") and tab.is_disabled("Download picture")
   tab.click("Text messages")
   expect tab.is_disabled("Copy: Arabic") and tab.is_disabled("Copy: English")
   expect tab.count("Open in Messages") == 0 and tab.count(css(".bubble"), showing: "DRAFT") == 2
@@ -64,4 +64,13 @@ test "the browser's own Print gets only the poster, which is stamped until it's 
   rewrite_gate(tab, "Gate 4", "البوابة ٤")
   tab.set_printing(true)
   expect tab.has_text(css("#printout"), "Gate 4") and not tab.is_visible(css("#printout .stamp"))
+}
+
+test "the picture is a PNG in the shape of an A4 sheet" {
+  tab = open_ready()
+  tab.click("Download picture")
+  expect becomes_true(10s, () => tab.downloads().size == 1)
+  picture = tab.downloads()[0]
+  expect picture.name == "Winter kit distribution.png" and picture.body[1..4] == "PNG".bytes
+  expect picture.body.be32(16) == 2100 and picture.body.be32(20) == 2970
 }

@@ -72,6 +72,8 @@ pub table Say                          | text: Literal? {
   blocked(n: Int)                      | `{n, plural, =0 {There’s nothing to export yet} one {# line needs attention before export} other {# lines need attention before export}}`
   show_me                              | `Show me`
   print                                | `Print or save as PDF`
+  picture                              | `Download picture`
+  picture_failed                       | `This browser couldn’t make the picture. Print it or save it as a PDF instead.`
   copy_text                            | `Copy`
   send                                 | `Open in Messages`
   copied(language: Text)               | `The {language} message is copied.`

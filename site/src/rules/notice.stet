@@ -47,6 +47,16 @@ pub type Change =
 
 pub fn Notice.pairs(self) -> List<Pair> { @blocks.flat_map(block => block.pairs()) }
 
+// The first heading's title, if that has been written.
+pub fn Notice.title(self, language: Language) -> Text? {
+  heading = try @blocks.first_where(block => block.kind == :heading)
+  if heading.title.is_blank_in(language) { return none }
+  spans = wording.fill(heading.title.text.get(language), language, @facts, @numerals)
+  spans.map(span => span.marked(language)).join("")
+}
+
+pub fn Notice.file_name(self) -> Text { (@title(:english) else "Notice").first_chars(60) }
+
 pub fn Notice.next_id(self) -> Int { (@pairs().map(pair => pair.id).max() else 0) + 1 }
 
 pub fn Notice.is_free_name(self, name: Str) -> Bool {

@@ -81,6 +81,9 @@ view PosterPreview() {
     <button class="primary" disabled={not @is_ready} on.click={exports.print_poster(desk.notice)}>
       <Icon name={icons.printer}/>{say(:print)}
     </button>
+    <button disabled={not @is_ready} on.click={await exports.download_picture(desk.notice)}>
+      <Icon name={icons.image_down}/>{say(:picture)}
+    </button>
   </div>
 }
 

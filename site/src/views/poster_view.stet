@@ -23,6 +23,8 @@ pub table icon_of(kind: BlockKind) -> icons.Drawing {
 pub view PosterView(sheet: Poster, ...svg) {
   <svg
     viewBox="0 0 {sheet_width} {sheet.height}"
+    width={sheet_width}
+    height={sheet.height}
     font-family={press.fonts}
     text-rendering="geometricPrecision"
     color={color_of(sheet.ink)}
