@@ -1,7 +1,8 @@
-import icons { Icon }
 import site
+import widgets/shortcuts { Command }
 import widgets/toasts
 import widgets/tooltips
+import ./desk
 import ./exports
 import ./phrases { say }
 import ./press
@@ -9,6 +10,7 @@ import ./views/blocks { Blocks }
 import ./views/facts_panel { FactsPanel }
 import ./views/output { Output }
 import ./views/poster_view { PosterView }
+import ./views/top_bar { TopBar }
 
 // The only opt-out is in press.stet, and it adds no script.
 const config = site.Config { base: "./", permissions: [:script_reads(:by_opt_out, :only_text)] }
@@ -18,11 +20,24 @@ const config = site.Config { base: "./", permissions: [:script_reads(:by_opt_out
 claim never uses Window.print except [exports.print_poster, press.address_of_drawing]
 claim never uses Clipboard.write except [exports.copy_message, press.address_of_drawing]
 
+type Shortcut = undo | redo
+
 view Page() {
-  <div class="app">
-    <header class="bar">
-      <h1><Icon name={icons.languages}/>{say(:brand)}</h1>
-    </header>
+  var listener = shortcuts.Listener()
+
+  live commands = [
+    Command { id: Shortcut.undo, label: say(:undo), keys: "mod+z" },
+    Command { id: Shortcut.redo, label: say(:redo), keys: "mod+shift+z" },
+  ]
+
+  <div
+    class="app"
+    on.keydown={match @listener.press(event, @commands) else return {
+      :undo => desk.step_back()
+      :redo => desk.step_forward()
+    }}
+  >
+    <TopBar/>
     <main>
       <div class="editor">
         <FactsPanel/>

@@ -1,11 +1,67 @@
-// The notice that's being edited.
+// The notice that's being edited, which is saved in the browser at every change.
 import locale
+import storage
 import time
-import ./rules/notice { Change }
+import extra/undo { History }
+import ./rules/notice { Change, Notice }
+import ./rules/shelf { Shelf }
 import ./rules/starters
 
-pub var notice = starters.example_in_progress(today())
+var first_visit = Shelf(starters.example_in_progress(today()))
+
+// After another tab's change, an Undo here would erase that tab's work.
+live store =
+  storage.slot("notices", @first_visit, area: :unsent, on.outside_change: forget_history())
+
+var open_id = @store.value.last_used
+var history = History<Notice>.new(max_steps: 200)
+var last_change: Change? = none
+
+live open = @store.value.find(@open_id)
+pub live notice = @open.notice
+pub live can_undo = @history.can_undo()
+pub live can_redo = @history.can_redo()
 
 pub fn today() -> time.Date { locale.local_date(Clock.now()) else time.date(Clock.now()) }
 
-pub fn apply(change: Change) { @notice.apply(change) }
+pub fn apply(change: Change) {
+  before = copy @open
+  @store.change(saved => saved.change(before.id, it => it.apply(change)))
+  if @notice == before.notice { return }
+  if not (@last_change is some(last) and is_same_field(last, change)) {
+    @history.record(before.notice)
+  }
+
+  @last_change = change
+}
+
+// A run of typing in one field is one step to undo.
+fn is_same_field(a: Change, b: Change) -> Bool {
+  match (a, b) {
+    (:write(id, language, _), :write(next_id, next_language, _)) =>
+      id == next_id and language == next_language
+    (:enter_fact(name, _), :enter_fact(next_name, _)) => name == next_name
+    else => false
+  }
+}
+
+pub fn step_back() {
+  var version = copy @notice
+  if @history.undo(edit version) { restore(version) }
+}
+
+pub fn step_forward() {
+  var version = copy @notice
+  if @history.redo(edit version) { restore(version) }
+}
+
+fn restore(version: Notice) {
+  id = @open.id
+  @store.change(saved => saved.change(id, it => it = copy version))
+  @last_change = none
+}
+
+fn forget_history() {
+  @history.clear()
+  @last_change = none
+}

@@ -9,6 +9,8 @@ pub table Say                          | text: Literal? {
   brand                                | `Notices`
   english                              | `English`
   arabic                               | `Arabic`
+  undo                                 | `Undo`
+  redo                                 | `Redo`
   cancel                               | `Cancel`
 
   // Shared facts.

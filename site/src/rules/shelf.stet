@@ -1,0 +1,26 @@
+// All the notices that an office has on this device.
+import json { Json }
+import ./notice { Notice }
+
+pub data Filed { key id: Int, notice: Notice }
+
+pub type Shelf { pub readonly notices: List<Filed>, pub last_used: Int, next_id: Int }
+  // There's always a notice to show.
+  claim @notices.size > 0
+
+pub Shelf is Json
+
+pub fn Shelf.new(take first: Notice) -> Shelf {
+  Shelf { notices: [Filed { id: 1, notice: first }], last_used: 1, next_id: 2 }
+}
+
+// Falls back on the newest notice, if another tab has deleted this one.
+pub fn Shelf.find(self, id: Int) -> Filed {
+  @notices.first_where(filed => filed.id == id) else @notices[@notices.size - 1]
+}
+
+pub fn Shelf.change(edit self, id: Int, make_change: fn(edit Notice)) {
+  position = @notices.find_where(filed => filed.id == id) else return
+  make_change(edit @notices[position].notice)
+  @last_used = id
+}

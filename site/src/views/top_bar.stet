@@ -1,0 +1,28 @@
+// The bar along the top of the page.
+import icons { Icon }
+import ../desk
+import ../phrases { say }
+
+pub view TopBar() {
+  <header class="bar">
+    <h1><Icon name={icons.languages}/><span class="wide-only">{say(:brand)}</span></h1>
+    <button
+      class="ghost icon history end"
+      aria-label={say(:undo)}
+      data-tip={say(:undo)}
+      disabled={not desk.can_undo}
+      on.click={desk.step_back()}
+    >
+      <Icon name={icons.undo_2}/>
+    </button>
+    <button
+      class="ghost icon history"
+      aria-label={say(:redo)}
+      data-tip={say(:redo)}
+      disabled={not desk.can_redo}
+      on.click={desk.step_forward()}
+    >
+      <Icon name={icons.redo_2}/>
+    </button>
+  </header>
+}
