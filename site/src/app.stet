@@ -1,4 +1,5 @@
 import site
+import widgets/dialog
 import widgets/shortcuts { Command }
 import widgets/toasts
 import widgets/tooltips
@@ -19,6 +20,12 @@ const config = site.Config { base: "./", permissions: [:script_reads(:by_opt_out
 // because the compiler has to assume that its opt-out could do anything.
 claim never uses Window.print except [exports.print_poster, press.address_of_drawing]
 claim never uses Clipboard.write except [exports.copy_message, press.address_of_drawing]
+
+claim never uses Files.download except [
+  exports.download_picture,
+  exports.download_draft,
+  press.address_of_drawing,
+]
 
 type Shortcut = undo | redo
 
@@ -46,6 +53,7 @@ view Page() {
       <Output/>
     </main>
     if press.sheet is some(sheet) { <PosterView id="printout" sheet={sheet}/> }
+    <dialog.ConfirmDialog/>
     <toasts.ToastList/>
     <tooltips.Tooltips/>
   </div>

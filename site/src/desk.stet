@@ -9,15 +9,15 @@ import ./rules/starters
 
 var first_visit = Shelf(starters.example_in_progress(today()))
 
-// After another tab's change, an Undo here would erase that tab's work.
 live store =
-  storage.slot("notices", @first_visit, area: :unsent, on.outside_change: forget_history())
+  storage.slot("notices", @first_visit, area: :unsent, on.outside_change: follow_other_tab())
 
 var open_id = @store.value.last_used
 var history = History<Notice>.new(max_steps: 200)
 var last_change: Change? = none
 
-live open = @store.value.find(@open_id)
+pub live notices = @store.value.notices
+pub live open = @store.value.find(@open_id)
 pub live notice = @open.notice
 pub live can_undo = @history.can_undo()
 pub live can_redo = @history.can_redo()
@@ -59,6 +59,27 @@ fn restore(version: Notice) {
   id = @open.id
   @store.change(saved => saved.change(id, it => it = copy version))
   @last_change = none
+}
+
+pub fn switch_to(id: Int) {
+  @open_id = id
+  @store.change(saved => saved.last_used = id)
+  forget_history()
+}
+
+pub fn start(added: Notice) { switch_to(@store.change(saved => saved.add(added))) }
+
+pub fn delete(id: Int) {
+  @store.change(saved => saved.delete(id))
+  switch_to(@open.id)
+}
+
+fn follow_other_tab() {
+  // If that tab has deleted this one's notice, this one stays with the notice that it shows now.
+  @open_id = @open.id
+
+  // An Undo here would erase that tab's work.
+  forget_history()
 }
 
 fn forget_history() {

@@ -1,5 +1,6 @@
-// The ways in which a finished notice leaves the page. Each asks for itself whether it's ready.
+// The ways in which a notice leaves the page. Each final export asks for itself whether it's ready.
 import browser
+import json
 import widgets/toasts
 import ./phrases { language_name, say }
 import ./press
@@ -39,4 +40,9 @@ pub fn copy_message(notice: Notice, language: Language) {
 
 pub fn message_link(notice: Notice, language: Language) -> Href? {
   if review.is_ready(notice) { Href.sms("", body: message.compose(notice, language)) } else { none }
+}
+
+// A draft is for a colleague to work on, so it needn't be ready. What's stale in it stays stale.
+pub fn download_draft(notice: Notice) {
+  Files.download(File([json.encode(notice)], "{notice.file_name()}.json", type: "application/json"))
 }

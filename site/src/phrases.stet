@@ -13,6 +13,21 @@ pub table Say                          | text: Literal? {
   redo                                 | `Redo`
   cancel                               | `Cancel`
 
+  // The office's notices.
+  notices                              | `Notices menu`
+  untitled                             | `Untitled notice`
+  draft                                | `Draft`
+  new_notice                           | `New notice`
+  duplicate                            | `Make a copy`
+  duplicated                           | `You’re now editing the copy.`
+  save_draft                           | `Save draft to a file`
+  open_draft                           | `Open a draft`
+  not_a_draft                          | `That file isn’t a draft from this page.`
+  delete_notice                        | `Delete this notice`
+  delete_question(title: Text)         | `Delete “{title}”?`
+  delete_detail                        | `This can’t be undone.`
+  delete                               | `Delete`
+
   // Shared facts.
   shared_facts                         | `Shared facts`
   facts_hint                           | `Enter each one once, and both languages follow it.`

@@ -22,7 +22,7 @@ pub fn Block.pairs(self) -> List<Pair> { [@title] + @lines }
 pub type Ink = teal | blue | red | black
 
 pub data Notice {
-  facts: List<Fact> = [],
+  facts: List<Fact>,
   blocks: List<Block> = [],
   numerals: Numerals = :eastern,
   ink: Ink = :teal,
@@ -44,6 +44,17 @@ pub type Change =
   | mention_in_both(id: Int, fact: Fact)
   | set_numerals(Numerals)
   | set_ink(Ink)
+
+// Reads a draft's file, and returns none if it isn't one that the page could have written.
+pub fn Notice.from_file(text: Str) -> Notice? {
+  found = try json.try_decode<Notice>(text)
+  ids = found.pairs().map(pair => pair.id)
+  if Set.of(ids).size < ids.size or ids.any(id => u32.of(id) is none) { return none }
+
+  var rebuilt = Notice { ..found, facts: [] }
+  for fact in found.facts { rebuilt.apply(:add_fact(fact)) }
+  if rebuilt == found { found } else { none }
+}
 
 pub fn Notice.pairs(self) -> List<Pair> { @blocks.flat_map(block => block.pairs()) }
 

@@ -1,6 +1,6 @@
 // Has the blocks 1, 3 and 5. The last has the lines 6 and 7.
 fn outline() -> Notice {
-  var notice = Notice {}
+  var notice = Notice { facts: [] }
   for kind in [BlockKind.heading, :schedule, :checklist] { notice.apply(:add_block(kind)) }
   notice.apply(:add_line(5))
   notice
@@ -24,7 +24,7 @@ test "a block moves and goes with its lines" {
 }
 
 test "no two facts share a name, in either language" {
-  var notice = Notice {}
+  var notice = Notice { facts: [] }
   notice.apply(:add_fact(date_named("date", "التاريخ")))
   for (english, arabic) in [
     ("Date ", "اليوم"),
@@ -62,4 +62,18 @@ test "ids stay unique, and nothing but a confirmation changes what's confirmed" 
       if notice.pair(was.id) is some(now) { expect now.confirmed == was.confirmed }
     }
   }
+}
+
+test "a notice reads back from its file" (changes: List<Change>) {
+  var notice = outline()
+  for change in changes { notice.apply(change) }
+  expect Notice.from_file(json.encode(notice)) == notice
+}
+
+test "another program's file is refused, and so is one with a repeated line or fact" {
+  date = date_named("date", "التاريخ")
+  expect Notice.from_file(each("", `{"name": "budget"}`)) is none
+  expect Notice.from_file(json.encode(Notice { facts: [date, date] })) is none
+  expect Notice.from_file(json.encode(outline()).replace(`"id":2`, each(`"id":1`, `"id":-1`)))
+    is none
 }

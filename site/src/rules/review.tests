@@ -9,7 +9,7 @@ fn all_problems(notice: Notice) -> List<Problem> {
 test "the example is ready, and an unwritten notice isn't" {
   expect is_ready(example())
   expect example().pairs().all(pair => number_mismatch(pair.text) is none)
-  expect not is_ready(starters.blank()) and not is_ready(Notice {})
+  expect not is_ready(starters.blank()) and not is_ready(Notice { facts: [] })
 }
 
 test "an edit to any line in either language stops the export until it's confirmed" {

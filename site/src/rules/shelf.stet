@@ -1,6 +1,7 @@
 // All the notices that an office has on this device.
 import json { Json }
 import ./notice { Notice }
+import ./starters
 
 pub data Filed { key id: Int, notice: Notice }
 
@@ -23,4 +24,18 @@ pub fn Shelf.change(edit self, id: Int, make_change: fn(edit Notice)) {
   position = @notices.find_where(filed => filed.id == id) else return
   make_change(edit @notices[position].notice)
   @last_used = id
+}
+
+// Returns the new notice's id.
+pub fn Shelf.add(edit self, take notice: Notice) -> Int {
+  @notices.push(Filed { id: @next_id, notice })
+  @next_id += 1
+  @next_id - 1
+}
+
+// The last notice makes way for a blank one.
+pub fn Shelf.delete(edit self, id: Int) {
+  position = @notices.find_where(filed => filed.id == id) else return
+  if @notices.size == 1 { _ = @add(starters.blank()) }
+  _ = @notices.remove(position)
 }

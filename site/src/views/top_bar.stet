@@ -2,10 +2,12 @@
 import icons { Icon }
 import ../desk
 import ../phrases { say }
+import ./notices_menu { NoticesMenu }
 
 pub view TopBar() {
   <header class="bar">
     <h1><Icon name={icons.languages}/><span class="wide-only">{say(:brand)}</span></h1>
+    <NoticesMenu/>
     <button
       class="ghost icon history end"
       aria-label={say(:undo)}

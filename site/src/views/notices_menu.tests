@@ -1,0 +1,63 @@
+import test_tabs { BrowserTab, css, open_tab, wait }
+import ../steps { english_gate, is_draft, open_ready }
+
+with test_tabs
+
+fn choose(tab: BrowserTab, item: Str) {
+  tab.click("Notices menu")
+  tab.click(item)
+}
+
+fn open_file(tab: BrowserTab, contents: [u8]) {
+  tab.add_file("draft.json", "application/json", contents)
+  tab.type(css("input[type=file]"), "draft.json")
+  wait(1s)
+}
+
+test "a copy is edited apart from its original, and Undo doesn't cross between them" {
+  tab = open_ready()
+  choose(tab, "Make a copy")
+  tab.type("Value of date", "2027-04-15")
+  choose(tab, css("[role=menuitemradio]", showing: "9 March"))
+  expect tab.value("Value of date") == "2027-03-09" and tab.is_disabled("Undo")
+  tab.reload()
+  expect tab.value("Value of date") == "2027-03-09"
+  choose(tab, css("[role=menuitemradio]", showing: "15 April"))
+  expect tab.value("Value of date") == "2027-04-15"
+}
+
+test "the menu lists the newest notice first, and marks the drafts" {
+  tab = open_ready()
+  choose(tab, "New notice")
+  tab.click("Notices menu")
+  expect tab.texts(css("[role=menuitemradio] :is(.title, .badge)"))
+    == ["Untitled notice", "Draft", "Winter kit distribution"]
+}
+
+test "deleting asks first, and the last notice leaves a blank one in every tab" {
+  tab = open_ready()
+  other = open_tab("/")
+  choose(tab, "Delete this notice")
+  tab.click("Cancel")
+  expect tab.value(english_gate) == "Gate 4"
+  choose(tab, "Delete this notice")
+  tab.click("Delete")
+  wait(1s)
+  expect tab.value(english_gate) == "" and other.value(english_gate) == ""
+}
+
+test "a draft reaches a colleague with its stale line still stale" {
+  tab = open_ready()
+  tab.type(english_gate, "Door 4")
+  choose(tab, "Save draft to a file")
+  colleague = open_tab("/", browser: "translator")
+  open_file(colleague, tab.downloads()[0].body)
+  expect colleague.value(english_gate) == "Door 4" and is_draft(colleague)
+  expect colleague.has_text(css(".review del"), "Gate")
+}
+
+test "a file that isn't a draft changes nothing" {
+  tab = open_ready()
+  open_file(tab, `{"budget": 5}`)
+  expect tab.has_text(css(".toast"), "isn’t a draft") and tab.value(english_gate) == "Gate 4"
+}
