@@ -47,3 +47,14 @@ test "so does a typed one, in any numerals, and it leaves its neighbors in their
     expect left_to_right(tab, steps.gate).words().list().join(" ") == "24 / {phone} هاتف"
   }
 }
+
+test "a notice that's too long says so, and a long word stays in its column" {
+  tab = open_tab("/")
+  expect not tab.has_text(css(".output"), "too long")
+  tab.paste(steps.english_gate, " gate".repeat(900) + " " + "W".repeat(80))
+  expect tab.has_text(css(".output"), "too long")
+  paper = tab.bounding_box(css("#poster > rect:first-child"))
+  for line in tab.bounding_boxes(css("#poster .english text")) {
+    expect line.x + line.width < paper.x + paper.width / 2.0
+  }
+}

@@ -87,6 +87,13 @@ pub table Say                          | text: Literal? {
   ready                                | `Ready to export`
   flagged(n: Int)                      | `{n, plural, one {# confirmed line has} other {# confirmed lines have}} numbers that differ.`
   blocked(n: Int)                      | `{n, plural, =0 {There’s nothing to export yet} one {# line needs attention before export} other {# lines need attention before export}}`
+  ink                                  | `Poster colour`
+  teal                                 | `Teal`
+  blue                                 | `Blue`
+  red                                  | `Red`
+  black                                | `Black`
+  numerals                             | `Numerals for Arabic dates and times`
+  too_long                             | `This is too long for an A4 sheet, so it will print very small.`
   show_me                              | `Show me`
   print                                | `Print or save as PDF`
   picture                              | `Download picture`

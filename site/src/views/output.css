@@ -14,6 +14,8 @@
 .readiness p { display: grid; flex: 1 }
 .readiness small { color: var(--stale) }
 
+header { display: flex; flex-wrap: wrap; align-items: center; justify-content: space-between; gap: 0.5rem }
+
 .panel { display: flex; flex: 1; flex-direction: column; gap: 0.75rem; min-height: 0; margin: 0; padding: 0; overflow-y: auto }
 
 /* The sheet is as large as it can be while all of it shows. */

@@ -9,7 +9,9 @@ import ../press
 import ../rules/language { Language }
 import ../rules/message
 import ../rules/pair { Pair }
+import ../rules/poster { sheet_height }
 import ../rules/review
+import ./appearance { Appearance }
 import ./pair_editor { focus_on }
 import ./poster_view { PosterView }
 
@@ -22,17 +24,20 @@ pub view Output() {
 
   <aside class="output" aria-label={say(:preview)}>
     <Readiness/>
-    <tabs.Tabs
-      id="preview"
-      aria-label={say(:preview)}
-      items={Preview.all}
-      selected={@preview}
-      on.select={@preview = value}
-    >
-      view label(tab) {
-        {say(if tab == :poster { :poster } else { :text_messages })}
-      }
-    </tabs.Tabs>
+    <header>
+      <tabs.Tabs
+        id="preview"
+        aria-label={say(:preview)}
+        items={Preview.all}
+        selected={@preview}
+        on.select={@preview = value}
+      >
+        view label(tab) {
+          {say(if tab == :poster { :poster } else { :text_messages })}
+        }
+      </tabs.Tabs>
+      <Appearance/>
+    </header>
     <tabs.Panel id="preview" class="panel">
       match @preview {
         :poster => <PosterPreview/>
@@ -77,6 +82,9 @@ view PosterPreview() {
       </Zoomable>
     }
   </div>
+  if press.sheet is some(sheet) and sheet.height > sheet_height {
+    <p class="alert warning">{say(:too_long)}</p>
+  }
   <div class="actions">
     <button class="primary" disabled={not @is_ready} on.click={exports.print_poster(desk.notice)}>
       <Icon name={icons.printer}/>{say(:print)}
