@@ -39,6 +39,8 @@ h1, h2, h3, p { margin-block: 0 }
   color: var(--primary-text);
 }
 
+.history:dir(rtl) svg { scale: -1 1 }
+
 .app > main { display: grid; grid-template-columns: minmax(0, 1fr) minmax(24rem, 37%) }
 
 .editor {

@@ -58,3 +58,18 @@ test "a notice that's too long says so, and a long word stays in its column" {
     expect line.x + line.width < paper.x + paper.width / 2.0
   }
 }
+
+test "in Arabic the page is mirrored, and the notice's languages keep their sides" {
+  tab = open_tab("/")
+  tab.type(steps.english_gate, "Door 2")
+  expect tab.bounding_box(css(".editor")).x < tab.bounding_box(css(".output")).x
+  tab.click("عربي")
+  expect tab.bounding_box(css(".editor")).x > tab.bounding_box(css(".output")).x
+  expect tab.bounding_box(css("#line-7-english")).x < tab.bounding_box(css("#line-7-arabic")).x
+  expect left_to_right(tab, 8).starts_with("+962 6 555 0123")
+  expect tab.is_visible("تلزم مراجعة سطر واحد قبل التصدير")
+
+  tab.click("تأكيد: السطر 1 من المكان")
+  tab.click(css(".bar a"))
+  expect tab.value(steps.english_gate) == "Door 2" and tab.is_visible("Ready to export")
+}

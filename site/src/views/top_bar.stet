@@ -1,7 +1,7 @@
 // The bar along the top of the page.
 import icons { Icon }
 import ../desk
-import ../phrases { say }
+import ../phrases { page_language, say }
 import ./notices_menu { NoticesMenu }
 
 pub view TopBar() {
@@ -26,5 +26,10 @@ pub view TopBar() {
     >
       <Icon name={icons.redo_2}/>
     </button>
+    // A plain host goes by the file's name, and Stet's own server goes by the query.
+    match page_language() {
+      :english => <a class="button" lang="ar" href="./index.ar.html?lang=ar">"عربي"</a>
+      :arabic => <a class="button" lang="en" href="./index.html?lang=en">"English"</a>
+    }
   </header>
 }
