@@ -73,3 +73,11 @@ test "in Arabic the page is mirrored, and the notice's languages keep their side
   tab.click(css(".bar a"))
   expect tab.value(steps.english_gate) == "Door 2" and tab.is_visible("Ready to export")
 }
+
+test "the whole poster is in view on a laptop, and nothing spills out on a phone" {
+  tab = open_tab("/")
+  paper = tab.bounding_box(css("#poster > rect:first-child"))
+  expect paper.height > 500.0 and paper.y + paper.height < tab.bounding_box("Download picture").y
+  tab.resize(360, 740)
+  expect not tab.overflows_horizontally(css("html"))
+}

@@ -3,13 +3,16 @@
 
 .column-names {
   margin-bottom: -0.4rem;
-  padding-inline: calc(var(--gutter) + 0.9rem) calc(2 * var(--gutter) + 0.9rem);
+  padding-inline: calc(1.5 * var(--gutter));
+  text-align: center;
   font-weight: 600;
   color: var(--muted-foreground);
 }
 
 .blocks :global(.sortable-row) { align-items: start; gap: 0; padding: 0; border: 0 }
 .blocks :global(.sortable-handle), .remove { flex: none; width: var(--gutter); height: 2.4rem; margin: 0 }
+
+.blocks :global(.sortable-handle:not(:hover, :focus)) { opacity: 0.6 }
 
 .block-list { gap: 0.75rem }
 .block-list > :global(.sortable-row) { position: relative; border: 1px solid var(--border); border-radius: 0.75rem }
@@ -34,4 +37,5 @@ h3 { display: flex; flex: 1; align-items: center; gap: 0.5rem; font-size: 0.9rem
 
 @media (width < 36rem) {
   .column-names { display: none }
+  .block, .lines { gap: 1rem }
 }

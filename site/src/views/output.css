@@ -21,7 +21,7 @@ header { display: flex; flex-wrap: wrap; align-items: center; justify-content: s
 /* The sheet is as large as it can be while all of it shows. */
 .wall { container-type: size; flex: 1; min-height: 22rem; overflow-y: auto }
 .paper { width: min(100cqw, 100cqh * 210 / 297 - 1px); margin-inline: auto }
-#poster { display: block; width: 100%; height: auto }
+.paper :global(#poster) { display: block; width: 100%; height: auto }
 
 .actions { display: flex; flex-wrap: wrap; align-items: center; justify-content: center; gap: 0.5rem }
 .actions small { flex: 1 1 9rem }

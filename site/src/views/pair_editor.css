@@ -12,6 +12,7 @@
 
 textarea { min-height: 0; max-height: none; padding-block: 0.4rem; line-height: 1.5rem; resize: none }
 textarea:not(:hover, :focus) { border-color: color-mix(in srgb, var(--input) 55%, var(--card)) }
+textarea::placeholder { font-weight: 400; opacity: 0.7 }
 textarea:lang(ar) { font-size: 1.08em }
 
 .wording.stale textarea { border-color: var(--stale); background: var(--stale-wash) }
