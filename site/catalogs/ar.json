@@ -60,7 +60,7 @@
   "site/src/phrases.Say.numbers_differ: The numbers differ.": "الأرقام مختلفة.",
   "site/src/phrases.Say.only_in: Only the {language} has {list}.": "في النسخة {language} وحدها: {list}.",
   "site/src/phrases.Say.numbers_reordered: The same numbers come in a different order.": "الأرقام نفسها وردت بترتيب مختلف.",
-  "site/src/phrases.Say.typed_phone: This field may turn a phone number around, but readers will see {number}.": "قد يظهر رقم الهاتف معكوسًا في هذا الحقل، لكن القراء سيرونه هكذا: {number}.",
+  "site/src/phrases.Say.typed_phone: A phone number can look reversed as you type, but readers will see {number}.": "قد يظهر رقم الهاتف معكوسًا أثناء الكتابة، لكن القراء سيرونه هكذا: {number}.",
   "site/src/phrases.Say.confirm: Confirm": "تأكيد",
   "site/src/phrases.Say.confirm_anyway: Confirm anyway": "تأكيد رغم ذلك",
   "site/src/phrases.Say.labeled: {action}: {item}": "{action}: {item}",
@@ -88,47 +88,6 @@
   "site/src/phrases.Say.draft_message: DRAFT. Don’t send this.": "مسودة. لا ترسلها.",
   "site/src/phrases.Say.sms_cost: {size, plural, one {# character} other {# characters}}, {parts, plural, one {# SMS part} other {# SMS parts}}": "عدد الأحرف: {size, number}، أجزاء الرسالة: {parts, number}",
   "site/src/phrases.Say.costly: Because of “{sign}”, each part holds less than half as much.": "بسبب «\u2068{sign}\u2069» يتسع كل جزء لأقل من نصف الأحرف.",
-  "deps/extra/diff_view/diff_view.Say.layout: Layout": "التخطيط",
-  "deps/extra/diff_view/diff_view.Say.inline_layout: Inline": "ضمن النص",
-  "deps/extra/diff_view/diff_view.Say.side_by_side: Side by side": "جنبًا إلى جنب",
-  "deps/extra/diff_view/diff_view.Say.file_count: {count, plural, one {# file} other {# files}}": "عدد الملفات: {count, number}",
-  "deps/extra/diff_view/diff_view.Say.counts: {added, number} added, {removed, number} removed": "المضاف {added, number}، المحذوف {removed, number}",
-  "deps/extra/diff_view/diff_view.Say.unfold: Show {count, number} unchanged lines": "إظهار الأسطر التي لم تتغير ({count, number})",
-  "deps/extra/diff_view/diff_view.Say.added: Added": "مضاف",
-  "deps/extra/diff_view/diff_view.Say.removed: Removed": "محذوف",
-  "deps/extra/diff_view/diff_view.Say.new_file: New": "جديد",
-  "deps/extra/diff_view/diff_view.Say.deleted_file: Deleted": "محذوف",
-  "deps/extra/diff_view/diff_view.Say.no_newline: No newline at the end": "لا سطر جديد في النهاية",
-  "deps/extra/diff_view/diff_view.Say.no_changes: No changes": "لا تغييرات",
-  "deps/extra/diff_view/diff_view.Say.not_a_patch: This text isn't a patch that can be shown.": "لا يمكن عرض هذا النص كتعديلات.",
-  "deps/extra/diff_view/diff_view.Say.changed_count: {count, plural, =0 {No changes} one {# paragraph changed} other {# paragraphs changed}}": "الفقرات المعدلة: {count, number}",
-  "deps/extra/diff_view/diff_view.Say.whole_text: Show the whole text": "إظهار النص كاملًا",
-  "deps/extra/diff_view/diff_view.Say.unfold_paragraphs: Show {count, number} unchanged paragraphs": "إظهار الفقرات التي لم تتغير ({count, number})",
-  "deps/extra/diff_view/diff_view.Say.paragraph_added: {kind} added": "إضافة {kind}",
-  "deps/extra/diff_view/diff_view.Say.paragraph_removed: {kind} removed": "حذف {kind}",
-  "deps/extra/diff_view/diff_view.Say.moved_away: Moved from here": "نُقل من هنا",
-  "deps/extra/diff_view/diff_view.Say.moved_here: Moved to here": "نُقل إلى هنا",
-  "deps/extra/diff_view/diff_view.Say.kind_changed: {old_kind} changed to {new_kind}": "تغيير {old_kind} إلى {new_kind}",
-  "deps/extra/diff_view/diff_view.Say.split: Paragraph split": "تقسيم فقرة",
-  "deps/extra/diff_view/diff_view.Say.joined: Paragraphs joined": "دمج فقرات",
-  "deps/extra/diff_view/diff_view.Say.space_added: Space added": "إضافة مسافة",
-  "deps/extra/diff_view/diff_view.Say.space_removed: Space removed": "حذف مسافة",
-  "deps/extra/diff_view/diff_view.Say.space_changed: Kind of space changed": "تغيير نوع المسافة",
-  "deps/extra/diff_view/diff_view.Say.old_label: (was {label})": "(كان {label})",
-  "deps/extra/diff_view/diff_view.Say.mark_added: {mark} added": "إضافة {mark}",
-  "deps/extra/diff_view/diff_view.Say.mark_removed: {mark} removed": "حذف {mark}",
-  "deps/extra/diff_view/diff_view.Say.blank_line: Blank line": "سطر فارغ",
-  "deps/extra/diff_view/diff_view.Say.paragraph: Paragraph": "فقرة",
-  "deps/extra/diff_view/diff_view.Say.heading: {level, plural, =1 {Heading} other {Level # heading}}": "عنوان من المستوى {level, number}",
-  "deps/extra/diff_view/diff_view.Say.bullet: {level, plural, =1 {Bulleted item} other {Level # bulleted item}}": "بند من المستوى {level, number}",
-  "deps/extra/diff_view/diff_view.Say.numbered: {level, plural, =1 {Numbered item} other {Level # numbered item}}": "بند مرقم من المستوى {level, number}",
-  "deps/extra/diff_view/diff_view.Say.quote: Quote": "اقتباس",
-  "deps/extra/diff_view/diff_view.Say.code: Code": "نص برمجي",
-  "deps/extra/diff_view/diff_view.Say.bold: Bold": "خط غامق",
-  "deps/extra/diff_view/diff_view.Say.italic: Italic": "خط مائل",
-  "deps/extra/diff_view/diff_view.Say.underline: Underline": "تسطير",
-  "deps/extra/diff_view/diff_view.Say.strikethrough: Strikethrough": "شطب",
-  "deps/extra/diff_view/diff_view.Say.link: Link to {address}": "رابط إلى {address}",
   "deps/extra/sortable/sortable.Say.sortable_handle: Move {row}": "نقل {row}",
   "deps/extra/sortable/sortable.Say.sortable_lifted: Picked up {row}, {at} of {count} in {list}. The arrow keys move it, Space drops it, and Escape cancels.": "تم التقاط {row}، في الموضع {at} من {count} في {list}. الأسهم للتحريك، والمسافة للإفلات، وEscape للإلغاء.",
   "deps/extra/sortable/sortable.Say.sortable_moved: {row} is {at} of {count} in {list}.": "{row} في الموضع {at} من {count} في {list}.",

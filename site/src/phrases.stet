@@ -75,7 +75,7 @@ pub table Say                          | text: Literal? {
   numbers_differ                       | `The numbers differ.`
   only_in(language: Text, list: Text)  | `Only the {language} has {list}.`
   numbers_reordered                    | `The same numbers come in a different order.`
-  typed_phone(number: Text)            | `This field may turn a phone number around, but readers will see {number}.`
+  typed_phone(number: Text)            | `A phone number can look reversed as you type, but readers will see {number}.`
   confirm                              | `Confirm`
   confirm_anyway                       | `Confirm anyway`
   labeled(action: Text, item: Text)    | `{action}: {item}`

@@ -25,8 +25,7 @@ fn paragraph(notice: Notice, block: Block, language: Language) -> Text {
 }
 
 fn sentence(notice: Notice, pair: Pair, language: Language) -> Text {
-  spans = wording.fill(pair.text.get(language), language, notice.facts, notice.numerals)
-  spans.map(span => span.marked(language)).join("")
+  wording.finished(pair.text.get(language), language, notice.facts, notice.numerals)
 }
 
 // A phone takes a line's direction from its first letter, which may be of the other language, as

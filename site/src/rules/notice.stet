@@ -62,8 +62,7 @@ pub fn Notice.pairs(self) -> List<Pair> { @blocks.flat_map(block => block.pairs(
 pub fn Notice.title(self, language: Language) -> Text? {
   heading = try @blocks.first_where(block => block.kind == :heading)
   if heading.title.is_blank_in(language) { return none }
-  spans = wording.fill(heading.title.text.get(language), language, @facts, @numerals)
-  spans.map(span => span.marked(language)).join("")
+  wording.finished(heading.title.text.get(language), language, @facts, @numerals)
 }
 
 pub fn Notice.file_name(self) -> Text { (@title(:english) else "Notice").first_chars(60) }

@@ -65,6 +65,10 @@ pub fn fill(text: Str, language: Language, facts: [Fact], numerals: Numerals) ->
     .map(span => Span { ..span, is_pinned: span.is_phone and is_mixed })
 }
 
+pub fn finished(text: Str, language: Language, facts: [Fact], numerals: Numerals) -> Text {
+  fill(text, language, facts, numerals).map(span => span.marked(language)).join("")
+}
+
 fn typed_spans(words: Str) -> List<Span> {
   split_at_phones(without_controls(words)).map(it => Span { text: it.text, is_phone: it.is_phone })
 }

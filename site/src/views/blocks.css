@@ -31,7 +31,7 @@ header { display: flex; align-items: center; margin-bottom: -0.375rem; padding-i
 h3 { display: flex; flex: 1; align-items: center; gap: 0.5rem; font-size: 0.9rem; color: var(--primary-text) }
 
 .block-title { padding-inline: var(--gutter) }
-.block-title :global(textarea) { font-weight: 700 }
+.block-title :global(:is(textarea, .as-read)) { font-weight: 700 }
 
 .add-block { display: flex; flex-wrap: wrap; align-items: center; gap: 0.5rem }
 

@@ -9,7 +9,10 @@
 .question { display: flex; flex-wrap: wrap; align-items: center; justify-content: space-between; gap: 0.5rem }
 .question p { font-weight: 600; color: var(--stale) }
 
-/* A count of changed paragraphs says nothing about a single line. */
-.changes :global(.prose-toolbar) { display: none }
-.changes :global(del) { margin-inline-end: 0.3em }
-.changes { margin-bottom: 0.375rem }
+.before, .after { overflow-wrap: anywhere }
+.before { color: var(--muted-foreground) }
+.after { margin-bottom: 0.375rem }
+
+del, ins { padding-inline: 0.15rem; border-radius: 0.2rem }
+del { background: light-dark(#f8cfc9, #5e2a24) }
+ins { background: light-dark(#c5ebcf, #1f4d30) }

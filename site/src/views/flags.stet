@@ -1,8 +1,7 @@
 // Says what's wrong with a line, and lets someone confirm it.
+import diff
 import icons { Icon }
 import locale
-import extra/diff_view
-import extra/prose_diff
 import ../desk
 import ../phrases { language_name, page_language, say }
 import ../rules/direction { after_phone, before_phone, without_controls }
@@ -49,12 +48,7 @@ view Review(pair: Pair, name: Str, has_doubts: Bool) {
         for language in Language.all {
           <div lang={language.code} dir={language.direction}>
             if pair.is_stale_in(language.other()) {
-              <diff_view.Prose
-                class="changes"
-                before={prose_diff.from_text(pair.confirmed.get(language))}
-                after={prose_diff.from_text(pair.text.get(language))}
-                whole_text={true}
-              />
+              <Changes pair={pair} language={language}/>
             }
           </div>
         }
@@ -71,6 +65,33 @@ view Review(pair: Pair, name: Str, has_doubts: Bool) {
       </button>
     </div>
   </div>
+}
+
+// Shows the confirmed wording above the present one. Run together, a 2 that became a 4 would read
+// as 24.
+view Changes(pair: Pair, language: Language) {
+  before = wording.finished(pair.confirmed.get(language), language, [], :western)
+  after = wording.finished(pair.text.get(language), language, [], :western)
+  segments = diff.words(before, after)
+
+  <p class="before">
+    for at, segment in segments key at {
+      if segment.kind == :removed {
+        <del>{segment.text}</del>
+      } else if segment.kind != :added {
+        {segment.text}
+      }
+    }
+  </p>
+  <p class="after">
+    for at, segment in segments key at {
+      if segment.kind == :added {
+        <ins>{segment.text}</ins>
+      } else if segment.kind != :removed {
+        {segment.text}
+      }
+    }
+  </p>
 }
 
 fn is_new(pair: Pair) -> Bool { pair.confirmed.english.is_empty() }

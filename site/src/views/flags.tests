@@ -12,6 +12,8 @@ test "a stale line shows what changed, and stays stale until it's confirmed" {
     "The English has changed. Does the Arabic still match?",
   ]
   expect tab.name_of(css(".stale textarea")) == arabic_gate
+  expect tab.texts(css(".review .sides p"))
+    == ["Mafraq community centre, gate 2", "Mafraq community centre, gate 4"]
   expect tab.has_text(css(".review del"), "2") and tab.has_text(css(".review ins"), "4")
 
   tab.type(arabic_gate, "البوابة ٤")

@@ -23,6 +23,11 @@ header { display: flex; flex-wrap: wrap; align-items: center; justify-content: s
 .paper { width: min(100cqw, 100cqh * 210 / 297 - 1px); margin-inline: auto }
 .paper :global(#poster) { display: block; width: 100%; height: auto }
 
+/* The zoom buttons would cover a corner of the poster. */
+@media (hover: hover) {
+  .paper:not(:hover, :focus-within) :global(button) { opacity: 0 }
+}
+
 .actions { display: flex; flex-wrap: wrap; align-items: center; justify-content: center; gap: 0.5rem }
 .actions small { flex: 1 1 9rem }
 

@@ -10,10 +10,24 @@
 
 .wording { position: relative; display: grid; grid-template: 1fr / minmax(0, 1fr) }
 
-textarea { min-height: 0; max-height: none; padding-block: 0.4rem; line-height: 1.5rem; resize: none }
+textarea, .as-read { grid-area: 1 / 1; padding: 0.4rem 0.625rem; line-height: 1.5rem }
+textarea { min-height: 0; max-height: none; resize: none }
 textarea:not(:hover, :focus) { border-color: color-mix(in srgb, var(--input) 55%, var(--card)) }
 textarea::placeholder { font-weight: 400; opacity: 0.7 }
-textarea:lang(ar) { font-size: 1.08em }
+:is(textarea, .as-read):lang(ar) { font-size: 1rem }
+
+.as-read { border: 1px solid transparent; white-space: pre-wrap; overflow-wrap: anywhere; pointer-events: none }
+textarea:focus + .as-read { visibility: hidden }
+textarea:not(:focus):has(+ .as-read) { color: transparent }
+
+.phone { white-space: nowrap }
+
+.shared {
+  padding: 0.1rem 0.35rem;
+  border-radius: 0.35rem;
+  color: var(--primary-text);
+  background: color-mix(in srgb, var(--primary) 14%, transparent);
+}
 
 .wording.stale textarea { border-color: var(--stale); background: var(--stale-wash) }
 

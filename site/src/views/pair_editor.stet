@@ -83,11 +83,26 @@ view Side(pair: Pair, language: Language, name: Str) {
       on.keydown={_ = @list.press(event)}
       on.blur={@list.close()}
     ></textarea>
+    <AsRead text={pair.text.get(language)} language={language}/>
     <combobox.Listbox list={@list} popup_label={say(:shared_facts)}>
       view row(fact) { <FactChoice fact={fact} language={language}/> }
     </combobox.Listbox>
     if @is_stale { <span class="stale-tag">{say(:stale)}</span> }
   </div>
+}
+
+// Covers a field until it has the focus, to show its facts filled in and its phone numbers in
+// order.
+view AsRead(text: Str, language: Language) {
+  live spans = wording.fill(text, language, desk.notice.facts, desk.notice.numerals)
+
+  if @spans.any(span => span.is_fact or span.is_pinned) {
+    <div class="as-read" lang={language.code} aria-hidden="true">
+      for at, span in @spans key at {
+        <span class.shared={span.is_fact} class.phone={span.is_phone}>{span.marked(language)}</span>
+      }
+    </div>
+  }
 }
 
 view FactChoice(fact: Fact, language: Language) {

@@ -39,3 +39,12 @@ test "a phone number that's typed in Arabic is shown as readers will see it" {
   tab.type(arabic_gate, "هاتف 079 555 0100")
   expect without_controls(flags(tab, gate)[0]).ends_with("readers will see 079 555 0100.")
 }
+
+test "a field shows its facts' values, except while it's being edited" {
+  tab = open_ready()
+  tab.type("Value of opens", "08:15")
+  expect tab.texts(css("#line-5 .as-read"))
+    == ["From 8:15 am to 2:30 pm", "من ٨:١٥ صباحًا إلى ٢:٣٠ ظهرًا"]
+  tab.click("Schedule line 2 in Arabic")
+  expect tab.texts(css("#line-5 .as-read")) == ["From 8:15 am to 2:30 pm"]
+}
