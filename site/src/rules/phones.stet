@@ -42,9 +42,11 @@ pub fn split_at_phones(sentence: Str) -> List<Stretch> {
   chars = sentence.char_list()
   var stretches = List<Stretch>(), words = "", at = 0
   while at < chars.size {
-    run = chars[at..at + max(digit_run_size(chars[at..]), 1)]
-    at += run.size
-    if not looks_like_phone(run) {
+    figure = figure_size(chars[at..])
+    size = if figure > 0 { figure } else { max(digit_run_size(chars[at..]), 1) }
+    run = chars[at..at + size]
+    at += size
+    if figure > 0 or not looks_like_phone(run) {
       words.add(Text.from_chars(run))
       continue
     }
@@ -61,8 +63,8 @@ pub fn split_at_phones(sentence: Str) -> List<Stretch> {
 fn digit_run_size(chars: [Char]) -> Int {
   var at = 0, size = 0
   while at < 2 and chars.get(at) is some('(' | '+') { at += 1 }
-  while chars.get(at) is some(char) and is_digit(char) {
-    size = at + 1
+  while chars.get(at) is some(char) and is_digit(char) and figure_size(chars[at..]) == 0 {
+    size = at + (chars[at..].find_where(it => not is_digit(it)) else (chars.size - at))
     at = size + gap_size(chars[size..])
   }
 
@@ -78,15 +80,42 @@ fn gap_size(chars: [Char]) -> Int {
   chars.find_where(char => not (is_space(char) or is_dash(char) or char is '(' | ')')) else 0
 }
 
-fn looks_like_phone(run: [Char]) -> Bool {
-  if run.count(is_digit) < fewest_digits_in_a_sentence { return false }
-  if western(run[0]) is '0' | '+' | '(' { return true }
+// How many characters at the start are a time, a date or an amount, such as 9:30, 4/3/2027 or
+// 10,000. No part of one belongs to a phone number beside it.
+fn figure_size(chars: [Char]) -> Int {
+  var size = 0
+  for at, char in chars {
+    if is_digit(char) {
+      size = at + 1
+    } else if at == 0 or char is not (':' | '/' | ',' | '\u{66b}' | '\u{66c}') {
+      break
+    }
+  }
 
-  // Arabic reads a range such as 1000-2000 from the right, so that has to be left alone.
-  groups = unicode.split_where(Text.from_chars(run), char => not is_digit(char))
-  is_range = run.any(is_dash) and groups.count(group => not group.is_empty()) == 2
-  not is_range
+  // A lone slash, or a mark after a long group, more likely parts two phone numbers.
+  first_mark = chars[..size].find_where(char => not is_digit(char)) else return 0
+  is_date = chars[..size].count(char => char == '/') == 2 and size <= 10
+  if is_date or (chars[first_mark] != '/' and first_mark <= 3) { size } else { 0 }
 }
+
+fn looks_like_phone(run: [Char]) -> Bool {
+  if run.count(is_digit) < fewest_digits_in_a_sentence or is_range(run) { return false }
+  western(run[0]) is '0' | '+' | '(' or run.any(char => is_space(char) or is_dash(char))
+}
+
+// Arabic reads a range such as 1000-2000 or 08.00-14.00 from the right, so it's left alone. What
+// could be either, such as 555-1234, is taken for a phone number, where a mistake does more harm.
+fn is_range(run: [Char]) -> Bool {
+  dash = run.find_where(is_dash) else return false
+  (from, to) = (in_western(run[..dash]), in_western(run[dash + 1..]))
+  are_numbers = (from + to).bytes.all(byte => byte is '0'..='9' | '.')
+  are_numbers
+    and from.size == to.size
+    and from < to
+    and (from.has('.') or not from.starts_with("0"))
+}
+
+fn in_western(chars: [Char]) -> Text { Text.from_chars(chars.map(western)).trim() }
 
 fn is_keypad_digit(char: Char) -> Bool { char is '0'..='9' }
 fn is_space(char: Char) -> Bool { char is ' ' | '\u{a0}' | '\u{2009}' | '\u{202f}' }

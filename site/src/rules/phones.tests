@@ -39,8 +39,20 @@ test "ranges, times and short numbers aren't phone numbers" {
   expect phones_in(each("البطاقات 1000-2000", "١٠٠ – ٢٠٠", "08:00 - 14:00", "25 kg", "+(")) == []
 }
 
+test "no phone number is made from the ends of dates, times and amounts" {
+  expect phones_in(
+    each("1/3/2027 - 15/3/2027", "٤/٣/٢٠٢٧ ١٠:٣٠", "100,000 - 200,000", "08.00 - 14.00", "250.000")
+  ) == []
+  expect phones_in("9:00 - 079 555 0100 10:30") == ["079 555 0100"]
+}
+
+test "a local number isn't mistaken for a range, or two numbers for a date" {
+  expect phones_in("555-1234 or 117-117 or 0800-2222") == ["555-1234", "117-117", "0800-2222"]
+  expect phones_in("079 555 0100{each("/", ",")}078 555 0101") == ["079 555 0100", "078 555 0101"]
+}
+
 test "splitting loses nothing" (picks: List<u8>) {
-  alphabet = "0 1٢(+)-.م".char_list()
+  alphabet = "0 1٢(+)-.:/,م".char_list()
   sentence = Text.from_chars(picks.map(pick => alphabet[pick % alphabet.size]))
   expect split_at_phones(sentence).map(stretch => stretch.text).join("") == sentence
 }
