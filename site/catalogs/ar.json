@@ -7,6 +7,7 @@
   "site/src/phrases.Say.redo: Redo": "إعادة",
   "site/src/phrases.Say.cancel: Cancel": "إلغاء",
   "site/src/phrases.Say.notices: Notices menu": "قائمة الإعلانات",
+  "site/src/phrases.Say.unreadable: The notices saved in this browser couldn’t be read, so this is the example.": "تعذّرت قراءة الإعلانات المحفوظة في هذا المتصفح، لذا يظهر الإعلان التجريبي.",
   "site/src/phrases.Say.untitled: Untitled notice": "إعلان بلا عنوان",
   "site/src/phrases.Say.draft: Draft": "مسودة",
   "site/src/phrases.Say.new_notice: New notice": "إعلان جديد",

@@ -47,6 +47,9 @@ view Page() {
     <TopBar/>
     <main>
       <div class="editor">
+        if desk.is_unreadable {
+          <p class="alert warning" role="alert">{say(:unreadable)}</p>
+        }
         <FactsPanel/>
         <Blocks/>
       </div>

@@ -81,3 +81,12 @@ test "the whole poster is in view on a laptop, and nothing spills out on a phone
   tab.resize(360, 740)
   expect not tab.overflows_horizontally(css("html"))
 }
+
+test "random use never panics, or leaves a stale line in a notice that's called ready" {
+  set_time_limit(120s)
+  tab = steps.open_ready()
+  for _ in 0..8 {
+    tab.run_random_steps(10)
+    if tab.count(css(".stale-tag")) > 0 { expect tab.count(css(".readiness.ready")) == 0 }
+  }
+}

@@ -19,6 +19,7 @@ var last_change: Change? = none
 pub live notices = @store.value.notices
 pub live open = @store.value.find(@open_id)
 pub live notice = @open.notice
+pub live is_unreadable = @store.is_unreadable
 pub live can_undo = @history.can_undo()
 pub live can_redo = @history.can_redo()
 

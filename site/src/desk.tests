@@ -66,3 +66,10 @@ test "when storage is full, the page says so and goes on working" {
   expect tab.value(english_gate) == "Door 4" and is_draft(tab)
   expect tab.screen().contains("saved")
 }
+
+test "saved notices that can't be read are reported" {
+  tab = open_tab("/")
+  tab.store(:unsent, "notices", `{"notices": [], "last_used": 1, "next_id": 2}`)
+  tab.reload()
+  expect tab.has_text(css(".alert"), "couldn’t be read") and tab.count(css(".block")) == 4
+}

@@ -15,6 +15,7 @@ pub table Say                          | text: Literal? {
 
   // The office's notices.
   notices                              | `Notices menu`
+  unreadable                           | `The notices saved in this browser couldn’t be read, so this is the example.`
   untitled                             | `Untitled notice`
   draft                                | `Draft`
   new_notice                           | `New notice`

@@ -17,9 +17,11 @@ pub table mark(language: Language) -> Str {
 pub fn before_phone(language: Language) -> Text { mark(language) + left_to_right_override }
 pub fn after_phone(language: Language) -> Text { end_of_override + mark(language) }
 
-// Pasted text can carry direction controls, which would reorder the rest of its line.
+// Pasted text can carry direction controls, which would reorder the rest of its line. A word
+// processor's other controls, such as its line break, can't be in an SVG, so they become spaces.
 pub fn without_controls(text: Str) -> Text {
-  Text.from_chars(text.char_list().filter(char => not is_control(char)))
+  kept = text.char_list().filter(char => not is_control(char))
+  Text.from_chars(kept.map(char => if char < ' ' and char != '\n' { ' ' } else { char }))
 }
 
 fn is_control(char: Char) -> Bool {
@@ -32,3 +34,4 @@ pub fn is_right_to_left(char: Char) -> Bool {
 }
 
 expect without_controls("\u{202a}+962 79\u{202c}\u{200f}") == "+962 79"
+expect without_controls("a\u{b}b\tc\nd") == "a b c\nd"
