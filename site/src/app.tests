@@ -36,6 +36,22 @@ test "on the poster, each line is level with its partner and mirrors it" {
   }
 }
 
+test "the poster's tick boxes mirror each other, and each line is below the one before" {
+  tab = open_tab("/")
+  paper = tab.bounding_box(css("#poster > rect:first-child"))
+  left = tab.bounding_box(css("#poster [data-line='10'] .english .box"))
+  right = tab.bounding_box(css("#poster [data-line='10'] .arabic .box"))
+  expect is_near(left.x - paper.x, paper.x + paper.width - right.x - right.width)
+
+  for column in ["english", "arabic"] {
+    lines = tab.bounding_boxes(css("#poster .{column} text"))
+    expect lines.size > 11
+    for at in 1..lines.size {
+      expect lines[at].y + lines[at].height / 2.0 > lines[at - 1].y + lines[at - 1].height
+    }
+  }
+}
+
 test "a shared phone number reads from left to right in the poster's Arabic" {
   expect left_to_right(open_tab("/"), 8).starts_with("+962 6 555 0123")
 }

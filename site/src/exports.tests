@@ -41,6 +41,7 @@ test "each Copy and each link has its own language's message" {
   tab.click("Copy: English")
   expect (tab.copied() else "").contains("Where:\nGate 4\nFor help, call +962 6 555 0123\n")
   expect (tab.attribute(css("#message-english a"), "href") else "").contains("Gate%204")
+  expect (tab.attribute(css("#message-arabic a"), "href") else "").contains("%20%D9%A4")
   tab.click("Copy: Arabic")
   expect (tab.copied() else "").contains("\u{202d}+962 6 555 0123\u{202c}")
   expect tab.has_text(css("#message-arabic"), "البوابة ٤")
