@@ -10,13 +10,29 @@
 }
 
 .blocks :global(.sortable-row) { align-items: start; gap: 0; padding: 0; border: 0 }
-.blocks :global(.sortable-handle), .remove { flex: none; width: var(--gutter); height: 2.4rem; margin: 0 }
+
+.blocks :global(.sortable-handle), .remove {
+  flex: none;
+  width: var(--gutter);
+  height: 2.4rem;
+  margin: 0;
+}
 
 .blocks :global(.sortable-handle:not(:hover, :focus)) { opacity: 0.6 }
 
 .block-list { gap: 0.75rem }
-.block-list > :global(.sortable-row) { position: relative; border: 1px solid var(--border); border-radius: 0.75rem }
-.block-list > :global(.sortable-row > .sortable-handle) { position: absolute; top: 0.25rem; inset-inline-start: 0.25rem }
+
+.block-list > :global(.sortable-row) {
+  position: relative;
+  border: 1px solid var(--border);
+  border-radius: 0.75rem;
+}
+
+.block-list > :global(.sortable-row > .sortable-handle) {
+  position: absolute;
+  top: 0.25rem;
+  inset-inline-start: 0.25rem;
+}
 
 .block {
   display: grid;
@@ -27,8 +43,21 @@
   padding: 0.25rem 0.25rem 0.875rem;
 }
 
-header { display: flex; align-items: center; margin-bottom: -0.375rem; padding-inline-start: var(--gutter) }
-h3 { display: flex; flex: 1; align-items: center; gap: 0.5rem; font-size: 0.9rem; color: var(--primary-text) }
+header {
+  display: flex;
+  align-items: center;
+  margin-bottom: -0.375rem;
+  padding-inline-start: var(--gutter);
+}
+
+h3 {
+  display: flex;
+  flex: 1;
+  align-items: center;
+  gap: 0.5rem;
+  font-size: 0.9rem;
+  color: var(--primary-text);
+}
 
 .block-title { padding-inline: var(--gutter) }
 .block-title :global(:is(textarea, .as-read)) { font-weight: 700 }

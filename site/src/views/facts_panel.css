@@ -1,6 +1,13 @@
 .facts { display: grid; gap: 0.5rem }
 
-header { display: flex; flex-wrap: wrap; align-items: center; justify-content: space-between; gap: 0 0.75rem }
+header {
+  display: flex;
+  flex-wrap: wrap;
+  align-items: center;
+  justify-content: space-between;
+  gap: 0 0.75rem;
+}
+
 header h2 { font-size: 1rem }
 header p { flex: 1; font-size: 0.85rem }
 

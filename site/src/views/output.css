@@ -14,9 +14,24 @@
 .readiness p { display: grid; flex: 1 }
 .readiness small { color: var(--stale) }
 
-header { display: flex; flex-wrap: wrap; align-items: center; justify-content: space-between; gap: 0.5rem }
+header {
+  display: flex;
+  flex-wrap: wrap;
+  align-items: center;
+  justify-content: space-between;
+  gap: 0.5rem;
+}
 
-.panel { display: flex; flex: 1; flex-direction: column; gap: 0.75rem; min-height: 0; margin: 0; padding: 0; overflow-y: auto }
+.panel {
+  display: flex;
+  flex: 1;
+  flex-direction: column;
+  gap: 0.75rem;
+  min-height: 0;
+  margin: 0;
+  padding: 0;
+  overflow-y: auto;
+}
 
 /* The sheet is as large as it can be while all of it shows. */
 .wall { container-type: size; flex: 1; min-height: 22rem; overflow-y: auto }
@@ -28,7 +43,14 @@ header { display: flex; flex-wrap: wrap; align-items: center; justify-content: s
   .paper:not(:hover, :focus-within) :global(button) { opacity: 0 }
 }
 
-.actions { display: flex; flex-wrap: wrap; align-items: center; justify-content: center; gap: 0.5rem }
+.actions {
+  display: flex;
+  flex-wrap: wrap;
+  align-items: center;
+  justify-content: center;
+  gap: 0.5rem;
+}
+
 .actions small { flex: 1 1 9rem }
 
 .message { display: grid; gap: 0.5rem; margin-bottom: 0.5rem }

@@ -16,7 +16,13 @@ textarea:not(:hover, :focus) { border-color: color-mix(in srgb, var(--input) 55%
 textarea::placeholder { font-weight: 400; opacity: 0.7 }
 :is(textarea, .as-read):lang(ar) { font-size: 1rem }
 
-.as-read { border: 1px solid transparent; white-space: pre-wrap; overflow-wrap: anywhere; pointer-events: none }
+.as-read {
+  border: 1px solid transparent;
+  white-space: pre-wrap;
+  overflow-wrap: anywhere;
+  pointer-events: none;
+}
+
 textarea:focus + .as-read { visibility: hidden }
 textarea:not(:focus):has(+ .as-read) { color: transparent }
 
