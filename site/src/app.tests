@@ -1,4 +1,5 @@
 import test_tabs { BrowserTab, css, open_tab }
+import ./rules/digits { Numerals }
 import ./rules/direction { without_controls }
 import ./steps
 
@@ -12,6 +13,12 @@ fn left_to_right(tab: BrowserTab, id: Int) -> Text {
   (shown, boxes) = (tab.texts(words), tab.bounding_boxes(words))
   order = List.filled_by(shown.size, at => at).sorted_by(at => boxes[at].x)
   order.map(at => without_controls(shown[at])).join(" ")
+}
+
+// What the notes about phone numbers say under the line about the gate.
+fn phone_notes(tab: BrowserTab) -> List<Text> {
+  steps.flags(tab, steps.gate)
+    .filter_map(flag => without_controls(try flag.cut_text("readers will see ").1))
 }
 
 test "the first visit shows the example as a draft" {
@@ -61,6 +68,37 @@ test "so does a typed one, in any numerals, and it leaves its neighbors in their
   for phone in ["079 555 0100", "٠٧٩ ٥٥٥ ٠١٠٠", "+۹۶۲ ۶ ۵۵۵"] {
     tab.type(steps.arabic_gate, "هاتف {phone} / 24")
     expect left_to_right(tab, steps.gate).words().list().join(" ") == "24 / {phone} هاتف"
+  }
+}
+
+test "slashes, a spaced plus and stars show as typed in the poster, the editor and the message" {
+  set_time_limit(120s)
+  tab = open_tab("/")
+  numerals = each(Numerals.western, Numerals.eastern)
+  for typed in ["06/400 8000", "06-5550123/4", "0795550123/4", "+ 962 79 555 0123", "*123*4#"] {
+    phone = numerals.write(typed)
+    held = "\u{202d}{phone}\u{202c}"
+    tab.type(steps.arabic_gate, "اتصل {phone}")
+    expect left_to_right(tab, steps.gate) == "{phone} اتصل"
+    expect phone_notes(tab) == ["{phone}."]
+    expect tab.texts(css("#line-7 .as-read .phone"))[0].contains(held)
+    tab.click("Text messages")
+    expect tab.texts(css("#message-arabic p"))[0].contains(held)
+    tab.click("Poster")
+  }
+}
+
+test "two full numbers keep their own order, and two dates still run from the right" {
+  tab = open_tab("/")
+  for numerals in Numerals.all {
+    (first, second) = (numerals.write("079 555 0100"), numerals.write("078 555 0101"))
+    tab.type(steps.arabic_gate, "اتصل {first}/{second}")
+    expect left_to_right(tab, steps.gate).starts_with("{second} / {first}")
+    expect phone_notes(tab) == ["{first}.", "{second}."]
+
+    tab.type(steps.arabic_gate, numerals.write("من 1/3/2027 - 15/3/2027"))
+    expect left_to_right(tab, steps.gate) == numerals.write("15/3/2027 - 1/3/2027 من")
+    expect phone_notes(tab) == []
   }
 }
 
