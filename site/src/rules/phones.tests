@@ -1,3 +1,6 @@
+import sim { one_of }
+import ./digits { Numerals }
+
 fn shown(typed: Str) -> Text? { Text.from_chars(try read_phone(typed)) }
 
 fn phones_in(sentence: Str) -> List<Text> {
@@ -55,4 +58,63 @@ test "splitting loses nothing" (picks: List<u8>) {
   alphabet = "0 1٢(+)-.:/,م".char_list()
   sentence = Text.from_chars(picks.map(pick => alphabet[pick % alphabet.size]))
   expect split_at_phones(sentence).map(stretch => stretch.text).join("") == sentence
+}
+
+// Puts a digit in place of each x, and one that isn't 0 or 1 in place of each n.
+fn drawn(pattern: Str) -> Text {
+  pattern.char_list()
+    .map(char => match char {
+      'x' => "{Sim.below(10)}"
+      'n' => "{2 + Sim.below(8)}"
+      else => "{char}"
+    })
+    .join("")
+}
+
+// A Jordanian number, in any mix of the ways in which people write one.
+fn drawn_number() -> Text {
+  gaps = [" ", "-", ".", "/", " - ", " / ", "/ "]
+  area = one_of(["2", "3", "5", "6", "77", "78", "79"])
+  country = one_of(["+962", "+ 962", "00962", "(+962)", "(+ 962)", "+ (962)", "( +962 )"])
+  code = one_of(["0{area}", "(0{area})", "{country}{one_of(gaps)}{area}", "{country} (0){area}"])
+  gap = one_of([" ", "-", ".", "/"])
+  local =
+    one_of(["nxxxxxx", "nxx{gap}xxxx", "nxx{gap}20xx", "nxxx{gap}xxx", "n xxx xxx", "nxx xx xx"])
+  endings = one_of(["/x", "/xx", "/xxxx"]).repeat(Sim.below(4))
+  drawn(code + one_of(gaps) + local + endings)
+}
+
+fn drawn_service_code() -> Text {
+  start = one_of(["*", "#", "**", "*#"]) + one_of(["xx", "xxx"])
+  drawn(start + one_of(["*x", "*xxxx", "*079 xxx xxxx"]).repeat(Sim.below(3)) + "#")
+}
+
+test "every phone number is found whole, and takes nothing from its sentence" (numerals: Numerals) {
+  for _ in 0..20 {
+    phone = numerals.write(if Sim.below(5) == 4 { drawn_service_code() } else { drawn_number() })
+    before = one_of(["", "اتصل ", "هاتف:", "* ", "9:00 - ", "4/3/2027 ", "24/7 ", "هاتف/"])
+    after = one_of(["", ".", "، شكرًا", " 10:30", " 15/3/2027", " 2027/3/15", " / 24", " (24 ساعة)"])
+    expect phones_in(numerals.write(before + phone + after)) == [phone]
+  }
+}
+
+test "no phone number is cut in two, whatever numbers are beside it" (numerals: Numerals) {
+  for _ in 0..20 {
+    numbers = List.filled_by(1 + Sim.below(3), _ => numerals.write(drawn_number()))
+    before = numerals.write(one_of(["", "1- ", "911 - ", "البوابة 2 "]))
+    sentence = before + numbers.join(one_of(["/", " / ", " - ", ",", "، "]))
+    found = phones_in(sentence)
+    expect (sentence, numbers.filter(number => not found.any(it => it.contains(number))))
+      == (sentence, [])
+  }
+}
+
+test "dates and times with slashes are never taken for a phone number" (numerals: Numerals) {
+  for _ in 0..20 {
+    form =
+      one_of(["n/n/2027", "0n/0n/2027", "1x/0n/27", "2027/0n/1x", "1448/n/n", "0n/0n", "0n/2027"])
+    dates = List.filled_by(1 + Sim.below(3), _ => form).join(one_of([" - ", "-", " ", "، "]))
+    time = one_of(["", " 9", " 0n:30", " 08:00/14:00", " الساعة 08.00/14.00"])
+    expect phones_in(numerals.write(drawn(dates + time))) == []
+  }
 }
