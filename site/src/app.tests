@@ -81,8 +81,8 @@ test "slashes, a spaced plus and stars show as typed in the poster, the editor a
     tab.type(steps.arabic_gate, "اتصل {phone}")
     expect left_to_right(tab, steps.gate) == "{phone} اتصل"
     expect phone_notes(tab) == ["{phone}."]
+    tab.click("Text messages")  // The editor shows the finished line once the focus has left it.
     expect tab.texts(css("#line-7 .as-read .phone"))[0].contains(held)
-    tab.click("Text messages")
     expect tab.texts(css("#message-arabic p"))[0].contains(held)
     tab.click("Poster")
   }

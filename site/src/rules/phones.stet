@@ -9,6 +9,9 @@ const most_digits = 15
 // In a sentence, anything shorter than a hotline such as 117 117 is taken for ordinary numbers.
 const fewest_digits_in_a_sentence = 6
 
+const jordan = "962"
+const digits_in_a_mobile = 10
+
 // Returns the number as it's grouped, in the digits of a keypad, or none if it isn't one.
 pub fn read_phone(typed: Str) -> List<Char>? {
   // No digit is lost, added or moved.
@@ -42,11 +45,10 @@ pub fn split_at_phones(sentence: Str) -> List<Stretch> {
   chars = sentence.char_list()
   var stretches = List<Stretch>(), words = "", at = 0
   while at < chars.size {
-    figure = figure_size(chars[at..])
-    size = if figure > 0 { figure } else { max(digit_run_size(chars[at..]), 1) }
+    (size, is_phone) = first_piece(chars[at..])
     run = chars[at..at + size]
     at += size
-    if figure > 0 or not looks_like_phone(run) {
+    if not is_phone {
       words.add(Text.from_chars(run))
       continue
     }
@@ -59,12 +61,62 @@ pub fn split_at_phones(sentence: Str) -> List<Stretch> {
   stretches.filter(stretch => not stretch.text.is_empty())
 }
 
+// Returns the size of the number or the character at the start, and whether it's a phone number.
+fn first_piece(chars: [Char]) -> (Int, Bool) {
+  if service_code_size(chars) is some(code) { return (code, true) }
+  figure = max(figure_size(chars), short_date_size(chars))
+  if figure > 0 { return (figure, false) }
+
+  var run = chars[..digit_run_size(chars)]
+  if run.is_empty() { return (1, false) }
+
+  // Whatever a slash joins to a phone number is part of it, like the other ending in 06-5550123/4.
+  var size = run.size, is_phone = looks_like_phone(run)
+  while joined_by_slash(run, chars[size..]) is some(next) {
+    run = next
+    size += 1 + run.size
+    is_phone = is_phone or looks_like_phone(run)
+  }
+
+  if begins_with_and(chars[..size]) { (1, false) } else { (size, is_phone) }
+}
+
+// A plus with a space after it only means "and", unless an international number follows.
+fn begins_with_and(run: [Char]) -> Bool {
+  if run[0] != '+' or not is_space(run[1]) { return false }
+  code = first_group(run[lead_size(run)..])
+  code != jordan and (run.count(is_digit) <= digits_in_a_mobile or code.starts_with("0"))
+}
+
+// Returns the digits after the slash that `rest` begins with, unless they stand by themselves.
+fn joined_by_slash(run: [Char], rest: [Char]) -> [Char]? {
+  after = try rest.strip_prefix(['/'])
+  group = group_size(after)
+  if group == 0 or is_time_or_full_date(after) { return none }
+
+  next = after[..max(digit_run_size(after), group)]
+  if is_another_number(next, run) { none } else { next }
+}
+
+// When in doubt this says no, since two numbers that are held together each keep their order.
+fn is_another_number(next: [Char], before: [Char]) -> Bool {
+  if first_group(next).starts_with("00{jordan}") { return true }
+  if not fewest_digits_in_a_sentence <= next.count(is_digit) <= digits_in_a_mobile { return false }
+  if complete_number_size(next) == next.size { return next.count(char => char == '/') <= 1 }
+  before.count(is_digit) >= fewest_digits_in_a_sentence
+    and (before.count(is_digit) > digits_in_a_mobile or not is_international(before))
+    and (group_size(next) >= 3 or not next.any(is_space))
+    and not next.has('/')
+}
+
 // How many characters at the start are groups of digits, as in "(+962) 6 400-8000".
 fn digit_run_size(chars: [Char]) -> Int {
-  var at = 0, size = 0
-  while at < 2 and chars.get(at) is some('(' | '+') { at += 1 }
-  while chars.get(at) is some(char) and is_digit(char) and figure_size(chars[at..]) == 0 {
-    size = at + (chars[at..].find_where(it => not is_digit(it)) else (chars.size - at))
+  var size = complete_number_size(chars) else 0
+  var at = if size > 0 { size + gap_size(chars[size..]) } else { lead_size(chars) }
+  while group_size(chars[at..]) > 0 {
+    number = complete_number_size(chars[at..])
+    if number is none and figure_size(chars[at..]) > 0 { break }
+    size = at + (number else group_size(chars[at..]))
     at = size + gap_size(chars[size..])
   }
 
@@ -72,6 +124,76 @@ fn digit_run_size(chars: [Char]) -> Int {
   opening = chars[..size].find_last_where(char => char == '(') else return size
   if chars[opening..size].has(')') { return size }
   chars[..opening].find_last_where(is_digit).map(last => last + 1) else 0
+}
+
+// How many characters at the start are a number that has its area code and all of its digits. Such
+// a number is never cut, even where a part of it looks like a date, as in 06 / 555 2010/1/2.
+fn complete_number_size(chars: [Char]) -> Int? {
+  var at = lead_size(chars), dialed = ""
+  if chars[..at].has('+') { dialed.push('+') }
+  while dialed.size <= most_digits {
+    group = first_group(chars[at..])
+    if group.is_empty() or is_time_or_full_date(chars[at..]) { break }
+    dialed.add(group)
+    end = at + group.size
+    number = try without_prefix(dialed)
+
+    // After its prefix, a mobile number has nine digits, and Jordan's others have eight.
+    if group.size > 1 and number.size == if number.starts_with("7") { 9 } else { 8 } { return end }
+
+    at = end + gap_size(chars[end..])
+    if chars.get(at) is some('/' | '.') { at += 1 + gap_size(chars[at + 1..]) }
+    if dialed == "0" or not can_go_on(number, group, chars[end..at], chars[at..]) { break }
+  }
+
+  none
+}
+
+// Takes off the 0 or the country's code. Returns none if there's neither.
+fn without_prefix(dialed: Str) -> Str? {
+  rest = dialed.strip_prefix("+{jordan}") else dialed.strip_prefix("00{jordan}") else dialed
+  if rest == dialed { dialed.strip_prefix("0") } else { rest.strip_prefix("0") else rest }
+}
+
+// Whether an unfinished number, which ends in `group`, can go on across this gap. Dates and
+// endings, as in 02/3 - 05/3 or /0124 - 06, could otherwise add up to the length of one.
+fn can_go_on(number: Str, group: Str, gap: [Char], rest: [Char]) -> Bool {
+  // Only a mobile's local number can begin with 0.
+  follows_other_code = number.size == 1 or (number.size == 3 and gap.has('/'))
+  if follows_other_code and first_group(rest).starts_with("0") { return false }
+
+  if number.size <= 2 or group.size == 3 { return true }
+  if not gap.has('/') { return gap.size == 1 }
+
+  // What's left are 0800 / 22222 and 079/5550/123.
+  group.size == 4 and (number.size == 3 or (number.size <= 6 and gap.size == 1))
+}
+
+// How many characters at the start are a code for a keypad, such as *123*4# or *#06#.
+fn service_code_size(chars: [Char]) -> Int? {
+  signs = try chars.first_items(3).find_where(char => char is not ('*' | '#'))
+  if signs == 0 or not is_digit(chars[signs]) { return none }
+  for at in signs..chars.size {
+    char = chars[at]
+    if char == '#' and not is_space(chars[at - 1]) and group_size(chars[at + 1..]) == 0 {
+      return at + 1
+    }
+
+    if not (is_digit(char) or is_space(char) or is_dash(char) or char is '*' | '#' | '+') { break }
+  }
+
+  none
+}
+
+// How many characters at the start could come before the first group, as in "+" or "(+ ".
+fn lead_size(chars: [Char]) -> Int {
+  var at = 0
+  for _ in 0..2 {
+    if chars.get(at) is not some('(' | '+') { break }
+    at += 1 + (chars[at + 1..].find_where(char => not is_space(char)) else 0)
+  }
+
+  at
 }
 
 // How many characters at the start could be between two groups, as in "." or " - ".
@@ -92,13 +214,45 @@ fn figure_size(chars: [Char]) -> Int {
     }
   }
 
-  // A lone slash, or a mark after a long group, more likely parts two phone numbers.
+  // Any other slash, or a mark after a long group, is more likely in or between phone numbers.
   first_mark = chars[..size].find_where(char => not is_digit(char)) else return 0
-  is_date = chars[..size].count(char => char == '/') == 2 and size <= 10
-  if is_date or (chars[first_mark] != '/' and first_mark <= 3) { size } else { 0 }
+  if is_date(chars[..size]) or (chars[first_mark] != '/' and first_mark <= 3) { size } else { 0 }
 }
 
+fn is_date(figure: [Char]) -> Bool {
+  if figure.size > 10 { return false }
+  [first, month, last] = figure.split_where(char => char == '/') else return false
+  month.size <= 2
+    and if is_year(first) { last.size <= 2 } else { first.size <= 2 and last.size >= 2 }
+}
+
+// Whether the start is a figure that can't be read as the end of a phone number. 4/03/2012 345 can,
+// with another number after it.
+fn is_time_or_full_date(chars: [Char]) -> Bool {
+  figure = chars[..figure_size(chars)]
+  if not is_date(figure) { return figure.has(':') }
+  rest = chars[figure.size..]
+  is_year(figure.last_items(4)) and group_size(rest[gap_size(rest)..]) != 3
+}
+
+// How many characters at the start are a date in two parts, such as 15/3 or 03/2027.
+fn short_date_size(chars: [Char]) -> Int {
+  slash = group_size(chars)
+  if slash is not 1..=2 or chars.get(slash) != '/' { return 0 }
+  second = chars[slash + 1..].first_items(group_size(chars[slash + 1..]))
+  is_short_date = (second.size is 1..=2 or is_year(second)) and complete_number_size(chars) is none
+  if is_short_date { slash + 1 + second.size } else { 0 }
+}
+
+// The first range is for the Hijri calendar.
+fn is_year(group: [Char]) -> Bool {
+  in_western(group).parse_digits(10) is some(1400..=1499 | 1900..=2099)
+}
+
+fn is_international(run: [Char]) -> Bool { run.has('+') or first_group(run).starts_with("00") }
+
 fn looks_like_phone(run: [Char]) -> Bool {
+  if complete_number_size(run) is not none { return true }
   if run.count(is_digit) < fewest_digits_in_a_sentence or is_range(run) { return false }
   western(run[0]) is '0' | '+' | '(' or run.any(char => is_space(char) or is_dash(char))
 }
@@ -115,6 +269,8 @@ fn is_range(run: [Char]) -> Bool {
     and (from.has('.') or not from.starts_with("0"))
 }
 
+fn group_size(chars: [Char]) -> Int { chars.find_where(char => not is_digit(char)) else chars.size }
+fn first_group(chars: [Char]) -> Text { in_western(chars[..group_size(chars)]) }
 fn in_western(chars: [Char]) -> Text { Text.from_chars(chars.map(western)).trim() }
 
 fn is_keypad_digit(char: Char) -> Bool { char is '0'..='9' }

@@ -29,6 +29,7 @@ test "a phone number is found in a sentence, however it's grouped" {
     "+962.79.555",
     "117 117",
     "962-79-555",
+    "00962.2-2000000",
   )
   expect phones_in("اتصل على {phone}. شكرًا") == [phone]
 }
@@ -52,6 +53,38 @@ test "no phone number is made from the ends of dates, times and amounts" {
 test "a local number isn't mistaken for a range, or two numbers for a date" {
   expect phones_in("555-1234 or 117-117 or 0800-2222") == ["555-1234", "117-117", "0800-2222"]
   expect phones_in("079 555 0100{each("/", ",")}078 555 0101") == ["079 555 0100", "078 555 0101"]
+}
+
+test "a slash parts two numbers only if each is full" {
+  numbers = each(
+    ["06/400 8000", "06/400 8001"],
+    ["06-5550123/4", "+962 79 555 0100"],
+    ["00962 79/555 0100", "00962 78/555 0101"],
+    ["02 2000000/0/0/0", "00962 77 / 2000000"],
+    ["06-5550123/4", "03/2012 345"],
+    ["06 555 01 23", "03/2012 345"],
+    ["02 2000000/0700/1000", "02/2000000"],
+    ["079 555 0100", "117 117"],
+    ["0049 30/1234567", "079 555 0100"],
+  )
+  expect phones_in("{numbers[0]}/{numbers[1]}") == [numbers[0], numbers[1]]
+}
+
+test "endings that begin with 0 don't begin another number" {
+  phone = each("02 2000000/01", "02 2000000/0010/0000/0000", "02 2000000/0000/0010/0000")
+  expect phones_in("{phone} 2027/3/15") == [phone]
+  expect phones_in("02 200 2000/0700/0000 / 24") == ["02 200 2000/0700/0000"]
+  expect phones_in("02 2000000/00 - 077 2000/000") == ["02 2000000/00 - 077 2000/000"]
+
+  second = "(02) 200 2000/1/2"
+  expect phones_in("02 2000000/0524 - {second}") == ["02 2000000/0524 - {second}"]
+  expect phones_in("02 2000000/01/00/{second}") == ["02 2000000/01/00", second]
+}
+
+test "a plus, a star or a hash with another meaning isn't part of a phone number" {
+  expect phones_in(each("100 + 250000", "أرز + 10251-10500", "5*3", "#4", "*100* #إغاثة")) == []
+  expect phones_in("079 555 0100 + 078 555 0101") == ["079 555 0100", "078 555 0101"]
+  expect phones_in("اتصل + 963 11 555 0123") == ["+ 963 11 555 0123"]
 }
 
 test "splitting loses nothing" (picks: List<u8>) {
@@ -103,9 +136,8 @@ test "no phone number is cut in two, whatever numbers are beside it" (numerals: 
     numbers = List.filled_by(1 + Sim.below(3), _ => numerals.write(drawn_number()))
     before = numerals.write(one_of(["", "1- ", "911 - ", "البوابة 2 "]))
     sentence = before + numbers.join(one_of(["/", " / ", " - ", ",", "، "]))
-    found = phones_in(sentence)
-    expect (sentence, numbers.filter(number => not found.any(it => it.contains(number))))
-      == (sentence, [])
+    found = phones_in(sentence).join(" | ")
+    for number in numbers { expect found.contains(number) }
   }
 }
 

@@ -23,6 +23,11 @@ test "facts and phone numbers aren't split, or parted from their punctuation" {
     == ["Call ", "079 555 0123, ", "or come at ", "9:00 am."]
 }
 
+test "nor is a phone number that has a slash or a spaced plus" {
+  phone = each("06/400 8000", "06 / 400 8000/1", "+ 962 79 555 0123")
+  expect read_back(broken("Call {phone} now", 8)) == ["Call ", "{phone} ", "now"]
+}
+
 test "a word that's too wide gets smaller type" {
   expect broken("see " + "w".repeat(20), 10).map(line => line.size) == [20, 10]
 }
