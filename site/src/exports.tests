@@ -1,9 +1,7 @@
-import test_tabs { BrowserTab, becomes_true, css, open_tab }
-import ./steps { arabic_gate, english_gate, open_ready, rewrite_gate }
+import test_tabs { becomes_true, css, open_tab }
+import ./steps { arabic_gate, english_gate, open_ready, rewrite_gate, status }
 
 with test_tabs
-
-fn status(tab: BrowserTab) -> List<Text> { tab.texts(css(".readiness p > *")) }
 
 test "a stale line shuts every export, and confirming it opens them" {
   tab = open_tab("/")

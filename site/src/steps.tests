@@ -25,6 +25,8 @@ pub fn flags(tab: BrowserTab, id: Int) -> List<Text> {
   tab.texts(css("#flags-{id} :is(.flag, .question p)"))
 }
 
+pub fn status(tab: BrowserTab) -> List<Text> { tab.texts(css(".readiness p > *")) }
+
 pub fn is_draft(tab: BrowserTab) -> Bool { tab.is_visible(css("#poster .stamp")) }
 
 pub fn on_poster(tab: BrowserTab, id: Int, language: Language) -> Text {

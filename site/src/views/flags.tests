@@ -1,6 +1,6 @@
 import test_tabs { css, open_tab }
 import ../steps {
-  arabic_gate, english_gate, flags, gate, is_draft, on_poster, open_ready, rewrite_gate,
+  arabic_gate, english_gate, flags, gate, is_draft, on_poster, open_ready, rewrite_gate, status,
 }
 
 with test_tabs
@@ -40,6 +40,32 @@ test "numbers that differ can be confirmed, and stay flagged" {
   tab.type(arabic_gate, "البوابات ۵، ٢")
   tab.click("Confirm anyway: Address line 1")
   expect flags(tab, gate) == ["The same numbers come in a different order."] and not is_draft(tab)
+}
+
+test "facts that have changed places are flagged until they're put in order, and block nothing" {
+  tab = open_ready()
+  reordered = "The same shared facts come in a different order."
+  tab.type("Schedule line 2 in Arabic", `من {النهاية} إلى {البداية}`)
+  expect flags(tab, 5) == [reordered, "The Arabic has changed. Does the English still match?"]
+
+  tab.click("Confirm anyway: Schedule line 2")
+  expect flags(tab, 5) == [reordered] and tab.is_enabled("Print or save as PDF")
+  expect status(tab)
+    == ["Ready to export", "1 confirmed line has shared facts in a different order."]
+  tab.click("Show me")
+  expect tab.is_focused("Schedule line 2 in English")
+
+  tab.type("Schedule line 2 in Arabic", `من {البداية} إلى {النهاية}`)
+  tab.click("Confirm: Schedule line 2")
+  expect flags(tab, 5) == [] and status(tab) == ["Ready to export"]
+}
+
+test "a date may change places with a time, and only a fact's first mention counts" {
+  tab = open_tab("/")
+  rewrite_gate(tab, `{date} at {opens}`, `{البداية} يوم {التاريخ}`)
+  expect flags(tab, gate) == []
+  rewrite_gate(tab, `{opens} to {closes}, so come at {opens}`, `من {البداية} إلى {النهاية}`)
+  expect flags(tab, gate) == []
 }
 
 test "a line with one language can't be confirmed" {
