@@ -44,6 +44,37 @@ fn fact_problem(
   }
 }
 
+// Whether a line has a flag that someone may confirm anyway.
+pub fn has_doubts(pair: Pair, facts: [Fact]) -> Bool {
+  // Nobody is told in one language that the doors open when the other says that they close.
+  claim if any_changed_places(
+    parse(pair.text.english, facts),
+    parse(pair.text.arabic, facts),
+    facts,
+  ) {
+    result or any problem in problems(pair, facts) { problem != :stale }
+  }
+
+  number_mismatch(pair.text) is not none
+}
+
+spec fn any_changed_places(english: [Part], arabic: [Part], facts: [Fact]) -> Bool {
+  any one in 0..facts.size {
+    any other in 0..facts.size {
+      facts[one].kind == facts[other].kind
+        and comes_first(:mention(one), :mention(other), english)
+        and comes_first(:mention(other), :mention(one), arabic)
+    }
+  }
+}
+
+// Both are there, and a reader meets `one` without having met `other`.
+spec fn comes_first(one: Part, other: Part, parts: [Part]) -> Bool {
+  parts.has(other) and any at in 0..parts.size {
+    parts[at] == one and every met in 0..=at { parts[met] != other }
+  }
+}
+
 // This flags a line and doesn't block it, since Arabic often says "two" with no numeral at all.
 pub fn number_mismatch(text: Both<Text>) -> Mismatch? {
   numbers.compare(typed_words(text.english), typed_words(text.arabic))

@@ -34,7 +34,7 @@ pub view Flags(pair: Pair, name: Str) {
       <p class="flag quiet"><Icon name={icons.phone}/>{say(:typed_phone(number))}</p>
     }
     if @problems.has(:stale) {
-      <Review pair={pair} name={name} has_doubts={@mismatch is not none}/>
+      <Review pair={pair} name={name} has_doubts={review.has_doubts(pair, desk.notice.facts)}/>
     }
   </div>
 }

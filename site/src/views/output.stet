@@ -51,7 +51,7 @@ pub view Output() {
 
 view Readiness() {
   live unfinished = review.unfinished(desk.notice)
-  live flagged = desk.notice.pairs().filter(pair => review.number_mismatch(pair.text) is not none)
+  live flagged = desk.notice.pairs().filter(pair => review.has_doubts(pair, desk.notice.facts))
 
   <div class="readiness" class.ready={@is_ready}>
     <Icon name={if @is_ready { icons.circle_check } else { icons.lock }}/>
