@@ -61,6 +61,7 @@
   "site/src/phrases.Say.numbers_differ: The numbers differ.": "الأرقام مختلفة.",
   "site/src/phrases.Say.only_in: Only the {language} has {list}.": "في النسخة {language} وحدها: {list}.",
   "site/src/phrases.Say.numbers_reordered: The same numbers come in a different order.": "الأرقام نفسها وردت بترتيب مختلف.",
+  "site/src/phrases.Say.facts_reordered: The same shared facts come in a different order.": "المعلومات المشتركة نفسها وردت بترتيب مختلف.",
   "site/src/phrases.Say.typed_phone: A phone number can look reversed as you type, but readers will see {number}.": "قد يظهر رقم الهاتف معكوسًا أثناء الكتابة، لكن القراء سيرونه هكذا: {number}.",
   "site/src/phrases.Say.confirm: Confirm": "تأكيد",
   "site/src/phrases.Say.confirm_anyway: Confirm anyway": "تأكيد رغم ذلك",
@@ -70,6 +71,7 @@
   "site/src/phrases.Say.preview: Preview": "المعاينة",
   "site/src/phrases.Say.ready: Ready to export": "جاهز للتصدير",
   "site/src/phrases.Say.flagged: {n, plural, one {# confirmed line has} other {# confirmed lines have}} numbers that differ.": "الأرقام مختلفة في {n, plural, zero {# سطر مؤكد} one {سطر مؤكد واحد} two {سطرين مؤكدين} few {# أسطر مؤكدة} many {# سطرًا مؤكدًا} other {# سطر مؤكد}}.",
+  "site/src/phrases.Say.flagged_facts: {n, plural, one {# confirmed line has} other {# confirmed lines have}} shared facts in a different order.": "ترتيب المعلومات المشتركة مختلف في {n, plural, zero {# سطر مؤكد} one {سطر مؤكد واحد} two {سطرين مؤكدين} few {# أسطر مؤكدة} many {# سطرًا مؤكدًا} other {# سطر مؤكد}}.",
   "site/src/phrases.Say.blocked: {n, plural, =0 {There’s nothing to export yet} one {# line needs attention before export} other {# lines need attention before export}}": "{n, plural, zero {لا شيء للتصدير بعد} one {تلزم مراجعة سطر واحد قبل التصدير} two {تلزم مراجعة سطرين قبل التصدير} few {تلزم مراجعة # أسطر قبل التصدير} many {تلزم مراجعة # سطرًا قبل التصدير} other {تلزم مراجعة # سطر قبل التصدير}}",
   "site/src/phrases.Say.ink: Poster colour": "لون الملصق",
   "site/src/phrases.Say.teal: Teal": "أخضر مزرق",

@@ -76,6 +76,7 @@ pub table Say                          | text: Literal? {
   numbers_differ                       | `The numbers differ.`
   only_in(language: Text, list: Text)  | `Only the {language} has {list}.`
   numbers_reordered                    | `The same numbers come in a different order.`
+  facts_reordered                      | `The same shared facts come in a different order.`
   typed_phone(number: Text)            | `A phone number can look reversed as you type, but readers will see {number}.`
   confirm                              | `Confirm`
   confirm_anyway                       | `Confirm anyway`
@@ -87,6 +88,7 @@ pub table Say                          | text: Literal? {
   preview                              | `Preview`
   ready                                | `Ready to export`
   flagged(n: Int)                      | `{n, plural, one {# confirmed line has} other {# confirmed lines have}} numbers that differ.`
+  flagged_facts(n: Int)                | `{n, plural, one {# confirmed line has} other {# confirmed lines have}} shared facts in a different order.`
   blocked(n: Int)                      | `{n, plural, =0 {There’s nothing to export yet} one {# line needs attention before export} other {# lines need attention before export}}`
   ink                                  | `Poster colour`
   teal                                 | `Teal`

@@ -18,6 +18,12 @@ pub type Problem =
 pub fn problems(pair: Pair, facts: [Fact]) -> List<Problem> {
   claim result.is_empty() == is_sound(pair, facts)
 
+  // Confirming can't clear a problem with the facts.
+  claim if every problem in result { problem == :stale } {
+    shares_its_facts(parse(pair.text.english, facts), parse(pair.text.arabic, facts), facts)
+      and shares_its_facts(parse(pair.text.arabic, facts), parse(pair.text.english, facts), facts)
+  }
+
   if pair.is_blank() { return [:unwritten] }
   if pair.is_blank_in(:english) { return [:untranslated(:english)] }
   if pair.is_blank_in(:arabic) { return [:untranslated(:arabic)] }
@@ -55,8 +61,40 @@ pub fn has_doubts(pair: Pair, facts: [Fact]) -> Bool {
     result or any problem in problems(pair, facts) { problem != :stale }
   }
 
-  number_mismatch(pair.text) is not none
+  number_mismatch(pair.text) is not none or are_facts_reordered(pair.text, facts)
 }
+
+// Whether both sides mention the same facts, and first mention two of one kind in a different
+// order. A date that changes places with a time is just grammar.
+pub fn are_facts_reordered(text: Both<Text>, facts: [Fact]) -> Bool {
+  spec in_english = parse(text.english, facts)
+  spec in_arabic = parse(text.arabic, facts)
+  spec are_the_same = every position in 0..facts.size {
+    in_english.has(:mention(position)) == in_arabic.has(:mention(position))
+  }
+
+  claim result == (are_the_same and any_changed_places(in_english, in_arabic, facts))
+
+  english = first_mentions(text.english, facts)
+  arabic = first_mentions(text.arabic, facts)
+  positions = List.filled_by(facts.size, position => position)
+  positions.all(it => (english[it] is none) == (arabic[it] is none))
+    and positions.any(
+      one => positions.any(
+        other => facts[one].kind == facts[other].kind
+          and is_before(english[one], english[other])
+          and is_before(arabic[other], arabic[one])
+      )
+    )
+}
+
+// For each fact, the first part of the text that mentions it.
+fn first_mentions(text: Str, facts: [Fact]) -> List<Int?> {
+  parts = parse(text, facts)
+  List.filled_by(facts.size, position => parts.find(:mention(position)))
+}
+
+fn is_before(one: Int?, other: Int?) -> Bool { one is some(a) and other is some(b) and a < b }
 
 spec fn any_changed_places(english: [Part], arabic: [Part], facts: [Fact]) -> Bool {
   any one in 0..facts.size {

@@ -1,3 +1,4 @@
+import ./facts { FactKind }
 import ./helpers { example, example_saying }
 import ./language { texts }
 import ./starters
@@ -46,4 +47,15 @@ test "numbers that differ can be confirmed, and a fact's name isn't one" {
   expect is_ready(example_saying("2 blankets", "بطانيتان"))
   expect number_mismatch(texts("2 blankets", "بطانيتان")) is not none
   expect number_mismatch(texts(`On {day 2}`, `في {اليوم الثاني}`)) is none
+}
+
+test "facts of one kind that change places are flagged, and can be confirmed" (kind: FactKind) {
+  known = ["a", "b", "c"].map(name => Fact { kind, names: texts(name, "{name}ع"), entry: "" })
+  expect are_facts_reordered(texts(`{a} {b} {c}`, `{aع} {cع} {b}`), known)
+  expect are_facts_reordered(texts(`{a} {b} {a}`, `{b} {a} {b}`), known)
+  expect not are_facts_reordered(texts(`{c} {a} {c}`, `{cع} {cع} {a}`), known)
+
+  // A fact that's left out has a flag of its own.
+  expect not are_facts_reordered(texts(`{a} {b} {c}`, `{b} {a}`), known)
+  expect is_ready(example_saying(`{opens} to {closes}`, `{النهاية} إلى {البداية}`))
 }

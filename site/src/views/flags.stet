@@ -29,6 +29,11 @@ pub view Flags(pair: Pair, name: Str) {
         <Icon name={icons.equal_not}/>{describe_numbers(mismatch)}
       </p>
     }
+    if review.are_facts_reordered(pair.text, desk.notice.facts) {
+      <p class="flag" class.quiet={not pair.is_stale()}>
+        <Icon name={icons.arrow_left_right}/>{say(:facts_reordered)}
+      </p>
+    }
     for at, phone in @typed_phones key at {
       number = before_phone(page_language()) + phone.text + after_phone(page_language())
       <p class="flag quiet"><Icon name={icons.phone}/>{say(:typed_phone(number))}</p>

@@ -52,6 +52,8 @@ pub view Output() {
 view Readiness() {
   live unfinished = review.unfinished(desk.notice)
   live flagged = desk.notice.pairs().filter(pair => review.has_doubts(pair, desk.notice.facts))
+  live for_numbers = @flagged.count(pair => review.number_mismatch(pair.text) is not none)
+  live for_facts = @flagged.count(pair => review.are_facts_reordered(pair.text, desk.notice.facts))
 
   <div class="readiness" class.ready={@is_ready}>
     <Icon name={if @is_ready { icons.circle_check } else { icons.lock }}/>
@@ -59,7 +61,8 @@ view Readiness() {
       <b>
         {say(if @is_ready { :ready } else { :blocked(@unfinished.size) })}
       </b>
-      if @is_ready and not @flagged.is_empty() { <small>{say(:flagged(@flagged.size))}</small> }
+      if @is_ready and @for_numbers > 0 { <small>{say(:flagged(@for_numbers))}</small> }
+      if @is_ready and @for_facts > 0 { <small>{say(:flagged_facts(@for_facts))}</small> }
     </p>
     if (@unfinished + @flagged).first() is some(pair) {
       <button class="small" on.click={go_to(pair)}>{say(:show_me)}</button>
