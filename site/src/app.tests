@@ -21,6 +21,10 @@ fn phone_notes(tab: BrowserTab) -> List<Text> {
     .filter_map(flag => without_controls(try flag.cut_text("readers will see ").1))
 }
 
+fn bold_words(tab: BrowserTab) -> List<Text> {
+  tab.texts(css("#poster [data-line='7'] [font-weight='700']")).map(word => without_controls(word))
+}
+
 test "the first visit shows the example as a draft" {
   tab = open_tab("/")
   expect tab.is_visible(css("#poster .stamp"))
@@ -99,6 +103,40 @@ test "two full numbers keep their own order, and two dates still run from the ri
     tab.type(steps.arabic_gate, numerals.write("من 1/3/2027 - 15/3/2027"))
     expect left_to_right(tab, steps.gate) == numerals.write("15/3/2027 - 1/3/2027 من")
     expect phone_notes(tab) == []
+  }
+}
+
+test "a range is plain, has no note, and runs from the right" {
+  tab = open_tab("/")
+  numerals = each(Numerals.western, Numerals.eastern)
+  for typed in ["9751-10000", "1-10000", "9751 - 10000"] {
+    range = numerals.write(typed)
+    tab.type(steps.english_gate, "Tokens {range}")
+    tab.type(steps.arabic_gate, "الأرقام {range}")
+    expect bold_words(tab) == [] and phone_notes(tab) == []
+    expect tab.texts(css("#poster [data-line='7'] .arabic text")) == ["الأرقام {range}"]
+  }
+
+  expect left_to_right(tab, steps.gate) == numerals.write("10000 - 9751 الأرقام")
+}
+
+test "what could be a range or a local number is held left to right, isn't bold, and has a note" {
+  set_time_limit(120s)
+  tab = open_tab("/")
+  numerals = each(Numerals.western, Numerals.eastern)
+  for (typed, could_be_range) in [
+    ("751-1000", true), ("555-1234", true), ("0800-2222", false), ("117-117", false),
+  ] {
+    number = numerals.write(typed)
+    tab.type(steps.english_gate, "No. {number}")
+    tab.type(steps.arabic_gate, "رقم {number}")
+    expect tab.has_text(css("#poster [data-line='7'] .arabic"), "\u{202d}{number}\u{202c}")
+    if could_be_range {
+      expect bold_words(tab) == []
+      expect phone_notes(tab) == ["{number}. If it’s a range, write it with إلى."]
+    } else {
+      expect bold_words(tab) == [number, number] and phone_notes(tab) == ["{number}."]
+    }
   }
 }
 
