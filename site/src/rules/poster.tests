@@ -1,3 +1,5 @@
+import sim { one_of }
+import ./digits { Numerals }
 import ./helpers { example, example_saying, gate }
 
 // Every character is half as wide as the type is high.
@@ -26,6 +28,26 @@ test "facts and phone numbers aren't split, or parted from their punctuation" {
 test "nor is a phone number that has a slash or a spaced plus" {
   phone = each("06/400 8000", "06 / 400 8000/1", "+ 962 79 555 0123")
   expect read_back(broken("Call {phone} now", 8)) == ["Call ", "{phone} ", "now"]
+}
+
+fn drawn_digits() -> Text {
+  List.filled_by(1 + Sim.below(7), _ => "{Sim.below(10)}").join("")
+}
+
+test "two whole numbers and a dash are set by one rule, at any length" (numerals: Numerals) {
+  for _ in 0..40 {
+    (first, second) = (drawn_digits(), drawn_digits())
+    is_rising = (first.to_int() else panic("digits")) < (second.to_int() else panic("digits"))
+    is_range = is_rising and not first.starts_with("0")
+    is_phone = not is_range and first.size + second.size >= 6
+    is_held = is_phone or (first.size == 3 and second.size == 4)
+
+    text = numerals.write("الأرقام {first}{one_of(["-", "–", " - "])}{second}{one_of(["", "."])}")
+    setting = Setting { language: :arabic, size: 20, is_bold: false, room: 1000 }
+    words = break_lines(wording.fill(text, :arabic, [], numerals), setting, typewriter)[0].words
+    expect (text, words.any(word => word.is_bold)) == (text, is_phone)
+    expect (text, words.any(word => word.text.contains("\u{202d}"))) == (text, is_held)
+  }
 }
 
 test "a word that's too wide gets smaller type" {
