@@ -63,6 +63,7 @@
   "site/src/phrases.Say.numbers_reordered: The same numbers come in a different order.": "الأرقام نفسها وردت بترتيب مختلف.",
   "site/src/phrases.Say.facts_reordered: The same shared facts come in a different order.": "المعلومات المشتركة نفسها وردت بترتيب مختلف.",
   "site/src/phrases.Say.typed_phone: A phone number can look reversed as you type, but readers will see {number}.": "قد يظهر رقم الهاتف معكوسًا أثناء الكتابة، لكن القراء سيرونه هكذا: {number}.",
+  "site/src/phrases.Say.range_advice: If it’s a range, write it with إلى.": "إن كان نطاقًا من الأرقام فاكتبه بكلمة «إلى».",
   "site/src/phrases.Say.confirm: Confirm": "تأكيد",
   "site/src/phrases.Say.confirm_anyway: Confirm anyway": "تأكيد رغم ذلك",
   "site/src/phrases.Say.labeled: {action}: {item}": "{action}: {item}",

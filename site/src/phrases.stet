@@ -78,6 +78,7 @@ pub table Say                          | text: Literal? {
   numbers_reordered                    | `The same numbers come in a different order.`
   facts_reordered                      | `The same shared facts come in a different order.`
   typed_phone(number: Text)            | `A phone number can look reversed as you type, but readers will see {number}.`
+  range_advice                         | `If it’s a range, write it with إلى.`
   confirm                              | `Confirm`
   confirm_anyway                       | `Confirm anyway`
   labeled(action: Text, item: Text)    | `{action}: {item}`

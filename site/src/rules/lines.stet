@@ -41,8 +41,9 @@ fn clusters(spans: [Span], setting: Setting) -> List<Cluster> {
   var done = List<Cluster>(), open = Cluster {}
   for span in spans {
     is_whole = span.is_fact or span.is_phone
+    is_bold = setting.is_bold or (is_whole and not span.could_be_range)
     for text in cut_after_spaces(span.marked(setting.language)) {
-      open.words.push(Word { text: text.replace("\n", " "), is_bold: setting.is_bold or is_whole })
+      open.words.push(Word { text: text.replace("\n", " "), is_bold })
       if not is_whole and text.bytes.last() is some(' ' | '\n') {
         done.push(replace(edit open, Cluster { begins_line: text.ends_with("\n") }))
       }

@@ -38,7 +38,9 @@ pub fn read_phone(typed: Str) -> List<Char>? {
   if fewest_digits <= phone.count(is_keypad_digit) <= most_digits { phone } else { none }
 }
 
-pub data Stretch { text: Text, is_phone: Bool }
+// A phone number that `could_be_range` is held in order like any other, since that mistake does
+// less harm, but it isn't made to stand out.
+pub data Stretch { text: Text, is_phone: Bool, could_be_range: Bool = false }
 
 // Cuts a sentence into its phone numbers and the words around them.
 pub fn split_at_phones(sentence: Str) -> List<Stretch> {
@@ -54,7 +56,11 @@ pub fn split_at_phones(sentence: Str) -> List<Stretch> {
     }
 
     stretches.push(Stretch { text: replace(edit words, ""), is_phone: false })
-    stretches.push(Stretch { text: Text.from_chars(run), is_phone: true })
+    stretches.push(Stretch {
+      text: Text.from_chars(run),
+      is_phone: true,
+      could_be_range: counts_up(run),
+    })
   }
 
   stretches.push(Stretch { text: words, is_phone: false })
@@ -103,7 +109,7 @@ fn is_another_number(next: [Char], before: [Char]) -> Bool {
   if first_group(next).starts_with("00{jordan}") { return true }
   if not fewest_digits_in_a_sentence <= next.count(is_digit) <= digits_in_a_mobile { return false }
   if complete_number_size(next) == next.size { return next.count(char => char == '/') <= 1 }
-  before.count(is_digit) >= fewest_digits_in_a_sentence
+  (before.count(is_digit) >= fewest_digits_in_a_sentence or is_range(before))
     and (before.count(is_digit) > digits_in_a_mobile or not is_international(before))
     and (group_size(next) >= 3 or not next.any(is_space))
     and not next.has('/')
@@ -257,16 +263,31 @@ fn looks_like_phone(run: [Char]) -> Bool {
   western(run[0]) is '0' | '+' | '(' or run.any(char => is_space(char) or is_dash(char))
 }
 
-// Arabic reads a range such as 1000-2000 or 08.00-14.00 from the right, so it's left alone. What
-// could be either, such as 555-1234, is taken for a phone number, where a mistake does more harm.
+// Arabic reads a range such as 1-10000 or 08.00-14.00 from the right, so it's left alone. Three
+// digits and then four could be a local number, such as 555-1234.
 fn is_range(run: [Char]) -> Bool {
-  dash = run.find_where(is_dash) else return false
-  (from, to) = (in_western(run[..dash]), in_western(run[dash + 1..]))
+  (from, to) = ends_of(run) else return false
+  if not run.has('.') { return counts_up(run) and (from.size, to.size) != (3, 4) }
+
   are_numbers = (from + to).bytes.all(byte => byte is '0'..='9' | '.')
   are_numbers
     and from.size == to.size
     and from < to
     and (from.has('.') or not from.starts_with("0"))
+}
+
+// Whether it's just two whole numbers and a dash, and the first is smaller and doesn't begin
+// with 0.
+fn counts_up(run: [Char]) -> Bool {
+  (from, to) = ends_of(run) else return false
+  (from + to).bytes.all(byte => byte.is_digit())
+    and not from.starts_with("0")
+    and from.pad_start(to.size, fill: '0') < to.pad_start(from.size, fill: '0')
+}
+
+fn ends_of(run: [Char]) -> (Text, Text)? {
+  dash = try run.find_where(is_dash)
+  (in_western(run[..dash]), in_western(run[dash + 1..]))
 }
 
 fn group_size(chars: [Char]) -> Int { chars.find_where(char => not is_digit(char)) else chars.size }

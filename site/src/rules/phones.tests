@@ -55,6 +55,16 @@ test "a local number isn't mistaken for a range, or two numbers for a date" {
   expect phones_in("079 555 0100{each("/", ",")}078 555 0101") == ["079 555 0100", "078 555 0101"]
 }
 
+test "two numbers are a range, or could be one, only if they stand alone" {
+  phone = each("079 555-1234", "06/400-8000", "06-40-08000", "555-1234/5", "+962-795550123")
+  expect split_at_phones(phone) == [Stretch { text: phone, is_phone: true }]
+
+  schedule = split_at_phones(["1-750", "751-1000", "1001-1250"].join(each("/", "، ")))
+  expect schedule.filter(it => it.is_phone)
+    == [Stretch { text: "751-1000", is_phone: true, could_be_range: true }]
+  expect phones_in("1-{"9".repeat(30)}") == []
+}
+
 test "a slash parts two numbers only if each is full" {
   numbers = each(
     ["06/400 8000", "06/400 8001"],

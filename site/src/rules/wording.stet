@@ -43,7 +43,13 @@ pub fn typed_words(text: Str) -> Text {
 }
 
 // A piece of finished text. One that `is_pinned` is a phone number whose order has to be held.
-pub data Span { text: Text, is_fact: Bool = false, is_phone: Bool = false, is_pinned: Bool = false }
+pub data Span {
+  text: Text,
+  is_fact: Bool = false,
+  is_phone: Bool = false,
+  could_be_range: Bool = false,
+  is_pinned: Bool = false,
+}
 
 // The text as the poster and the messages both show it.
 pub fn Span.marked(self, language: Language) -> Text {
@@ -70,7 +76,8 @@ pub fn finished(text: Str, language: Language, facts: [Fact], numerals: Numerals
 }
 
 fn typed_spans(words: Str) -> List<Span> {
-  split_at_phones(without_controls(words)).map(it => Span { text: it.text, is_phone: it.is_phone })
+  split_at_phones(without_controls(words))
+    .map(it => Span { text: it.text, is_phone: it.is_phone, could_be_range: it.could_be_range })
 }
 
 fn fact_span(fact: Fact, language: Language, numerals: Numerals) -> Span {

@@ -36,7 +36,8 @@ pub view Flags(pair: Pair, name: Str) {
     }
     for at, phone in @typed_phones key at {
       number = before_phone(page_language()) + phone.text + after_phone(page_language())
-      <p class="flag quiet"><Icon name={icons.phone}/>{say(:typed_phone(number))}</p>
+      advice = if phone.could_be_range { " {say(:range_advice)}" } else { "" }
+      <p class="flag quiet"><Icon name={icons.phone}/>"{say(:typed_phone(number))}{advice}"</p>
     }
     if @problems.has(:stale) {
       <Review pair={pair} name={name} has_doubts={review.has_doubts(pair, desk.notice.facts)}/>
