@@ -141,6 +141,18 @@ test "every phone number is found whole, and takes nothing from its sentence" (n
   }
 }
 
+test "so is one with any country's code, or with Jordan's and no plus" (numerals: Numerals) {
+  for _ in 0..20 {
+    var pattern = one_of(["+nxx", "+ nxx", "00nxx", "+nx", "962"]) + one_of([" ", "-"]) + "nx"
+    for group in one_of(["nxxxxxx", "nxx xxxx", "nx xxxxx"]).words() {
+      pattern.add(one_of([" ", "-", "/"]) + group)
+    }
+
+    phone = numerals.write(drawn(pattern))
+    expect phones_in("اتصل {phone}.") == [phone]
+  }
+}
+
 test "no phone number is cut in two, whatever numbers are beside it" (numerals: Numerals) {
   for _ in 0..20 {
     numbers = List.filled_by(1 + Sim.below(3), _ => numerals.write(drawn_number()))
