@@ -84,7 +84,10 @@ fn first_piece(chars: [Char]) -> (Int, Bool) {
     is_phone = is_phone or looks_like_phone(run)
   }
 
-  if begins_with_and(chars[..size]) { (1, false) } else { (size, is_phone) }
+  whole = chars[..size]
+  if begins_with_and(whole) { return (1, false) }
+  is_long = whole.has('/') and whole.count(is_digit) > digits_in_a_mobile
+  (size, is_phone or (is_long and is_international(whole)))
 }
 
 // A plus with a space after it only means "and", unless an international number follows.
@@ -106,8 +109,9 @@ fn joined_by_slash(run: [Char], rest: [Char]) -> [Char]? {
 
 // When in doubt this says no, since two numbers that are held together each keep their order.
 fn is_another_number(next: [Char], before: [Char]) -> Bool {
-  if first_group(next).starts_with("00{jordan}") { return true }
-  if not fewest_digits_in_a_sentence <= next.count(is_digit) <= digits_in_a_mobile { return false }
+  count = next.count(is_digit)
+  if count < fewest_digits_in_a_sentence { return false }
+  if count > digits_in_a_mobile { return first_group(next).starts_with("00{jordan}") }
   if complete_number_size(next) == next.size { return next.count(char => char == '/') <= 1 }
   (before.count(is_digit) >= fewest_digits_in_a_sentence or is_range(before))
     and (before.count(is_digit) > digits_in_a_mobile or not is_international(before))
@@ -255,7 +259,10 @@ fn is_year(group: [Char]) -> Bool {
   in_western(group).parse_digits(10) is some(1400..=1499 | 1900..=2099)
 }
 
-fn is_international(run: [Char]) -> Bool { run.has('+') or first_group(run).starts_with("00") }
+fn is_international(run: [Char]) -> Bool {
+  code = first_group(run[lead_size(run)..])
+  run.has('+') or code == jordan or (code.starts_with("00") and code.size > 2)
+}
 
 fn looks_like_phone(run: [Char]) -> Bool {
   if complete_number_size(run) is not none { return true }

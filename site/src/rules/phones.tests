@@ -30,6 +30,8 @@ test "a phone number is found in a sentence, however it's grouped" {
     "117 117",
     "962-79-555",
     "00962.2-2000000",
+    "+963 11/5550123",
+    "962 20 20/00962",
   )
   expect phones_in("اتصل على {phone}. شكرًا") == [phone]
 }
