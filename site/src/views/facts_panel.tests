@@ -40,6 +40,21 @@ test "a date is pointed out once it has passed" {
   expect remarks(tab)[0] == "This date has passed."
 }
 
+test "a date is spelled out on its card, in the page's language and the notice's numerals" {
+  tab = open_ready()
+  spelled = css(".fact .spelled")
+  tab.type("Value of date", "")
+  expect tab.texts(spelled) == []
+  tab.type("Value of date", "2027-01-12")
+  expect tab.texts(spelled) == ["Tuesday 12 January 2027"]
+  expect remarks(tab)[0] == "This date has passed."
+
+  tab.click("عربي")
+  expect tab.texts(spelled) == ["الثلاثاء ١٢ كانون الثاني ٢٠٢٧"]
+  tab.click("123")
+  expect tab.texts(spelled) == ["الثلاثاء 12 كانون الثاني 2027"]
+}
+
 test "a new fact can be used, and can be removed while it isn't" {
   tab = open_ready()
   tab.click("Add a fact")
