@@ -42,6 +42,8 @@ ul {
   color: var(--primary-text);
 }
 
+.spelled { font-size: 0.85rem }
+
 .fact footer { display: flex; align-items: center; justify-content: space-between }
 .doubt { color: var(--wrong) }
 

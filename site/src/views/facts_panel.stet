@@ -56,6 +56,10 @@ view FactCard(fact: Fact, line_count: Int, today: Date) {
       value={fact.entry}
       on.input={desk.apply(:enter_fact(fact.names.english, value))}
     />
+    // The browser chooses the field's order, so 01/12/2027 could be either of two days.
+    if fact.kind == :date and fact.value() is some(date) {
+      <p class="spelled">{date.spelled(page_language(), desk.notice.numerals)}</p>
+    }
     <footer>
       if doubt_about(fact, today) is some(doubt) {
         <small class="doubt">{doubt}</small>
