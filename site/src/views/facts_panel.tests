@@ -83,3 +83,18 @@ test "a name that's missing or taken is refused, and Cancel adds nothing" {
   tab.click("Cancel")
   expect remarks(tab).size == 4
 }
+
+fn name_heights(tab: BrowserTab) -> List<F64> {
+  tab.bounding_boxes(css(".fact .names > span")).map(box => box.height)
+}
+
+test "on a phone, the helpline's names keep their closing braces" {
+  tab = open_ready()
+  one_line = name_heights(tab)
+
+  // The second is what a scroll bar leaves of the first.
+  for width in [390, 375] {
+    tab.resize(width, 800)
+    expect name_heights(tab) == one_line
+  }
+}
