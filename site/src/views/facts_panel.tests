@@ -98,3 +98,23 @@ test "on a phone, the helpline's names keep their closing braces" {
     expect name_heights(tab) == one_line
   }
 }
+
+test "at any width, a name stays in its card, and is broken only if it's wider than that" {
+  set_time_limit(120s)
+  tab = open_ready()
+  for (english, arabic) in [("clinic phone", "هاتف العيادة"), ("w".repeat(30), "م")] {
+    tab.click("Add a fact")
+    name_fact(tab, english, arabic)
+  }
+
+  for width in 320..800 by 24 {
+    tab.resize(width, 800)
+    cards = tab.bounding_boxes(css(".fact .names"))
+    names = tab.bounding_boxes(css(".fact .names > span"))
+    expect names.size == 12
+    for at, name in names {
+      room = cards[at / 2].width
+      expect name.width <= room and (name.height == names[0].height or name.width == room)
+    }
+  }
+}
