@@ -33,8 +33,8 @@ ul {
 
 .names {
   display: flex;
-  justify-content: space-between;
-  gap: 0.5rem;
+  flex-wrap: wrap;
+  gap: 0 0.5rem;
   direction: ltr;
   overflow-wrap: anywhere;
   font-size: 0.85rem;
@@ -42,6 +42,7 @@ ul {
   color: var(--primary-text);
 }
 
+.names > span { flex: auto }
 .spelled { font-size: 0.85rem }
 
 .fact footer { display: flex; align-items: center; justify-content: space-between }
