@@ -113,10 +113,16 @@ fn is_another_number(next: [Char], before: [Char]) -> Bool {
   if count < fewest_digits_in_a_sentence { return false }
   if count > digits_in_a_mobile { return first_group(next).starts_with("00{jordan}") }
   if complete_number_size(next) == next.size { return next.count(char => char == '/') <= 1 }
-  (before.count(is_digit) >= fewest_digits_in_a_sentence or is_range(before))
-    and (before.count(is_digit) > digits_in_a_mobile or not is_international(before))
-    and (group_size(next) >= 3 or not next.any(is_space))
-    and not next.has('/')
+
+  // With no area code, it may be the rest of the number before, or an ending and what follows that.
+  needed = if is_international(before) {
+    digits_in_a_mobile + 1
+  } else {
+    fewest_digits_in_a_sentence
+  }
+
+  could_be_ending = next.has('/') or (group_size(next) < 3 and next.any(is_space))
+  (before.count(is_digit) >= needed or is_range(before)) and not could_be_ending
 }
 
 // How many characters at the start are groups of digits, as in "(+962) 6 400-8000".
@@ -233,7 +239,11 @@ fn is_date(figure: [Char]) -> Bool {
   if figure.size > 10 { return false }
   [first, month, last] = figure.split_where(char => char == '/') else return false
   month.size <= 2
-    and if is_year(first) { last.size <= 2 } else { first.size <= 2 and last.size >= 2 }
+    and if is_year(first) {
+      last.size <= 2
+    } else {
+      first.size <= 2 and (last.size == 2 or is_year(last))
+    }
 }
 
 // Whether the start is a figure that can't be read as the end of a phone number. 4/03/2012 345 can,
@@ -249,9 +259,12 @@ fn is_time_or_full_date(chars: [Char]) -> Bool {
 fn short_date_size(chars: [Char]) -> Int {
   slash = group_size(chars)
   if slash is not 1..=2 or chars.get(slash) != '/' { return 0 }
+
+  // Either part could be an area code.
+  if [0, slash + 1].any(at => complete_number_size(chars[at..]) is not none) { return 0 }
+
   second = chars[slash + 1..].first_items(group_size(chars[slash + 1..]))
-  is_short_date = (second.size is 1..=2 or is_year(second)) and complete_number_size(chars) is none
-  if is_short_date { slash + 1 + second.size } else { 0 }
+  if second.size is 1..=2 or is_year(second) { slash + 1 + second.size } else { 0 }
 }
 
 // The first range is for the Hijri calendar.

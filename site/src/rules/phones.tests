@@ -82,6 +82,11 @@ test "a slash parts two numbers only if each is full" {
   expect phones_in("{numbers[0]}/{numbers[1]}") == [numbers[0], numbers[1]]
 }
 
+test "a list's number and a slash don't make a date out of the area code after them" {
+  phone = each("06 555 0123", "06/400 8000", "06/4008 000", "06/4008000", "06.555.0123")
+  expect phones_in("1/{phone}") == [phone]
+}
+
 test "endings that begin with 0 don't begin another number" {
   phone = each("02 2000000/01", "02 2000000/0010/0000/0000", "02 2000000/0000/0010/0000")
   expect phones_in("{phone} 2027/3/15") == [phone]
