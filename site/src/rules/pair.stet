@@ -2,7 +2,6 @@
 // confirmed, so there's no "stale" flag for a handler to forget to set.
 import json { Json }
 import unicode
-import ./direction { without_controls }
 import ./language { Both, Language, texts }
 
 pub type Pair {
@@ -20,13 +19,37 @@ pub fn Pair.ready_made(id: Int, text: Both<Text>) -> Pair { Pair { id, text, con
 
 // A translation is stale if its counterpart has changed since the two were last confirmed.
 pub fn Pair.is_stale_in(self, language: Language) -> Bool {
+  claim result == match language {
+    :english => @text.arabic != @confirmed.arabic
+    :arabic => @text.english != @confirmed.english
+  }
+
   @text.get(language.other()) != @confirmed.get(language.other())
 }
 
 pub fn Pair.is_stale(self) -> Bool { @is_stale_in(:english) or @is_stale_in(:arabic) }
 
+// Whether a reader would see nothing on this side.
 pub fn Pair.is_blank_in(self, language: Language) -> Bool {
-  unicode.trim(without_controls(@text.get(language))).is_empty()
+  spec chars = (if language == :english { @text.english } else { @text.arabic }).char_list()
+  claim if any char in chars { is_plainly_visible(char) } { not result }
+  claim if every char in chars { is_plainly_invisible(char) } { result }
+
+  @text.get(language).char_list().all(shows_nothing)
+}
+
+fn shows_nothing(char: Char) -> Bool {
+  is_control = char is '\u{0}'..='\u{1f}' | '\u{7f}'..='\u{9f}'
+  is_control or char.is_space() or unicode.is_default_ignorable(char)
+}
+
+// ASCII's letters, digits and signs, and Arabic's.
+spec fn is_plainly_visible(char: Char) -> Bool { char is '!'..='~' | '\u{61f}'..='\u{6ff}' }
+
+// Spaces and controls, a soft hyphen, and the joiners and direction marks of pasted Arabic.
+spec fn is_plainly_invisible(char: Char) -> Bool {
+  char is '\u{0}'..=' ' | '\u{7f}'..='\u{a0}' | '\u{ad}' | '\u{61c}' | '\u{feff}'
+    or char is '\u{2000}'..='\u{200f}' | '\u{2028}'..='\u{202f}' | '\u{205f}'..='\u{206f}'
 }
 
 pub fn Pair.is_blank(self) -> Bool { @is_blank_in(:english) and @is_blank_in(:arabic) }
@@ -36,6 +59,7 @@ pub fn Pair.is_one_sided(self) -> Bool { @is_blank_in(:english) != @is_blank_in(
 pub fn Pair.write(edit self, language: Language, text: Str) {
   claim @text.get(language) == text
   claim @text.get(language.other()) == (old self).text.get(language.other())
+  claim @id == old @id and @confirmed == old @confirmed
 
   // An edit makes the other language stale, unless it puts back the very words that were confirmed.
   claim @is_stale_in(language.other()) == (text != (old self).confirmed.get(language))
@@ -48,7 +72,7 @@ pub fn Pair.write(edit self, language: Language, text: Str) {
 
 // `seen` is the wording that the person read, which another tab may have changed since.
 pub fn Pair.confirm(edit self, seen: Both<Text>) {
-  claim @text == old @text
+  claim @id == old @id and @text == old @text
   claim if seen == @text and not @is_one_sided() {
     not @is_stale()
   } else {

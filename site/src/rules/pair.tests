@@ -23,7 +23,7 @@ test "wording that has changed since it was read isn't confirmed" {
 
 test "a line can't be confirmed while one language shows nothing" {
   var pair = gate()
-  pair.write(:arabic, each("", " \n", "\u{a0}\u{200f}"))
+  pair.write(:arabic, each("", " \n", "\u{a0}\u{200f}", "\u{200b}", "\u{200d} \u{ad}", "\u{7f}"))
   pair.confirm(copy pair.text)
   expect pair.is_stale()
 }
