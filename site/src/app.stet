@@ -7,6 +7,8 @@ import ./desk
 import ./exports
 import ./phrases { say }
 import ./press
+import ./rules/notice { Notice }
+import ./rules/pair { Pair }
 import ./views/blocks { Blocks }
 import ./views/facts_panel { FactsPanel }
 import ./views/output { Output }
@@ -26,6 +28,10 @@ claim never uses Files.download except [
   exports.download_draft,
   press.address_of_drawing,
 ]
+
+// A line is only edited or confirmed through `Notice.apply`, whose claims say what that does.
+claim never uses Pair.write except [Notice.apply]
+claim never uses Pair.confirm except [Notice.apply]
 
 type Shortcut = undo | redo
 

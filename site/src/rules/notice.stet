@@ -47,16 +47,29 @@ pub type Change =
 
 // Reads a draft's file, and returns none if it isn't one that the page could have written.
 pub fn Notice.from_file(text: Str) -> Notice? {
+  claim if result is some(notice) {
+    every id: Int { notice.lines_with(id) <= 1 }
+  }
+
   found = try json.try_decode<Notice>(text)
   ids = found.pairs().map(pair => pair.id)
   if Set.of(ids).size < ids.size or ids.any(id => u32.of(id) is none) { return none }
+  prove every id: Int { ids.count_of(id) <= 1 }
+  prove every id: Int {
+    ids.count_of(id) == found.pairs().count(pair => pair.id == id)
+  }
 
   var rebuilt = Notice { ..found, facts: [] }
   for fact in found.facts { rebuilt.apply(:add_fact(fact)) }
   if rebuilt == found { found } else { none }
 }
 
-pub fn Notice.pairs(self) -> List<Pair> { @blocks.flat_map(block => block.pairs()) }
+pub fn Notice.pairs(self) -> List<Pair> {
+  claim result == @blocks.flat_map(block => [block.title] + block.lines)
+  claim every id: Int { result.count(pair => pair.id == id) == @lines_with(id) }
+
+  @blocks.flat_map(block => block.pairs())
+}
 
 // The first heading's title, if that has been written.
 pub fn Notice.title(self, language: Language) -> Text? {
@@ -67,7 +80,11 @@ pub fn Notice.title(self, language: Language) -> Text? {
 
 pub fn Notice.file_name(self) -> Text { (@title(:english) else "Notice").first_chars(60) }
 
-pub fn Notice.next_id(self) -> Int { (@pairs().map(pair => pair.id).max() else 0) + 1 }
+pub fn Notice.next_id(self) -> Int {
+  claim @lines_with(result) == 0 and @lines_with(result + 1) == 0
+
+  (@pairs().map(pair => pair.id).max() else 0) + 1
+}
 
 pub fn Notice.is_free_name(self, name: Str) -> Bool {
   is_valid_name(name) and not @facts.any(fact => fact.is_named(name))
@@ -84,19 +101,67 @@ pub fn Notice.uses_of(self, position: Size) -> Int {
 
 // A change to something that has gone does nothing.
 pub fn Notice.apply(edit self, change: Change) {
+  spec earlier = old self
+
+  // No line is lost or altered by a change to another.
+  claim every block in earlier.blocks {
+    every was in [block.title] + block.lines {
+      change.rewrites(was.id)
+        or change == :remove(was.id)
+        or change == :remove(block.title.id)
+        or @has_line(now => now == was)
+    }
+  }
+
+  // An edit or a confirmation reaches the line that it names.
+  claim if earlier.has_line(was => change.rewrites(was.id)) {
+    @has_line(now => earlier.has_line(was => is_outcome(was, change, now)))
+  }
+
+  // Nothing else comes of a change, apart from a new line or block.
+  claim @every_line(now => {
+    is_new_line(change, now) or earlier.has_line(was => now == was or is_outcome(was, change, now))
+  })
+
+  // No wording passes as confirmed unless someone confirmed those very words on that line, or they
+  // came with the page.
+  claim @every_line(now => {
+    now.text != now.confirmed
+      or change == :confirm(now.id, now.text)
+      or earlier.has_line(was => was.id == now.id and was.confirmed == now.text)
+      or is_new_line(change, now)
+  })
+
+  // Lines keep their places, unless one is added, moved or removed.
+  claim change is :add_block(_) | :add_line(_) | :move(_, _) | :remove(_)
+    or (@blocks.size == earlier.blocks.size
+      and every at, block in @blocks { block.has_outline_of(earlier.blocks[at]) })
+
+  // A line that's removed is gone.
+  claim if change is :remove(id) { @lines_with(id) == 0 }
+
+  // Two lines never come to share an id, so a change names just one.
+  claim every id: Int { @lines_with(id) <= max(earlier.lines_with(id), 1) }
+
+  // Only a change to the facts alters one, and a new value goes to no fact but the one that's
+  // named.
+  claim change is :add_fact(_) | :enter_fact(_, _) | :remove_fact(_) or @facts == earlier.facts
+  claim if change is :enter_fact(name, entry) {
+    @facts
+      == if earlier.facts.find_where(fact => fact.is_named(name)) is some(at) {
+        earlier.facts.with_item_at(at, Fact { ..earlier.facts[at], entry })
+      } else {
+        earlier.facts
+      }
+  }
+
   match change {
     :write(id, language, text) => if edit @pair(id) is some(pair) { pair.write(language, text) }
     :confirm(id, seen) => if edit @pair(id) is some(pair) { pair.confirm(seen) }
     :add_block(kind) => @add_block(kind)
     :add_line(block) => @add_line(block)
-    :move(id, before) => {
-      move_before(edit @blocks, id, before, block => block.title.id)
-      for edit block in @blocks { move_before(edit block.lines, id, before, line => line.id) }
-    }
-    :remove(id) => {
-      @blocks.retain(block => block.title.id != id)
-      for edit block in @blocks { block.lines.retain(line => line.id != id) }
-    }
+    :move(id, before) => @move(id, before)
+    :remove(id) => @remove(id)
     :add_fact(fact) => if Language.all.all(it => @is_free_name(fact.names.get(it))) {
       @facts.push(fact)
     }
@@ -110,6 +175,36 @@ pub fn Notice.apply(edit self, change: Change) {
     :set_numerals(numerals) => @numerals = numerals
     :set_ink(ink) => @ink = ink
   }
+}
+
+fn Notice.move(edit self, id: Int, before: Int?) {
+  claim every pair: Pair {
+    @has_line(it => it == pair) == (old self).has_line(it => it == pair)
+  }
+
+  claim every other: Int { @lines_with(other) == (old self).lines_with(other) }
+  claim @facts == old @facts
+
+  move_before(edit @blocks, id, before, block => block.title.id)
+  spec moved = @blocks
+  for edit block in @blocks {
+    invariant @blocks.size == moved.size
+    invariant every i in 0..moved.size {
+      @blocks[i].title == moved[i].title and is_permutation(@blocks[i].lines, moved[i].lines)
+    }
+
+    move_before(edit block.lines, id, before, line => line.id)
+  }
+}
+
+fn Notice.remove(edit self, id: Int) {
+  claim @blocks == (old @blocks)
+    .filter(block => block.title.id != id)
+    .map(block => Block { ..block, lines: block.lines.filter(line => line.id != id) })
+  claim every other: Int { @lines_with(other) <= (old self).lines_with(other) }
+
+  @blocks.retain(block => block.title.id != id)
+  for edit block in @blocks { block.lines.retain(line => line.id != id) }
 }
 
 fn Notice.pair(self, id: Int) -> edit Pair? {
@@ -144,6 +239,63 @@ fn append_mention(edit pair: Pair, fact: Fact) {
 }
 
 fn move_before<T>(edit items: List<T>, id: Int, before: Int?, id_of: fn(T) -> Int) {
+  claim is_permutation(items, old items)
+
   item = items.remove(items.find_where(it => id_of(it) == id) else return)
   items.insert(items.find_where(it => id_of(it) == before) else items.size, item)
+}
+
+// The rest is for the claims alone.
+
+spec fn Notice.has_line(self, is_wanted: fn(Pair) -> Bool) -> Bool {
+  any block in @blocks {
+    is_wanted(block.title) or any line in block.lines { is_wanted(line) }
+  }
+}
+
+spec fn Notice.every_line(self, holds: fn(Pair) -> Bool) -> Bool {
+  every block in @blocks {
+    holds(block.title) and every line in block.lines { holds(line) }
+  }
+}
+
+// How many lines have this id, titles included.
+spec fn Notice.lines_with(self, id: Int) -> Int { @blocks.sum(block => block.lines_with(id)) }
+
+spec fn Block.lines_with(self, id: Int) -> Int {
+  (if @title.id == id { 1 } else { 0 }) + @lines.count(line => line.id == id)
+}
+
+spec fn Block.has_outline_of(self, other: Block) -> Bool {
+  @kind == other.kind
+    and @title.id == other.title.id
+    and @lines.map(line => line.id) == other.lines.map(line => line.id)
+}
+
+spec fn Change.rewrites(self, id: Int) -> Bool {
+  self is :write(named, _, _) | :confirm(named, _) | :mention_in_both(named, _) and named == id
+}
+
+// A new line is empty, or is one of the page's own titles.
+spec fn is_new_line(change: Change, now: Pair) -> Bool {
+  now.text == now.confirmed and match change {
+    :add_line(_) => now.text == texts("", "")
+    :add_block(kind) =>
+      now.text == texts("", "") or now.text == texts(kind.english_title, kind.arabic_title)
+    else => false
+  }
+}
+
+// Whether the change names the line `was`, and should turn it into `now`.
+spec fn is_outcome(was: Pair, change: Change, now: Pair) -> Bool {
+  if not change.rewrites(was.id) or now.id != was.id { return false }
+  kept = was.confirmed
+  match change {
+    :write(_, :english, text) => now.text == texts(text, was.text.arabic) and now.confirmed == kept
+    :write(_, :arabic, text) => now.text == texts(was.text.english, text) and now.confirmed == kept
+    :confirm(_, seen) if seen == was.text and not was.is_one_sided() =>
+      now.text == seen and now.confirmed == seen
+    :confirm(_, _) => now == was
+    else => now.confirmed == kept
+  }
 }

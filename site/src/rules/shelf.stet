@@ -21,6 +21,10 @@ pub fn Shelf.find(self, id: Int) -> Filed {
 }
 
 pub fn Shelf.change(edit self, id: Int, make_change: fn(edit Notice)) {
+  // The other notices are left alone.
+  claim @notices.size == (old @notices).size
+  claim every at, filed in old @notices { filed.id == id or @notices[at] == filed }
+
   position = @notices.find_where(filed => filed.id == id) else return
   make_change(edit @notices[position].notice)
   @last_used = id
