@@ -44,6 +44,8 @@ pub fn Fact.value(self) -> Value? {
 }
 
 pub fn Fact.is_named(self, name: Str) -> Bool {
+  claim if name == @names.english or name == @names.arabic { result }
+
   name_key(name) == name_key(@names.english) or name_key(name) == name_key(@names.arabic)
 }
 

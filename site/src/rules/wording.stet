@@ -10,8 +10,21 @@ import ./phones { split_at_phones }
 pub type Part = words(Text) | mention(Size) | unknown(Text)
 
 pub fn parse(text: Str, facts: [Fact]) -> List<Part> {
+  claim result == parts_of(text, facts)
+
+  // No brace passes for ordinary words, so a misspelled name can't reach a reader.
+  claim every part in result {
+    match part {
+      :words(words) => not words.has('{') and not words.has('}')
+      :mention(position) => position < facts.size
+      :unknown(_) => true
+    }
+  }
+
   var parts = List<Part>(), rest = text
   while rest.bytes.find_where(is_brace) is some(start) {
+    invariant parts + parts_of(rest, facts) == parts_of(text, facts)
+
     end = start + braced_size(rest[start..])
     parts.push(:words(rest[..start]))
     parts.push(look_up(rest[start..end], facts) else :unknown(rest[start..end]))
@@ -21,6 +34,26 @@ pub fn parse(text: Str, facts: [Fact]) -> List<Part> {
   parts.push(:words(rest))
   parts
 }
+
+// The rule, apart from the code: a name is whatever is between a { and a } with no other brace.
+spec fn parts_of(text: Str, facts: [Fact]) -> [Part] {
+  decreases text.size
+
+  open = next_brace(text) else return [:words(text)]
+  rest = text[open + 1..]
+  if text[open] == '{' and next_brace(rest) is some(close) and rest[close] == '}' {
+    part: Part = match facts.find_where(fact => fact.is_named(rest[..close])) {
+      some(position) if Size.of(position) is some(fitting) => :mention(fitting)
+      else => :unknown(text[open..open + close + 2])
+    }
+
+    [:words(text[..open]), part] + parts_of(rest[close + 1..], facts)
+  } else {
+    [:words(text[..open]), :unknown(text[open..open + 1])] + parts_of(rest, facts)
+  }
+}
+
+spec fn next_brace(text: Str) -> Int? { text.bytes.find_where(byte => byte == '{' or byte == '}') }
 
 fn is_brace(byte: u8) -> Bool { byte is '{' | '}' }
 
@@ -39,6 +72,9 @@ pub fn mention_of(fact: Fact, language: Language) -> Text { "\{{fact.names.get(l
 
 // The text with a space in place of each mention, since a name such as "day 2" isn't a number.
 pub fn typed_words(text: Str) -> Text {
+  claim result == parts_of(text, []).map(part => if part is :words(words) { words.bytes } else { " ".bytes }).join("")
+  claim if not text.has('{') and not text.has('}') { result == text }
+
   parse(text, []).map(part => if part is :words(words) { words } else { " " }).join("")
 }
 

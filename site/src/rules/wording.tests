@@ -30,6 +30,12 @@ test "a mention that has lost a brace is unknown" {
   expect parse(`date}`, known).has(:unknown(`}`))
 }
 
+test "a name is matched whole, whatever its capitals and the spaces or marks around it" {
+  expect parse("\{{each("helpline", " HelpLine ", "\u{200f}الهاتف ")}}", known)[1] == :mention(1)
+  name = each("help", "helplines", "help line", "shift", "shift 3", "هاتف", "")
+  expect parse("\{{name}}", known)[1] == :unknown("\{{name}}")
+}
+
 test "a digit in a fact's name isn't typed text" { expect typed_words(`1{shift 2}3`) == "1 3" }
 
 test "phone numbers are pinned wherever there's Arabic, whether they're shared or typed" {
