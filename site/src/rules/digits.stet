@@ -9,6 +9,11 @@ const eastern_zero = 0x660
 
 // Returns the Western form of a digit of any script, and any other character as it is.
 pub fn western(char: Char) -> Char {
+  claim if Int(char) < 0x80 { result == char }
+  claim if char is '٠'..='٩' { Int(result) - Int('0') == Int(char) - Int('٠') }
+  claim if char is '۰'..='۹' { Int(result) - Int('0') == Int(char) - Int('۰') }
+  claim result == char or result is '0'..='9'
+
   if Int(char) < 0x80 { return char }
   if char is '\u{660}'..='\u{669}' { return Char(Int(char) - eastern_zero + western_zero) }
   Char(western_zero + (unicode.digit_value(char) else return char))

@@ -15,6 +15,11 @@ pub type Mismatch =
 pub fn compare(english: Str, arabic: Str) -> Mismatch? {
   claim (result is none) == (numbers_in(english.char_list()) == numbers_in(arabic.char_list()))
 
+  // No digit from 1 to 9 differs, or is out of place, without a flag.
+  claim if result is none {
+    nonzero_digits_in(english.char_list()) == nonzero_digits_in(arabic.char_list())
+  }
+
   in_english = numbers_in(english.char_list())
   in_arabic = numbers_in(arabic.char_list())
   if in_english == in_arabic { return none }
@@ -34,24 +39,65 @@ pub proof fn numerals_make_no_difference(text: [Char], numerals: Numerals) {
 }
 
 // Returns the numbers in reading order, each spelled so that equal numbers are equal texts.
-pub fn numbers_in(text: [Char]) -> List<Text> { scan(text.map(western)) }
+pub fn numbers_in(text: [Char]) -> List<Text> {
+  spec written = written_numbers(text.map(western).filter(is_visible))
+  claim result.size == written.size
+    and every at, number in result { is_tidied(written[at], number) }
+  claim result.flat_map(number => nonzero_digits(number)) == nonzero_digits_in(text)
 
-fn scan(text: [Char]) -> List<Text> {
-  // Pasted text often has invisible direction marks, even between two digits.
-  chars = text.filter(char => not unicode.is_default_ignorable(char))
+  found = scan(text.map(western).filter(is_visible))
+  numbers = found.map(number => tidy(number))
+  prove every at in 0..found.size { nonzero_digits(numbers[at]) == nonzero_digits(found[at]) } by {
+    tidying_drops_only_zeros(found[at], numbers[at])
+  }
+
+  proof flat_map_same(numbers, it => nonzero_digits(it), found, it => nonzero_digits(it))
+  proof filter_flat_map(text.map(western), is_visible, char => nonzero_digits("{char}"))
+  numbers
+}
+
+// Pasted text often has invisible direction marks, even between two digits.
+fn is_visible(char: Char) -> Bool { not unicode.is_default_ignorable(char) }
+
+fn scan(chars: [Char]) -> List<Text> {
+  claim result == written_numbers(chars)
+  claim result.flat_map(number => nonzero_digits(number))
+    == chars.flat_map(char => nonzero_digits("{char}"))
+
   var numbers = List<Text>(), number = ""
+  spec var done: [u8] = []  // What was read before `number`.
   for at, char in chars {
+    invariant numbers.flat_map(it => nonzero_digits(it)) + nonzero_digits(number)
+      == chars[..at].flat_map(it => nonzero_digits("{it}"))
+    invariant not number.has(' ')
+    invariant number.is_empty()
+      == not (at > 0 and (chars[at - 1] is '0'..='9' or is_inner_mark(chars, at - 1)))
+    invariant pieces(done) == numbers
+    invariant " ".bytes + readings(chars, at) == done + " ".bytes + number.bytes
+
+    prove readings(chars, at + 1) == readings(chars, at) + reading(chars, at)
+
     if char.is_digit() {
       number.push_char(char)
     } else if not number.is_empty() and separator(char, chars[at + 1..]) is some(spelling) {
+      prove reading(chars, at) == spelling
       number.add(spelling)
     } else {
-      if not number.is_empty() { numbers.push(tidy(replace(edit number, ""))) }
-      if is_number_sign(char) { numbers.push("{char}") }
+      prove not is_inner_mark(chars, at)
+      proof one_more_piece(done, number)
+      spec done = done + " ".bytes + number.bytes
+      if not number.is_empty() { numbers.push(replace(edit number, "")) }
+      if is_number_sign(char) {
+        proof one_more_piece(done, "{char}")
+        spec done = done + " {char}".bytes
+        numbers.push("{char}")
+      }
     }
   }
 
-  if not number.is_empty() { numbers.push(tidy(number)) }
+  proof one_more_piece(done, number)
+  proof parts_join([], ' ', readings(chars, chars.size))
+  if not number.is_empty() { numbers.push(number) }
   numbers
 }
 
@@ -73,13 +119,23 @@ fn is_number_sign(char: Char) -> Bool { char is '¼'..='¾' | '⅐'..='ⅿ' | '�
 // Drops the zeros that mean nothing, as in 09:00 and 2.50. A longer number keeps its first zero,
 // since it may be a phone number or a card's.
 fn tidy(number: Str) -> Text {
+  claim is_tidied(number, result)
+
+  spec whole_size = number.bytes.find_where(byte => not byte.is_digit()) else number.size
   var rest = number.strip_suffix(":00") else number
   if rest.bytes.count(byte => byte == '.') == 1 and not rest.has(':') {
-    while rest.strip_suffix("0") is some(shorter) { rest = shorter }
+    while rest.strip_suffix("0") is some(shorter) {
+      invariant whole_size < rest.size <= number.size and rest.bytes == number.bytes[..rest.size]
+      invariant every at in rest.size..number.size { number[at] is '0' | ':' }
+
+      rest = shorter
+    }
+
     rest = rest.strip_suffix(".") else rest
   }
 
   leading_digits = rest.bytes.find_where(byte => not byte.is_digit()) else rest.size
+  prove leading_digits == whole_size
   if leading_digits == 2 { rest.strip_prefix("0") else rest } else { rest }
 }
 
@@ -91,4 +147,78 @@ fn without(numbers: [Text], others: [Text]) -> List<Text> {
   }
 
   left
+}
+
+// The rest says what a number is, apart from the code that finds them.
+
+// Each character is read by itself, and the numbers are what's left between the spaces.
+spec fn written_numbers(chars: [Char]) -> [[u8]] { pieces(readings(chars, chars.size)) }
+
+spec fn readings(chars: [Char], count: Int) -> [u8] {
+  range_list(0, count).flat_map(at => reading(chars, at))
+}
+
+spec fn reading(chars: [Char], at: Int) -> [u8] {
+  match chars.get(at) else ' ' {
+    '0'..='9' => "{chars[at]}"
+    '¼'..='¾' | '⅐'..='ⅿ' | '①'..='⑳' => " {chars[at]} "
+    _ if not is_inner_mark(chars, at) => " "
+    ':' => ":"
+    ',' | '\u{66c}' if has_three_digits_after(chars, at) => ""
+    else => "."
+  }
+}
+
+spec fn is_inner_mark(chars: [Char], at: Int) -> Bool {
+  is_digit_at(chars, at - 1) and is_digit_at(chars, at + 1) and match chars.get(at) else ' ' {
+    ':' | '.' | ',' | '\u{66b}' => true
+    '\u{66c}' => has_three_digits_after(chars, at)
+    else => false
+  }
+}
+
+spec fn has_three_digits_after(chars: [Char], at: Int) -> Bool {
+  is_digit_at(chars, at + 1)
+    and is_digit_at(chars, at + 2)
+    and is_digit_at(chars, at + 3)
+    and not is_digit_at(chars, at + 4)
+}
+
+spec fn is_digit_at(chars: [Char], at: Int) -> Bool { chars.get(at) is some('0'..='9') }
+
+// A number loses the 0 of a pair such as 09, and may lose zeros that come last, after a mark.
+spec fn is_tidied(number: [u8], tidied: [u8]) -> Bool {
+  whole_size = number.find_where(byte => not byte.is_digit()) else number.size
+  start = if whole_size == 2 and number[0] == '0' { 1 } else { 0 }
+  end = start + tidied.size
+  whole_size <= end <= number.size
+    and number[start..end] == tidied
+    and every at in end..number.size { number[at] is '0' | '.' | ':' }
+}
+
+spec fn nonzero_digits(text: [u8]) -> [u8] { text.filter(byte => byte is '1'..='9') }
+
+spec fn nonzero_digits_in(text: [Char]) -> [u8] {
+  text.map(western).flat_map(char => nonzero_digits("{char}"))
+}
+
+spec fn pieces(text: [u8]) -> [[u8]] { text.parts(' ').filter(piece => piece.size > 0) }
+
+proof fn one_more_piece(text: [u8], piece: [u8]) {
+  require not piece.has(' ')
+  claim pieces(text + " ".bytes + piece)
+    == if piece.size == 0 { pieces(text) } else { pieces(text) + [piece] }
+
+  parts_join(text, ' ', piece)
+}
+
+proof fn tidying_drops_only_zeros(number: [u8], tidied: [u8]) {
+  require is_tidied(number, tidied)
+  claim nonzero_digits(tidied) == nonzero_digits(number)
+
+  whole_size = number.find_where(byte => not byte.is_digit()) else number.size
+  start = if whole_size == 2 and number[0] == '0' { 1 } else { 0 }
+  end = start + tidied.size
+  prove number == number[..start] + tidied + number[end..]
+  prove nonzero_digits(number[..start]) == [] and nonzero_digits(number[end..]) == []
 }

@@ -47,3 +47,29 @@ test "two whole numbers are flagged just when they differ" (a: u32, b: u32, nume
   expect compare(english, numerals.write("أحضر {a}.")) is none
   expect (compare(english, numerals.write("أحضر {b}.")) is none) == (a == b)
 }
+
+test "two amounts are flagged just when they differ, with or without their last zeros" (
+  numerals: Numerals,
+) {
+  amounts = [0, 5, 50, 500, 1000, 1005, 1050, 1500, 10_000, 10_500, 15_000, 100_000, 1_500_000]
+  for one in amounts {
+    english = "JOD {(one / 1000).with_commas()}.{(one % 1000).zero_pad(3)} each"
+    for other in amounts {
+      fraction = (other % 1000).zero_pad(3).trim_end_chars("0")
+      arabic =
+        numerals.write("{other / 1000}{if fraction.is_empty() { "" } else { "٫" }}{fraction} دينار")
+      expect (english, arabic, compare(english, arabic) is none) == (english, arabic, one == other)
+    }
+  }
+}
+
+test "so are two times, with or without their first zero" (numerals: Numerals) {
+  times = [(0, 0), (0, 10), (1, 0), (1, 1), (1, 10), (10, 0), (10, 1), (10, 10), (20, 0), (2, 0)]
+  for one in times {
+    english = "At {one.0.zero_pad(2)}:{one.1.zero_pad(2)}."
+    for other in times {
+      arabic = numerals.write("الساعة {other.0}:{other.1.zero_pad(2)}")
+      expect (english, arabic, compare(english, arabic) is none) == (english, arabic, one == other)
+    }
+  }
+}

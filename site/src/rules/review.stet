@@ -52,6 +52,8 @@ fn fact_problem(
 
 // Whether a line has a flag that someone may confirm anyway.
 pub fn has_doubts(pair: Pair, facts: [Fact]) -> Bool {
+  claim if number_mismatch(pair.text) is not none { result }
+
   // Nobody is told in one language that the doors open when the other says that they close.
   claim if any_changed_places(
     parse(pair.text.english, facts),
@@ -115,6 +117,10 @@ spec fn comes_first(one: Part, other: Part, parts: [Part]) -> Bool {
 
 // This flags a line and doesn't block it, since Arabic often says "two" with no numeral at all.
 pub fn number_mismatch(text: Both<Text>) -> Mismatch? {
+  claim (result is none)
+    == (numbers.numbers_in(typed_words(text.english).char_list())
+      == numbers.numbers_in(typed_words(text.arabic).char_list()))
+
   numbers.compare(typed_words(text.english), typed_words(text.arabic))
 }
 

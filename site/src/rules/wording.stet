@@ -72,7 +72,10 @@ pub fn mention_of(fact: Fact, language: Language) -> Text { "\{{fact.names.get(l
 
 // The text with a space in place of each mention, since a name such as "day 2" isn't a number.
 pub fn typed_words(text: Str) -> Text {
-  claim result == parts_of(text, []).map(part => if part is :words(words) { words.bytes } else { " ".bytes }).join("")
+  claim result
+    == parts_of(text, [])
+      .map(part => if part is :words(words) { words.bytes } else { " ".bytes })
+      .join("")
   claim if not text.has('{') and not text.has('}') { result == text }
 
   parse(text, []).map(part => if part is :words(words) { words } else { " " }).join("")
