@@ -45,25 +45,31 @@ pub data Stretch { text: Text, is_phone: Bool, could_be_range: Bool = false }
 // Cuts a sentence into its phone numbers and the words around them.
 pub fn split_at_phones(sentence: Str) -> List<Stretch> {
   chars = sentence.char_list()
-  var stretches = List<Stretch>(), words = "", at = 0
-  while at < chars.size {
-    (size, is_phone) = first_piece(chars[at..])
-    run = chars[at..at + size]
-    at += size
-    if not is_phone {
-      words.add(Text.from_chars(run))
-      continue
+
+  // A number is found by how it looks, and pasted text can have invisible characters anywhere.
+  places =
+    List.filled_by(chars.size, at => at).filter(at => not unicode.is_default_ignorable(chars[at]))
+  seen = places.map(at => if is_space(chars[at]) { ' ' } else { chars[at] })
+
+  var stretches = List<Stretch>(), done = 0, at = 0
+  while at < seen.size {
+    (size, is_phone) = first_piece(seen[at..])
+    if is_phone {
+      (start, end) = (places[at], places[at + size - 1] + 1)
+      stretches.push(Stretch { text: Text.from_chars(chars[done..start]), is_phone: false })
+      stretches.push(Stretch {
+        text: Text.from_chars(chars[start..end]),
+        is_phone: true,
+        could_be_range: counts_up(seen[at..at + size]),
+      })
+
+      done = end
     }
 
-    stretches.push(Stretch { text: replace(edit words, ""), is_phone: false })
-    stretches.push(Stretch {
-      text: Text.from_chars(run),
-      is_phone: true,
-      could_be_range: counts_up(run),
-    })
+    at += size
   }
 
-  stretches.push(Stretch { text: words, is_phone: false })
+  stretches.push(Stretch { text: Text.from_chars(chars[done..]), is_phone: false })
   stretches.filter(stretch => not stretch.text.is_empty())
 }
 
@@ -315,5 +321,12 @@ fn first_group(chars: [Char]) -> Text { in_western(chars[..group_size(chars)]) }
 fn in_western(chars: [Char]) -> Text { Text.from_chars(chars.map(western)).trim() }
 
 fn is_keypad_digit(char: Char) -> Bool { char is '0'..='9' }
-fn is_space(char: Char) -> Bool { char is ' ' | '\u{a0}' | '\u{2009}' | '\u{202f}' }
-fn is_dash(char: Char) -> Bool { char is '-' | '\u{2010}'..='\u{2013}' }
+
+fn is_space(char: Char) -> Bool {
+  char is ' ' | '\u{a0}' | '\u{2000}'..='\u{200a}' | '\u{202f}' | '\u{205f}' | '\u{3000}'
+}
+
+// The last two are a minus sign, and the tatweel that Arabic typists use for a dash.
+fn is_dash(char: Char) -> Bool {
+  char is '-' | '\u{2010}'..='\u{2015}' | '\u{2212}' | '\u{640}'
+}

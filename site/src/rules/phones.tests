@@ -36,6 +36,24 @@ test "a phone number is found in a sentence, however it's grouped" {
   expect phones_in("اتصل على {phone}. شكرًا") == [phone]
 }
 
+test "a pasted phone number is found whole, whatever its spaces and dashes" {
+  gap = each(
+    "\u{2007}",
+    "\u{2002}",
+    "\u{2212}",
+    "\u{2014}",
+    "\u{640}",
+    "\u{200b} ",
+    "\u{a0}\u{2060}",
+  )
+  expect phones_in("اتصل 079{gap}555 0123.") == ["079{gap}555 0123"]
+  expect shown("079{gap}555 0123")?.size == 12
+}
+
+test "a range is still one when its spaces don't break" {
+  expect phones_in("1000\u{a0}-\u{a0}2000") == []
+}
+
 test "the sentence keeps its own brackets" {
   expect phones_in("المكتب (079 555 0123)") == ["079 555 0123"]
   expect phones_in("079 555 0123 (24 ساعة)") == ["079 555 0123"]
@@ -157,6 +175,16 @@ test "so is one with any country's code, or with Jordan's and no plus" (numerals
 
     phone = numerals.write(drawn(pattern))
     expect phones_in("اتصل {phone}.") == [phone]
+  }
+}
+
+test "a character that can't be seen changes nothing that's found" (numerals: Numerals) {
+  for _ in 0..20 {
+    plain = numerals.write("من 1/3/2027 اتصل {drawn_number()} أو 1000-2000")
+    var pasted = plain.char_list()
+    for _ in 0..3 { pasted.insert(Sim.below(pasted.size + 1), '\u{200c}') }
+    found = phones_in(Text.from_chars(pasted))
+    expect found.map(phone => phone.replace("\u{200c}", "")) == phones_in(plain)
   }
 }
 
