@@ -44,6 +44,9 @@ pub data Stretch { text: Text, is_phone: Bool, could_be_range: Bool = false }
 
 // Cuts a sentence into its phone numbers and the words around them.
 pub fn split_at_phones(sentence: Str) -> List<Stretch> {
+  // No character is lost, added or moved.
+  claim result.flat_map(stretch => utf8_chars(stretch.text)) == utf8_chars(sentence)
+
   chars = sentence.char_list()
 
   // A number is found by how it looks, and pasted text can have invisible characters anywhere.
@@ -53,6 +56,10 @@ pub fn split_at_phones(sentence: Str) -> List<Stretch> {
 
   var stretches = List<Stretch>(), done = 0, at = 0
   while at < seen.size {
+    invariant 0 <= done <= chars.size
+    invariant stretches.flat_map(stretch => utf8_chars(stretch.text))
+      == utf8_chars(sentence)[..done]
+
     (size, is_phone) = first_piece(seen[at..])
     if is_phone {
       (start, end) = (places[at], places[at + size - 1] + 1)
@@ -70,6 +77,7 @@ pub fn split_at_phones(sentence: Str) -> List<Stretch> {
   }
 
   stretches.push(Stretch { text: Text.from_chars(chars[done..]), is_phone: false })
+  proof filter_flat_map(stretches, it => not it.text.is_empty(), it => utf8_chars(it.text))
   stretches.filter(stretch => not stretch.text.is_empty())
 }
 

@@ -92,7 +92,18 @@ pub data Span {
 
 // The text as the poster and the messages both show it.
 pub fn Span.marked(self, language: Language) -> Text {
+  claim result == @written(language)
+
   if @is_pinned { before_phone(language) + @text + after_phone(language) } else { @text }
+}
+
+// An override holds a pinned number left to right, between marks of the language's own direction.
+pub spec fn Span.written(self, language: Language) -> [u8] {
+  match (@is_pinned, language) {
+    (false, _) => @text
+    (true, :english) => "\u{200e}\u{202d}{@text}\u{202c}\u{200e}"
+    (true, :arabic) => "\u{200f}\u{202d}{@text}\u{202c}\u{200f}"
+  }
 }
 
 pub fn fill(text: Str, language: Language, facts: [Fact], numerals: Numerals) -> List<Span> {
