@@ -20,8 +20,30 @@ pub fn after_phone(language: Language) -> Text { end_of_override + mark(language
 // Pasted text can carry direction controls, which would reorder the rest of its line. A word
 // processor's other controls, such as its line break, can't be in an SVG, so they become spaces.
 pub fn without_controls(text: Str) -> Text {
+  claim utf8_chars(result) == cleaned(text)
+
+  proof codes_are_kept_alike(text.char_list())
   kept = text.char_list().filter(char => not is_control(char))
   Text.from_chars(kept.map(char => if char < ' ' and char != '\n' { ' ' } else { char }))
+}
+
+// The code points that are left, with Unicode's twelve direction controls listed apart from the
+// code.
+pub spec fn cleaned(text: [u8]) -> [Int] {
+  utf8_chars(text)
+    .filter(is_kept)
+    .map(code => if code < 0x20 and code != 0xa { 0x20 } else { code })
+}
+
+spec fn is_kept(code: Int) -> Bool {
+  code is not (0x61c | 0x200e | 0x200f | 0x202a..=0x202e | 0x2066..=0x2069)
+}
+
+proof fn codes_are_kept_alike(chars: [Char]) {
+  claim chars.filter(char => not is_control(char)).map(char => Int(u32(char)))
+    == chars.map(char => Int(u32(char))).filter(is_kept)
+
+  if chars.size > 0 { codes_are_kept_alike(chars[..chars.size - 1]) }
 }
 
 fn is_control(char: Char) -> Bool {

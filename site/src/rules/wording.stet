@@ -1,6 +1,6 @@
 // What staff type is words, with the names of shared facts in braces. This fills the facts in.
 import ./digits { Numerals }
-import ./direction { after_phone, before_phone, is_right_to_left, without_controls }
+import ./direction { after_phone, before_phone, cleaned, is_right_to_left, without_controls }
 import ./facts { Fact }
 import ./language { Language }
 import ./phones { split_at_phones }
@@ -107,33 +107,167 @@ pub spec fn Span.written(self, language: Language) -> [u8] {
 }
 
 pub fn fill(text: Str, language: Language, facts: [Fact], numerals: Numerals) -> List<Span> {
-  claim if language == :arabic {
+  spec parts = parts_of(text.trim(), facts)
+
+  // The words are all there as they were typed, with each fact's value in its place.
+  claim result.flat_map(span => utf8_chars(span.text))
+    == parts.flat_map(part => filled_in(part, language, facts, numerals))
+
+  // Every phone number is a span of its own, whether it's shared or typed.
+  claim every part in parts { has_phones_of(result, part, facts) }
+
+  claim if language == :arabic or any char in text.char_list() { char is 'ء'..='ي' } {
     every span in result { span.is_pinned == span.is_phone }
   }
 
   // An Arabic name in an English sentence reverses a phone number too.
   is_mixed = language == :arabic or text.char_list().any(is_right_to_left)
-  parse(text.trim(), facts)
-    .flat_map(part => match part {
-      :words(words) | :unknown(words) => typed_spans(words)
-      :mention(position) => [fact_span(facts[position], language, numerals)]
-    })
-    .map(span => Span { ..span, is_pinned: span.is_phone and is_mixed })
+  var spans = List<Span>()
+  for at, part in parse(text.trim(), facts) {
+    invariant spans.flat_map(span => utf8_chars(span.text))
+      == parts[..at].flat_map(it => filled_in(it, language, facts, numerals))
+    invariant every done in parts[..at] { has_phones_of(spans, done, facts) }
+
+    spans.append(spans_of(part, language, facts, numerals))
+  }
+
+  pinned = spans.map(span => Span { ..span, is_pinned: span.is_phone and is_mixed })
+  proof flat_map_same(pinned, it => utf8_chars(it.text), spans, it => utf8_chars(it.text))
+  pinned
+}
+
+fn spans_of(part: Part, language: Language, facts: [Fact], numerals: Numerals) -> List<Span> {
+  claim result.flat_map(span => utf8_chars(span.text)) == filled_in(part, language, facts, numerals)
+  claim has_phones_of(result, part, facts)
+
+  match part {
+    :words(words) | :unknown(words) => typed_spans(words)
+    :mention(position) => [fact_span(facts[position], language, numerals)]
+  }
+}
+
+// The code points that a reader should get for a part. A fact with no value stays in its braces.
+spec fn filled_in(part: Part, language: Language, facts: [Fact], numerals: Numerals) -> [Int] {
+  match part {
+    :words(words) | :unknown(words) => cleaned(words)
+    :mention(position) => {
+      fact = facts.get(position) else return []
+      if fact.value() is some(value) {
+        utf8_chars(value.spelled(language, numerals))
+      } else {
+        utf8_chars(mention_of(fact, language))
+      }
+    }
+  }
+}
+
+spec fn has_phones_of(spans: [Span], part: Part, facts: [Fact]) -> Bool {
+  match part {
+    :words(words) | :unknown(words) => every stretch in split_at_phones(without_controls(words)) {
+      if stretch.is_phone { has_phone(spans, stretch.text) }
+    }
+    :mention(position) => if facts.get(position)?.value() is some(:phone(number)) {
+      has_phone(spans, number)
+    }
+  }
+}
+
+spec fn has_phone(spans: [Span], number: Str) -> Bool {
+  any span in spans { span.is_phone and span.text == number }
 }
 
 pub fn finished(text: Str, language: Language, facts: [Fact], numerals: Numerals) -> Text {
-  fill(text, language, facts, numerals).map(span => span.marked(language)).join("")
+  claim result == fill(text, language, facts, numerals).flat_map(span => span.written(language))
+
+  // Nobody who reads Arabic is given a shared phone number with nothing to hold it in order.
+  claim every position, fact in facts {
+    if language == :arabic
+        and mentions(text, facts, position)
+        and fact.value() is some(:phone(number)) {
+      result.contains("\u{200f}\u{202d}{number}\u{202c}\u{200f}")
+    }
+  }
+
+  proof trimming_keeps_mentions(text, facts)
+  spans = fill(text, language, facts, numerals)
+  var whole = ""
+  for at, span in spans {
+    invariant whole == spans[..at].flat_map(it => it.written(language))
+    invariant every i in 0..at { whole.contains(spans[i].written(language)) }
+
+    spec earlier = whole
+    whole.add(span.marked(language))
+    prove appears_at(whole, span.written(language), earlier.size)
+  }
+
+  whole
 }
 
 fn typed_spans(words: Str) -> List<Span> {
-  split_at_phones(without_controls(words))
-    .map(it => Span { text: it.text, is_phone: it.is_phone, could_be_range: it.could_be_range })
+  claim result.flat_map(span => utf8_chars(span.text)) == cleaned(words)
+
+  stretches = split_at_phones(without_controls(words))
+  spans = stretches.map(it => Span {
+    text: it.text,
+    is_phone: it.is_phone,
+    could_be_range: it.could_be_range,
+  })
+
+  proof flat_map_same(spans, it => utf8_chars(it.text), stretches, it => utf8_chars(it.text))
+  spans
 }
 
 fn fact_span(fact: Fact, language: Language, numerals: Numerals) -> Span {
   claim if fact.value() is some(value) { result.text == value.spelled(language, numerals) }
+  claim result.is_fact == (fact.value() is not none)
   claim result.is_phone == (fact.value() is some(:phone(_)))
 
   value = fact.value() else return Span { text: mention_of(fact, language) }
   Span { text: value.spelled(language, numerals), is_fact: true, is_phone: fact.kind == :phone }
+}
+
+spec fn mentions(text: Str, facts: [Fact], position: Int) -> Bool {
+  any part in parts_of(text, facts) { part is :mention(it) and it == position }
+}
+
+// A line is checked as it was typed, and filled in without the spaces at its ends.
+pub proof fn trimming_keeps_mentions(text: Str, facts: [Fact]) {
+  claim every position in 0..facts.size {
+    mentions(text.trim(), facts, position) == mentions(text, facts, position)
+  }
+
+  start = text.size - text.trim_start().size
+  end = start + text.trim().size
+  prove text.trim() == text[start..end]
+  prove every at in 0..text.size { start <= at < end or text[at] <= ' ' }
+  prove every position in 0..facts.size {
+    mentions(text[start..end], facts, position) == mentions(text, facts, position)
+  } by {
+    plain_start(text, start, facts, position)
+    plain_end(text[start..], end - start, facts, position)
+  }
+}
+
+proof fn plain_start(text: Str, start: Int, facts: [Fact], position: Int) {
+  require 0 <= start <= text.size
+    and text.is_boundary(start)
+    and every at in 0..start { text[at] <= ' ' }
+  claim mentions(text[start..], facts, position) == mentions(text, facts, position)
+}
+
+proof fn plain_end(text: Str, end: Int, facts: [Fact], position: Int) {
+  require 0 <= end <= text.size
+    and text.is_boundary(end)
+    and every at in end..text.size { text[at] <= ' ' }
+  claim mentions(text[..end], facts, position) == mentions(text, facts, position)
+  decreases text.size
+
+  open = next_brace(text) else return
+  prove next_brace(text[..end]) == open
+  rest = text[open + 1..]
+  prove next_brace(text[..end][open + 1..]) == next_brace(rest)
+  plain_end(rest, end - open - 1, facts, position)
+  if next_brace(rest) is some(close) {
+    plain_end(rest[close + 1..], end - open - close - 2, facts, position)
+  }
 }
