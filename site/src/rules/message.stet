@@ -12,16 +12,57 @@ const gsm_alphabet = "@£$¥èéùìòÇ\nØø\rÅåΔ_ΦΓΛΩΠΨΣΘΞÆæß�
 const gsm_extension = `^{}\[~]|€`
 
 pub fn compose(notice: Notice, language: Language) -> Text {
-  notice.blocks.map(block => paragraph(notice, block, language)).join("\n\n")
+  // Every line is there in this language, once and in its place.
+  claim content(result) == notice.blocks.flat_map(block => content_of(notice, block, language))
+
+  paragraphs = notice.blocks.map(block => paragraph(notice, block, language))
+  proof joining_keeps_content(paragraphs, "\n\n")
+  proof flat_map_same(
+    paragraphs,
+    it => content(it),
+    notice.blocks,
+    block => content_of(notice, block, language),
+  )
+  paragraphs.join("\n\n")
 }
 
 fn paragraph(notice: Notice, block: Block, language: Language) -> Text {
+  claim content(result) == content_of(notice, block, language)
+
   title = sentence(notice, block.title, language)
-  needs_colon = block.kind != :heading and title.char_list().last() is not some(':' | '?' | '؟')
   bullet = if block.kind == :checklist { "- " } else { "" }
-  var lines: List<Text> = [if needs_colon { "{title}:" } else { title }]
-  for line in block.lines { lines.push(bullet + sentence(notice, line, language)) }
-  lines.join("\n").lines().map(line => in_direction(line, language)).join("\n")
+  proof utf8_chars_join(title, ":")
+  var lines: List<Text> = [if needs_colon(block, title) { "{title}:" } else { title }]
+  spec first = content(lines[0])
+  for at, line in block.lines {
+    invariant lines.flat_map(it => content(it))
+      == first + block.lines[..at].flat_map(it => content(bullet) + said(notice, it, language))
+
+    proof utf8_chars_join(bullet, sentence(notice, line, language))
+    lines.push(bullet + sentence(notice, line, language))
+  }
+
+  proof joining_keeps_content(lines, "\n")
+  each_in_direction(lines.join("\n"), language)
+}
+
+fn needs_colon(block: Block, title: Str) -> Bool {
+  block.kind != :heading and title.char_list().last() is not some(':' | '?' | '؟')
+}
+
+fn each_in_direction(text: Str, language: Language) -> Text {
+  claim content(result) == content(text)
+
+  lines = text.lines().map(line => in_direction(line, language))
+  proof utf8_chars_lines(text, is_content)
+  proof flat_map_same(
+    lines,
+    it => content(it),
+    text.lines(),
+    it => utf8_chars(it).filter(is_content),
+  )
+  proof joining_keeps_content(lines, "\n")
+  lines.join("\n")
 }
 
 fn sentence(notice: Notice, pair: Pair, language: Language) -> Text {
@@ -31,6 +72,9 @@ fn sentence(notice: Notice, pair: Pair, language: Language) -> Text {
 // A phone takes a line's direction from its first letter, which may be of the other language, as
 // when an Arabic line begins with "UNHCR".
 fn in_direction(line: Str, language: Language) -> Text {
+  claim content(result) == content(line)
+
+  proof utf8_chars_join(direction.mark(language), line)
   chars = line.char_list()
   could_be_misread = match language {
     :english => chars.any(is_right_to_left)
@@ -38,6 +82,36 @@ fn in_direction(line: Str, language: Language) -> Text {
   }
 
   if could_be_misread { direction.mark(language) + line } else { line }
+}
+
+// A text's code points, without its line breaks and the invisible marks that may begin a line.
+spec fn content(text: [u8]) -> [Int] { utf8_chars(text).filter(is_content) }
+
+spec fn is_content(code: Int) -> Bool { code is not (0xa | 0xd | 0x200e | 0x200f | 0xfeff) }
+
+spec fn content_of(notice: Notice, block: Block, language: Language) -> [Int] {
+  colon = if needs_colon(block, sentence(notice, block.title, language)) { ":" } else { "" }
+  bullet = if block.kind == :checklist { "- " } else { "" }
+  said(notice, block.title, language)
+    + content(colon)
+    + block.lines.flat_map(line => content(bullet) + said(notice, line, language))
+}
+
+spec fn said(notice: Notice, pair: Pair, language: Language) -> [Int] {
+  typed = if language == :english { pair.text.english } else { pair.text.arabic }
+  content(wording.finished(typed, language, notice.facts, notice.numerals))
+}
+
+proof fn joining_keeps_content(texts: [Text], gap: Str) {
+  require content(gap) == []
+  claim is_utf8(texts.join(gap)) and content(texts.join(gap)) == texts.flat_map(it => content(it))
+
+  if texts.size < 2 { return }
+  earlier = texts[..texts.size - 1]
+  joining_keeps_content(earlier, gap)
+  utf8_join(earlier.join(gap), gap)
+  utf8_chars_join(earlier.join(gap), gap)
+  utf8_chars_join(earlier.join(gap) + gap, texts[texts.size - 1])
 }
 
 // One character that's `outside_gsm` makes the whole message UTF-16, of which less fits in a part.
