@@ -31,6 +31,39 @@ test "the first visit shows the example as a draft" {
   expect tab.count(css("#poster [data-line='7'] .unfinished")) == 1
 }
 
+test "the poster and the printout draw every line beside its own partner, in the editor's order" {
+  tab = steps.open_ready()
+  tab.click("Remove Checklist line 1")
+  expected = [
+    ("Winter kit distribution", "توزيع مستلزمات الشتاء"),
+    (
+      "Free of charge: 5 blankets and a heater for each registered family",
+      "مجانًا: ٥ بطانيات ومدفأة لكل أسرة مسجلة",
+    ),
+    ("When", "الموعد"),
+    ("Tuesday 9 March 2027", "الثلاثاء ٩ آذار ٢٠٢٧"),
+    ("From 9:00 am to 2:30 pm", "من ٩:٠٠ صباحًا إلى ٢:٣٠ ظهرًا"),
+    ("Where", "المكان"),
+    ("Gate 4", "البوابة ٤"),
+    (
+      "For help, call +962 6 555 0123",
+      "للمساعدة اتصلوا على \u{200f}\u{202d}+962 6 555 0123\u{202c}\u{200f}",
+    ),
+    ("What to bring", "ما يجب إحضاره"),
+    ("ID for everyone over 18", "إثبات شخصية لكل من تجاوز ١٨ عامًا"),
+  ]
+
+  for drawing in ["#poster", "#printout"] {
+    tab.set_printing(drawing == "#printout")
+    expect tab.count(css("{drawing} [data-line]")) == expected.size
+    for at, (english, arabic) in expected {
+      row = "{drawing} > g:nth-of-type({at + 1})"
+      expect tab.texts(css("{row} .english text")).join(" ") == english
+      expect tab.texts(css("{row} .arabic text")).join(" ") == arabic
+    }
+  }
+}
+
 test "on the poster, each line is level with its partner and mirrors it" {
   tab = open_tab("/")
   paper = tab.bounding_box(css("#poster > rect:first-child"))

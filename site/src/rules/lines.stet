@@ -17,11 +17,8 @@ pub fn break_lines(spans: [Span], setting: Setting, measure: fn(Word) -> Int) ->
   claim text_of(result) == on_one_line(spans.flat_map(span => span.written(setting.language)))
 
   // A fact or a phone number is never split, which would part a number from its direction marks.
-  claim every span in spans {
-    if must_stay_whole(span) {
-      any line in result { has_span(line.words, span, setting.language) }
-    }
-  }
+  claim every span in spans { is_unbroken(span, result, setting.language) }
+  claim every line in result { line.size <= setting.size }
 
   var lines = List<Line>(), words = List<Word>(), width = 0
   all = clusters(spans, setting)
@@ -120,17 +117,21 @@ fn cut_after_spaces(text: Str) -> List<Text> {
 }
 
 pub spec fn text_of(lines: [Line]) -> [u8] { lines.flat_map(line => joined(line.words)) }
-pub spec fn joined(words: [Word]) -> [u8] { words.flat_map(word => word.text.bytes) }
+spec fn joined(words: [Word]) -> [u8] { words.flat_map(word => word.text.bytes) }
 
 pub spec fn on_one_line(text: [u8]) -> [u8] {
   text.map(byte => if byte == '\n' { ' ' } else { byte })
 }
 
-pub spec fn must_stay_whole(span: Span) -> Bool {
+pub spec fn is_unbroken(span: Span, lines: [Line], language: Language) -> Bool {
+  if must_stay_whole(span) { any line in lines { has_span(line.words, span, language) } }
+}
+
+spec fn must_stay_whole(span: Span) -> Bool {
   (span.is_fact or span.is_phone) and not span.text.is_empty()
 }
 
-pub spec fn has_span(words: [Word], span: Span, language: Language) -> Bool {
+spec fn has_span(words: [Word], span: Span, language: Language) -> Bool {
   joined(words).contains(on_one_line(span.written(language)))
 }
 

@@ -65,7 +65,7 @@ pub fn Notice.from_file(text: Str) -> Notice? {
 }
 
 pub fn Notice.pairs(self) -> List<Pair> {
-  claim result == @blocks.flat_map(block => [block.title] + block.lines)
+  claim result == @in_order()
   claim every id: Int { result.count(pair => pair.id == id) == @lines_with(id) }
 
   @blocks.flat_map(block => block.pairs())
@@ -246,6 +246,9 @@ fn move_before<T>(edit items: List<T>, id: Int, before: Int?, id_of: fn(T) -> In
 }
 
 // The rest is for the claims alone.
+
+// Each block's title, and then its lines.
+pub spec fn Notice.in_order(self) -> [Pair] { @blocks.flat_map(block => [block.title] + block.lines) }
 
 spec fn Notice.has_line(self, is_wanted: fn(Pair) -> Bool) -> Bool {
   any block in @blocks {

@@ -1,8 +1,8 @@
 // Lays a notice out on an A4 sheet, with English on the left and Arabic on the right. Lengths are
 // in tenths of a millimeter.
 import ./language { Both, Language, for_both }
-import ./lines { Line, Setting, Word, break_lines }
-import ./notice { BlockKind, Ink, Notice }
+import ./lines { Line, Setting, Word, break_lines, is_unbroken, on_one_line, text_of }
+import ./notice { Block, BlockKind, Ink, Notice }
 import ./pair { Pair }
 import ./review
 import ./wording
@@ -39,7 +39,11 @@ pub data Row {
   is_unfinished: Bool,
 }
 
-pub fn Row.line_height(self) -> Int { @size + @size * 2 / 5 }
+pub fn Row.line_height(self) -> Int {
+  claim result >= @size
+
+  @size + @size * 2 / 5
+}
 
 pub fn Row.height(self) -> Int {
   @above + max(@lines.english.size, @lines.arabic.size) * @line_height() + @below
@@ -73,10 +77,22 @@ pub proof fn columns_mirror(inset: u16, width: u16) {
 pub fn lay_out(notice: Notice, measure: fn(Word) -> Int) -> Poster {
   claim result.is_draft == not review.is_ready(notice)
 
-  var rows = List<Row>()
-  for scale in scales {
-    rows = set_rows(notice, scale, measure)
+  // Every line has one row, in order, which holds both of its languages and nothing else.
+  claim are_rows_of(result.rows.map(placed => placed.row), notice.in_order(), notice)
+
+  // However much longer one language runs, the next row begins below both, and none leaves the sheet.
+  claim every at, placed in result.rows {
+    every language: Language {
+      0 <= placed.top and text_bottom(placed, language) <= (result.rows.get(at + 1)?.top else result.height)
+    }
+  }
+
+  var rows = set_rows(notice, scales[0], measure)
+  for scale in scales[1..] {
+    invariant are_rows_of(rows, notice.in_order(), notice)
+
     if height_of(rows) <= sheet_height { break }
+    rows = set_rows(notice, scale, measure)
   }
 
   spread(edit rows)
@@ -92,6 +108,9 @@ fn height_of(rows: [Row]) -> Int { rows.sum(row => row.height()) + margin }
 
 // Shares spare height among the rows, though not so much that a short notice falls apart.
 fn spread(edit rows: List<Row>) {
+  claim rows.size == (old rows).size
+  claim every at, row in rows { row == Row { ..(old rows)[at], above: row.above, below: row.below } }
+
   if rows.is_empty() { return }
   extra = ((sheet_height - height_of(rows)) / (2 * rows.size)).clamp(0, most_extra_padding)
   for edit row in rows {
@@ -102,8 +121,7 @@ fn spread(edit rows: List<Row>) {
 
 fn stack(rows: [Row]) -> List<Placed> {
   claim result.map(placed => placed.row) == rows
-
-  // However much longer one language runs, the next row begins below both.
+  claim every at, placed in result { placed.top == rows[..at].sum(row => row.height()) }
   claim every at in 1..result.size {
     every language: Language { text_bottom(result[at - 1], language) <= result[at].top }
   }
@@ -121,19 +139,54 @@ spec fn text_bottom(placed: Placed, language: Language) -> Int {
   placed.top + placed.row.above + placed.row.lines.get(language).size * placed.row.line_height()
 }
 
-fn set_rows(notice: Notice, scale: Int, measure: fn(Word) -> Int) -> List<Row> {
-  notice.blocks.flat_map(block => {
-    is_heading = block.kind == :heading
-    var rows = List<Row>()
-    for at, pair in block.pairs() {
-      rows.push(set_row(notice, block.kind, pair, style_of(is_heading, at == 0), scale, measure))
-    }
+spec fn are_rows_of(rows: [Row], pairs: [Pair], notice: Notice) -> Bool {
+  rows.size == pairs.size and every at, row in rows { is_row_of(row, pairs[at], notice) }
+}
 
-    padding = if is_heading { heading_padding } else { block_padding * scale / 100 }
-    rows[0].above += padding
-    rows[rows.size - 1].below += padding
-    rows
-  })
+spec fn is_row_of(row: Row, pair: Pair, notice: Notice) -> Bool {
+  row.id == pair.id
+    and is_setting_of(row.lines.english, pair.text.english, :english, notice)
+    and is_setting_of(row.lines.arabic, pair.text.arabic, :arabic, notice)
+    and every line in row.lines.english + row.lines.arabic { line.size <= row.size }
+}
+
+// The lines have all of the finished text, and no fact or phone number is split between two.
+spec fn is_setting_of(set: [Line], text: Str, language: Language, notice: Notice) -> Bool {
+  opaque
+
+  spans = wording.fill(text, language, notice.facts, notice.numerals)
+  text_of(set) == on_one_line(spans.flat_map(span => span.written(language)))
+    and every span in spans { is_unbroken(span, set, language) }
+}
+
+fn set_rows(notice: Notice, scale: Int, measure: fn(Word) -> Int) -> List<Row> {
+  claim are_rows_of(result, notice.in_order(), notice)
+
+  var rows = List<Row>()
+  for at, block in notice.blocks {
+    invariant are_rows_of(rows, notice.blocks[..at].flat_map(it => [it.title] + it.lines), notice)
+
+    rows.append(set_block(notice, block, scale, measure))
+  }
+
+  rows
+}
+
+fn set_block(notice: Notice, block: Block, scale: Int, measure: fn(Word) -> Int) -> List<Row> {
+  claim are_rows_of(result, [block.title] + block.lines, notice)
+
+  is_heading = block.kind == :heading
+  var rows = List<Row>()
+  for at, pair in block.pairs() {
+    invariant are_rows_of(rows, ([block.title] + block.lines)[..at], notice)
+
+    rows.push(set_row(notice, block.kind, pair, style_of(is_heading, at == 0), scale, measure))
+  }
+
+  padding = if is_heading { heading_padding } else { block_padding * scale / 100 }
+  rows[0].above += padding
+  rows[rows.size - 1].below += padding
+  rows
 }
 
 table style_of(is_heading: Bool, is_title: Bool) -> Style {
@@ -151,13 +204,14 @@ fn set_row(
   scale: Int,
   measure: fn(Word) -> Int,
 ) -> Row {
+  claim is_row_of(result, pair, notice)
+
   size = style.size * scale / 100
   indent = style.indent * scale / 100
   padding = style.padding * scale / 100
   both = for_both(language => {
-    spans = wording.fill(pair.text.get(language), language, notice.facts, notice.numerals)
     setting = Setting { language, size, is_bold: style.is_bold, room: column_width - indent }
-    break_lines(spans, setting, measure)
+    set_text(pair.text.get(language), notice, setting, measure)
   })
 
   is_unfinished = not review.problems(pair, notice.facts).is_empty()
@@ -172,4 +226,11 @@ fn set_row(
     lines: both,
     is_unfinished,
   }
+}
+
+fn set_text(text: Str, notice: Notice, setting: Setting, measure: fn(Word) -> Int) -> List<Line> {
+  claim is_setting_of(result, text, setting.language, notice)
+  claim every line in result { line.size <= setting.size }
+
+  break_lines(wording.fill(text, setting.language, notice.facts, notice.numerals), setting, measure)
 }
