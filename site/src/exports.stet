@@ -2,36 +2,56 @@
 import browser
 import json
 import widgets/toasts
+import ./desk
 import ./phrases { language_name, say }
 import ./press
 import ./rules/language { Language }
 import ./rules/message
 import ./rules/notice { Notice }
+import ./rules/poster { Poster }
 import ./rules/review
 
-pub fn print_poster(notice: Notice) {
-  claim before Window.print() { review.is_ready(notice) }
+pub fn print_poster() {
+  claim before Window.print() { is_final(press.sheet, desk.notice) }
+  claim if old is_final(press.sheet, desk.notice) { Window.print called }
 
-  if review.is_ready(notice) { Window.print() }
+  if final_sheet() is not none { Window.print() }
 }
 
 // Makes a picture of the poster, to send by WhatsApp or the like.
-pub fn download_picture(notice: Notice) {
-  claim before Files.download(_) { review.is_ready(notice) }
+pub fn download_picture() {
+  claim before press.address_of_drawing() { is_final(press.sheet, desk.notice) }
+  claim before Files.download(_) { press.address_of_drawing called }
 
-  if not review.is_ready(notice) { return }
-  if (await press.photograph() catch _ { none }) is some(picture) {
-    Files.download(File([picture], "{notice.file_name()}.png", type: "image/png"))
+  sheet = final_sheet() else return
+
+  // The drawing is taken before the first wait, so that an edit made meanwhile can't get into it.
+  drawing = press.address_of_drawing()
+  if (await press.photograph(drawing, sheet.height) catch _ { none }) is some(picture) {
+    Files.download(File([picture], "{sheet.notice.file_name()}.png", type: "image/png"))
   } else {
     toasts.show(say(:picture_failed), kind: :error)
   }
 }
 
-pub fn copy_message(notice: Notice, language: Language) {
-  claim before Clipboard.write(_) { review.is_ready(notice) }
+spec fn is_final(drawn: Poster?, notice: Notice) -> Bool {
+  review.is_ready(notice) and drawn is some(sheet) and sheet.notice == notice and not sheet.is_draft
+}
 
-  if not review.is_ready(notice) { return }
-  if await Clipboard.write(message.compose(notice, language)) {
+// Print and the picture take the sheet as it's drawn, which is only laid out after each change.
+fn final_sheet() -> Poster? {
+  sheet = try press.sheet
+  is_current = sheet.notice == desk.notice and not sheet.is_draft
+  if is_current and review.is_ready(desk.notice) { sheet } else { none }
+}
+
+pub fn copy_message(language: Language) {
+  claim before Clipboard.write(text) {
+    review.is_ready(old desk.notice) and text == message.compose(old desk.notice, language)
+  }
+
+  if not review.is_ready(desk.notice) { return }
+  if await Clipboard.write(message.compose(desk.notice, language)) {
     toasts.show(say(:copied(language_name(language))), kind: :success)
   } else {
     toasts.show(say(:copy_failed), kind: :error)
@@ -39,6 +59,10 @@ pub fn copy_message(notice: Notice, language: Language) {
 }
 
 pub fn message_link(notice: Notice, language: Language) -> Href? {
+  claim if result is some(link) {
+    review.is_ready(notice) and link == Href.sms("", body: message.compose(notice, language))
+  }
+
   if review.is_ready(notice) { Href.sms("", body: message.compose(notice, language)) } else { none }
 }
 

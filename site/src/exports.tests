@@ -1,4 +1,5 @@
 import test_tabs { becomes_true, css, open_tab }
+import url
 import ./steps { arabic_gate, english_gate, open_ready, rewrite_gate, status }
 
 with test_tabs
@@ -43,6 +44,19 @@ test "each Copy and each link has its own language's message" {
   tab.click("Copy: Arabic")
   expect (tab.copied() else "").contains("\u{202d}+962 6 555 0123\u{202c}")
   expect tab.has_text(css("#message-arabic"), "البوابة ٤")
+}
+
+test "a link's message is the very one that Copy gives" {
+  tab = open_tab("/")
+  rewrite_gate(tab, "Gate 4 & #5, 100% + more?", "البوابة ٤ & #٥، ١٠٠% + المزيد؟")
+  tab.click("Text messages")
+  for (name, button) in [("english", "Copy: English"), ("arabic", "Copy: Arabic")] {
+    tab.click(button)
+    link = tab.attribute(css("#message-{name} a"), "href") else ""
+    (start, query) = link.cut('?')
+    expect start == "sms:" and url.find_param(query else "", "body") == tab.copied()
+    expect (tab.copied() else "").contains("% + ")
+  }
 }
 
 test "a message's size is counted, and a costly character is named" {

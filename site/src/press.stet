@@ -20,11 +20,8 @@ fn width_of(word: Word, pen: OffscreenCanvasRenderingContext2D) -> Int {
   pen.measure_text(word.text).width.ceil().to_int() else panic("a width is finite")
 }
 
-// Returns the poster as a PNG. The drawing is taken before the first wait, so that an edit made
-// meanwhile can't get into it.
-pub fn photograph() -> Blob? {
-  height = (try @sheet).height
-  address = address_of_drawing()
+// Returns the drawing as a PNG.
+pub fn photograph(address: ObjectUrl, height: Int) -> Blob? {
   image = document.create_element("img")
   image.src = address
   await image.decode()
@@ -37,7 +34,7 @@ pub fn photograph() -> Blob? {
 
 // An SVG could hold a script, so this needs an opt-out. This one is safe, since the page drew it,
 // and whatever was typed is only text in it.
-fn address_of_drawing() -> ObjectUrl {
+pub fn address_of_drawing() -> ObjectUrl {
   drawing = XMLSerializer().serialize_to_string(document.element("svg#printout"))
   URL.any_create_object_url(Blob([drawing], type: "image/svg+xml"))
 }

@@ -124,7 +124,9 @@ pub spec fn on_one_line(text: [u8]) -> [u8] {
 }
 
 pub spec fn is_unbroken(span: Span, lines: [Line], language: Language) -> Bool {
-  if must_stay_whole(span) { any line in lines { has_span(line.words, span, language) } }
+  if must_stay_whole(span) {
+    any line in lines { has_span(line.words, span, language) }
+  }
 }
 
 spec fn must_stay_whole(span: Span) -> Bool {

@@ -248,7 +248,9 @@ fn move_before<T>(edit items: List<T>, id: Int, before: Int?, id_of: fn(T) -> In
 // The rest is for the claims alone.
 
 // Each block's title, and then its lines.
-pub spec fn Notice.in_order(self) -> [Pair] { @blocks.flat_map(block => [block.title] + block.lines) }
+pub spec fn Notice.in_order(self) -> [Pair] {
+  @blocks.flat_map(block => [block.title] + block.lines)
+}
 
 spec fn Notice.has_line(self, is_wanted: fn(Pair) -> Bool) -> Bool {
   any block in @blocks {

@@ -2,7 +2,7 @@
 // in tenths of a millimeter.
 import ./language { Both, Language, for_both }
 import ./lines { Line, Setting, Word, break_lines, is_unbroken, on_one_line, text_of }
-import ./notice { Block, BlockKind, Ink, Notice }
+import ./notice { Block, BlockKind, Notice }
 import ./pair { Pair }
 import ./review
 import ./wording
@@ -52,8 +52,14 @@ pub fn Row.height(self) -> Int {
 // A row has just one top, which is how partners stay level.
 pub data Placed { row: Row, top: Int }
 
-// `height` is more than a sheet's only if the smallest type doesn't fit.
-pub data Poster { rows: List<Placed>, height: Int, ink: Ink, is_draft: Bool }
+// Only `lay_out` makes one, so it always shows its `notice`. `height` is more than a sheet's only
+// if the smallest type doesn't fit.
+pub type Poster {
+  pub readonly notice: Notice,
+  pub readonly rows: List<Placed>,
+  pub readonly height: Int,
+  pub readonly is_draft: Bool,
+}
 
 // Returns the left edge of something that's `inset` from where this language's lines begin.
 pub fn left_edge(language: Language, inset: Int, width: Int = 0) -> Int {
@@ -75,15 +81,18 @@ pub proof fn columns_mirror(inset: u16, width: u16) {
 
 // Uses the largest type that fits the sheet.
 pub fn lay_out(notice: Notice, measure: fn(Word) -> Int) -> Poster {
+  claim result.notice == notice
   claim result.is_draft == not review.is_ready(notice)
 
   // Every line has one row, in order, which holds both of its languages and nothing else.
   claim are_rows_of(result.rows.map(placed => placed.row), notice.in_order(), notice)
 
-  // However much longer one language runs, the next row begins below both, and none leaves the sheet.
+  // However much longer one language runs, the next row begins below both, and none leaves the
+  // sheet.
   claim every at, placed in result.rows {
     every language: Language {
-      0 <= placed.top and text_bottom(placed, language) <= (result.rows.get(at + 1)?.top else result.height)
+      0 <= placed.top
+        and text_bottom(placed, language) <= (result.rows.get(at + 1)?.top else result.height)
     }
   }
 
@@ -97,9 +106,9 @@ pub fn lay_out(notice: Notice, measure: fn(Word) -> Int) -> Poster {
 
   spread(edit rows)
   Poster {
+    notice,
     rows: stack(rows),
     height: max(height_of(rows), sheet_height),
-    ink: notice.ink,
     is_draft: not review.is_ready(notice),
   }
 }
@@ -109,7 +118,9 @@ fn height_of(rows: [Row]) -> Int { rows.sum(row => row.height()) + margin }
 // Shares spare height among the rows, though not so much that a short notice falls apart.
 fn spread(edit rows: List<Row>) {
   claim rows.size == (old rows).size
-  claim every at, row in rows { row == Row { ..(old rows)[at], above: row.above, below: row.below } }
+  claim every at, row in rows {
+    row == Row { ..(old rows)[at], above: row.above, below: row.below }
+  }
 
   if rows.is_empty() { return }
   extra = ((sheet_height - height_of(rows)) / (2 * rows.size)).clamp(0, most_extra_padding)

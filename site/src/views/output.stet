@@ -89,10 +89,10 @@ view PosterPreview() {
     <p class="alert warning">{say(:too_long)}</p>
   }
   <div class="actions">
-    <button class="primary" disabled={not @is_ready} on.click={exports.print_poster(desk.notice)}>
+    <button class="primary" disabled={not @is_ready} on.click={exports.print_poster()}>
       <Icon name={icons.printer}/>{say(:print)}
     </button>
-    <button disabled={not @is_ready} on.click={await exports.download_picture(desk.notice)}>
+    <button disabled={not @is_ready} on.click={await exports.download_picture()}>
       <Icon name={icons.image_down}/>{say(:picture)}
     </button>
   </div>
@@ -120,7 +120,7 @@ view Message(language: Language) {
         class="primary small"
         aria-label={say(:labeled(say(:copy_text), @name))}
         disabled={not @is_ready}
-        on.click={await exports.copy_message(desk.notice, language)}
+        on.click={await exports.copy_message(language)}
       >
         <Icon name={icons.copy_icon}/>{say(:copy_text)}
       </button>
