@@ -1,8 +1,13 @@
-import test_tabs { becomes_true, css, open_tab }
+import test_tabs { BrowserTab, becomes_true, css, open_tab }
 import url
+import ./pictures { Area, Color, Picture }
 import ./steps { arabic_gate, english_gate, open_ready, rewrite_gate, status }
 
 with test_tabs
+
+const white = Color { red: 0xff, green: 0xff, blue: 0xff }
+const black = Color { red: 0x1b, green: 0x1b, blue: 0x1b }
+const blue = Color { red: 0x17, green: 0x49, blue: 0x8f }
 
 test "a stale line shuts every export, and confirming it opens them" {
   tab = open_tab("/")
@@ -86,4 +91,65 @@ test "the picture is a PNG in the shape of an A4 sheet" {
   picture = tab.downloads()[0]
   expect picture.name == "Winter kit distribution.png" and picture.body[1..4] == "PNG".bytes
   expect picture.body.be32(16) == 2100 and picture.body.be32(20) == 2970
+}
+
+fn downloaded_picture(tab: BrowserTab) -> Picture {
+  count = tab.downloads().size
+  tab.click("Download picture")
+  expect becomes_true(10s, () => tab.downloads().size > count)
+  Picture.from_png(tab.downloads()[count].body)
+}
+
+// Where the things that the preview shows should be in the picture.
+fn areas_of(tab: BrowserTab, selector: Str) -> List<Area> {
+  paper = tab.bounding_box(css("#poster > rect:first-child"))
+  scale = 2100.0 / paper.width
+  tab.bounding_boxes(css("#poster {selector}")).map(box => Area {
+    left: ((box.x - paper.x) * scale).to_int_clamped(0, 2100),
+    top: ((box.y - paper.y) * scale).to_int_clamped(0, 2970),
+    right: ((box.x + box.width - paper.x) * scale).to_int_clamped(0, 2100),
+    bottom: ((box.y + box.height - paper.y) * scale).to_int_clamped(0, 2970),
+  })
+}
+
+fn is_inside(inner: Area?, outer: Area) -> Bool {
+  inner is some(it)
+    and outer.left <= it.left
+    and it.right <= outer.right
+    and outer.top <= it.top
+    and it.bottom <= outer.bottom
+}
+
+test "the picture has every word where the preview has it, in the chosen ink, and no stamp" {
+  set_time_limit(120s)
+  tab = open_tab("/")
+  [stamp] = areas_of(tab, ".stamp") else panic("the first visit is a draft")
+  rewrite_gate(tab, "Gate 4", "البوابة ٤")
+  tab.click("Blue")
+  picture = downloaded_picture(tab)
+  expect picture.color_at(10, 10) == blue and picture.color_at(10, 2960) == blue
+
+  for (fill, color) in [("white", white), ("currentColor", blue), ("#1b1b1b", black)] {
+    words = "text[fill='{fill}'] tspan"
+    are_inked = areas_of(tab, words).map(word => picture.count_in(word, it => it == color) > 40)
+    expect are_inked.size >= 10
+
+    // The space after a fact is a word of its own.
+    expect are_inked == tab.texts(css("#poster {words}")).map(word => not word.is_blank())
+  }
+
+  // On a blue poster, only a draft's marks are orange.
+  expect picture.count_in(stamp, it => it.red > it.blue + 30) == 0
+}
+
+test "a change shows in the picture just where it was made, with a phone's groups in order" {
+  set_time_limit(120s)
+  tab = open_tab("/")
+  rewrite_gate(tab, "Call 079 555 0100", "اتصل ٠٧٩ ٥٥٥ ٠١٠٠")
+  first = downloaded_picture(tab)
+  tab.type(arabic_gate, "اتصل ٠٧٩ ٥٥٥ ٠١٠٧")
+  tab.click("Confirm anyway: Address line 1")
+  changed = downloaded_picture(tab).changes_from(first)
+  [_, code, _, ending] = areas_of(tab, "[data-line='7'] .arabic tspan") else panic("four words")
+  expect is_inside(changed, ending) and code.right < ending.left
 }
