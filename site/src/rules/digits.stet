@@ -12,6 +12,9 @@ pub fn western(char: Char) -> Char {
   claim if Int(char) < 0x80 { result == char }
   claim if char is '٠'..='٩' { Int(result) - Int('0') == Int(char) - Int('٠') }
   claim if char is '۰'..='۹' { Int(result) - Int('0') == Int(char) - Int('۰') }
+
+  // Arabic's letters and signs aren't digits, and nor is any space or dash.
+  claim if Int(char) is 0x80..=0x65f | 0x66a..=0x6ef | 0x2000..=0x3000 { result == char }
   claim result == char or result is '0'..='9'
 
   if Int(char) < 0x80 { return char }

@@ -47,43 +47,96 @@ pub fn split_at_phones(sentence: Str) -> List<Stretch> {
   // No character is lost, added or moved.
   claim result.flat_map(stretch => utf8_chars(stretch.text)) == utf8_chars(sentence)
 
+  // A plain phone number that stands between words is found whole. Only tests cover a sentence that
+  // has an invisible character.
+  spec spaced = sentence.char_list().map(char => if is_space(char) { ' ' } else { char })
+  spec is_all_visible = every char in sentence.char_list() {
+    not unicode.is_default_ignorable(char)
+  }
+
+  claim every start in 0..spaced.size {
+    if is_all_visible and plain_phone_at(spaced, start) is some(size) {
+      has_phone(result, sentence, start, size)
+    }
+  }
+
   chars = sentence.char_list()
 
   // A number is found by how it looks, and pasted text can have invisible characters anywhere.
   places =
     List.filled_by(chars.size, at => at).filter(at => not unicode.is_default_ignorable(chars[at]))
   seen = places.map(at => if is_space(chars[at]) { ' ' } else { chars[at] })
+  prove if is_all_visible { places == range_list(0, chars.size) and seen == spaced }
 
-  var stretches = List<Stretch>(), done = 0, at = 0
-  while at < seen.size {
+  var stretches = List<Stretch>(), done = 0
+  found = find_phones(seen)
+  for count, (at, size) in found {
     invariant 0 <= done <= chars.size
     invariant stretches.flat_map(stretch => utf8_chars(stretch.text))
       == utf8_chars(sentence)[..done]
-
-    (size, is_phone) = first_piece(seen[at..])
-    if is_phone {
-      (start, end) = (places[at], places[at + size - 1] + 1)
-      stretches.push(Stretch { text: Text.from_chars(chars[done..start]), is_phone: false })
-      stretches.push(Stretch {
-        text: Text.from_chars(chars[start..end]),
-        is_phone: true,
-        could_be_range: counts_up(seen[at..at + size]),
-      })
-
-      done = end
+    invariant if is_all_visible {
+      every it in found[..count] { has_phone(stretches, sentence, it.0, it.1) }
     }
 
-    at += size
+    (start, end) = (places[at], places[at + size - 1] + 1)
+    stretches.push(Stretch { text: Text.from_chars(chars[done..start]), is_phone: false })
+    stretches.push(Stretch {
+      text: Text.from_chars(chars[start..end]),
+      is_phone: true,
+      could_be_range: counts_up(seen[at..at + size]),
+    })
+
+    prove utf8_chars(stretches[stretches.size - 1].text) == utf8_chars(sentence)[start..end]
+    done = end
   }
 
   stretches.push(Stretch { text: Text.from_chars(chars[done..]), is_phone: false })
   proof filter_flat_map(stretches, it => not it.text.is_empty(), it => utf8_chars(it.text))
-  stretches.filter(stretch => not stretch.text.is_empty())
+  kept = stretches.filter(stretch => not stretch.text.is_empty())
+  prove every it in stretches { utf8_chars(it.text).size == 0 or kept.has(it) }
+  prove if is_all_visible {
+    every it in found { has_phone(kept, sentence, it.0, it.1) }
+  }
+
+  kept
+}
+
+// Returns where each phone number begins, and its size.
+fn find_phones(chars: [Char]) -> List<(Int, Int)> {
+  claim every start in 0..chars.size {
+    if plain_phone_at(chars, start) is some(size) { result.has((start, size)) }
+  }
+
+  // Holding a word left to right would spell it backward in Arabic.
+  claim every it in result {
+    0 <= it.0 < chars.size and it.1 > 0 and has_no_words(chars[it.0..], it.1)
+  }
+
+  var found = List<(Int, Int)>(), at = 0
+  while at < chars.size {
+    invariant 0 <= at <= chars.size
+    invariant every start in 0..at {
+      if plain_phone_at(chars, start) is some(size) { found.has((start, size)) }
+    }
+
+    (size, is_phone) = first_piece(chars[at..])
+    prove every start in at + 1..at + size { plain_phone_at(chars, start) is none }
+    if is_phone { found.push((at, size)) }
+    at += size
+  }
+
+  found
 }
 
 // Returns the size of the number or the character at the start, and whether it's a phone number.
 fn first_piece(chars: [Char]) -> (Int, Bool) {
+  proved require chars.size > 0
+  claim result == (1, false) or (result.0 > 0 and has_no_words(chars, result.0))
+  claim if not could_begin_number(chars[0]) { result == (1, false) }
+  claim if plain_phone_size(chars) is some(size) { result == (size, true) }
+
   if service_code_size(chars) is some(code) { return (code, true) }
+  proof no_figure_begins(chars, 0)
   figure = max(figure_size(chars), short_date_size(chars))
   if figure > 0 { return (figure, false) }
 
@@ -93,6 +146,9 @@ fn first_piece(chars: [Char]) -> (Int, Bool) {
   // Whatever a slash joins to a phone number is part of it, like the other ending in 06-5550123/4.
   var size = run.size, is_phone = looks_like_phone(run)
   while joined_by_slash(run, chars[size..]) is some(next) {
+    invariant size > 0 and ends_in_digit(chars, size)
+    invariant if plain_phone_size(chars) is some(plain) { size == plain and is_phone }
+
     run = next
     size += 1 + run.size
     is_phone = is_phone or looks_like_phone(run)
@@ -113,6 +169,10 @@ fn begins_with_and(run: [Char]) -> Bool {
 
 // Returns the digits after the slash that `rest` begins with, unless they stand by themselves.
 fn joined_by_slash(run: [Char], rest: [Char]) -> [Char]? {
+  claim if result is some(next) {
+    next.size > 0 and rest[0] == '/' and ends_in_digit(rest, 1 + next.size)
+  }
+
   after = try rest.strip_prefix(['/'])
   group = group_size(after)
   if group == 0 or is_time_or_full_date(after) { return none }
@@ -141,12 +201,25 @@ fn is_another_number(next: [Char], before: [Char]) -> Bool {
 
 // How many characters at the start are groups of digits, as in "(+962) 6 400-8000".
 fn digit_run_size(chars: [Char]) -> Int {
+  claim ends_in_digit(chars, result)
+  claim if result > 0 { could_begin_number(chars[0]) }
+  claim if plain_phone_size(chars) is some(size) { result == size }
+
   var size = complete_number_size(chars) else 0
+  proof gaps_are_crossed(chars, size)
   var at = if size > 0 { size + gap_size(chars[size..]) } else { lead_size(chars) }
   while group_size(chars[at..]) > 0 {
+    invariant ends_in_digit(chars, size) and size <= at and has_no_words(chars, at)
+    invariant if at > 0 { could_begin_number(chars[0]) }
+    invariant if plain_phone_size(chars) is some(plain) {
+      size == plain or (at < plain and is_digit(chars[at]))
+    }
+
+    proof no_figure_begins(chars, at)
     number = complete_number_size(chars[at..])
     if number is none and figure_size(chars[at..]) > 0 { break }
     size = at + (number else group_size(chars[at..]))
+    proof gaps_are_crossed(chars, size)
     at = size + gap_size(chars[size..])
   }
 
@@ -159,13 +232,19 @@ fn digit_run_size(chars: [Char]) -> Int {
 // How many characters at the start are a number that has its area code and all of its digits. Such
 // a number is never cut, even where a part of it looks like a date, as in 06 / 555 2010/1/2.
 fn complete_number_size(chars: [Char]) -> Int? {
+  claim if result is some(size) {
+    size > 0 and ends_in_digit(chars, size) and could_begin_number(chars[0])
+  }
+
   var at = lead_size(chars), dialed = ""
   if chars[..at].has('+') { dialed.push('+') }
   while dialed.size <= most_digits {
+    invariant has_no_words(chars, at) and (at == 0 or could_begin_number(chars[0]))
+
     group = first_group(chars[at..])
     if group.is_empty() or is_time_or_full_date(chars[at..]) { break }
     dialed.add(group)
-    end = at + group.size
+    end = at + group_size(chars[at..])
     number = try without_prefix(dialed)
 
     // After its prefix, a mobile number has nine digits, and Jordan's others have eight.
@@ -201,6 +280,10 @@ fn can_go_on(number: Str, group: Str, gap: [Char], rest: [Char]) -> Bool {
 
 // How many characters at the start are a code for a keypad, such as *123*4# or *#06#.
 fn service_code_size(chars: [Char]) -> Int? {
+  claim if result is some(size) {
+    size > 0 and has_no_words(chars, size) and chars[0] is '*' | '#'
+  }
+
   signs = try chars.first_items(3).find_where(char => char is not ('*' | '#'))
   if signs == 0 or not is_digit(chars[signs]) { return none }
   for at in signs..chars.size {
@@ -217,6 +300,10 @@ fn service_code_size(chars: [Char]) -> Int? {
 
 // How many characters at the start could come before the first group, as in "+" or "(+ ".
 fn lead_size(chars: [Char]) -> Int {
+  claim has_no_words(chars, result)
+  claim if result > 0 { chars[0] is '(' | '+' }
+  claim if chars.get(0) == '+' and chars.get(1) is some(next) and is_digit(next) { result == 1 }
+
   var at = 0
   for _ in 0..2 {
     if chars.get(at) is not some('(' | '+') { break }
@@ -235,6 +322,11 @@ fn gap_size(chars: [Char]) -> Int {
 // How many characters at the start are a time, a date or an amount, such as 9:30, 4/3/2027 or
 // 10,000. No part of one belongs to a phone number beside it.
 fn figure_size(chars: [Char]) -> Int {
+  claim ends_in_digit(chars, result)
+  claim if result > 0 {
+    is_digit(chars[0]) and any at in 0..result { is_figure_mark(chars[at]) }
+  }
+
   var size = 0
   for at, char in chars {
     if is_digit(char) {
@@ -271,6 +363,11 @@ fn is_time_or_full_date(chars: [Char]) -> Bool {
 
 // How many characters at the start are a date in two parts, such as 15/3 or 03/2027.
 fn short_date_size(chars: [Char]) -> Int {
+  claim ends_in_digit(chars, result)
+  claim if result > 0 {
+    is_digit(chars[0]) and any at in 0..result { is_figure_mark(chars[at]) }
+  }
+
   slash = group_size(chars)
   if slash is not 1..=2 or chars.get(slash) != '/' { return 0 }
 
@@ -292,6 +389,8 @@ fn is_international(run: [Char]) -> Bool {
 }
 
 fn looks_like_phone(run: [Char]) -> Bool {
+  claim if is_plain_phone(run) { result }
+
   if complete_number_size(run) is not none { return true }
   if run.count(is_digit) < fewest_digits_in_a_sentence or is_range(run) { return false }
   western(run[0]) is '0' | '+' | '(' or run.any(char => is_space(char) or is_dash(char))
@@ -313,6 +412,8 @@ fn is_range(run: [Char]) -> Bool {
 // Whether it's just two whole numbers and a dash, and the first is smaller and doesn't begin
 // with 0.
 fn counts_up(run: [Char]) -> Bool {
+  claim if run.first() is some(first) and western(first) is '0' | '+' { not result }
+
   (from, to) = ends_of(run) else return false
   (from + to).bytes.all(byte => byte.is_digit())
     and not from.starts_with("0")
@@ -320,6 +421,10 @@ fn counts_up(run: [Char]) -> Bool {
 }
 
 fn ends_of(run: [Char]) -> (Text, Text)? {
+  claim if result is some((from, _)) and western(run[0]) is '0' | '+' {
+    from.size > 0 and Int(from[0]) == Int(western(run[0]))
+  }
+
   dash = try run.find_where(is_dash)
   (in_western(run[..dash]), in_western(run[dash + 1..]))
 }
@@ -337,4 +442,104 @@ fn is_space(char: Char) -> Bool {
 // The last two are a minus sign, and the tatweel that Arabic typists use for a dash.
 fn is_dash(char: Char) -> Bool {
   char is '-' | '\u{2010}'..='\u{2015}' | '\u{2212}' | '\u{640}'
+}
+
+// The rest is for the claims alone.
+
+// Six digits or more, which begin with 0 or a plus, and are parted only by spaces and dashes.
+spec fn is_plain_phone(run: [Char]) -> Bool {
+  run.count(is_digit) >= 6
+    and (western(run[0]) == '0' or (run[0] == '+' and is_digit(run[1])))
+    and is_digit(run[run.size - 1])
+    and every at in 1..run.size { is_digit(run[at]) or run[at] == ' ' or is_dash(run[at]) }
+}
+
+// The size of a plain phone number at the start, if no other digit follows before the next word.
+spec fn plain_phone_size(chars: [Char]) -> Int? {
+  opaque
+
+  claim if result is some(size) {
+    0 < size <= chars.size
+      and is_plain_phone(chars[..size])
+      and every end in size + 1..=chars.size { not ends_in_digit(chars, end) }
+  }
+
+  word = chars.find_where(is_in_word) else chars.size
+  size = 1 + (try chars[..word].find_last_where(is_digit))
+  if is_plain_phone(chars[..size]) { size } else { none }
+}
+
+// The same, further on, where no other number has begun since the last word.
+spec fn plain_phone_at(chars: [Char], start: Int) -> Int? {
+  if not 0 <= start <= chars.size { return none }
+  stands_alone = every at in 0..start {
+    if could_begin_number(chars[at]) {
+      any between in at..start { is_in_word(chars[between]) }
+    }
+  }
+
+  if stands_alone { plain_phone_size(chars[start..]) } else { none }
+}
+
+// Whether it's a letter, or anything else that can't be in a number.
+spec fn is_in_word(char: Char) -> Bool {
+  not (could_begin_number(char)
+    or is_space(char)
+    or is_dash(char)
+    or is_figure_mark(char)
+    or char is ')' | '.')
+}
+
+spec fn is_figure_mark(char: Char) -> Bool { char is ':' | '/' | ',' | '\u{66b}' | '\u{66c}' }
+spec fn could_begin_number(char: Char) -> Bool { is_digit(char) or char is '(' | '+' | '*' | '#' }
+
+// These two are about the first `size` characters.
+spec fn has_no_words(chars: [Char], size: Int) -> Bool {
+  0 <= size <= chars.size and every at in 0..size { not is_in_word(chars[at]) }
+}
+
+spec fn ends_in_digit(chars: [Char], size: Int) -> Bool {
+  has_no_words(chars, size) and (size == 0 or is_digit(chars[size - 1]))
+}
+
+spec fn has_phone(stretches: [Stretch], sentence: Str, start: Int, size: Int) -> Bool {
+  codes = utf8_chars(sentence)
+  0 <= start < start + size <= codes.size and any it in stretches {
+    it.is_phone and utf8_chars(it.text) == codes[start..start + size]
+  }
+}
+
+proof fn gaps_are_crossed(chars: [Char], size: Int) {
+  require ends_in_digit(chars, size)
+  claim if size > 0 and plain_phone_size(chars) is some(plain) and size != plain {
+    size + gap_size(chars[size..]) < plain and is_digit(chars[size + gap_size(chars[size..])])
+  }
+
+  plain = plain_phone_size(chars) else return
+  if size == 0 or size == plain { return }
+  prove size < plain and is_digit(chars[size..][plain - 1 - size])
+}
+
+proof fn no_figure_begins(chars: [Char], at: Int) {
+  require has_no_words(chars, at)
+  claim if plain_phone_size(chars) is some(plain) and at < plain {
+    every size in 1..=chars.size - at {
+      if ends_in_digit(chars[at..], size) {
+        every i in 0..size { not is_figure_mark(chars[at..][i]) }
+      }
+    }
+  }
+
+  plain = plain_phone_size(chars) else return
+  prove every size in 1..=chars.size - at {
+    if ends_in_digit(chars[at..], size) { ends_in_digit(chars, at + size) and at + size <= plain }
+  }
+}
+
+// The claims above would say nothing if no number were plain.
+pub proof fn a_mobile_number_is_plain() {
+  claim plain_phone_at(
+    ['ه', ' ', '0', '7', '9', ' ', '5', '5', '5', '-', '0', '1', '2', '3', '.'],
+    2,
+  ) == 12
 }
