@@ -1,3 +1,4 @@
+import ./digits
 import ./language { texts }
 import ./numbers
 
@@ -47,4 +48,25 @@ test "dates and times have the same numbers in both languages" (
     expect numbers.compare(value.spelled(:english, numerals), value.spelled(:arabic, numerals))
       is none
   }
+}
+
+// Reads a time back as someone would, in minutes after midnight.
+fn minutes_read(spelling: Str) -> Int? {
+  (clock, part_of_day) = spelling.cut(' ')
+  (hour, minute) = Text.from_chars(clock.char_list().map(digits.western)).cut(':')
+  is_morning = part_of_day is some("am" | "صباحًا")
+  ((try hour.to_int()) % 12 + if is_morning { 0 } else { 12 }) * 60 + (try minute?.to_int())
+}
+
+test "every minute of the day reads back as itself in both languages" (numerals: Numerals) {
+  for minutes in 0..24 * 60 {
+    entry = "{(minutes / 60).zero_pad(2)}:{(minutes % 60).zero_pad(2)}"
+    both = spelled(:time, entry, numerals: numerals) else panic("it's a time")
+    expect minutes_read(both.english) == minutes and minutes_read(both.arabic) == minutes
+  }
+}
+
+test "a shared phone number has the digits that were entered" (typed: u32, numerals: Numerals) {
+  number = "07 {Int(typed).with_commas().replace(",", "-")}"
+  expect spelled(:phone, numerals.write(" {number} ")) == texts(number, number)
 }
