@@ -39,7 +39,6 @@ pub fn break_lines(spans: [Span], setting: Setting, measure: fn(Word) -> Int) ->
       lines.push(fitted(replace(edit words, []), replace(edit width, 0), setting))
     }
 
-    proof spans_outlast_joining(words, cluster.words, setting.language)
     words.extend(cluster.words)
     width += cluster_width
   }

@@ -74,7 +74,6 @@ fn sentence(notice: Notice, pair: Pair, language: Language) -> Text {
 fn in_direction(line: Str, language: Language) -> Text {
   claim content(result) == content(line)
 
-  proof utf8_chars_join(direction.mark(language), line)
   chars = line.char_list()
   could_be_misread = match language {
     :english => chars.any(is_right_to_left)
@@ -109,9 +108,6 @@ proof fn joining_keeps_content(texts: [Text], gap: Str) {
   if texts.size < 2 { return }
   earlier = texts[..texts.size - 1]
   joining_keeps_content(earlier, gap)
-  utf8_join(earlier.join(gap), gap)
-  utf8_chars_join(earlier.join(gap), gap)
-  utf8_chars_join(earlier.join(gap) + gap, texts[texts.size - 1])
 }
 
 // One character that's `outside_gsm` makes the whole message UTF-16, of which less fits in a part.

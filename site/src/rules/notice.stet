@@ -186,15 +186,7 @@ fn Notice.move(edit self, id: Int, before: Int?) {
   claim @facts == old @facts
 
   move_before(edit @blocks, id, before, block => block.title.id)
-  spec moved = @blocks
-  for edit block in @blocks {
-    invariant @blocks.size == moved.size
-    invariant every i in 0..moved.size {
-      @blocks[i].title == moved[i].title and is_permutation(@blocks[i].lines, moved[i].lines)
-    }
-
-    move_before(edit block.lines, id, before, line => line.id)
-  }
+  for edit block in @blocks { move_before(edit block.lines, id, before, line => line.id) }
 }
 
 fn Notice.remove(edit self, id: Int) {

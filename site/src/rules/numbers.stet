@@ -135,7 +135,6 @@ fn tidy(number: Str) -> Text {
   }
 
   leading_digits = rest.bytes.find_where(byte => not byte.is_digit()) else rest.size
-  prove leading_digits == whole_size
   if leading_digits == 2 { rest.strip_prefix("0") else rest } else { rest }
 }
 
@@ -208,17 +207,9 @@ proof fn one_more_piece(text: [u8], piece: [u8]) {
   require not piece.has(' ')
   claim pieces(text + " ".bytes + piece)
     == if piece.size == 0 { pieces(text) } else { pieces(text) + [piece] }
-
-  parts_join(text, ' ', piece)
 }
 
 proof fn tidying_drops_only_zeros(number: [u8], tidied: [u8]) {
   require is_tidied(number, tidied)
   claim nonzero_digits(tidied) == nonzero_digits(number)
-
-  whole_size = number.find_where(byte => not byte.is_digit()) else number.size
-  start = if whole_size == 2 and number[0] == '0' { 1 } else { 0 }
-  end = start + tidied.size
-  prove number == number[..start] + tidied + number[end..]
-  prove nonzero_digits(number[..start]) == [] and nonzero_digits(number[end..]) == []
 }

@@ -114,12 +114,9 @@ fn find_phones(chars: [Char]) -> List<(Int, Int)> {
 
   var found = List<(Int, Int)>(), at = 0
   while at < chars.size {
-    invariant 0 <= at <= chars.size
-    invariant every start in 0..at {
-      if plain_phone_at(chars, start) is some(size) { found.has((start, size)) }
-    }
-
     (size, is_phone) = first_piece(chars[at..])
+
+    // A piece never crosses a word, so it can't swallow the start of a plain number.
     prove every start in at + 1..at + size { plain_phone_at(chars, start) is none }
     if is_phone { found.push((at, size)) }
     at += size
@@ -136,7 +133,6 @@ fn first_piece(chars: [Char]) -> (Int, Bool) {
   claim if plain_phone_size(chars) is some(size) { result == (size, true) }
 
   if service_code_size(chars) is some(code) { return (code, true) }
-  proof no_figure_begins(chars, 0)
   figure = max(figure_size(chars), short_date_size(chars))
   if figure > 0 { return (figure, false) }
 
@@ -146,9 +142,6 @@ fn first_piece(chars: [Char]) -> (Int, Bool) {
   // Whatever a slash joins to a phone number is part of it, like the other ending in 06-5550123/4.
   var size = run.size, is_phone = looks_like_phone(run)
   while joined_by_slash(run, chars[size..]) is some(next) {
-    invariant size > 0 and ends_in_digit(chars, size)
-    invariant if plain_phone_size(chars) is some(plain) { size == plain and is_phone }
-
     run = next
     size += 1 + run.size
     is_phone = is_phone or looks_like_phone(run)
@@ -514,10 +507,6 @@ proof fn gaps_are_crossed(chars: [Char], size: Int) {
   claim if size > 0 and plain_phone_size(chars) is some(plain) and size != plain {
     size + gap_size(chars[size..]) < plain and is_digit(chars[size + gap_size(chars[size..])])
   }
-
-  plain = plain_phone_size(chars) else return
-  if size == 0 or size == plain { return }
-  prove size < plain and is_digit(chars[size..][plain - 1 - size])
 }
 
 proof fn no_figure_begins(chars: [Char], at: Int) {
@@ -528,11 +517,6 @@ proof fn no_figure_begins(chars: [Char], at: Int) {
         every i in 0..size { not is_figure_mark(chars[at..][i]) }
       }
     }
-  }
-
-  plain = plain_phone_size(chars) else return
-  prove every size in 1..=chars.size - at {
-    if ends_in_digit(chars[at..], size) { ends_in_digit(chars, at + size) and at + size <= plain }
   }
 }
 

@@ -189,8 +189,6 @@ fn set_block(notice: Notice, block: Block, scale: Int, measure: fn(Word) -> Int)
   is_heading = block.kind == :heading
   var rows = List<Row>()
   for at, pair in block.pairs() {
-    invariant are_rows_of(rows, ([block.title] + block.lines)[..at], notice)
-
     rows.push(set_row(notice, block.kind, pair, style_of(is_heading, at == 0), scale, measure))
   }
 

@@ -195,9 +195,7 @@ pub fn finished(text: Str, language: Language, facts: [Fact], numerals: Numerals
     invariant whole == spans[..at].flat_map(it => it.written(language))
     invariant every i in 0..at { whole.contains(spans[i].written(language)) }
 
-    spec earlier = whole
     whole.add(span.marked(language))
-    prove appears_at(whole, span.written(language), earlier.size)
   }
 
   whole
@@ -239,7 +237,6 @@ pub proof fn trimming_keeps_mentions(text: Str, facts: [Fact]) {
   start = text.size - text.trim_start().size
   end = start + text.trim().size
   prove text.trim() == text[start..end]
-  prove every at in 0..text.size { start <= at < end or text[at] <= ' ' }
   prove every position in 0..facts.size {
     mentions(text[start..end], facts, position) == mentions(text, facts, position)
   } by {
