@@ -40,7 +40,8 @@ pub proof fn numerals_make_no_difference(text: [Char], numerals: Numerals) {
 
 // Returns the numbers in reading order, each spelled so that equal numbers are equal texts.
 pub fn numbers_in(text: [Char]) -> List<Text> {
-  spec written = written_numbers(text.map(western).filter(is_visible))
+  spec seen = text.map(western).filter(char => not unicode.is_default_ignorable(char))
+  spec written = written_numbers(seen)
   claim result.size == written.size
     and every at, number in result { is_tidied(written[at], number) }
   claim result.flat_map(number => nonzero_digits(number)) == nonzero_digits_in(text)
