@@ -139,6 +139,14 @@ test "two full numbers keep their own order, and two dates still run from the ri
   }
 }
 
+test "a web address or a code with a long number in it shows as it's typed in Arabic" {
+  tab = open_tab("/")
+  for typed in ["JOR-012345", "a.jo/2027-01-12", "012345AB", "B12 - 079 555 0100"] {
+    tab.type(steps.arabic_gate, "رمز {typed}")
+    expect left_to_right(tab, steps.gate).replace(" ", "") == "{typed}رمز".replace(" ", "")
+  }
+}
+
 test "a range is plain, has no note, and runs from the right" {
   tab = open_tab("/")
   numerals = each(Numerals.western, Numerals.eastern)
