@@ -1,3 +1,4 @@
+import sim { one_of }
 import ./helpers { example, example_saying }
 
 test "the English message has every block, and no invisible marks" {
@@ -40,6 +41,38 @@ test "the Arabic message has the same facts, with its phone number held left to 
 
 test "an Arabic line that begins in Latin letters still runs from the right" {
   expect compose(example_saying("UNHCR office", "UNHCR مكتب"), :arabic).contains("\n\u{200f}UNHCR")
+}
+
+fn drawn_digits(count: Int) -> Text { List.filled_by(count, _ => "{Sim.below(10)}").join("") }
+
+// A web address, an email address or a code, with a number or two in it.
+fn drawn_latin_word() -> Text {
+  if Sim.below(4) == 3 {
+    return drawn_digits(10) + one_of(["AB", "@mail.jo", "-C", ".pdf"])
+  }
+
+  var word: Text =
+    one_of(["https://wa.me/", "unhcr.org/jo/", "JOR-", "199-16C", "help", "a.jo?id="])
+  for _ in 0..=Sim.below(2) {
+    word.add(one_of(["0", "+962", "2027-", "00962", "06-"]) + drawn_digits(2 + Sim.below(8)))
+    word.add(one_of(["", "/", "@mail.jo", ".pdf", "&to="]))
+  }
+
+  word
+}
+
+test "an address or a code reaches both messages with nothing put inside it" {
+  for _ in 0..20 {
+    word = drawn_latin_word()
+    notice = example_saying("See سلمى at {word} now", "راجعوا {word} الآن")
+    for language in Language.all { expect compose(notice, language).contains(" {word} ") }
+  }
+}
+
+test "so does an address that ends in a shared phone number" (language: Language) {
+  var notice = example_saying(`سلمى wa.me/{helpline}`, `سلمى wa.me/{helpline}`)
+  notice.apply(:enter_fact("helpline", "962795550123"))
+  expect compose(notice, language).contains(" wa.me/962795550123\n")
 }
 
 test "parts are counted at the limits of both encodings" {
