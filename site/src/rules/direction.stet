@@ -17,6 +17,28 @@ pub table mark(language: Language) -> Str {
 pub fn before_phone(language: Language) -> Text { mark(language) + left_to_right_override }
 pub fn after_phone(language: Language) -> Text { end_of_override + mark(language) }
 
+// Whether a number is part of a web address or a code, such as JOR-012345, which marks would cut in
+// two.
+pub fn is_in_latin_word(before: [u8], number: [u8], after: [u8]) -> Bool {
+  // Such a number keeps its order with no marks. It's one group, or else it's in 0 to 9 and takes
+  // its direction from a Latin letter before it, from which no line break can part it.
+  claim if result {
+    (every byte in number { byte is '0'..='9' })
+      or ((every byte in number { byte < 0x80 }) and any letter in 0..before.size {
+        before[letter] is 'a'..='z' | 'A'..='Z'
+          and every at in letter..before.size { before[at] is '!'..='~' }
+      })
+  }
+
+  start = before.find_last_where(ends_latin_word).map(at => at + 1) else 0
+  end = after.find_where(ends_latin_word) else after.size
+  (number.all(byte => byte < 0x80) and before[start..].any(is_latin_letter))
+    or (number.all(byte => byte.is_digit()) and after[..end].any(is_latin_letter))
+}
+
+fn ends_latin_word(byte: u8) -> Bool { byte is not '!'..='~' }
+fn is_latin_letter(byte: u8) -> Bool { byte is 'a'..='z' | 'A'..='Z' }
+
 // Pasted text can carry direction controls, which would reorder the rest of its line. A word
 // processor's other controls, such as its line break, can't be in an SVG, so they become spaces.
 pub fn without_controls(text: Str) -> Text {

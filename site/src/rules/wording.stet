@@ -117,7 +117,9 @@ pub fn fill(text: Str, language: Language, facts: [Fact], numerals: Numerals) ->
   claim every part in parts { has_phones_of(result, part, facts) }
 
   claim if language == :arabic or any char in text.char_list() { char is 'ء'..='ي' } {
-    every span in result { span.is_pinned == span.is_phone }
+    every at, span in result {
+      span.is_pinned == (span.is_phone and not is_part_of_word(result.map(it => it.text), at))
+    }
   }
 
   // An Arabic name in an English sentence reverses a phone number too.
@@ -131,9 +133,19 @@ pub fn fill(text: Str, language: Language, facts: [Fact], numerals: Numerals) ->
     spans.append(spans_of(part, language, facts, numerals))
   }
 
-  pinned = spans.map(span => Span { ..span, is_pinned: span.is_phone and is_mixed })
+  pieces = spans.map(span => span.text)
+  pinned = List.filled_by(spans.size, at => Span {
+    ..spans[at],
+    is_pinned: is_mixed and spans[at].is_phone and not is_part_of_word(pieces, at),
+  })
+
+  prove pinned.map(it => it.text) == pieces
   proof flat_map_same(pinned, it => utf8_chars(it.text), spans, it => utf8_chars(it.text))
   pinned
+}
+
+fn is_part_of_word(pieces: [Text], at: Int) -> Bool {
+  direction.is_in_latin_word(pieces[..at].join(""), pieces[at], pieces[at + 1..].join(""))
 }
 
 fn spans_of(part: Part, language: Language, facts: [Fact], numerals: Numerals) -> List<Span> {
@@ -177,14 +189,17 @@ spec fn has_phone(spans: [Span], number: Str) -> Bool {
 }
 
 pub fn finished(text: Str, language: Language, facts: [Fact], numerals: Numerals) -> Text {
-  claim result == fill(text, language, facts, numerals).flat_map(span => span.written(language))
+  spec filled = fill(text, language, facts, numerals)
+  claim result == filled.flat_map(span => span.written(language))
 
   // Nobody who reads Arabic is given a shared phone number with nothing to hold it in order.
   claim every position, fact in facts {
     if language == :arabic
         and mentions(text, facts, position)
         and fact.value() is some(:phone(number)) {
-      result.contains("\u{200f}\u{202d}{number}\u{202c}\u{200f}")
+      result.contains("\u{200f}\u{202d}{number}\u{202c}\u{200f}") or any at, span in filled {
+        span.text == number and is_part_of_word(filled.map(it => it.text), at)
+      }
     }
   }
 

@@ -44,6 +44,13 @@ test "phone numbers are pinned wherever there's Arabic, whether they're shared o
   expect pinned(`Call {helpline}`, :english) == []
 }
 
+test "a Latin letter doesn't hold a number that's after a space, before it, or in Eastern digits" {
+  expect pinned(`Tel: {helpline}`, :arabic) == ["06 555 0123"]
+  expect pinned("079-555-0100x", :arabic) == ["079-555-0100"]
+  expect pinned("Tel:٠٧٩ ٥٥٥ ٠١٠٠", :arabic) == ["٠٧٩ ٥٥٥ ٠١٠٠"]
+  expect pinned("Telهاتف:079 555 0100", :arabic) == ["079 555 0100"]
+}
+
 test "text that names no fact is left as it is" (picks: List<u8>) {
   text = picks.map(pick => [`{`, `}`, "م", "a"][pick % 4]).join("")
   expect filled(text, :english) == text

@@ -4,18 +4,17 @@ import icons { Icon }
 import locale
 import ../desk
 import ../phrases { language_name, page_language, say }
-import ../rules/direction { after_phone, before_phone, without_controls }
+import ../rules/direction { after_phone, before_phone }
 import ../rules/language { Language }
 import ../rules/numbers { Mismatch }
 import ../rules/pair { Pair }
-import ../rules/phones { split_at_phones }
 import ../rules/review { Problem }
 import ../rules/wording { mention_of }
 
 pub view Flags(pair: Pair, name: Str) {
   live problems = review.problems(pair, desk.notice.facts)
   live mismatch = if pair.is_one_sided() { none } else { review.number_mismatch(pair.text) }
-  live typed_phones = split_at_phones(without_controls(pair.text.arabic)).filter(it => it.is_phone)
+  live typed_phones = wording.fill(pair.text.arabic, :arabic, [], :western).filter(it => it.is_pinned)
 
   // A fact that has no value is a problem in both languages, and is reported once.
   live sentences = Set.of(@problems.filter(it => it != :stale).map(it => describe(it, pair)))
