@@ -59,6 +59,11 @@ test "the sentence keeps its own brackets" {
   expect phones_in("079 555 0123 (24 ساعة)") == ["079 555 0123"]
 }
 
+test "a number keeps the brackets around its own last groups" {
+  phone = each("06 555 (0123)", "+962 (79 555 0123)", "(079) (555) (0123)")
+  expect phones_in("اتصل {phone}.") == [phone]
+}
+
 test "ranges, times and short numbers aren't phone numbers" {
   expect phones_in(each("البطاقات 1000-2000", "١٠٠ – ٢٠٠", "08:00 - 14:00", "25 kg", "+(")) == []
 }
