@@ -183,6 +183,21 @@ test "so is one with any country's code, or with Jordan's and no plus" (numerals
   }
 }
 
+test "so is one with brackets around any of its groups" (numerals: Numerals) {
+  for _ in 0..20 {
+    pattern = one_of(["06 nxx xxxx", "079 nxx xx xx", "+962 79 nxx xxxx", "00963 11 nxx xxxx"])
+    var groups: List<Text> = drawn(pattern).words().list().map(group => "{group}")
+
+    // Brackets around all of it are the sentence's.
+    first = Sim.below(groups.size)
+    last = first + Sim.below(groups.size - max(first, 1))
+    groups[first] = "(" + groups[first]
+    groups[last].add(")")
+    phone = numerals.write(groups.join(one_of([" ", "-"])))
+    expect phones_in("اتصل {phone}{one_of([".", " (24 ساعة)"])}") == [phone]
+  }
+}
+
 test "a character that can't be seen changes nothing that's found" (numerals: Numerals) {
   for _ in 0..20 {
     plain = numerals.write("من 1/3/2027 اتصل {drawn_number()} أو 1000-2000")
