@@ -10,6 +10,7 @@ const most_digits = 15
 const fewest_digits_in_a_sentence = 6
 
 const jordan = "962"
+const digits_in_a_landline = 9
 const digits_in_a_mobile = 10
 
 // Returns the number as it's grouped, in the digits of a keypad, or none if it isn't one.
@@ -138,6 +139,7 @@ fn first_piece(chars: [Char]) -> (Int, Bool) {
 
   var run = chars[..digit_run_size(chars)]
   if run.is_empty() { return (1, false) }
+  if size_with_last_brackets(chars, run.size) is some(bracketed) { return (bracketed, true) }
 
   // Whatever a slash joins to a phone number is part of it, like the other ending in 06-5550123/4.
   var size = run.size, is_phone = looks_like_phone(run)
@@ -150,7 +152,33 @@ fn first_piece(chars: [Char]) -> (Int, Bool) {
   whole = chars[..size]
   if begins_with_and(whole) { return (1, false) }
   is_long = whole.has('/') and whole.count(is_digit) > digits_in_a_mobile
+  if is_phone and chars.get(size) == ')' and has_open_bracket(whole) { return (size + 1, true) }
   (size, is_phone or (is_long and is_international(whole)))
+}
+
+fn has_open_bracket(run: [Char]) -> Bool { run.last_where(char => char is '(' | ')') == '(' }
+
+// The size of a number whose first `head` characters are too few, and whose other groups are in
+// brackets, as in +962 (79 555 0123).
+fn size_with_last_brackets(chars: [Char], head: Int) -> Int? {
+  proved require head > 0 and has_no_words(chars, head)
+  claim if result is some(size) {
+    size - 1 > head and has_no_words(chars, size) and ends_in_digit(chars, size - 1)
+  }
+
+  start = head + gap_size(chars[head..])
+  end = start + digit_run_size(chars[start..])
+  if chars[start - 1] != '(' or end == start or chars.get(end) != ')' { return none }
+
+  before = chars[..head]
+  is_unfinished = complete_number_size(before) is none
+    and before.count(is_digit) <= digits_in_a_mobile
+    and (is_international(before) or first_group(before[lead_size(before)..]).starts_with("0"))
+  if is_unfinished and chars[..end].count(is_digit) >= digits_in_a_landline {
+    end + 1
+  } else {
+    none
+  }
 }
 
 // A plus with a space after it only means "and", unless an international number follows.
@@ -216,7 +244,7 @@ fn digit_run_size(chars: [Char]) -> Int {
     at = size + gap_size(chars[size..])
   }
 
-  // A bracket that closes after the last digit belongs to the sentence, so the run stops before it.
+  // A bracket that closes after the last digit may be the sentence's, so the run stops before it.
   opening = chars[..size].find_last_where(char => char == '(') else return size
   if chars[opening..size].has(')') { return size }
   chars[..opening].find_last_where(is_digit).map(last => last + 1) else 0

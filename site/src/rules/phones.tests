@@ -57,11 +57,13 @@ test "a range is still one when its spaces don't break" {
 test "the sentence keeps its own brackets" {
   expect phones_in("المكتب (079 555 0123)") == ["079 555 0123"]
   expect phones_in("079 555 0123 (24 ساعة)") == ["079 555 0123"]
+  expect phones_in("079 555 0123 (24)") == ["079 555 0123"]
+  expect phones_in("2027 (1448-1449)") == []
 }
 
 test "a number keeps the brackets around its own last groups" {
   phone = each("06 555 (0123)", "+962 (79 555 0123)", "(079) (555) (0123)")
-  expect phones_in("اتصل {phone}.") == [phone]
+  expect phones_in("اتصل {phone}{each(".", " (24 ساعة)")}") == [phone]
 }
 
 test "ranges, times and short numbers aren't phone numbers" {
