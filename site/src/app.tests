@@ -139,6 +139,15 @@ test "two full numbers keep their own order, and two dates still run from the ri
   }
 }
 
+test "a shared phone number stays in order with an ending or a code that's typed beside it" {
+  tab = open_tab("/")
+  tab.type("Value of helpline", "6 555 0123")
+  for (typed, shown) in [(`{الهاتف}/4`, "6 555 0123/4"), (`+962 {الهاتف}`, "+962 6 555 0123")] {
+    tab.type(steps.arabic_gate, "اتصل {typed}")
+    expect left_to_right(tab, steps.gate) == "{shown} اتصل"
+  }
+}
+
 test "a web address or a code with a long number in it shows as it's typed in Arabic" {
   tab = open_tab("/")
   for typed in ["JOR-012345", "a.jo/2027-01-12", "012345AB", "B12 - 079 555 0100"] {
