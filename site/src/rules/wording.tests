@@ -1,3 +1,4 @@
+import sim { one_of }
 import ./language { texts }
 
 const known: List<Fact> = [
@@ -42,6 +43,27 @@ test "phone numbers are pinned wherever there's Arabic, whether they're shared o
   expect pinned(`{helpline} / 079 555 0100`, :arabic) == ["06 555 0123", "079 555 0100"]
   expect pinned(`Ask for سلمى {helpline}`, :english) == ["06 555 0123"]
   expect pinned(`Call {helpline}`, :english) == []
+}
+
+test "a phone number is held the same whether it's all typed or its middle is shared" (
+  numerals: Numerals,
+) {
+  for _ in 0..20 {
+    (code, entry) = one_of([
+      ("", "079 555 0123"),
+      ("+", "962 6 555 0123"),
+      ("0", "79 555 0123"),
+      (one_of(["+962 ", "00962-", "(+962) ", "+ 962 "]), one_of(["6 555 0123", "079 555 0123"])),
+      (one_of(["06 ", "(06) ", "06-"]), "555 0123"),
+    ])
+    ending = numerals.write(one_of(["/4", "/24", "/0124", "-4"]).repeat(Sim.below(3)))
+    before = one_of(["", "اتصل ", "هاتف:", "9:00 ", "المكتب ("]) + numerals.write(code)
+    after = ending + one_of(["", ".", " 10:30", ") شكرًا", "/078 555 0101"])
+
+    shared = Fact { kind: :phone, names: texts("it", "هو"), entry }
+    expect finished(before + `{هو}` + after, :arabic, [shared], numerals)
+      == finished(before + entry + after, :arabic, [], numerals)
+  }
 }
 
 test "a Latin letter doesn't hold a number that's after a space, before it, or in Eastern digits" {
