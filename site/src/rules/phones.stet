@@ -102,6 +102,29 @@ pub fn split_at_phones(sentence: Str) -> List<Stretch> {
   kept
 }
 
+// Where a country's code or an area code begins, in the words before a shared phone number. With no
+// code, that's at their end.
+pub fn code_start(words: [Char], number: [Char]) -> Int {
+  claim 0 <= result <= words.size
+
+  (start, _) = find_phones(words + number).last() else return words.size
+  if start >= words.size { return words.size }
+  code = words[start..]
+  if is_international(code) or (has_prefix(code) and not has_prefix(number)) {
+    start
+  } else {
+    words.size
+  }
+}
+
+// How many characters of the words after a shared phone number are its other endings, such as /4.
+pub fn endings_size(number: [Char], words: [Char]) -> Int {
+  claim 0 <= result <= words.size
+
+  if words.first() is not some(mark) or not (mark == '/' or is_dash(mark)) { return 0 }
+  max(first_piece(number + words).0 - number.size, 0)
+}
+
 // Returns where each phone number begins, and its size.
 fn find_phones(chars: [Char]) -> List<(Int, Int)> {
   claim every start in 0..chars.size {
@@ -173,7 +196,7 @@ fn size_with_last_brackets(chars: [Char], head: Int) -> Int? {
   before = chars[..head]
   is_unfinished = complete_number_size(before) is none
     and before.count(is_digit) <= digits_in_a_mobile
-    and (is_international(before) or first_group(before[lead_size(before)..]).starts_with("0"))
+    and has_prefix(before)
   if is_unfinished and chars[..end].count(is_digit) >= digits_in_a_landline {
     end + 1
   } else {
@@ -407,6 +430,10 @@ fn is_year(group: [Char]) -> Bool {
 fn is_international(run: [Char]) -> Bool {
   code = first_group(run[lead_size(run)..])
   run.has('+') or code == jordan or (code.starts_with("00") and code.size > 2)
+}
+
+fn has_prefix(run: [Char]) -> Bool {
+  is_international(run) or first_group(run[lead_size(run)..]).starts_with("0")
 }
 
 fn looks_like_phone(run: [Char]) -> Bool {

@@ -3,7 +3,7 @@ import ./digits { Numerals }
 import ./direction { after_phone, before_phone, cleaned, is_right_to_left, without_controls }
 import ./facts { Fact }
 import ./language { Language }
-import ./phones { split_at_phones }
+import ./phones { code_start, endings_size, split_at_phones }
 
 // A mention holds its fact's position in the notice's list. What's `unknown` is a name that no fact
 // has, with its braces, or a brace that has no partner.
@@ -113,7 +113,7 @@ pub fn fill(text: Str, language: Language, facts: [Fact], numerals: Numerals) ->
   claim result.flat_map(span => utf8_chars(span.text))
     == parts.flat_map(part => filled_in(part, language, facts, numerals))
 
-  // Every phone number is a span of its own, whether it's shared or typed.
+  // Every phone number is a span of its own, though a shared one takes in what's joined to it.
   claim every part in parts { has_phones_of(result, part, facts) }
 
   claim if language == :arabic or any char in text.char_list() { char is 'ء'..='ي' } {
@@ -133,6 +133,7 @@ pub fn fill(text: Str, language: Language, facts: [Fact], numerals: Numerals) ->
     spans.append(spans_of(part, language, facts, numerals))
   }
 
+  spans = with_phones_whole(spans)
   pieces = spans.map(span => span.text)
   pinned = List.filled_by(spans.size, at => Span {
     ..spans[at],
@@ -142,6 +143,59 @@ pub fn fill(text: Str, language: Language, facts: [Fact], numerals: Numerals) ->
   prove pinned.map(it => it.text) == pieces
   proof flat_map_same(pinned, it => utf8_chars(it.text), spans, it => utf8_chars(it.text))
   pinned
+}
+
+// Gives each shared phone number the code and the endings that are typed beside it, as in
+// "+962 {helpline}/4", since they have to be held in order with it.
+fn with_phones_whole(spans: [Span]) -> List<Span> {
+  claim result.flat_map(span => utf8_chars(span.text))
+    == spans.flat_map(span => utf8_chars(span.text))
+  claim result.size == spans.size and every at, span in spans { keeps_phone(span, result[at]) }
+
+  var done = List<Span>(), last = copy (spans.first() else return [])
+  for at in 1..spans.size {
+    invariant done.flat_map(it => utf8_chars(it.text)) + utf8_chars(last.text)
+      == spans[..at].flat_map(it => utf8_chars(it.text))
+    invariant done.size == at - 1 and keeps_phone(spans[at - 1], last)
+    invariant every i in 0..at - 1 { keeps_phone(spans[i], done[i]) }
+
+    (left, right) = with_boundary_moved(last, spans[at])
+    done.push(left)
+    last = right
+  }
+
+  done.push(last)
+  done
+}
+
+fn with_boundary_moved(left: Span, right: Span) -> (Span, Span) {
+  claim utf8_chars(result.0.text) + utf8_chars(result.1.text)
+    == utf8_chars(left.text) + utf8_chars(right.text)
+  claim keeps_phone(left, result.0) and keeps_phone(right, result.1)
+
+  (before, after) = (left.text.char_list(), right.text.char_list())
+  if left.is_fact and left.is_phone and not right.is_fact and not right.is_phone {
+    size = endings_size(before, after)
+    (
+      Span { ..left, text: left.text + Text.from_chars(after[..size]) },
+      Span { ..right, text: Text.from_chars(after[size..]) },
+    )
+  } else if right.is_fact and right.is_phone and not left.is_fact and not left.is_phone {
+    start = code_start(before, after)
+    (
+      Span { ..left, text: Text.from_chars(before[..start]) },
+      Span { ..right, text: Text.from_chars(before[start..]) + right.text },
+    )
+  } else {
+    (left, right)
+  }
+}
+
+spec fn keeps_phone(was: Span, now: Span) -> Bool {
+  now == Span { ..was, text: now.text }
+    and if was.is_phone {
+      if was.is_fact { now.text.contains(was.text) } else { now.text == was.text }
+    }
 }
 
 fn is_part_of_word(pieces: [Text], at: Int) -> Bool {
@@ -176,16 +230,16 @@ spec fn filled_in(part: Part, language: Language, facts: [Fact], numerals: Numer
 spec fn has_phones_of(spans: [Span], part: Part, facts: [Fact]) -> Bool {
   match part {
     :words(words) | :unknown(words) => every stretch in split_at_phones(without_controls(words)) {
-      if stretch.is_phone { has_phone(spans, stretch.text) }
+      if stretch.is_phone {
+        any span in spans {
+          span.is_phone and not span.is_fact and span.text == stretch.text
+        }
+      }
     }
     :mention(position) => if facts.get(position)?.value() is some(:phone(number)) {
-      has_phone(spans, number)
+      any span in spans { span.is_phone and span.text.contains(number) }
     }
   }
-}
-
-spec fn has_phone(spans: [Span], number: Str) -> Bool {
-  any span in spans { span.is_phone and span.text == number }
 }
 
 pub fn finished(text: Str, language: Language, facts: [Fact], numerals: Numerals) -> Text {
@@ -197,8 +251,10 @@ pub fn finished(text: Str, language: Language, facts: [Fact], numerals: Numerals
     if language == :arabic
         and mentions(text, facts, position)
         and fact.value() is some(:phone(number)) {
-      result.contains("\u{200f}\u{202d}{number}\u{202c}\u{200f}") or any at, span in filled {
-        span.text == number and is_part_of_word(filled.map(it => it.text), at)
+      any at, span in filled {
+        span.text.contains(number)
+          and (result.contains("\u{200f}\u{202d}{span.text}\u{202c}\u{200f}")
+            or is_part_of_word(filled.map(it => it.text), at))
       }
     }
   }
