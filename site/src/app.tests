@@ -1,15 +1,16 @@
 import test_tabs { BrowserTab, css, open_tab }
 import ./rules/digits { Numerals }
 import ./rules/direction { without_controls }
+import ./rules/language { Language }
 import ./steps
 
 with test_tabs
 
 fn is_near(a: F64, b: F64) -> Bool { (a - b).abs() < 2.0 }
 
-// The words of a line of the poster's Arabic, in the order that they're seen from left to right.
-fn left_to_right(tab: BrowserTab, id: Int) -> Text {
-  words = css("#poster [data-line='{id}'] .arabic text:last-child tspan")
+// The words of a line of the poster, in the order that they're seen from left to right.
+fn left_to_right(tab: BrowserTab, id: Int, language: Language = :arabic) -> Text {
+  words = css("#poster [data-line='{id}'] .{language.name} text:last-child tspan")
   (shown, boxes) = (tab.texts(words), tab.bounding_boxes(words))
   order = List.filled_by(shown.size, at => at).sorted_by(at => boxes[at].x)
   order.map(at => without_controls(shown[at])).join(" ")
@@ -154,6 +155,12 @@ test "a web address or a code with a long number in it shows as it's typed in Ar
     tab.type(steps.arabic_gate, "رمز {typed}")
     expect left_to_right(tab, steps.gate).replace(" ", "") == "{typed}رمز".replace(" ", "")
   }
+}
+
+test "a shared time stays in one piece after a name in the other language" {
+  tab = open_tab("/")
+  tab.type(steps.english_gate, `At النور {opens}`)
+  expect left_to_right(tab, steps.gate, language: :english) == "At النور 9:00 am"
 }
 
 test "a range is plain, has no note, and runs from the right" {
