@@ -163,6 +163,26 @@ test "a shared time stays in one piece after a name in the other language" {
   expect left_to_right(tab, steps.gate, language: :english) == "At النور 9:00 am"
 }
 
+test "every fact is read in its place, whichever language's words are on each side" {
+  set_time_limit(120s)
+  tab = open_tab("/")
+  tab.type("Value of date", "2027-05-03")
+  tab.click(each("123", "١٢٣"))
+  for (language, field) in [
+    (Language.english, steps.english_gate),
+    (Language.arabic, steps.arabic_gate),
+  ] {
+    for (before, after) in [("UN", "دار"), ("دار،", "UN")] {
+      for fact in [`{opens}`, `{date}`] {
+        tab.type(field, "{before} {fact} {after}")
+        seen = left_to_right(tab, steps.gate, language: language).words().list()
+        as_read = if language == :arabic { seen.reversed() } else { seen }
+        expect as_read == steps.on_poster(tab, steps.gate, language).words().list()
+      }
+    }
+  }
+}
+
 test "a range is plain, has no note, and runs from the right" {
   tab = open_tab("/")
   numerals = each(Numerals.western, Numerals.eastern)
