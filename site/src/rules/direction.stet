@@ -72,6 +72,13 @@ fn is_control(char: Char) -> Bool {
   char is '\u{61c}' | '\u{200e}' | '\u{200f}' | '\u{202a}'..='\u{202e}' | '\u{2066}'..='\u{2069}'
 }
 
+pub fn has_other_language(text: Str, language: Language) -> Bool {
+  match language {
+    :english => text.char_list().any(is_right_to_left)
+    :arabic => text.bytes.any(is_latin_letter)
+  }
+}
+
 // This covers Arabic's letters and digits, and the joined forms that are copied out of a PDF.
 pub fn is_right_to_left(char: Char) -> Bool {
   char is '\u{590}'..='\u{8ff}' | '\u{fb1d}'..='\u{fdff}' | '\u{fe70}'..='\u{fefc}'

@@ -1,5 +1,5 @@
 // Writes a notice as a text message, and works out how many SMS parts that takes.
-import ./direction { is_right_to_left }
+import ./direction { has_other_language }
 import ./language { Language }
 import ./notice { Block, Notice }
 import ./pair { Pair }
@@ -74,13 +74,7 @@ fn sentence(notice: Notice, pair: Pair, language: Language) -> Text {
 fn in_direction(line: Str, language: Language) -> Text {
   claim content(result) == content(line)
 
-  chars = line.char_list()
-  could_be_misread = match language {
-    :english => chars.any(is_right_to_left)
-    :arabic => chars.any(char => char is 'a'..='z' | 'A'..='Z')
-  }
-
-  if could_be_misread { direction.mark(language) + line } else { line }
+  if has_other_language(line, language) { direction.mark(language) + line } else { line }
 }
 
 // A text's code points, without its line breaks and the invisible marks that may begin a line.

@@ -1,6 +1,6 @@
 // What staff type is words, with the names of shared facts in braces. This fills the facts in.
 import ./digits { Numerals }
-import ./direction { after_phone, before_phone, cleaned, is_right_to_left, without_controls }
+import ./direction { after_phone, before_phone, cleaned, has_other_language, without_controls }
 import ./facts { Fact }
 import ./language { Language }
 import ./phones { code_start, endings_size, split_at_phones }
@@ -81,25 +81,34 @@ pub fn typed_words(text: Str) -> Text {
   parse(text, []).map(part => if part is :words(words) { words } else { " " }).join("")
 }
 
-// A piece of finished text. One that `is_pinned` is a phone number whose order has to be held.
+// A piece of finished text. One that `is_pinned` is a phone number whose order has to be held. One
+// that `is_set_off` is a date or a time, whose digits would otherwise join an earlier word of the
+// other language.
 pub data Span {
   text: Text,
   is_fact: Bool = false,
   is_phone: Bool = false,
   could_be_range: Bool = false,
   is_pinned: Bool = false,
+  is_set_off: Bool = false,
 }
 
 // The text as the poster and the messages both show it.
 pub fn Span.marked(self, language: Language) -> Text {
   claim result == @written(language)
 
-  if @is_pinned { before_phone(language) + @text + after_phone(language) } else { @text }
+  if @is_pinned {
+    return before_phone(language) + @text + after_phone(language)
+  }
+
+  if @is_set_off { direction.mark(language) + @text } else { @text }
 }
 
 // An override holds a pinned number left to right, between marks of the language's own direction.
 pub spec fn Span.written(self, language: Language) -> [u8] {
   match (@is_pinned, language) {
+    (false, :english) if @is_set_off => "\u{200e}{@text}"
+    (false, :arabic) if @is_set_off => "\u{200f}{@text}"
     (false, _) => @text
     (true, :english) => "\u{200e}\u{202d}{@text}\u{202c}\u{200e}"
     (true, :arabic) => "\u{200f}\u{202d}{@text}\u{202c}\u{200f}"
@@ -123,7 +132,7 @@ pub fn fill(text: Str, language: Language, facts: [Fact], numerals: Numerals) ->
   }
 
   // An Arabic name in an English sentence reverses a phone number too.
-  is_mixed = language == :arabic or text.char_list().any(is_right_to_left)
+  is_mixed = language == :arabic or has_other_language(text, :english)
   var spans = List<Span>()
   for at, part in parse(text.trim(), facts) {
     invariant spans.flat_map(span => utf8_chars(span.text))
@@ -138,6 +147,9 @@ pub fn fill(text: Str, language: Language, facts: [Fact], numerals: Numerals) ->
   pinned = List.filled_by(spans.size, at => Span {
     ..spans[at],
     is_pinned: is_mixed and spans[at].is_phone and not is_part_of_word(pieces, at),
+    is_set_off: spans[at].is_fact
+      and not spans[at].is_phone
+      and pieces[..at].any(piece => has_other_language(piece, language)),
   })
 
   prove pinned.map(it => it.text) == pieces
