@@ -43,6 +43,11 @@ test "an Arabic line that begins in Latin letters still runs from the right" {
   expect compose(example_saying("UNHCR office", "UNHCR مكتب"), :arabic).contains("\n\u{200f}UNHCR")
 }
 
+test "so does one that has no letters" {
+  dates = "1/3/2027 - 15/3/2027"
+  expect compose(example_saying(dates, dates), :arabic).contains("\n\u{200f}{dates}\n")
+}
+
 fn drawn_digits(count: Int) -> Text { List.filled_by(count, _ => "{Sim.below(10)}").join("") }
 
 // A web address, an email address or a code, with a number or two in it.
