@@ -1,4 +1,5 @@
 import sim { one_of }
+import unicode
 import ./helpers { example, example_saying }
 
 test "the English message has every block, and no invisible marks" {
@@ -46,6 +47,20 @@ test "an Arabic line that begins in Latin letters still runs from the right" {
 test "so does one that has no letters" {
   dates = "1/3/2027 - 15/3/2027"
   expect compose(example_saying(dates, dates), :arabic).contains("\n\u{200f}{dates}\n")
+}
+
+// Unicode's rule, by which the first letter or mark decides.
+fn runs_from_the_right(line: Str) -> Bool {
+  line.char_list().first_where(char => unicode.is_letter(char) or char is '\u{200e}' | '\u{200f}')
+    is some('\u{200f}' | '\u{600}'..='\u{6ff}')
+}
+
+test "every line of the Arabic message runs from the right" (picks: List<u8>) {
+  pieces = ["باب", "UN", "É", "12", "١٢", " - ", "\n", "؟", "079 555 0100", `{opens}`, `{helpline}`]
+  text = picks.map(pick => pieces[pick % pieces.size]).join("")
+  for line in compose(example_saying(text, text), :arabic).lines() {
+    expect line.is_empty() or runs_from_the_right(line)
+  }
 }
 
 fn drawn_digits(count: Int) -> Text { List.filled_by(count, _ => "{Sim.below(10)}").join("") }
