@@ -12,7 +12,10 @@ fn is_near(a: F64, b: F64) -> Bool { (a - b).abs() < 2.0 }
 fn left_to_right(tab: BrowserTab, id: Int, language: Language = :arabic) -> Text {
   words = css("#poster [data-line='{id}'] .{language.name} text:last-child tspan")
   (shown, boxes) = (tab.texts(words), tab.bounding_boxes(words))
-  order = List.filled_by(shown.size, at => at).sorted_by(at => boxes[at].x)
+
+  // A word's box takes in the space after it, which may be drawn beyond another word.
+  starts = boxes.map(box => if language == :arabic { box.x + box.width } else { box.x })
+  order = List.filled_by(shown.size, at => at).sorted_by(at => starts[at])
   order.map(at => without_controls(shown[at])).join(" ")
 }
 
