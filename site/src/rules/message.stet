@@ -1,5 +1,6 @@
 // Writes a notice as a text message, and works out how many SMS parts that takes.
-import ./direction { has_other_language }
+import unicode
+import ./direction { has_other_language, is_right_to_left }
 import ./language { Language }
 import ./notice { Block, Notice }
 import ./pair { Pair }
@@ -70,11 +71,18 @@ fn sentence(notice: Notice, pair: Pair, language: Language) -> Text {
 }
 
 // A phone takes a line's direction from its first letter, which may be of the other language, as
-// when an Arabic line begins with "UNHCR".
+// when an Arabic line begins with "UNHCR", or may be missing. An English line with no letters gets
+// no mark, since one would make the whole message cost twice as much.
 fn in_direction(line: Str, language: Language) -> Text {
   claim content(result) == content(line)
 
-  if has_other_language(line, language) { direction.mark(language) + line } else { line }
+  first_letter = line.char_list().first_where(unicode.is_letter)
+  could_be_misread = match language {
+    :english => has_other_language(line, :english)
+    :arabic => not line.is_empty() and not (first_letter is some(it) and is_right_to_left(it))
+  }
+
+  if could_be_misread { direction.mark(language) + line } else { line }
 }
 
 // A text's code points, without its line breaks and the invisible marks that may begin a line.
