@@ -49,6 +49,13 @@ test "numbers that differ can be confirmed, and a fact's name isn't one" {
   expect number_mismatch(texts(`On {day 2}`, `في {اليوم الثاني}`)) is none
 }
 
+test "a phone number that has lost a zero is flagged" {
+  expect number_mismatch(texts("Call 06 555 0123", "اتصل ٦ ٥٥٥ ٠١٢٣"))
+    == :different(Both<List<Text>> { english: ["06 555 0123"], arabic: ["6 555 0123"] })
+  expect number_mismatch(texts("079 555 01 23", "079 555 1 23")) is not none
+  expect number_mismatch(texts("079.5550100", "079.55501")) is not none
+}
+
 test "facts of one kind that change places are flagged, and can be confirmed" (kind: FactKind) {
   known = ["a", "b", "c"].map(name => Fact { kind, names: texts(name, "{name}ع"), entry: "" })
   expect are_facts_reordered(texts(`{a} {b} {c}`, `{aع} {cع} {b}`), known)
