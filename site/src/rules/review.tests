@@ -1,3 +1,5 @@
+import sim { one_of }
+import ./digits { Numerals }
 import ./facts { FactKind }
 import ./helpers { example, example_saying }
 import ./language { texts }
@@ -54,6 +56,35 @@ test "a phone number that has lost a zero is flagged" {
     == :different(Both<List<Text>> { english: ["06 555 0123"], arabic: ["6 555 0123"] })
   expect number_mismatch(texts("079 555 01 23", "079 555 1 23")) is not none
   expect number_mismatch(texts("079.5550100", "079.55501")) is not none
+}
+
+test "a phone number is flagged whichever digit it loses, and not otherwise" (numerals: Numerals) {
+  for _ in 0..10 {
+    pattern =
+      one_of(["0n nxx xxxx", "07n nxx xx xx", "07n.nxxxxxx", "+962-n-nxx.xxxx", "(0n) nxxxxxx"])
+    whole = Text.from_chars(pattern.char_list().map(char => match char {
+      'x' => one_of("0005".char_list())
+      'n' => one_of("789".char_list())
+      else => char
+    }))
+
+    expect number_mismatch(texts("Call {whole}.", numerals.write("اتصل {whole}"))) is none
+    for at in 0..whole.size {
+      if not whole[at].is_digit() { continue }
+      short = whole[..at] + whole[at + 1..]
+      for text in [texts(whole, numerals.write(short)), texts(short, numerals.write(whole))] {
+        expect (text, number_mismatch(text) is none) == (text, false)
+      }
+    }
+  }
+}
+
+test "what only has a phone number's shape may be written another way" {
+  expect number_mismatch(texts("Tokens 751-1000", "من ٧٥١ إلى ١٠٠٠")) is none
+  expect number_mismatch(texts("On 04-03-2027", "في ٤/٣/٢٠٢٧")) is none
+  expect number_mismatch(texts("On 2027-03-04", "في ٢٠٢٧/٣/٤")) is none
+  expect number_mismatch(texts("101 - 102 - 103", "١٠١، ١٠٢، ١٠٣")) is none
+  expect number_mismatch(texts("06 555 0123", "(06) 555-0123")) is none
 }
 
 test "facts of one kind that change places are flagged, and can be confirmed" (kind: FactKind) {
