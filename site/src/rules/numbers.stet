@@ -2,6 +2,7 @@
 import unicode
 import ./digits { Numerals, western }
 import ./language { Both }
+import ./phones { is_dashed_date, split_at_phones }
 
 const arabic_decimal_mark: Char = '\u{66b}'
 const arabic_thousands_mark: Char = '\u{66c}'
@@ -20,8 +21,32 @@ pub fn compare(english: Str, arabic: Str) -> Mismatch? {
     nonzero_digits_in(english.char_list()) == nonzero_digits_in(arabic.char_list())
   }
 
-  in_english = numbers_in(english.char_list())
-  in_arabic = numbers_in(arabic.char_list())
+  mismatch_of(numbers_in(english.char_list()), numbers_in(arabic.char_list()))
+}
+
+// Every zero of a phone number is dialed, so each of its groups needs the very same partner.
+pub fn compare_phones(english: Str, arabic: Str) -> Mismatch? {
+  if has_phones_of(english, arabic) and has_phones_of(arabic, english) { return none }
+  mismatch_of(digit_groups(english), digit_groups(arabic))
+}
+
+fn has_phones_of(text: Str, partner: Str) -> Bool {
+  groups = digit_groups(text)
+  split_at_phones(partner).all(stretch => {
+    if not stretch.is_phone or is_dashed_date(stretch.text) { return true }
+    phone = digit_groups(stretch.text)
+    List.filled_by(groups.size, at => at).any(at => groups[at..].first_items(phone.size) == phone)
+  })
+}
+
+fn digit_groups(text: Str) -> List<Text> {
+  chars = text.char_list().map(western).filter(is_visible)
+  chars.split_where(char => not char.is_digit())
+    .filter(group => not group.is_empty())
+    .map(group => Text.from_chars(group))
+}
+
+fn mismatch_of(in_english: [Text], in_arabic: [Text]) -> Mismatch? {
   if in_english == in_arabic { return none }
 
   unmatched = Both {

@@ -396,6 +396,11 @@ fn is_date(figure: [Char]) -> Bool {
     }
 }
 
+// A date such as 04-03-2027 is held in order as a phone number is, but nobody dials it.
+pub fn is_dashed_date(text: Str) -> Bool {
+  is_date(text.char_list().map(char => if is_dash(char) { '/' } else { char }))
+}
+
 // Whether the start is a figure that can't be read as the end of a phone number. 4/03/2012 345 can,
 // with another number after it.
 fn is_time_or_full_date(chars: [Char]) -> Bool {

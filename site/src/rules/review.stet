@@ -119,9 +119,12 @@ spec fn comes_first(one: Part, other: Part, parts: [Part]) -> Bool {
 pub fn number_mismatch(text: Both<Text>) -> Mismatch? {
   claim (result is none)
     == (numbers.numbers_in(typed_words(text.english).char_list())
-      == numbers.numbers_in(typed_words(text.arabic).char_list()))
+        == numbers.numbers_in(typed_words(text.arabic).char_list())
+      and numbers.compare_phones(typed_words(text.english), typed_words(text.arabic)) is none)
 
-  numbers.compare(typed_words(text.english), typed_words(text.arabic))
+  (english, arabic) = (typed_words(text.english), typed_words(text.arabic))
+  if numbers.compare(english, arabic) is some(mismatch) { return mismatch }
+  numbers.compare_phones(english, arabic)
 }
 
 // A line is fit to post if it's confirmed, has both languages, and gives the same facts in each.

@@ -53,7 +53,7 @@ test "numbers that differ can be confirmed, and a fact's name isn't one" {
 
 test "a phone number that has lost a zero is flagged" {
   expect number_mismatch(texts("Call 06 555 0123", "اتصل ٦ ٥٥٥ ٠١٢٣"))
-    == :different(Both<List<Text>> { english: ["06 555 0123"], arabic: ["6 555 0123"] })
+    == :different(Both<List<Text>> { english: ["06"], arabic: ["6"] })
   expect number_mismatch(texts("079 555 01 23", "079 555 1 23")) is not none
   expect number_mismatch(texts("079.5550100", "079.55501")) is not none
 }
