@@ -41,7 +41,8 @@ fn has_phones_of(text: Str, partner: Str) -> Bool {
 
 fn digit_groups(text: Str) -> List<Text> {
   chars = text.char_list().map(western).filter(is_visible)
-  chars.split_where(char => not char.is_digit())
+  chars
+    .split_where(char => not char.is_digit())
     .filter(group => not group.is_empty())
     .map(group => Text.from_chars(group))
 }

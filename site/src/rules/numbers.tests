@@ -33,6 +33,14 @@ test "a dinar and a half isn't fifteen hundred dinars" {
   expect found("100.000 100") == ["100", "100"]
 }
 
+test "a half isn't five, and numbers in circles or raised are read" {
+  expect compare("Add .5 litre", "أضف ٥ لتر") == only(["0.5"], ["5"])
+  expect compare(".5 litre", "٠٫٥ لتر") is none
+  expect found("No.5, wait...6") == ["5", "6"]
+  expect compare("Gate ❶", "البوابة ❷") == only(["❶"], ["❷"])
+  expect compare("9 m²", "٩ م³") == only(["²"], ["³"])
+}
+
 test "a time is one number" {
   expect found("09:00 9 ٩:٣٠ 10:00 0") == ["9", "9", "9:30", "10", "0"]
   expect compare("9:30", "٣٠:٩") == only(["9:30"], ["30:9"])
