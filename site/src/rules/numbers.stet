@@ -187,7 +187,9 @@ spec fn readings(chars: [Char], count: Int) -> [u8] {
 spec fn reading(chars: [Char], at: Int) -> [u8] {
   match chars.get(at) else ' ' {
     '0'..='9' => "{chars[at]}"
-    '¼'..='¾' | '⅐'..='ⅿ' | '①'..='⑳' => " {chars[at]} "
+    '²' | '³' | '¹' | '¼'..='¾' | '⁰' | '⁴'..='⁹' | '₀'..='₉' | '⅐'..='↉' => " {chars[at]} "
+    '①'..='⒛' | '⓪'..='⓿' | '❶'..='➓' => " {chars[at]} "
+    _ if is_bare_point(chars, at) => "0."
     _ if not is_inner_mark(chars, at) => " "
     ':' => ":"
     ',' | '\u{66c}' if has_three_digits_after(chars, at) => ""
@@ -201,6 +203,13 @@ spec fn is_inner_mark(chars: [Char], at: Int) -> Bool {
     '\u{66c}' => has_three_digits_after(chars, at)
     else => false
   }
+}
+
+// A point that begins a word, as in .5, stands for "0.".
+spec fn is_bare_point(chars: [Char], at: Int) -> Bool {
+  chars.get(at) is some('.' | '\u{66b}')
+    and is_digit_at(chars, at + 1)
+    and chars.get(at - 1) is none | some(' ' | '\n' | '\u{a0}' | '(')
 }
 
 spec fn has_three_digits_after(chars: [Char], at: Int) -> Bool {

@@ -41,6 +41,14 @@ test "a half isn't five, and numbers in circles or raised are read" {
   expect compare("9 m²", "٩ م³") == only(["²"], ["³"])
 }
 
+test "every sign that Unicode calls a number is read, among the Latin ones and the symbols" {
+  for code in 0xa0..0x2800 {
+    if code is 0x100..=0x1fff { continue }
+    sign = Char(code)
+    if unicode.category(sign).label.starts_with("N") { expect found("a{sign}b") == ["{sign}"] }
+  }
+}
+
 test "a time is one number" {
   expect found("09:00 9 ٩:٣٠ 10:00 0") == ["9", "9", "9:30", "10", "0"]
   expect compare("9:30", "٣٠:٩") == only(["9:30"], ["30:9"])
