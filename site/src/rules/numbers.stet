@@ -98,7 +98,10 @@ fn scan(chars: [Char]) -> List<Text> {
       == chars[..at].flat_map(it => nonzero_digits("{it}"))
     invariant not number.has(' ')
     invariant number.is_empty()
-      == not (at > 0 and (chars[at - 1] is '0'..='9' or is_inner_mark(chars, at - 1)))
+      == not (at > 0
+        and (chars[at - 1] is '0'..='9'
+          or is_inner_mark(chars, at - 1)
+          or is_bare_point(chars, at - 1)))
     invariant pieces(done) == numbers
     invariant " ".bytes + readings(chars, at) == done + " ".bytes + number.bytes
 
@@ -109,6 +112,8 @@ fn scan(chars: [Char]) -> List<Text> {
     } else if not number.is_empty() and separator(char, chars[at + 1..]) is some(spelling) {
       prove reading(chars, at) == spelling
       number.add(spelling)
+    } else if begins_fraction(chars, at) {
+      number.add("0.")
     } else {
       prove not is_inner_mark(chars, at)
       proof one_more_piece(done, number)
@@ -140,8 +145,20 @@ fn separator(mark: Char, rest: [Char]) -> Text? {
   }
 }
 
-// Fractions such as ½, Roman numerals such as Ⅳ and circled numbers are each one character.
-fn is_number_sign(char: Char) -> Bool { char is '¼'..='¾' | '⅐'..='ⅿ' | '①'..='⑳' }
+// The point of .5 does, and that of No.5 doesn't.
+fn begins_fraction(chars: [Char], at: Int) -> Bool {
+  chars[at] is '.' | numbers.arabic_decimal_mark
+    and chars.get(at + 1) is some('0'..='9')
+    and (at == 0 or chars[at - 1] is ' ' | '\u{a0}' | '\n' | '(')
+}
+
+// Fractions such as ½, Roman numerals such as Ⅳ, and raised, lowered or circled numbers are each
+// one character.
+fn is_number_sign(char: Char) -> Bool {
+  char is '¼'..='¾' | '⅐'..='↉'
+    or char is '⁰' | '¹' | '²' | '³' | '⁴'..='⁹' | '₀'..='₉'
+    or char is '①'..='⒛' | '⓪'..='⓿' | '❶'..='➓'
+}
 
 // Drops the zeros that mean nothing, as in 09:00 and 2.50. A longer number keeps its first zero,
 // since it may be a phone number or a card's.
