@@ -61,6 +61,19 @@ pub type Poster {
   pub readonly is_draft: Bool,
 }
 
+pub type Crowding = too_long | too_wide
+
+// Says why some of the type will be too small to read, if it will.
+pub fn Poster.crowding(self) -> Crowding? {
+  // Unless there's a warning, the poster fits an A4 sheet, and all of its type is 3 mm or more.
+  claim (result is none)
+    == (@height <= sheet_height and every placed in @rows {
+      every line in placed.row.lines.english + placed.row.lines.arabic { line.size >= 30 }
+    })
+
+  if @height > sheet_height { :too_long } else { none }
+}
+
 // Returns the left edge of something that's `inset` from where this language's lines begin.
 pub fn left_edge(language: Language, inset: Int, width: Int = 0) -> Int {
   match language {

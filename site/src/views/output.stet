@@ -9,7 +9,6 @@ import ../press
 import ../rules/language { Language }
 import ../rules/message
 import ../rules/pair { Pair }
-import ../rules/poster { sheet_height }
 import ../rules/review
 import ./appearance { Appearance }
 import ./pair_editor { focus_on }
@@ -85,7 +84,7 @@ view PosterPreview() {
       </Zoomable>
     }
   </div>
-  if press.sheet is some(sheet) and sheet.height > sheet_height {
+  if press.sheet is some(sheet) and sheet.crowding() is not none {
     <p class="alert warning">{say(:too_long)}</p>
   }
   <div class="actions">
