@@ -81,6 +81,7 @@
   "site/src/phrases.Say.black: Black": "أسود",
   "site/src/phrases.Say.numerals: Numerals for Arabic dates and times": "أرقام التواريخ والأوقات في النص العربي",
   "site/src/phrases.Say.too_long: This is too long for an A4 sheet, so it will print very small.": "الإعلان أطول من ورقة A4، لذا سيُطبع بخط صغير جدًا.",
+  "site/src/phrases.Say.too_wide: Part of a line is too long to break, so it will print very small. Split it with commas or new lines.": "في أحد الأسطر جزء طويل لا يمكن تقسيمه، لذا سيُطبع بخط صغير جدًا. قسّمه بفواصل أو بأسطر جديدة.",
   "site/src/phrases.Say.show_me: Show me": "اعرض السطر",
   "site/src/phrases.Say.print: Print or save as PDF": "طباعة أو حفظ PDF",
   "site/src/phrases.Say.picture: Download picture": "تنزيل صورة",

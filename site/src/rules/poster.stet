@@ -15,6 +15,9 @@ const margin = 110
 // The sizes of type to try, as percentages of each style's own.
 const scales = [120, 110, 100, 92, 84, 76, 68, 60]
 
+// This is just under the last of those, so only a line that had to be squeezed is smaller.
+const smallest_readable = 30
+
 pub table Style | size: Int | indent: Int | padding: Int | is_bold: Bool {
   headline      | 112       | 0           | 14           | true
   lead          | 52        | 0           | 12           | false
@@ -71,7 +74,14 @@ pub fn Poster.crowding(self) -> Crowding? {
       every line in placed.row.lines.english + placed.row.lines.arabic { line.size >= 30 }
     })
 
-  if @height > sheet_height { :too_long } else { none }
+  if @height > sheet_height { return :too_long }
+  is_tiny = @rows.any(
+    placed => Language.all.any(
+      language => placed.row.lines.get(language).any(line => line.size < smallest_readable)
+    )
+  )
+
+  if is_tiny { :too_wide } else { none }
 }
 
 // Returns the left edge of something that's `inset` from where this language's lines begin.

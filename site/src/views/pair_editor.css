@@ -26,7 +26,7 @@ textarea::placeholder { font-weight: 400; opacity: 0.7 }
 textarea:focus + .as-read { visibility: hidden }
 textarea:not(:focus):has(+ .as-read) { color: transparent }
 
-.phone { white-space: nowrap }
+.phone:not(.long) { white-space: nowrap }
 
 .shared {
   padding: 0.1rem 0.35rem;

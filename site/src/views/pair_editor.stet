@@ -10,6 +10,9 @@ import ../rules/pair { Pair }
 import ../rules/wording { mention_of }
 import ./flags { Flags }
 
+// A longer one is a list of numbers, which has to wrap to stay in its field.
+const longest_phone = 30
+
 pub fn focus_on(id: Int, language: Language) {
   Window.focus("line-{id}-{language.name}")
   Window.scroll_into_view("line-{id}")
@@ -99,7 +102,7 @@ view AsRead(text: Str, language: Language) {
   if @spans.any(span => span.is_fact or span.is_pinned) {
     <div class="as-read" lang={language.code} aria-hidden="true">
       for at, span in @spans key at {
-        <span class.shared={span.is_fact} class.phone={span.is_phone}>{span.marked(language)}</span>
+        <span class.shared={span.is_fact} class.phone={span.is_phone} class.long={span.text.char_count() > longest_phone}>{span.marked(language)}</span>
       }
     </div>
   }
