@@ -32,6 +32,20 @@ test "a half-typed phone number makes the notice a draft" {
   expect flags(tab, 8) == [`{helpline} needs a value, under Shared facts.`] and is_draft(tab)
 }
 
+test "a phone number's field shows its first group on the left, in any numerals" {
+  tab = open_ready()
+  for number in ["0799 555 012", "٠٧٩٩ ٥٥٥ ٠١٢", "۰۷۹۹-۵۵۵-۰۱۲"] {
+    tab.type("Value of helpline", number)
+
+    // No test can measure a field's text, but the caret goes to the digit that's pressed on.
+    tab.point_at("Value of helpline", 22.0, 16.0)
+    tab.pointer_down()
+    tab.pointer_up()
+    tab.press("x")
+    expect tab.value("Value of helpline").char_list().find('x') is some(1..=3)
+  }
+}
+
 test "a date is pointed out once it has passed" {
   tab = open_ready()
   tab.type("Value of date", "2027-03-01")
