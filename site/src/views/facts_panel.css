@@ -45,6 +45,9 @@ ul {
 .names > span { flex: auto }
 .spelled { font-size: 0.85rem }
 
+/* Groups of Eastern digits change places even in a field that runs from the left. */
+input[type="tel"] { unicode-bidi: bidi-override }
+
 .fact footer { display: flex; align-items: center; justify-content: space-between }
 .doubt { color: var(--wrong) }
 
