@@ -59,6 +59,27 @@ test "two tabs keep each other's edits, and one's edit stops the other's export"
   }
 }
 
+test "a removed block can still be brought back after another tab starts a notice" {
+  first = open_ready()
+  second = open_tab("/")
+  first.click("Remove Checklist")
+  wait(1s)
+  second.click("Notices menu")
+  second.click("New notice")
+  wait(1s)
+  expect first.is_enabled("Undo")
+  first.click("Undo")
+  expect first.count(css(".block")) == 4
+}
+
+test "Undo doesn't erase an edit that this tab hasn't yet heard of" {
+  tab = open_ready()
+  saved = tab.stored(:unsent, "notices") else ""
+  tab.store(:unsent, "notices", saved.replace("09:00", "07:00"), is_heard: false)
+  tab.click("Undo")
+  expect tab.value("Value of opens") == "07:00"
+}
+
 test "when storage is full, the page says so and goes on working" {
   tab = open_ready()
   tab.set_storage_full(true)
