@@ -1,4 +1,6 @@
+import json
 import test_tabs { css, open_tab, wait }
+import ./rules/shelf { Shelf }
 import ./steps { arabic_gate, english_gate, is_draft, open_ready }
 
 with test_tabs
@@ -78,6 +80,26 @@ test "Undo doesn't erase an edit that this tab hasn't yet heard of" {
   tab.store(:unsent, "notices", saved.replace("09:00", "07:00"), is_heard: false)
   tab.click("Undo")
   expect tab.value("Value of opens") == "07:00"
+}
+
+test "Undo goes back just as far as another tab's last change to the same notice" {
+  set_time_limit(120s)
+  (is_same_notice, is_heard, edits_after) =
+    (each(true, false), each(true, false), each(true, false))
+  tab = open_tab("/")
+  tab.click("Remove Checklist")
+
+  var shelf = json.decode<Shelf>(tab.stored(:unsent, "notices") else "")
+  id = if is_same_notice { 1 } else { shelf.add(starters.blank()) }
+  shelf.change(id, it => it.apply(:enter_fact("opens", "07:00")))
+  tab.store(:unsent, "notices", json.encode(shelf), is_heard: is_heard)
+  wait(1s)
+
+  if edits_after { tab.click("Red") }
+  for _ in 0..3 { tab.press("ctrl+z") }
+  kept = json.decode<Shelf>(tab.stored(:unsent, "notices") else "")
+  expect kept.find(id) == shelf.find(id)
+  expect tab.count(css(".block")) == if is_same_notice { 3 } else { 4 }
 }
 
 test "when storage is full, the page says so and goes on working" {
