@@ -4,7 +4,7 @@ import storage
 import time
 import extra/undo { History }
 import ./rules/notice { Change, Notice }
-import ./rules/shelf { Shelf }
+import ./rules/shelf { Filed, Shelf }
 import ./rules/starters
 
 var first_visit = Shelf(starters.example_in_progress(today()))
@@ -16,6 +16,9 @@ var open_id = @store.value.last_used
 var history = History<Notice>.new(max_steps: 200)
 var last_change: Change? = none
 
+// The open notice as this tab last saved it, which is what the history leads back from.
+var last_saved: Filed? = none
+
 pub live notices = @store.value.notices
 pub live open = @store.value.find(@open_id)
 pub live notice = @open.notice
@@ -26,8 +29,11 @@ pub live can_redo = @history.can_redo()
 pub fn today() -> time.Date { locale.local_date(Clock.now()) else time.date(Clock.now()) }
 
 pub fn apply(change: Change) {
+  id = @open.id
+  catch_up()
   before = copy @open
-  @store.change(saved => saved.change(before.id, it => it.apply(change)))
+  @store.change(saved => saved.change(id, it => it.apply(change)))
+  @last_saved = @open
   if @notice == before.notice { return }
   if not (@last_change is some(last) and is_same_field(last, change)) {
     @history.record(before.notice)
@@ -47,11 +53,13 @@ fn is_same_field(a: Change, b: Change) -> Bool {
 }
 
 pub fn step_back() {
+  catch_up()
   var version = copy @notice
   if @history.undo(edit version) { restore(version) }
 }
 
 pub fn step_forward() {
+  catch_up()
   var version = copy @notice
   if @history.redo(edit version) { restore(version) }
 }
@@ -59,6 +67,7 @@ pub fn step_forward() {
 fn restore(version: Notice) {
   id = @open.id
   @store.change(saved => saved.change(id, it => it = copy version))
+  @last_saved = @open
   @last_change = none
 }
 
@@ -75,12 +84,18 @@ pub fn delete(id: Int) {
   switch_to(@open.id)
 }
 
+// News of another tab's save may still be on its way.
+fn catch_up() {
+  @store.read_again()
+  follow_other_tab()
+}
+
 fn follow_other_tab() {
   // If that tab has deleted this one's notice, this one stays with the notice that it shows now.
   @open_id = @open.id
 
-  // An Undo here would erase that tab's work.
-  forget_history()
+  // If it has changed this notice, an Undo here would erase its work.
+  if @open != @last_saved { forget_history() }
 }
 
 fn forget_history() {

@@ -108,6 +108,9 @@ test "when storage is full, the page says so and goes on working" {
   tab.type(english_gate, "Door 4")
   expect tab.value(english_gate) == "Door 4" and is_draft(tab)
   expect tab.screen().contains("saved")
+  tab.type(arabic_gate, "الباب ٤")
+  tab.click("Undo")
+  expect tab.value(english_gate) == "Door 4" and tab.value(arabic_gate) == "البوابة ٤"
 }
 
 test "saved notices that can't be read are reported" {
