@@ -18,10 +18,11 @@ pub view Appearance() {
         ></button>
       }
     </div>
-    <div class="segmented" role="group" aria-label={say(:numerals)} data-tip={say(:numerals)}>
+    <div class="segmented" role="group" aria-label={say(:numerals)}>
       for numerals in Numerals.all {
         <button
           class="small"
+          data-tip={say(:numerals)}
           aria-pressed={desk.notice.numerals == numerals}
           on.click={desk.apply(:set_numerals(numerals))}
         >
