@@ -98,7 +98,7 @@ pub table Say                          | text: Literal? {
   black                                | `Black`
   numerals                             | `Numerals for Arabic dates and times`
   too_long                             | `This is too long for an A4 sheet, so it will print very small.`
-  too_wide | `Part of a line is too long to break, so it will print very small. Split it with commas or new lines.`
+  too_wide                             | `Part of a line is too long to break, so it will print very small. Split it with commas or new lines.`
   show_me                              | `Show me`
   print                                | `Print or save as PDF`
   picture                              | `Download picture`

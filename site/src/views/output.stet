@@ -85,7 +85,9 @@ view PosterPreview() {
     }
   </div>
   if press.sheet is some(sheet) and sheet.crowding() is some(crowding) {
-    <p class="alert warning">{say(if crowding == :too_long { :too_long } else { :too_wide })}</p>
+    <p class="alert warning">
+      {say(if crowding == :too_long { :too_long } else { :too_wide })}
+    </p>
   }
   <div class="actions">
     <button class="primary" disabled={not @is_ready} on.click={exports.print_poster()}>

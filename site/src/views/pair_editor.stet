@@ -102,7 +102,13 @@ view AsRead(text: Str, language: Language) {
   if @spans.any(span => span.is_fact or span.is_pinned) {
     <div class="as-read" lang={language.code} aria-hidden="true">
       for at, span in @spans key at {
-        <span class.shared={span.is_fact} class.phone={span.is_phone} class.long={span.text.char_count() > longest_phone}>{span.marked(language)}</span>
+        <span
+          class.shared={span.is_fact}
+          class.phone={span.is_phone}
+          class.long={span.text.char_count() > longest_phone}
+        >
+          {span.marked(language)}
+        </span>
       }
     </div>
   }
