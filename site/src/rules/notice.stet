@@ -146,6 +146,11 @@ pub fn Notice.apply(edit self, change: Change) {
   // Only a change to the facts alters one, and a new value goes to no fact but the one that's
   // named.
   claim change is :add_fact(_) | :enter_fact(_, _) | :remove_fact(_) or @facts == earlier.facts
+  claim if change is :add_fact(fact) { @facts == earlier.facts or @facts == earlier.facts + [fact] }
+  claim if change is :remove_fact(name) {
+    @facts == earlier.facts.filter(fact => not fact.is_named(name))
+  }
+
   claim if change is :enter_fact(name, entry) {
     @facts
       == if earlier.facts.find_where(fact => fact.is_named(name)) is some(at) {

@@ -20,10 +20,14 @@ pub fn read_phone(typed: Str) -> List<Char>? {
     phone.filter(is_keypad_digit) == typed.char_list().map(western).filter(is_keypad_digit)
   }
 
+  // Nor is the plus that makes it an international number.
+  claim if result is some(phone) { phone.has('+') == typed.char_list().map(western).has('+') }
+
   chars = typed.char_list().map(western)
   var phone = List<Char>()
   for at, char in chars {
     invariant phone.filter(is_keypad_digit) == chars[..at].filter(is_keypad_digit)
+    invariant phone.has('+') == chars[..at].has('+')
 
     if is_keypad_digit(char) or char is '(' | ')' or (char == '+' and phone.all(it => it == '(')) {
       phone.push(char)

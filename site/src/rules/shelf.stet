@@ -32,6 +32,8 @@ pub fn Shelf.change(edit self, id: Int, make_change: fn(edit Notice)) {
 
 // Returns the new notice's id.
 pub fn Shelf.add(edit self, take notice: Notice) -> Int {
+  claim @notices == (old @notices) + [Filed { id: result, notice: old notice }]
+
   @notices.push(Filed { id: @next_id, notice })
   @next_id += 1
   @next_id - 1
@@ -39,6 +41,9 @@ pub fn Shelf.add(edit self, take notice: Notice) -> Int {
 
 // The last notice makes way for a blank one.
 pub fn Shelf.delete(edit self, id: Int) {
+  // No other notice is lost or altered.
+  claim every filed in old @notices { filed.id == id or @notices.has(filed) }
+
   position = @notices.find_where(filed => filed.id == id) else return
   if @notices.size == 1 { _ = @add(starters.blank()) }
   _ = @notices.remove(position)
