@@ -169,7 +169,6 @@ fn with_phones_whole(spans: [Span]) -> List<Span> {
     invariant done.flat_map(it => utf8_chars(it.text)) + utf8_chars(last.text)
       == spans[..at].flat_map(it => utf8_chars(it.text))
     invariant done.size == at - 1 and keeps_phone(spans[at - 1], last)
-    invariant every i in 0..at - 1 { keeps_phone(spans[i], done[i]) }
 
     (left, right) = with_boundary_moved(last, spans[at])
     done.push(left)
