@@ -1,5 +1,5 @@
 import test_tabs { BrowserTab, css, role, wait }
-import ../steps { flags, gate, is_draft, on_poster, open_ready, rewrite_gate }
+import ../steps { arabic_gate, flags, gate, is_draft, on_poster, open_ready, rewrite_gate, status }
 
 with test_tabs
 
@@ -30,6 +30,42 @@ test "a half-typed phone number makes the notice a draft" {
   tab.type("Value of helpline", "07")
   expect remarks(tab)[3] == "This isn’t a phone number."
   expect flags(tab, 8) == [`{helpline} needs a value, under Shared facts.`] and is_draft(tab)
+}
+
+const miscounted = "This number has too few or too many digits."
+
+test "a phone number with a wrong count of digits is warned of, and can still be printed" {
+  tab = open_ready()
+  for entry in ["079 55", "079 555 01234", "+962 6 555 012", "00962 79 555 012", "+963 11"] {
+    tab.type("Value of helpline", entry)
+    expect remarks(tab)[3] == miscounted
+    expect status(tab) == ["Ready to export", `{helpline} has too few or too many digits.`]
+    expect tab.is_enabled("Print or save as PDF") and not is_draft(tab)
+  }
+}
+
+test "a whole phone number gets no warning, and nor does a short code" {
+  tab = open_ready()
+  for entry in [
+    "079 555 0123", "06 555 0123", "+962 (0)6 555 0123", "00962 79 555 0123", "0800 22 222",
+    "+963 11 555 0123", "117 117", "911",
+  ] {
+    tab.type("Value of helpline", entry)
+    expect remarks(tab)[3] == "In 1 line" and status(tab) == ["Ready to export"]
+  }
+}
+
+test "a miscounted phone number is warned of on its card alone, until a line mentions it" {
+  tab = open_ready()
+  tab.click("Add a fact")
+  tab.type("Kind", "Phone number")
+  name_fact(tab, "clinic", "العيادة")
+  tab.type("Value of clinic", "079 55")
+  expect remarks(tab)[4] == miscounted and status(tab) == ["Ready to export"]
+
+  tab.type(arabic_gate, `{العيادة}`)
+  expect status(tab)
+    == ["1 line needs attention before export", `{clinic} has too few or too many digits.`]
 }
 
 test "a phone number's field shows its first group on the left, in any numerals" {
