@@ -1,3 +1,4 @@
+import sim { one_of }
 import test_tabs { BrowserTab, css, role, wait }
 import ../steps { arabic_gate, flags, gate, is_draft, on_poster, open_ready, rewrite_gate, status }
 
@@ -66,6 +67,20 @@ test "a miscounted phone number is warned of on its card alone, until a line men
   tab.type(arabic_gate, `{العيادة}`)
   expect status(tab)
     == ["1 line needs attention before export", `{clinic} has too few or too many digits.`]
+}
+
+test "a Jordanian number is warned of at every length but its own, however it begins" {
+  set_time_limit(120s)
+  tab = open_ready()
+  prefix = each("0", "+962 ", "00962 0")
+  for (area, needed) in [("7", 9), (one_of(["2", "3", "5", "6", "8"]), 8)] {
+    var entry = prefix + area
+    for count in 2..=10 {
+      entry.add("{Sim.below(10)}")
+      tab.type("Value of helpline", entry)
+      expect (entry, status(tab).size > 1) == (entry, count != needed)
+    }
+  }
 }
 
 test "a phone number's field shows its first group on the left, in any numerals" {
