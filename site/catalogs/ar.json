@@ -29,6 +29,7 @@
   "site/src/phrases.Say.remove: Remove {item}": "إزالة {item}",
   "site/src/phrases.Say.used_in: {n, plural, =0 {Not used yet} one {In # line} other {In # lines}}": "{n, plural, zero {لم تُستخدم بعد} one {في سطر واحد} two {في سطرين} few {في # أسطر} many {في # سطرًا} other {في # سطر}}",
   "site/src/phrases.Say.not_a_phone: This isn’t a phone number.": "هذا ليس رقم هاتف.",
+  "site/src/phrases.Say.miscounted: This number has too few or too many digits.": "خانات هذا الرقم ناقصة أو زائدة.",
   "site/src/phrases.Say.not_a_date: Write the year in full.": "اكتب السنة كاملة.",
   "site/src/phrases.Say.date_passed: This date has passed.": "هذا التاريخ مضى.",
   "site/src/phrases.Say.add_fact: Add a fact": "إضافة معلومة",
@@ -73,6 +74,7 @@
   "site/src/phrases.Say.ready: Ready to export": "جاهز للتصدير",
   "site/src/phrases.Say.flagged: {n, plural, one {# confirmed line has} other {# confirmed lines have}} numbers that differ.": "الأرقام مختلفة في {n, plural, zero {# سطر مؤكد} one {سطر مؤكد واحد} two {سطرين مؤكدين} few {# أسطر مؤكدة} many {# سطرًا مؤكدًا} other {# سطر مؤكد}}.",
   "site/src/phrases.Say.flagged_facts: {n, plural, one {# confirmed line has} other {# confirmed lines have}} shared facts in a different order.": "ترتيب المعلومات المشتركة مختلف في {n, plural, zero {# سطر مؤكد} one {سطر مؤكد واحد} two {سطرين مؤكدين} few {# أسطر مؤكدة} many {# سطرًا مؤكدًا} other {# سطر مؤكد}}.",
+  "site/src/phrases.Say.miscounted_fact: {fact} has too few or too many digits.": "خانات الرقم \u2068{fact}\u2069 ناقصة أو زائدة.",
   "site/src/phrases.Say.blocked: {n, plural, =0 {There’s nothing to export yet} one {# line needs attention before export} other {# lines need attention before export}}": "{n, plural, zero {لا شيء للتصدير بعد} one {تلزم مراجعة سطر واحد قبل التصدير} two {تلزم مراجعة سطرين قبل التصدير} few {تلزم مراجعة # أسطر قبل التصدير} many {تلزم مراجعة # سطرًا قبل التصدير} other {تلزم مراجعة # سطر قبل التصدير}}",
   "site/src/phrases.Say.ink: Poster colour": "لون الملصق",
   "site/src/phrases.Say.teal: Teal": "أخضر مزرق",

@@ -39,6 +39,7 @@ pub table Say                          | text: Literal? {
   remove(item: Text)                   | `Remove {item}`
   used_in(n: Int)                      | `{n, plural, =0 {Not used yet} one {In # line} other {In # lines}}`
   not_a_phone                          | `This isn’t a phone number.`
+  miscounted | `This number has too few or too many digits.`
   not_a_date                           | `Write the year in full.`
   date_passed                          | `This date has passed.`
   add_fact                             | `Add a fact`
@@ -90,6 +91,7 @@ pub table Say                          | text: Literal? {
   ready                                | `Ready to export`
   flagged(n: Int)                      | `{n, plural, one {# confirmed line has} other {# confirmed lines have}} numbers that differ.`
   flagged_facts(n: Int)                | `{n, plural, one {# confirmed line has} other {# confirmed lines have}} shared facts in a different order.`
+  miscounted_fact(fact: Text) | `{fact} has too few or too many digits.`
   blocked(n: Int)                      | `{n, plural, =0 {There’s nothing to export yet} one {# line needs attention before export} other {# lines need attention before export}}`
   ink                                  | `Poster colour`
   teal                                 | `Teal`

@@ -43,6 +43,11 @@ pub fn Fact.value(self) -> Value? {
   }
 }
 
+// This is only warned of, since the number may be of a kind that the page doesn't know.
+pub fn Fact.is_miscounted(self) -> Bool {
+  @value() is some(:phone(number)) and phones.is_miscounted(number)
+}
+
 pub fn Fact.is_named(self, name: Str) -> Bool {
   claim if name == @names.english or name == @names.arabic { result }
 

@@ -12,6 +12,7 @@ const fewest_digits_in_a_sentence = 6
 const jordan = "962"
 const digits_in_a_landline = 9
 const digits_in_a_mobile = 10
+const fewest_digits_abroad = 8
 
 // Returns the number as it's grouped, in the digits of a keypad, or none if it isn't one.
 pub fn read_phone(typed: Str) -> List<Char>? {
@@ -41,6 +42,28 @@ pub fn read_phone(typed: Str) -> List<Char>? {
   }
 
   if fewest_digits <= phone.count(is_keypad_digit) <= most_digits { phone } else { none }
+}
+
+// Whether a number that has a 0, a plus or 00 in front has too few or too many digits to dial.
+pub fn is_miscounted(phone: Str) -> Bool {
+  dialed = as_dialed(phone.char_list())
+  if foreign_number(dialed) is some(number) { return number.size < fewest_digits_abroad }
+  without_prefix(dialed) is some(number) and not is_full(number)
+}
+
+fn as_dialed(run: [Char]) -> Text {
+  in_western(run.filter(char => char == '+' or is_digit(char)))
+}
+
+// Takes the plus or the 00 off another country's number.
+fn foreign_number(dialed: Str) -> Str? {
+  number = try (dialed.strip_prefix("+") else dialed.strip_prefix("00"))
+  if number.starts_with(jordan) { none } else { number }
+}
+
+// After its prefix, a mobile number has nine digits, and Jordan's others have eight.
+fn is_full(number: Str) -> Bool {
+  number.size == if number.starts_with("7") { 9 } else { 8 }
 }
 
 // A phone number that `could_be_range` is held in order like any other, since that mistake does
@@ -294,9 +317,7 @@ fn complete_number_size(chars: [Char]) -> Int? {
     dialed.add(group)
     end = at + group_size(chars[at..])
     number = try without_prefix(dialed)
-
-    // After its prefix, a mobile number has nine digits, and Jordan's others have eight.
-    if group.size > 1 and number.size == if number.starts_with("7") { 9 } else { 8 } { return end }
+    if group.size > 1 and is_full(number) { return end }
 
     at = end + gap_size(chars[end..])
     if chars.get(at) is some('/' | '.') { at += 1 + gap_size(chars[at + 1..]) }

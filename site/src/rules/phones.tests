@@ -18,6 +18,22 @@ test "anything else isn't a phone number" {
   expect shown(each("", "07", "call 079", "079+555", "1234567890123456", "079/555")) is none
 }
 
+test "a number's digits are counted after its prefix, however it's grouped" {
+  for count in 1..=11 {
+    for first in ["7", "6", "8"] {
+      number = first + drawn(one_of(["x", " x", "-x"]).repeat(count - 1))
+      for prefix in ["0", "(0)", "+962", "(+962) 0", "+962 (0)", "00962 ", "00 962-0"] {
+        needed = if first == "7" { 9 } else { 8 }
+        expect (prefix + number, is_miscounted(prefix + number))
+          == (prefix + number, count != needed)
+      }
+
+      for prefix in ["+", "00", "(+ "] { expect is_miscounted(prefix + number) == (count < 8) }
+      for prefix in ["", "1", "962 "] { expect not is_miscounted(prefix + number) }
+    }
+  }
+}
+
 test "a phone number is found in a sentence, however it's grouped" {
   phone = each(
     "079 555 0123",

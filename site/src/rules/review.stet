@@ -127,6 +127,13 @@ pub fn number_mismatch(text: Both<Text>) -> Mismatch? {
   numbers.compare_phones(english, arabic)
 }
 
+// The shared phone numbers that readers would get with too few or too many digits.
+pub fn miscounted_phones(notice: Notice) -> List<Fact> {
+  List.filled_by(notice.facts.size, position => position)
+    .filter(position => notice.facts[position].is_miscounted() and notice.uses_of(position) > 0)
+    .map(position => notice.facts[position])
+}
+
 // A line is fit to post if it's confirmed, has both languages, and gives the same facts in each.
 spec fn is_sound(pair: Pair, facts: [Fact]) -> Bool {
   english = parse(pair.text.english, facts)

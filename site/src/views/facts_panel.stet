@@ -83,6 +83,7 @@ fn doubt_about(fact: Fact, today: Date) -> Text? {
   match (fact.kind, fact.value()) {
     _ if fact.entry.is_blank() => none
     (:phone, none) => say(:not_a_phone)
+    _ if fact.is_miscounted() => say(:miscounted)
     (:date, none) => say(:not_a_date)
     (_, some(:date(date))) if date < today => say(:date_passed)
     else => none

@@ -72,7 +72,7 @@ test "a miscounted phone number is warned of on its card alone, until a line men
 test "a Jordanian number is warned of at every length but its own, however it begins" {
   set_time_limit(120s)
   tab = open_ready()
-  prefix = each("0", "+962 ", "00962 0")
+  prefix = each("0", "+962 0", "00962 ")
   for (area, needed) in [("7", 9), (one_of(["2", "3", "5", "6", "8"]), 8)] {
     var entry = prefix + area
     for count in 2..=10 {

@@ -10,6 +10,7 @@ import ../rules/language { Language }
 import ../rules/message
 import ../rules/pair { Pair }
 import ../rules/review
+import ../rules/wording { mention_of }
 import ./appearance { Appearance }
 import ./pair_editor { focus_on }
 import ./poster_view { PosterView }
@@ -62,6 +63,9 @@ view Readiness() {
       </b>
       if @is_ready and @for_numbers > 0 { <small>{say(:flagged(@for_numbers))}</small> }
       if @is_ready and @for_facts > 0 { <small>{say(:flagged_facts(@for_facts))}</small> }
+      for fact in review.miscounted_phones(desk.notice) key fact.names.english {
+        <small>{say(:miscounted_fact(mention_of(fact, page_language())))}</small>
+      }
     </p>
     if (@unfinished + @flagged).first() is some(pair) {
       <button class="small" on.click={go_to(pair)}>{say(:show_me)}</button>
