@@ -74,6 +74,41 @@ test "a message's size is counted, and a costly character is named" {
   expect tab.has_text(css("#message-english small"), "78 characters, 2 SMS parts. Because of “–”")
 }
 
+fn english_message(tab: BrowserTab) -> Text {
+  tab.click("Copy: English")
+  tab.copied() else ""
+}
+
+fn english_cost(tab: BrowserTab) -> Text { tab.texts(css("#message-english small")).join("") }
+
+test "a phone number alone on an English line is marked, and the page says what that costs" {
+  tab = open_tab("/")
+  tab.click("Text messages")
+  rewrite_gate(tab, `{helpline}`, `{الهاتف}`)
+  expect english_message(tab).contains("\n\u{200e}+962 6 555 0123\n")
+  expect english_cost(tab).contains(" 5 SMS parts. ")
+  expect english_cost(tab).ends_with("A word on that line would make the message cheaper.")
+
+  for (english, arabic) in [(`Call {helpline}`, `اتصل {الهاتف}`), ("1-250", "1-250")] {
+    rewrite_gate(tab, english, arabic)
+    expect not english_message(tab).contains("\u{200e}")
+    expect english_cost(tab).ends_with(" 2 SMS parts")
+  }
+}
+
+test "a costly character is quoted only if it can be seen" {
+  tab = open_tab("/")
+  tab.click("Text messages")
+  for (english, reason) in [
+    ("Ask for سلمى", "Because of “س”,"),
+    ("Gate\u{a0}4\u{200b}", "Because of an invisible character,"),
+    ("\{helpline}\nDon’t wait", "Because of “’”,"),
+  ] {
+    tab.type(english_gate, english)
+    expect english_cost(tab).contains(reason)
+  }
+}
+
 test "the browser's own Print gets only the poster, which is stamped until it's ready" {
   tab = open_tab("/")
   tab.set_printing(true)
