@@ -63,6 +63,30 @@ test "every line of the Arabic message runs from the right" (picks: List<u8>) {
   }
 }
 
+test "an English line is marked just when it has a phone number and no letter" {
+  phones = [`{helpline}`, "079 555 0100", "(06) 555-0123/4", "*123*4#"]
+  figures = ["1-250", "9110", "9:30", "4/3/2027", "04-03-2027"]
+  for _ in 0..20 {
+    var typed = List<Text>(), are_marked = List<Bool>()
+    for _ in 0..=Sim.below(3) {
+      (has_phone, word) = (Sim.below(2) == 0, one_of(["", "", "Call ", "É ", `{opens} `]))
+      number = if has_phone { one_of(phones) } else { one_of(figures) }
+      typed.push(word + number + one_of(["", "!", ", 24"]))
+      are_marked.push(has_phone and word.is_empty())
+    }
+
+    // A title may gain a colon, and a checklist's line gains a dash.
+    var notice = example()
+    notice.apply(:enter_fact("helpline", one_of(["+962 6 555 0123", "911", "79-5550123"])))
+    notice.apply(:write(one_of([1, 6, 7, 10]), :english, typed.join(one_of(["\n", "\n\n"]))))
+    marked = compose(notice, :english).lines().filter(line => line.contains("\u{200e}"))
+    expect (typed, marked.size) == (typed, are_marked.count(it => it))
+    for line in marked {
+      expect line.starts_with("\u{200e}") and not line.char_list().any(unicode.is_letter)
+    }
+  }
+}
+
 fn drawn_digits(count: Int) -> Text { List.filled_by(count, _ => "{Sim.below(10)}").join("") }
 
 // A web address, an email address or a code, with a number or two in it.
