@@ -95,6 +95,8 @@
   "site/src/phrases.Say.draft_message: DRAFT. Don’t send this.": "مسودة. لا ترسلها.",
   "site/src/phrases.Say.sms_cost: {size, plural, one {# character} other {# characters}}, {parts, plural, one {# SMS part} other {# SMS parts}}": "عدد الأحرف: {size, number}، أجزاء الرسالة: {parts, number}",
   "site/src/phrases.Say.costly: Because of “{sign}”, each part holds less than half as much.": "بسبب «\u2068{sign}\u2069» يتسع كل جزء لأقل من نصف الأحرف.",
+  "site/src/phrases.Say.costly_invisible: Because of an invisible character, each part holds less than half as much.": "بسبب رمز غير مرئي يتسع كل جزء لأقل من نصف الأحرف.",
+  "site/src/phrases.Say.costly_phone: A phone number has no word on its line, so a mark keeps it in order. A word on that line would make the message cheaper.": "في أحد الأسطر رقم هاتف بلا أي كلمة، لذا أُضيفت علامة تحفظ ترتيبه. إضافة كلمة إلى ذلك السطر تقلّل كلفة الرسالة.",
   "deps/extra/sortable/sortable.Say.sortable_handle: Move {row}": "نقل {row}",
   "deps/extra/sortable/sortable.Say.sortable_lifted: Picked up {row}, {at} of {count} in {list}. The arrow keys move it, Space drops it, and Escape cancels.": "تم التقاط {row}، في الموضع {at} من {count} في {list}. الأسهم للتحريك، والمسافة للإفلات، وEscape للإلغاء.",
   "deps/extra/sortable/sortable.Say.sortable_moved: {row} is {at} of {count} in {list}.": "{row} في الموضع {at} من {count} في {list}.",

@@ -74,8 +74,9 @@ test "a message's size is counted, and a costly character is named" {
   expect tab.has_text(css("#message-english small"), "78 characters, 2 SMS parts. Because of “–”")
 }
 
+// The last copy's toast may be over the button, so this uses the keyboard.
 fn english_message(tab: BrowserTab) -> Text {
-  tab.click("Copy: English")
+  tab.press_in("Copy: English", "enter")
   tab.copied() else ""
 }
 

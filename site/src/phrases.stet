@@ -112,6 +112,8 @@ pub table Say                          | text: Literal? {
   draft_message                        | `DRAFT. Don’t send this.`
   sms_cost(size: Int, parts: Int)      | `{size, plural, one {# character} other {# characters}}, {parts, plural, one {# SMS part} other {# SMS parts}}`
   costly(sign: Text)                   | `Because of “{sign}”, each part holds less than half as much.`
+  costly_invisible | `Because of an invisible character, each part holds less than half as much.`
+  costly_phone | `A phone number has no word on its line, so a mark keeps it in order. A word on that line would make the message cheaper.`
 }
 
 pub Say is translated

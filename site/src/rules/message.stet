@@ -3,7 +3,8 @@ import unicode
 import ./direction { has_other_language, is_right_to_left }
 import ./language { Language }
 import ./notice { Block, Notice }
-import ./pair { Pair }
+import ./pair { Pair, shows_nothing }
+import ./phones { is_dashed_date }
 import ./wording
 
 // The GSM 03.38 alphabet. Each character of its extension takes two places.
@@ -44,17 +45,35 @@ fn paragraph(notice: Notice, block: Block, language: Language) -> Text {
   }
 
   proof joining_keeps_content(lines, "\n")
-  each_in_direction(lines.join("\n"), language)
+  with_phones = if language == :english { english_lines_with_phones(notice, block) } else { [] }
+  each_in_direction(lines.join("\n"), language, with_phones)
+}
+
+// Which lines of a block's paragraph have a phone number, counting from 0. The finished words can't
+// tell, since a shared number such as 911 has no shape to be found by.
+fn english_lines_with_phones(notice: Notice, block: Block) -> List<Int> {
+  var found = List<Int>(), line = 0
+  for pair in block.pairs() {
+    for span in wording.fill(pair.text.english, :english, notice.facts, notice.numerals) {
+      if span.is_phone and (span.is_fact or not is_dashed_date(span.text)) { found.push(line) }
+      line += span.text.bytes.count(byte => byte == '\n')
+    }
+
+    line += 1
+  }
+
+  found
 }
 
 fn needs_colon(block: Block, title: Str) -> Bool {
   block.kind != :heading and title.char_list().last() is not some(':' | '?' | '؟')
 }
 
-fn each_in_direction(text: Str, language: Language) -> Text {
+fn each_in_direction(text: Str, language: Language, with_phones: [Int]) -> Text {
   claim content(result) == content(text)
 
-  lines = text.lines().map(line => in_direction(line, language))
+  plain = text.lines()
+  lines = List.filled_by(plain.size, at => in_direction(plain[at], language, with_phones.has(at)))
   proof utf8_chars_lines(text, is_content)
   proof flat_map_same(
     lines,
@@ -71,14 +90,14 @@ fn sentence(notice: Notice, pair: Pair, language: Language) -> Text {
 }
 
 // A phone takes a line's direction from its first letter, which may be of the other language, as
-// when an Arabic line begins with "UNHCR", or may be missing. An English line with no letters gets
-// no mark, since one would make the whole message cost twice as much.
-fn in_direction(line: Str, language: Language) -> Text {
+// when an Arabic line begins with "UNHCR", or may be missing. An English line with no letters is
+// only marked if it has a phone number, since a mark makes the whole message cost twice as much.
+fn in_direction(line: Str, language: Language, has_phone: Bool) -> Text {
   claim content(result) == content(line)
 
   first_letter = line.char_list().first_where(unicode.is_letter)
   could_be_misread = match language {
-    :english => has_other_language(line, :english)
+    :english => has_other_language(line, :english) or (has_phone and first_letter is none)
     :arabic => not line.is_empty() and not (first_letter is some(it) and is_right_to_left(it))
   }
 
@@ -113,11 +132,14 @@ proof fn joining_keeps_content(texts: [Text], gap: Str) {
 }
 
 // One character that's `outside_gsm` makes the whole message UTF-16, of which less fits in a part.
-pub data Cost { characters: Int, parts: Int, outside_gsm: Char? }
+pub data Cost { characters: Int, parts: Int, outside_gsm: Culprit? }
+
+// `phone_mark` is the mark before a phone number that has no word on its line.
+pub type Culprit = sign(Char) | invisible | phone_mark
 
 pub fn cost(message: Str) -> Cost {
   chars = message.char_list()
-  outside_gsm = chars.first_where(char => not (gsm_alphabet + gsm_extension).contains("{char}"))
+  outside_gsm = culprit_in(chars)
   parts = if outside_gsm is none {
     count_parts(chars.map(char => if gsm_extension.contains("{char}") { 2 } else { 1 }), 160, 153)
   } else {
@@ -126,6 +148,22 @@ pub fn cost(message: Str) -> Cost {
 
   Cost { characters: chars.size, parts, outside_gsm }
 }
+
+// The mark comes last, since a word on its line saves nothing while anything else is outside GSM.
+fn culprit_in(chars: [Char]) -> Culprit? {
+  // Nobody is told to look for a character that can't be seen.
+  claim if result is some(:sign(char)) { not shows_nothing(char) }
+
+  if chars.first_where(char => not is_in_gsm(char) and not shows_nothing(char)) is some(sign) {
+    return :sign(sign)
+  }
+
+  others = chars.filter(char => not is_in_gsm(char))
+  if others.is_empty() { return none }
+  if others.all(char => "{char}" == direction.mark(:english)) { :phone_mark } else { :invisible }
+}
+
+fn is_in_gsm(char: Char) -> Bool { (gsm_alphabet + gsm_extension).contains("{char}") }
 
 // Each part of a long message loses some room to a header, and no character is split between two.
 fn count_parts(sizes: [Int], room_alone: Int, room_in_part: Int) -> Int {

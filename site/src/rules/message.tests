@@ -124,5 +124,6 @@ test "parts are counted at the limits of both encodings" {
   expect [70, 71, 134, 135].map(size => cost("م".repeat(size)).parts) == [1, 2, 2, 3]
   expect [80, 81, 153].map(size => cost("€".repeat(size)).parts) == [1, 2, 3]
   expect cost("📦".repeat(36)).parts == 2
-  expect cost("Don’t " + "a".repeat(65)) == Cost { characters: 71, parts: 2, outside_gsm: '’' }
+  expect cost("Don’t " + "a".repeat(65))
+    == Cost { characters: 71, parts: 2, outside_gsm: :sign('’') }
 }

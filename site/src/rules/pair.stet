@@ -38,7 +38,7 @@ pub fn Pair.is_blank_in(self, language: Language) -> Bool {
   @text.get(language).char_list().all(shows_nothing)
 }
 
-fn shows_nothing(char: Char) -> Bool {
+pub fn shows_nothing(char: Char) -> Bool {
   is_control = char is '\u{0}'..='\u{1f}' | '\u{7f}'..='\u{9f}'
   is_control or char.is_space() or unicode.is_default_ignorable(char)
 }

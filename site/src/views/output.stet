@@ -7,7 +7,7 @@ import ../exports
 import ../phrases { language_name, page_language, say }
 import ../press
 import ../rules/language { Language }
-import ../rules/message
+import ../rules/message { Culprit }
 import ../rules/pair { Pair }
 import ../rules/review
 import ../rules/wording { mention_of }
@@ -116,7 +116,7 @@ view Message(language: Language) {
     <div class="actions">
       <small>
         {say(:sms_cost(@cost.characters, @cost.parts))}
-        if language == :english and @cost.outside_gsm is some(sign) { ". {say(:costly("{sign}"))}" }
+        if language == :english and @cost.outside_gsm is some(culprit) { ". {explain(culprit)}" }
       </small>
       if exports.message_link(desk.notice, language) is some(link) {
         <a class="button small" href={link}>{say(:send)}</a>
@@ -131,4 +131,12 @@ view Message(language: Language) {
       </button>
     </div>
   </section>
+}
+
+fn explain(culprit: Culprit) -> Text {
+  match culprit {
+    :sign(sign) => say(:costly("{sign}"))
+    :invisible => say(:costly_invisible)
+    :phone_mark => say(:costly_phone)
+  }
 }
