@@ -189,7 +189,7 @@ test "every fact is read in its place, whichever language's words are on each si
 test "a range is plain, has no note, and runs from the right" {
   tab = open_tab("/")
   numerals = each(Numerals.western, Numerals.eastern)
-  for typed in ["9751-10000", "1-10000", "9751 - 10000"] {
+  for typed in ["9751-10000", "962-10000", "1-10000", "9751 - 10000"] {
     range = numerals.write(typed)
     tab.type(steps.english_gate, "Tokens {range}")
     tab.type(steps.arabic_gate, "الأرقام {range}")
@@ -217,6 +217,40 @@ test "what could be a range or a local number is held left to right, isn't bold,
     } else {
       expect bold_words(tab) == [number, number] and phone_notes(tab) == ["{number}."]
     }
+  }
+}
+
+fn bold_arabic(tab: BrowserTab) -> Text {
+  without_controls(tab.texts(css("#poster [data-line='7'] .arabic [font-weight='700']")).join(" "))
+}
+
+// The line about the gate in the Arabic message, with whatever is held left to right in « and ».
+fn in_arabic_message(tab: BrowserTab) -> Text {
+  tab.click("Text messages")
+  shown = tab.texts(css("#message-arabic p"))[0]
+  tab.click("Poster")
+  line = (shown.cut_text("المكان:").1 else "").cut_text("للمساعدة").0.trim()
+  line.replace("\u{200f}\u{202d}", "«").replace("\u{202c}\u{200f}", "»")
+}
+
+test "962 with no plus, a foreign number with a spaced slash, and 94 444 are held in order" {
+  set_time_limit(120s)
+  tab = open_tab("/")
+  numerals = each(Numerals.western, Numerals.eastern)
+  for (typed, is_bold) in [
+    ("962-795550123", true),
+    ("962-65550123", true),
+    ("962 - 795550123", true),
+    ("+963 11 / 555 0123", true),
+    ("94 444", false),
+    ("12 500", false),
+  ] {
+    number = numerals.write(typed)
+    tab.type(steps.arabic_gate, "اتصل {number}")
+    expect in_arabic_message(tab) == "اتصل «{number}»"
+    expect left_to_right(tab, steps.gate) == "{number} اتصل"
+    expect bold_arabic(tab) == if is_bold { number } else { "" }
+    expect phone_notes(tab) == ["{number}."]
   }
 }
 
