@@ -1,5 +1,6 @@
 import sim { one_of }
 import ./digits { Numerals }
+import ./direction { without_controls }
 import ./helpers { example, example_saying, gate }
 
 // Every character is half as wide as the type is high.
@@ -47,6 +48,74 @@ test "two whole numbers and a dash are set by one rule, at any length" (numerals
     words = break_lines(wording.fill(text, :arabic, [], numerals), setting, typewriter)[0].words
     expect (text, words.any(word => word.is_bold)) == (text, is_phone)
     expect (text, words.any(word => word.text.contains("\u{202d}"))) == (text, is_held)
+  }
+}
+
+// An Arabic line as it's set, with « and » around whatever is held left to right, and its bold
+// part.
+fn set_in_arabic(text: Str) -> (Text, Text) {
+  setting = Setting { language: :arabic, size: 20, is_bold: false, room: 10_000 }
+  words = break_lines(wording.fill(text, :arabic, [], :western), setting, typewriter)[0].words
+  whole = words.map(word => word.text).join("")
+  bold = words.filter(word => word.is_bold).map(word => word.text).join("")
+  (whole.replace("\u{200f}\u{202d}", "«").replace("\u{202c}\u{200f}", "»"), without_controls(bold))
+}
+
+fn digits_of(count: Int) -> Text { List.filled_by(count, _ => "{Sim.below(10)}").join("") }
+
+// The digits of a Jordanian number after its prefix.
+fn drawn_national() -> Text {
+  one_of(["2", "3", "5", "6", "77", "78", "79"]) + "{2 + Sim.below(8)}" + digits_of(6)
+}
+
+// Cuts digits into groups of any size, with one of `gaps` between each two.
+fn grouped(digits: Str, gaps: [Str]) -> Text {
+  var text = ""
+  for at, digit in digits.char_list() {
+    if at > 0 and Sim.below(3) == 0 { text.add(one_of(gaps)) }
+    text.push_char(digit)
+  }
+
+  text
+}
+
+test "a whole number that begins with 962 is a phone number, however it's cut" (
+  numerals: Numerals,
+) {
+  gaps = ["-", "–", " ", " - "]
+  for _ in 0..20 {
+    rest = grouped(one_of(["", "0"]) + drawn_national(), gaps)
+    phone = numerals.write("962{one_of(["", "-", "–", " ", " - "])}{rest}")
+    expect set_in_arabic("اتصل {phone}.") == ("اتصل «{phone}».", phone)
+  }
+}
+
+test "a short start with a plus goes on across a spaced slash, if it then has eight digits" (
+  numerals: Numerals,
+) {
+  for _ in 0..20 {
+    start =
+      one_of(["+963 11", "+963-1", "+49", "(+963) 11", "+963 (11)", "(+20)", "+49/30", "+4 / 9"])
+    count = start.bytes.count(byte => byte.is_digit())
+    slash = one_of([" / ", "/ ", " /"])
+    rest = grouped("5" + digits_of(7 - count + Sim.below(5)), [" ", "-"])
+    phone = numerals.write(start + slash + rest)
+    expect set_in_arabic("اتصل {phone}.") == ("اتصل «{phone}».", phone)
+
+    other = one_of(["5".repeat(7 - count), "15/3/2027", "10:30", "100,000", "ساعة"])
+    apart = numerals.write("اتصل {start}{slash}{other}")
+    expect set_in_arabic(apart) == (apart, "")
+  }
+}
+
+test "two short groups are held just when the second has three digits" (numerals: Numerals) {
+  for first in 1..=4 {
+    for second in 1..=5 - first {
+      number = numerals.write(digits_of(first) + one_of([" ", "\u{a0}"]) + digits_of(second))
+      (before, after) = one_of([("", ""), ("اتصل ", "."), ("هاتف/", " / 24"), ("(", ") 9:30")])
+      shown = if second == 3 { "«{number}»" } else { number }
+      expect set_in_arabic(before + number + after) == (before + shown + after, "")
+    }
   }
 }
 
