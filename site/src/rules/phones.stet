@@ -48,7 +48,13 @@ pub fn read_phone(typed: Str) -> List<Char>? {
 pub fn is_miscounted(phone: Str) -> Bool {
   dialed = as_dialed(phone.char_list())
   if foreign_number(dialed) is some(number) { return number.size < fewest_digits_abroad }
-  without_prefix(dialed) is some(number) and not is_full(number)
+  not dialed.starts_with(jordan) and without_prefix(dialed) is some(number) and not is_full(number)
+}
+
+// Whether it has a 0 or Jordan's code, and then just the digits of a Jordanian number.
+fn is_whole_jordanian(run: [Char]) -> Bool {
+  dialed = as_dialed(run)
+  foreign_number(dialed) is none and without_prefix(dialed) is some(number) and is_full(number)
 }
 
 fn as_dialed(run: [Char]) -> Text {
@@ -329,8 +335,9 @@ fn complete_number_size(chars: [Char]) -> Int? {
 
 // Takes off the 0 or the country's code. Returns none if there's neither.
 fn without_prefix(dialed: Str) -> Str? {
-  rest = dialed.strip_prefix("+{jordan}") else dialed.strip_prefix("00{jordan}") else dialed
-  if rest == dialed { dialed.strip_prefix("0") } else { rest.strip_prefix("0") else rest }
+  abroad = dialed.strip_prefix("+") else dialed.strip_prefix("00") else dialed
+  rest = abroad.strip_prefix(jordan) else return dialed.strip_prefix("0")
+  rest.strip_prefix("0") else rest
 }
 
 // Whether an unfinished number, which ends in `group`, can go on across this gap. Dates and
@@ -488,13 +495,14 @@ fn is_range(run: [Char]) -> Bool {
 }
 
 // Whether it's just two whole numbers and a dash, and the first is smaller and doesn't begin
-// with 0.
+// with 0. The two halves of 962-795550123 don't count.
 fn counts_up(run: [Char]) -> Bool {
   claim if run.first() is some(first) and western(first) is '0' | '+' { not result }
 
   (from, to) = ends_of(run) else return false
   (from + to).bytes.all(byte => byte.is_digit())
     and not from.starts_with("0")
+    and not (from.starts_with(jordan) and is_whole_jordanian(run))
     and from.pad_start(to.size, fill: '0') < to.pad_start(from.size, fill: '0')
 }
 

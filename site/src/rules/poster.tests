@@ -35,11 +35,17 @@ fn drawn_digits() -> Text {
   List.filled_by(1 + Sim.below(7), _ => "{Sim.below(10)}").join("")
 }
 
+fn is_whole_962(first: Str, rest: Str) -> Bool {
+  digits = (first.strip_prefix("962") else return false) + rest
+  national = digits.strip_prefix("0") else digits
+  national.size == if national.starts_with("7") { 9 } else { 8 }
+}
+
 test "two whole numbers and a dash are set by one rule, at any length" (numerals: Numerals) {
   for _ in 0..40 {
     (first, second) = (drawn_digits(), drawn_digits())
     is_rising = (first.to_int() else panic("digits")) < (second.to_int() else panic("digits"))
-    is_range = is_rising and not first.starts_with("0")
+    is_range = is_rising and not first.starts_with("0") and not is_whole_962(first, second)
     is_phone = not is_range and first.size + second.size >= 6
     is_held = is_phone or (first.size == 3 and second.size == 4)
 

@@ -129,7 +129,8 @@ pub fn number_mismatch(text: Both<Text>) -> Mismatch? {
 
 // The shared phone numbers that readers would get with too few or too many digits.
 pub fn miscounted_phones(notice: Notice) -> List<Fact> {
-  List.filled_by(notice.facts.size, position => position)
+  List
+    .filled_by(notice.facts.size, position => position)
     .filter(position => notice.facts[position].is_miscounted() and notice.uses_of(position) > 0)
     .map(position => notice.facts[position])
 }
