@@ -193,7 +193,7 @@ fn first_piece(chars: [Char]) -> (Int, Bool) {
   figure = max(figure_size(chars), short_date_size(chars))
   if figure > 0 { return (figure, false) }
 
-  var run = chars[..digit_run_size(chars)]
+  var run = chars[..size_across_spaced_slash(chars) else digit_run_size(chars)]
   if run.is_empty() { return (1, false) }
   if size_with_last_brackets(chars, run.size) is some(bracketed) { return (bracketed, true) }
 
@@ -213,6 +213,35 @@ fn first_piece(chars: [Char]) -> (Int, Bool) {
 }
 
 fn has_open_bracket(run: [Char]) -> Bool { run.last_where(char => char is '(' | ')') == '(' }
+
+// A slash with a space beside it ends a number, unless that has a plus and too few digits to stand
+// by itself, as in +963 11 / 555 0123. Returns the size of such a number.
+fn size_across_spaced_slash(chars: [Char]) -> Int? {
+  claim if result is some(size) {
+    size > 0 and ends_in_digit(chars, size) and could_begin_number(chars[0])
+  }
+
+  var at = lead_size(chars), has_crossed = false
+  if not chars[..at].has('+') or complete_number_size(chars) is not none { return none }
+  while group_size(chars[at..]) > 0 {
+    invariant has_no_words(chars, at)
+
+    end = at + group_size(chars[at..])
+    if chars[..end].count(is_digit) >= fewest_digits_in_a_sentence { break }
+    at = end + gap_size(chars[end..])
+    if chars.get(at) != '/' { continue }
+
+    at += 1 + gap_size(chars[at + 1..])
+    if figure_size(chars[at..]) > 0 or short_date_size(chars[at..]) > 0 { break }
+    has_crossed = has_crossed or chars[end..at].any(is_space)
+    number = chars[..at + digit_run_size(chars[at..])]
+    if has_crossed and number.count(is_digit) >= fewest_digits_abroad {
+      return if has_open_bracket(number) { none } else { number.size }
+    }
+  }
+
+  none
+}
 
 // The size of a number whose first `head` characters are too few, and whose other groups are in
 // brackets, as in +962 (79 555 0123).
