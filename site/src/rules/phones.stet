@@ -6,7 +6,7 @@ import ./digits { is_digit, western }
 const fewest_digits = 3
 const most_digits = 15
 
-// In a sentence, anything shorter than a hotline such as 117 117 is taken for ordinary numbers.
+// In a sentence, anything shorter than a hotline such as 117 117 may be ordinary numbers.
 const fewest_digits_in_a_sentence = 6
 
 const jordan = "962"
@@ -73,11 +73,17 @@ fn is_full(number: Str) -> Bool {
 }
 
 // A phone number that `could_be_range` is held in order like any other, since that mistake does
-// less harm, but it isn't made to stand out.
-pub data Stretch { text: Text, is_phone: Bool, could_be_range: Bool = false }
+// less harm, but it isn't made to stand out. The same goes for one that `could_be_amount`.
+pub data Stretch {
+  text: Text,
+  is_phone: Bool,
+  could_be_range: Bool = false,
+  could_be_amount: Bool = false,
+}
 
-// Cuts a sentence into its phone numbers and the words around them.
-pub fn split_at_phones(sentence: Str) -> List<Stretch> {
+// Cuts a sentence into its phone numbers and the words around them. `with_amounts` takes in short
+// ones such as 94 444, which look just like 12 500.
+pub fn split_at_phones(sentence: Str, with_amounts: Bool = false) -> List<Stretch> {
   // No character is lost, added or moved.
   claim result.flat_map(stretch => utf8_chars(stretch.text)) == utf8_chars(sentence)
 
@@ -103,7 +109,7 @@ pub fn split_at_phones(sentence: Str) -> List<Stretch> {
   prove if is_all_visible { places == range_list(0, chars.size) and seen == spaced }
 
   var stretches = List<Stretch>(), done = 0
-  found = find_phones(seen)
+  found = find_phones(seen, with_amounts: with_amounts)
   for count, (at, size) in found {
     invariant 0 <= done <= chars.size
     invariant stretches.flat_map(stretch => utf8_chars(stretch.text))
@@ -118,6 +124,7 @@ pub fn split_at_phones(sentence: Str) -> List<Stretch> {
       text: Text.from_chars(chars[start..end]),
       is_phone: true,
       could_be_range: counts_up(seen[at..at + size]),
+      could_be_amount: is_spaced_amount(seen[at..at + size]),
     })
 
     prove utf8_chars(stretches[stretches.size - 1].text) == utf8_chars(sentence)[start..end]
@@ -143,11 +150,8 @@ pub fn code_start(words: [Char], number: [Char]) -> Int {
   (start, _) = find_phones(words + number).last() else return words.size
   if start >= words.size { return words.size }
   code = words[start..]
-  if is_international(code) or (has_prefix(code) and not has_prefix(number)) {
-    start
-  } else {
-    words.size
-  }
+  is_for_country = is_international(code) or as_dialed(code).strip_prefix("00")?.size is some(1..)
+  if is_for_country or (has_prefix(code) and not has_prefix(number)) { start } else { words.size }
 }
 
 // How many characters of the words after a shared phone number are its other endings, such as /4.
@@ -159,7 +163,7 @@ pub fn endings_size(number: [Char], words: [Char]) -> Int {
 }
 
 // Returns where each phone number begins, and its size.
-fn find_phones(chars: [Char]) -> List<(Int, Int)> {
+fn find_phones(chars: [Char], with_amounts: Bool = false) -> List<(Int, Int)> {
   claim every start in 0..chars.size {
     if plain_phone_at(chars, start) is some(size) { result.has((start, size)) }
   }
@@ -175,7 +179,10 @@ fn find_phones(chars: [Char]) -> List<(Int, Int)> {
 
     // A piece never crosses a word, so it can't swallow the start of a plain number.
     prove every start in at + 1..at + size { plain_phone_at(chars, start) is none }
-    if is_phone { found.push((at, size)) }
+    if is_phone or (with_amounts and is_spaced_amount(chars[at..at + size])) {
+      found.push((at, size))
+    }
+
     at += size
   }
 
@@ -508,6 +515,15 @@ fn looks_like_phone(run: [Char]) -> Bool {
   if complete_number_size(run) is not none { return true }
   if run.count(is_digit) < fewest_digits_in_a_sentence or is_range(run) { return false }
   western(run[0]) is '0' | '+' | '(' or run.any(char => is_space(char) or is_dash(char))
+}
+
+// Whether it's just one or two digits, a space and three digits.
+fn is_spaced_amount(run: [Char]) -> Bool {
+  first = group_size(run)
+  first is 1..=2
+    and run.size == first + 4
+    and is_space(run[first])
+    and group_size(run[first + 1..]) == 3
 }
 
 // Arabic reads a range such as 1-10000 or 08.00-14.00 from the right, so it's left alone. Three

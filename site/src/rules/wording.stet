@@ -3,7 +3,7 @@ import ./digits { Numerals }
 import ./direction { after_phone, before_phone, cleaned, has_other_language, without_controls }
 import ./facts { Fact }
 import ./language { Language }
-import ./phones { code_start, endings_size, split_at_phones }
+import ./phones { Stretch, code_start, endings_size, split_at_phones }
 
 // A mention holds its fact's position in the notice's list. What's `unknown` is a name that no fact
 // has, with its braces, or a brace that has no partner.
@@ -89,6 +89,7 @@ pub data Span {
   is_fact: Bool = false,
   is_phone: Bool = false,
   could_be_range: Bool = false,
+  could_be_amount: Bool = false,
   is_pinned: Bool = false,
   is_set_off: Bool = false,
 }
@@ -142,7 +143,7 @@ pub fn fill(text: Str, language: Language, facts: [Fact], numerals: Numerals) ->
     spans.append(spans_of(part, language, facts, numerals))
   }
 
-  spans = with_phones_whole(spans)
+  spans = with_amounts_held(with_phones_whole(spans))
   pieces = spans.map(span => span.text)
   pinned = List.filled_by(spans.size, at => Span {
     ..spans[at],
@@ -207,6 +208,27 @@ spec fn keeps_phone(was: Span, now: Span) -> Bool {
     and if was.is_phone {
       if was.is_fact { now.text.contains(was.text) } else { now.text == was.text }
     }
+}
+
+// Finds numbers such as 94 444. This comes last, since they have to stand alone, and the 00 962 of
+// "00 962 {helpline}" doesn't.
+fn with_amounts_held(spans: [Span]) -> List<Span> {
+  claim result.flat_map(span => utf8_chars(span.text))
+    == spans.flat_map(span => utf8_chars(span.text))
+  claim every span in spans {
+    if span.is_phone { result.has(span) }
+  }
+
+  var done = List<Span>()
+  for span in spans {
+    if span.is_fact or span.is_phone {
+      done.push(span)
+    } else {
+      done.append(as_spans(split_at_phones(span.text, with_amounts: true)))
+    }
+  }
+
+  done
 }
 
 fn is_part_of_word(pieces: [Text], at: Int) -> Bool {
@@ -286,11 +308,18 @@ pub fn finished(text: Str, language: Language, facts: [Fact], numerals: Numerals
 fn typed_spans(words: Str) -> List<Span> {
   claim result.flat_map(span => utf8_chars(span.text)) == cleaned(words)
 
-  stretches = split_at_phones(without_controls(words))
+  as_spans(split_at_phones(without_controls(words)))
+}
+
+fn as_spans(stretches: [Stretch]) -> List<Span> {
+  claim result.flat_map(span => utf8_chars(span.text))
+    == stretches.flat_map(stretch => utf8_chars(stretch.text))
+
   spans = stretches.map(it => Span {
     text: it.text,
     is_phone: it.is_phone,
     could_be_range: it.could_be_range,
+    could_be_amount: it.could_be_amount,
   })
 
   proof flat_map_same(spans, it => utf8_chars(it.text), stretches, it => utf8_chars(it.text))

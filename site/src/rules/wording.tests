@@ -53,10 +53,13 @@ test "a phone number is held the same whether it's all typed or its middle is sh
       ("", "079 555 0123"),
       ("+", "962 6 555 0123"),
       ("0", "79 555 0123"),
-      (one_of(["+962 ", "00962-", "(+962) ", "+ 962 "]), one_of(["6 555 0123", "079 555 0123"])),
+      (
+        one_of(["+962 ", "00962-", "00 962 ", "(+962) ", "+ 962 "]),
+        one_of(["6 555 0123", "079 555 0123"]),
+      ),
       (one_of(["06 ", "(06) ", "06-"]), "555 0123"),
     ])
-    ending = numerals.write(one_of(["/4", "/24", "/0124", "-4"]).repeat(Sim.below(3)))
+    ending = numerals.write(one_of(["/4", "/24", "/0124", "-4", "/4 500"]).repeat(Sim.below(3)))
     before = one_of(["", "اتصل ", "هاتف:", "9:00 ", "المكتب ("]) + numerals.write(code)
     after = ending + one_of(["", ".", " 10:30", ") شكرًا", "/078 555 0101"])
 
@@ -64,6 +67,11 @@ test "a phone number is held the same whether it's all typed or its middle is sh
     expect finished(before + `{هو}` + after, :arabic, [shared], numerals)
       == finished(before + entry + after, :arabic, [], numerals)
   }
+}
+
+test "a short code before a shared number is held with it, and isn't taken for an amount" {
+  expect pinned(`اتصل 00 962 {helpline}`, :arabic) == ["00 962 06 555 0123"]
+  expect pinned(`{helpline} أو 94 444`, :arabic) == ["06 555 0123", "94 444"]
 }
 
 test "a Latin letter doesn't hold a number that's after a space, before it, or in Eastern digits" {
