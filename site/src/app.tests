@@ -254,6 +254,63 @@ test "962 with no plus, a foreign number with a spaced slash, and 94 444 are hel
   }
 }
 
+test "a dash between spaces ends a whole phone number" {
+  tab = open_tab("/")
+  numerals = each(Numerals.western, Numerals.eastern)
+  (phone, hours) = (numerals.write("079 555 0123"), numerals.write("24"))
+  for dash in ["—", "-"] {
+    tab.type(steps.arabic_gate, "اتصل {phone} {dash} {hours} ساعة")
+    expect in_arabic_message(tab) == "اتصل «{phone}» {dash} {hours} ساعة"
+    expect left_to_right(tab, steps.gate).words().list().join(" ")
+      == "ساعة {hours} {dash} {phone} اتصل"
+    expect bold_arabic(tab) == phone
+  }
+}
+
+test "whole numbers with such a dash between them run from the right, unless they look dialed" {
+  set_time_limit(120s)
+  tab = open_tab("/")
+  numerals = each(Numerals.western, Numerals.eastern)
+  typed = numerals.write("القطاع 412 - 150 أسرة")
+  tab.type(steps.arabic_gate, typed)
+  expect in_arabic_message(tab) == typed
+  expect left_to_right(tab, steps.gate) == numerals.write("أسرة 150 - 412 القطاع")
+  expect bold_words(tab) == [] and phone_notes(tab) == []
+
+  for number in ["079 - 555 - 0123", "06 - 555 0123", "555 - 1234"].map(it => numerals.write(it)) {
+    tab.type(steps.arabic_gate, "اتصل {number}")
+    expect in_arabic_message(tab) == "اتصل «{number}»"
+    expect left_to_right(tab, steps.gate) == "{number} اتصل"
+  }
+}
+
+test "a long list with such dashes is broken between lines, in the usual type" {
+  set_time_limit(120s)
+  tab = open_tab("/")
+  numerals = each(Numerals.western, Numerals.eastern)
+  list = List.filled_by(40, at => "{101 + at}").join(" - ")
+  for (field, text) in [
+    (steps.english_gate, "Tokens {list}"),
+    (steps.arabic_gate, numerals.write("الأرقام {list}")),
+  ] {
+    tab.type(field, "")
+    tab.paste(field, text)
+  }
+
+  expect bold_words(tab) == [] and not tab.has_text(css(".output"), "too long")
+  usual = tab.attribute(css("#poster [data-line='8'] .english text:first-of-type"), "font-size")
+  for language in Language.all {
+    lines = "#poster [data-line='7'] .{language.name} text"
+    expect tab.count(css(lines)) > 3
+    expect tab.count(css("{lines}[font-size='{usual else ""}']")) == tab.count(css(lines))
+  }
+
+  [_, first, _, second, ..] =
+    tab.bounding_boxes(css("#poster [data-line='7'] .arabic tspan")) else panic("it has many words")
+  expect first.y == second.y and first.x > second.x
+  expect in_arabic_message(tab) == numerals.write("الأرقام {list}")
+}
+
 test "a notice that's too long says so, and a long word stays in its column" {
   tab = open_tab("/")
   expect not tab.has_text(css(".output"), "too long")
