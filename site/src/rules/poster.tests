@@ -125,6 +125,36 @@ test "two short groups are held just when the second has three digits" (numerals
   }
 }
 
+fn spaced_dash() -> Text {
+  one_of([" ", "\u{a0}", "  "]) + one_of(["-", "–", "—", "\u{2212}", "\u{640}"]) + " "
+}
+
+test "a dash between spaces ends any whole Jordanian number" (numerals: Numerals) {
+  for _ in 0..20 {
+    prefix = one_of(["0", "+962 ", "+962 - ", "00962-", "962 ", "(+962) ", "+962 (0)"])
+    number = one_of([
+      prefix + grouped(drawn_national(), [" ", "-"]),
+      prefix + grouped(drawn_national().replace("0", "4").replace("96", "95"), [" ", " - "]),
+      one_of(["06/400 8000", "06 555 (0123)", "079.555.0123", "0800 - 22222", "079 - 555 - 0123"]),
+      "06-5550123" + one_of(["/4", "/24", "/4/5", "/0124"]),
+    ])
+    phone = numerals.write(number)
+    (before, closing) = one_of([("اتصل ", ""), ("10:00 - ", ""), ("المكتب (", ")")])
+    after = closing + spaced_dash() + numerals.write(one_of(["24 ساعة", "7", "9 - 11", "24/7"]))
+    expect set_in_arabic(before + phone + after) == ("{before}«{phone}»{after}", phone)
+  }
+}
+
+test "whole numbers with just such dashes between them are separate" (numerals: Numerals) {
+  for _ in 0..20 {
+    numbers = List.filled_by(2 + Sim.below(5), _ => "{1 + Sim.below(8)}" + digits_of(Sim.below(6)))
+    list = numerals.write(numbers.join(spaced_dash()))
+    is_local_number = numbers.map(number => number.size) == [3, 4]
+    shown = if is_local_number { "«{list}»" } else { list }
+    expect set_in_arabic("الأرقام {list}.") == ("الأرقام {shown}.", "")
+  }
+}
+
 test "a word that's too wide gets smaller type" {
   expect broken("see " + "w".repeat(20), 10).map(line => line.size) == [20, 10]
 }
