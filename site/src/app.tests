@@ -9,8 +9,14 @@ with test_tabs
 fn is_near(a: F64, b: F64) -> Bool { (a - b).abs() < 2.0 }
 
 // The words of a line of the poster, in the order that they're seen from left to right.
-fn left_to_right(tab: BrowserTab, id: Int, language: Language = :arabic) -> Text {
-  words = css("#poster [data-line='{id}'] .{language.name} text:last-child tspan")
+fn left_to_right(
+  tab: BrowserTab,
+  id: Int,
+  language: Language = :arabic,
+  from_last: Int = 0,
+) -> Text {
+  words =
+    css("#poster [data-line='{id}'] .{language.name} text:nth-last-child({from_last + 1}) tspan")
   (shown, boxes) = (tab.texts(words), tab.bounding_boxes(words))
 
   // A word's box takes in the space after it, which may be drawn beyond another word.
@@ -261,8 +267,11 @@ test "a dash between spaces ends a whole phone number" {
   for dash in ["—", "-"] {
     tab.type(steps.arabic_gate, "اتصل {phone} {dash} {hours} ساعة")
     expect in_arabic_message(tab) == "اتصل «{phone}» {dash} {hours} ساعة"
-    expect left_to_right(tab, steps.gate).words().list().join(" ")
-      == "ساعة {hours} {dash} {phone} اتصل"
+
+    // It's about as wide as its column, so it may take two lines.
+    count = tab.count(css("#poster [data-line='7'] .arabic text"))
+    lines = List.filled_by(count, at => left_to_right(tab, steps.gate, from_last: at))
+    expect lines.join(" ").words().list().join(" ") == "ساعة {hours} {dash} {phone} اتصل"
     expect bold_arabic(tab) == phone
   }
 }

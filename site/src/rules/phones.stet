@@ -87,15 +87,15 @@ pub fn split_at_phones(sentence: Str, with_amounts: Bool = false) -> List<Stretc
   // No character is lost, added or moved.
   claim result.flat_map(stretch => utf8_chars(stretch.text)) == utf8_chars(sentence)
 
-  // A plain phone number that stands between words is found whole. Only tests cover a sentence that
-  // has an invisible character.
+  // A plain phone number that stands between words is found whole, and a dash that ends a Jordanian
+  // number counts as a word. Only tests cover a sentence that has an invisible character.
   spec spaced = sentence.char_list().map(char => if is_space(char) { ' ' } else { char })
   spec is_all_visible = every char in sentence.char_list() {
     not unicode.is_default_ignorable(char)
   }
 
   claim every start in 0..spaced.size {
-    if is_all_visible and plain_phone_at(spaced, start) is some(size) {
+    if is_all_visible and plain_phone_at(with_ends_marked(spaced), start) is some(size) {
       has_phone(result, sentence, start, size)
     }
   }
@@ -109,7 +109,7 @@ pub fn split_at_phones(sentence: Str, with_amounts: Bool = false) -> List<Stretc
   prove if is_all_visible { places == range_list(0, chars.size) and seen == spaced }
 
   var stretches = List<Stretch>(), done = 0
-  found = find_phones(seen, with_amounts: with_amounts)
+  found = find_phones(with_ends_marked(seen), with_amounts: with_amounts)
   for count, (at, size) in found {
     invariant 0 <= done <= chars.size
     invariant stretches.flat_map(stretch => utf8_chars(stretch.text))
@@ -159,7 +159,104 @@ pub fn endings_size(number: [Char], words: [Char]) -> Int {
   claim 0 <= result <= words.size
 
   if words.first() is not some(mark) or not (mark == '/' or is_dash(mark)) { return 0 }
-  max(first_piece(number + words).0 - number.size, 0)
+  max(first_piece(with_ends_marked(number + words)).0 - number.size, 0)
+}
+
+// A dash between spaces ends a Jordanian number that has all its digits, as in "079 555 0123 - 24".
+// This puts a bar in place of each such dash, since no number goes on across one.
+fn with_ends_marked(chars: [Char]) -> List<Char> {
+  claim result.size == chars.size
+  claim every at, char in result {
+    char == chars[at]
+      or (char == '|' and is_spaced_dash(chars, at) and follows_jordanian(chars, at))
+  }
+
+  var marked: List<Char> = copy chars, at = 0
+  if not chars.any(is_dash) { return marked }
+  while at < chars.size {
+    size = jordanian_size(chars[at..]) else {
+      at += size_before_next_number(chars[at..])
+      continue
+    }
+
+    at += size + short_endings_size(chars[at + size..])
+    if spaced_dash_in_gap(chars[at..]) is some(dash) { marked[at + dash] = '|' }
+  }
+
+  marked
+}
+
+// How many characters at the start are a Jordanian number with all its digits, in any groups.
+fn jordanian_size(chars: [Char]) -> Int? {
+  size = try complete_number_size(chars, in_any_groups: true)
+
+  // The digits of 012 - 079 - 555 - 0123 add up to one too soon.
+  for dash in 0..size {
+    if not is_spaced_dash(chars, dash) { continue }
+    start = dash + gap_size(chars[dash..])
+    if complete_number_size(chars[start..]) is some(next) and start + next > size { return none }
+  }
+
+  if is_whole_jordanian(chars[..size]) { size } else { none }
+}
+
+// How many characters to pass over, at the start of something that isn't a Jordanian number.
+fn size_before_next_number(chars: [Char]) -> Int {
+  if figure_size(chars) > 0 { return figure_size(chars) }
+
+  // What follows another country's code isn't Jordan's, even if it begins with 0.
+  var at = lead_size(chars)
+  var digits_owed = if is_international(chars[..at + group_size(chars[at..])]) {
+    fewest_digits_abroad
+  } else {
+    0
+  }
+
+  while group_size(chars[at..]) > 0 {
+    group = group_size(chars[at..])
+    digits_owed -= group
+    at += group + gap_size(chars[at + group..])
+    if figure_size(chars[at..]) > 0 { break }
+    if digits_owed <= 0 and complete_number_size(chars[at..]) is not none { break }
+  }
+
+  max(at, 1)
+}
+
+// How many characters at the start are endings such as /4/5, which can't begin another number.
+fn short_endings_size(chars: [Char]) -> Int {
+  var size = 0
+  while chars[size..].strip_prefix(['/']) is some(after) {
+    group = group_size(after)
+    if group is not 1..=4 or could_begin_another(after) { break }
+    size += 1 + group
+  }
+
+  size
+}
+
+// The 555 of /555 - 1234 could, and so could the 06 of /06 - 555 0123.
+fn could_begin_another(chars: [Char]) -> Bool {
+  group = group_size(chars)
+  next = chars[group + gap_size(chars[group..])..]
+  is_international(chars[..group])
+    or jordanian_size(chars) is not none
+    or (group > 2 and group_size(next) > 2 and complete_number_size(next) is none)
+}
+
+fn spaced_dash_in_gap(chars: [Char]) -> Int? {
+  for at in 0..gap_size(chars) {
+    if is_spaced_dash(chars, at) { return at }
+  }
+
+  none
+}
+
+fn is_spaced_dash(chars: [Char], at: Int) -> Bool {
+  0 < at < chars.size - 1
+    and is_dash(chars[at])
+    and is_space(chars[at - 1])
+    and is_space(chars[at + 1])
 }
 
 // Returns where each phone number begins, and its size.
@@ -343,8 +440,9 @@ fn digit_run_size(chars: [Char]) -> Int {
 }
 
 // How many characters at the start are a number that has its area code and all of its digits. Such
-// a number is never cut, even where a part of it looks like a date, as in 06 / 555 2010/1/2.
-fn complete_number_size(chars: [Char]) -> Int? {
+// a number is never cut, even where a part of it looks like a date, as in 06 / 555 2010/1/2. Unless
+// it's `in_any_groups`, it has to be grouped as people usually group one.
+fn complete_number_size(chars: [Char], in_any_groups: Bool = false) -> Int? {
   claim if result is some(size) {
     size > 0 and ends_in_digit(chars, size) and could_begin_number(chars[0])
   }
@@ -359,11 +457,13 @@ fn complete_number_size(chars: [Char]) -> Int? {
     dialed.add(group)
     end = at + group_size(chars[at..])
     number = try without_prefix(dialed)
-    if group.size > 1 and is_full(number) { return end }
+    if (group.size > 1 or in_any_groups) and is_full(number) { return end }
 
     at = end + gap_size(chars[end..])
     if chars.get(at) is some('/' | '.') { at += 1 + gap_size(chars[at + 1..]) }
-    if dialed == "0" or not can_go_on(number, group, chars[end..at], chars[at..]) { break }
+    if dialed == "0" or not can_go_on(number, group, chars[end..at], chars[at..], in_any_groups) {
+      break
+    }
   }
 
   none
@@ -378,13 +478,13 @@ fn without_prefix(dialed: Str) -> Str? {
 
 // Whether an unfinished number, which ends in `group`, can go on across this gap. Dates and
 // endings, as in 02/3 - 05/3 or /0124 - 06, could otherwise add up to the length of one.
-fn can_go_on(number: Str, group: Str, gap: [Char], rest: [Char]) -> Bool {
+fn can_go_on(number: Str, group: Str, gap: [Char], rest: [Char], in_any_groups: Bool) -> Bool {
   // Only a mobile's local number can begin with 0.
   follows_other_code = number.size == 1 or (number.size == 3 and gap.has('/'))
   if follows_other_code and first_group(rest).starts_with("0") { return false }
 
   if number.size <= 2 or group.size == 3 { return true }
-  if not gap.has('/') { return gap.size == 1 }
+  if not gap.has('/') { return gap.size == 1 or in_any_groups }
 
   // What's left are 0800 / 22222 and 079/5550/123.
   group.size == 4 and (number.size == 3 or (number.size <= 6 and gap.size == 1))
@@ -610,6 +710,17 @@ spec fn plain_phone_at(chars: [Char], start: Int) -> Int? {
   }
 
   if stands_alone { plain_phone_size(chars[start..]) } else { none }
+}
+
+// Whether a whole Jordanian number comes before `at`, with no digit between but those of endings.
+spec fn follows_jordanian(chars: [Char], at: Int) -> Bool {
+  any start in 0..at {
+    any end in start..=at {
+      has_no_words(chars[start..], at - start)
+        and is_whole_jordanian(chars[start..end])
+        and (chars[end] == '/' or every between in end..at { not is_digit(chars[between]) })
+    }
+  }
 }
 
 // Whether it's a letter, or anything else that can't be in a number.

@@ -132,11 +132,32 @@ test "endings that begin with 0 don't begin another number" {
   phone = each("02 2000000/01", "02 2000000/0010/0000/0000", "02 2000000/0000/0010/0000")
   expect phones_in("{phone} 2027/3/15") == [phone]
   expect phones_in("02 200 2000/0700/0000 / 24") == ["02 200 2000/0700/0000"]
-  expect phones_in("02 2000000/00 - 077 2000/000") == ["02 2000000/00 - 077 2000/000"]
+  expect phones_in("02 2000000/00 - 077 2000/000") == ["02 2000000/00", "077 2000/000"]
 
   second = "(02) 200 2000/1/2"
-  expect phones_in("02 2000000/0524 - {second}") == ["02 2000000/0524 - {second}"]
+  expect phones_in("02 2000000/0524 - {second}") == ["02 2000000/0524", second]
   expect phones_in("02 2000000/01/00/{second}") == ["02 2000000/01/00", second]
+}
+
+test "a dash between spaces ends a whole number wherever it stands, and no other" {
+  expect phones_in("1- 079 555 0123 - 24") == ["1- 079 555 0123"]
+  expect phones_in("+963 11 555 0123 - 079 555 0123 - 24") == ["+963 11 555 0123 - 079 555 0123"]
+  expect phones_in("0795550123 - 0785550123 - 24") == ["0795550123", "0785550123"]
+  expect phones_in("079 555 0123/555 - 1234") == ["079 555 0123", "555 - 1234"]
+
+  whole = each(
+    "079 555 012 - 3",
+    "079 555 0123 -24",
+    "079 555 0123- 24",
+    "079 555 01234 - 24",
+    "+49 (0)30 - 123 - 456 - 78",
+    "+963 - 11 - 555 - 0123 - 00963 - 11 - 555 - 0124",
+    "012 - 079 - 555 - 0123",
+    "001 - 002 - 003 - 004",
+    "07 - 08 - 09 - 10 - 11 - 12",
+    "0 - 10 - 20 - 30 - 40 - 50",
+  )
+  expect phones_in(whole) == [whole]
 }
 
 test "a plus, a star or a hash with another meaning isn't part of a phone number" {

@@ -74,6 +74,11 @@ test "a short code before a shared number is held with it, and isn't taken for a
   expect pinned(`{helpline} أو 94 444`, :arabic) == ["06 555 0123", "94 444"]
 }
 
+test "a dash between spaces ends a shared number too, after its endings" {
+  expect pinned(`{helpline} - 24 ساعة`, :arabic) == ["06 555 0123"]
+  expect pinned(`{helpline}/4 - 24 ساعة`, :arabic) == ["06 555 0123/4"]
+}
+
 test "a Latin letter doesn't hold a number that's after a space, before it, or in Eastern digits" {
   expect pinned(`Tel: {helpline}`, :arabic) == ["06 555 0123"]
   expect pinned("079-555-0100x", :arabic) == ["079-555-0100"]
