@@ -331,9 +331,9 @@ test "a notice that's too long says so, and a long word stays in its column" {
   }
 }
 
-test "a long list of numbers stays in its field, and the page says that it will print small" {
+test "a long list with no spaces stays in its field, and the page says that it will print small" {
   tab = open_tab("/")
-  tab.paste(steps.arabic_gate, " " + List.filled_by(40, at => "{101 + at}").join(" - "))
+  tab.paste(steps.arabic_gate, " " + List.filled_by(40, at => "{101 + at}").join("-"))
   tab.focus(steps.english_gate)
   expect tab.has_text(css(".output"), "print very small")
   expect tab.bounding_box(css("#line-7 .phone")).x >= tab.bounding_box(steps.arabic_gate).x

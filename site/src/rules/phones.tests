@@ -160,6 +160,22 @@ test "a dash between spaces ends a whole number wherever it stands, and no other
   expect phones_in(whole) == [whole]
 }
 
+test "a list is held only if it looks like a phone number" {
+  held = each(
+    "79 - 555 - 0123",
+    "+49 - 30 - 123",
+    "962 - 79 - 55 - 51 - 234",
+    "79 - 555 1234",
+    "555 - 1234",
+  )
+  expect phones_in(held) == [held]
+  expect phones_in("24 - 962 - 79 - 555 - 1234 - 7") == ["962 - 79 - 555 - 1234"]
+  expect phones_in("412 - 962795550123") == ["962795550123"]
+  for first in [940, 980, 9601] {
+    expect phones_in(List.filled_by(40, at => "{first + at}").join(" - ")) == []
+  }
+}
+
 test "a plus, a star or a hash with another meaning isn't part of a phone number" {
   expect phones_in(each("100 + 250000", "أرز + 10251-10500", "5*3", "#4", "*100* #إغاثة")) == []
   expect phones_in("079 555 0100 + 078 555 0101") == ["079 555 0100", "078 555 0101"]

@@ -46,10 +46,17 @@ test "two whole numbers and a dash are set by one rule, at any length" (numerals
     (first, second) = (drawn_digits(), drawn_digits())
     is_rising = (first.to_int() else panic("digits")) < (second.to_int() else panic("digits"))
     is_range = is_rising and not first.starts_with("0") and not is_whole_962(first, second)
-    is_phone = not is_range and first.size + second.size >= 6
-    is_held = is_phone or (first.size == 3 and second.size == 4)
+    could_be_local = first.size == 3 and second.size == 4
+    dash = one_of(["-", "–", " - "])
+    is_list = dash == " - "
+      and not (first.starts_with("0")
+        or second.starts_with("0")
+        or is_whole_962(first, second)
+        or could_be_local)
+    is_phone = not is_range and not is_list and first.size + second.size >= 6
+    is_held = is_phone or could_be_local
 
-    text = numerals.write("الأرقام {first}{one_of(["-", "–", " - "])}{second}{one_of(["", "."])}")
+    text = numerals.write("الأرقام {first}{dash}{second}{one_of(["", "."])}")
     setting = Setting { language: :arabic, size: 20, is_bold: false, room: 1000 }
     words = break_lines(wording.fill(text, :arabic, [], numerals), setting, typewriter)[0].words
     expect (text, words.any(word => word.is_bold)) == (text, is_phone)
