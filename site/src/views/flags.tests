@@ -42,6 +42,29 @@ test "numbers that differ can be confirmed, and stay flagged" {
   expect flags(tab, gate) == ["The same numbers come in a different order."] and not is_draft(tab)
 }
 
+test "zeros at the end of a number count, unless only zeros follow its last mark" {
+  set_time_limit(120s)
+  tab = open_tab("/")
+  for (english, arabic, only_english, only_arabic) in [
+    ("On 15.10", "يوم ١٥.١", "15.10", "15.1"),
+    ("Blocks 1,10", "القطاعات 1,1", "1.10", "1.1"),
+    ("2.50 JD", "٢٫٥ دينار", "2.50", "2.5"),
+  ] {
+    tab.type(english_gate, english)
+    tab.type(arabic_gate, arabic)
+    tab.click("Confirm anyway: Address line 1")
+    expect flags(tab, gate) == [
+      "The numbers differ. Only the English has {only_english}. Only the Arabic has {only_arabic}.",
+    ]
+    expect not is_draft(tab)
+  }
+
+  for (english, arabic) in [("2.50", "٢٫٥٠"), ("1,500", "١٥٠٠"), ("9.00", "٩"), ("09:00", "٩")] {
+    rewrite_gate(tab, english, arabic)
+    expect flags(tab, gate) == []
+  }
+}
+
 test "facts that have changed places are flagged until they're put in order, and block nothing" {
   tab = open_ready()
   reordered = "The same shared facts come in a different order."
