@@ -39,7 +39,7 @@ pub table Say                          | text: Literal? {
   remove(item: Text)                   | `Remove {item}`
   used_in(n: Int)                      | `{n, plural, =0 {Not used yet} one {In # line} other {In # lines}}`
   not_a_phone                          | `This isn’t a phone number.`
-  miscounted | `This number has too few or too many digits.`
+  miscounted                           | `This number has too few or too many digits.`
   not_a_date                           | `Write the year in full.`
   date_passed                          | `This date has passed.`
   add_fact                             | `Add a fact`
@@ -91,7 +91,7 @@ pub table Say                          | text: Literal? {
   ready                                | `Ready to export`
   flagged(n: Int)                      | `{n, plural, one {# confirmed line has} other {# confirmed lines have}} numbers that differ.`
   flagged_facts(n: Int)                | `{n, plural, one {# confirmed line has} other {# confirmed lines have}} shared facts in a different order.`
-  miscounted_fact(fact: Text) | `{fact} has too few or too many digits.`
+  miscounted_fact(fact: Text)          | `{fact} has too few or too many digits.`
   blocked(n: Int)                      | `{n, plural, =0 {There’s nothing to export yet} one {# line needs attention before export} other {# lines need attention before export}}`
   ink                                  | `Poster colour`
   teal                                 | `Teal`
@@ -112,8 +112,8 @@ pub table Say                          | text: Literal? {
   draft_message                        | `DRAFT. Don’t send this.`
   sms_cost(size: Int, parts: Int)      | `{size, plural, one {# character} other {# characters}}, {parts, plural, one {# SMS part} other {# SMS parts}}`
   costly(sign: Text)                   | `Because of “{sign}”, each part holds less than half as much.`
-  costly_invisible | `Because of an invisible character, each part holds less than half as much.`
-  costly_phone | `A phone number has no word on its line, so a mark keeps it in order. A word on that line would make the message cheaper.`
+  costly_invisible                     | `Because of an invisible character, each part holds less than half as much.`
+  costly_phone                         | `A phone number has no word on its line, so a mark keeps it in order. A word on that line would make the message cheaper.`
 }
 
 pub Say is translated
