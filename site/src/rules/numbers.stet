@@ -238,14 +238,25 @@ spec fn has_three_digits_after(chars: [Char], at: Int) -> Bool {
 
 spec fn is_digit_at(chars: [Char], at: Int) -> Bool { chars.get(at) is some('0'..='9') }
 
-// A number loses the 0 of a pair such as 09, and may lose zeros that come last, after a mark.
+// A number loses the 0 of a pair such as 09. It loses its last mark if only zeros follow that, and
+// those zeros with it, unless the mark is a second point. It loses nothing else.
 spec fn is_tidied(number: [u8], tidied: [u8]) -> Bool {
   whole_size = number.find_where(byte => not byte.is_digit()) else number.size
   start = if whole_size == 2 and number[0] == '0' { 1 } else { 0 }
   end = start + tidied.size
   whole_size <= end <= number.size
     and number[start..end] == tidied
-    and every at in end..number.size { number[at] is '0' | '.' | ':' }
+    and if end < number.size {
+      is_needless_mark(number, end)
+    } else {
+      every at in 0..number.size { not is_needless_mark(number, at) }
+    }
+}
+
+spec fn is_needless_mark(number: [u8], mark: Int) -> Bool {
+  (number[mark] == ':' or (number[mark] == '.' and not number[..mark].has('.')))
+    and mark + 1 < number.size
+    and every at in mark + 1..number.size { number[at] == '0' }
 }
 
 spec fn nonzero_digits(text: [u8]) -> [u8] { text.filter(byte => byte is '1'..='9') }

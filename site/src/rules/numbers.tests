@@ -79,6 +79,16 @@ test "two amounts are flagged just when they differ, with or without their last 
   }
 }
 
+test "two dates with a point are flagged just when they differ" (numerals: Numerals) {
+  mark = each(".", ",", "٫")
+  for one in 1..=12 {
+    for other in 1..=12 {
+      arabic = numerals.write("يوم 15{mark}{other}")
+      expect (one, other, compare("On 15.{one}", arabic) is none) == (one, other, one == other)
+    }
+  }
+}
+
 test "so are two times, with or without their first zero" (numerals: Numerals) {
   times = [(0, 0), (0, 10), (1, 0), (1, 1), (1, 10), (10, 0), (10, 1), (10, 10), (20, 0), (2, 0)]
   for one in times {
