@@ -160,26 +160,22 @@ fn is_number_sign(char: Char) -> Bool {
     or char is '①'..='⒛' | '⓪'..='⓿' | '❶'..='➓'
 }
 
-// Drops the zeros that mean nothing, as in 09:00 and 2.50. A longer number keeps its first zero,
-// since it may be a phone number or a card's.
+// Drops the zeros that mean nothing, as in 09:00 and 9.00. Those of 15.10 may make it October, and
+// a longer number keeps its first zero, since it may be a phone number or a card's.
 fn tidy(number: Str) -> Text {
   claim is_tidied(number, result)
 
-  spec whole_size = number.bytes.find_where(byte => not byte.is_digit()) else number.size
-  var rest = number.strip_suffix(":00") else number
-  if rest.bytes.count(byte => byte == '.') == 1 and not rest.has(':') {
-    while rest.strip_suffix("0") is some(shorter) {
-      invariant whole_size < rest.size <= number.size and rest.bytes == number.bytes[..rest.size]
-      invariant every at in rest.size..number.size { number[at] is '0' | ':' }
-
-      rest = shorter
-    }
-
-    rest = rest.strip_suffix(".") else rest
-  }
-
+  rest = number[..needless_mark(number) else number.size]
   leading_digits = rest.bytes.find_where(byte => not byte.is_digit()) else rest.size
   if leading_digits == 2 { rest.strip_prefix("0") else rest } else { rest }
+}
+
+// Finds the last mark, if only zeros follow it. A second point may be between thousands, as in
+// 1.500.000, so its zeros count.
+fn needless_mark(number: Str) -> Int? {
+  mark = try number.bytes.find_last_where(byte => byte != '0')
+  is_first_point = number[mark] == '.' and not number.bytes[..mark].has('.')
+  if mark + 1 < number.size and (number[mark] == ':' or is_first_point) { mark } else { none }
 }
 
 // Each of `others` cancels one equal number, so a number that's written twice needs two partners.

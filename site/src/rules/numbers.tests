@@ -23,14 +23,15 @@ test "numbers that have changed places are flagged" {
 
 test "marks inside a number are read as each language writes them" {
   expect found("1,500 ١٬٥٠٠ 1500 1,500,000") == ["1500", "1500", "1500", "1500000"]
-  expect found("2.5 ٢٫٥ ٢,٥ 2.50") == ["2.5", "2.5", "2.5", "2.5"]
+  expect found("2.5 ٢٫٥ ٢,٥ 2.50") == ["2.5", "2.5", "2.5", "2.50"]
   expect found("Gates 1, 2 and ٣،٤.") == ["1", "2", "3", "4"]
   expect found("1\u{200f}5") == ["15"]
 }
 
 test "a dinar and a half isn't fifteen hundred dinars" {
-  expect compare("JOD 1.500", "١٬٥٠٠ دينار") == only(["1.5"], ["1500"])
+  expect compare("JOD 1.500", "١٬٥٠٠ دينار") == only(["1.500"], ["1500"])
   expect found("100.000 100") == ["100", "100"]
+  expect found("1,000 1.500.000 1.500") == ["1000", "1.500.000", "1.500"]
 }
 
 test "a half isn't five, and numbers in circles or raised are read" {
@@ -64,17 +65,21 @@ test "two whole numbers are flagged just when they differ" (a: u32, b: u32, nume
   expect (compare(english, numerals.write("أحضر {b}.")) is none) == (a == b)
 }
 
-test "two amounts are flagged just when they differ, with or without their last zeros" (
+test "two amounts are flagged just when they differ, or have different last zeros" (
   numerals: Numerals,
 ) {
   amounts = [0, 5, 50, 500, 1000, 1005, 1050, 1500, 10_000, 10_500, 15_000, 100_000, 1_500_000]
   for one in amounts {
     english = "JOD {(one / 1000).with_commas()}.{(one % 1000).zero_pad(3)} each"
     for other in amounts {
-      fraction = (other % 1000).zero_pad(3).trim_end_chars("0")
-      arabic =
-        numerals.write("{other / 1000}{if fraction.is_empty() { "" } else { "٫" }}{fraction} دينار")
-      expect (english, arabic, compare(english, arabic) is none) == (english, arabic, one == other)
+      fils = (other % 1000).zero_pad(3)
+      for fraction in [fils, fils.trim_end_chars("0")] {
+        arabic = numerals.write(
+          "{other / 1000}{if fraction.is_empty() { "" } else { "٫" }}{fraction} دينار"
+        )
+        is_same = one == other and (fraction == fils or fraction.is_empty())
+        expect (english, arabic, compare(english, arabic) is none) == (english, arabic, is_same)
+      }
     }
   }
 }
