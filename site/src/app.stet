@@ -9,6 +9,7 @@ import ./phrases { say }
 import ./press
 import ./rules/notice { Notice }
 import ./rules/pair { Pair }
+import ./rules/starters
 import ./views/blocks { Blocks }
 import ./views/facts_panel { FactsPanel }
 import ./views/output { Output }
@@ -32,6 +33,9 @@ claim never uses Files.download except [
 // A line is only edited or confirmed through `Notice.apply`, whose claims say what that does.
 claim never uses Pair.write except [Notice.apply]
 claim never uses Pair.confirm except [Notice.apply]
+
+// Only the page's own wording is confirmed from the start: the example's, and a new block's title.
+claim never uses Pair.ready_made except [Notice.apply, starters.example]
 
 type Shortcut = undo | redo
 

@@ -1,5 +1,5 @@
 import test_tabs { BrowserTab, css, open_tab, wait }
-import ../steps { english_gate, is_draft, open_ready }
+import ../steps { arabic_gate, english_gate, is_draft, open_ready }
 
 with test_tabs
 
@@ -24,6 +24,29 @@ test "a copy is edited apart from its original, and Undo doesn't cross between t
   expect tab.value("Value of date") == "2027-03-09"
   choose(tab, css("[role=menuitemradio]", showing: "15 April"))
   expect tab.value("Value of date") == "2027-04-15"
+}
+
+fn is_gate_stale(tab: BrowserTab) -> Bool {
+  tab.count(css(".stale textarea")) == 1
+    and tab.name_of(css(".stale textarea")) == arabic_gate
+    and is_draft(tab)
+    and tab.is_disabled("Print or save as PDF")
+    and tab.is_disabled("Download picture")
+}
+
+test "a stale line is stale in a copy, and confirming it there leaves the original stale" {
+  tab = open_tab("/")
+  choose(tab, "Make a copy")
+  expect is_gate_stale(tab)
+  tab.click("Text messages")
+  expect tab.is_disabled("Copy: Arabic") and tab.is_disabled("Copy: English")
+  expect tab.count("Open in Messages") == 0
+
+  tab.click("Poster")
+  tab.click("Confirm anyway: Address line 1")
+  expect not is_draft(tab)
+  choose(tab, css("[role=menuitemradio]", showing: "Draft"))
+  expect is_gate_stale(tab)
 }
 
 test "the menu lists the newest notice first, and marks the drafts" {
