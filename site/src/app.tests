@@ -260,6 +260,14 @@ test "962 with no plus, a foreign number with a spaced slash, and 94 444 are hel
   }
 }
 
+test "a word after a shared number and a slash isn't held with it" {
+  tab = open_tab("/")
+  steps.rewrite_gate(tab, `{helpline}/WhatsApp`, `{الهاتف}/واتساب`)
+  expect in_arabic_message(tab) == "«+962 6 555 0123»/واتساب"
+  expect left_to_right(tab, steps.gate) == "/واتساب +962 6 555 0123"
+  expect bold_arabic(tab) == "+962 6 555 0123"
+}
+
 test "a dash between spaces ends a whole phone number" {
   tab = open_tab("/")
   numerals = each(Numerals.western, Numerals.eastern)
