@@ -239,7 +239,8 @@ fn short_endings_size(chars: [Char]) -> Int {
 fn could_begin_another(chars: [Char]) -> Bool {
   group = group_size(chars)
   next = chars[group + gap_size(chars[group..])..]
-  is_international(chars[..group])
+  is_long = chars[..digit_run_size(chars)].count(is_digit) > digits_in_a_mobile
+  (is_long and is_international(chars[..group]))
     or jordanian_size(chars) is not none
     or (group > 2 and group_size(next) > 2 and complete_number_size(next) is none)
 }

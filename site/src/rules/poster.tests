@@ -143,7 +143,7 @@ test "a dash between spaces ends any whole Jordanian number" (numerals: Numerals
       prefix + grouped(drawn_national(), [" ", "-"]),
       prefix + grouped(drawn_national().replace("0", "4").replace("96", "95"), [" ", " - "]),
       one_of(["06/400 8000", "06 555 (0123)", "079.555.0123", "0800 - 22222", "079 - 555 - 0123"]),
-      "06-5550123" + one_of(["/4", "/24", "/4/5", "/0124"]),
+      "06-5550123" + one_of(["/4", "/24", "/4/5", "/0124", "/0012"]),
     ])
     phone = numerals.write(number)
     (before, closing) = one_of([("اتصل ", ""), ("10:00 - ", ""), ("المكتب (", ")")])
