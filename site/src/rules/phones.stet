@@ -174,6 +174,11 @@ fn with_ends_marked(chars: [Char]) -> List<Char> {
   var marked: List<Char> = copy chars, at = 0
   if not chars.any(is_dash) { return marked }
   while at < chars.size {
+    invariant marked.size == chars.size
+    invariant every i, char in marked {
+      char == chars[i] or (char == '|' and is_spaced_dash(chars, i) and follows_jordanian(chars, i))
+    }
+
     size = jordanian_size(chars[at..]) else {
       at += size_before_next_number(chars[at..])
       continue
@@ -188,6 +193,10 @@ fn with_ends_marked(chars: [Char]) -> List<Char> {
 
 // How many characters at the start are a Jordanian number with all its digits, in any groups.
 fn jordanian_size(chars: [Char]) -> Int? {
+  claim if result is some(size) {
+    has_no_words(chars, size) and is_whole_jordanian(chars[..size])
+  }
+
   size = try complete_number_size(chars, in_any_groups: true)
 
   // The digits of 012 - 079 - 555 - 0123 add up to one too soon.
@@ -225,6 +234,8 @@ fn size_before_next_number(chars: [Char]) -> Int {
 
 // How many characters at the start are endings such as /4/5, which can't begin another number.
 fn short_endings_size(chars: [Char]) -> Int {
+  claim has_no_words(chars, result) and (result == 0 or chars[0] == '/')
+
   var size = 0
   while chars[size..].strip_prefix(['/']) is some(after) {
     group = group_size(after)
@@ -246,6 +257,12 @@ fn could_begin_another(chars: [Char]) -> Bool {
 }
 
 fn spaced_dash_in_gap(chars: [Char]) -> Int? {
+  claim if result is some(dash) {
+    is_spaced_dash(chars, dash)
+      and has_no_words(chars, dash)
+      and every at in 0..dash { not is_digit(chars[at]) }
+  }
+
   for at in 0..gap_size(chars) {
     if is_spaced_dash(chars, at) { return at }
   }
@@ -352,6 +369,10 @@ fn has_open_bracket(run: [Char]) -> Bool { run.last_where(char => char is '(' | 
 fn size_across_spaced_slash(chars: [Char]) -> Int? {
   claim if result is some(size) {
     size > 0 and ends_in_digit(chars, size) and could_begin_number(chars[0])
+  }
+
+  claim if result is some(size) {
+    any at in 0..size { chars[at] == '/' }
   }
 
   var at = lead_size(chars), has_crossed = false
