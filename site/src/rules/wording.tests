@@ -79,6 +79,12 @@ test "a dash between spaces ends a shared number too, after its endings" {
   expect pinned(`{helpline}/4 - 24 ساعة`, :arabic) == ["06 555 0123/4"]
 }
 
+test "a short shared number doesn't take in the words back to an earlier number" {
+  short = Fact { kind: :phone, names: texts("it", "هو"), entry: "911" }
+  spans = fill("1000\u{200c}00-200000 اتصل " + `{هو}`, :arabic, [short], :western)
+  expect spans.filter(span => span.is_pinned).map(span => span.text) == ["911"]
+}
+
 test "a Latin letter doesn't hold a number that's after a space, before it, or in Eastern digits" {
   expect pinned(`Tel: {helpline}`, :arabic) == ["06 555 0123"]
   expect pinned("079-555-0100x", :arabic) == ["079-555-0100"]
