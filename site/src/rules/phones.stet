@@ -23,6 +23,7 @@ pub fn read_phone(typed: Str) -> List<Char>? {
 
   // Nor is the plus that makes it an international number.
   claim if result is some(phone) { phone.has('+') == typed.char_list().map(western).has('+') }
+  claim if result is some(phone) { is_wordless(phone) }
 
   chars = typed.char_list().map(western)
   var phone = List<Char>()
@@ -86,6 +87,9 @@ pub data Stretch {
 pub fn split_at_phones(sentence: Str, with_amounts: Bool = false) -> List<Stretch> {
   // No character is lost, added or moved.
   claim result.flat_map(stretch => utf8_chars(stretch.text)) == utf8_chars(sentence)
+  claim every stretch in result {
+    if stretch.is_phone { is_wordless(stretch.text.char_list()) }
+  }
 
   // A plain phone number that stands between words is found whole, and a dash that ends a Jordanian
   // number counts as a word. Only tests cover a sentence that has an invisible character.
@@ -145,7 +149,7 @@ pub fn split_at_phones(sentence: Str, with_amounts: Bool = false) -> List<Stretc
 // Where a country's code or an area code begins, in the words before a shared phone number. With no
 // code, that's at their end.
 pub fn code_start(words: [Char], number: [Char]) -> Int {
-  claim 0 <= result <= words.size
+  claim 0 <= result <= words.size and is_wordless(words[result..])
 
   (start, _) = find_phones(words + number).last() else return words.size
   if start >= words.size { return words.size }
@@ -156,7 +160,7 @@ pub fn code_start(words: [Char], number: [Char]) -> Int {
 
 // How many characters of the words after a shared phone number are its other endings, such as /4.
 pub fn endings_size(number: [Char], words: [Char]) -> Int {
-  claim 0 <= result <= words.size
+  claim 0 <= result <= words.size and is_wordless(words[..result])
 
   if words.first() is not some(mark) or not (mark == '/' or is_dash(mark)) { return 0 }
   max(first_piece(with_ends_marked(number + words)).0 - number.size, 0)
@@ -782,6 +786,11 @@ spec fn is_in_word(char: Char) -> Bool {
     or char is ')' | '.')
 }
 
+// Whether all that shows is digits, and the spaces and signs that can be in a number.
+pub spec fn is_wordless(chars: [Char]) -> Bool {
+  every char in chars { not is_in_word(char) or unicode.is_default_ignorable(char) }
+}
+
 spec fn is_figure_mark(char: Char) -> Bool { char is ':' | '/' | ',' | '\u{66b}' | '\u{66c}' }
 spec fn could_begin_number(char: Char) -> Bool { is_digit(char) or char is '(' | '+' | '*' | '#' }
 
@@ -825,4 +834,11 @@ pub proof fn a_mobile_number_is_plain() {
     ['ه', ' ', '0', '7', '9', ' ', '5', '5', '5', '-', '0', '1', '2', '3', '.'],
     2,
   ) == 12
+}
+
+// Nor would those about words, if a letter could pass for part of a number. U+0640 is the tatweel.
+pub proof fn a_letter_is_a_word(letter: Char) {
+  claim if letter is 'a'..='z' | 'A'..='Z' | 'ء'..='ي' and letter != '\u{640}' {
+    not is_wordless([letter])
+  }
 }

@@ -3,7 +3,7 @@ import ./digits { Numerals }
 import ./direction { after_phone, before_phone, cleaned, has_other_language, without_controls }
 import ./facts { Fact }
 import ./language { Language }
-import ./phones { Stretch, code_start, endings_size, split_at_phones }
+import ./phones { Stretch, code_start, endings_size, is_wordless, split_at_phones }
 
 // A mention holds its fact's position in the notice's list. What's `unknown` is a name that no fact
 // has, with its braces, or a brace that has no partner.
@@ -126,6 +126,11 @@ pub fn fill(text: Str, language: Language, facts: [Fact], numerals: Numerals) ->
   // Every phone number is a span of its own, though a shared one takes in what's joined to it.
   claim every part in parts { has_phones_of(result, part, facts) }
 
+  // Only a number is held left to right, since the marks would spell an Arabic word backward.
+  claim every span in result {
+    if span.is_phone or span.is_pinned { is_wordless(span.text.char_list()) }
+  }
+
   claim if language == :arabic or any char in text.char_list() { char is 'ء'..='ي' } {
     every at, span in result {
       span.is_pinned == (span.is_phone and not is_part_of_word(result.map(it => it.text), at))
@@ -139,6 +144,7 @@ pub fn fill(text: Str, language: Language, facts: [Fact], numerals: Numerals) ->
     invariant spans.flat_map(span => utf8_chars(span.text))
       == parts[..at].flat_map(it => filled_in(it, language, facts, numerals))
     invariant every done in parts[..at] { has_phones_of(spans, done, facts) }
+    invariant every span in spans { is_only_number(span) }
 
     spans.append(spans_of(part, language, facts, numerals))
   }
@@ -203,8 +209,13 @@ fn with_boundary_moved(left: Span, right: Span) -> (Span, Span) {
   }
 }
 
+spec fn is_only_number(span: Span) -> Bool {
+  if span.is_phone { is_wordless(span.text.char_list()) }
+}
+
 spec fn keeps_phone(was: Span, now: Span) -> Bool {
   now == Span { ..was, text: now.text }
+    and (if is_only_number(was) { is_only_number(now) })
     and if was.is_phone {
       if was.is_fact { now.text.contains(was.text) } else { now.text == was.text }
     }
@@ -217,6 +228,10 @@ fn with_amounts_held(spans: [Span]) -> List<Span> {
     == spans.flat_map(span => utf8_chars(span.text))
   claim every span in spans {
     if span.is_phone { result.has(span) }
+  }
+
+  claim if every span in spans { is_only_number(span) } {
+    every span in result { is_only_number(span) }
   }
 
   var done = List<Span>()
@@ -238,6 +253,7 @@ fn is_part_of_word(pieces: [Text], at: Int) -> Bool {
 fn spans_of(part: Part, language: Language, facts: [Fact], numerals: Numerals) -> List<Span> {
   claim result.flat_map(span => utf8_chars(span.text)) == filled_in(part, language, facts, numerals)
   claim has_phones_of(result, part, facts)
+  claim every span in result { is_only_number(span) }
 
   match part {
     :words(words) | :unknown(words) => typed_spans(words)
@@ -279,6 +295,11 @@ pub fn finished(text: Str, language: Language, facts: [Fact], numerals: Numerals
   spec filled = fill(text, language, facts, numerals)
   claim result == filled.flat_map(span => span.written(language))
 
+  // The marks enclose no word.
+  claim every span in filled {
+    if span.is_pinned { is_wordless(span.text.char_list()) }
+  }
+
   // Nobody who reads Arabic is given a shared phone number with nothing to hold it in order.
   claim every position, fact in facts {
     if language == :arabic
@@ -286,6 +307,7 @@ pub fn finished(text: Str, language: Language, facts: [Fact], numerals: Numerals
         and fact.value() is some(:phone(number)) {
       any at, span in filled {
         span.text.contains(number)
+          and is_wordless(span.text.char_list())
           and (result.contains("\u{200f}\u{202d}{span.text}\u{202c}\u{200f}")
             or is_part_of_word(filled.map(it => it.text), at))
       }
@@ -330,6 +352,7 @@ fn fact_span(fact: Fact, language: Language, numerals: Numerals) -> Span {
   claim if fact.value() is some(value) { result.text == value.spelled(language, numerals) }
   claim result.is_fact == (fact.value() is not none)
   claim result.is_phone == (fact.value() is some(:phone(_)))
+  claim is_only_number(result)
 
   value = fact.value() else return Span { text: mention_of(fact, language) }
   Span { text: value.spelled(language, numerals), is_fact: true, is_phone: fact.kind == :phone }
