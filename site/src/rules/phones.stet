@@ -118,11 +118,17 @@ pub fn split_at_phones(sentence: Str, with_amounts: Bool = false) -> List<Stretc
     invariant 0 <= done <= chars.size
     invariant stretches.flat_map(stretch => utf8_chars(stretch.text))
       == utf8_chars(sentence)[..done]
+    invariant every it in stretches {
+      if it.is_phone { is_wordless(it.text.char_list()) }
+    }
+
     invariant if is_all_visible {
       every it in found[..count] { has_phone(stretches, sentence, it.0, it.1) }
     }
 
     (start, end) = (places[at], places[at + size - 1] + 1)
+    prove every i in at..at + size { not is_in_word(chars[places[i]]) }
+    proof only_invisibles_between(chars, places, at, size)
     stretches.push(Stretch { text: Text.from_chars(chars[done..start]), is_phone: false })
     stretches.push(Stretch {
       text: Text.from_chars(chars[start..end]),
@@ -151,8 +157,8 @@ pub fn split_at_phones(sentence: Str, with_amounts: Bool = false) -> List<Stretc
 pub fn code_start(words: [Char], number: [Char]) -> Int {
   claim 0 <= result <= words.size and is_wordless(words[result..])
 
-  (start, _) = find_phones(words + number).last() else return words.size
-  if start >= words.size { return words.size }
+  (start, size) = find_phones(words + number).last() else return words.size
+  if not start < words.size < start + size { return words.size }
   code = words[start..]
   is_for_country = is_international(code) or as_dialed(code).strip_prefix("00")?.size is some(1..)
   if is_for_country or (has_prefix(code) and not has_prefix(number)) { start } else { words.size }
@@ -808,6 +814,18 @@ spec fn has_phone(stretches: [Stretch], sentence: Str, start: Int, size: Int) ->
   0 <= start < start + size <= codes.size and any it in stretches {
     it.is_phone and utf8_chars(it.text) == codes[start..start + size]
   }
+}
+
+proof fn only_invisibles_between(chars: [Char], places: [Int], at: Int, size: Int) {
+  require 0 <= at < at + size <= places.size
+  require every i in 0..places.size { 0 <= places[i] < chars.size }
+  require every j in 0..places.size {
+    every i in 0..j { places[i] < places[j] }
+  }
+
+  require every i in 0..chars.size { unicode.is_default_ignorable(chars[i]) or places.has(i) }
+  require every i in at..at + size { not is_in_word(chars[places[i]]) }
+  claim is_wordless(chars[places[at]..places[at + size - 1] + 1])
 }
 
 proof fn gaps_are_crossed(chars: [Char], size: Int) {
