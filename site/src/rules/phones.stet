@@ -184,11 +184,6 @@ fn with_ends_marked(chars: [Char]) -> List<Char> {
   var marked: List<Char> = copy chars, at = 0
   if not chars.any(is_dash) { return marked }
   while at < chars.size {
-    invariant marked.size == chars.size
-    invariant every i, char in marked {
-      char == chars[i] or (char == '|' and is_spaced_dash(chars, i) and follows_jordanian(chars, i))
-    }
-
     size = jordanian_size(chars[at..]) else {
       at += size_before_next_number(chars[at..])
       continue

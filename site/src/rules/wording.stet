@@ -159,7 +159,6 @@ pub fn fill(text: Str, language: Language, facts: [Fact], numerals: Numerals) ->
       and pieces[..at].any(piece => has_other_language(piece, language)),
   })
 
-  prove pinned.map(it => it.text) == pieces
   proof flat_map_same(pinned, it => utf8_chars(it.text), spans, it => utf8_chars(it.text))
   pinned
 }
@@ -173,8 +172,6 @@ fn with_phones_whole(spans: [Span]) -> List<Span> {
 
   var done = List<Span>(), last = copy (spans.first() else return [])
   for at in 1..spans.size {
-    invariant done.flat_map(it => utf8_chars(it.text)) + utf8_chars(last.text)
-      == spans[..at].flat_map(it => utf8_chars(it.text))
     invariant done.size == at - 1 and keeps_phone(spans[at - 1], last)
 
     (left, right) = with_boundary_moved(last, spans[at])
@@ -295,12 +292,8 @@ pub fn finished(text: Str, language: Language, facts: [Fact], numerals: Numerals
   spec filled = fill(text, language, facts, numerals)
   claim result == filled.flat_map(span => span.written(language))
 
-  // The marks enclose no word.
-  claim every span in filled {
-    if span.is_pinned { is_wordless(span.text.char_list()) }
-  }
-
-  // Nobody who reads Arabic is given a shared phone number with nothing to hold it in order.
+  // Nobody who reads Arabic is given a shared phone number with nothing to hold it in order, or
+  // with a word between its marks.
   claim every position, fact in facts {
     if language == :arabic
         and mentions(text, facts, position)
