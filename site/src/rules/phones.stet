@@ -182,7 +182,7 @@ fn with_ends_marked(chars: [Char]) -> List<Char> {
   }
 
   var marked: List<Char> = copy chars, at = 0
-  if not chars.any(is_dash) { return marked }
+  if not (chars.any(is_dash) and chars.any(is_digit)) { return marked }
   while at < chars.size {
     size = jordanian_size(chars[at..]) else {
       at += size_before_next_number(chars[at..])
@@ -315,6 +315,9 @@ fn first_piece(chars: [Char]) -> (Int, Bool) {
   claim result == (1, false) or (result.0 > 0 and has_no_words(chars, result.0))
   claim if not could_begin_number(chars[0]) { result == (1, false) }
   claim if plain_phone_size(chars) is some(size) { result == (size, true) }
+
+  // Most characters are letters, so this saves most of the work.
+  if not (is_digit(chars[0]) or chars[0] is '(' | '+' | '*' | '#') { return (1, false) }
 
   if service_code_size(chars) is some(code) { return (code, true) }
   figure = max(figure_size(chars), short_date_size(chars))

@@ -233,7 +233,7 @@ fn with_amounts_held(spans: [Span]) -> List<Span> {
 
   var done = List<Span>()
   for span in spans {
-    if span.is_fact or span.is_phone {
+    if span.is_fact or span.is_phone or not span.text.char_list().any(digits.is_digit) {
       done.push(span)
     } else {
       done.append(as_spans(split_at_phones(span.text, with_amounts: true)))
