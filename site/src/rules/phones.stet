@@ -184,6 +184,12 @@ fn with_ends_marked(chars: [Char]) -> List<Char> {
   var marked: List<Char> = copy chars, at = 0
   if not (chars.any(is_dash) and chars.any(is_digit)) { return marked }
   while at < chars.size {
+    // The prover can do without these, but only by a much longer search.
+    invariant marked.size == chars.size
+    invariant every i, char in marked {
+      char == chars[i] or (char == '|' and is_spaced_dash(chars, i) and follows_jordanian(chars, i))
+    }
+
     size = jordanian_size(chars[at..]) else {
       at += size_before_next_number(chars[at..])
       continue
