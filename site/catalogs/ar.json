@@ -51,6 +51,7 @@
   "site/src/phrases.Say.no_blocks: This notice has no blocks yet. A heading is a good place to start.": "لا أقسام في هذا الإعلان بعد. ابدأ بالترويسة.",
   "site/src/phrases.Say.mention_in_both: Add a fact to both languages": "إضافة معلومة إلى اللغتين",
   "site/src/phrases.Say.stale: Stale": "غير محدّث",
+  "site/src/phrases.Say.to_confirm: To confirm": "بانتظار التأكيد",
   "site/src/phrases.Say.behind: The {edited} has changed. Does the {stale} still match?": "تغيّرت النسخة {edited}. هل ما زالت النسخة {stale} مطابقة لها؟",
   "site/src/phrases.Say.both_changed: Both languages have changed. Do they match?": "تغيّر النص في اللغتين. هل النصان متطابقان؟",
   "site/src/phrases.Say.newly_written: This line is new. Do the two languages match?": "هذا سطر جديد. هل النصان متطابقان؟",

@@ -66,6 +66,7 @@ pub table Say                          | text: Literal? {
 
   // What's wrong with a line.
   stale                                | `Stale`
+  to_confirm                           | `To confirm`
   behind(stale: Text, edited: Text)    | `The {edited} has changed. Does the {stale} still match?`
   both_changed                         | `Both languages have changed. Do they match?`
   newly_written                        | `This line is new. Do the two languages match?`

@@ -90,7 +90,12 @@ view Side(pair: Pair, language: Language, name: Str) {
     <combobox.Listbox list={@list} popup_label={say(:shared_facts)}>
       view row(fact) { <FactChoice fact={fact} language={language}/> }
     </combobox.Listbox>
-    if @is_stale { <span class="stale-tag">{say(:stale)}</span> }
+    if @is_stale {
+      // When both have been edited, neither is known to be behind.
+      <span class="stale-tag">
+        {say(if pair.is_stale_in(language.other()) { :to_confirm } else { :stale })}
+      </span>
+    }
   </div>
 }
 

@@ -48,3 +48,13 @@ test "a field shows its facts' values, except while it's being edited" {
   tab.click("Schedule line 2 in Arabic")
   expect tab.texts(css("#line-5 .as-read")) == ["From 8:15 am to 2:30 pm"]
 }
+
+test "one edit makes the other side Stale, and then editing that leaves both To confirm" {
+  tab = open_ready()
+  tab.type(english_gate, "Gate 6")
+  expect tab.texts(css(".stale-tag")) == ["Stale"]
+  tab.type(arabic_gate, "البوابة ٦")
+  expect tab.texts(css(".stale-tag")) == ["To confirm", "To confirm"] and is_draft(tab)
+  tab.type(english_gate, "Gate 4")
+  expect tab.texts(css(".stale-tag")) == ["Stale"]
+}
