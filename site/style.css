@@ -71,9 +71,18 @@ h1, h2, h3, p { margin-block: 0 }
   direction: ltr;
 }
 
+/* Toasts keep to the editor's side, away from the exports. */
+.toasts { --toasts-inset: auto auto 1rem 1rem }
+.toasts:dir(rtl) { --toasts-inset: auto 1rem 1rem auto }
+
 @media (width < 60rem) {
   .app > main { grid-template-columns: minmax(0, 1fr) }
   .output { position: static; height: auto }
+
+  /* In one column the exports can scroll anywhere but over the bar, so toasts pile up there. */
+  .toasts, .toasts:dir(rtl) { --toasts-inset: 0 0 auto 0; display: grid; margin-inline: auto }
+  .toast { grid-area: 1 / 1 }
+  .toast:first-child { z-index: 1 }
 }
 
 @media (width < 36rem) {

@@ -74,9 +74,28 @@ test "a message's size is counted, and a costly character is named" {
   expect tab.has_text(css("#message-english small"), "78 characters, 2 SMS parts. Because of “–”")
 }
 
-// The last copy's toast may be over the button, so this uses the keyboard.
+test "toasts cover no export, in either language of the page, on a laptop or a phone" {
+  set_time_limit(120s)
+  tab = open_ready()
+  if each(false, true) { tab.click("عربي") }
+  tab.resize(each(1280, 390), 800)
+  tab.click(css("[role=tab]:nth-of-type(2)"))
+  for language in ["arabic", "english", "arabic"] { tab.click(css("#message-{language} button")) }
+
+  for preview in [2, 1] {
+    tab.click(css("[role=tab]:nth-of-type({preview})"))
+    toasts = tab.bounding_boxes(css(".toast"))
+    expect toasts.size == 3
+    bar = tab.bounding_box(css(".bar"))
+    for toast in toasts {
+      expect toast.y + toast.height <= bar.height
+        or not toast.overlaps(tab.bounding_box(css(".output")))
+    }
+  }
+}
+
 fn english_message(tab: BrowserTab) -> Text {
-  tab.press_in("Copy: English", "enter")
+  tab.click("Copy: English")
   tab.copied() else ""
 }
 
