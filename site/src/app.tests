@@ -284,6 +284,13 @@ test "a dash between spaces ends a whole phone number" {
   }
 }
 
+test "such a dash doesn't cut a number that comes after another's ending" {
+  tab = open_tab("/")
+  tab.type(steps.arabic_gate, "اتصل 06-5550123/0757 - (03)-8535 - 396")
+  expect in_arabic_message(tab) == "اتصل «06-5550123/0757» - «(03)-8535 - 396»"
+  expect left_to_right(tab, steps.gate).starts_with("(03)-8535 - 396")
+}
+
 test "whole numbers with such a dash between them run from the right, unless they look dialed" {
   set_time_limit(120s)
   tab = open_tab("/")

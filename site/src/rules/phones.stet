@@ -190,7 +190,8 @@ fn with_ends_marked(chars: [Char]) -> List<Char> {
       char == chars[i] or (char == '|' and is_spaced_dash(chars, i) and follows_jordanian(chars, i))
     }
 
-    size = jordanian_size(chars[at..]) else {
+    could_be_ending = at >= 2 and chars[at - 1] == '/' and is_digit(chars[at - 2])
+    size = jordanian_size(chars[at..], could_be_ending: could_be_ending) else {
       at += size_before_next_number(chars[at..])
       continue
     }
@@ -203,7 +204,8 @@ fn with_ends_marked(chars: [Char]) -> List<Char> {
 }
 
 // How many characters at the start are a Jordanian number with all its digits, in any groups.
-fn jordanian_size(chars: [Char]) -> Int? {
+// Digits that `could_be_ending` give way to any whole number that begins among them.
+fn jordanian_size(chars: [Char], could_be_ending: Bool = false) -> Int? {
   claim if result is some(size) {
     has_no_words(chars, size) and is_whole_jordanian(chars[..size])
   }
@@ -214,7 +216,8 @@ fn jordanian_size(chars: [Char]) -> Int? {
   for dash in 0..size {
     if not is_spaced_dash(chars, dash) { continue }
     start = dash + gap_size(chars[dash..])
-    if complete_number_size(chars[start..]) is some(next) and start + next > size { return none }
+    next = complete_number_size(chars[start..], in_any_groups: could_be_ending) else continue
+    if start + next > size { return none }
   }
 
   if is_whole_jordanian(chars[..size]) { size } else { none }
@@ -263,7 +266,7 @@ fn could_begin_another(chars: [Char]) -> Bool {
   next = chars[group + gap_size(chars[group..])..]
   is_long = chars[..digit_run_size(chars)].count(is_digit) > digits_in_a_mobile
   (is_long and is_international(chars[..group]))
-    or jordanian_size(chars) is not none
+    or jordanian_size(chars, could_be_ending: true) is not none
     or (group > 2 and group_size(next) > 2 and complete_number_size(next) is none)
 }
 

@@ -282,3 +282,28 @@ test "dates and times with slashes are never taken for a phone number" (numerals
     expect phones_in(numerals.write(drawn(dates + time))) == []
   }
 }
+
+test "an ending that begins with 0 doesn't cut the number after it at a dash between spaces" (
+  numerals: Numerals,
+) {
+  expect phones_in("اتصل 06-5550123/0757 - (03)-8535 - 396")
+    == ["06-5550123/0757", "(03)-8535 - 396"]
+
+  // Here it isn't clear where one ends, so they're held together.
+  expect phones_in("06-2519742/071 - (079)-6844 - 276") == ["06-2519742/071 - (079)-6844 - 276"]
+
+  for _ in 0..40 {
+    first = one_of(["06-nxxxxxx", "079 nxx xxxx", "+962 6 nxx xxxx"])
+      + one_of(["", "/x", "/0x"])
+      + one_of(["/0x", "/07x", "/0xx", "/07xx", "/0xxx"])
+    local = one_of(["nxxx xxx", "nxx xxxx", "nxx xx xx", "n xxx xxx"]).words().list()
+    var second: Text = one_of(["03", "(03)", "079", "(079)", "+962 6", "00962-79"])
+    for group in local { second.add(one_of([" ", "-", " - "]) + group) }
+
+    numbers = [first, second].map(pattern => numerals.write(drawn(pattern)))
+    found = phones_in("اتصل {numbers.join(" - ")}")
+    for number in numbers {
+      expect (numbers, found.any(it => it.contains(number))) == (numbers, true)
+    }
+  }
+}
