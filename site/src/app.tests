@@ -308,6 +308,23 @@ test "whole numbers with such a dash between them run from the right, unless the
   }
 }
 
+test "in English they run from the left, even after an Arabic name" {
+  tab = open_tab("/")
+  for (first, second) in [("٤١٢", "١٥٠"), ("412", "150")] {
+    tab.type(steps.english_gate, "Zaatari (الزعتري) {first} - {second} families")
+    words = css("#poster [data-line='7'] .english tspan")
+    shown = tab.texts(words).map(word => without_controls(word))
+    [left, right] = [first, second].filter_map(
+      it => tab.bounding_boxes(words).get(try shown.find(it))
+    ) else panic("two")
+    expect left.y == right.y and left.x < right.x and bold_words(tab) == []
+  }
+
+  tab.click("Text messages")
+  expect tab.has_text(css("#message-english p"), "Zaatari (الزعتري) \u{200e}412 - 150 families")
+  expect tab.has_text(css("#line-7 .as-read"), "\u{200e}412 - 150")
+}
+
 test "a long list with such dashes is broken between lines, in the usual type" {
   set_time_limit(120s)
   tab = open_tab("/")

@@ -1,6 +1,7 @@
 // Reads a phone number from its own field, and finds those that are typed into a sentence.
 import unicode
 import ./digits { is_digit, western }
+import ./direction { is_right_to_left }
 
 // Emergency numbers have three digits, and international ones have at most fifteen.
 const fewest_digits = 3
@@ -374,6 +375,31 @@ fn list_size(run: [Char]) -> Int? {
   }
 
   run.size
+}
+
+// Where a mark has to go for each such list to run from the left after an Arabic word: before its
+// first number, and before any that follows one in Eastern digits.
+pub fn list_marks(chars: [Char]) -> List<Int> {
+  places =
+    List.filled_by(chars.size, at => at).filter(at => not unicode.is_default_ignorable(chars[at]))
+  seen = places.map(at => chars[at])
+  var marks = List<Int>(), at = 0
+  while at < seen.size {
+    piece = seen[at..at + first_piece(seen[at..]).0]
+    if list_size(piece) is not none {
+      var needs_mark = true
+      for i, char in piece {
+        if is_digit(char) and (i == 0 or is_space(piece[i - 1])) {
+          if needs_mark { marks.push(places[at + i]) }
+          needs_mark = piece[i..i + group_size(piece[i..])].any(is_right_to_left)
+        }
+      }
+    }
+
+    at += piece.size
+  }
+
+  marks
 }
 
 // A number that begins with 0 is more likely to be dialed than counted.

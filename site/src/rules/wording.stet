@@ -82,14 +82,15 @@ pub fn typed_words(text: Str) -> Text {
 }
 
 // A piece of finished text. One that `is_pinned` is a phone number whose order has to be held. One
-// that `is_set_off` is a date or a time, whose digits would otherwise join an earlier word of the
-// other language.
+// that `is_set_off` is a date, a time or a list, whose digits would otherwise join an earlier word
+// of the other language.
 pub data Span {
   text: Text,
   is_fact: Bool = false,
   is_phone: Bool = false,
   could_be_range: Bool = false,
   could_be_amount: Bool = false,
+  begins_list: Bool = false,
   is_pinned: Bool = false,
   is_set_off: Bool = false,
 }
@@ -150,11 +151,12 @@ pub fn fill(text: Str, language: Language, facts: [Fact], numerals: Numerals) ->
   }
 
   spans = with_amounts_held(with_phones_whole(spans))
+  if is_mixed and language == :english { spans = with_lists_apart(spans) }
   pieces = spans.map(span => span.text)
   pinned = List.filled_by(spans.size, at => Span {
     ..spans[at],
     is_pinned: is_mixed and spans[at].is_phone and not is_part_of_word(pieces, at),
-    is_set_off: spans[at].is_fact
+    is_set_off: (spans[at].is_fact or spans[at].begins_list)
       and not spans[at].is_phone
       and pieces[..at].any(piece => has_other_language(piece, language)),
   })
@@ -241,6 +243,47 @@ fn with_amounts_held(spans: [Span]) -> List<Span> {
   }
 
   done
+}
+
+// Begins a new span at each list such as 412 - 150, so that it can be set off from an Arabic name.
+fn with_lists_apart(spans: [Span]) -> List<Span> {
+  claim result.flat_map(span => utf8_chars(span.text))
+    == spans.flat_map(span => utf8_chars(span.text))
+  claim every span in spans {
+    if span.is_phone { result.has(span) }
+  }
+
+  claim if every span in spans { is_only_number(span) } {
+    every span in result { is_only_number(span) }
+  }
+
+  var done = List<Span>()
+  for span in spans {
+    if span.is_fact or span.is_phone {
+      done.push(span)
+    } else {
+      done.append(cut_at_lists(span.text))
+    }
+  }
+
+  done
+}
+
+fn cut_at_lists(words: Str) -> List<Span> {
+  claim result.flat_map(span => utf8_chars(span.text)) == utf8_chars(words)
+  claim every span in result { not span.is_phone }
+
+  chars = words.char_list()
+  var spans = List<Span>(), start = 0
+  for mark in phones.list_marks(chars) {
+    text = Text.from_chars(chars[start..mark])
+    if direction.is_in_latin_word(text, "{chars[mark]}", "") { continue }
+    spans.push(Span { text, begins_list: not spans.is_empty() })
+    start = mark
+  }
+
+  spans.push(Span { text: Text.from_chars(chars[start..]), begins_list: not spans.is_empty() })
+  spans
 }
 
 fn is_part_of_word(pieces: [Text], at: Int) -> Bool {

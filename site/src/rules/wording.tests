@@ -96,3 +96,16 @@ test "text that names no fact is left as it is" (picks: List<u8>) {
   text = picks.map(pick => [`{`, `}`, "م", "a"][pick % 4]).join("")
   expect filled(text, :english) == text
 }
+
+test "in English, only a list that follows Arabic is marked, and it isn't held" {
+  for (typed, marked) in [
+    ("سلمى 412 - 150 - 7 or 1 – 2", "سلمى ^412 - 150 - 7 or ^1 – 2"),
+    ("سلمى 412\u{200b} - 150", "سلمى ^412\u{200b} - 150"),
+    ("Zone ٤١٢ - ١٥٠ - 7 - 8", "Zone ٤١٢ - ^١٥٠ - ^7 - 8"),
+    ("412 - 150 سلمى 7, 9:30 - 10:30", "412 - 150 سلمى 7, 9:30 - 10:30"),
+    ("Zone 412 - 150", "Zone 412 - 150"),
+    ("سلمى JOR-412 - 150", "سلمى JOR-412 - 150"),
+  ] {
+    expect finished(typed, :english, [], :western).replace("\u{200e}", "^") == marked
+  }
+}

@@ -104,7 +104,7 @@ view Side(pair: Pair, language: Language, name: Str) {
 view AsRead(text: Str, language: Language) {
   live spans = wording.fill(text, language, desk.notice.facts, desk.notice.numerals)
 
-  if @spans.any(span => span.is_fact or span.is_pinned) {
+  if @spans.any(span => span.is_fact or span.is_pinned or span.is_set_off) {
     <div class="as-read" lang={language.code} aria-hidden="true">
       for at, span in @spans key at {
         <span
