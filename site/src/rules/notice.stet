@@ -26,6 +26,8 @@ pub data Notice {
   blocks: List<Block> = [],
   numerals: Numerals = :eastern,
   ink: Ink = :teal,
+  // The ids below this have been used, even if their lines have gone.
+  lowest_free_id: Int = 1,
 }
 
 pub Notice is Json
@@ -54,6 +56,7 @@ pub fn Notice.from_file(text: Str) -> Notice? {
   found = try json.try_decode<Notice>(text)
   ids = found.pairs().map(pair => pair.id)
   if Set.of(ids).size < ids.size or ids.any(id => u32.of(id) is none) { return none }
+  if u32.of(found.lowest_free_id) is none { return none }
   prove every id: Int { ids.count_of(id) <= 1 }
   prove every id: Int {
     ids.count_of(id) == found.pairs().count(pair => pair.id == id)
@@ -83,7 +86,15 @@ pub fn Notice.file_name(self) -> Text { (@title(:english) else "Notice").first_c
 pub fn Notice.next_id(self) -> Int {
   claim @lines_with(result) == 0 and @lines_with(result + 1) == 0
 
-  (@pairs().map(pair => pair.id).max() else 0) + 1
+  max((@pairs().map(pair => pair.id).max() else 0) + 1, @lowest_free_id)
+}
+
+// A new line mustn't get a removed one's id, or a correction would take it for an edit of that.
+pub fn Notice.retire_ids_below(edit self, id: Int) {
+  claim @next_id() >= id
+  claim self == Notice { ..old self, lowest_free_id: @lowest_free_id }
+
+  if @next_id() < id { @lowest_free_id = id }
 }
 
 pub fn Notice.is_free_name(self, name: Str) -> Bool {

@@ -25,8 +25,14 @@ pub fn Shelf.change(edit self, id: Int, make_change: fn(edit Notice)) {
   claim @notices.size == (old @notices).size
   claim every at, filed in old @notices { filed.id == id or @notices[at] == filed }
 
+  // No id comes free again, even by Undo.
+  claim every at, filed in old @notices { @notices[at].notice.next_id() >= filed.notice.next_id() }
+
   position = @notices.find_where(filed => filed.id == id) else return
-  make_change(edit @notices[position].notice)
+  edit notice = @notices[position].notice
+  next_id = notice.next_id()
+  make_change(edit notice)
+  notice.retire_ids_below(next_id)
   @last_used = id
 }
 
