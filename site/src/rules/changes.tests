@@ -1,0 +1,184 @@
+import ./helpers { example, gate }
+import ./language { texts }
+import ./notice { Change }
+import ./shelf { Shelf }
+
+// These go through a shelf, as the page's do, so that no id is used twice.
+fn after(notice: Notice, changes: [Change]) -> Notice {
+  var shelf = Shelf(notice)
+  for change in changes { shelf.change(1, it => it.apply(change)) }
+  shelf.find(1).notice
+}
+
+fn writing(id: Int, english: Str, arabic: Str) -> List<Change> {
+  [:write(id, :english, english), :write(id, :arabic, arabic), :confirm(id, texts(english, arabic))]
+}
+
+// The ids of what's labelled, of the blocks that are given, and of the lines that no longer apply.
+fn outcome(was: Notice, changes: [Change]) -> (List<Int>, List<Int>, List<Int>)? {
+  found = try compare(was, after(was, changes))
+  (found.labelled, found.blocks.map(block => block.title.id), found.removed.map(pair => pair.id))
+}
+
+test "colour, numerals, an unused fact and words that are put back aren't changes" {
+  unused = Fact { kind: :date, names: texts("last day", "آخر يوم"), entry: "2027-03-10" }
+  changes: List<Change> = each(
+    [:set_ink(:red), :set_numerals(:western), :add_fact(unused)],
+    [:enter_fact("opens", "10:00"), :enter_fact("opens", "09:00")],
+    writing(4, " Tuesday 9 March 2027", "الثلاثاء ٩ آذار ٢٠٢٧") + [:set_numerals(:western)],
+    [:remove(11), :add_line(9)]
+      + writing(12, "ID for everyone over 18", "إثبات شخصية لكل من تجاوز ١٨ عامًا"),
+  )
+  expect outcome(example(), changes) is none
+    and not has_changed(example(), after(example(), changes))
+}
+
+test "an edit gives its block, in whichever language it's made, and removes nothing" {
+  expect outcome(example(), writing(gate, "Gate 6", "البوابة ٦")) == ([gate], [6], [])
+  expect outcome(example(), [:write(10, :arabic, "وثيقة التسجيل")]) == ([10], [9], [])
+  expect outcome(example(), [:enter_fact("opens", "10:00")]) == ([5], [3], [])
+}
+
+test "a line that takes a removed one's place is new" {
+  changes: List<Change> = [:remove(11), :add_line(9)] + writing(12, "Card", "بطاقة")
+  expect outcome(example(), changes) == ([12], [9], [11])
+}
+
+test "moving or removing lines labels their title, and moving a block gives them all" {
+  expect outcome(example(), [:move(5, 4)]) == ([3], [3], [])
+  expect outcome(example(), [:remove(10)]) == ([9], [9], [10])
+  expect outcome(example(), [:remove(6)]) == ([], [], [6, 7, 8])
+  expect outcome(example(), [:move(9, 6)]) == ([], [1, 3, 9, 6], [])
+}
+
+// The example, with more days: block 12 for a Wednesday afternoon, and 15 for Tuesday's.
+fn three_sessions() -> Notice {
+  after(
+    example(),
+    [:add_block(:schedule), :add_line(12), :add_block(:schedule), :add_line(15)]
+      + writing(13, "Wednesday", "الأربعاء")
+      + writing(14, "Afternoon", "بعد الظهر")
+      + writing(16, `{date}`, `{التاريخ}`)
+      + writing(17, "Afternoon", "عصرًا"),
+  )
+}
+
+test "a removed line is left out if its words are still a line in either language" {
+  expect outcome(three_sessions(), [:remove(12)]) == ([], [], [13])
+}
+
+test "if that would leave nothing to say that a block has gone, every block is given" {
+  expect outcome(three_sessions(), [:remove(15)]) == ([], [1, 3, 6, 9, 12], [])
+}
+
+test "a line is labelled though another block had its new words" {
+  expect outcome(three_sessions(), writing(13, `{date}`, `{التاريخ}`)) == ([13], [12], [])
+}
+
+// With so few words and places, lines often read alike and steps often meet.
+type Spot = u8 where it < 6
+type Saying = day | hour | shared
+
+type Step =
+  | new_block(is_checklist: Bool, Saying)
+  | new_line(Spot, Saying)
+  | reword(Spot, Saying, only_arabic: Bool)
+  | delete(Spot)
+  | move_last(Spot)
+  | set_time(is_late: Bool)
+  | set_numerals(Numerals)
+
+table said(saying: Saying) -> (Str, Str) {
+  :day    => ("Monday", "الاثنين")
+  :hour   => ("At 9:00 am", "في ٩:٠٠ صباحًا")
+  :shared => (`At {opens}`, `في {البداية}`)
+}
+
+fn changes_for(step: Step, notice: Notice) -> List<Change> {
+  ids = notice.pairs().map(pair => pair.id) + [0]
+  next = notice.next_id()
+  match step {
+    :new_block(is_checklist, saying) => [
+      :add_block(if is_checklist { :checklist } else { :schedule }),
+    ] + writing(next + 1, said(saying).0, said(saying).1)
+    :new_line(spot, saying) =>
+      [:add_line(ids[spot % ids.size])] + writing(next, said(saying).0, said(saying).1)
+    :reword(spot, saying, true) => [:write(ids[spot % ids.size], :arabic, said(saying).1)]
+    :reword(spot, saying, false) => writing(ids[spot % ids.size], said(saying).0, said(saying).1)
+    :delete(spot) => [:remove(ids[spot % ids.size])]
+    :move_last(spot) => [:move(ids[spot % ids.size], none)]
+    :set_time(is_late) => [:enter_fact("opens", if is_late { "10:00" } else { "09:00" })]
+    :set_numerals(numerals) => [:set_numerals(numerals)]
+  }
+}
+
+fn after_steps(start: Notice, steps: [Step]) -> Notice {
+  var notice = copy start
+  for step in steps { notice = after(notice, changes_for(step, notice)) }
+  notice
+}
+
+// The model fills in its one fact by hand.
+fn as_read(pair: Pair, notice: Notice, numerals: Numerals) -> (Text, Text) {
+  hour = if notice.facts[1].entry == "10:00" { "10:00" } else { "9:00" }
+  (
+    pair.text.english.replace(`{opens}`, "{hour} am"),
+    pair.text.arabic.replace(`{البداية}`, "{numerals.write(hour)} صباحًا"),
+  )
+}
+
+fn block_as_read(
+  block: Block,
+  notice: Notice,
+  numerals: Numerals,
+) -> (BlockKind, List<(Text, Text)>) {
+  (block.kind, block.pairs().map(pair => as_read(pair, notice, numerals)))
+}
+
+test "a reader of the earlier version is told of every change, and of nothing false" (
+  before: List<Step>,
+  since: List<Step>,
+) {
+  start = Notice { facts: example().facts }
+  was = after_steps(start, [:new_block(false, :shared), :new_block(true, :day)] + before)
+  now = after_steps(was, since)
+  known = was.blocks.map(block => block_as_read(block, was, was.numerals))
+  current = now.blocks.map(block => block_as_read(block, now, was.numerals))
+  expect has_changed(was, now) == (known != current)
+  expect (compare(was, now) is none) == (known == current)
+  found = compare(was, now) else return
+  expect not (found.blocks.is_empty() and found.removed.is_empty()) or now.blocks.is_empty()
+
+  // The blocks that are left out are ones that the reader has, in the same order.
+  expect found.blocks == now.blocks.filter(block => found.blocks.has(block))
+  var unread = known[..]
+  for at, block in now.blocks {
+    if found.blocks.has(block) { continue }
+    unread = unread[1 + (unread.find(current[at]) else panic("it's new or out of order"))..]
+  }
+
+  lines = current.flat_map(block => block.1)
+  expect found.removed == was.pairs().filter(pair => {
+    (english, arabic) = as_read(pair, was, was.numerals)
+    not now.pairs().any(it => it.id == pair.id)
+      and not lines.any(it => it.0 == english or it.1 == arabic)
+  })
+
+  for at, block in now.blocks {
+    labelled = block.pairs().filter(pair => found.labelled.has(pair.id))
+    if not labelled.is_empty() { expect found.blocks.has(block) }
+    place = was.blocks.find_where(it => it.title.id == block.title.id) else {
+      expect labelled == block.pairs() or (labelled == [] and known.has(current[at]))
+      continue
+    }
+
+    expect labelled.is_empty() == (known[place] == current[at])
+    for pair in block.pairs() {
+      words = as_read(pair, now, was.numerals)
+      if not known[place].1.has(words) { expect labelled.has(pair) }
+      is_untouched =
+        was.pairs().any(it => it.id == pair.id and as_read(it, was, was.numerals) == words)
+      if is_untouched and labelled.has(pair) { expect labelled == [block.title] }
+    }
+  }
+}
