@@ -98,6 +98,13 @@
   "site/src/phrases.Say.costly: Because of “{sign}”, each part holds less than half as much.": "بسبب «\u2068{sign}\u2069» يتسع كل جزء لأقل من نصف الأحرف.",
   "site/src/phrases.Say.costly_invisible: Because of an invisible character, each part holds less than half as much.": "بسبب رمز غير مرئي يتسع كل جزء لأقل من نصف الأحرف.",
   "site/src/phrases.Say.costly_phone: A phone number has no word on its line, so a mark keeps it in order. A word on that line would make the message cheaper.": "في أحد الأسطر رقم هاتف بلا أي كلمة، لذا أُضيفت علامة تحفظ ترتيبه. إضافة كلمة إلى ذلك السطر تقلّل كلفة الرسالة.",
+  "site/src/phrases.Say.post: Post version {n}": "نشر النسخة {n}",
+  "site/src/phrases.Say.posted: Version {n} is posted.": "نُشرت النسخة {n}.",
+  "site/src/phrases.Say.post_overtaken: Another tab has just posted or changed this.": "نُشر هذا الإعلان أو عُدّل للتو في تبويب آخر.",
+  "site/src/phrases.Say.post_unsaved: It couldn’t be saved, so it wasn’t posted.": "تعذّر الحفظ، فلم يُنشر الإعلان.",
+  "site/src/phrases.Say.needs_posting: Post it again to export": "انشره من جديد لتصديره",
+  "site/src/phrases.Say.changed_since: It has changed since version {n} was posted.": "تغيّر الإعلان بعد نشر النسخة {n}.",
+  "site/src/phrases.Say.unchanged_since: It reads as version {n}, which is posted.": "يطابق النسخة {n} المنشورة.",
   "deps/extra/sortable/sortable.Say.sortable_handle: Move {row}": "نقل {row}",
   "deps/extra/sortable/sortable.Say.sortable_lifted: Picked up {row}, {at} of {count} in {list}. The arrow keys move it, Space drops it, and Escape cancels.": "تم التقاط {row}، في الموضع {at} من {count} في {list}. الأسهم للتحريك، والمسافة للإفلات، وEscape للإلغاء.",
   "deps/extra/sortable/sortable.Say.sortable_moved: {row} is {at} of {count} in {list}.": "{row} في الموضع {at} من {count} في {list}.",

@@ -6,6 +6,7 @@ import extra/undo { History }
 import ./rules/notice { Change, Notice }
 import ./rules/shelf { Filed, Shelf }
 import ./rules/starters
+import ./rules/versions { Edition }
 
 var first_visit = Shelf(starters.example_in_progress(today()))
 
@@ -22,6 +23,8 @@ var last_saved: Filed? = none
 pub live notices = @store.value.notices
 pub live open = @store.value.find(@open_id)
 pub live notice = @open.notice
+pub live versions = @open.versions
+pub live edition = Edition(@notice, @versions)
 pub live is_unreadable = @store.is_unreadable
 pub live can_undo = @history.can_undo()
 pub live can_redo = @history.can_redo()
@@ -50,6 +53,29 @@ fn is_same_field(a: Change, b: Change) -> Bool {
     (:enter_fact(name, _), :enter_fact(next_name, _)) => name == next_name
     else => false
   }
+}
+
+pub type Posting = posted | overtaken | unsaved
+
+pub fn post() -> Posting {
+  (id, seen) = (@open.id, copy @notice)
+  now = Clock.now()
+  local = now + (locale.utc_offset(now) else panic("the device has a time zone"))
+  catch_up()
+  before = copy @store.value
+  if not @store.change(saved => saved.post(id, seen, time.date(local), time.time_of_day(local))) {
+    return :overtaken
+  }
+
+  // A reload would forget a version that wasn't saved, and its number would go on other words.
+  if @store.has_failed {
+    @store.set(before)
+    return :unsaved
+  }
+
+  // Typing on in the same field is a new step, so that Undo comes back to what was posted.
+  @last_change = none
+  :posted
 }
 
 pub fn step_back() {
@@ -95,7 +121,7 @@ fn follow_other_tab() {
   @open_id = @open.id
 
   // If it has changed this notice, an Undo here would erase its work.
-  if @open != @last_saved { forget_history() }
+  if @open.id != @last_saved?.id or @notice != @last_saved?.notice { forget_history() }
 }
 
 fn forget_history() {

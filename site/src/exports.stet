@@ -1,4 +1,4 @@
-// The ways in which a notice leaves the page. Each final export asks for itself whether it's ready.
+// The ways in which a notice leaves the page. Each final export asks for itself whether it may go.
 import browser
 import json
 import widgets/toasts
@@ -10,17 +10,18 @@ import ./rules/message
 import ./rules/notice { Notice }
 import ./rules/poster { Poster }
 import ./rules/review
+import ./rules/versions { Edition }
 
 pub fn print_poster() {
-  claim before Window.print() { is_final(press.sheet, desk.notice) }
-  claim if old is_final(press.sheet, desk.notice) { Window.print called }
+  claim before Window.print() { is_final(press.sheet, desk.edition) }
+  claim if old is_final(press.sheet, desk.edition) { Window.print called }
 
   if final_sheet() is not none { Window.print() }
 }
 
 // Makes a picture of the poster, to send by WhatsApp or the like.
 pub fn download_picture() {
-  claim before press.address_of_drawing() { is_final(press.sheet, desk.notice) }
+  claim before press.address_of_drawing() { is_final(press.sheet, desk.edition) }
   claim before Files.download(_) { press.address_of_drawing called }
 
   sheet = final_sheet() else return
@@ -28,42 +29,51 @@ pub fn download_picture() {
   // The drawing is taken before the first wait, so that an edit made meanwhile can't get into it.
   drawing = press.address_of_drawing()
   if (await press.photograph(drawing, sheet.height) catch _ { none }) is some(picture) {
-    Files.download(File([picture], "{sheet.notice.file_name()}.png", type: "image/png"))
+    Files.download(File([picture], "{sheet.edition.notice.file_name()}.png", type: "image/png"))
   } else {
     toasts.show(say(:picture_failed), kind: :error)
   }
 }
 
-spec fn is_final(drawn: Poster?, notice: Notice) -> Bool {
-  review.is_ready(notice) and drawn is some(sheet) and sheet.notice == notice and not sheet.is_draft
+spec fn is_final(drawn: Poster?, edition: Edition) -> Bool {
+  may_go(edition) and drawn is some(sheet) and sheet.edition == edition and not sheet.is_draft
+}
+
+// It's ready, and is either its latest version or has never been posted.
+spec fn may_go(edition: Edition) -> Bool {
+  review.is_ready(edition.notice) and (edition.is_posted or edition.version_count == 0)
 }
 
 // Print and the picture take the sheet as it's drawn, which is only laid out after each change.
 fn final_sheet() -> Poster? {
   sheet = try press.sheet
-  is_current = sheet.notice == desk.notice and not sheet.is_draft
-  if is_current and review.is_ready(desk.notice) { sheet } else { none }
+  is_current = sheet.edition == desk.edition and not sheet.is_draft
+  if is_current and desk.edition.is_final { sheet } else { none }
 }
 
 pub fn copy_message(language: Language) {
   claim before Clipboard.write(text) {
-    review.is_ready(old desk.notice) and text == message.compose(old desk.notice, language)
+    may_go(old desk.edition) and text == message.compose(old desk.edition.notice, language)
   }
 
-  if not review.is_ready(desk.notice) { return }
-  if await Clipboard.write(message.compose(desk.notice, language)) {
+  if not desk.edition.is_final { return }
+  if await Clipboard.write(message.compose(desk.edition.notice, language)) {
     toasts.show(say(:copied(language_name(language))), kind: :success)
   } else {
     toasts.show(say(:copy_failed), kind: :error)
   }
 }
 
-pub fn message_link(notice: Notice, language: Language) -> Href? {
+pub fn message_link(edition: Edition, language: Language) -> Href? {
   claim if result is some(link) {
-    review.is_ready(notice) and link == Href.sms("", body: message.compose(notice, language))
+    may_go(edition) and link == Href.sms("", body: message.compose(edition.notice, language))
   }
 
-  if review.is_ready(notice) { Href.sms("", body: message.compose(notice, language)) } else { none }
+  if edition.is_final {
+    Href.sms("", body: message.compose(edition.notice, language))
+  } else {
+    none
+  }
 }
 
 // A draft is for a colleague to work on, so it needn't be ready. What's stale in it stays stale.

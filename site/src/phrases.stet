@@ -115,6 +115,15 @@ pub table Say                          | text: Literal? {
   costly(sign: Text)                   | `Because of “{sign}”, each part holds less than half as much.`
   costly_invisible                     | `Because of an invisible character, each part holds less than half as much.`
   costly_phone                         | `A phone number has no word on its line, so a mark keeps it in order. A word on that line would make the message cheaper.`
+
+  // Versions and corrections.
+  post(n: Int)                         | `Post version {n}`
+  posted(n: Int)                       | `Version {n} is posted.`
+  post_overtaken                       | `Another tab has just posted or changed this.`
+  post_unsaved                         | `It couldn’t be saved, so it wasn’t posted.`
+  needs_posting                        | `Post it again to export`
+  changed_since(n: Int)                | `It has changed since version {n} was posted.`
+  unchanged_since(n: Int)              | `It reads as version {n}, which is posted.`
 }
 
 pub Say is translated

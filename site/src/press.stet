@@ -9,10 +9,10 @@ pub const fonts: Literal = "'Segoe UI', 'Noto Sans', 'Noto Sans Arabic', Arial, 
 pub var sheet: Poster? = none
 
 task follow_the_notice {
-  restart on desk.notice
+  restart on desk.edition
 
   pen = OffscreenCanvas(1, 1).get_context("2d") else panic("a new canvas has a 2D context")
-  @sheet = lay_out(desk.notice, word => width_of(word, pen))
+  @sheet = lay_out(desk.edition, word => width_of(word, pen))
 }
 
 fn width_of(word: Word, pen: OffscreenCanvasRenderingContext2D) -> Int {

@@ -15,6 +15,39 @@ pub fn open_ready() -> BrowserTab {
   tab
 }
 
+// The clock for the tests of versions, which starts at 09:00 UTC on 8 January 2027.
+pub const january_8 = 1_799_398_800_000
+
+// Opens the example, gives it a date of 12 January and gate 4 in Arabic too, and posts it.
+pub fn open_posted() -> BrowserTab {
+  tab = open_tab("/")
+  tab.type("Value of date", "2027-01-12")
+  tab.type(arabic_gate, "المركز المجتمعي في المفرق، البوابة ٤")
+  tab.click("Confirm: Address line 1")
+  post(tab, 1)
+  tab
+}
+
+pub fn post(tab: BrowserTab, number: Int) {
+  tab.click("Post version {number}")
+  expect tab.is_disabled("Post version {number + 1}")
+}
+
+// Whether the exports are on. They have to be all on or all off.
+pub fn can_export(tab: BrowserTab) -> Bool {
+  tab.click("Text messages")
+  var are_on = ["Copy: English", "Copy: Arabic"].map(button => tab.is_enabled(button))
+  are_on.push(tab.count("Open in Messages") > 0)
+  tab.click("Poster")
+  are_on += [
+    tab.is_enabled("Print or save as PDF"),
+    tab.is_enabled("Download picture"),
+    not is_draft(tab),
+  ]
+  expect are_on.all(it => it == are_on[0])
+  are_on[0]
+}
+
 pub fn rewrite_gate(tab: BrowserTab, english: Str, arabic: Str) {
   tab.type(english_gate, english)
   tab.type(arabic_gate, arabic)

@@ -5,6 +5,7 @@ import ./lines { Line, Setting, Word, break_lines, is_unbroken, on_one_line, tex
 import ./notice { Block, BlockKind, Notice }
 import ./pair { Pair }
 import ./review
+import ./versions { Edition }
 import ./wording
 
 pub const sheet_width = 2100
@@ -55,10 +56,10 @@ pub fn Row.height(self) -> Int {
 // A row has just one top, which is how partners stay level.
 pub data Placed { row: Row, top: Int }
 
-// Only `lay_out` makes one, so it always shows its `notice`. `height` is more than a sheet's only
+// Only `lay_out` makes one, so it always shows its `edition`. `height` is more than a sheet's only
 // if the smallest type doesn't fit.
 pub type Poster {
-  pub readonly notice: Notice,
+  pub readonly edition: Edition,
   pub readonly rows: List<Placed>,
   pub readonly height: Int,
   pub readonly is_draft: Bool,
@@ -103,12 +104,16 @@ pub proof fn columns_mirror(inset: u16, width: u16) {
 }
 
 // Uses the largest type that fits the sheet.
-pub fn lay_out(notice: Notice, measure: fn(Word) -> Int) -> Poster {
-  claim result.notice == notice
-  claim result.is_draft == not review.is_ready(notice)
+pub fn lay_out(edition: Edition, measure: fn(Word) -> Int) -> Poster {
+  claim result.edition == edition
+  claim result.is_draft == not edition.is_final
 
   // Every line has one row, in order, which holds both of its languages and nothing else.
-  claim are_rows_of(result.rows.map(placed => placed.row), notice.in_order(), notice)
+  claim are_rows_of(
+    result.rows.map(placed => placed.row),
+    edition.notice.in_order(),
+    edition.notice,
+  )
 
   // However much longer one language runs, the next row begins below both, and none leaves the
   // sheet.
@@ -119,6 +124,7 @@ pub fn lay_out(notice: Notice, measure: fn(Word) -> Int) -> Poster {
     }
   }
 
+  notice = edition.notice
   var rows = set_rows(notice, scales[0], measure)
   for scale in scales[1..] {
     invariant are_rows_of(rows, notice.in_order(), notice)
@@ -129,10 +135,10 @@ pub fn lay_out(notice: Notice, measure: fn(Word) -> Int) -> Poster {
 
   spread(edit rows)
   Poster {
-    notice,
+    edition,
     rows: stack(rows),
     height: max(height_of(rows), sheet_height),
-    is_draft: not review.is_ready(notice),
+    is_draft: not edition.is_final,
   }
 }
 

@@ -1,9 +1,13 @@
 // All the notices that an office has on this device.
 import json { Json }
+import time { Date, TimeOfDay }
 import ./notice { Notice }
+import ./review
 import ./starters
+import ./versions { Version, is_posted }
 
-pub data Filed { key id: Int, notice: Notice }
+// The versions are kept beside the notice, where Undo and a copy don't reach.
+pub data Filed { key id: Int, notice: Notice, versions: List<Version> = [] }
 
 pub type Shelf { pub readonly notices: List<Filed>, pub last_used: Int, next_id: Int }
   // There's always a notice to show.
@@ -43,6 +47,18 @@ pub fn Shelf.add(edit self, take notice: Notice) -> Int {
   @notices.push(Filed { id: @next_id, notice })
   @next_id += 1
   @next_id - 1
+}
+
+// `seen` is the notice that the person read, which another tab may have changed or posted since.
+pub fn Shelf.post(edit self, id: Int, seen: Notice, date: Date, time: TimeOfDay) -> Bool {
+  position = @notices.find_where(filed => filed.id == id) else return false
+  edit filed = @notices[position]
+  if filed.notice != seen or not review.is_ready(seen) or is_posted(seen, filed.versions) {
+    return false
+  }
+
+  filed.versions.push(Version(seen, date, time, id))
+  true
 }
 
 // The last notice makes way for a blank one.

@@ -8,8 +8,8 @@ import ../desk
 import ../exports
 import ../phrases { page_language, say }
 import ../rules/notice { Notice }
-import ../rules/review
 import ../rules/starters
+import ../rules/versions
 
 pub view NoticesMenu() {
   <menus.Menu class="ghost current" aria-label={say(:notices)}>
@@ -20,7 +20,9 @@ pub view NoticesMenu() {
       <menus.RadioItem checked={filed.id == desk.open.id} on.click={desk.switch_to(filed.id)}>
         <span class="title">{title_of(filed.notice)}</span>
         if date_of(filed.notice) is some(date) { <small class="muted">{date}</small> }
-        if not review.is_ready(filed.notice) { <span class="badge warning">{say(:draft)}</span> }
+        if not versions.is_final(filed.notice, filed.versions) {
+          <span class="badge warning">{say(:draft)}</span>
+        }
       </menus.RadioItem>
     }
     <hr/>

@@ -13,6 +13,7 @@
 .readiness.ready { color: light-dark(#17663a, #86d9a6); background: light-dark(#e9f7ee, #16291d) }
 .readiness p { display: grid; flex: 1 }
 .readiness small { color: var(--stale) }
+.readiness .version { color: inherit }
 
 header {
   display: flex;

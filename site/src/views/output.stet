@@ -14,10 +14,11 @@ import ../rules/wording { mention_of }
 import ./appearance { Appearance }
 import ./pair_editor { focus_on }
 import ./poster_view { PosterView }
+import ./posting { PostingBar }
 
 type Preview = poster | text_messages
 
-live is_ready = review.is_ready(desk.notice)
+live is_final = desk.edition.is_final
 
 pub view Output() {
   var preview = Preview.poster
@@ -46,21 +47,37 @@ pub view Output() {
         }
       }
     </tabs.Panel>
+    <PostingBar/>
   </aside>
 }
 
 view Readiness() {
+  live is_ready = review.is_ready(desk.notice)
+  live latest = desk.versions.size
   live unfinished = review.unfinished(desk.notice)
   live flagged = desk.notice.pairs().filter(pair => review.has_doubts(pair, desk.notice.facts))
   live for_numbers = @flagged.count(pair => review.number_mismatch(pair.text) is not none)
   live for_facts = @flagged.count(pair => review.are_facts_reordered(pair.text, desk.notice.facts))
 
-  <div class="readiness" class.ready={@is_ready}>
-    <Icon name={if @is_ready { icons.circle_check } else { icons.lock }}/>
+  <div class="readiness" class.ready={@is_final}>
+    <Icon name={if @is_final { icons.circle_check } else { icons.lock }}/>
     <p role="status">
       <b>
-        {say(if @is_ready { :ready } else { :blocked(@unfinished.size) })}
+        {say(
+          if @is_final {
+            :ready
+          } else if @is_ready {
+            :needs_posting
+          } else {
+            :blocked(@unfinished.size)
+          }
+        )}
       </b>
+      if desk.edition.is_posted {
+        <small class="version">{say(:unchanged_since(@latest))}</small>
+      } else if @latest > 0 {
+        <small>{say(:changed_since(@latest))}</small>
+      }
       if @is_ready and @for_numbers > 0 { <small>{say(:flagged(@for_numbers))}</small> }
       if @is_ready and @for_facts > 0 { <small>{say(:flagged_facts(@for_facts))}</small> }
       for fact in review.miscounted_phones(desk.notice) key fact.names.english {
@@ -94,10 +111,10 @@ view PosterPreview() {
     </p>
   }
   <div class="actions">
-    <button class="primary" disabled={not @is_ready} on.click={exports.print_poster()}>
+    <button class="primary" disabled={not @is_final} on.click={exports.print_poster()}>
       <Icon name={icons.printer}/>{say(:print)}
     </button>
-    <button disabled={not @is_ready} on.click={await exports.download_picture()}>
+    <button disabled={not @is_final} on.click={await exports.download_picture()}>
       <Icon name={icons.image_down}/>{say(:picture)}
     </button>
   </div>
@@ -109,8 +126,8 @@ view Message(language: Language) {
   live name = language_name(language)
 
   <section class="message" id="message-{language.name}" aria-label={@name}>
-    <div class="bubble" class.draft={not @is_ready}>
-      if not @is_ready { <b>{say(:draft_message)}</b> }
+    <div class="bubble" class.draft={not @is_final}>
+      if not @is_final { <b>{say(:draft_message)}</b> }
       <p lang={language.code} dir={language.direction}>{@text}</p>
     </div>
     <div class="actions">
@@ -118,13 +135,13 @@ view Message(language: Language) {
         {say(:sms_cost(@cost.characters, @cost.parts))}
         if language == :english and @cost.outside_gsm is some(culprit) { ". {explain(culprit)}" }
       </small>
-      if exports.message_link(desk.notice, language) is some(link) {
+      if exports.message_link(desk.edition, language) is some(link) {
         <a class="button small" href={link}>{say(:send)}</a>
       }
       <button
         class="primary small"
         aria-label={say(:labeled(say(:copy_text), @name))}
-        disabled={not @is_ready}
+        disabled={not @is_final}
         on.click={await exports.copy_message(language)}
       >
         <Icon name={icons.copy_icon}/>{say(:copy_text)}

@@ -27,7 +27,7 @@ pub view PosterView(sheet: Poster, ...svg) {
     height={sheet.height}
     font-family={press.fonts}
     text-rendering="geometricPrecision"
-    color={color_of(sheet.notice.ink)}
+    color={color_of(sheet.edition.notice.ink)}
     ...
   >
     <rect width={sheet_width} height={sheet.height} fill="white"/>

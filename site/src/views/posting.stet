@@ -1,0 +1,28 @@
+// Posts the open notice as its next version.
+import icons { Icon }
+import widgets/toasts
+import ../desk
+import ../phrases { say }
+import ../rules/review
+
+pub view PostingBar() {
+  live can_post = review.is_ready(desk.notice) and not desk.edition.is_posted
+
+  <div class="posting">
+    <button
+      class.primary={not desk.edition.is_final and @can_post}
+      disabled={not @can_post}
+      on.click={post_and_report()}
+    >
+      <Icon name={icons.stamp}/>{say(:post(desk.versions.size + 1))}
+    </button>
+  </div>
+}
+
+fn post_and_report() {
+  match desk.post() {
+    :posted => toasts.show(say(:posted(desk.versions.size)), kind: :success)
+    :overtaken => toasts.show(say(:post_overtaken), kind: :warning)
+    :unsaved => toasts.show(say(:post_unsaved), kind: :error)
+  }
+}
