@@ -6,7 +6,7 @@ import extra/undo { History }
 import ./rules/notice { Change, Notice }
 import ./rules/shelf { Filed, Shelf }
 import ./rules/starters
-import ./rules/versions { Edition }
+import ./rules/versions { Edition, Version }
 
 var first_visit = Shelf(starters.example_in_progress(today()))
 
@@ -104,6 +104,10 @@ pub fn switch_to(id: Int) {
 }
 
 pub fn start(added: Notice) { switch_to(@store.change(saved => saved.add(added))) }
+
+pub fn start_draft(added: Notice, its_versions: List<Version>) {
+  switch_to(@store.change(saved => saved.add_draft(added, its_versions)))
+}
 
 pub fn delete(id: Int) {
   @store.change(saved => saved.delete(id))

@@ -1,16 +1,16 @@
 // The ways in which a notice leaves the page. Each final export asks for itself whether it may go.
 import browser
-import json
 import widgets/toasts
 import ./desk
 import ./phrases { language_name, say }
 import ./press
+import ./rules/draft
 import ./rules/language { Language }
 import ./rules/message
 import ./rules/notice { Notice }
 import ./rules/poster { Poster }
 import ./rules/review
-import ./rules/versions { Edition }
+import ./rules/versions { Edition, Version }
 
 pub fn print_poster() {
   claim before Window.print() { is_final(press.sheet, desk.edition) }
@@ -77,6 +77,6 @@ pub fn message_link(edition: Edition, language: Language) -> Href? {
 }
 
 // A draft is for a colleague to work on, so it needn't be ready. What's stale in it stays stale.
-pub fn download_draft(notice: Notice) {
-  Files.download(File([json.encode(notice)], "{notice.file_name()}.json", type: "application/json"))
+pub fn download_draft(notice: Notice, versions: [Version]) {
+  Files.download(File([draft.to_file(notice, versions)], "{notice.file_name()}.json", type: "application/json"))
 }

@@ -47,24 +47,21 @@ pub type Change =
   | set_numerals(Numerals)
   | set_ink(Ink)
 
-// Reads a draft's file, and returns none if it isn't one that the page could have written.
-pub fn Notice.from_file(text: Str) -> Notice? {
-  claim if result is some(notice) {
-    every id: Int { notice.lines_with(id) <= 1 }
+// Whether the page could have written it, which one from a file may not be.
+pub fn Notice.is_well_formed(self) -> Bool {
+  claim if result {
+    every id: Int { @lines_with(id) <= 1 }
   }
 
-  found = try json.try_decode<Notice>(text)
-  ids = found.pairs().map(pair => pair.id)
-  if Set.of(ids).size < ids.size or ids.any(id => u32.of(id) is none) { return none }
-  if u32.of(found.lowest_free_id) is none { return none }
+  ids = @pairs().map(pair => pair.id)
+  if Set.of(ids).size < ids.size or ids.any(id => u32.of(id) is none) { return false }
+  if u32.of(@lowest_free_id) is none { return false }
   prove every id: Int { ids.count_of(id) <= 1 }
-  prove every id: Int {
-    ids.count_of(id) == found.pairs().count(pair => pair.id == id)
-  }
+  prove every id: Int { ids.count_of(id) == @pairs().count(pair => pair.id == id) }
 
-  var rebuilt = Notice { ..found, facts: [] }
-  for fact in found.facts { rebuilt.apply(:add_fact(fact)) }
-  if rebuilt == found { found } else { none }
+  var rebuilt = Notice { ..self, facts: [] }
+  for fact in @facts { rebuilt.apply(:add_fact(fact)) }
+  rebuilt == self
 }
 
 pub fn Notice.pairs(self) -> List<Pair> {

@@ -1,3 +1,5 @@
+import ./draft { from_file }
+
 // Has the blocks 1, 3 and 5. The last has the lines 6 and 7.
 fn outline() -> Notice {
   var notice = Notice { facts: [] }
@@ -67,13 +69,12 @@ test "ids stay unique, and nothing but a confirmation changes what's confirmed" 
 test "a notice reads back from its file" (changes: List<Change>) {
   var notice = outline()
   for change in changes { notice.apply(change) }
-  expect Notice.from_file(json.encode(notice)) == notice
+  expect from_file(draft.to_file(notice, [])) == (notice, [])
 }
 
 test "another program's file is refused, and so is one with a repeated line or fact" {
   date = date_named("date", "التاريخ")
-  expect Notice.from_file(each("", `{"name": "budget"}`)) is none
-  expect Notice.from_file(json.encode(Notice { facts: [date, date] })) is none
-  expect Notice.from_file(json.encode(outline()).replace(`"id":2`, each(`"id":1`, `"id":-1`)))
-    is none
+  expect from_file(each("", `{"name": "budget"}`)) is none
+  expect from_file(json.encode(Notice { facts: [date, date] })) is none
+  expect from_file(json.encode(outline()).replace(`"id":2`, each(`"id":1`, `"id":-1`))) is none
 }

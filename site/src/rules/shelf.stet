@@ -52,13 +52,39 @@ pub fn Shelf.add(edit self, take notice: Notice) -> Int {
 // `seen` is the notice that the person read, which another tab may have changed or posted since.
 pub fn Shelf.post(edit self, id: Int, seen: Notice, date: Date, time: TimeOfDay) -> Bool {
   position = @notices.find_where(filed => filed.id == id) else return false
-  edit filed = @notices[position]
+  filed = @notices[position]
   if filed.notice != seen or not review.is_ready(seen) or is_posted(seen, filed.versions) {
     return false
   }
 
-  filed.versions.push(Version(seen, date, time, id))
+  @give_versions(position, filed.versions + [Version(seen, date, time, id)])
   true
+}
+
+// A draft may be older than the notice here that it was saved from, and then gets its later
+// versions.
+pub fn Shelf.add_draft(edit self, take notice: Notice, versions: [Version]) -> Int {
+  further = @notices.find_last_where(filed => leads_to(versions, filed.versions))
+  known: List<Version> = if further is some(at) { copy @notices[at].versions } else { versions }
+  id = @add(notice)
+  @give_versions(@notices.size - 1, known)
+  id
+}
+
+// A draft that's opened beside its original is the same notice to readers. So each gets the other's
+// versions, or they could both post the next number.
+fn Shelf.give_versions(edit self, position: Int, versions: [Version]) {
+  next_id = versions.map(version => version.notice.next_id()).max() else return
+  for at, edit filed in @notices {
+    if at == position or leads_to(filed.versions, versions) {
+      filed.versions = versions
+      filed.notice.retire_ids_below(next_id)
+    }
+  }
+}
+
+fn leads_to(earlier: [Version], later: [Version]) -> Bool {
+  0 < earlier.size < later.size and later[..earlier.size] == earlier
 }
 
 // The last notice makes way for a blank one.

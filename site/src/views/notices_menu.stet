@@ -7,6 +7,7 @@ import widgets/toasts
 import ../desk
 import ../exports
 import ../phrases { page_language, say }
+import ../rules/draft
 import ../rules/notice { Notice }
 import ../rules/starters
 import ../rules/versions
@@ -32,7 +33,7 @@ pub view NoticesMenu() {
     <menus.MenuItem on.click={duplicate()}>
       <Icon name={icons.copy_icon}/>{say(:duplicate)}
     </menus.MenuItem>
-    <menus.MenuItem on.click={exports.download_draft(desk.notice)}>
+    <menus.MenuItem on.click={exports.download_draft(desk.notice, desk.versions)}>
       <Icon name={icons.download}/>{say(:save_draft)}
     </menus.MenuItem>
     <menus.MenuItem on.click={ask_to_delete()}>
@@ -81,8 +82,8 @@ action ask_to_delete() {
 action open_draft(file: File) {
   queue if running
 
-  if await Files.read_text(file) is some(text) and Notice.from_file(text) is some(notice) {
-    desk.start(notice)
+  if await Files.read_text(file) is some(text) and draft.from_file(text) is some((notice, posted)) {
+    desk.start_draft(notice, posted)
   } else {
     toasts.show(say(:not_a_draft), kind: :error)
   }

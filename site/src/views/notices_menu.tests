@@ -1,5 +1,5 @@
 import test_tabs { BrowserTab, css, open_tab, wait }
-import ../steps { arabic_gate, english_gate, is_draft, open_ready }
+import ../steps { arabic_gate, can_export, english_gate, is_draft, open_posted, open_ready, post }
 
 with test_tabs
 
@@ -83,4 +83,18 @@ test "a file that isn't a draft changes nothing" {
   tab = open_ready()
   open_file(tab, `{"budget": 5}`)
   expect tab.has_text(css(".toast"), "isn’t a draft") and tab.value(english_gate) == "Gate 4"
+}
+
+test "versions travel in a draft's file, and a copy starts with none" {
+  tab = open_posted()
+  tab.type("Value of opens", "10:00")
+  post(tab, 2)
+  choose(tab, "Save draft to a file")
+  colleague = open_tab("/", browser: "translator")
+  open_file(colleague, tab.downloads()[0].body)
+  expect colleague.is_disabled("Post version 3") and can_export(colleague)
+
+  tab.type("Value of opens", "11:00")
+  choose(tab, "Make a copy")
+  expect tab.is_enabled("Post version 1") and can_export(tab)
 }
