@@ -78,8 +78,10 @@ h1, h2, h3, p { margin-block: 0 }
 @media (width < 60rem) {
   .app > main { grid-template-columns: minmax(0, 1fr) }
   .output { position: static; height: auto }
+}
 
-  /* In one column the exports can scroll anywhere but over the bar, so toasts pile up there. */
+/* In one column the exports can scroll anywhere but over the bar, so toasts pile up there. */
+@media screen and (width < 60rem) {
   .toasts, .toasts:dir(rtl) { --toasts-inset: 0 0 auto 0; display: grid; margin-inline: auto }
   .toast { grid-area: 1 / 1 }
   .toast:first-child { z-index: 1 }

@@ -105,6 +105,8 @@
   "site/src/phrases.Say.needs_posting: Post it again to export": "انشره من جديد لتصديره",
   "site/src/phrases.Say.changed_since: It has changed since version {n} was posted.": "تغيّر الإعلان بعد نشر النسخة {n}.",
   "site/src/phrases.Say.unchanged_since: It reads as version {n}, which is posted.": "يطابق النسخة {n} المنشورة.",
+  "site/src/phrases.Say.changes_since: Changes since": "التغييرات منذ",
+  "site/src/phrases.Say.version: Version {n}": "النسخة {n}",
   "deps/extra/sortable/sortable.Say.sortable_handle: Move {row}": "نقل {row}",
   "deps/extra/sortable/sortable.Say.sortable_lifted: Picked up {row}, {at} of {count} in {list}. The arrow keys move it, Space drops it, and Escape cancels.": "تم التقاط {row}، في الموضع {at} من {count} في {list}. الأسهم للتحريك، والمسافة للإفلات، وEscape للإلغاء.",
   "deps/extra/sortable/sortable.Say.sortable_moved: {row} is {at} of {count} in {list}.": "{row} في الموضع {at} من {count} في {list}.",

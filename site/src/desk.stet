@@ -20,11 +20,22 @@ var last_change: Change? = none
 // The open notice as this tab last saved it, which is what the history leads back from.
 var last_saved: Filed? = none
 
+// The version that was chosen to compare with, which lapses when any tab posts another.
+data Choice { id: Int, version_count: Int, number: Int }
+
+var choice: Choice? = none
+
+live chosen = if @choice is some(it) and it.id == @open.id and it.version_count == @versions.size {
+  it.number
+} else {
+  none
+}
+
 pub live notices = @store.value.notices
 pub live open = @store.value.find(@open_id)
 pub live notice = @open.notice
 pub live versions = @open.versions
-pub live edition = Edition(@notice, @versions)
+pub live edition = Edition(@notice, @versions, chosen: @chosen)
 pub live is_unreadable = @store.is_unreadable
 pub live can_undo = @history.can_undo()
 pub live can_redo = @history.can_redo()
@@ -78,6 +89,10 @@ pub fn post() -> Posting {
   :posted
 }
 
+pub fn compare_with(number: Int) {
+  @choice = Choice { id: @open.id, version_count: @versions.size, number }
+}
+
 pub fn step_back() {
   catch_up()
   var version = copy @notice
@@ -99,6 +114,7 @@ fn restore(version: Notice) {
 
 pub fn switch_to(id: Int) {
   @open_id = id
+  @choice = none
   @store.change(saved => saved.last_used = id)
   forget_history()
 }

@@ -41,7 +41,7 @@ spec fn is_final(drawn: Poster?, edition: Edition) -> Bool {
 
 // It's ready, and is either its latest version or has never been posted.
 spec fn may_go(edition: Edition) -> Bool {
-  review.is_ready(edition.notice) and (edition.is_posted or edition.version_count == 0)
+  review.is_ready(edition.notice) and (edition.is_posted() or edition.version_count == 0)
 }
 
 // Print and the picture take the sheet as it's drawn, which is only laid out after each change.
@@ -78,5 +78,7 @@ pub fn message_link(edition: Edition, language: Language) -> Href? {
 
 // A draft is for a colleague to work on, so it needn't be ready. What's stale in it stays stale.
 pub fn download_draft(notice: Notice, versions: [Version]) {
-  Files.download(File([draft.to_file(notice, versions)], "{notice.file_name()}.json", type: "application/json"))
+  Files.download(
+    File([draft.to_file(notice, versions)], "{notice.file_name()}.json", type: "application/json")
+  )
 }

@@ -139,6 +139,15 @@ test "the browser's own Print gets only the poster, which is stamped until it's 
   expect tab.has_text(css("#printout"), "Gate 4") and not tab.is_visible(css("#printout .stamp"))
 }
 
+test "a toast isn't printed, on paper that's as narrow as A4" {
+  tab = open_ready()
+  tab.click("Post version 1")
+  tab.resize(794, 1123)
+  expect tab.is_visible(css(".toast"))
+  tab.set_printing(true)
+  expect not tab.is_visible(css(".toast"))
+}
+
 test "the picture is a PNG in the shape of an A4 sheet" {
   tab = open_ready()
   tab.click("Download picture")
@@ -207,4 +216,17 @@ test "a change shows in the picture just where it was made, with a phone's group
   changed = downloaded_picture(tab).changes_from(first)
   [_, code, _, ending] = areas_of(tab, "[data-line='7'] .arabic tspan") else panic("four words")
   expect is_inside(changed, ending) and code.right < ending.left
+}
+
+test "the picture has the foot, and a label in each column, in black on white" {
+  set_time_limit(120s)
+  tab = steps.open_posted()
+  rewrite_gate(tab, "Gate 6", "البوابة ٦")
+  steps.post(tab, 2)
+  picture = downloaded_picture(tab)
+  (labels, foot) = (areas_of(tab, ".label text"), areas_of(tab, ".foot"))
+  expect labels.size == 2 and foot.size == 4
+  for area in labels + foot {
+    expect [black, white].all(color => picture.count_in(area, it => it == color) > 200)
+  }
 }

@@ -124,6 +124,8 @@ pub table Say                          | text: Literal? {
   needs_posting                        | `Post it again to export`
   changed_since(n: Int)                | `It has changed since version {n} was posted.`
   unchanged_since(n: Int)              | `It reads as version {n}, which is posted.`
+  changes_since                        | `Changes since`
+  version(n: Int)                      | `Version {n}`
 }
 
 pub Say is translated

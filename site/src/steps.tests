@@ -58,6 +58,18 @@ pub fn flags(tab: BrowserTab, id: Int) -> List<Text> {
   tab.texts(css("#flags-{id} :is(.flag, .question p)"))
 }
 
+// The ids of the lines that are labelled, which has to be in both columns.
+pub fn labelled(tab: BrowserTab, drawing: Str = "#poster") -> List<Int> {
+  ids = List.filled_by(15, id => id).filter(id => {
+    labels = tab.texts(css("{drawing} [data-line='{id}'] .label"))
+    expect labels == [] or labels == ["Changed", "تغيير"]
+    labels != []
+  })
+
+  expect tab.count(css("{drawing} .label")) == 2 * ids.size
+  ids
+}
+
 pub fn status(tab: BrowserTab) -> List<Text> { tab.texts(css(".readiness p > *")) }
 
 pub fn is_draft(tab: BrowserTab) -> Bool { tab.is_visible(css("#poster .stamp")) }

@@ -16,11 +16,16 @@ pub fn to_file(notice: Notice, versions: [Version]) -> Text {
 // Returns none if it isn't a file that the page could have written.
 pub fn from_file(text: Str) -> (Notice, List<Version>)? {
   claim if result is some((notice, versions)) {
-    notice.is_well_formed()
-      and every version in versions { version.notice.is_well_formed() and review.is_ready(version.notice) }
+    notice.is_well_formed() and every version in versions {
+      version.notice.is_well_formed() and review.is_ready(version.notice)
+    }
   }
 
   found = try json.try_decode<Draft>(text)
   are_sound = found.versions.all(it => it.notice.is_well_formed() and review.is_ready(it.notice))
-  if are_sound and found.notice.value.is_well_formed() { (found.notice.value, found.versions) } else { none }
+  if are_sound and found.notice.value.is_well_formed() {
+    (found.notice.value, found.versions)
+  } else {
+    none
+  }
 }

@@ -65,15 +65,23 @@ pub fn Value.spelled(self, language: Language, numerals: Numerals) -> Text {
   claim if self is :phone(number) { result == number }
 
   match (self, language) {
-    (:date(date), :english) =>
-      "{weekday(date).english} {date.day} {time.month_names[date.month - 1]} {date.year}"
-    (:date(date), :arabic) => numerals.write(
-      "{weekday(date).arabic} {date.day} {arabic_months[date.month - 1]} {date.year}"
-    )
+    (:date(date), :english) => "{weekday(date).english} {short_date(date, :english)}"
+    (:date(date), :arabic) => numerals.write("{weekday(date).arabic} {short_date(date, :arabic)}")
     (:time(at), :english) => "{on_the_clock(at)} {if at.hour < 12 { "am" } else { "pm" }}"
     (:time(at), :arabic) => numerals.write("{on_the_clock(at)} {arabic_part_of_day(at.hour)}")
     (:phone(number), _) => number
   }
+}
+
+// A date with no weekday, in 0 to 9.
+pub fn short_date(date: Date, language: Language) -> Text {
+  month = if language == :english {
+    time.month_names[date.month - 1]
+  } else {
+    arabic_months[date.month - 1]
+  }
+
+  "{date.day} {month} {date.year}"
 }
 
 fn weekday(date: Date) -> Weekday { Weekday.all[date.weekday() - 1] }

@@ -1,6 +1,7 @@
 // Lays a notice out on an A4 sheet, with English on the left and Arabic on the right. Lengths are
 // in tenths of a millimeter.
-import ./language { Both, Language, for_both }
+import ./facts { short_date }
+import ./language { Both, Language, for_both, texts }
 import ./lines { Line, Setting, Word, break_lines, is_unbroken, on_one_line, text_of }
 import ./notice { Block, BlockKind, Notice }
 import ./pair { Pair }
@@ -12,6 +13,9 @@ pub const sheet_width = 2100
 pub const sheet_height = 2970
 pub const column_width = 890
 const margin = 110
+
+// How far the foot reaches into the bottom margin.
+const foot_drop = 44
 
 // The sizes of type to try, as percentages of each style's own.
 const scales = [120, 110, 100, 92, 84, 76, 68, 60]
@@ -30,7 +34,18 @@ const block_padding = 44
 const heading_padding = 100
 const most_extra_padding = 30
 
-// A pair as it's set in type. `above` and `below` are the space around its text.
+// A label and the foot are the same size on every poster, so that they can always be read.
+pub const small_type = 36
+pub const label_height = 62
+pub const foot_line_height = 50
+
+pub table label(language: Language) -> Str {
+  :english => "Changed"
+  :arabic  => "تغيير"
+}
+
+// A pair as it's set in type. `above` and `below` are the space around its text, and a label goes
+// at the bottom of the space above.
 pub data Row {
   id: Int,
   kind: BlockKind,
@@ -41,6 +56,7 @@ pub data Row {
   below: Size,
   lines: Both<List<Line>>,
   is_unfinished: Bool,
+  is_labelled: Bool,
 }
 
 pub fn Row.line_height(self) -> Int {
@@ -61,9 +77,12 @@ pub data Placed { row: Row, top: Int }
 pub type Poster {
   pub readonly edition: Edition,
   pub readonly rows: List<Placed>,
+  pub readonly foot: List<Both<Text>>,
   pub readonly height: Int,
   pub readonly is_draft: Bool,
 }
+
+pub fn Poster.foot_top(self) -> Int { @height - margin - @foot.size * foot_line_height + foot_drop }
 
 pub type Crowding = too_long | too_wide
 
@@ -108,12 +127,9 @@ pub fn lay_out(edition: Edition, measure: fn(Word) -> Int) -> Poster {
   claim result.edition == edition
   claim result.is_draft == not edition.is_final
 
-  // Every line has one row, in order, which holds both of its languages and nothing else.
-  claim are_rows_of(
-    result.rows.map(placed => placed.row),
-    edition.notice.in_order(),
-    edition.notice,
-  )
+  // Every line has one row, in order, which holds both of its languages and nothing else, and is
+  // labelled just if it has changed.
+  claim are_rows_of(result.rows.map(placed => placed.row), edition.notice.in_order(), edition)
 
   // However much longer one language runs, the next row begins below both, and none leaves the
   // sheet.
@@ -124,35 +140,57 @@ pub fn lay_out(edition: Edition, measure: fn(Word) -> Int) -> Poster {
     }
   }
 
-  notice = edition.notice
-  var rows = set_rows(notice, scales[0], measure)
-  for scale in scales[1..] {
-    invariant are_rows_of(rows, notice.in_order(), notice)
-
-    if height_of(rows) <= sheet_height { break }
-    rows = set_rows(notice, scale, measure)
+  // The foot is below every line, and only a posted version that isn't a draft has one.
+  claim if result.rows.last() is some(placed) {
+    every language: Language { text_bottom(placed, language) <= result.foot_top() }
   }
 
-  spread(edit rows)
+  claim result.foot.is_empty() == (result.is_draft or not edition.is_posted())
+
+  foot = foot_of(edition)
+  foot_height = foot.size * foot_line_height
+  var rows = set_rows(edition, scales[0], measure)
+  for scale in scales[1..] {
+    invariant are_rows_of(rows, edition.notice.in_order(), edition)
+
+    if height_of(rows) + foot_height <= sheet_height { break }
+    rows = set_rows(edition, scale, measure)
+  }
+
+  spread(edit rows, sheet_height - foot_height)
   Poster {
     edition,
     rows: stack(rows),
-    height: max(height_of(rows), sheet_height),
+    foot,
+    height: max(height_of(rows) + foot_height, sheet_height),
     is_draft: not edition.is_final,
   }
+}
+
+fn foot_of(edition: Edition) -> List<Both<Text>> {
+  date = edition.posted_on else return []
+  if not edition.is_final { return [] }
+  number = edition.number()
+  posted = texts(
+    "Version {number}, posted {short_date(date, :english)}",
+    edition.notice.numerals.write("النسخة {number}، نُشرت في {short_date(date, :arabic)}"),
+  )
+
+  if number == 1 { return [posted] }
+  [posted, texts("Replaces earlier versions", "تحل محل النسخ السابقة")]
 }
 
 fn height_of(rows: [Row]) -> Int { rows.sum(row => row.height()) + margin }
 
 // Shares spare height among the rows, though not so much that a short notice falls apart.
-fn spread(edit rows: List<Row>) {
+fn spread(edit rows: List<Row>, room: Int) {
   claim rows.size == (old rows).size
   claim every at, row in rows {
     row == Row { ..(old rows)[at], above: row.above, below: row.below }
   }
 
   if rows.is_empty() { return }
-  extra = ((sheet_height - height_of(rows)) / (2 * rows.size)).clamp(0, most_extra_padding)
+  extra = ((room - height_of(rows)) / (2 * rows.size)).clamp(0, most_extra_padding)
   for edit row in rows {
     row.above += extra
     row.below += extra
@@ -179,14 +217,15 @@ spec fn text_bottom(placed: Placed, language: Language) -> Int {
   placed.top + placed.row.above + placed.row.lines.get(language).size * placed.row.line_height()
 }
 
-spec fn are_rows_of(rows: [Row], pairs: [Pair], notice: Notice) -> Bool {
-  rows.size == pairs.size and every at, row in rows { is_row_of(row, pairs[at], notice) }
+spec fn are_rows_of(rows: [Row], pairs: [Pair], edition: Edition) -> Bool {
+  rows.size == pairs.size and every at, row in rows { is_row_of(row, pairs[at], edition) }
 }
 
-spec fn is_row_of(row: Row, pair: Pair, notice: Notice) -> Bool {
+spec fn is_row_of(row: Row, pair: Pair, edition: Edition) -> Bool {
   row.id == pair.id
-    and is_setting_of(row.lines.english, pair.text.english, :english, notice)
-    and is_setting_of(row.lines.arabic, pair.text.arabic, :arabic, notice)
+    and row.is_labelled == edition.labels(pair.id)
+    and is_setting_of(row.lines.english, pair.text.english, :english, edition.notice)
+    and is_setting_of(row.lines.arabic, pair.text.arabic, :arabic, edition.notice)
     and every line in row.lines.english + row.lines.arabic { line.size <= row.size }
 }
 
@@ -199,26 +238,27 @@ spec fn is_setting_of(set: [Line], text: Str, language: Language, notice: Notice
     and every span in spans { is_unbroken(span, set, language) }
 }
 
-fn set_rows(notice: Notice, scale: Int, measure: fn(Word) -> Int) -> List<Row> {
-  claim are_rows_of(result, notice.in_order(), notice)
+fn set_rows(edition: Edition, scale: Int, measure: fn(Word) -> Int) -> List<Row> {
+  claim are_rows_of(result, edition.notice.in_order(), edition)
 
+  notice = edition.notice
   var rows = List<Row>()
   for at, block in notice.blocks {
-    invariant are_rows_of(rows, notice.blocks[..at].flat_map(it => [it.title] + it.lines), notice)
+    invariant are_rows_of(rows, notice.blocks[..at].flat_map(it => [it.title] + it.lines), edition)
 
-    rows.append(set_block(notice, block, scale, measure))
+    rows.append(set_block(edition, block, scale, measure))
   }
 
   rows
 }
 
-fn set_block(notice: Notice, block: Block, scale: Int, measure: fn(Word) -> Int) -> List<Row> {
-  claim are_rows_of(result, [block.title] + block.lines, notice)
+fn set_block(edition: Edition, block: Block, scale: Int, measure: fn(Word) -> Int) -> List<Row> {
+  claim are_rows_of(result, [block.title] + block.lines, edition)
 
   is_heading = block.kind == :heading
   var rows = List<Row>()
   for at, pair in block.pairs() {
-    rows.push(set_row(notice, block.kind, pair, style_of(is_heading, at == 0), scale, measure))
+    rows.push(set_row(edition, block.kind, pair, style_of(is_heading, at == 0), scale, measure))
   }
 
   padding = if is_heading { heading_padding } else { block_padding * scale / 100 }
@@ -235,15 +275,16 @@ table style_of(is_heading: Bool, is_title: Bool) -> Style {
 }
 
 fn set_row(
-  notice: Notice,
+  edition: Edition,
   kind: BlockKind,
   pair: Pair,
   style: Style,
   scale: Int,
   measure: fn(Word) -> Int,
 ) -> Row {
-  claim is_row_of(result, pair, notice)
+  claim is_row_of(result, pair, edition)
 
+  notice = edition.notice
   size = style.size * scale / 100
   indent = style.indent * scale / 100
   padding = style.padding * scale / 100
@@ -253,16 +294,18 @@ fn set_row(
   })
 
   is_unfinished = not review.problems(pair, notice.facts).is_empty()
+  is_labelled = edition.labels(pair.id)
   Row {
     id: pair.id,
     kind,
     style,
     size,
     indent,
-    above: padding,
+    above: if is_labelled { padding + label_height } else { padding },
     below: padding,
     lines: both,
     is_unfinished,
+    is_labelled,
   }
 }
 

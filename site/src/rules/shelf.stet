@@ -65,7 +65,7 @@ pub fn Shelf.post(edit self, id: Int, seen: Notice, date: Date, time: TimeOfDay)
 // versions.
 pub fn Shelf.add_draft(edit self, take notice: Notice, versions: [Version]) -> Int {
   further = @notices.find_last_where(filed => leads_to(versions, filed.versions))
-  known: List<Version> = if further is some(at) { copy @notices[at].versions } else { versions }
+  known: List<Version> = if further is some(at) { copy @notices[at].versions } else { copy versions }
   id = @add(notice)
   @give_versions(@notices.size - 1, known)
   id

@@ -1,7 +1,7 @@
 // The versions of a notice that have been posted, and where the notice stands against them.
 import json { Json }
 import time { Date, TimeOfDay }
-import ./changes { has_changed }
+import ./changes { Changes, has_changed }
 import ./notice { Notice }
 import ./review
 
@@ -40,18 +40,37 @@ pub type Edition {
   pub readonly notice: Notice,
   pub readonly is_final: Bool,
   pub readonly version_count: Int,
-  pub readonly is_posted: Bool,
+  // The date of the latest version, if the notice reads as that does.
+  pub readonly posted_on: Date?,
+  // The number of the earlier version that it's compared with, and what has changed since that.
+  pub readonly since: Int?,
+  pub readonly changes: Changes?,
 }
-  claim @is_final == (review.is_ready(@notice) and (@version_count == 0 or @is_posted))
+  claim @is_final == (review.is_ready(@notice) and (@version_count == 0 or @posted_on is not none))
 
-pub fn Edition.new(notice: Notice, versions: [Version]) -> Edition {
+// Unless an earlier version is `chosen`, it's compared with the one before.
+pub fn Edition.new(notice: Notice, versions: [Version], chosen: Int? = none) -> Edition {
   claim result.notice == notice and result.version_count == versions.size
-  claim result.is_posted == is_posted(notice, versions)
+  claim result.is_posted() == is_posted(notice, versions)
 
+  posted_on = if is_posted(notice, versions) { versions.last()?.date } else { none }
+  earlier = if posted_on is none { versions.size } else { versions.size - 1 }
+  since = if chosen is some(number) and 1 <= number <= earlier { number } else { earlier }
   Edition {
     notice,
-    is_final: is_final(notice, versions),
+    is_final: review.is_ready(notice) and (versions.is_empty() or posted_on is not none),
     version_count: versions.size,
-    is_posted: is_posted(notice, versions),
+    posted_on,
+    since: if since > 0 { since } else { none },
+    changes: if since > 0 { changes.compare(versions[since - 1].notice, notice) } else { none },
   }
 }
+
+pub fn Edition.is_posted(self) -> Bool { @posted_on is not none }
+
+// The number that it has, or else the one that it will get.
+pub fn Edition.number(self) -> Int {
+  if @is_posted() { @version_count } else { @version_count + 1 }
+}
+
+pub fn Edition.labels(self, id: Int) -> Bool { @changes is some(found) and found.labelled.has(id) }

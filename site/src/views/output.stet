@@ -73,7 +73,7 @@ view Readiness() {
           }
         )}
       </b>
-      if desk.edition.is_posted {
+      if desk.edition.is_posted() {
         <small class="version">{say(:unchanged_since(@latest))}</small>
       } else if @latest > 0 {
         <small>{say(:changed_since(@latest))}</small>

@@ -4,7 +4,9 @@ import ../press
 import ../rules/language { Language }
 import ../rules/lines { Line }
 import ../rules/notice { BlockKind, Ink }
-import ../rules/poster { Poster, Row, left_edge, sheet_width }
+import ../rules/poster {
+  Poster, Row, foot_line_height, label, label_height, left_edge, sheet_width, small_type,
+}
 
 pub table color_of(ink: Ink) -> Literal {
   :teal  => "#0b5d5b"
@@ -34,8 +36,26 @@ pub view PosterView(sheet: Poster, ...svg) {
     for placed in sheet.rows key placed.row.id {
       <g data-line={placed.row.id} transform="translate(0 {placed.top})">
         <Backdrop row={placed.row}/>
-        for language in Language.all { <Cell row={placed.row} language={language}/> }
+        for language in Language.all {
+          <Cell row={placed.row} language={language}/>
+          if placed.row.is_labelled { <Label row={placed.row} language={language}/> }
+        }
       </g>
+    }
+    for at, line in sheet.foot key at {
+      for language in Language.all {
+        <text
+          class="foot"
+          lang={language.code}
+          x={left_edge(language, 0)}
+          y={sheet.foot_top() + at * foot_line_height + small_type}
+          direction={language.direction}
+          font-size={small_type}
+          fill="#1b1b1b"
+        >
+          {line.get(language)}
+        </text>
+      }
     }
     <rect y={sheet.height - 44} width={sheet_width} height="44" fill="currentColor"/>
     if sheet.is_draft { <DraftStamp middle={sheet.height / 2}/> }
@@ -94,6 +114,41 @@ view Cell(row: Row, language: Language) {
         baseline={at * row.line_height() + row.size}
       />
     }
+  </g>
+}
+
+// A solid tag above the line and a bar beside it, which need no colour to stand out.
+view Label(row: Row, language: Language) {
+  (ink, paper): (Literal, Literal) = if row.kind == :heading {
+    ("white", "#1b1b1b")
+  } else {
+    ("#1b1b1b", "white")
+  }
+
+  (width, height) = (small_type * 6, small_type * 3 / 2)
+
+  <g
+    class="label"
+    lang={language.code}
+    transform="translate(0 {row.above - label_height})"
+    fill={ink}
+  >
+    <rect
+      x={left_edge(language, -36, width: 12)}
+      width="12"
+      height={row.height() - row.above - row.below + label_height}
+    />
+    <rect x={left_edge(language, -36, width: width)} width={width} height={height} rx="8"/>
+    <text
+      x={left_edge(language, width / 2 - 36)}
+      y={small_type + 3}
+      text-anchor="middle"
+      font-size={small_type}
+      font-weight="700"
+      fill={paper}
+    >
+      {label(language)}
+    </text>
   </g>
 }
 

@@ -1,4 +1,4 @@
-// Posts the open notice as its next version.
+// Posts the open notice as its next version, and chooses the earlier one to compare it with.
 import icons { Icon }
 import widgets/toasts
 import ../desk
@@ -6,9 +6,19 @@ import ../phrases { say }
 import ../rules/review
 
 pub view PostingBar() {
-  live can_post = review.is_ready(desk.notice) and not desk.edition.is_posted
+  live can_post = review.is_ready(desk.notice) and not desk.edition.is_posted()
 
   <div class="posting">
+    if desk.edition.since is some(since) {
+      <label>
+        {say(:changes_since)}
+        <select value={since} on.change={desk.compare_with(value)}>
+          for number in reverse 1..desk.edition.number() {
+            <option value={number}>{say(:version(number))}</option>
+          }
+        </select>
+      </label>
+    }
     <button
       class.primary={not desk.edition.is_final and @can_post}
       disabled={not @can_post}
