@@ -107,6 +107,10 @@
   "site/src/phrases.Say.unchanged_since: It reads as version {n}, which is posted.": "يطابق النسخة {n} المنشورة.",
   "site/src/phrases.Say.changes_since: Changes since": "التغييرات منذ",
   "site/src/phrases.Say.version: Version {n}": "النسخة {n}",
+  "site/src/phrases.Say.nothing_differs: Nothing differs from version {n}.": "لا شيء يختلف عن النسخة {n}.",
+  "site/src/phrases.Say.correction: Correction": "التصحيح",
+  "site/src/phrases.Say.no_correction: There’s no correction to send.": "لا يوجد تصحيح لإرساله.",
+  "site/src/phrases.Say.correction_copied: The {language} correction is copied.": "تم نسخ رسالة التصحيح {language}.",
   "deps/extra/sortable/sortable.Say.sortable_handle: Move {row}": "نقل {row}",
   "deps/extra/sortable/sortable.Say.sortable_lifted: Picked up {row}, {at} of {count} in {list}. The arrow keys move it, Space drops it, and Escape cancels.": "تم التقاط {row}، في الموضع {at} من {count} في {list}. الأسهم للتحريك، والمسافة للإفلات، وEscape للإلغاء.",
   "deps/extra/sortable/sortable.Say.sortable_moved: {row} is {at} of {count} in {list}.": "{row} في الموضع {at} من {count} في {list}.",

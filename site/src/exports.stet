@@ -51,29 +51,32 @@ fn final_sheet() -> Poster? {
   if is_current and desk.edition.is_final { sheet } else { none }
 }
 
-pub fn copy_message(language: Language) {
+pub fn copy_message(kind: message.Kind, language: Language) {
   claim before Clipboard.write(text) {
-    may_go(old desk.edition) and text == message.compose(old desk.edition.notice, language)
+    may_go(old desk.edition) and message.text_of(old desk.edition, kind, language) == text
   }
 
   if not desk.edition.is_final { return }
-  if await Clipboard.write(message.compose(desk.edition.notice, language)) {
-    toasts.show(say(:copied(language_name(language))), kind: :success)
+  if await Clipboard.write(message.text_of(desk.edition, kind, language) else return) {
+    name = language_name(language)
+    toasts.show(
+      say(if kind == :full { :copied(name) } else { :correction_copied(name) }),
+      kind: :success,
+    )
   } else {
     toasts.show(say(:copy_failed), kind: :error)
   }
 }
 
-pub fn message_link(edition: Edition, language: Language) -> Href? {
+pub fn message_link(edition: Edition, kind: message.Kind, language: Language) -> Href? {
   claim if result is some(link) {
-    may_go(edition) and link == Href.sms("", body: message.compose(edition.notice, language))
+    may_go(edition)
+      and message.text_of(edition, kind, language) is some(text)
+      and link == Href.sms("", body: text)
   }
 
-  if edition.is_final {
-    Href.sms("", body: message.compose(edition.notice, language))
-  } else {
-    none
-  }
+  if not edition.is_final { return none }
+  Href.sms("", body: try message.text_of(edition, kind, language))
 }
 
 // A draft is for a colleague to work on, so it needn't be ready. What's stale in it stays stale.

@@ -126,6 +126,10 @@ pub table Say                          | text: Literal? {
   unchanged_since(n: Int)              | `It reads as version {n}, which is posted.`
   changes_since                        | `Changes since`
   version(n: Int)                      | `Version {n}`
+  nothing_differs(n: Int)              | `Nothing differs from version {n}.`
+  correction                           | `Correction`
+  no_correction                        | `There’s no correction to send.`
+  correction_copied(language: Text)    | `The {language} correction is copied.`
 }
 
 pub Say is translated

@@ -1,10 +1,12 @@
-// Writes a notice as a text message, and works out how many SMS parts that takes.
+// Writes a notice or its correction as a text message, and works out how many SMS parts that takes.
 import unicode
+import ./changes { Changes }
 import ./direction { has_other_language, is_right_to_left }
 import ./language { Language }
 import ./notice { Block, Notice }
 import ./pair { Pair, shows_nothing }
 import ./phones { is_dashed_date }
+import ./versions { Edition }
 import ./wording
 
 // The GSM 03.38 alphabet. Each character of its extension takes two places.
@@ -12,6 +14,16 @@ const gsm_alphabet = "@£$¥èéùìòÇ\nØø\rÅåΔ_ΦΓΛΩΠΨΣΘΞÆæß�
   + "¡ABCDEFGHIJKLMNOPQRSTUVWXYZÄÖÑÜ§¿abcdefghijklmnopqrstuvwxyzäöñüà"
 
 const gsm_extension = `^{}\[~]|€`
+
+pub type Kind = full | correction
+
+// There's no correction unless something has changed since an earlier version.
+pub fn text_of(edition: Edition, kind: Kind, language: Language) -> Text? {
+  match kind {
+    :full => compose(edition.notice, language)
+    :correction => correction(edition.notice, edition.number(), try edition.changes, language)
+  }
+}
 
 pub fn compose(notice: Notice, language: Language) -> Text {
   // Every line is there in this language, once and in its place.
@@ -26,6 +38,44 @@ pub fn compose(notice: Notice, language: Language) -> Text {
     block => content_of(notice, block, language),
   )
   paragraphs.join("\n\n")
+}
+
+fn correction(notice: Notice, number: Int, changes: Changes, language: Language) -> Text {
+  var paragraphs: List<Text> = [opening(notice, number, language)]
+  if not changes.blocks.is_empty() {
+    paragraphs.push(compose(Notice { ..notice, blocks: changes.blocks }, language))
+  }
+
+  if not changes.removed.is_empty() {
+    paragraphs.push(
+      withdrawal(Notice { ..notice, facts: changes.earlier_facts }, changes.removed, language)
+    )
+  }
+
+  paragraphs.join("\n\n")
+}
+
+fn opening(notice: Notice, number: Int, language: Language) -> Text {
+  update = match language {
+    :english => "Update, version {number}"
+    :arabic => notice.numerals.write("تحديث، النسخة {number}")
+  }
+
+  heading = notice.blocks.first_where(block => block.kind == :heading) else return update
+  text = "{update}: {sentence(notice, heading.title, language)}"
+  each_in_direction(text, language, lines_with_phones(notice, [heading.title], language))
+}
+
+table no_longer_applies(language: Language) -> Str {
+  :english => "No longer applies:"
+  :arabic  => "لم يعد ساريًا:"
+}
+
+fn withdrawal(notice: Notice, removed: [Pair], language: Language) -> Text {
+  lines =
+    [Text(no_longer_applies(language))] + removed.map(pair => sentence(notice, pair, language))
+  with_phones = lines_with_phones(notice, removed, language).map(line => line + 1)
+  each_in_direction(lines.join("\n"), language, with_phones)
 }
 
 fn paragraph(notice: Notice, block: Block, language: Language) -> Text {
@@ -45,15 +95,15 @@ fn paragraph(notice: Notice, block: Block, language: Language) -> Text {
   }
 
   proof joining_keeps_content(lines, "\n")
-  with_phones = if language == :english { english_lines_with_phones(notice, block) } else { [] }
-  each_in_direction(lines.join("\n"), language, with_phones)
+  each_in_direction(lines.join("\n"), language, lines_with_phones(notice, block.pairs(), language))
 }
 
-// Which lines of a block's paragraph have a phone number, counting from 0. The finished words can't
-// tell, since a shared number such as 911 has no shape to be found by.
-fn english_lines_with_phones(notice: Notice, block: Block) -> List<Int> {
+// Which lines have a phone number, counting from 0, which only matters in English. The finished
+// words can't tell, since a shared number such as 911 has no shape to be found by.
+fn lines_with_phones(notice: Notice, pairs: [Pair], language: Language) -> List<Int> {
+  if language != :english { return [] }
   var found = List<Int>(), line = 0
-  for pair in block.pairs() {
+  for pair in pairs {
     for span in wording.fill(pair.text.english, :english, notice.facts, notice.numerals) {
       if span.is_phone and (span.is_fact or not is_dashed_date(span.text)) { found.push(line) }
       line += span.text.bytes.count(byte => byte == '\n')

@@ -1,6 +1,8 @@
 import sim { one_of }
+import time
 import unicode
-import ./helpers { example, example_saying }
+import ./helpers { example, example_saying, gate }
+import ./versions { Version }
 
 test "the English message has every block, and no invisible marks" {
   expect compose(example(), :english) == """
@@ -126,4 +128,41 @@ test "parts are counted at the limits of both encodings" {
   expect cost("📦".repeat(36)).parts == 2
   expect cost("Don’t " + "a".repeat(65))
     == Cost { characters: 71, parts: 2, outside_gsm: :sign('’') }
+}
+
+fn corrected(was: Notice, now: Notice, language: Language) -> Text? {
+  first = Version(was, time.date(Clock.now()), time.time_of_day(Clock.now()), 1)
+  text_of(Edition(now, [first]), :correction, language)
+}
+
+test "with no heading a correction's opening ends at its number, in the chosen numerals" {
+  var now = example()
+  expect corrected(example(), now, :english) is none
+  for id in [1, 4] { now.apply(:remove(id)) }
+  now.apply(:set_numerals(:western))
+  expect corrected(example(), now, :english)?.starts_with("Update, version 2\n\nWhen:\n") == true
+  expect corrected(example(), now, :arabic)?.lines() == [
+    "تحديث، النسخة 2",
+    "",
+    "الموعد:",
+    "من 9:00 صباحًا إلى 2:30 ظهرًا",
+    "",
+    "لم يعد ساريًا:",
+    "توزيع مستلزمات الشتاء",
+    "مجانًا: ٥ بطانيات ومدفأة لكل أسرة مسجلة",
+    "الثلاثاء 9 آذار 2027",
+  ]
+}
+
+test "a removed line keeps its direction and its phone number's order, though its fact has gone" {
+  was = example_saying("Old gate\n\{helpline}", "UNHCR\n\{الهاتف}")
+  var now = copy was
+  for id in [gate, 8] { now.apply(:remove(id)) }
+  now.apply(:remove_fact("helpline"))
+  expect (corrected(was, now, :english) else "").contains(
+    ":\nOld gate\n\u{200e}+962 6 555 0123\nFor"
+  )
+  expect (corrected(was, now, :arabic) else "").contains(
+    ":\n\u{200f}UNHCR\n\u{200f}\u{200f}\u{202d}+962 6 555 0123\u{202c}\u{200f}\n"
+  )
 }

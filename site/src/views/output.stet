@@ -4,7 +4,7 @@ import extra/zoomable { Zoomable }
 import widgets/tabs
 import ../desk
 import ../exports
-import ../phrases { language_name, page_language, say }
+import ../phrases { Say, language_name, page_language, say }
 import ../press
 import ../rules/language { Language }
 import ../rules/message { Culprit }
@@ -16,12 +16,26 @@ import ./pair_editor { focus_on }
 import ./poster_view { PosterView }
 import ./posting { PostingBar }
 
-type Preview = poster | text_messages
+type Preview = poster | text_messages | correction
+
+table name_of(preview: Preview) -> Say {
+  :poster        => :poster
+  :text_messages => :text_messages
+  :correction    => :correction
+}
 
 live is_final = desk.edition.is_final
 
 pub view Output() {
-  var preview = Preview.poster
+  var chosen = Preview.poster
+
+  live offered: List<Preview> = if desk.versions.is_empty() {
+    [:poster, :text_messages]
+  } else {
+    Preview.all
+  }
+
+  live preview = if @offered.has(@chosen) { @chosen } else { Preview.poster }
 
   <aside class="output" aria-label={say(:preview)}>
     <Readiness/>
@@ -29,21 +43,22 @@ pub view Output() {
       <tabs.Tabs
         id="preview"
         aria-label={say(:preview)}
-        items={Preview.all}
+        items={@offered}
         selected={@preview}
-        on.select={@preview = value}
+        on.select={@chosen = value}
       >
-        view label(tab) {
-          {say(if tab == :poster { :poster } else { :text_messages })}
-        }
+        view label(tab) { {say(name_of(tab))} }
       </tabs.Tabs>
       <Appearance/>
     </header>
     <tabs.Panel id="preview" class="panel">
       match @preview {
         :poster => <PosterPreview/>
-        :text_messages => for language in [Language.arabic, :english] {
-          <Message language={language}/>
+        :text_messages => <Messages kind={:full}/>
+        :correction => if desk.edition.changes is none {
+          <p class="empty">{say(:no_correction)}</p>
+        } else {
+          <Messages kind={:correction}/>
         }
       }
     </tabs.Panel>
@@ -120,29 +135,36 @@ view PosterPreview() {
   </div>
 }
 
-view Message(language: Language) {
-  live text = message.compose(desk.notice, language)
-  live cost = message.cost(@text)
+view Messages(kind: message.Kind) {
+  for language in [Language.arabic, :english] {
+    if message.text_of(desk.edition, kind, language) is some(text) {
+      <Message kind={kind} language={language} text={text}/>
+    }
+  }
+}
+
+view Message(kind: message.Kind, language: Language, text: Str) {
+  live cost = message.cost(text)
   live name = language_name(language)
 
   <section class="message" id="message-{language.name}" aria-label={@name}>
     <div class="bubble" class.draft={not @is_final}>
       if not @is_final { <b>{say(:draft_message)}</b> }
-      <p lang={language.code} dir={language.direction}>{@text}</p>
+      <p lang={language.code} dir={language.direction}>{text}</p>
     </div>
     <div class="actions">
       <small>
         {say(:sms_cost(@cost.characters, @cost.parts))}
         if language == :english and @cost.outside_gsm is some(culprit) { ". {explain(culprit)}" }
       </small>
-      if exports.message_link(desk.edition, language) is some(link) {
+      if exports.message_link(desk.edition, kind, language) is some(link) {
         <a class="button small" href={link}>{say(:send)}</a>
       }
       <button
         class="primary small"
         aria-label={say(:labeled(say(:copy_text), @name))}
         disabled={not @is_final}
-        on.click={await exports.copy_message(language)}
+        on.click={await exports.copy_message(kind, language)}
       >
         <Icon name={icons.copy_icon}/>{say(:copy_text)}
       </button>

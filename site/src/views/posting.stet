@@ -26,6 +26,9 @@ pub view PostingBar() {
     >
       <Icon name={icons.stamp}/>{say(:post(desk.versions.size + 1))}
     </button>
+    if desk.edition.since is some(since) and desk.edition.changes is none {
+      <small role="status">{say(:nothing_differs(since))}</small>
+    }
   </div>
 }
 

@@ -1,0 +1,143 @@
+import clock { FakeClock }
+import test_tabs { BrowserTab, css }
+import url
+import ../steps { arabic_gate, english_gate, january_8, labelled, open_posted, post }
+
+with test_tabs
+with Clock = FakeClock { ms: january_8 }
+
+const held_helpline = "\u{200f}\u{202d}+962 6 555 0123\u{202c}\u{200f}"
+
+// The paragraphs that Copy gives, which the link has to have too.
+fn correction(tab: BrowserTab, language: Language) -> List<Text> {
+  tab.click("Correction")
+  tab.click(css("#message-{language.name} button"))
+  link = tab.attribute(css("#message-{language.name} a"), "href") else ""
+  expect url.find_param(link.cut('?').1 else "", "body") == tab.copied()
+  tab.click("Poster")
+  (tab.copied() else "").split_text("\n\n").list().map(it => "{it}")
+}
+
+// The first line of each paragraph after the opening.
+fn titles(tab: BrowserTab, language: Language = :english) -> List<Text> {
+  correction(tab, language)[1..].map(paragraph => "{paragraph.cut('\n').0}")
+}
+
+fn has_no_correction(tab: BrowserTab) -> Bool {
+  tab.click("Correction")
+  tab.is_visible("There’s no correction to send.") and tab.count(css(".message")) == 0
+}
+
+test "a new gate's correction is a draft until it's posted, and then takes one part" {
+  tab = open_posted()
+  expect has_no_correction(tab)
+  tab.type(english_gate, "Mafraq community centre, gate 6")
+  tab.type(arabic_gate, "المركز المجتمعي في المفرق، البوابة ٦")
+  tab.click("Confirm: Address line 1")
+  expect tab.has_text(css("#message-english"), "Update, version 2")
+  expect tab.is_disabled("Copy: English") and tab.is_disabled("Copy: Arabic")
+  expect tab.count("Open in Messages") == 0 and tab.count(css(".bubble"), showing: "DRAFT") == 2
+
+  post(tab, 2)
+  expect tab.texts(css("#message-english small")) == ["113 characters, 1 SMS part"]
+  expect correction(tab, :english) == [
+    "Update, version 2: Winter kit distribution",
+    "Where:\nMafraq community centre, gate 6\nFor help, call +962 6 555 0123",
+  ]
+  expect correction(tab, :arabic) == [
+    "تحديث، النسخة ٢: توزيع مستلزمات الشتاء",
+    "المكان:\nالمركز المجتمعي في المفرق، البوابة ٦\nللمساعدة اتصلوا على {held_helpline}",
+  ]
+
+  tab.click("Text messages")
+  tab.click("Copy: English")
+  expect (tab.copied() else "").starts_with("Winter kit distribution\nFree of charge")
+}
+
+test "a time goes with its day, and one that's put back corrects only the version between" {
+  set_time_limit(120s)
+  tab = open_posted()
+  tab.type("Value of opens", "10:00")
+  post(tab, 2)
+  expect correction(tab, :english)[1..]
+    == ["When:\nTuesday 12 January 2027\nFrom 10:00 am to 2:30 pm"]
+  expect labelled(tab) == [5]
+
+  tab.click("Undo")
+  post(tab, 3)
+  expect correction(tab, :english) == [
+    "Update, version 3: Winter kit distribution",
+    "When:\nTuesday 12 January 2027\nFrom 9:00 am to 2:30 pm",
+  ]
+  tab.type("Changes since", "Version 1")
+  expect labelled(tab) == [] and tab.is_visible("Nothing differs from version 1.")
+  expect has_no_correction(tab)
+}
+
+fn replace_last_line(tab: BrowserTab, english: Str, arabic: Str) {
+  tab.click("Remove Checklist line 2")
+  tab.click("Add a line: Checklist")
+  tab.type("Checklist line 2 in English", english)
+  tab.type("Checklist line 2 in Arabic", arabic)
+  tab.click("Confirm: Checklist line 2")
+}
+
+test "a line that another has replaced no longer applies" {
+  tab = open_posted()
+  replace_last_line(tab, "Your ration card", "البطاقة التموينية")
+  post(tab, 2)
+  expect correction(tab, :english)[1..] == [
+    "What to bring:\n- Your registration certificate\n- Your ration card",
+    "No longer applies:\nID for everyone over 18",
+  ]
+  expect correction(tab, :arabic)[1..] == [
+    "ما يجب إحضاره:\n- شهادة التسجيل\n- البطاقة التموينية",
+    "لم يعد ساريًا:\nإثبات شخصية لكل من تجاوز ١٨ عامًا",
+  ]
+  expect labelled(tab) == [12]
+}
+
+test "nothing has changed if the new line has the removed one's words" {
+  tab = open_posted()
+  replace_last_line(tab, "ID for everyone over 18", "إثبات شخصية لكل من تجاوز ١٨ عامًا")
+  expect steps.can_export(tab) and tab.is_disabled("Post version 2") and has_no_correction(tab)
+}
+
+test "a removed block is given as it read, with its old phone number" {
+  tab = open_posted()
+  tab.type("Value of helpline", "079 555 0199")
+  tab.click("Remove Address")
+  post(tab, 2)
+  expect correction(tab, :english)[1..] == [
+    "No longer applies:\nWhere\nMafraq community centre, gate 4\nFor help, call +962 6 555 0123",
+  ]
+  expect correction(tab, :arabic)[1..] == [
+    "لم يعد ساريًا:\nالمكان\nالمركز المجتمعي في المفرق، البوابة ٤\nللمساعدة اتصلوا على {held_helpline}",
+  ]
+}
+
+fn move_up(tab: BrowserTab, name: Str) {
+  tab.press_in("Move {name}", "space")
+  for key in ["up", "space"] { tab.press(key) }
+}
+
+test "one language's edit, a moved line and a moved block are each corrected in both" {
+  set_time_limit(120s)
+  tab = open_posted()
+  tab.type("Checklist line 1 in Arabic", "وثيقة التسجيل")
+  tab.click("Confirm: Checklist line 1")
+  post(tab, 2)
+  expect titles(tab) == ["What to bring:"] and titles(tab, language: :arabic) == ["ما يجب إحضاره:"]
+
+  move_up(tab, "Schedule line 2")
+  post(tab, 3)
+  expect correction(tab, :english)[1..]
+    == ["When:\nFrom 9:00 am to 2:30 pm\nTuesday 12 January 2027"]
+  expect labelled(tab) == [3]
+  tab.type("Changes since", "Version 1")
+  expect titles(tab) == ["When:", "What to bring:"]
+
+  move_up(tab, "Checklist")
+  post(tab, 4)
+  expect titles(tab) == ["Winter kit distribution", "When:", "What to bring:", "Where:"]
+}
