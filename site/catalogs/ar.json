@@ -111,6 +111,8 @@
   "site/src/phrases.Say.correction: Correction": "التصحيح",
   "site/src/phrases.Say.no_correction: There’s no correction to send.": "لا يوجد تصحيح لإرساله.",
   "site/src/phrases.Say.correction_copied: The {language} correction is copied.": "تم نسخ رسالة التصحيح {language}.",
+  "site/src/phrases.Say.versions: Versions": "النسخ المنشورة",
+  "site/src/phrases.Say.posted_at: posted {day} at {hour}": "نُشرت في {day}، الساعة {hour}",
   "deps/extra/sortable/sortable.Say.sortable_handle: Move {row}": "نقل {row}",
   "deps/extra/sortable/sortable.Say.sortable_lifted: Picked up {row}, {at} of {count} in {list}. The arrow keys move it, Space drops it, and Escape cancels.": "تم التقاط {row}، في الموضع {at} من {count} في {list}. الأسهم للتحريك، والمسافة للإفلات، وEscape للإلغاء.",
   "deps/extra/sortable/sortable.Say.sortable_moved: {row} is {at} of {count} in {list}.": "{row} في الموضع {at} من {count} في {list}.",

@@ -130,6 +130,8 @@ pub table Say                          | text: Literal? {
   correction                           | `Correction`
   no_correction                        | `There’s no correction to send.`
   correction_copied(language: Text)    | `The {language} correction is copied.`
+  versions                             | `Versions`
+  posted_at(day: Text, hour: Text)     | `posted {day} at {hour}`
 }
 
 pub Say is translated

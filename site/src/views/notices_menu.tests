@@ -93,6 +93,12 @@ test "versions travel in a draft's file, and a copy starts with none" {
   colleague = open_tab("/", browser: "translator")
   open_file(colleague, tab.downloads()[0].body)
   expect colleague.is_disabled("Post version 3") and can_export(colleague)
+  for (preview, shown) in [
+    ("Poster", ".foot"), ("Correction", ".bubble"), ("Versions", "summary"),
+  ] {
+    for it in [tab, colleague] { it.click(preview) }
+    expect colleague.texts(css(shown)) == tab.texts(css(shown)) and tab.count(css(shown)) >= 2
+  }
 
   tab.type("Value of opens", "11:00")
   choose(tab, "Make a copy")

@@ -15,13 +15,15 @@ import ./appearance { Appearance }
 import ./pair_editor { focus_on }
 import ./poster_view { PosterView }
 import ./posting { PostingBar }
+import ./version_list { VersionList }
 
-type Preview = poster | text_messages | correction
+type Preview = poster | text_messages | correction | versions
 
 table name_of(preview: Preview) -> Say {
   :poster        => :poster
   :text_messages => :text_messages
   :correction    => :correction
+  :versions => :versions
 }
 
 live is_final = desk.edition.is_final
@@ -60,6 +62,7 @@ pub view Output() {
         } else {
           <Messages kind={:correction}/>
         }
+        :versions => <VersionList/>
       }
     </tabs.Panel>
     <PostingBar/>

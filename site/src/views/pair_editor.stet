@@ -11,7 +11,7 @@ import ../rules/wording { mention_of }
 import ./flags { Flags }
 
 // A longer one is a list of numbers, which has to wrap to stay in its field.
-const longest_phone = 30
+pub const longest_phone = 30
 
 pub fn focus_on(id: Int, language: Language) {
   Window.focus("line-{id}-{language.name}")
