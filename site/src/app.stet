@@ -9,7 +9,9 @@ import ./phrases { say }
 import ./press
 import ./rules/notice { Notice }
 import ./rules/pair { Pair }
+import ./rules/shelf { Shelf }
 import ./rules/starters
+import ./rules/versions { Version }
 import ./views/blocks { Blocks }
 import ./views/facts_panel { FactsPanel }
 import ./views/output { Output }
@@ -36,6 +38,9 @@ claim never uses Pair.confirm except [Notice.apply]
 
 // Only the page's own wording is confirmed from the start: the example's, and a new block's title.
 claim never uses Pair.ready_made except [Notice.apply, starters.example]
+
+// A version is only made by `Shelf.post`, whose claims say when.
+claim never uses Version.new except [Shelf.post]
 
 type Shortcut = undo | redo
 

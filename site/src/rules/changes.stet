@@ -1,7 +1,7 @@
 // Works out what has changed for someone who read an earlier version of a notice.
 import ./digits { Numerals }
 import ./facts { Fact }
-import ./language { Both, for_both }
+import ./language { Both, Language, for_both }
 import ./notice { Block, BlockKind, Notice }
 import ./pair { Pair }
 import ./wording
@@ -18,37 +18,111 @@ pub type Changes {
 }
 
 // A block as it reads. The first of its `words` are its title's.
-data Reading { block: Block, words: List<Both<Text>> }
+type Reading { block: Block, words: List<Both<Text>> }
+  claim @words.size == 1 + @block.lines.size
 
 // Both notices are read in the numerals of the earlier, so choosing others changes nothing.
 pub fn has_changed(was: Notice, now: Notice) -> Bool {
+  // Nothing has changed just if the blocks read the same, one for one.
+  claim result
+    == not (was.blocks.size == now.blocks.size
+      and every at, block in now.blocks { reads_as(was, was.blocks[at], now, block) })
+
   not are_alike(readings(was, was.numerals), readings(now, was.numerals))
 }
 
 pub fn compare(was: Notice, now: Notice) -> Changes? {
+  claim (result is none) == not has_changed(was, now)
+  claim if result is some(found) { found.earlier_facts == was.facts }
+
+  // The blocks that are given are the notice's own, and a reader already has each of the others.
+  claim if result is some(found) {
+    (every block in found.blocks { now.blocks.has(block) }) and every block in now.blocks {
+      found.blocks.has(block) or any known in was.blocks { reads_as(was, known, now, block) }
+    }
+  }
+
+  // Nor have any two of the others changed places.
+  claim if result is some(found) {
+    every second, b in now.blocks {
+      every first in 0..second {
+        found.blocks.has(now.blocks[first]) or found.blocks.has(b) or any q, known in was.blocks {
+          reads_as(was, known, now, b)
+            and any p in 0..q { reads_as(was, was.blocks[p], now, now.blocks[first]) }
+        }
+      }
+    }
+  }
+
+  // A line whose words the reader hasn't seen is labelled.
+  claim if result is some(found) {
+    every block in now.blocks {
+      every pair in block.pairs() { found.labelled.has(pair.id) or was_said(was, now, pair) }
+    }
+  }
+
+  // Nobody is left to go by a line that has gone. It's withdrawn, or given as it now reads, or its
+  // words are still there.
+  claim if result is some(found) {
+    every block in was.blocks {
+      every pair in block.pairs() {
+        found.removed.has(pair) or is_still_said(was, pair, now) or any given in found.blocks {
+          any line in given.pairs() { line.id == pair.id }
+        }
+      }
+    }
+  }
+
+  // Nobody is told that a line no longer applies when it does, or was never posted.
+  claim if result is some(found) {
+    every pair in found.removed {
+      not is_still_said(was, pair, now) and any block in was.blocks { block.pairs().has(pair) }
+    }
+  }
+
   (earlier, later) = (readings(was, was.numerals), readings(now, was.numerals))
   if are_alike(earlier, later) { return none }
 
   places = match_up(earlier, later, (a, b) => is_same_block(a.block, b.block), reads_like)
-  var labelled = List<Int>(), differing = List<Reading>()
-  for at, reading in later {
-    if places[at] is some(place) {
-      if reads_like(earlier[place], reading) { continue }
-      labelled.append(lines_to_label(earlier[place], reading))
-    } else {
-      labelled.append(reading.block.pairs().map(pair => pair.id))
+  prove every at, reading in later {
+    every place, known in earlier {
+      if reads_like(known, reading) { reads_as(was, was.blocks[place], now, now.blocks[at]) }
     }
-
-    differing.push(reading)
   }
 
-  needs_all = is_reordered(places) or any_goes_unmentioned(earlier, places, later, differing)
-  blocks = if needs_all { now.blocks } else { differing.map(it => it.block) }
-  removed = earlier.flat_map(reading => removed_from(reading, later, blocks))
-  Changes { labelled, blocks, removed, earlier_facts: was.facts }
+  prove every place, known in earlier {
+    every n, pair in was.blocks[place].pairs() {
+      has_words(later, known.words[n]) == is_still_said(was, pair, now)
+    }
+  }
+
+  prove every at, reading in later {
+    every n, pair in now.blocks[at].pairs() {
+      every known in earlier {
+        if known.words.has(reading.words[n]) { was_said(was, now, pair) }
+      }
+    }
+  }
+
+  blocks = blocks_to_give(earlier, later, places)
+  Changes {
+    labelled: labels(earlier, later, places),
+    blocks,
+    removed: removed_lines(earlier, later, blocks),
+    earlier_facts: was.facts,
+  }
 }
 
 fn readings(notice: Notice, numerals: Numerals) -> List<Reading> {
+  claim result.size == notice.blocks.size
+  claim every at, reading in result {
+    reading.block == notice.blocks[at]
+      and reading.words.size == reading.block.pairs().size
+      and every n, pair in reading.block.pairs() {
+        reading.words[n] == words_of(pair, notice.facts, numerals)
+      }
+  }
+
   notice.blocks.map(block => Reading {
     block,
     words: block.pairs().map(pair => words_of(pair, notice.facts, numerals)),
@@ -77,6 +151,11 @@ fn match_up<T>(
   is_same: fn(T, T) -> Bool,
   is_alike: fn(T, T) -> Bool,
 ) -> List<Int?> {
+  claim result.size == later.size
+  claim every found in result {
+    if found is some(place) { 0 <= place < earlier.size }
+  }
+
   var places = later.map(item => earlier.find_where(it => is_same(it, item)))
   for at, item in later {
     for place, it in earlier {
@@ -88,8 +167,30 @@ fn match_up<T>(
   places
 }
 
+fn labels(earlier: [Reading], later: [Reading], places: [Int?]) -> List<Int> {
+  claim every reading in later {
+    every n, pair in reading.block.pairs() {
+      result.has(pair.id) or any known in earlier { known.words.has(reading.words[n]) }
+    }
+  }
+
+  var ids = List<Int>()
+  for at, reading in later {
+    match places[at] {
+      none => ids.append(reading.block.pairs().map(pair => pair.id))
+      some(place) => if not reads_like(earlier[place], reading) {
+        ids.append(lines_to_label(earlier[place], reading))
+      }
+    }
+  }
+
+  ids
+}
+
 // The lines that are new or read differently, or the title if lines were only moved or removed.
 fn lines_to_label(was: Reading, now: Reading) -> List<Int> {
+  claim every at, pair in now.block.pairs() { result.has(pair.id) or was.words.has(now.words[at]) }
+
   (earlier, later) = (was.lines(), now.lines())
   places = match_up(earlier, later, (a, b) => a.id == b.id, (a, b) => a.words == b.words)
   var ids = List<Int>()
@@ -107,7 +208,40 @@ fn Reading.lines(self) -> List<Line> {
   List.filled_by(pairs.size, at => Line { id: pairs[at].id, words: @words[at] })
 }
 
+fn blocks_to_give(earlier: [Reading], later: [Reading], places: [Int?]) -> List<Block> {
+  proved require places.size == later.size
+  claim every block in result {
+    any reading in later { reading.block == block }
+  }
+
+  claim every at, reading in later {
+    result.has(reading.block) or (places[at] is some(place) and reads_like(earlier[place], reading))
+  }
+
+  claim not is_reordered(places) or every reading in later { result.has(reading.block) }
+
+  var differing = List<Reading>()
+  for at, reading in later {
+    invariant every i in 0..at {
+      differing.has(later[i]) or (places[i] is some(place) and reads_like(earlier[place], later[i]))
+    }
+
+    if not (places[at] is some(place) and reads_like(earlier[place], reading)) {
+      differing.push(reading)
+    }
+  }
+
+  needs_all = is_reordered(places) or any_goes_unmentioned(earlier, places, later, differing)
+  if needs_all { later.map(it => it.block) } else { differing.map(it => it.block) }
+}
+
 fn is_reordered(places: [Int?]) -> Bool {
+  claim result or every second, b in places {
+    every first in 0..second {
+      if places[first] is some(p) and b is some(q) { p < q }
+    }
+  }
+
   for at, place in places {
     if place is some(one) and places[..at].any(it => it is some(other) and other >= one) {
       return true
@@ -137,13 +271,29 @@ fn any_goes_unmentioned(
 }
 
 // A line that was edited hasn't been removed, and is among the `given` blocks as it now reads.
-fn removed_from(was: Reading, later: [Reading], given: [Block]) -> List<Pair> {
+fn removed_lines(earlier: [Reading], later: [Reading], given: [Block]) -> List<Pair> {
+  claim every was in earlier {
+    every at, pair in was.block.pairs() {
+      result.has(pair) or has_words(later, was.words[at]) or any block in given {
+        any line in block.pairs() { line.id == pair.id }
+      }
+    }
+  }
+
+  claim every pair in result {
+    any was in earlier {
+      any at, known in was.block.pairs() { known == pair and not has_words(later, was.words[at]) }
+    }
+  }
+
   var removed = List<Pair>()
-  for at, pair in was.block.pairs() {
-    is_given = given.any(
-      block => is_same_block(was.block, block) and block.pairs().any(it => it.id == pair.id)
-    )
-    if not is_given and not has_words(later, was.words[at]) { removed.push(pair) }
+  for was in earlier {
+    for at, pair in was.block.pairs() {
+      is_given = given.any(
+        block => is_same_block(was.block, block) and block.pairs().any(it => it.id == pair.id)
+      )
+      if not is_given and not has_words(later, was.words[at]) { removed.push(pair) }
+    }
   }
 
   removed
@@ -154,4 +304,42 @@ fn has_words(blocks: [Reading], words: Both<Text>) -> Bool {
   blocks.any(
     block => block.words.any(it => it.english == words.english or it.arabic == words.arabic)
   )
+}
+
+// The rest is for the claims alone.
+
+spec fn reads_as(was: Notice, known: Block, now: Notice, block: Block) -> Bool {
+  known.kind == block.kind
+    and known.lines.size == block.lines.size
+    and every at, pair in block.pairs() {
+      every language: Language { says_the_same(was, known.pairs()[at], now, pair, language) }
+    }
+}
+
+spec fn is_still_said(was: Notice, known: Pair, now: Notice) -> Bool {
+  any block in now.blocks {
+    any pair in block.pairs() {
+      says_the_same(was, known, now, pair, :english)
+        or says_the_same(was, known, now, pair, :arabic)
+    }
+  }
+}
+
+spec fn was_said(was: Notice, now: Notice, pair: Pair) -> Bool {
+  any block in was.blocks {
+    any known in block.pairs() {
+      every language: Language { says_the_same(was, known, now, pair, language) }
+    }
+  }
+}
+
+spec fn says_the_same(
+  was: Notice,
+  known: Pair,
+  now: Notice,
+  pair: Pair,
+  language: Language,
+) -> Bool {
+  wording.finished(known.text.get(language), language, was.facts, was.numerals)
+    == wording.finished(pair.text.get(language), language, now.facts, was.numerals)
 }

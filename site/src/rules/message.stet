@@ -19,6 +19,17 @@ pub type Kind = full | correction
 
 // There's no correction unless something has changed since an earlier version.
 pub fn text_of(edition: Edition, kind: Kind, language: Language) -> Text? {
+  claim if kind == :full { result == compose(edition.notice, language) }
+  claim if kind == :correction { (result is none) == (edition.changes is none) }
+
+  // In either language it has the opening, the blocks to give and the lines to withdraw, in order.
+  claim if kind == :correction and result is some(text) and edition.changes is some(changes) {
+    content(text)
+      == content(opening(edition.notice, edition.number(), language))
+        + changes.blocks.flat_map(block => content_of(edition.notice, block, language))
+        + withdrawn(edition.notice, changes, language)
+  }
+
   match kind {
     :full => compose(edition.notice, language)
     :correction => correction(edition.notice, edition.number(), try edition.changes, language)
@@ -41,17 +52,26 @@ pub fn compose(notice: Notice, language: Language) -> Text {
 }
 
 fn correction(notice: Notice, number: Int, changes: Changes, language: Language) -> Text {
-  var paragraphs: List<Text> = [opening(notice, number, language)]
-  if not changes.blocks.is_empty() {
-    paragraphs.push(compose(Notice { ..notice, blocks: changes.blocks }, language))
-  }
+  claim content(result)
+    == content(opening(notice, number, language))
+      + changes.blocks.flat_map(block => content_of(notice, block, language))
+      + withdrawn(notice, changes, language)
 
+  given = changes.blocks.map(block => paragraph(notice, block, language))
+  proof flat_map_same(
+    given,
+    it => content(it),
+    changes.blocks,
+    block => content_of(notice, block, language),
+  )
+  var paragraphs = [opening(notice, number, language)] + given
   if not changes.removed.is_empty() {
     paragraphs.push(
       withdrawal(Notice { ..notice, facts: changes.earlier_facts }, changes.removed, language)
     )
   }
 
+  proof joining_keeps_content(paragraphs, "\n\n")
   paragraphs.join("\n\n")
 }
 
@@ -72,9 +92,15 @@ table no_longer_applies(language: Language) -> Str {
 }
 
 fn withdrawal(notice: Notice, removed: [Pair], language: Language) -> Text {
+  claim content(result)
+    == content(no_longer_applies(language)) + removed.flat_map(pair => said(notice, pair, language))
+
   lines =
     [Text(no_longer_applies(language))] + removed.map(pair => sentence(notice, pair, language))
   with_phones = lines_with_phones(notice, removed, language).map(line => line + 1)
+  proof flat_map_same(lines[1..], it => content(it), removed, pair => said(notice, pair, language))
+  prove lines == [lines[0]] + lines[1..]
+  proof joining_keeps_content(lines, "\n")
   each_in_direction(lines.join("\n"), language, with_phones)
 }
 
@@ -165,6 +191,13 @@ spec fn content_of(notice: Notice, block: Block, language: Language) -> [Int] {
   said(notice, block.title, language)
     + content(colon)
     + block.lines.flat_map(line => content(bullet) + said(notice, line, language))
+}
+
+spec fn withdrawn(notice: Notice, changes: Changes, language: Language) -> [Int] {
+  if changes.removed.is_empty() { return [] }
+  then = Notice { ..notice, facts: changes.earlier_facts }
+  content(no_longer_applies(language))
+    + changes.removed.flat_map(pair => said(then, pair, language))
 }
 
 spec fn said(notice: Notice, pair: Pair, language: Language) -> [Int] {

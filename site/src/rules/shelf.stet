@@ -29,6 +29,8 @@ pub fn Shelf.change(edit self, id: Int, make_change: fn(edit Notice)) {
   claim @notices.size == (old @notices).size
   claim every at, filed in old @notices { filed.id == id or @notices[at] == filed }
 
+  claim every at, filed in old @notices { @notices[at].versions == filed.versions }
+
   // No id comes free again, even by Undo.
   claim every at, filed in old @notices { @notices[at].notice.next_id() >= filed.notice.next_id() }
 
@@ -51,6 +53,28 @@ pub fn Shelf.add(edit self, take notice: Notice) -> Int {
 
 // `seen` is the notice that the person read, which another tab may have changed or posted since.
 pub fn Shelf.post(edit self, id: Int, seen: Notice, date: Date, time: TimeOfDay) -> Bool {
+  spec earlier = old @notices
+
+  // It's posted exactly when it's as it was seen, is ready, and doesn't read as its latest version.
+  claim result
+    == (earlier.first_where(filed => filed.id == id) is some(filed)
+      and filed.notice == seen
+      and review.is_ready(seen)
+      and not is_posted(seen, filed.versions))
+  claim result or identical(self, old self)
+
+  // It gets one more version, and so does any notice that has the same ones.
+  claim if result and earlier.find_where(filed => filed.id == id) is some(position) {
+    every at, filed in earlier {
+      if at == position
+          or (filed.versions == earlier[position].versions and filed.versions.size > 0) {
+        @notices[at].versions == filed.versions + [Version(seen, date, time, id)]
+      }
+    }
+  }
+
+  claim @notices.size == earlier.size and keeps(earlier, @notices)
+
   position = @notices.find_where(filed => filed.id == id) else return false
   filed = @notices[position]
   if filed.notice != seen or not review.is_ready(seen) or is_posted(seen, filed.versions) {
@@ -64,8 +88,16 @@ pub fn Shelf.post(edit self, id: Int, seen: Notice, date: Date, time: TimeOfDay)
 // A draft may be older than the notice here that it was saved from, and then gets its later
 // versions.
 pub fn Shelf.add_draft(edit self, take notice: Notice, versions: [Version]) -> Int {
+  claim @notices.size == (old @notices).size + 1 and keeps(old @notices, @notices)
+  claim keeps([Filed { id: result, notice: old notice, versions }], @notices[@notices.size - 1..])
+
   further = @notices.find_last_where(filed => leads_to(versions, filed.versions))
-  known: List<Version> = if further is some(at) { copy @notices[at].versions } else { copy versions }
+  known: List<Version> = if further is some(at) {
+    copy @notices[at].versions
+  } else {
+    copy versions
+  }
+
   id = @add(notice)
   @give_versions(@notices.size - 1, known)
   id
@@ -95,4 +127,14 @@ pub fn Shelf.delete(edit self, id: Int) {
   position = @notices.find_where(filed => filed.id == id) else return
   if @notices.size == 1 { _ = @add(starters.blank()) }
   _ = @notices.remove(position)
+}
+
+// Each notice is as it was, and each of its versions is still there under its number.
+spec fn keeps(earlier: [Filed], later: [Filed]) -> Bool {
+  every at, was in earlier {
+    later[at].id == was.id
+      and later[at].notice
+        == Notice { ..was.notice, lowest_free_id: later[at].notice.lowest_free_id }
+      and every number, version in was.versions { later[at].versions.get(number) == version }
+  }
 }

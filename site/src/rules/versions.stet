@@ -51,7 +51,32 @@ pub type Edition {
 // Unless an earlier version is `chosen`, it's compared with the one before.
 pub fn Edition.new(notice: Notice, versions: [Version], chosen: Int? = none) -> Edition {
   claim result.notice == notice and result.version_count == versions.size
-  claim result.is_posted() == is_posted(notice, versions)
+  claim result.is_final == is_final(notice, versions)
+
+  // A number and a date only ever go on the words that were posted under them.
+  claim result.posted_on
+    == if versions.last() is some(latest) and not has_changed(latest.notice, notice) {
+      some(latest.date)
+    } else {
+      none
+    }
+
+  // It's compared with an earlier version, if there is one.
+  claim result.since
+    == if chosen is some(number) and 1 <= number < result.number() {
+      some(number)
+    } else if result.number() > 1 {
+      some(result.number() - 1)
+    } else {
+      none
+    }
+
+  claim result.changes
+    == if result.since is some(number) {
+      changes.compare(versions[number - 1].notice, notice)
+    } else {
+      none
+    }
 
   posted_on = if is_posted(notice, versions) { versions.last()?.date } else { none }
   earlier = if posted_on is none { versions.size } else { versions.size - 1 }

@@ -151,7 +151,9 @@ pub fn fill(text: Str, language: Language, facts: [Fact], numerals: Numerals) ->
   }
 
   spans = with_amounts_held(with_phones_whole(spans))
+  prove every part in parts { has_phones_of(spans, part, facts) }
   if is_mixed and language == :english { spans = with_lists_apart(spans) }
+  prove every part in parts { has_phones_of(spans, part, facts) }
   pieces = spans.map(span => span.text)
   pinned = List.filled_by(spans.size, at => Span {
     ..spans[at],
@@ -276,6 +278,9 @@ fn cut_at_lists(words: Str) -> List<Span> {
   chars = words.char_list()
   var spans = List<Span>(), start = 0
   for mark in phones.list_marks(chars) {
+    invariant 0 <= start <= chars.size
+    invariant spans.flat_map(span => utf8_chars(span.text)) == utf8_chars(words)[..start]
+
     text = Text.from_chars(chars[start..mark])
     if direction.is_in_latin_word(text, "{chars[mark]}", "") { continue }
     spans.push(Span { text, begins_list: not spans.is_empty() })

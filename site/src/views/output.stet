@@ -23,7 +23,7 @@ table name_of(preview: Preview) -> Say {
   :poster        => :poster
   :text_messages => :text_messages
   :correction    => :correction
-  :versions => :versions
+  :versions      => :versions
 }
 
 live is_final = desk.edition.is_final
