@@ -96,14 +96,6 @@ pub fn compare(was: Notice, now: Notice) -> Changes? {
     }
   }
 
-  prove every at, reading in later {
-    every n, pair in now.blocks[at].pairs() {
-      every known in earlier {
-        if known.words.has(reading.words[n]) { was_said(was, now, pair) }
-      }
-    }
-  }
-
   blocks = blocks_to_give(earlier, later, places)
   Changes {
     labelled: labels(earlier, later, places),

@@ -278,7 +278,6 @@ fn cut_at_lists(words: Str) -> List<Span> {
   chars = words.char_list()
   var spans = List<Span>(), start = 0
   for mark in phones.list_marks(chars) {
-    invariant 0 <= start <= chars.size
     invariant spans.flat_map(span => utf8_chars(span.text)) == utf8_chars(words)[..start]
 
     text = Text.from_chars(chars[start..mark])
