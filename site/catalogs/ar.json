@@ -133,6 +133,8 @@
   "text: Some of what you typed was missed while the form was busy. Please check the form before you send it.": "ضاع بعض ما كتبته أثناء انشغال النموذج. راجعه قبل إرساله.",
   "text: The form was busy, so it didn't take what you typed: “{text}”": "كان النموذج مشغولًا فلم يستقبل ما كتبته: «{text}»",
   "text: The form was busy, so your last press didn't count.": "كان النموذج مشغولًا فلم تُحتسب ضغطتك الأخيرة.",
+  "text: That could be two numbers. Write {whole} or {decimal}.": "قد يُقرأ هذا على أنه أحد رقمين. اكتب {whole} أو {decimal}.",
+  "text: You typed {typed}, which this field would take for {value}.": "كتبت {typed}، وسيقرؤه هذا الحقل على أنه {value}.",
   "text: This is required.": "هذا الحقل مطلوب.",
   "text: Choose one of the options.": "اختر أحد الخيارات.",
   "text: This page has changed, and your text may not have been saved. You had typed: “{text}”": "تغيّرت الصفحة وربما لم يُحفظ نصك. كنت قد كتبت: «{text}»",
