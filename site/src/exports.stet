@@ -14,6 +14,7 @@ import ./rules/versions { Edition, Version }
 
 pub fn print_poster() {
   claim before Window.print() { is_final(press.sheet, desk.edition) }
+  claim before Window.print() { is_made_from(desk.edition, desk.notice, desk.versions) }
   claim if old is_final(press.sheet, desk.edition) { Window.print called }
 
   if final_sheet() is not none { Window.print() }
@@ -22,6 +23,7 @@ pub fn print_poster() {
 // Makes a picture of the poster, to send by WhatsApp or the like.
 pub fn download_picture() {
   claim before press.address_of_drawing() { is_final(press.sheet, desk.edition) }
+  claim before press.address_of_drawing() { is_made_from(desk.edition, desk.notice, desk.versions) }
   claim before Files.download(_) { press.address_of_drawing called }
 
   sheet = final_sheet() else return
@@ -44,6 +46,10 @@ spec fn may_go(edition: Edition) -> Bool {
   review.is_ready(edition.notice) and (edition.is_posted() or edition.version_count == 0)
 }
 
+spec fn is_made_from(edition: Edition, notice: Notice, posted: [Version]) -> Bool {
+  edition.notice == notice and edition.is_final == versions.is_final(notice, posted)
+}
+
 // Print and the picture take the sheet as it's drawn, which is only laid out after each change.
 fn final_sheet() -> Poster? {
   sheet = try press.sheet
@@ -55,6 +61,8 @@ pub fn copy_message(kind: message.Kind, language: Language) {
   claim before Clipboard.write(text) {
     may_go(old desk.edition) and message.text_of(old desk.edition, kind, language) == text
   }
+
+  claim before Clipboard.write(_) { old is_made_from(desk.edition, desk.notice, desk.versions) }
 
   if not desk.edition.is_final { return }
   if await Clipboard.write(message.text_of(desk.edition, kind, language) else return) {
