@@ -22,7 +22,7 @@ pub fn blank() -> Notice {
 
 // A made-up distribution on next week's Tuesday, which is ready to export.
 pub fn example(today: Date) -> Notice {
-  var notice = Notice { facts: blank().facts, lowest_free_id: 1 }
+  var notice = Notice { facts: blank().facts }
   notice.apply(:enter_fact("date", "{today.monday().plus_days(8) else today}"))
   notice.apply(:enter_fact("opens", "09:00"))
   notice.apply(:enter_fact("closes", "14:30"))

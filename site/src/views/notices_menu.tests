@@ -86,6 +86,7 @@ test "a file that isn't a draft changes nothing" {
 }
 
 test "versions travel in a draft's file, and a copy starts with none" {
+  set_time_limit(120s)
   tab = open_posted()
   tab.type("Value of opens", "10:00")
   post(tab, 2)

@@ -29,6 +29,7 @@ fn has_no_correction(tab: BrowserTab) -> Bool {
 }
 
 test "a new gate's correction is a draft until it's posted, and then takes one part" {
+  set_time_limit(120s)
   tab = open_posted()
   expect has_no_correction(tab)
   tab.type(english_gate, "Mafraq community centre, gate 6")

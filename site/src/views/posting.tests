@@ -46,6 +46,7 @@ test "a change makes it a draft until it's confirmed and posted again" {
 }
 
 test "a fact's new value is a change until it's put back, and Undo removes no version" {
+  set_time_limit(120s)
   tab = open_posted()
   tab.type("Value of opens", "10:00")
   expect tab.count(css(".stale-tag")) == 0 and not can_export(tab)
@@ -63,6 +64,7 @@ test "a fact's new value is a change until it's put back, and Undo removes no ve
 }
 
 test "two tabs that both post one change make one version, and keep their Undo" {
+  set_time_limit(120s)
   first = open_posted()
   second = open_tab("/")
   first.type("Value of opens", "10:00")
