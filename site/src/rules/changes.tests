@@ -20,10 +20,11 @@ fn outcome(was: Notice, changes: [Change]) -> (List<Int>, List<Int>, List<Int>)?
   (found.labelled, found.blocks.map(block => block.title.id), found.removed.map(pair => pair.id))
 }
 
-test "colour, numerals, an unused fact and words that are put back aren't changes" {
+test "colour, numerals, a switch, an unused fact and words that are put back aren't changes" {
   unused = Fact { kind: :date, names: texts("last day", "آخر يوم"), entry: "2027-03-10" }
   changes: List<Change> = each(
     [:set_ink(:red), :set_numerals(:western), :add_fact(unused)],
+    [:set_poster_only(gate, true)],
     [:enter_fact("opens", "10:00"), :enter_fact("opens", "09:00")],
     writing(4, " Tuesday 9 March 2027", "الثلاثاء ٩ آذار ٢٠٢٧") + [:set_numerals(:western)],
     [:remove(11), :add_line(9)]

@@ -35,6 +35,7 @@ pub Notice is Json
 pub type Change =
   | write(id: Int, language: Language, text: Text)
   | confirm(id: Int, seen: Both<Text>)
+  | set_poster_only(id: Int, is_on: Bool)
   | add_block(BlockKind)
   | add_line(block: Int)
   // These two take a block or a line. With no `before`, it moves to the end.
@@ -121,7 +122,7 @@ pub fn Notice.apply(edit self, change: Change) {
     }
   }
 
-  // An edit or a confirmation reaches the line that it names.
+  // An edit, a confirmation or a switch reaches the line that it names.
   claim if earlier.has_line(was => change.rewrites(was.id)) {
     @has_line(now => earlier.has_line(was => is_outcome(was, change, now)))
   }
@@ -171,6 +172,7 @@ pub fn Notice.apply(edit self, change: Change) {
   match change {
     :write(id, language, text) => if edit @pair(id) is some(pair) { pair.write(language, text) }
     :confirm(id, seen) => if edit @pair(id) is some(pair) { pair.confirm(seen) }
+    :set_poster_only(id, is_on) => if edit @pair(id) is some(pair) { pair.is_poster_only = is_on }
     :add_block(kind) => @add_block(kind)
     :add_line(block) => @add_line(block)
     :move(id, before) => @move(id, before)
@@ -283,12 +285,16 @@ spec fn Block.has_outline_of(self, other: Block) -> Bool {
 }
 
 spec fn Change.rewrites(self, id: Int) -> Bool {
-  self is :write(named, _, _) | :confirm(named, _) | :mention_in_both(named, _) and named == id
+  match self {
+    :write(named, _, _) | :confirm(named, _) | :mention_in_both(named, _) => named == id
+    :set_poster_only(named, _) => named == id
+    else => false
+  }
 }
 
-// A new line is empty, or is one of the page's own titles.
+// A new line is empty, or is one of the page's own titles, and its switch is off.
 spec fn is_new_line(change: Change, now: Pair) -> Bool {
-  now.text == now.confirmed and match change {
+  now.text == now.confirmed and not now.is_poster_only and match change {
     :add_line(_) => now.text == texts("", "")
     :add_block(kind) =>
       now.text == texts("", "") or now.text == texts(kind.english_title, kind.arabic_title)
@@ -300,7 +306,11 @@ spec fn is_new_line(change: Change, now: Pair) -> Bool {
 spec fn is_outcome(was: Pair, change: Change, now: Pair) -> Bool {
   if not change.rewrites(was.id) or now.id != was.id { return false }
   kept = was.confirmed
-  match change {
+  if change is :set_poster_only(_, is_on) {
+    return now.is_poster_only == is_on and now.text == was.text and now.confirmed == kept
+  }
+
+  now.is_poster_only == was.is_poster_only and match change {
     :write(_, :english, text) => now.text == texts(text, was.text.arabic) and now.confirmed == kept
     :write(_, :arabic, text) => now.text == texts(was.text.english, text) and now.confirmed == kept
     :confirm(_, seen) if seen == was.text and not was.is_one_sided() =>

@@ -78,3 +78,30 @@ test "another program's file is refused, and so is one with a repeated line or f
   expect from_file(json.encode(Notice { facts: [date, date] })) is none
   expect from_file(json.encode(outline()).replace(`"id":2`, each(`"id":1`, `"id":-1`))) is none
 }
+
+fn poster_only(notice: Notice) -> List<Int> {
+  notice.pairs().filter(pair => pair.is_poster_only).map(pair => pair.id)
+}
+
+test "the switch stays with a line that's edited, confirmed, moved and saved" {
+  var notice = outline()
+  notice.apply(:set_poster_only(6, true))
+  expect not notice.pairs().any(pair => pair.is_stale())
+  for language in Language.all { notice.apply(:write(6, language, "UNHCR")) }
+  notice.apply(:confirm(6, texts("UNHCR", "UNHCR")))
+  notice.apply(:move(6, none))
+  notice.apply(:add_line(5))
+  expect ids(notice)[4..] == [5, 7, 6, 8] and poster_only(notice) == [6]
+  expect from_file(draft.to_file(notice, [])) == (notice, [])
+  notice.apply(:set_poster_only(6, false))
+  expect poster_only(notice) == []
+}
+
+test "a file from before there was a switch opens with it off" {
+  old_file = `{"facts":[],"blocks":[{"kind":"address","title":{"id":1,`
+    + `"text":{"english":"Where","arabic":"المكان"},"confirmed":{"english":"Where","arabic":"المكان"}},`
+    + `"lines":[{"id":2,"text":{"english":"Gate 4","arabic":""},"confirmed":{"english":"","arabic":""}}]}],`
+    + `"numerals":"eastern","ink":"teal","lowest_free_id":1,"versions":[]}`
+  (notice, _) = from_file(old_file) else panic("it opens")
+  expect ids(notice) == [1, 2] and poster_only(notice) == []
+}

@@ -8,6 +8,8 @@ pub type Pair {
   pub readonly id: Int,
   pub readonly text: Both<Text>,
   pub readonly confirmed: Both<Text>,
+  // There's one for both languages, so a line is sent in both or in neither.
+  pub is_poster_only: Bool = false,
 }
 
 pub Pair is Json
@@ -59,7 +61,7 @@ pub fn Pair.is_one_sided(self) -> Bool { @is_blank_in(:english) != @is_blank_in(
 pub fn Pair.write(edit self, language: Language, text: Str) {
   claim @text.get(language) == text
   claim @text.get(language.other()) == (old self).text.get(language.other())
-  claim @id == old @id and @confirmed == old @confirmed
+  claim @id == old @id and @confirmed == old @confirmed and @is_poster_only == old @is_poster_only
 
   // An edit makes the other language stale, unless it puts back the very words that were confirmed.
   claim @is_stale_in(language.other()) == (text != (old self).confirmed.get(language))
@@ -72,7 +74,7 @@ pub fn Pair.write(edit self, language: Language, text: Str) {
 
 // `seen` is the wording that the person read, which another tab may have changed since.
 pub fn Pair.confirm(edit self, seen: Both<Text>) {
-  claim @id == old @id and @text == old @text
+  claim @id == old @id and @text == old @text and @is_poster_only == old @is_poster_only
   claim if seen == @text and not @is_one_sided() {
     not @is_stale()
   } else {
