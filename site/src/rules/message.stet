@@ -17,9 +17,11 @@ const gsm_extension = `^{}\[~]|€`
 
 pub type Kind = full | correction
 
-// There's no correction unless something has changed since an earlier version.
+// There's no full message if every block is left out, and no correction unless something has
+// changed since an earlier version.
 pub fn text_of(edition: Edition, kind: Kind, language: Language) -> Text? {
-  claim if kind == :full { result == compose(edition.notice, language) }
+  claim if kind == :full { (result is none) == edition.notice.blocks.all(is_left_out) }
+  claim if kind == :full and result is some(text) { text == compose(edition.notice, language) }
   claim if kind == :correction { (result is none) == (edition.changes is none) }
 
   // In either language it has the opening, the blocks to give and the lines to withdraw, in order.
@@ -31,24 +33,31 @@ pub fn text_of(edition: Edition, kind: Kind, language: Language) -> Text? {
   }
 
   match kind {
+    :full if edition.notice.blocks.all(block => block.as_sent() is none) => none
     :full => compose(edition.notice, language)
     :correction => correction(edition.notice, edition.number(), try edition.changes, language)
   }
 }
 
 pub fn compose(notice: Notice, language: Language) -> Text {
-  // Every line is there in this language, once and in its place.
-  claim content(result) == notice.blocks.flat_map(block => content_of(notice, block, language))
+  // Every line that isn't poster only is there in this language, once and in its place.
+  claim content(result) == notice.blocks.flat_map(block => sent_of(notice, block, language))
 
-  paragraphs = notice.blocks.map(block => paragraph(notice, block, language))
+  sent = notice.blocks.filter_map(block => block.as_sent())
+  paragraphs = sent.map(block => paragraph(notice, block, language))
   proof joining_keeps_content(paragraphs, "\n\n")
   proof flat_map_same(
     paragraphs,
     it => content(it),
-    notice.blocks,
+    sent,
     block => content_of(notice, block, language),
   )
   paragraphs.join("\n\n")
+}
+
+// A title isn't counted.
+pub fn count_poster_only(blocks: [Block]) -> Int {
+  blocks.sum(block => block.lines.count(line => line.is_poster_only))
 }
 
 fn correction(notice: Notice, number: Int, changes: Changes, language: Language) -> Text {
@@ -191,6 +200,16 @@ spec fn content_of(notice: Notice, block: Block, language: Language) -> [Int] {
   said(notice, block.title, language)
     + content(colon)
     + block.lines.flat_map(line => content(bullet) + said(notice, line, language))
+}
+
+spec fn is_left_out(block: Block) -> Bool {
+  block.kind != :heading and block.lines.size > 0 and block.lines.all(line => line.is_poster_only)
+}
+
+spec fn sent_of(notice: Notice, block: Block, language: Language) -> [Int] {
+  if is_left_out(block) { return [] }
+  lines = block.lines.filter(line => not line.is_poster_only)
+  content_of(notice, Block { ..block, lines }, language)
 }
 
 spec fn withdrawn(notice: Notice, changes: Changes, language: Language) -> [Int] {

@@ -2,6 +2,8 @@ import sim { one_of }
 import time
 import unicode
 import ./helpers { example, example_saying, gate }
+import ./language { texts }
+import ./notice { BlockKind }
 import ./versions { Version }
 
 test "the English message has every block, and no invisible marks" {
@@ -165,4 +167,38 @@ test "a removed line keeps its direction and its phone number's order, though it
   expect (corrected(was, now, :arabic) else "").contains(
     ":\n\u{200f}UNHCR\n\u{200f}\u{200f}\u{202d}+962 6 555 0123\u{202c}\u{200f}\n"
   )
+}
+
+// Each line is its id, after a word in its language.
+fn numbered(id: Int, is_poster_only: Bool) -> Pair {
+  var pair = Pair.ready_made(id, texts("Line {id}", "سطر {id}"))
+  pair.is_poster_only = is_poster_only
+  pair
+}
+
+fn ids_in(text: Str) -> List<Int> {
+  text.replace(":", "").words().list().filter_map(word => word.to_int())
+}
+
+// A title's own switch, which only a file that's edited by hand could set, counts for nothing.
+test "both messages have just the lines that are sent, and their titles, in order" (
+  outline: List<(BlockKind, Bool, List<Bool>)>,
+) {
+  var notice = Notice { facts: [] }, expected = List<Int>(), left_out = 0
+  for (kind, title_switch, switches) in outline {
+    id = 1000 * notice.blocks.size
+    lines = List.filled_by(switches.size, at => numbered(id + 1 + at, switches[at]))
+    notice.blocks.push(Block { kind, title: numbered(id, title_switch), lines })
+    if kind == :heading or switches.is_empty() or switches.has(false) { expected.push(id) }
+    for at, is_on in switches {
+      if is_on { left_out += 1 } else { expected.push(id + 1 + at) }
+    }
+  }
+
+  expect count_poster_only(notice.blocks) == left_out
+  for language in Language.all {
+    text = text_of(Edition(notice, []), :full, language)
+    expect (text is none) == expected.is_empty() and ids_in(text else "") == expected
+    expect not (text else "").contains("\n\n\n") and (text else "").trim() == (text else "")
+  }
 }

@@ -19,6 +19,14 @@ pub data Block { kind: BlockKind, title: Pair, lines: List<Pair> }
 
 pub fn Block.pairs(self) -> List<Pair> { [@title] + @lines }
 
+// What a text gives of the block, in either language. A title goes with its lines, unless it's a
+// heading's or has none.
+pub fn Block.as_sent(self) -> Block? {
+  lines = @lines.filter(line => not line.is_poster_only)
+  if lines.is_empty() and not @lines.is_empty() and @kind != :heading { return none }
+  Block { ..self, lines }
+}
+
 pub type Ink = teal | blue | red | black
 
 pub data Notice {
