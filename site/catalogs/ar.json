@@ -50,6 +50,7 @@
   "site/src/phrases.Say.add_block: Add a block": "إضافة قسم",
   "site/src/phrases.Say.no_blocks: This notice has no blocks yet. A heading is a good place to start.": "لا أقسام في هذا الإعلان بعد. ابدأ بالترويسة.",
   "site/src/phrases.Say.mention_in_both: Add a fact to both languages": "إضافة معلومة إلى اللغتين",
+  "site/src/phrases.Say.poster_only: Poster only": "للملصق فقط",
   "site/src/phrases.Say.stale: Stale": "غير محدّث",
   "site/src/phrases.Say.to_confirm: To confirm": "بانتظار التأكيد",
   "site/src/phrases.Say.behind: The {edited} has changed. Does the {stale} still match?": "تغيّرت النسخة {edited}. هل ما زالت النسخة {stale} مطابقة لها؟",
@@ -94,6 +95,8 @@
   "site/src/phrases.Say.copied: The {language} message is copied.": "تم نسخ الرسالة {language}.",
   "site/src/phrases.Say.copy_failed: This browser wouldn’t copy it. Select the message and copy it yourself.": "تعذّر النسخ في هذا المتصفح. حدد الرسالة وانسخها يدويًا.",
   "site/src/phrases.Say.draft_message: DRAFT. Don’t send this.": "مسودة. لا ترسلها.",
+  "site/src/phrases.Say.lines_left_out: {n, plural, one {# poster-only line is} other {# poster-only lines are}} left out.": "{n, plural, zero {لم يُستبعد أي سطر} one {استُبعد سطر واحد لأنه للملصق فقط} two {استُبعد سطران لأنهما للملصق فقط} few {استُبعدت # أسطر لأنها للملصق فقط} many {استُبعد # سطرًا لأنها للملصق فقط} other {استُبعد # سطر لأنها للملصق فقط}}.",
+  "site/src/phrases.Say.nothing_to_send: There’s nothing to send.": "لا يوجد ما يمكن إرساله.",
   "site/src/phrases.Say.sms_cost: {size, plural, one {# character} other {# characters}}, {parts, plural, one {# SMS part} other {# SMS parts}}": "عدد الأحرف: {size, number}، أجزاء الرسالة: {parts, number}",
   "site/src/phrases.Say.costly: Because of “{sign}”, each part holds less than half as much.": "بسبب «\u2068{sign}\u2069» يتسع كل جزء لأقل من نصف الأحرف.",
   "site/src/phrases.Say.costly_invisible: Because of an invisible character, each part holds less than half as much.": "بسبب رمز غير مرئي يتسع كل جزء لأقل من نصف الأحرف.",

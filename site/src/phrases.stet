@@ -63,6 +63,7 @@ pub table Say                          | text: Literal? {
   add_block                            | `Add a block`
   no_blocks                            | `This notice has no blocks yet. A heading is a good place to start.`
   mention_in_both                      | `Add a fact to both languages`
+  poster_only                          | `Poster only`
 
   // What's wrong with a line.
   stale                                | `Stale`
@@ -111,6 +112,8 @@ pub table Say                          | text: Literal? {
   copied(language: Text)               | `The {language} message is copied.`
   copy_failed                          | `This browser wouldn’t copy it. Select the message and copy it yourself.`
   draft_message                        | `DRAFT. Don’t send this.`
+  lines_left_out(n: Int)               | `{n, plural, one {# poster-only line is} other {# poster-only lines are}} left out.`
+  nothing_to_send                      | `There’s nothing to send.`
   sms_cost(size: Int, parts: Int)      | `{size, plural, one {# character} other {# characters}}, {parts, plural, one {# SMS part} other {# SMS parts}}`
   costly(sign: Text)                   | `Because of “{sign}”, each part holds less than half as much.`
   costly_invisible                     | `Because of an invisible character, each part holds less than half as much.`

@@ -18,14 +18,23 @@ pub fn open_ready() -> BrowserTab {
 // The clock for the tests of versions, which starts at 09:00 UTC on 8 January 2027.
 pub const january_8 = 1_799_398_800_000
 
-// Opens the example, gives it a date of 12 January and gate 4 in Arabic too, and posts it.
-pub fn open_posted() -> BrowserTab {
+// Opens the example, and gives it a date of 12 January and gate 4 in Arabic too.
+pub fn open_january() -> BrowserTab {
   tab = open_tab("/")
   tab.type("Value of date", "2027-01-12")
   tab.type(arabic_gate, "المركز المجتمعي في المفرق، البوابة ٤")
   tab.click("Confirm: Address line 1")
+  tab
+}
+
+pub fn open_posted() -> BrowserTab {
+  tab = open_january()
   post(tab, 1)
   tab
+}
+
+pub fn flip(tab: BrowserTab, lines: [Str]) {
+  for line in lines { tab.click("Poster only: {line}") }
 }
 
 pub fn post(tab: BrowserTab, number: Int) {

@@ -33,7 +33,7 @@ pub fn text_of(edition: Edition, kind: Kind, language: Language) -> Text? {
   }
 
   match kind {
-    :full if edition.notice.blocks.all(block => block.as_sent() is none) => none
+    :full if is_all_left_out(edition.notice) => none
     :full => compose(edition.notice, language)
     :correction => correction(edition.notice, edition.number(), try edition.changes, language)
   }
@@ -53,6 +53,10 @@ pub fn compose(notice: Notice, language: Language) -> Text {
     block => content_of(notice, block, language),
   )
   paragraphs.join("\n\n")
+}
+
+pub fn is_all_left_out(notice: Notice) -> Bool {
+  notice.blocks.all(block => block.as_sent() is none)
 }
 
 // A title isn't counted.

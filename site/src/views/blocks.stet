@@ -82,7 +82,9 @@ view BlockEditor(block: Block) {
       </button>
       <RemoveButton id={block.title.id} name={@name} icon={icons.trash_2}/>
     </header>
-    <div class="block-title"><PairEditor pair={block.title} name={say(:title_of(@name))}/></div>
+    <div class="block-title">
+      <PairEditor pair={block.title} name={say(:title_of(@name))} is_title={true}/>
+    </div>
     <Sortable
       class="lines"
       items={block.lines}

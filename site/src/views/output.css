@@ -54,6 +54,8 @@ header {
 
 .actions small { flex: 1 1 9rem }
 
+.left-out { font-size: 0.9rem; font-weight: 600; color: var(--primary-text) }
+
 .message { display: grid; gap: 0.5rem; margin-bottom: 0.5rem }
 
 .bubble { padding: 0.75rem 1rem; border-radius: 1.1rem; background: var(--card) }

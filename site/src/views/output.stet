@@ -56,7 +56,7 @@ pub view Output() {
     <tabs.Panel id="preview" class="panel">
       match @preview {
         :poster => <PosterPreview/>
-        :text_messages => <Messages kind={:full}/>
+        :text_messages => <FullMessages/>
         :correction => if desk.edition.changes is none {
           <p class="empty">{say(:no_correction)}</p>
         } else {
@@ -136,6 +136,17 @@ view PosterPreview() {
       <Icon name={icons.image_down}/>{say(:picture)}
     </button>
   </div>
+}
+
+view FullMessages() {
+  live left_out = message.count_poster_only(desk.notice.blocks)
+
+  if @left_out > 0 { <p class="left-out">{say(:lines_left_out(@left_out))}</p> }
+  if message.is_all_left_out(desk.notice) {
+    <p class="empty">{say(:nothing_to_send)}</p>
+  } else {
+    <Messages kind={:full}/>
+  }
 }
 
 view Messages(kind: message.Kind) {

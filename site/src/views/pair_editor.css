@@ -35,6 +35,22 @@ textarea:not(:focus):has(+ .as-read) { color: transparent }
   background: color-mix(in srgb, var(--primary) 14%, transparent);
 }
 
+.reach {
+  display: flex;
+  grid-column: 1 / -1;
+  align-items: center;
+  justify-self: start;
+  gap: 0.4rem;
+  padding: 0.25rem;
+  font-size: 0.8rem;
+  font-weight: 400;
+  color: var(--muted-foreground);
+}
+
+.poster-only .reach { font-weight: 700; color: var(--primary-text) }
+.poster-only .wording:not(.stale) textarea { border-color: var(--primary-text) }
+.poster-only textarea { border-style: dashed }
+
 .wording.stale textarea { border-color: var(--stale); background: var(--stale-wash) }
 
 .stale-tag {

@@ -18,8 +18,8 @@ pub fn focus_on(id: Int, language: Language) {
   Window.scroll_into_view("line-{id}")
 }
 
-pub view PairEditor(pair: Pair, name: Str) {
-  <div class="pair" id="line-{pair.id}">
+pub view PairEditor(pair: Pair, name: Str, is_title: Bool = false) {
+  <div class="pair" class.poster-only={pair.is_poster_only and not is_title} id="line-{pair.id}">
     <div class="sides">
       for language in Language.all { <Side pair={pair} language={language} name={name}/> }
     </div>
@@ -36,8 +36,22 @@ pub view PairEditor(pair: Pair, name: Str) {
         </menus.MenuItem>
       }
     </menus.Menu>
+    if not is_title { <PosterOnlySwitch pair={pair} name={name}/> }
     <Flags pair={pair} name={name}/>
   </div>
+}
+
+view PosterOnlySwitch(pair: Pair, name: Str) {
+  <label class="reach">
+    <input
+      type="checkbox"
+      role="switch"
+      aria-label={say(:labeled(say(:poster_only), name))}
+      checked={pair.is_poster_only}
+      on.change={desk.apply(:set_poster_only(pair.id, checked))}
+    />
+    {say(:poster_only)}
+  </label>
 }
 
 // Each hint is in its field's language, and not the page's.
