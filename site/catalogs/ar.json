@@ -113,6 +113,7 @@
   "site/src/phrases.Say.nothing_differs: Nothing differs from version {n}.": "لا شيء يختلف عن النسخة {n}.",
   "site/src/phrases.Say.correction: Correction": "التصحيح",
   "site/src/phrases.Say.no_correction: There’s no correction to send.": "لا يوجد تصحيح لإرساله.",
+  "site/src/phrases.Say.sent_anyway: {n, plural, one {# poster-only line is} other {# poster-only lines are}} sent here, so that no change is left out.": "يتضمن التصحيح {n, plural, zero {# سطر} one {سطرًا واحدًا} two {سطرين} few {# أسطر} many {# سطرًا} other {# سطر}} مما خُصّص للملصق فقط، كي لا يسقط منه أي تغيير.",
   "site/src/phrases.Say.correction_copied: The {language} correction is copied.": "تم نسخ رسالة التصحيح {language}.",
   "site/src/phrases.Say.versions: Versions": "النسخ المنشورة",
   "site/src/phrases.Say.posted_at: posted {day} at {hour}": "نُشرت في {day}، الساعة {hour}",

@@ -132,6 +132,7 @@ pub table Say                          | text: Literal? {
   nothing_differs(n: Int)              | `Nothing differs from version {n}.`
   correction                           | `Correction`
   no_correction                        | `There’s no correction to send.`
+  sent_anyway(n: Int)                  | `{n, plural, one {# poster-only line is} other {# poster-only lines are}} sent here, so that no change is left out.`
   correction_copied(language: Text)    | `The {language} correction is copied.`
   versions                             | `Versions`
   posted_at(day: Text, hour: Text)     | `posted {day} at {hour}`

@@ -10,11 +10,17 @@ import ./wording
 pub type Changes {
   // The ids of the lines that the poster labels.
   pub readonly labelled: List<Int>,
-  // The blocks that the correction gives whole.
+  // The blocks that the correction gives, and the ids of the titles and lines that it needs to tell
+  // of every change, whether or not they're poster only.
   pub readonly blocks: List<Block>,
+  pub readonly needed: List<Int>,
   // The lines that no longer apply, and the facts as they were then.
   pub readonly removed: List<Pair>,
   pub readonly earlier_facts: List<Fact>,
+}
+
+pub fn Changes.sent(self) -> List<Block> {
+  @blocks.filter_map(block => block.as_sent(needed: @needed))
 }
 
 // A block as it reads. The first of its `words` are its title's.
@@ -54,6 +60,38 @@ pub fn compare(was: Notice, now: Notice) -> Changes? {
     }
   }
 
+  // What isn't needed of a block, the reader already has in one block, in the same order. Nor have
+  // two blocks changed places, unless the title of one is needed.
+  claim if result is some(found) {
+    every block in now.blocks {
+      (every pair in block.pairs() { found.needed.has(pair.id) })
+        or any known in was.blocks { has_the_rest(was, known, now, block, found.needed) }
+    }
+  }
+
+  claim if result is some(found) {
+    every second, b in now.blocks {
+      every first in 0..second {
+        found.needed.has(now.blocks[first].title.id)
+          or found.needed.has(b.title.id)
+          or any q, known in was.blocks {
+            has_the_rest(was, known, now, b, found.needed) and any p in 0..q {
+              has_the_rest(was, was.blocks[p], now, now.blocks[first], found.needed)
+            }
+          }
+      }
+    }
+  }
+
+  // No switch keeps from a family the words that it hasn't seen.
+  claim if result is some(found) {
+    every block in now.blocks {
+      every pair in block.pairs() {
+        was_said(was, now, pair) or (found.blocks.has(block) and found.needed.has(pair.id))
+      }
+    }
+  }
+
   // A line whose words the reader hasn't seen is labelled.
   claim if result is some(found) {
     every block in now.blocks {
@@ -67,7 +105,7 @@ pub fn compare(was: Notice, now: Notice) -> Changes? {
     every block in was.blocks {
       every pair in block.pairs() {
         found.removed.has(pair) or is_still_said(was, pair, now) or any given in found.blocks {
-          any line in given.pairs() { line.id == pair.id }
+          any line in given.pairs() { line.id == pair.id and found.needed.has(line.id) }
         }
       }
     }
@@ -97,10 +135,12 @@ pub fn compare(was: Notice, now: Notice) -> Changes? {
   }
 
   blocks = blocks_to_give(earlier, later, places)
+  needed = needed_ids(earlier, later, places)
   Changes {
     labelled: labels(earlier, later, places),
     blocks,
-    removed: removed_lines(earlier, later, blocks),
+    needed,
+    removed: removed_lines(earlier, later, blocks, needed),
     earlier_facts: was.facts,
   }
 }
@@ -251,23 +291,77 @@ fn any_goes_unmentioned(
   later: [Reading],
   differing: [Reading],
 ) -> Bool {
-  for place, reading in earlier {
-    if not places.has(place)
-        and reading.words.all(words => has_words(later, words))
-        and not reading.words.all(words => has_words(differing, words)) {
-      return true
+  any_gone(earlier, places, reading => {
+    reading.words.all(words => has_words(later, words))
+      and not reading.words.all(words => has_words(differing, words))
+  })
+}
+
+// A removal that isn't listed only shows by what's missing, so nothing else may be missing then.
+fn needed_ids(earlier: [Reading], later: [Reading], places: [Int?]) -> List<Int> {
+  has_lost_a_block = any_gone(earlier, places, it => it.words.all(words => has_words(later, words)))
+  var ids = List<Int>()
+  for at, reading in later {
+    is_moved = has_moved(places, at)
+    if is_moved { ids.push(reading.block.title.id) }
+    needs_all = has_lost_a_block or (is_moved and needs_lines_to_be_known(reading, later))
+    if not needs_all and places[at] is some(place) {
+      ids.append(needed_lines(earlier[place], reading, later))
+    } else {
+      ids.append(reading.block.pairs().map(pair => pair.id))
     }
+  }
+
+  ids
+}
+
+// Whether it would be sent as just a title, which another block has too.
+fn needs_lines_to_be_known(reading: Reading, blocks: [Reading]) -> Bool {
+  reading.block.lines.all(line => line.is_poster_only)
+    and blocks.count(it => it.words[0] == reading.words[0]) > 1
+}
+
+// The lines that are new, read differently or have moved, or all if a removal isn't listed.
+fn needed_lines(was: Reading, now: Reading, blocks: [Reading]) -> List<Int> {
+  if reads_like(was, now) { return [] }
+  (earlier, later) = (was.lines(), now.lines())
+  places = match_up(earlier, later, (a, b) => a.id == b.id, (a, b) => a.words == b.words)
+  has_lost_a_line = any_gone(earlier, places, line => has_words(blocks, line.words))
+  var ids = List<Int>()
+  for at, line in later {
+    is_known = places[at] is some(place) and earlier[place].words == line.words
+    if has_lost_a_line or not is_known or has_moved(places, at) { ids.push(line.id) }
+  }
+
+  ids
+}
+
+// Whether this item has changed places with any other.
+fn has_moved(places: [Int?], at: Int) -> Bool {
+  place = places[at] else return false
+  places[..at].any(it => it is some(other) and other >= place)
+    or places[at + 1..].any(it => it is some(other) and other <= place)
+}
+
+fn any_gone<T>(earlier: [T], places: [Int?], is_wanted: fn(T) -> Bool) -> Bool {
+  for place, item in earlier {
+    if not places.has(place) and is_wanted(item) { return true }
   }
 
   false
 }
 
 // A line that was edited hasn't been removed, and is among the `given` blocks as it now reads.
-fn removed_lines(earlier: [Reading], later: [Reading], given: [Block]) -> List<Pair> {
+fn removed_lines(
+  earlier: [Reading],
+  later: [Reading],
+  given: [Block],
+  needed: [Int],
+) -> List<Pair> {
   claim every was in earlier {
     every at, pair in was.block.pairs() {
       result.has(pair) or has_words(later, was.words[at]) or any block in given {
-        any line in block.pairs() { line.id == pair.id }
+        any line in block.pairs() { line.id == pair.id and needed.has(line.id) }
       }
     }
   }
@@ -281,9 +375,10 @@ fn removed_lines(earlier: [Reading], later: [Reading], given: [Block]) -> List<P
   var removed = List<Pair>()
   for was in earlier {
     for at, pair in was.block.pairs() {
-      is_given = given.any(
-        block => is_same_block(was.block, block) and block.pairs().any(it => it.id == pair.id)
-      )
+      is_given = needed.has(pair.id)
+        and given.any(
+          block => is_same_block(was.block, block) and block.pairs().any(it => it.id == pair.id)
+        )
       if not is_given and not has_words(later, was.words[at]) { removed.push(pair) }
     }
   }
@@ -306,6 +401,23 @@ spec fn reads_as(was: Notice, known: Block, now: Notice, block: Block) -> Bool {
     and every at, pair in block.pairs() {
       every language: Language { says_the_same(was, known.pairs()[at], now, pair, language) }
     }
+}
+
+// Apart from what's `needed`, each line of the block reads as one of `known`, in the same order.
+spec fn has_the_rest(was: Notice, known: Block, now: Notice, block: Block, needed: [Int]) -> Bool {
+  every second, b in block.pairs() {
+    needed.has(b.id) or any q, it in known.pairs() {
+      reads_the_same(was, it, now, b) and every first in 0..second {
+        needed.has(block.pairs()[first].id) or any p in 0..q {
+          reads_the_same(was, known.pairs()[p], now, block.pairs()[first])
+        }
+      }
+    }
+  }
+}
+
+spec fn reads_the_same(was: Notice, known: Pair, now: Notice, pair: Pair) -> Bool {
+  says_the_same(was, known, now, pair, :english) and says_the_same(was, known, now, pair, :arabic)
 }
 
 spec fn is_still_said(was: Notice, known: Pair, now: Notice) -> Bool {

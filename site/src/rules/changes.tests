@@ -76,6 +76,42 @@ test "a line is labelled though another block had its new words" {
   expect outcome(three_sessions(), writing(13, `{date}`, `{التاريخ}`)) == ([13], [12], [])
 }
 
+// The ids of the titles and lines that are sent, and of those that no longer apply.
+fn sent(was: Notice, poster_only: [Int], changes: [Change]) -> (List<Int>, List<Int>)? {
+  switches = poster_only.map(id => Change.set_poster_only(id, true))
+  found = try compare(was, after(was, changes + switches))
+  (found.sent().flat_map(block => block.pairs()).map(it => it.id), found.removed.map(it => it.id))
+}
+
+test "a correction leaves out a poster-only line, unless it's edited, new or moved" {
+  expect sent(example(), [8], writing(gate, "Gate 6", "البوابة ٦")) == ([6, gate], [])
+  expect sent(example(), [gate, 8], [:write(gate, :arabic, "البوابة ٦")]) == ([6, gate], [])
+  expect sent(example(), [4, 5], [:enter_fact("opens", "10:00")]) == ([3, 5], [])
+  new_line: List<Change> = [:add_line(9)] + writing(12, "Card", "بطاقة")
+  expect sent(example(), [10, 12], new_line) == ([9, 11, 12], [])
+  expect sent(after(example(), new_line), [10, 11, 12], [:move(11, 10)]) == ([9, 11, 10], [])
+}
+
+test "a poster-only line that's removed no longer applies, and needs no title" {
+  was = after(example(), [:set_poster_only(11, true)])
+  expect sent(was, [], [:remove(11)]) == ([9, 10], [11])
+  expect sent(was, [10], [:remove(11)]) == ([], [11])
+}
+
+test "a title with only poster-only lines is sent just if it's edited or has moved" {
+  expect sent(example(), [10, 11], writing(9, "Bring", "أحضروا")) == ([9], [])
+  expect sent(example(), [2, 10, 11], [:move(6, 3)]) == ([1, 6, gate, 8, 3, 4, 5], [])
+  expect sent(example(), [2, 10, 11], [:move(9, 6)]) == ([1, 3, 4, 5, 9, 6, gate, 8], [])
+}
+
+test "blocks are whole where only their lines show which has moved, or what has gone" {
+  days = [13, 14, 16, 17]
+  expect sent(three_sessions(), days, [:move(15, 12)])
+    == (List.filled_by(11, at => at + 1) + [15, 16, 17, 12, 13, 14], [])
+  expect sent(three_sessions(), days, [:remove(14)]) == ([12, 13], [])
+  expect sent(three_sessions(), days, [:remove(15)]) == (List.filled_by(14, at => at + 1), [])
+}
+
 // With so few words and places, lines often read alike and steps often meet.
 type Spot = u8 where it < 6
 type Saying = day | hour | shared
@@ -180,6 +216,72 @@ test "a reader of the earlier version is told of every change, and of nothing fa
       is_untouched =
         was.pairs().any(it => it.id == pair.id and as_read(it, was, was.numerals) == words)
       if is_untouched and labelled.has(pair) { expect labelled == [block.title] }
+    }
+  }
+}
+
+// The ids that come before this one, of those that are in both lists.
+fn ids_before(id: Int, ids: [Int], others: [Int]) -> List<Int> {
+  ids[..ids.find(id) else panic("it's there")].filter(it => others.has(it)).sorted()
+}
+
+fn has_changed_places(id: Int, was: [Int], now: [Int]) -> Bool {
+  was.has(id) and ids_before(id, was, now) != ids_before(id, now, was)
+}
+
+test "whichever lines are poster only, a correction sends what has changed, and no more of them" (
+  before: List<Step>,
+  since: List<Step>,
+  switches: List<Bool>,
+) {
+  set_time_limit(120s)
+  start = Notice { facts: example().facts }
+  was = after_steps(start, [:new_block(false, :shared), :new_block(true, :day)] + before)
+  plain = after_steps(was, since)
+  whole = compare(was, plain) else return
+
+  // The lines beyond the last of the switches are all poster only.
+  var now = copy plain
+  for at, line in plain.blocks.flat_map(block => block.lines) {
+    now.apply(:set_poster_only(line.id, switches.get(at) else true))
+  }
+
+  found = compare(was, now) else panic("a switch hides no change")
+  expect whole.sent() == whole.blocks
+  expect found.labelled == whole.labelled and found.removed == whole.removed
+  expect not (found.sent().is_empty() and found.removed.is_empty()) or now.blocks.is_empty()
+
+  sent_ids = found.sent().flat_map(block => block.pairs()).map(pair => pair.id)
+  (old_ids, ids) = (was.pairs().map(pair => pair.id), now.pairs().map(pair => pair.id))
+  (old_titles, titles) = (was.blocks.map(it => it.title.id), now.blocks.map(it => it.title.id))
+  expect sent_ids == ids.filter(id => sent_ids.has(id))
+  is_any_unlisted = was.pairs().any(it => not ids.has(it.id) and not found.removed.has(it))
+  for block in found.blocks {
+    known = was.blocks.first_where(it => it.title.id == block.title.id) else continue
+    reads_alike = block_as_read(known, was, was.numerals) == block_as_read(block, now, was.numerals)
+    is_moved = has_changed_places(block.title.id, old_titles, titles)
+    if is_moved { expect sent_ids.has(block.title.id) }
+    for line in block.lines {
+      words = as_read(line, now, was.numerals)
+      is_untouched =
+        known.lines.any(it => it.id == line.id and as_read(it, was, was.numerals) == words)
+      is_news = not reads_alike
+        and if old_ids.has(line.id) {
+          not is_untouched
+            or has_changed_places(
+              line.id,
+              known.lines.map(it => it.id),
+              block.lines.map(it => it.id),
+            )
+        } else {
+          not known.pairs().any(it => as_read(it, was, was.numerals) == words)
+        }
+
+      if is_news or not line.is_poster_only {
+        expect sent_ids.has(line.id) and sent_ids.has(block.title.id)
+      } else if is_untouched and not is_any_unlisted and not is_moved {
+        expect not sent_ids.has(line.id)
+      }
     }
   }
 }

@@ -28,7 +28,7 @@ pub fn text_of(edition: Edition, kind: Kind, language: Language) -> Text? {
   claim if kind == :correction and result is some(text) and edition.changes is some(changes) {
     content(text)
       == content(opening(edition.notice, edition.number(), language))
-        + changes.blocks.flat_map(block => content_of(edition.notice, block, language))
+        + changes.blocks.flat_map(block => sent_of(edition.notice, block, changes.needed, language))
         + withdrawn(edition.notice, changes, language)
   }
 
@@ -41,7 +41,7 @@ pub fn text_of(edition: Edition, kind: Kind, language: Language) -> Text? {
 
 pub fn compose(notice: Notice, language: Language) -> Text {
   // Every line that isn't poster only is there in this language, once and in its place.
-  claim content(result) == notice.blocks.flat_map(block => sent_of(notice, block, language))
+  claim content(result) == notice.blocks.flat_map(block => sent_of(notice, block, [], language))
 
   sent = notice.blocks.filter_map(block => block.as_sent())
   paragraphs = sent.map(block => paragraph(notice, block, language))
@@ -67,16 +67,12 @@ pub fn count_poster_only(blocks: [Block]) -> Int {
 fn correction(notice: Notice, number: Int, changes: Changes, language: Language) -> Text {
   claim content(result)
     == content(opening(notice, number, language))
-      + changes.blocks.flat_map(block => content_of(notice, block, language))
+      + changes.blocks.flat_map(block => sent_of(notice, block, changes.needed, language))
       + withdrawn(notice, changes, language)
 
-  given = changes.blocks.map(block => paragraph(notice, block, language))
-  proof flat_map_same(
-    given,
-    it => content(it),
-    changes.blocks,
-    block => content_of(notice, block, language),
-  )
+  sent = changes.sent()
+  given = sent.map(block => paragraph(notice, block, language))
+  proof flat_map_same(given, it => content(it), sent, block => content_of(notice, block, language))
   var paragraphs = [opening(notice, number, language)] + given
   if not changes.removed.is_empty() {
     paragraphs.push(
@@ -210,9 +206,9 @@ spec fn is_left_out(block: Block) -> Bool {
   block.kind != :heading and block.lines.size > 0 and block.lines.all(line => line.is_poster_only)
 }
 
-spec fn sent_of(notice: Notice, block: Block, language: Language) -> [Int] {
-  if is_left_out(block) { return [] }
-  lines = block.lines.filter(line => not line.is_poster_only)
+spec fn sent_of(notice: Notice, block: Block, needed: [Int], language: Language) -> [Int] {
+  if is_left_out(block) and not block.pairs().any(pair => needed.has(pair.id)) { return [] }
+  lines = block.lines.filter(line => not line.is_poster_only or needed.has(line.id))
   content_of(notice, Block { ..block, lines }, language)
 }
 

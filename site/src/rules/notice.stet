@@ -20,10 +20,11 @@ pub data Block { kind: BlockKind, title: Pair, lines: List<Pair> }
 pub fn Block.pairs(self) -> List<Pair> { [@title] + @lines }
 
 // What a text gives of the block, in either language. A title goes with its lines, unless it's a
-// heading's or has none.
-pub fn Block.as_sent(self) -> Block? {
-  lines = @lines.filter(line => not line.is_poster_only)
-  if lines.is_empty() and not @lines.is_empty() and @kind != :heading { return none }
+// heading's or has none. The titles and lines whose ids are `needed` are sent in any case.
+pub fn Block.as_sent(self, needed: [Int] = []) -> Block? {
+  lines = @lines.filter(line => not line.is_poster_only or needed.has(line.id))
+  can_stand_alone = @kind == :heading or @lines.is_empty() or needed.has(@title.id)
+  if lines.is_empty() and not can_stand_alone { return none }
   Block { ..self, lines }
 }
 

@@ -54,7 +54,7 @@ header {
 
 .actions small { flex: 1 1 9rem }
 
-.left-out { font-size: 0.9rem; font-weight: 600; color: var(--primary-text) }
+.poster-only-note { font-size: 0.9rem; font-weight: 600; color: var(--primary-text) }
 
 .message { display: grid; gap: 0.5rem; margin-bottom: 0.5rem }
 

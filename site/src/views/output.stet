@@ -57,11 +57,7 @@ pub view Output() {
       match @preview {
         :poster => <PosterPreview/>
         :text_messages => <FullMessages/>
-        :correction => if desk.edition.changes is none {
-          <p class="empty">{say(:no_correction)}</p>
-        } else {
-          <Messages kind={:correction}/>
-        }
+        :correction => <Correction/>
         :versions => <VersionList/>
       }
     </tabs.Panel>
@@ -141,11 +137,25 @@ view PosterPreview() {
 view FullMessages() {
   live left_out = message.count_poster_only(desk.notice.blocks)
 
-  if @left_out > 0 { <p class="left-out">{say(:lines_left_out(@left_out))}</p> }
+  if @left_out > 0 {
+    <p class="poster-only-note">{say(:lines_left_out(@left_out))}</p>
+  }
   if message.is_all_left_out(desk.notice) {
     <p class="empty">{say(:nothing_to_send)}</p>
   } else {
     <Messages kind={:full}/>
+  }
+}
+
+view Correction() {
+  if desk.edition.changes is some(changes) {
+    sent_anyway = message.count_poster_only(changes.sent())
+    if sent_anyway > 0 {
+      <p class="poster-only-note">{say(:sent_anyway(sent_anyway))}</p>
+    }
+    <Messages kind={:correction}/>
+  } else {
+    <p class="empty">{say(:no_correction)}</p>
   }
 }
 

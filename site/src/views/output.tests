@@ -142,3 +142,45 @@ test "one language's edit, a moved line and a moved block are each corrected in 
   post(tab, 4)
   expect titles(tab) == ["Winter kit distribution", "When:", "What to bring:", "Where:"]
 }
+
+fn move_gate_to_6(tab: BrowserTab) {
+  steps.rewrite_gate(tab, "Mafraq community centre, gate 6", "المركز المجتمعي في المفرق، البوابة ٦")
+  post(tab, 2)
+}
+
+fn poster_only_notes(tab: BrowserTab) -> List<Text> {
+  tab.click("Correction")
+  tab.texts(css(".poster-only-note"))
+}
+
+test "a poster-only line stays out of a correction, and on the poster and in the versions" {
+  set_time_limit(120s)
+  tab = steps.open_january()
+  steps.flip(tab, ["Address line 2"])
+  post(tab, 1)
+  move_gate_to_6(tab)
+  expect correction(tab, :english)
+    == ["Update, version 2: Winter kit distribution", "Where:\nMafraq community centre, gate 6"]
+  expect correction(tab, :arabic)[1..] == ["المكان:\nالمركز المجتمعي في المفرق، البوابة ٦"]
+  expect steps.on_poster(tab, 8, :english) == "For help, call +962 6 555 0123"
+  expect poster_only_notes(tab) == []
+
+  tab.click("Versions")
+  for number in [1, 2] { tab.click(css("summary", showing: "Version {number}")) }
+  expect tab.count(css(".versions p"), showing: "For help, call +962 6 555 0123") == 2
+  expect not tab.has_text(css(".versions"), "Poster only")
+}
+
+test "a poster-only line that has changed is corrected all the same, and the page says so" {
+  set_time_limit(120s)
+  tab = open_posted()
+  steps.flip(tab, ["Address line 1", "Address line 2"])
+  move_gate_to_6(tab)
+  expect correction(tab, :english)[1..] == ["Where:\nMafraq community centre, gate 6"]
+  expect correction(tab, :arabic)[1..] == ["المكان:\nالمركز المجتمعي في المفرق، البوابة ٦"]
+  expect poster_only_notes(tab)
+    == ["1 poster-only line is sent here, so that no change is left out."]
+  tab.click("Text messages")
+  expect tab.has_text(css("#message-english"), "When:")
+  expect not tab.has_text(css("#message-english"), "Where:")
+}

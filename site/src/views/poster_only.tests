@@ -25,7 +25,7 @@ fn both_sent(tab: BrowserTab) -> List<Text> { Language.all.map(language => sent(
 // What's said to be left out, and then the costs in Arabic and English.
 fn notes(tab: BrowserTab) -> List<Text> {
   tab.click("Text messages")
-  tab.texts(css(".left-out, .message small"))
+  tab.texts(css(".poster-only-note, .message small"))
 }
 
 fn poster(tab: BrowserTab) -> List<Text> {
@@ -189,5 +189,5 @@ test "on a phone, the line that has the switch on says so, in either language of
   expect tab.texts(css(".poster-only label")) == ["للملصق فقط"]
   expect not tab.overflows_horizontally(css("html"))
   tab.click(css("[role=tab]:nth-of-type(2)"))
-  expect tab.texts(css(".left-out")) == ["استُبعد سطر واحد لأنه للملصق فقط."]
+  expect tab.texts(css(".poster-only-note")) == ["استُبعد سطر واحد لأنه للملصق فقط."]
 }
