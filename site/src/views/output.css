@@ -34,15 +34,19 @@ header {
   overflow-y: auto;
 }
 
-/* The sheet is as large as it can be while all of it shows. */
+/* The sheet is as large as it can be while all of it shows, with the zoom buttons beside it. */
 .wall { container-type: size; flex: 1; min-height: 22rem; overflow-y: auto }
-.paper { width: min(100cqw, 100cqh * 210 / 297 - 1px); margin-inline: auto }
+
+.paper {
+  display: grid;
+  grid-template-columns: minmax(0, calc(100cqh * 210 / 297 - 1px)) auto;
+  justify-content: center;
+  gap: 0.25rem;
+}
+
 .paper :global(#poster) { display: block; width: 100%; height: auto }
 
-/* The zoom buttons would cover a corner of the poster. */
-@media (hover: hover) {
-  .paper:not(:hover, :focus-within) :global(button) { opacity: 0 }
-}
+.paper :global(.zoomable-buttons) { position: static; flex-direction: column; place-self: end center }
 
 .actions {
   display: flex;
@@ -65,5 +69,6 @@ header {
 
 @media (width < 60rem) {
   .wall { container-type: normal; flex: none }
-  .paper { width: min(100%, 36rem) }
+  .paper { grid-template-columns: minmax(0, 36rem) }
+  .paper :global(.zoomable-buttons) { flex-direction: row }
 }

@@ -81,3 +81,25 @@ test "the labels go by the chosen version, until a reload or the next posting" {
   tab.reload()
   expect tab.value("Changes since") == "2" and labelled(tab) == [8]
 }
+
+test "the whole foot is in view and the zoom buttons are off the poster, in either language" {
+  set_time_limit(120s)
+  tab = open_posted()
+  rewrite_gate(tab, "Gate 6", "البوابة ٦")
+  post(tab, 2)
+  if each(false, true) { tab.click("عربي") }
+  for (width, height) in [(1440, 1000), (1280, 720), (390, 800)] {
+    tab.resize(width, height)
+    tab.hover(css("#poster"))
+    (paper, wall) = (tab.bounding_box(css("#poster")), tab.bounding_box(css(".wall")))
+    (feet, buttons) =
+      (tab.bounding_boxes(css("#poster .foot")), tab.bounding_boxes(css(".paper button")))
+    expect feet.size == 4 and buttons.size == 3 and not buttons.any(it => it.overlaps(paper))
+    for box in feet + buttons { expect box.y + box.height <= wall.y + wall.height + 0.5 }
+  }
+
+  width = tab.bounding_box(css("#poster")).width
+  tab.click(css(".paper button:first-of-type"))
+  wait(1s)
+  expect tab.bounding_box(css("#poster")).width > 1.9 * width
+}
