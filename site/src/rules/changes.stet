@@ -64,7 +64,7 @@ pub fn compare(was: Notice, now: Notice) -> Changes? {
   // two blocks changed places, unless the title of one is needed.
   claim if result is some(found) {
     every block in now.blocks {
-      (every pair in block.pairs() { found.needed.has(pair.id) })
+      is_all_needed(block, found.needed)
         or any known in was.blocks { has_the_rest(was, known, now, block, found.needed) }
     }
   }
@@ -136,6 +136,16 @@ pub fn compare(was: Notice, now: Notice) -> Changes? {
 
   blocks = blocks_to_give(earlier, later, places)
   needed = needed_ids(earlier, later, places)
+  prove every at, reading in later {
+    every place, known in earlier {
+      if has_other_words(known, reading, needed) {
+        has_the_rest(was, was.blocks[place], now, now.blocks[at], needed)
+      }
+    }
+  } by {
+    other_words_are_the_rest(was, known, now, reading, needed)
+  }
+
   Changes {
     labelled: labels(earlier, later, places),
     blocks,
@@ -299,6 +309,18 @@ fn any_goes_unmentioned(
 
 // A removal that isn't listed only shows by what's missing, so nothing else may be missing then.
 fn needed_ids(earlier: [Reading], later: [Reading], places: [Int?]) -> List<Int> {
+  proved require places.size == later.size
+  claim every at, reading in later {
+    is_all_needed(reading.block, result)
+      or (places[at] is some(place) and has_other_words(earlier[place], reading, result))
+  }
+
+  claim every second, b in places {
+    result.has(later[second].block.title.id) or every first in 0..second {
+      if places[first] is some(p) and b is some(q) { p < q }
+    }
+  }
+
   has_lost_a_block = any_gone(earlier, places, it => it.words.all(words => has_words(later, words)))
   var ids = List<Int>()
   for at, reading in later {
@@ -323,12 +345,21 @@ fn needs_lines_to_be_known(reading: Reading, blocks: [Reading]) -> Bool {
 
 // The lines that are new, read differently or have moved, or all if a removal isn't listed.
 fn needed_lines(was: Reading, now: Reading, blocks: [Reading]) -> List<Int> {
+  claim has_other_words(was, now, result)
+
   if reads_like(was, now) { return [] }
   (earlier, later) = (was.lines(), now.lines())
   places = match_up(earlier, later, (a, b) => a.id == b.id, (a, b) => a.words == b.words)
   has_lost_a_line = any_gone(earlier, places, line => has_words(blocks, line.words))
   var ids = List<Int>()
   for at, line in later {
+    invariant every n in 0..at {
+      ids.has(later[n].id)
+        or (places[n] is some(q)
+          and earlier[q].words == later[n].words
+          and not has_moved(places, n))
+    }
+
     is_known = places[at] is some(place) and earlier[place].words == line.words
     if has_lost_a_line or not is_known or has_moved(places, at) { ids.push(line.id) }
   }
@@ -338,6 +369,10 @@ fn needed_lines(was: Reading, now: Reading, blocks: [Reading]) -> List<Int> {
 
 // Whether this item has changed places with any other.
 fn has_moved(places: [Int?], at: Int) -> Bool {
+  claim result or every first in 0..at {
+    if places[first] is some(p) and places[at] is some(q) { p < q }
+  }
+
   place = places[at] else return false
   places[..at].any(it => it is some(other) and other >= place)
     or places[at + 1..].any(it => it is some(other) and other <= place)
@@ -414,6 +449,42 @@ spec fn has_the_rest(was: Notice, known: Block, now: Notice, block: Block, neede
       }
     }
   }
+}
+
+// The same, of two blocks that have been read.
+spec fn has_other_words(known: Reading, reading: Reading, needed: [Int]) -> Bool {
+  every second, b in reading.block.pairs() {
+    needed.has(b.id) or any q, words in known.words {
+      words == reading.words[second] and every first in 0..second {
+        needed.has(reading.block.pairs()[first].id)
+          or any p in 0..q { known.words[p] == reading.words[first] }
+      }
+    }
+  }
+}
+
+proof fn other_words_are_the_rest(
+  was: Notice,
+  known: Reading,
+  now: Notice,
+  reading: Reading,
+  needed: [Int],
+) {
+  require every n, pair in reading.block.pairs() {
+    every q, it in known.block.pairs() {
+      if known.words[q] == reading.words[n] { reads_the_same(was, it, now, pair) }
+    }
+  }
+
+  claim if has_other_words(known, reading, needed) {
+    has_the_rest(was, known.block, now, reading.block, needed)
+  }
+
+  prove known.words.size == known.block.pairs().size
+}
+
+spec fn is_all_needed(block: Block, needed: [Int]) -> Bool {
+  every pair in block.pairs() { needed.has(pair.id) }
 }
 
 spec fn reads_the_same(was: Notice, known: Pair, now: Notice, pair: Pair) -> Bool {

@@ -28,7 +28,8 @@ pub fn text_of(edition: Edition, kind: Kind, language: Language) -> Text? {
   claim if kind == :correction and result is some(text) and edition.changes is some(changes) {
     content(text)
       == content(opening(edition.notice, edition.number(), language))
-        + changes.blocks.flat_map(block => sent_of(edition.notice, block, changes.needed, language))
+        + to_send(changes.blocks, changes.needed)
+          .flat_map(block => content_of(edition.notice, block, language))
         + withdrawn(edition.notice, changes, language)
   }
 
@@ -41,9 +42,11 @@ pub fn text_of(edition: Edition, kind: Kind, language: Language) -> Text? {
 
 pub fn compose(notice: Notice, language: Language) -> Text {
   // Every line that isn't poster only is there in this language, once and in its place.
-  claim content(result) == notice.blocks.flat_map(block => sent_of(notice, block, [], language))
+  claim content(result)
+    == to_send(notice.blocks, []).flat_map(block => content_of(notice, block, language))
 
   sent = notice.blocks.filter_map(block => block.as_sent())
+  proof sends_the_right_lines(notice.blocks, [])
   paragraphs = sent.map(block => paragraph(notice, block, language))
   proof joining_keeps_content(paragraphs, "\n\n")
   proof flat_map_same(
@@ -67,10 +70,12 @@ pub fn count_poster_only(blocks: [Block]) -> Int {
 fn correction(notice: Notice, number: Int, changes: Changes, language: Language) -> Text {
   claim content(result)
     == content(opening(notice, number, language))
-      + changes.blocks.flat_map(block => sent_of(notice, block, changes.needed, language))
+      + to_send(changes.blocks, changes.needed)
+        .flat_map(block => content_of(notice, block, language))
       + withdrawn(notice, changes, language)
 
   sent = changes.sent()
+  proof sends_the_right_lines(changes.blocks, changes.needed)
   given = sent.map(block => paragraph(notice, block, language))
   proof flat_map_same(given, it => content(it), sent, block => content_of(notice, block, language))
   var paragraphs = [opening(notice, number, language)] + given
@@ -206,10 +211,17 @@ spec fn is_left_out(block: Block) -> Bool {
   block.kind != :heading and block.lines.size > 0 and block.lines.all(line => line.is_poster_only)
 }
 
-spec fn sent_of(notice: Notice, block: Block, needed: [Int], language: Language) -> [Int] {
-  if is_left_out(block) and not block.pairs().any(pair => needed.has(pair.id)) { return [] }
-  lines = block.lines.filter(line => not line.is_poster_only or needed.has(line.id))
-  content_of(notice, Block { ..block, lines }, language)
+// It takes no language, so a line is sent in both or in neither.
+spec fn to_send(blocks: [Block], needed: [Int]) -> [Block] {
+  blocks.filter(block => is_sent(block, needed)).map(block => trimmed(block, needed))
+}
+
+spec fn is_sent(block: Block, needed: [Int]) -> Bool {
+  not is_left_out(block) or needed.has(block.title.id) or block.lines.any(it => needed.has(it.id))
+}
+
+spec fn trimmed(block: Block, needed: [Int]) -> Block {
+  Block { ..block, lines: block.lines.filter(it => not it.is_poster_only or needed.has(it.id)) }
 }
 
 spec fn withdrawn(notice: Notice, changes: Changes, language: Language) -> [Int] {
@@ -222,6 +234,20 @@ spec fn withdrawn(notice: Notice, changes: Changes, language: Language) -> [Int]
 spec fn said(notice: Notice, pair: Pair, language: Language) -> [Int] {
   typed = if language == :english { pair.text.english } else { pair.text.arabic }
   content(wording.finished(typed, language, notice.facts, notice.numerals))
+}
+
+proof fn sends_the_right_lines(blocks: [Block], needed: [Int]) {
+  claim identical(
+    blocks.filter_map(block => block.as_sent(needed: needed)),
+    to_send(blocks, needed),
+  )
+
+  if blocks.is_empty() { return }
+  (earlier, last) = (blocks[..blocks.size - 1], blocks[blocks.size - 1])
+  sends_the_right_lines(earlier, needed)
+  prove blocks == earlier + [last]
+  prove (last.as_sent(needed: needed) is not none) == is_sent(last, needed)
+  prove if last.as_sent(needed: needed) is some(sent) { identical(sent, trimmed(last, needed)) }
 }
 
 proof fn joining_keeps_content(texts: [Text], gap: Str) {
