@@ -245,7 +245,6 @@ proof fn sends_the_right_lines(blocks: [Block], needed: [Int]) {
   if blocks.is_empty() { return }
   (earlier, last) = (blocks[..blocks.size - 1], blocks[blocks.size - 1])
   sends_the_right_lines(earlier, needed)
-  prove blocks == earlier + [last]
   prove (last.as_sent(needed: needed) is not none) == is_sent(last, needed)
   prove if last.as_sent(needed: needed) is some(sent) { identical(sent, trimmed(last, needed)) }
 }
