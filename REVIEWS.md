@@ -115,3 +115,92 @@ Versions and saved work:
 - **Storage that's cut short hides every notice and version.** The page says so until the next edit,
   and has no way to get them back.
 - **A reload opens the notice that any tab used last,** so someone may go on in the wrong one.
+
+## 8 January 2027, at 037e0ff
+
+A second review of the same code, looking where the first didn't. I drove the released page in
+Chromium, with real keys and a real clipboard where they mattered. I tried:
+- Ctrl+Z in fields, in a dialog and on an Arabic keyboard. Dates and times typed a key at a time,
+  `@` in the middle of a line, composed input, and moving a block by keyboard.
+- Some 70 hours, dates, amounts and lists that resemble a phone number, or stand beside one.
+- Corrections after lines are merged. Deleting a posted notice, and getting it back from its draft.
+  Drafts with a byte-order mark or CRLF, doubled, empty, or not drafts at all.
+- Back after a change of language, blocked storage, three time zones, and Arabic and Persian browsers.
+- A PDF's count of pages, high contrast, a short laptop screen, and a paste of 26,000 characters,
+  which took under two seconds.
+
+### Bugs, worst first
+
+They're numbered on from the first review's, and start from the same notice. Confirm each line that
+you write. All four end under "Ready to export". "Shows" means what's drawn, from left to right.
+
+**5. Ctrl+Z puts the old helpline back, out of sight, in place of undoing the last step.**
+- Input: at 1440 by 1000, select all of the helpline and paste `079 555 0199`. Scroll down and press
+  the checklist's **Add a line**. Press Ctrl+Z. The empty line is still there, so remove it by hand.
+- Right: Ctrl+Z takes the new line away, as the Undo button does, or else does nothing. The helpline
+  stays as it was entered.
+- Did: the helpline went back to `+962 6 555 0123`, with its field off the screen. Nothing was stale
+  or flagged, and Copy gave the old number. It also happens when one digit was retyped, after
+  removing a line and clicking in another, and in a copy that has just been made. Change the closing
+  time and press Ctrl+Z in its field, and the time stays while the helpline goes back.
+
+**6. After two lines are merged, the correction says that the day no longer applies.**
+- Input: post version 1. Write Schedule line 2 as `{date}, from {opens} to {closes}` and
+  `{التاريخ}، من {البداية} إلى {النهاية}`, remove Schedule line 1, and post version 2.
+- Right: nothing withdraws Tuesday, since neither the day nor the hours have changed. README.md says
+  that "no line is listed whose words are still there", though its fuller rule asks that they still
+  be a whole line.
+- Did: this is the whole correction, and the Arabic has the same lines. It ends as a cancellation
+  would. Merged the other way, it withdraws `From 9:00 am to 2:30 pm`.
+
+      Update, version 2: Winter kit distribution
+
+      When:
+      Tuesday 12 January 2027, from 9:00 am to 2:30 pm
+
+      No longer applies:
+      Tuesday 12 January 2027
+
+**7. Hours with points, and ranges of dates, are taken for phone numbers and run backward in Arabic.**
+- Input: write Schedule line 2 as these two rows, with Enter between them.
+
+  | English | Arabic |
+  |-|-|
+  | `Men 8.30 - 11.30` | `الرجال ٨.٣٠ - ١١.٣٠` |
+  | `Women 12.30 - 14.30` | `النساء ١٢.٣٠ - ١٤.٣٠` |
+
+- Right: both Arabic rows have the opening time on the right, as `8:30 - 11:30` does. README.md's
+  limit on ranges that are held as phone numbers is three digits and then four.
+- Did: in the picture and the Arabic message, the women's row is right and the men's runs the other
+  way, so from the right it reads 11.30 to 8.30. The poster makes it bold, and the note under the
+  field calls it a phone number, with no advice on ranges. `9.30 - 2.30`, `7.500 - 12.500`,
+  `28.1.2027 - 3.2.2027` and `12-1-2027 - 14-1-2027` do the same. Two more things follow:
+  - A line of just `8.30 - 11.30` takes the English message from 2 parts to 5, and the page blames
+    a phone number.
+  - `Open 9.00 - 14.00` beside `الدوام من ٩ إلى ١٤` is flagged with "Only the English has 00 and 00",
+    though README.md says that 9.00 is 9. With `to` for the dash, it isn't flagged.
+
+**8. A gate's number becomes the first digit of the phone number after it.**
+- Input: write Address line 2 as `Gate 4 - 079 555 0123` and `البوابة ٤ - ٠٧٩ ٥٥٥ ٠١٢٣`.
+- Right: the ٤ stays beside `البوابة`, as it does before `{الهاتف}`, `٠٧٩٥٥٥٠١٢٣` or `+962 6 555 0123`.
+- Did: the poster, the picture and the Arabic message show `4 - 079 555 0123` as one number, which
+  the poster makes bold in both languages. In Arabic the word for gate is next to 0123, and the 4 is
+  at the far end, where dialing begins. `4 - 06 555 0123` does the same.
+
+### For the owner to decide
+
+I saw each of these too.
+- **The poster and the message can give a range in opposite orders.** In
+  `ساعات الدوام في المركز هي 9:00-14:00`, the poster wraps just before the hours and shows
+  `9:00-14:00`, while the message shows `14:00-9:00`. README.md allows it of a range that begins a
+  line, but here nobody chose the break.
+- **A single number also jumps over a name in the other language,** much as in bug 4. In
+  `Go to مسجد النور, 12 January`, the 12 comes straight after `Go to`. In `بطاقة UNHCR، 2 صور`, the 2
+  comes straight after `بطاقة`.
+- **A number after a phone number and a space joins it,** so `٠٧٩ ٥٥٥ ٠١٢٣ ٩-٢` shows as one number,
+  `079 555 0123 9-2`.
+- **These have no flag or warning:** a closing time of 2:30 am after an opening at 9:00 am;
+  `@helpline` typed out and not picked, which is printed as it is; the same English in both fields;
+  and `From 9 to {closes}` beside `من {النهاية} إلى ٩`.
+- **A pasted line separator (U+2028) is drawn as nothing** in the editor and the message's preview.
+  Between `Gate 4` and `5 blankets`, it shows `Gate 45 blankets`. The poster has a space there.
