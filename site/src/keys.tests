@@ -1,6 +1,7 @@
 // The keys that undo and redo. The browser has a history of its own, which these tests reach too.
-import test_tabs { BrowserTab, css }
-import ./steps { open_january }
+import sim { one_of }
+import test_tabs { BrowserTab, css, open_tab }
+import ./steps { english_gate, open_january }
 
 with test_tabs
 
@@ -47,4 +48,68 @@ test "Ctrl+Z in a new copy has nothing to take back" {
   tab.click("Checklist line 1 in English")
   tab.press("ctrl+z")
   expect tab.value(helpline) == "079 555 0199"
+}
+
+const fields: List<Text> = [helpline, "Value of closes", english_gate]
+
+// All that the steps below can change.
+fn state(tab: BrowserTab) -> List<Text> {
+  fields.map(field => tab.value(field))
+    + ["{tab.count(css(".pair"))} lines, {tab.count(css(".poster-only"))} poster only"]
+}
+
+// Each step changes something, and two in a row are never of one kind.
+fn take_step(tab: BrowserTab, kind: Int, count: Int) {
+  match kind {
+    0 => tab.paste(helpline, "{count}")
+    1 => tab.type("Value of closes", "16:{count.zero_pad(2)}")
+    2 => tab.press_in(english_gate, "x")
+    3 => tab.click("Add a line: Checklist")
+    else => tab.click("Poster only: Heading line 1")
+  }
+}
+
+test "wherever the focus is, a key undoes or redoes the latest step, and changes nothing else" {
+  set_time_limit(120s)
+  tab = open_tab("/")
+  redo = each("ctrl+shift+z", "ctrl+y")
+  var states: List<List<Text>> = [state(tab)], at = 0, kind = 4
+  for round in 0..4 {
+    for count in 0..2 + Sim.below(2) {
+      kind = (kind + 1 + Sim.below(4)) % 5
+      take_step(tab, kind, 10 * round + count)
+      states = states[..at + 1] + [state(tab)]
+      at += 1
+    }
+
+    for _ in 0..5 {
+      (place, key) = (one_of(fields + ["Heading title in Arabic", "Red"]), one_of(["ctrl+z", redo]))
+      tab.press_in(place, key)
+      at = (if key == redo { at + 1 } else { at - 1 }).clamp(0, states.size - 1)
+      expect (place, key, state(tab)) == (place, key, states[at])
+    }
+  }
+}
+
+test "in a dialog, the keys reach the typing in the field that has the focus, and no other" {
+  set_time_limit(120s)
+  tab = with_new_helpline()
+  before = state(tab)
+  tab.click("Add a fact")
+  tab.type("Name in English", "day")
+  for place in ["Name in Arabic", "Kind", "Cancel"] { tab.press_in(place, "ctrl+z") }
+  expect tab.value("Name in English") == "day"
+  for (key, name) in [("ctrl+z", ""), ("ctrl+shift+z", "day"), ("ctrl+z", "")] {
+    for _ in 0..4 { tab.press_in("Name in English", key) }
+    expect tab.value("Name in English") == name
+  }
+
+  tab.click("Cancel")
+  expect state(tab) == before
+
+  tab.click("Notices menu")
+  tab.click("Delete this notice")
+  tab.press("ctrl+z")
+  tab.press("escape")
+  expect state(tab) == before
 }
