@@ -1,10 +1,10 @@
 import site
 import widgets/dialog
-import widgets/shortcuts { Command }
 import widgets/toasts
 import widgets/tooltips
 import ./desk
 import ./exports
+import ./keys
 import ./phrases { say }
 import ./press
 import ./rules/notice { Notice }
@@ -42,23 +42,8 @@ claim never uses Pair.ready_made except [Notice.apply, starters.example]
 // A version is only made by `Shelf.post`, whose claims say when.
 claim never uses Version.new except [Shelf.post]
 
-type Shortcut = undo | redo
-
 view Page() {
-  var listener = shortcuts.Listener()
-
-  live commands = [
-    Command { id: Shortcut.undo, label: say(:undo), keys: "mod+z" },
-    Command { id: Shortcut.redo, label: say(:redo), keys: "mod+shift+z" },
-  ]
-
-  <div
-    class="app"
-    on.keydown={match @listener.press(event, @commands) else return {
-      :undo => desk.step_back()
-      :redo => desk.step_forward()
-    }}
-  >
+  <div class="app" on.keydown={keys.press(event)} on.beforeinput={keys.before_input(event)}>
     <TopBar/>
     <main>
       <div class="editor">
