@@ -184,3 +184,59 @@ test "a poster-only line that has changed is corrected all the same, and the pag
   expect tab.has_text(css("#message-english"), "When:")
   expect not tab.has_text(css("#message-english"), "Where:")
 }
+
+// Writes these as a block's lines from number `first` on, adding any that it lacks.
+fn write_lines(tab: BrowserTab, block: Str, lines: [(Str, Str)], first: Int = 1) {
+  for at, (english, arabic) in lines {
+    line = "{block} line {first + at}"
+    if tab.count("{line} in English") == 0 { tab.click("Add a line: {block}") }
+    tab.paste("{line} in English", english)
+    tab.paste("{line} in Arabic", arabic)
+    tab.click("Confirm: {line}")
+  }
+}
+
+fn add_schedule(tab: BrowserTab, name: Str, lines: [(Str, Str)]) {
+  tab.click("Add a block: Schedule")
+  write_lines(tab, name, lines)
+}
+
+const afternoon = ("From 3 to 5 pm", "من ٣ إلى ٥ مساءً")
+const womens_session = [(`{date}`, `{التاريخ}`), afternoon, ("Women only", "للنساء فقط")]
+
+test "a cancelled session is named in full, after those that share a line with it" {
+  set_time_limit(120s)
+  count = each(3, 2)
+  tab = steps.open_january()
+  add_schedule(tab, "Schedule 2", [("Wednesday 13 January", "الأربعاء ١٣ كانون الثاني"), afternoon])
+  add_schedule(tab, "Schedule 3", womens_session[..count])
+  post(tab, 1)
+  tab.click("Remove Schedule 3")
+  post(tab, 2)
+  expect correction(tab, :english) == [
+    "Update, version 2: Winter kit distribution",
+    "When:\nTuesday 12 January 2027\nFrom 9:00 am to 2:30 pm",
+    "When:\nWednesday 13 January\nFrom 3 to 5 pm",
+    "No longer applies:\nWhen\n"
+      + ["Tuesday 12 January 2027", "From 3 to 5 pm", "Women only"][..count].join("\n"),
+  ]
+  expect correction(tab, :arabic)[1..] == [
+    "الموعد:\nالثلاثاء ١٢ كانون الثاني ٢٠٢٧\nمن ٩:٠٠ صباحًا إلى ٢:٣٠ ظهرًا",
+    "الموعد:\nالأربعاء ١٣ كانون الثاني\nمن ٣ إلى ٥ مساءً",
+    "لم يعد ساريًا:\nالموعد\n"
+      + ["الثلاثاء ١٢ كانون الثاني ٢٠٢٧", "من ٣ إلى ٥ مساءً", "للنساء فقط"][..count].join("\n"),
+  ]
+}
+
+test "a session whose lines have all gone into one other block isn't cancelled" {
+  set_time_limit(120s)
+  tab = steps.open_january()
+  add_schedule(tab, "Schedule 2", womens_session)
+  post(tab, 1)
+  write_lines(tab, "Schedule", womens_session[1..], first: 3)
+  tab.click("Remove Schedule 2")
+  post(tab, 2)
+  expect correction(tab, :english)[1..]
+    == ["When:\nTuesday 12 January 2027\nFrom 9:00 am to 2:30 pm\nFrom 3 to 5 pm\nWomen only"]
+  expect titles(tab, language: :arabic) == ["الموعد:"]
+}
