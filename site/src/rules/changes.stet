@@ -111,6 +111,23 @@ pub fn compare(was: Notice, now: Notice) -> Changes? {
     }
   }
 
+  // Nobody comes to a cancelled session, since all of it is withdrawn. Nor does anyone stay away
+  // from one that stands, since each line that it shares with the cancelled one is sent.
+  claim if result is some(found) {
+    every known in was.blocks {
+      if was_cancelled(was, known, now) {
+        (every pair in known.pairs() { found.removed.has(pair) }) and every block in now.blocks {
+          every line in block.lines {
+            if block.kind == :schedule
+                and any pair in known.lines { is_said_by(was, pair, now, line) } {
+              found.blocks.has(block) and found.needed.has(line.id)
+            }
+          }
+        }
+      }
+    }
+  }
+
   // Nobody is told that a line no longer applies when it does, or was never posted.
   claim if result is some(found) {
     every pair in found.removed {
@@ -493,9 +510,19 @@ spec fn reads_the_same(was: Notice, known: Pair, now: Notice, pair: Pair) -> Boo
 
 spec fn is_still_said(was: Notice, known: Pair, now: Notice) -> Bool {
   any block in now.blocks {
-    any pair in block.pairs() {
-      says_the_same(was, known, now, pair, :english)
-        or says_the_same(was, known, now, pair, :arabic)
+    any pair in block.pairs() { is_said_by(was, known, now, pair) }
+  }
+}
+
+spec fn is_said_by(was: Notice, known: Pair, now: Notice, pair: Pair) -> Bool {
+  says_the_same(was, known, now, pair, :english) or says_the_same(was, known, now, pair, :arabic)
+}
+
+// It's a Schedule block that has gone, and each block that's left lacks one of its lines.
+spec fn was_cancelled(was: Notice, known: Block, now: Notice) -> Bool {
+  known.kind == :schedule and every block in now.blocks {
+    (block.kind != :schedule or block.title.id != known.title.id) and any pair in known.lines {
+      every line in block.lines { not is_said_by(was, pair, now, line) }
     }
   }
 }

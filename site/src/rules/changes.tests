@@ -172,6 +172,24 @@ fn block_as_read(
   (block.kind, block.pairs().map(pair => as_read(pair, notice, numerals)))
 }
 
+// The lines of a block that's `now` in the notice, which `known` had too, in either language.
+fn lines_in_common(was: Notice, known: [Pair], now: Notice, block: Block) -> List<Pair> {
+  block.lines.filter(line => known.any(pair => {
+    (a, b) = (as_read(pair, was, was.numerals), as_read(line, now, was.numerals))
+    a.0 == b.0 or a.1 == b.1
+  }))
+}
+
+fn cancelled_sessions(was: Notice, now: Notice) -> List<Block> {
+  was.blocks.filter(known => {
+    is_removed = not now.pairs().any(it => it.id == known.title.id)
+    is_merged = now.blocks.any(
+      block => known.lines.all(pair => lines_in_common(was, [pair], now, block) != [])
+    )
+    known.kind == :schedule and is_removed and not is_merged
+  })
+}
+
 test "a reader of the earlier version is told of every change, and of nothing false" (
   before: List<Step>,
   since: List<Step>,
@@ -195,11 +213,18 @@ test "a reader of the earlier version is told of every change, and of nothing fa
   }
 
   lines = current.flat_map(block => block.1)
+  cancelled = cancelled_sessions(was, now)
   expect found.removed == was.pairs().filter(pair => {
     (english, arabic) = as_read(pair, was, was.numerals)
-    not now.pairs().any(it => it.id == pair.id)
+    is_gone = not now.pairs().any(it => it.id == pair.id)
       and not lines.any(it => it.0 == english or it.1 == arabic)
+    is_gone or cancelled.any(block => block.pairs().has(pair))
   })
+
+  for block in now.blocks.filter(it => it.kind == :schedule) {
+    shared = lines_in_common(was, cancelled.flat_map(it => it.lines), now, block)
+    if shared != [] { expect found.sent().has(block) }
+  }
 
   for at, block in now.blocks {
     labelled = block.pairs().filter(pair => found.labelled.has(pair.id))
