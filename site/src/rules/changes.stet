@@ -128,10 +128,14 @@ pub fn compare(was: Notice, now: Notice) -> Changes? {
     }
   }
 
-  // Nobody is told that a line no longer applies when it does, or was never posted.
+  // Nobody is told that a line no longer applies when it was never posted. Nor when it does apply,
+  // except as a part of a cancelled session.
   claim if result is some(found) {
     every pair in found.removed {
-      not is_still_said(was, pair, now) and any block in was.blocks { block.pairs().has(pair) }
+      any block in was.blocks {
+        block.pairs().has(pair)
+          and (not is_still_said(was, pair, now) or was_cancelled(was, block, now))
+      }
     }
   }
 
@@ -151,8 +155,9 @@ pub fn compare(was: Notice, now: Notice) -> Changes? {
     }
   }
 
-  blocks = blocks_to_give(earlier, later, places)
-  needed = needed_ids(earlier, later, places)
+  standing = lines_that_stand(earlier, later)
+  blocks = blocks_to_give(earlier, later, places, standing)
+  needed = needed_ids(earlier, later, places) + standing
   prove every at, reading in later {
     every place, known in earlier {
       if has_other_words(known, reading, needed) {
@@ -267,7 +272,34 @@ fn Reading.lines(self) -> List<Line> {
   List.filled_by(pairs.size, at => Line { id: pairs[at].id, words: @words[at] })
 }
 
-fn blocks_to_give(earlier: [Reading], later: [Reading], places: [Int?]) -> List<Block> {
+// Whether it's a session that has gone, and hasn't just been merged into one other block.
+fn is_cancelled(was: Reading, later: [Reading]) -> Bool {
+  was.block.kind == :schedule
+    and not later.any(it => is_same_block(was.block, it.block))
+    and not later.any(it => was.words[1..].all(words => it.has_line(words)))
+}
+
+// The ids of the lines that other sessions share with a cancelled one. They're listed as no longer
+// applying, so they have to be sent where they still do.
+fn lines_that_stand(earlier: [Reading], later: [Reading]) -> List<Int> {
+  cancelled = earlier.filter(was => is_cancelled(was, later))
+  var ids = List<Int>()
+  for reading in later {
+    if reading.block.kind != :schedule { continue }
+    for at, line in reading.block.lines {
+      if cancelled.any(was => was.has_line(reading.words[at + 1])) { ids.push(line.id) }
+    }
+  }
+
+  ids
+}
+
+fn blocks_to_give(
+  earlier: [Reading],
+  later: [Reading],
+  places: [Int?],
+  standing: [Int],
+) -> List<Block> {
   proved require places.size == later.size
   claim every block in result {
     any reading in later { reading.block == block }
@@ -279,19 +311,20 @@ fn blocks_to_give(earlier: [Reading], later: [Reading], places: [Int?]) -> List<
 
   claim not is_reordered(places) or every reading in later { result.has(reading.block) }
 
-  var differing = List<Reading>()
+  var given = List<Reading>()
   for at, reading in later {
     invariant every i in 0..at {
-      differing.has(later[i]) or (places[i] is some(place) and reads_like(earlier[place], later[i]))
+      given.has(later[i]) or (places[i] is some(place) and reads_like(earlier[place], later[i]))
     }
 
-    if not (places[at] is some(place) and reads_like(earlier[place], reading)) {
-      differing.push(reading)
+    is_known = places[at] is some(place) and reads_like(earlier[place], reading)
+    if not is_known or reading.block.lines.any(line => standing.has(line.id)) {
+      given.push(reading)
     }
   }
 
-  needs_all = is_reordered(places) or any_goes_unmentioned(earlier, places, later, differing)
-  if needs_all { later.map(it => it.block) } else { differing.map(it => it.block) }
+  needs_all = is_reordered(places) or any_goes_unmentioned(earlier, places, later, given)
+  if needs_all { later.map(it => it.block) } else { given.map(it => it.block) }
 }
 
 fn is_reordered(places: [Int?]) -> Bool {
@@ -311,17 +344,21 @@ fn is_reordered(places: [Int?]) -> Bool {
 }
 
 // Whether a block was removed that the correction would say nothing of, since each of its lines is
-// also in a block that stays. A Tuesday afternoon may go, and leave a Tuesday and an afternoon.
+// also in a block that stays. Gate 4 in Mafraq may go, and leave a gate 4 and a Mafraq.
 fn any_goes_unmentioned(
   earlier: [Reading],
   places: [Int?],
   later: [Reading],
-  differing: [Reading],
+  given: [Reading],
 ) -> Bool {
   any_gone(earlier, places, reading => {
-    reading.words.all(words => has_words(later, words))
-      and not reading.words.all(words => has_words(differing, words))
+    goes_unlisted(reading, later) and not reading.words.all(words => has_words(given, words))
   })
+}
+
+// Whether nothing of a block that has gone is listed as removed.
+fn goes_unlisted(gone: Reading, later: [Reading]) -> Bool {
+  gone.words.all(words => has_words(later, words)) and not is_cancelled(gone, later)
 }
 
 // A removal that isn't listed only shows by what's missing, so nothing else may be missing then.
@@ -338,7 +375,7 @@ fn needed_ids(earlier: [Reading], later: [Reading], places: [Int?]) -> List<Int>
     }
   }
 
-  has_lost_a_block = any_gone(earlier, places, it => it.words.all(words => has_words(later, words)))
+  has_lost_a_block = any_gone(earlier, places, it => goes_unlisted(it, later))
   var ids = List<Int>()
   for at, reading in later {
     is_moved = has_moved(places, at)
@@ -420,12 +457,19 @@ fn removed_lines(
 
   claim every pair in result {
     any was in earlier {
-      any at, known in was.block.pairs() { known == pair and not has_words(later, was.words[at]) }
+      any at, known in was.block.pairs() {
+        known == pair and (not has_words(later, was.words[at]) or is_cancelled(was, later))
+      }
     }
   }
 
   var removed = List<Pair>()
   for was in earlier {
+    if is_cancelled(was, later) {
+      removed.append(was.block.pairs())
+      continue
+    }
+
     for at, pair in was.block.pairs() {
       is_given = needed.has(pair.id)
         and given.any(
@@ -438,11 +482,18 @@ fn removed_lines(
   removed
 }
 
-// Whether some line has these words, in either language.
+// Whether some title or line has these words, in either language.
 fn has_words(blocks: [Reading], words: Both<Text>) -> Bool {
-  blocks.any(
-    block => block.words.any(it => it.english == words.english or it.arabic == words.arabic)
-  )
+  blocks.any(block => block.words.any(it => is_either_alike(it, words)))
+}
+
+// The same, of the lines below one title.
+fn Reading.has_line(self, words: Both<Text>) -> Bool {
+  @words[1..].any(it => is_either_alike(it, words))
+}
+
+fn is_either_alike(a: Both<Text>, b: Both<Text>) -> Bool {
+  a.english == b.english or a.arabic == b.arabic
 }
 
 // The rest is for the claims alone.

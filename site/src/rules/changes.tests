@@ -53,10 +53,10 @@ test "moving or removing lines labels their title, and moving a block gives them
 }
 
 // The example, with more days: block 12 for a Wednesday afternoon, and 15 for Tuesday's.
-fn three_sessions() -> Notice {
+fn three_sessions(kind: BlockKind = :schedule) -> Notice {
   after(
     example(),
-    [:add_block(:schedule), :add_line(12), :add_block(:schedule), :add_line(15)]
+    [:add_block(kind), :add_line(12), :add_block(kind), :add_line(15)]
       + writing(13, "Wednesday", "الأربعاء")
       + writing(14, "Afternoon", "بعد الظهر")
       + writing(16, `{date}`, `{التاريخ}`)
@@ -65,11 +65,24 @@ fn three_sessions() -> Notice {
 }
 
 test "a removed line is left out if its words are still a line in either language" {
-  expect outcome(three_sessions(), [:remove(12)]) == ([], [], [13])
+  expect outcome(three_sessions(kind: :address), [:remove(12)]) == ([], [], [13])
+  expect outcome(three_sessions(), [:remove(14)]) == ([12], [12], [])
 }
 
 test "if that would leave nothing to say that a block has gone, every block is given" {
-  expect outcome(three_sessions(), [:remove(15)]) == ([], [1, 3, 6, 9, 12], [])
+  expect outcome(three_sessions(kind: :address), [:remove(15)]) == ([], [1, 3, 6, 9, 12], [])
+}
+
+test "a cancelled session is listed whole, and those that share a line with it are given" {
+  expect outcome(three_sessions(), [:remove(12)]) == ([], [15], [12, 13, 14])
+  expect outcome(three_sessions(), [:remove(15)]) == ([], [3, 12], [15, 16, 17])
+  expect outcome(three_sessions(), [:remove(3), :remove(15)]) == ([], [12], [3, 4, 5, 15, 16, 17])
+}
+
+test "a session isn't cancelled if one block has all its lines, whatever their titles" {
+  was = after(three_sessions(), writing(13, `{date}`, `{التاريخ}`))
+  expect outcome(was, [:remove(15)]) == ([], [1, 3, 6, 9, 12], [])
+  expect outcome(after(was, writing(15, "Later", "لاحقًا")), [:remove(15)]) == ([], [], [15])
 }
 
 test "a line is labelled though another block had its new words" {
@@ -109,7 +122,12 @@ test "blocks are whole where only their lines show which has moved, or what has 
   expect sent(three_sessions(), days, [:move(15, 12)])
     == (List.filled_by(11, at => at + 1) + [15, 16, 17, 12, 13, 14], [])
   expect sent(three_sessions(), days, [:remove(14)]) == ([12, 13], [])
-  expect sent(three_sessions(), days, [:remove(15)]) == (List.filled_by(14, at => at + 1), [])
+  expect sent(three_sessions(kind: :address), days, [:remove(15)])
+    == (List.filled_by(14, at => at + 1), [])
+}
+
+test "a session that shares a line with a cancelled one is sent, even if that's poster only" {
+  expect sent(three_sessions(), [5, 14], [:remove(15)]) == ([3, 4, 12, 13, 14], [15, 16, 17])
 }
 
 // With so few words and places, lines often read alike and steps often meet.
@@ -281,8 +299,10 @@ test "whichever lines are poster only, a correction sends what has changed, and 
   (old_titles, titles) = (was.blocks.map(it => it.title.id), now.blocks.map(it => it.title.id))
   expect sent_ids == ids.filter(id => sent_ids.has(id))
   is_any_unlisted = was.pairs().any(it => not ids.has(it.id) and not found.removed.has(it))
+  withdrawn = cancelled_sessions(was, now).flat_map(it => it.lines)
   for block in found.blocks {
     known = was.blocks.first_where(it => it.title.id == block.title.id) else continue
+    standing = lines_in_common(was, withdrawn, now, block).filter(_ => block.kind == :schedule)
     reads_alike = block_as_read(known, was, was.numerals) == block_as_read(block, now, was.numerals)
     is_moved = has_changed_places(block.title.id, old_titles, titles)
     if is_moved { expect sent_ids.has(block.title.id) }
@@ -302,7 +322,7 @@ test "whichever lines are poster only, a correction sends what has changed, and 
           not known.pairs().any(it => as_read(it, was, was.numerals) == words)
         }
 
-      if is_news or not line.is_poster_only {
+      if is_news or standing.has(line) or not line.is_poster_only {
         expect sent_ids.has(line.id) and sent_ids.has(block.title.id)
       } else if is_untouched and not is_any_unlisted and not is_moved {
         expect not sent_ids.has(line.id)
