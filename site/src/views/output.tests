@@ -240,3 +240,52 @@ test "a session whose lines have all gone into one other block isn't cancelled" 
     == ["When:\nTuesday 12 January 2027\nFrom 9:00 am to 2:30 pm\nFrom 3 to 5 pm\nWomen only"]
   expect titles(tab, language: :arabic) == ["الموعد:"]
 }
+
+test "a poster-only session's new hours are sent with their day" {
+  set_time_limit(120s)
+  tab = steps.open_january()
+  add_schedule(tab, "Schedule 2", [
+    ("Late collection: Thursday 14 January", "الاستلام المتأخر: الخميس ١٤ كانون الثاني"),
+    ("From 10:00 am to 12:00 pm", "من ١٠:٠٠ صباحًا إلى ١٢:٠٠ ظهرًا"),
+  ])
+  steps.flip(tab, ["Schedule 2 line 1", "Schedule 2 line 2"])
+  post(tab, 1)
+  tab.type("Schedule 2 line 2 in English", "From 3:00 pm to 5:00 pm")
+  tab.type("Schedule 2 line 2 in Arabic", "من ٣:٠٠ مساءً إلى ٥:٠٠ مساءً")
+  tab.click("Confirm: Schedule 2 line 2")
+  post(tab, 2)
+  expect correction(tab, :english) == [
+    "Update, version 2: Winter kit distribution",
+    "When:\nLate collection: Thursday 14 January\nFrom 3:00 pm to 5:00 pm",
+  ]
+  expect correction(tab, :arabic)[1..]
+    == ["الموعد:\nالاستلام المتأخر: الخميس ١٤ كانون الثاني\nمن ٣:٠٠ مساءً إلى ٥:٠٠ مساءً"]
+  expect poster_only_notes(tab)
+    == ["2 poster-only lines are sent here, so that no change is left out."]
+  tab.click("Text messages")
+  expect tab.count(css(".message"), showing: "3:00") + tab.count(css(".message"), showing: "٣:٠٠")
+    == 0
+}
+
+test "a poster-only checklist that's moved or renamed is sent with its lines" {
+  set_time_limit(120s)
+  tab = steps.open_january()
+  steps.flip(tab, ["Checklist line 1", "Checklist line 2", "Address line 2"])
+  post(tab, 1)
+  move_up(tab, "Checklist")
+  post(tab, 2)
+  papers = "\n- Your registration certificate\n- ID for everyone over 18"
+  in_arabic = "\n- شهادة التسجيل\n- إثبات شخصية لكل من تجاوز ١٨ عامًا"
+  expect correction(tab, :english)[3..]
+    == ["What to bring:{papers}", "Where:\nMafraq community centre, gate 4"]
+  expect correction(tab, :arabic)[3..]
+    == ["ما يجب إحضاره:{in_arabic}", "المكان:\nالمركز المجتمعي في المفرق، البوابة ٤"]
+
+  tab.type("Checklist title in English", "Bring these")
+  tab.type("Checklist title in Arabic", "أحضروا معكم")
+  tab.click("Confirm: Checklist title")
+  post(tab, 3)
+  expect correction(tab, :english)
+    == ["Update, version 3: Winter kit distribution", "Bring these:{papers}"]
+  expect correction(tab, :arabic)[1..] == ["أحضروا معكم:{in_arabic}"]
+}
