@@ -92,6 +92,14 @@ pub fn compare(was: Notice, now: Notice) -> Changes? {
     }
   }
 
+  // Nor a block that's new or reads differently, even if it has only lost a line.
+  claim if result is some(found) {
+    every block in now.blocks {
+      (found.blocks.has(block) and block.as_sent(needed: found.needed) is not none)
+        or any known in was.blocks { reads_as(was, known, now, block) }
+    }
+  }
+
   // A line whose words the reader hasn't seen is labelled.
   claim if result is some(found) {
     every block in now.blocks {

@@ -306,7 +306,10 @@ test "whichever lines are poster only, a correction sends what has changed, and 
     reads_alike = block_as_read(known, was, was.numerals) == block_as_read(block, now, was.numerals)
     is_moved = has_changed_places(block.title.id, old_titles, titles)
     if is_moved { expect sent_ids.has(block.title.id) }
-    for line in block.lines {
+    is_left_out = block.kind != :heading and block.lines.all(line => line.is_poster_only)
+    var must_be_whole = is_left_out and (is_moved or not reads_alike)
+    var could_be_whole = is_any_unlisted
+    for line in block.lines.filter(it => it.is_poster_only) {
       words = as_read(line, now, was.numerals)
       is_untouched =
         known.lines.any(it => it.id == line.id and as_read(it, was, was.numerals) == words)
@@ -322,11 +325,16 @@ test "whichever lines are poster only, a correction sends what has changed, and 
           not known.pairs().any(it => as_read(it, was, was.numerals) == words)
         }
 
-      if is_news or standing.has(line) or not line.is_poster_only {
-        expect sent_ids.has(line.id) and sent_ids.has(block.title.id)
-      } else if is_untouched and not is_any_unlisted and not is_moved {
-        expect not sent_ids.has(line.id)
-      }
+      if is_news or standing.has(line) { must_be_whole = true }
+      if not is_untouched { could_be_whole = true }
+    }
+
+    sent_lines = block.lines.filter(line => sent_ids.has(line.id))
+    if must_be_whole or (could_be_whole and sent_lines.any(line => line.is_poster_only)) {
+      expect sent_lines == block.lines and sent_ids.has(block.title.id)
+    } else {
+      expect sent_lines == block.lines.filter(line => not line.is_poster_only)
+      if sent_lines != [] { expect sent_ids.has(block.title.id) }
     }
   }
 }

@@ -22,6 +22,13 @@ pub fn Block.pairs(self) -> List<Pair> { [@title] + @lines }
 // What a text gives of the block, in either language. A title goes with its lines, unless it's a
 // heading's or has none. The titles and lines whose ids are `needed` are sent in any case.
 pub fn Block.as_sent(self, needed: [Int] = []) -> Block? {
+  // Nobody gets a fragment, such as hours with no day or a title with none of its lines. It's the
+  // whole block, or else just what the full message has of it.
+  claim if result is some(sent) and sent != self {
+    sent == Block { ..self, lines: @lines.filter(line => not line.is_poster_only) }
+      and (@kind == :heading or not sent.lines.is_empty())
+  }
+
   lines = @lines.filter(line => not line.is_poster_only or needed.has(line.id))
   can_stand_alone = @kind == :heading or @lines.is_empty() or needed.has(@title.id)
   if lines.is_empty() and not can_stand_alone { return none }
