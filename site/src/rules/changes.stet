@@ -399,21 +399,24 @@ fn needed_ids(earlier: [Reading], later: [Reading], places: [Int?]) -> List<Int>
   ids
 }
 
-// Whether it would be sent as just a title, which another block has too.
+// Whether it has only poster-only lines, and a title that another block has too. A heading would
+// otherwise be sent as just that title.
 fn needs_lines_to_be_known(reading: Reading, blocks: [Reading]) -> Bool {
   reading.block.lines.all(line => line.is_poster_only)
     and blocks.count(it => it.words[0] == reading.words[0]) > 1
 }
 
-// The lines that are new, read differently or have moved, or all if a removal isn't listed.
+// Of a block that differs, its title and the lines that are new, read differently or have moved, or
+// all if a removal isn't listed.
 fn needed_lines(was: Reading, now: Reading, blocks: [Reading]) -> List<Int> {
   claim has_other_words(was, now, result)
+  claim reads_like(was, now) or result.has(now.block.title.id)
 
   if reads_like(was, now) { return [] }
   (earlier, later) = (was.lines(), now.lines())
   places = match_up(earlier, later, (a, b) => a.id == b.id, (a, b) => a.words == b.words)
   has_lost_a_line = any_gone(earlier, places, line => has_words(blocks, line.words))
-  var ids = List<Int>()
+  var ids: List<Int> = [now.block.title.id]
   for at, line in later {
     invariant every n in 0..at {
       ids.has(later[n].id)

@@ -96,25 +96,33 @@ fn sent(was: Notice, poster_only: [Int], changes: [Change]) -> (List<Int>, List<
   (found.sent().flat_map(block => block.pairs()).map(it => it.id), found.removed.map(it => it.id))
 }
 
-test "a correction leaves out a poster-only line, unless it's edited, new or moved" {
+test "a correction leaves out a poster-only line, unless one in its block is edited, new or moved" {
   expect sent(example(), [8], writing(gate, "Gate 6", "البوابة ٦")) == ([6, gate], [])
-  expect sent(example(), [gate, 8], [:write(gate, :arabic, "البوابة ٦")]) == ([6, gate], [])
-  expect sent(example(), [4, 5], [:enter_fact("opens", "10:00")]) == ([3, 5], [])
+  expect sent(example(), [gate, 8], [:write(gate, :arabic, "البوابة ٦")]) == ([6, gate, 8], [])
+  expect sent(example(), [4, 5], [:enter_fact("opens", "10:00")]) == ([3, 4, 5], [])
   new_line: List<Change> = [:add_line(9)] + writing(12, "Card", "بطاقة")
-  expect sent(example(), [10, 12], new_line) == ([9, 11, 12], [])
-  expect sent(after(example(), new_line), [10, 11, 12], [:move(11, 10)]) == ([9, 11, 10], [])
+  expect sent(example(), [10, 12], new_line) == ([9, 10, 11, 12], [])
+  expect sent(after(example(), new_line), [10, 11, 12], [:move(11, 10)]) == ([9, 11, 10, 12], [])
 }
 
-test "a poster-only line that's removed no longer applies, and needs no title" {
+test "a poster-only line that's removed no longer applies, and what's left of its block is sent" {
   was = after(example(), [:set_poster_only(11, true)])
   expect sent(was, [], [:remove(11)]) == ([9, 10], [11])
-  expect sent(was, [10], [:remove(11)]) == ([], [11])
+  expect sent(was, [10], [:remove(11)]) == ([9, 10], [11])
 }
 
-test "a title with only poster-only lines is sent just if it's edited or has moved" {
-  expect sent(example(), [10, 11], writing(9, "Bring", "أحضروا")) == ([9], [])
+test "a block with only poster-only lines is sent, whole, just if it's edited or has moved" {
+  expect sent(example(), [10, 11], writing(9, "Bring", "أحضروا")) == ([9, 10, 11], [])
   expect sent(example(), [2, 10, 11], [:move(6, 3)]) == ([1, 6, gate, 8, 3, 4, 5], [])
-  expect sent(example(), [2, 10, 11], [:move(9, 6)]) == ([1, 3, 4, 5, 9, 6, gate, 8], [])
+  expect sent(example(), [2, 10, 11], [:move(9, 6)]) == ([1, 3, 4, 5, 9, 10, 11, 6, gate, 8], [])
+}
+
+test "a heading's title needs none of its lines, unless it has moved and another has its words" {
+  expect sent(example(), [2], writing(1, "Kits", "طرود")) == ([1], [])
+  twin =
+    [Change.add_block(:heading)] + writing(12, "Winter kit distribution", "توزيع مستلزمات الشتاء")
+  expect sent(after(example(), twin), [2, 13], [:move(12, 9)])
+    == ([1, 3, 4, 5, 6, gate, 8, 12, 13, 9, 10, 11], [])
 }
 
 test "blocks are whole where only their lines show which has moved, or what has gone" {

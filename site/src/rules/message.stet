@@ -220,8 +220,10 @@ spec fn is_sent(block: Block, needed: [Int]) -> Bool {
   not is_left_out(block) or needed.has(block.title.id) or block.lines.any(it => needed.has(it.id))
 }
 
+// Of a block that's sent.
 spec fn trimmed(block: Block, needed: [Int]) -> Block {
-  Block { ..block, lines: block.lines.filter(it => not it.is_poster_only or needed.has(it.id)) }
+  is_whole = is_left_out(block) or block.lines.any(it => it.is_poster_only and needed.has(it.id))
+  Block { ..block, lines: block.lines.filter(it => is_whole or not it.is_poster_only) }
 }
 
 spec fn withdrawn(notice: Notice, changes: Changes, language: Language) -> [Int] {

@@ -20,7 +20,8 @@ pub data Block { kind: BlockKind, title: Pair, lines: List<Pair> }
 pub fn Block.pairs(self) -> List<Pair> { [@title] + @lines }
 
 // What a text gives of the block, in either language. A title goes with its lines, unless it's a
-// heading's or has none. The titles and lines whose ids are `needed` are sent in any case.
+// heading's or has none. If that would leave out a title or a line whose id is `needed`, the block
+// is sent whole.
 pub fn Block.as_sent(self, needed: [Int] = []) -> Block? {
   // Nobody gets a fragment, such as hours with no day or a title with none of its lines. It's the
   // whole block, or else just what the full message has of it.
@@ -29,10 +30,10 @@ pub fn Block.as_sent(self, needed: [Int] = []) -> Block? {
       and (@kind == :heading or not sent.lines.is_empty())
   }
 
-  lines = @lines.filter(line => not line.is_poster_only or needed.has(line.id))
-  can_stand_alone = @kind == :heading or @lines.is_empty() or needed.has(@title.id)
-  if lines.is_empty() and not can_stand_alone { return none }
-  Block { ..self, lines }
+  if @lines.any(line => line.is_poster_only and needed.has(line.id)) { return self }
+  lines = @lines.filter(line => not line.is_poster_only)
+  if @kind == :heading or @lines.is_empty() or not lines.is_empty() { return Block { ..self, lines } }
+  if needed.has(@title.id) { self } else { none }
 }
 
 pub type Ink = teal | blue | red | black

@@ -176,13 +176,19 @@ test "a poster-only line that has changed is corrected all the same, and the pag
   tab = open_posted()
   steps.flip(tab, ["Address line 1", "Address line 2"])
   move_gate_to_6(tab)
-  expect correction(tab, :english)[1..] == ["Where:\nMafraq community centre, gate 6"]
-  expect correction(tab, :arabic)[1..] == ["المكان:\nالمركز المجتمعي في المفرق، البوابة ٦"]
+  expect correction(tab, :english)[1..]
+    == ["Where:\nMafraq community centre, gate 6\nFor help, call +962 6 555 0123"]
+  expect correction(tab, :arabic)[1..]
+    == ["المكان:\nالمركز المجتمعي في المفرق، البوابة ٦\nللمساعدة اتصلوا على {held_helpline}"]
   expect poster_only_notes(tab)
-    == ["1 poster-only line is sent here, so that no change is left out."]
+    == ["2 poster-only lines are sent here, so that no change is left out."]
   tab.click("Text messages")
   expect tab.has_text(css("#message-english"), "When:")
   expect not tab.has_text(css("#message-english"), "Where:")
+
+  steps.flip(tab, ["Address line 2"])
+  expect poster_only_notes(tab)
+    == ["1 poster-only line is sent here, so that no change is left out."]
 }
 
 // Writes these as a block's lines from number `first` on, adding any that it lacks.
