@@ -2,6 +2,7 @@ import test_tabs { BrowserTab, css, open_tab }
 import ./rules/digits { Numerals }
 import ./rules/direction { without_controls }
 import ./rules/language { Language }
+import ./rules/screen { as_drawn }
 import ./steps
 
 with test_tabs
@@ -258,6 +259,35 @@ test "962 with no plus, a foreign number with a spaced slash, and 94 444 are hel
     expect bold_arabic(tab) == if is_bold { number } else { "" }
     expect phone_notes(tab) == ["{number}."]
   }
+}
+
+// The line about the gate as it's drawn in Arabic, on the poster and then in the message that Copy
+// gives. The poster's lines are put side by side.
+fn drawn_in_arabic(tab: BrowserTab) -> List<Text> {
+  lines = tab.texts(css("#poster [data-line='7'] .arabic text")).reversed()
+  on_poster = lines.map(line => as_drawn(line, :arabic)).join(" ")
+  tab.click("Text messages")
+  tab.click("Copy: Arabic")
+  tab.click("Poster")
+  sent = ((tab.copied() else "").cut_text("المكان:\n").1 else "").cut('\n').0
+  [on_poster, as_drawn(sent, :arabic)]
+}
+
+test "a number after brackets, one with underscores, a code and an address show as entered" {
+  set_time_limit(120s)
+  (english, arabic, shown) = each(
+    (`Call (UNHCR):{helpline}`, `اتصلوا بالمفوضية (UNHCR):{الهاتف}`, "(06) 400 8000"),
+    ("Call (WhatsApp)+962 79 555 0123", "اتصلوا (WhatsApp)+962 79 555 0123", "+962 79 555 0123"),
+    ("Call 079_555_0123", "اتصلوا ٠٧٩_٥٥٥_٠١٢٣", "٠٧٩_٥٥٥_٠١٢٣"),
+    ("Case 199-12C01234", "الملف 199-12C01234", "199-12C01234"),
+    ("See wa.me/962795550123", "انظروا wa.me/962795550123", "wa.me/962795550123"),
+  )
+  tab = open_tab("/")
+  tab.type("Value of helpline", "(06) 400 8000")
+  steps.rewrite_gate(tab, english, arabic)
+  expect steps.status(tab) == ["Ready to export"]
+  for line in drawn_in_arabic(tab) { expect line.contains(shown) }
+  if shown.starts_with("wa.me") { expect (tab.copied() else "").contains(" {shown}\n") }
 }
 
 test "a word after a shared number and a slash isn't held with it" {

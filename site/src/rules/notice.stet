@@ -32,7 +32,10 @@ pub fn Block.as_sent(self, needed: [Int] = []) -> Block? {
 
   if @lines.any(line => line.is_poster_only and needed.has(line.id)) { return self }
   lines = @lines.filter(line => not line.is_poster_only)
-  if @kind == :heading or @lines.is_empty() or not lines.is_empty() { return Block { ..self, lines } }
+  if @kind == :heading or @lines.is_empty() or not lines.is_empty() {
+    return Block { ..self, lines }
+  }
+
   if needed.has(@title.id) { self } else { none }
 }
 
