@@ -1,0 +1,73 @@
+// What a reader sees of a number, a code or an address, whatever is typed around it.
+import sim { one_of }
+import ./digits { Numerals }
+import ./facts { Fact }
+import ./language { texts }
+import ./screen { as_drawn }
+import ./wording { finished }
+
+// Puts a digit in place of each x.
+fn with_digits(pattern: Str) -> Text {
+  pattern.char_list().map(char => if char == 'x' { "{Sim.below(10)}" } else { "{char}" }).join("")
+}
+
+// Words of both languages and the signs between them, with or without spaces.
+fn drawn_words() -> Text {
+  pieces = ["و", "UN", "a.jo/", " ", " ", ":", "-", "/", "(", ")", "[", "]", "(UN)", "[UN]", "(و"]
+  List.filled_by(Sim.below(5), _ => one_of(pieces)).join("")
+}
+
+test "a phone number shows as it was entered, whatever words and signs are around it" (
+  language: Language,
+  numerals: Numerals,
+) {
+  for _ in 0..40 {
+    entry = with_digits(one_of([
+      "(06) 4xx xxxx", "+962 79 5xx xxxx", "(+962) 6 5xx xxxx", "079-5xx-xxxx", "0795xxxxxx",
+    ]))
+    shared = Fact { kind: :phone, names: texts("it", "هو"), entry }
+    number = numerals.write(one_of([entry, entry.replace("-", "_"), "*123*4#", "06/400 8000"]))
+    (typed, shown) = if Sim.below(3) == 0 { (`{it}`, entry) } else { (number, number) }
+    line = one_of(["", "و ", "و"]) + drawn_words() + typed + drawn_words()
+    expect as_drawn(finished(line, language, [shared], numerals), language).contains(shown)
+  }
+}
+
+fn drawn_code() -> Text {
+  groups = List.filled_by(1 + Sim.below(3), _ => one_of(["x", "xx", "xxx", "0xxxxx", "xxC", "AB"]))
+  with_digits(groups.join("-") + one_of(["C", "-C", "Cxxxxx", "-C-xx"]))
+}
+
+test "a code shows as it's typed, whatever words, signs and numbers are around it" (
+  language: Language,
+  numerals: Numerals,
+) {
+  for _ in 0..40 {
+    code = drawn_code()
+    before = one_of(["", "", "4 ", "1- ", "12 – ", "079 555 0123 ", "079-555-0123,", "1.", "9:30 "])
+    after = one_of(["", "", " 5", " – 24", " 079 555 0123", "/2", ", {drawn_code()}"])
+    line = one_of(["", "و ", "و"])
+      + drawn_words().replace("a.jo", "")
+      + numerals.write(before)
+      + code
+      + numerals.write(after)
+      + drawn_words()
+    expect as_drawn(finished(line, language, [], numerals), language).contains(code)
+  }
+}
+
+test "a web address has no mark inside it" (language: Language) {
+  for _ in 0..40 {
+    number = with_digits(one_of(["079_5xx_xxxx", "2027-01-1x", "+962795xxxxxx", drawn_code()]))
+    address = one_of([
+      "wa.me/{number}",
+      "https://a.jo/form_(new)/{number}",
+      "a.jo/?id[0]={number}&b",
+      "a.jo/call({number})/a",
+      "{number.replace("+", "")}{one_of([".a.jo", "@a.jo"])}",
+      one_of(["10.0.0.1/1-C", "https://a.jo/ملف/199-12C01234", "a.jo/ملف-1-C"]),
+    ])
+    line = one_of(["", "و ", "و:", "و (", "و (UN)", "و [UN]:"]) + address + one_of(["", " و", ")"])
+    expect finished(line, language, [], :western).contains(address)
+  }
+}
