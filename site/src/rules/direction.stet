@@ -21,7 +21,8 @@ pub fn after_phone(language: Language) -> Text { end_of_override + mark(language
 // two.
 pub fn is_in_latin_word(before: [u8], number: [u8], after: [u8]) -> Bool {
   // Such a number keeps its order with no marks. It's one group, or else it's in 0 to 9 and takes
-  // its direction from a Latin letter before it, from which no line break can part it.
+  // its direction from a Latin letter before it, from which no line break can part it. Brackets can
+  // still come between them, which only tests cover.
   claim if result {
     (every byte in number { byte is '0'..='9' })
       or ((every byte in number { byte < 0x80 }) and any letter in 0..before.size {
@@ -30,11 +31,105 @@ pub fn is_in_latin_word(before: [u8], number: [u8], after: [u8]) -> Bool {
       })
   }
 
-  start = before.find_last_where(ends_latin_word).map(at => at + 1) else 0
-  end = after.find_where(ends_latin_word) else after.size
-  (number.all(byte => byte < 0x80) and before[start..].any(is_latin_letter))
-    or (number.all(byte => byte.is_digit()) and after[..end].any(is_latin_letter))
+  (head, tail) = (last_word(before), first_word(after))
+  if number.all(byte => byte.is_digit()) {
+    return head.any(is_latin_letter) or tail.any(is_latin_letter)
+  }
+
+  // A digit always follows the letter, but a plus or a bracket goes by what's next to it.
+  has_loose_sign = not number[0].is_digit() or number.has('(')
+  number.all(byte => byte < 0x80)
+    and head.any(is_latin_letter)
+    and (not has_loose_sign or brackets_follow_a_letter(head, number, tail))
 }
+
+// Whether the brackets from some letter of `head` to the number's end are paired within the word.
+// Those of "(UNHCR):" aren't, since one comes before the letters, and so both run with the Arabic.
+fn brackets_follow_a_letter(head: [u8], number: [u8], tail: [u8]) -> Bool {
+  var awaited = List<u8>(), spare = tail.filter_map(opening_of)
+  for at, byte in reverse concat([head, number]) {
+    if opening_of(byte) is some(opening) {
+      awaited.push(opening)
+    } else if byte is '(' | '[' {
+      if awaited.is_empty() and not spare.is_empty() { awaited.push(spare.remove(0)) }
+      if awaited.pop() != byte { return false }
+    } else if at < head.size and is_latin_letter(byte) and awaited.is_empty() {
+      return true
+    }
+  }
+
+  false
+}
+
+table opening_of(bracket: u8) -> u8? {
+  ')'  => '('
+  ']'  => '['
+  else => none
+}
+
+// Where a word such as 199-12C01234 has its first digit, if that comes before any Latin letter.
+pub fn code_starts(chars: [Char]) -> List<Int> {
+  var starts = List<Int>(), start: Int? = none, has_letter = false
+  for at, char in chars {
+    if char is not '!'..='~' {
+      start = none
+      has_letter = false
+    } else if char is 'a'..='z' | 'A'..='Z' {
+      if start.take() is some(digit) { starts.push(digit) }
+      has_letter = true
+    } else if char is '0'..='9' and start is none and not has_letter {
+      start = at
+    }
+  }
+
+  starts
+}
+
+// Whether `text` begins with a code whose first digits would go with an Arabic word before them,
+// so that 199-12C01234 showed as 12C01234-199. A left-to-right mark keeps them with its letters.
+pub fn begins_code(before: Str, text: [u8], language: Language) -> Bool {
+  word = first_word(text)
+  head = word[..word.find_where(is_latin_letter) else return false]
+
+  // An address may begin with such a code too.
+  lead = head.strip_suffix(".") else head.strip_suffix("@") else head
+  joined = lead[lead.find_last_where(byte => not is_in_code(byte)).map(at => at + 1) else 0..]
+  digits = joined[joined.find_where(byte => byte.is_digit()) else return false..]
+  would_part = digits.any(byte => not byte.is_digit())
+    or (language == :english and lead == head and ends_in_arabic(before))
+  would_part and not last_word(before).any(is_latin_letter) and not ends_in_address(before)
+}
+
+// Whether a number's first or last digits are a part of a code, as in "C01234 ٥".
+pub fn runs_into_code(before: [u8], number: [u8], after: [u8]) -> Bool {
+  (number[0].is_digit() and is_letter(before.last_where(byte => not is_in_code(byte))))
+    or (number[number.size - 1].is_digit()
+      and is_letter(after.first_where(byte => not is_in_code(byte))))
+}
+
+// What a code has besides its letters.
+pub fn is_in_code(byte: u8) -> Bool { byte is '0'..='9' | '-' | '_' }
+
+fn is_letter(byte: u8?) -> Bool { byte is some(it) and is_latin_letter(it) }
+
+fn ends_in_arabic(text: Str) -> Bool {
+  last =
+    text.char_list().last_where(char => char is 'a'..='z' | 'A'..='Z' or is_right_to_left(char))
+  last is some(letter) and is_right_to_left(letter)
+}
+
+// A web address can have Arabic after its host, as in a.jo/ملف/1-C.
+fn ends_in_address(text: [u8]) -> Bool {
+  word = text[text.find_last_where(byte => byte.is_space()).map(at => at + 1) else 0..]
+  parts = word.split('/').list()
+  parts[..parts.size - 1].any(part => part.has('.') and is_letter(part.last()))
+}
+
+fn last_word(text: [u8]) -> [u8] {
+  text[text.find_last_where(ends_latin_word).map(at => at + 1) else 0..]
+}
+
+fn first_word(text: [u8]) -> [u8] { text[..text.find_where(ends_latin_word) else text.size] }
 
 fn ends_latin_word(byte: u8) -> Bool { byte is not '!'..='~' }
 fn is_latin_letter(byte: u8) -> Bool { byte is 'a'..='z' | 'A'..='Z' }

@@ -28,7 +28,8 @@ test "a phone number shows as it was entered, whatever words and signs are aroun
     shared = Fact { kind: :phone, names: texts("it", "هو"), entry }
     number = numerals.write(one_of([entry, entry.replace("-", "_"), "*123*4#", "06/400 8000"]))
     (typed, shown) = if Sim.below(3) == 0 { (`{it}`, entry) } else { (number, number) }
-    line = one_of(["", "و ", "و"]) + drawn_words() + typed + drawn_words()
+    (before, after) = (one_of(["", "", "(B2) ", "1-C "]), one_of(["", "", "x", " 1-C"]))
+    line = one_of(["", "و ", "و"]) + drawn_words() + before + typed + after + drawn_words()
     expect as_drawn(finished(line, language, [shared], numerals), language).contains(shown)
   }
 }

@@ -34,7 +34,7 @@ pub fn read_phone(typed: Str) -> List<Char>? {
 
     if is_keypad_digit(char) or char is '(' | ')' or (char == '+' and phone.all(it => it == '(')) {
       phone.push(char)
-    } else if is_dash(char) {
+    } else if is_dash(char) or is_underscore_for_dash(chars, at) {
       phone.push('-')
     } else if is_space(char) {
       if phone.last() is some(last) and last != ' ' { phone.push(' ') }
@@ -100,7 +100,8 @@ pub fn split_at_phones(sentence: Str, with_amounts: Bool = false) -> List<Stretc
   }
 
   claim every start in 0..spaced.size {
-    if is_all_visible and plain_phone_at(with_ends_marked(spaced), start) is some(size) {
+    if is_all_visible
+        and plain_phone_at(with_ends_marked(with_dashes(spaced)), start) is some(size) {
       has_phone(result, sentence, start, size)
     }
   }
@@ -110,8 +111,9 @@ pub fn split_at_phones(sentence: Str, with_amounts: Bool = false) -> List<Stretc
   // A number is found by how it looks, and pasted text can have invisible characters anywhere.
   places =
     List.filled_by(chars.size, at => at).filter(at => not unicode.is_default_ignorable(chars[at]))
-  seen = places.map(at => if is_space(chars[at]) { ' ' } else { chars[at] })
-  prove if is_all_visible { places == range_list(0, chars.size) and seen == spaced }
+  visible = places.map(at => if is_space(chars[at]) { ' ' } else { chars[at] })
+  prove if is_all_visible { places == range_list(0, chars.size) and visible == spaced }
+  seen = with_dashes(visible)
 
   var stretches = List<Stretch>(), done = 0
   found = find_phones(with_ends_marked(seen), with_amounts: with_amounts)
@@ -128,7 +130,7 @@ pub fn split_at_phones(sentence: Str, with_amounts: Bool = false) -> List<Stretc
     }
 
     (start, end) = (places[at], places[at + size - 1] + 1)
-    prove every i in at..at + size { not is_in_word(chars[places[i]]) }
+    prove every i in at..at + size { can_be_in_number(chars[places[i]]) }
     proof only_invisibles_between(chars, places, at, size)
     stretches.push(Stretch { text: Text.from_chars(chars[done..start]), is_phone: false })
     stretches.push(Stretch {
@@ -158,7 +160,7 @@ pub fn split_at_phones(sentence: Str, with_amounts: Bool = false) -> List<Stretc
 pub fn code_start(words: [Char], number: [Char]) -> Int {
   claim 0 <= result <= words.size and is_wordless(words[result..])
 
-  (start, size) = find_phones(words + number).last() else return words.size
+  (start, size) = find_phones(with_dashes(words + number)).last() else return words.size
   if not start < words.size < start + size { return words.size }
   code = words[start..]
   is_for_country = is_international(code) or as_dialed(code).strip_prefix("00")?.size is some(1..)
@@ -169,8 +171,21 @@ pub fn code_start(words: [Char], number: [Char]) -> Int {
 pub fn endings_size(number: [Char], words: [Char]) -> Int {
   claim 0 <= result <= words.size and is_wordless(words[..result])
 
-  if words.first() is not some(mark) or not (mark == '/' or is_dash(mark)) { return 0 }
-  max(first_piece(with_ends_marked(number + words)).0 - number.size, 0)
+  seen = with_dashes(number + words)
+  if seen.get(number.size) is not some(mark) or not (mark == '/' or is_dash(mark)) { return 0 }
+  max(first_piece(with_ends_marked(seen)).0 - number.size, 0)
+}
+
+// Puts a hyphen in place of each underscore that's between two digits, as in 079_555_0123.
+fn with_dashes(chars: [Char]) -> List<Char> {
+  List.filled_by(chars.size, at => if is_underscore_for_dash(chars, at) { '-' } else { chars[at] })
+}
+
+fn is_underscore_for_dash(chars: [Char], at: Int) -> Bool {
+  0 < at < chars.size - 1
+    and chars[at] == '_'
+    and is_digit(chars[at - 1])
+    and is_digit(chars[at + 1])
 }
 
 // A dash between spaces ends a Jordanian number that has all its digits, as in "079 555 0123 - 24".
@@ -382,7 +397,7 @@ fn list_size(run: [Char]) -> Int? {
 pub fn list_marks(chars: [Char]) -> List<Int> {
   places =
     List.filled_by(chars.size, at => at).filter(at => not unicode.is_default_ignorable(chars[at]))
-  seen = places.map(at => chars[at])
+  seen = with_dashes(places.map(at => chars[at]))
   var marks = List<Int>(), at = 0
   while at < seen.size {
     piece = seen[at..at + first_piece(seen[at..]).0]
@@ -659,7 +674,7 @@ fn is_date(figure: [Char]) -> Bool {
 
 // A date such as 04-03-2027 is held in order as a phone number is, but nobody dials it.
 pub fn is_dashed_date(text: Str) -> Bool {
-  is_date(text.char_list().map(char => if is_dash(char) { '/' } else { char }))
+  is_date(with_dashes(text.char_list()).map(char => if is_dash(char) { '/' } else { char }))
 }
 
 // Whether the start is a figure that can't be read as the end of a phone number. 4/03/2012 345 can,
@@ -827,8 +842,10 @@ spec fn is_in_word(char: Char) -> Bool {
 
 // Whether all that shows is digits, and the spaces and signs that can be in a number.
 pub spec fn is_wordless(chars: [Char]) -> Bool {
-  every char in chars { not is_in_word(char) or unicode.is_default_ignorable(char) }
+  every char in chars { can_be_in_number(char) or unicode.is_default_ignorable(char) }
 }
+
+spec fn can_be_in_number(char: Char) -> Bool { not is_in_word(char) or char == '_' }
 
 spec fn is_figure_mark(char: Char) -> Bool { char is ':' | '/' | ',' | '\u{66b}' | '\u{66c}' }
 spec fn could_begin_number(char: Char) -> Bool { is_digit(char) or char is '(' | '+' | '*' | '#' }
@@ -857,7 +874,7 @@ proof fn only_invisibles_between(chars: [Char], places: [Int], at: Int, size: In
   }
 
   require every i in 0..chars.size { unicode.is_default_ignorable(chars[i]) or places.has(i) }
-  require every i in at..at + size { not is_in_word(chars[places[i]]) }
+  require every i in at..at + size { can_be_in_number(chars[places[i]]) }
   claim is_wordless(chars[places[at]..places[at + size - 1] + 1])
 }
 

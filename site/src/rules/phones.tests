@@ -66,6 +66,19 @@ test "a pasted phone number is found whole, whatever its spaces and dashes" {
   expect shown("079{gap}555 0123")?.size == 12
 }
 
+test "an underscore counts as a dash just between two digits" (numerals: Numerals) {
+  expect shown("٠٧٩_٥٥٥_٠١٢٣") == "079-555-0123" and shown("_079 555 0123") is none
+  expect phones_in("4 _079 555 0123_ 24") == ["079 555 0123"]
+  expect is_dashed_date("04_03_2027")
+  for _ in 0..20 {
+    typed =
+      one_of([drawn("0n-nxx-xxxx"), drawn("nxx-xxxx"), drawn("nx-nxxx"), "+962-79-555-0123/4"])
+    found = split_at_phones(numerals.write("اتصل {typed.replace("-", "_")} - 24"))
+    expect found.map(it => Stretch { ..it, text: it.text.replace("_", "-") })
+      == split_at_phones(numerals.write("اتصل {typed} - 24"))
+  }
+}
+
 test "a range is still one when its spaces don't break" {
   expect phones_in("1000\u{a0}-\u{a0}2000") == []
 }

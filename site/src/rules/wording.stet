@@ -83,7 +83,7 @@ pub fn typed_words(text: Str) -> Text {
 
 // A piece of finished text. One that `is_pinned` is a phone number whose order has to be held. One
 // that `is_set_off` is a date, a time or a list, whose digits would otherwise join an earlier word
-// of the other language.
+// of the other language, or else it begins a code. What `is_in_code` takes the marks of English.
 pub data Span {
   text: Text,
   is_fact: Bool = false,
@@ -93,22 +93,22 @@ pub data Span {
   begins_list: Bool = false,
   is_pinned: Bool = false,
   is_set_off: Bool = false,
+  is_in_code: Bool = false,
 }
 
 // The text as the poster and the messages both show it.
 pub fn Span.marked(self, language: Language) -> Text {
   claim result == @written(language)
 
-  if @is_pinned {
-    return before_phone(language) + @text + after_phone(language)
-  }
-
-  if @is_set_off { direction.mark(language) + @text } else { @text }
+  side = if @is_in_code { Language.english } else { language }
+  if @is_pinned { return before_phone(side) + @text + after_phone(side) }
+  if @is_set_off { direction.mark(side) + @text } else { @text }
 }
 
-// An override holds a pinned number left to right, between marks of the language's own direction.
+// An override holds a pinned number left to right, between marks of the language's own direction,
+// or of its code's.
 pub spec fn Span.written(self, language: Language) -> [u8] {
-  match (@is_pinned, language) {
+  match (@is_pinned, if @is_in_code { Language.english } else { language }) {
     (false, :english) if @is_set_off => "\u{200e}{@text}"
     (false, :arabic) if @is_set_off => "\u{200f}{@text}"
     (false, _) => @text
@@ -134,7 +134,10 @@ pub fn fill(text: Str, language: Language, facts: [Fact], numerals: Numerals) ->
 
   claim if language == :arabic or any char in text.char_list() { char is 'ء'..='ي' } {
     every at, span in result {
-      span.is_pinned == (span.is_phone and not is_part_of_word(result.map(it => it.text), at))
+      span.is_pinned
+        == (span.is_phone
+          and not is_part_of_word(result.map(it => it.text), at)
+          and not is_marked_as_code(span))
     }
   }
 
@@ -152,19 +155,42 @@ pub fn fill(text: Str, language: Language, facts: [Fact], numerals: Numerals) ->
 
   spans = with_amounts_held(with_phones_whole(spans))
   prove every part in parts { has_phones_of(spans, part, facts) }
-  if is_mixed and language == :english { spans = with_lists_apart(spans) }
+  if is_mixed { spans = with_lists_and_codes_apart(spans, language) }
   prove every part in parts { has_phones_of(spans, part, facts) }
   pieces = spans.map(span => span.text)
-  pinned = List.filled_by(spans.size, at => Span {
-    ..spans[at],
-    is_pinned: is_mixed and spans[at].is_phone and not is_part_of_word(pieces, at),
-    is_set_off: (spans[at].is_fact or spans[at].begins_list)
-      and not spans[at].is_phone
-      and pieces[..at].any(piece => has_other_language(piece, language)),
+  pinned = List.filled_by(spans.size, at => if is_mixed {
+    with_marks(spans[at], pieces, at, language)
+  } else {
+    spans[at]
   })
 
   proof flat_map_same(pinned, it => utf8_chars(it.text), spans, it => utf8_chars(it.text))
   pinned
+}
+
+// Chooses the marks for a span, which is `at` among the `pieces` of a line that has Arabic.
+fn with_marks(span: Span, pieces: [Text], at: Int, language: Language) -> Span {
+  (before, after) = (pieces[..at].join(""), pieces[at + 1..].join(""))
+  begins_code = span.text.bytes.first() is some('0'..='9')
+    and (not span.is_phone or span.text.bytes.all(direction.is_in_code))
+    and direction.begins_code(before, span.text + after, language)
+  is_pinned = span.is_phone and not is_part_of_word(pieces, at) and not begins_code
+  Span {
+    ..span,
+    is_pinned,
+    is_set_off: begins_code
+      or ((span.is_fact or span.begins_list)
+        and not span.is_phone
+        and has_other_language(before, language)),
+    is_in_code: begins_code or (is_pinned and direction.runs_into_code(before, span.text, after)),
+  }
+}
+
+// Digits in 0 to 9 and the hyphens between them keep their order after a left-to-right mark.
+spec fn is_marked_as_code(span: Span) -> Bool {
+  span.is_set_off
+    and span.is_in_code
+    and every byte in span.text.bytes { byte is '0'..='9' | '-' | '_' }
 }
 
 // Gives each shared phone number the code and the endings that are typed beside it, as in
@@ -247,8 +273,9 @@ fn with_amounts_held(spans: [Span]) -> List<Span> {
   done
 }
 
-// Begins a new span at each list such as 412 - 150, so that it can be set off from an Arabic name.
-fn with_lists_apart(spans: [Span]) -> List<Span> {
+// Begins a new span at each code such as 199-12C, and in English at each list such as 412 - 150, so
+// that it can be set off from an Arabic word.
+fn with_lists_and_codes_apart(spans: [Span], language: Language) -> List<Span> {
   claim result.flat_map(span => utf8_chars(span.text))
     == spans.flat_map(span => utf8_chars(span.text))
   claim every span in spans {
@@ -264,29 +291,32 @@ fn with_lists_apart(spans: [Span]) -> List<Span> {
     if span.is_fact or span.is_phone {
       done.push(span)
     } else {
-      done.append(cut_at_lists(span.text))
+      done.append(cut_at_lists_and_codes(span.text, language))
     }
   }
 
   done
 }
 
-fn cut_at_lists(words: Str) -> List<Span> {
+fn cut_at_lists_and_codes(words: Str, language: Language) -> List<Span> {
   claim result.flat_map(span => utf8_chars(span.text)) == utf8_chars(words)
   claim every span in result { not span.is_phone }
 
   chars = words.char_list()
-  var spans = List<Span>(), start = 0
-  for mark in phones.list_marks(chars) {
+  lists: List<Int> = if language == :english { phones.list_marks(chars) } else { [] }
+  codes = direction.code_starts(chars).filter(at => not lists.has(at))
+  var spans = List<Span>(), start = 0, begins_list = false
+  for mark in (lists + codes).sorted() {
     invariant spans.flat_map(span => utf8_chars(span.text)) == utf8_chars(words)[..start]
 
     text = Text.from_chars(chars[start..mark])
     if direction.is_in_latin_word(text, "{chars[mark]}", "") { continue }
-    spans.push(Span { text, begins_list: not spans.is_empty() })
+    spans.push(Span { text, begins_list })
     start = mark
+    begins_list = lists.has(mark)
   }
 
-  spans.push(Span { text: Text.from_chars(chars[start..]), begins_list: not spans.is_empty() })
+  spans.push(Span { text: Text.from_chars(chars[start..]), begins_list })
   spans
 }
 
@@ -348,7 +378,9 @@ pub fn finished(text: Str, language: Language, facts: [Fact], numerals: Numerals
       any at, span in filled {
         span.text.contains(number)
           and is_wordless(span.text.char_list())
-          and (result.contains("\u{200f}\u{202d}{span.text}\u{202c}\u{200f}")
+          and result.contains(span.written(language))
+          and (span.is_pinned
+            or is_marked_as_code(span)
             or is_part_of_word(filled.map(it => it.text), at))
       }
     }

@@ -57,9 +57,10 @@ test "a phone number is held the same whether it's all typed or its middle is sh
         one_of(["+962 ", "00962-", "00 962 ", "(+962) ", "+ 962 "]),
         one_of(["6 555 0123", "079 555 0123"]),
       ),
-      (one_of(["06 ", "(06) ", "06-"]), "555 0123"),
+      (one_of(["06 ", "(06) ", "06-", "06_"]), "555 0123"),
     ])
-    ending = numerals.write(one_of(["/4", "/24", "/0124", "-4", "/4 500"]).repeat(Sim.below(3)))
+    ending =
+      numerals.write(one_of(["/4", "/24", "/0124", "-4", "_4", "/4 500"]).repeat(Sim.below(3)))
     before = one_of(["", "اتصل ", "هاتف:", "9:00 ", "المكتب ("]) + numerals.write(code)
     after = ending + one_of(["", ".", " 10:30", ") شكرًا", "/078 555 0101"])
 
@@ -87,9 +88,20 @@ test "a short shared number doesn't take in the words back to an earlier number"
 
 test "a Latin letter doesn't hold a number that's after a space, before it, or in Eastern digits" {
   expect pinned(`Tel: {helpline}`, :arabic) == ["06 555 0123"]
-  expect pinned("079-555-0100x", :arabic) == ["079-555-0100"]
+  expect pinned("079 555-0100x", :arabic) == ["079 555-0100"]
   expect pinned("Tel:٠٧٩ ٥٥٥ ٠١٠٠", :arabic) == ["٠٧٩ ٥٥٥ ٠١٠٠"]
   expect pinned("Telهاتف:079 555 0100", :arabic) == ["079 555 0100"]
+}
+
+test "a code gets one mark before it, and only if its first digits would part from it" {
+  for (language, typed, marked) in [
+    (Language.arabic, "و 199-12C01234 و(079-555-0100x)", "و ^199-12C01234 و(^079-555-0100x)"),
+    (Language.arabic, "و 5kg JOR-1-C 8:30-11:30am", "و 5kg JOR-1-C 8:30-11:30am"),
+    (Language.english, "سلمى 12C at 12C", "سلمى ^12C at 12C"),
+    (Language.english, "Case 199-12C01234", "Case 199-12C01234"),
+  ] {
+    expect finished(typed, language, [], :western).replace("\u{200e}", "^") == marked
+  }
 }
 
 test "text that names no fact is left as it is" (picks: List<u8>) {
