@@ -290,6 +290,37 @@ test "a number after brackets, one with underscores, a code and an address show 
   if shown.starts_with("wa.me") { expect (tab.copied() else "").contains(" {shown}\n") }
 }
 
+test "hours with points, amounts and two dates are plain ranges, which run from the right" {
+  set_time_limit(120s)
+  (english, word, numerals, shown) = each(
+    ("Men 8.30 - 11.30", "الرجال", Numerals.eastern, "11.30 - 8.30"),
+    ("Men 8.30-11.30", "الرجال", Numerals.western, "11.30-8.30"),
+    ("JD 7.500 - 12.500", "المبلغ", Numerals.eastern, "12.500 - 7.500"),
+    ("Open 28.1.2027 - 3.2.2027", "الدوام", Numerals.eastern, "3.2.2027 - 28.1.2027"),
+    ("Open 12-1-2027 - 14-1-2027", "الدوام", Numerals.eastern, "14-1-2027 - 12-1-2027"),
+  )
+  tab = open_tab("/")
+  steps.rewrite_gate(tab, english, numerals.write("{word} {english.cut(' ').1 else ""}"))
+  expect bold_words(tab) == [] and steps.flags(tab, steps.gate) == []
+  for line in drawn_in_arabic(tab) { expect line.starts_with(numerals.write(shown)) }
+}
+
+test "hours with points raise no flag and cost nothing, and a number with points is still dialed" {
+  set_time_limit(120s)
+  tab = open_tab("/")
+  steps.rewrite_gate(tab, "Open 9.00 - 14.00", "الدوام من ٩ إلى ١٤")
+  expect steps.flags(tab, steps.gate) == []
+
+  steps.rewrite_gate(tab, "Call 079.555.0123", "اتصلوا ٠٧٩.٥٥٥.٠١٢٣")
+  expect bold_words(tab) == ["079.555.0123", "٠٧٩.٥٥٥.٠١٢٣"]
+  for line in drawn_in_arabic(tab) { expect line.starts_with("٠٧٩.٥٥٥.٠١٢٣") }
+
+  steps.rewrite_gate(tab, "8.30 - 11.30", "٨.٣٠ - ١١.٣٠")
+  tab.click("Text messages")
+  expect tab.texts(css("#message-english small")) == ["269 characters, 2 SMS parts"]
+  expect steps.flags(tab, steps.gate) == []
+}
+
 test "a word after a shared number and a slash isn't held with it" {
   tab = open_tab("/")
   steps.rewrite_gate(tab, `{helpline}/WhatsApp`, `{الهاتف}/واتساب`)
