@@ -1,8 +1,9 @@
-// What a reader sees of a number, a code or an address, whatever is typed around it.
+// What a reader sees of a number, a code, an address or a range, whatever is typed around it.
 import sim { one_of }
 import ./digits { Numerals }
 import ./facts { Fact }
 import ./language { texts }
+import ./phones { split_at_phones }
 import ./screen { as_drawn }
 import ./wording { finished }
 
@@ -70,5 +71,39 @@ test "a web address has no mark inside it" (language: Language) {
     ])
     line = one_of(["", "و ", "و:", "و (", "و (UN)", "و [UN]:"]) + address + one_of(["", " و", ")"])
     expect finished(line, language, [], :western).contains(address)
+  }
+}
+
+// Its first end, its dash and its other end.
+fn drawn_range() -> List<Text> {
+  times: List<Text> = ["x.xx", "xx.xx", "0x.xx", "x.xxx", "07.xxx"]
+  dates: List<Text> = [
+    "x.x.2027", "0x.0x.2027", "xx-x-2027", "0x-0x-xxxx", "x-x.2027", "2027-0x-xx",
+  ]
+  (forms, dashes): (List<Text>, List<Text>) = if Sim.below(2) == 0 {
+    (times, [" - ", "-", "–", " – ", " -", "_"])
+  } else {
+    (dates, [" - ", " – ", "  -  "])
+  }
+
+  [one_of(forms), one_of(dashes), one_of(forms)].map(part => with_digits(part))
+}
+
+test "a range runs as its line does, and joins no phone number, whatever numbers are beside it" (
+  numerals: Numerals,
+) {
+  phone = numerals.write("079.555.0123")
+  for _ in 0..40 {
+    range = drawn_range().map(part => numerals.write(part))
+    other = drawn_range().join("")
+    before = one_of(["", "4 ", "2027 ", "4 - ", "12/03 ", "(", "+ ", "{other} / ", "{phone} "])
+    after = one_of(["", ".", " 500", " - 24", ")", " (24)", "، {other}", " {other}", " - {phone}"])
+    line = numerals.write("و {before}{range.join("")}{after}")
+    found = split_at_phones(line).filter(it => it.is_phone).map(it => it.text)
+    expect found == [before, after].filter(it => it.contains(phone)).map(_ => phone)
+
+    drawn = as_drawn(finished(line, :arabic, [], numerals), :arabic)
+    expect drawn.contains(range[2] + Text.from_chars(range[1].char_list().reversed()) + range[0])
+    expect as_drawn(finished(line, :english, [], numerals), :english).contains(range.join(""))
   }
 }
