@@ -317,7 +317,7 @@ test "hours with points raise no flag and cost nothing, and a number with points
 
   steps.rewrite_gate(tab, "8.30 - 11.30", "٨.٣٠ - ١١.٣٠")
   tab.click("Text messages")
-  expect tab.texts(css("#message-english small")) == ["269 characters, 2 SMS parts"]
+  expect tab.texts(css("#message-english small")) == ["268 characters, 2 SMS parts"]
   expect steps.flags(tab, steps.gate) == []
 }
 

@@ -102,8 +102,18 @@ test "a range runs as its line does, and joins no phone number, whatever numbers
     found = split_at_phones(line).filter(it => it.is_phone).map(it => it.text)
     expect found == [before, after].filter(it => it.contains(phone)).map(_ => phone)
 
-    drawn = as_drawn(finished(line, :arabic, [], numerals), :arabic)
-    expect drawn.contains(range[2] + Text.from_chars(range[1].char_list().reversed()) + range[0])
-    expect as_drawn(finished(line, :english, [], numerals), :english).contains(range.join(""))
+    // Like 8:30-11:30, one in 0 to 9 with a bare hyphen runs from the left after a held number.
+    follows_held = finished(before, :arabic, [], numerals).contains("\u{202c}")
+    expected = if numerals == :western and range[1] == "-" and follows_held {
+      range.join("")
+    } else {
+      range[2] + Text.from_chars(range[1].char_list().reversed()) + range[0]
+    }
+
+    expect as_drawn(finished(line, :arabic, [], numerals), :arabic).contains(expected)
+
+    // Eastern digits run together from the right in English too, so a word comes after the range.
+    english = numerals.write("و {before}{range.join("")}") + " at{after}"
+    expect as_drawn(finished(english, :english, [], numerals), :english).contains(range.join(""))
   }
 }

@@ -71,7 +71,8 @@ fn clusters(spans: [Span], setting: Setting) -> List<Cluster> {
     invariant every i in 0..at { is_kept(done, open, spans[i], setting.language) }
 
     is_whole = span.is_fact or span.is_phone
-    is_bold = setting.is_bold or (is_whole and not span.could_be_range and not span.could_be_amount)
+    is_plain = span.could_be_range or span.could_be_amount or span.is_in_range
+    is_bold = setting.is_bold or (is_whole and not is_plain)
     pieces = cut_after_spaces(span.marked(setting.language))
     spec earlier = done.flat_map(it => joined(it.words)) + joined(open.words)
     spec opening = joined(open.words)

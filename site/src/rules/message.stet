@@ -145,7 +145,8 @@ fn lines_with_phones(notice: Notice, pairs: [Pair], language: Language) -> List<
   var found = List<Int>(), line = 0
   for pair in pairs {
     for span in wording.fill(pair.text.english, :english, notice.facts, notice.numerals) {
-      if span.is_phone and (span.is_fact or not is_dashed_date(span.text)) { found.push(line) }
+      is_date = span.is_in_range or (not span.is_fact and is_dashed_date(span.text))
+      if span.is_phone and not is_date { found.push(line) }
       line += span.text.bytes.count(byte => byte == '\n')
     }
 

@@ -69,7 +69,15 @@ test "every line of the Arabic message runs from the right" (picks: List<u8>) {
 
 test "an English line is marked just when it has a phone number and no letter" {
   phones = [`{helpline}`, "079 555 0100", "(06) 555-0123/4", "*123*4#", "94 444"]
-  figures = ["1-250", "9110", "9:30", "4/3/2027", "04-03-2027"]
+  figures = [
+    "1-250",
+    "9110",
+    "9:30",
+    "4/3/2027",
+    "04-03-2027",
+    "8.30 - 11.30",
+    "1-2-2127 - 3.2.2127",
+  ]
   for _ in 0..20 {
     var typed = List<Text>(), are_marked = List<Bool>()
     for _ in 0..=Sim.below(3) {

@@ -75,25 +75,28 @@ fn is_full(number: Str) -> Bool {
 }
 
 // A phone number that `could_be_range` is held in order like any other, since that mistake does
-// less harm, but it isn't made to stand out. The same goes for one that `could_be_amount`.
+// less harm, but it isn't made to stand out. The same goes for one that `could_be_amount`. A date
+// that `is_in_range` is held too, and is never taken for a phone number in any other way.
 pub data Stretch {
   text: Text,
   is_phone: Bool,
   could_be_range: Bool = false,
   could_be_amount: Bool = false,
+  is_in_range: Bool = false,
 }
 
-// Cuts a sentence into its phone numbers and the words around them. `with_amounts` takes in short
-// ones such as 94 444, which look just like 12 500.
-pub fn split_at_phones(sentence: Str, with_amounts: Bool = false) -> List<Stretch> {
+// Cuts a sentence into its phone numbers and the words around them. `with_figures` takes in short
+// ones such as 94 444, which look just like 12 500, and the dates of 12-1-2027 - 14-1-2027.
+pub fn split_at_phones(sentence: Str, with_figures: Bool = false) -> List<Stretch> {
   // No character is lost, added or moved.
   claim result.flat_map(stretch => utf8_chars(stretch.text)) == utf8_chars(sentence)
   claim every stretch in result {
     if stretch.is_phone { is_wordless(stretch.text.char_list()) }
   }
 
-  // A plain phone number that stands between words is found whole, and a dash that ends a Jordanian
-  // number counts as a word. Only tests cover a sentence that has an invisible character.
+  // A plain phone number that stands between words is found whole. A dash that ends a Jordanian
+  // number counts as a word, and so does a range of times or dates. Only tests cover a sentence
+  // that has an invisible character.
   spec spaced = sentence.char_list().map(char => if is_space(char) { ' ' } else { char })
   spec is_all_visible = every char in sentence.char_list() {
     not unicode.is_default_ignorable(char)
@@ -101,7 +104,8 @@ pub fn split_at_phones(sentence: Str, with_amounts: Bool = false) -> List<Stretc
 
   claim every start in 0..spaced.size {
     if is_all_visible
-        and plain_phone_at(with_ends_marked(with_dashes(spaced)), start) is some(size) {
+        and plain_phone_at(with_ends_marked(without_ranges(with_dashes(spaced))), start)
+          is some(size) {
       has_phone(result, sentence, start, size)
     }
   }
@@ -116,7 +120,9 @@ pub fn split_at_phones(sentence: Str, with_amounts: Bool = false) -> List<Stretc
   seen = with_dashes(visible)
 
   var stretches = List<Stretch>(), done = 0
-  found = find_phones(with_ends_marked(seen), with_amounts: with_amounts)
+  dialed = find_phones(with_ends_marked(without_ranges(seen)), with_amounts: with_figures)
+  dates: List<(Int, Int)> = if with_figures { dashed_range_ends(seen) } else { [] }
+  found = (dialed + dates).sorted()
   for count, (at, size) in found {
     invariant 0 <= done <= chars.size
     invariant stretches.flat_map(stretch => utf8_chars(stretch.text))
@@ -138,6 +144,7 @@ pub fn split_at_phones(sentence: Str, with_amounts: Bool = false) -> List<Stretc
       is_phone: true,
       could_be_range: counts_up(seen[at..at + size]),
       could_be_amount: is_spaced_amount(seen[at..at + size]),
+      is_in_range: dates.has((at, size)),
     })
 
     prove utf8_chars(stretches[stretches.size - 1].text) == utf8_chars(sentence)[start..end]
@@ -160,7 +167,8 @@ pub fn split_at_phones(sentence: Str, with_amounts: Bool = false) -> List<Stretc
 pub fn code_start(words: [Char], number: [Char]) -> Int {
   claim 0 <= result <= words.size and is_wordless(words[result..])
 
-  (start, size) = find_phones(with_dashes(words + number)).last() else return words.size
+  (start, size) =
+    find_phones(without_ranges(with_dashes(words + number))).last() else return words.size
   if not start < words.size < start + size { return words.size }
   code = words[start..]
   is_for_country = is_international(code) or as_dialed(code).strip_prefix("00")?.size is some(1..)
@@ -171,7 +179,7 @@ pub fn code_start(words: [Char], number: [Char]) -> Int {
 pub fn endings_size(number: [Char], words: [Char]) -> Int {
   claim 0 <= result <= words.size and is_wordless(words[..result])
 
-  seen = with_dashes(number + words)
+  seen = without_ranges(with_dashes(number + words))
   if seen.get(number.size) is not some(mark) or not (mark == '/' or is_dash(mark)) { return 0 }
   max(first_piece(with_ends_marked(seen)).0 - number.size, 0)
 }
@@ -186,6 +194,138 @@ fn is_underscore_for_dash(chars: [Char], at: Int) -> Bool {
     and chars[at] == '_'
     and is_digit(chars[at - 1])
     and is_digit(chars[at + 1])
+}
+
+// Two times or amounts with points, as in 8.30 - 11.30, or two dates, as in 28.1.2027 - 3.2.2027.
+// `first_end` is where the first of them ends, and `second` is where the other begins.
+data Range { start: Int, first_end: Int, second: Int, end: Int }
+
+// Puts bars in place of each such range, so that no part of one is found as a phone number or joins
+// one beside it.
+fn without_ranges(chars: [Char]) -> List<Char> {
+  claim result.size == chars.size
+  claim every at, char in result {
+    char == chars[at]
+      or (char == '|' and any start in 0..=at {
+        any end in at + 1..=chars.size { could_be_a_range(chars, start, end) }
+      })
+  }
+
+  var marked: List<Char> = copy chars
+  for range in find_ranges(chars) {
+    for at in range.start..range.end { marked[at] = '|' }
+  }
+
+  marked
+}
+
+// Where each date of such a range begins, and its size, if either has a dash. Points keep a date's
+// order in Arabic, but dashes don't.
+fn dashed_range_ends(chars: [Char]) -> List<(Int, Int)> {
+  claim every it in result {
+    0 <= it.0 < chars.size and it.1 > 0 and has_no_words(chars[it.0..], it.1)
+  }
+
+  var dates = List<(Int, Int)>()
+  for range in find_ranges(chars) {
+    ends = [(range.start, range.first_end - range.start), (range.second, range.end - range.second)]
+    if ends.any(((start, size)) => chars[start..start + size].any(is_dash)) { dates.extend(ends) }
+  }
+
+  dates
+}
+
+fn find_ranges(chars: [Char]) -> List<Range> {
+  claim every range in result { is_range_of(chars, range) }
+
+  var ranges = List<Range>(), at = 0
+  if not chars.any(is_dash) { return ranges }
+  while at < chars.size {
+    if not is_digit(chars[at]) {
+      at += 1
+    } else if range_at(chars, at) is some(range) {
+      ranges.push(range)
+      at = range.end
+    } else {
+      at += max(dialed_size(chars, at), pointed_size(chars[at..]))
+    }
+  }
+
+  ranges
+}
+
+fn range_at(chars: [Char], start: Int) -> Range? {
+  claim if result is some(range) { is_range_of(chars, range) }
+
+  date = full_date_size(chars[start..])
+  first_end = start + try (date else decimal_size(chars[start..]))
+  dash = first_end + try chars[first_end..].find_where(char => not is_space(char))
+  second = dash + 1 + try chars[dash + 1..].find_where(char => not is_space(char))
+  size = if date is none {
+    if is_dash(chars[dash]) { decimal_size(chars[second..]) } else { none }
+  } else {
+    if is_spaced_dash(chars, dash) { full_date_size(chars[second..]) } else { none }
+  }
+
+  Range { start, first_end, second, end: second + try size }
+}
+
+// How many characters from this digit on have to be a phone number's, so that no range begins among
+// them, as one would in 06 5.55-01.23. The 03 of 12/03 begins no number.
+fn dialed_size(chars: [Char], at: Int) -> Int {
+  if at >= 2 and is_digit(chars[at - 2]) and not is_space(chars[at - 1]) { return 0 }
+  rest = chars[at..]
+  if complete_number_size(rest) is some(size) {
+    return if pointed_size(rest[size - 1..]) == 1 { size } else { 0 }
+  }
+
+  if not is_international(chars[max(at - 1, 0)..at + group_size(rest)]) { return 0 }
+  var size = 0
+  while rest[..size].count(is_digit) < fewest_digits_abroad and group_size(rest[size..]) > 0 {
+    size += pointed_size(rest[size..])
+    size += gap_size(rest[size..])
+  }
+
+  size
+}
+
+// How many characters at the start are digits, and the points between them.
+fn pointed_size(chars: [Char]) -> Int {
+  var size = group_size(chars)
+  while chars.get(size) == '.' and group_size(chars[size + 1..]) > 0 {
+    size += 1 + group_size(chars[size + 1..])
+  }
+
+  size
+}
+
+// The size of one or two digits, a point, and two or three digits, at the start.
+fn decimal_size(chars: [Char]) -> Int? {
+  claim if result is some(size) {
+    is_figure(chars, size) and any at in 0..size { chars[at] == '.' }
+  }
+
+  point = group_size(chars)
+  if point is not 1..=2 or chars.get(point) != '.' { return none }
+  fraction = group_size(chars[point + 1..])
+  size = point + 1 + fraction
+  if fraction is 2..=3 and pointed_size(chars) == size { size } else { none }
+}
+
+// The size of a day, a month and a four-digit year at the start, parted by points or dashes.
+fn full_date_size(chars: [Char]) -> Int? {
+  claim if result is some(size) { is_figure(chars, size) }
+
+  var sizes: List<Int> = [group_size(chars)], size = group_size(chars)
+  for _ in 0..2 {
+    if chars.get(size) is not some(mark) or not (mark == '.' or is_dash(mark)) { return none }
+    group = group_size(chars[size + 1..])
+    sizes.push(group)
+    size += 1 + group
+  }
+
+  is_shaped = sizes is [1..=2, 1..=2, 4] or (sizes is [4, 1..=2, 1..=2] and is_year(chars[..4]))
+  if is_shaped and pointed_size(chars[size - 1..]) == 1 { size } else { none }
 }
 
 // A dash between spaces ends a Jordanian number that has all its digits, as in "079 555 0123 - 24".
@@ -393,12 +533,21 @@ fn list_size(run: [Char]) -> Int? {
 }
 
 // Where a mark has to go for each such list to run from the left after an Arabic word: before its
-// first number, and before any that follows one in Eastern digits.
+// first number, and before any that follows one in Eastern digits. A range of times or dates is
+// marked in the same way.
 pub fn list_marks(chars: [Char]) -> List<Int> {
   places =
     List.filled_by(chars.size, at => at).filter(at => not unicode.is_default_ignorable(chars[at]))
-  seen = with_dashes(places.map(at => chars[at]))
+  visible = with_dashes(places.map(at => chars[at]))
   var marks = List<Int>(), at = 0
+  for range in find_ranges(visible) {
+    marks.push(places[range.start])
+    if visible[range.start..range.first_end].any(is_right_to_left) {
+      marks.push(places[range.second])
+    }
+  }
+
+  seen = without_ranges(visible)
   while at < seen.size {
     piece = seen[at..at + first_piece(seen[at..]).0]
     if list_size(piece) is not none {
@@ -414,7 +563,7 @@ pub fn list_marks(chars: [Char]) -> List<Int> {
     at += piece.size
   }
 
-  marks
+  marks.sorted()
 }
 
 // A number that begins with 0 is more likely to be dialed than counted.
@@ -829,6 +978,24 @@ spec fn follows_jordanian(chars: [Char], at: Int) -> Bool {
         and (chars[end] == '/' or every between in end..at { not is_digit(chars[between]) })
     }
   }
+}
+
+// The least that's true of a range, so that no number with just spaces and hyphens can pass for
+// one.
+spec fn could_be_a_range(chars: [Char], start: Int, end: Int) -> Bool {
+  0 <= start < end <= chars.size
+    and is_figure(chars[start..], end - start)
+    and any at in start..end { chars[at] == '.' or is_spaced_dash(chars, at) }
+}
+
+spec fn is_range_of(chars: [Char], range: Range) -> Bool {
+  range.start < range.first_end < range.second < range.end
+    and could_be_a_range(chars, range.start, range.end)
+}
+
+// Whether the first `size` characters go from a digit to a digit, with no word between.
+spec fn is_figure(chars: [Char], size: Int) -> Bool {
+  size > 0 and is_digit(chars[0]) and ends_in_digit(chars, size)
 }
 
 // Whether it's a letter, or anything else that can't be in a number.

@@ -106,6 +106,16 @@ test "no phone number is made from the ends of dates, times and amounts" {
   expect phones_in("9:00 - 079 555 0100 10:30") == ["079 555 0100"]
 }
 
+test "a phone number with points and dashes has no range inside it, and takes in none" {
+  phone = each("06 5.55-01.23", "079.55.50-12.34", "+962 79.555-01.23", "+963 11.555-01.23")
+  expect phones_in("اتصل {phone}{each("", " 8.30 - 11.30", "/8.30-11.30/12.30-14.30")}") == [phone]
+}
+
+test "nor is a phone number made from a date and the hours after it" {
+  expect phones_in("{each("12.03.2027", "12/03")} 8.30-11.30") == []
+  expect phones_in("07-12-2027 12.30 - 14.30") == ["07-12-2027"]
+}
+
 test "a local number isn't mistaken for a range, or two numbers for a date" {
   expect phones_in("555-1234 or 117-117 or 0800-2222") == ["555-1234", "117-117", "0800-2222"]
   expect phones_in("079 555 0100{each("/", ",")}078 555 0101") == ["079 555 0100", "078 555 0101"]

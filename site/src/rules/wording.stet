@@ -90,6 +90,7 @@ pub data Span {
   is_phone: Bool = false,
   could_be_range: Bool = false,
   could_be_amount: Bool = false,
+  is_in_range: Bool = false,
   begins_list: Bool = false,
   is_pinned: Bool = false,
   is_set_off: Bool = false,
@@ -153,7 +154,7 @@ pub fn fill(text: Str, language: Language, facts: [Fact], numerals: Numerals) ->
     spans.append(spans_of(part, language, facts, numerals))
   }
 
-  spans = with_amounts_held(with_phones_whole(spans))
+  spans = with_figures_held(with_phones_whole(spans))
   prove every part in parts { has_phones_of(spans, part, facts) }
   if is_mixed { spans = with_lists_and_codes_apart(spans, language) }
   prove every part in parts { has_phones_of(spans, part, facts) }
@@ -248,9 +249,9 @@ spec fn keeps_phone(was: Span, now: Span) -> Bool {
     }
 }
 
-// Finds numbers such as 94 444. This comes last, since they have to stand alone, and the 00 962 of
-// "00 962 {helpline}" doesn't.
-fn with_amounts_held(spans: [Span]) -> List<Span> {
+// Finds numbers such as 94 444, and the dashed dates of a range. This comes last, since they have
+// to stand alone, and the 00 962 of "00 962 {helpline}" doesn't.
+fn with_figures_held(spans: [Span]) -> List<Span> {
   claim result.flat_map(span => utf8_chars(span.text))
     == spans.flat_map(span => utf8_chars(span.text))
   claim every span in spans {
@@ -266,7 +267,7 @@ fn with_amounts_held(spans: [Span]) -> List<Span> {
     if span.is_fact or span.is_phone or not span.text.char_list().any(digits.is_digit) {
       done.push(span)
     } else {
-      done.append(as_spans(split_at_phones(span.text, with_amounts: true)))
+      done.append(as_spans(split_at_phones(span.text, with_figures: true)))
     }
   }
 
@@ -414,6 +415,7 @@ fn as_spans(stretches: [Stretch]) -> List<Span> {
     is_phone: it.is_phone,
     could_be_range: it.could_be_range,
     could_be_amount: it.could_be_amount,
+    is_in_range: it.is_in_range,
   })
 
   proof flat_map_same(spans, it => utf8_chars(it.text), stretches, it => utf8_chars(it.text))

@@ -80,6 +80,12 @@ test "a dash between spaces ends a shared number too, after its endings" {
   expect pinned(`{helpline}/4 - 24 ساعة`, :arabic) == ["06 555 0123/4"]
 }
 
+test "a range of hours beside a shared number isn't taken for its code or its ending" {
+  local = Fact { kind: :phone, names: texts("it", "هو"), entry: "555 0123" }
+  spans = fill(`و 08.30 - 11.30 {هو}/8.30-11.30`, :arabic, [local], :western)
+  expect spans.filter(span => span.is_pinned).map(span => span.text) == ["555 0123"]
+}
+
 test "a short shared number doesn't take in the words back to an earlier number" {
   short = Fact { kind: :phone, names: texts("it", "هو"), entry: "911" }
   spans = fill("1000\u{200c}00-200000 اتصل " + `{هو}`, :arabic, [short], :western)

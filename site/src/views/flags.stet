@@ -14,8 +14,8 @@ import ../rules/wording { mention_of }
 pub view Flags(pair: Pair, name: Str) {
   live problems = review.problems(pair, desk.notice.facts)
   live mismatch = if pair.is_one_sided() { none } else { review.number_mismatch(pair.text) }
-  live typed_phones =
-    wording.fill(pair.text.arabic, :arabic, [], :western).filter(it => it.is_pinned)
+  live typed_phones = wording.fill(pair.text.arabic, :arabic, [], :western)
+    .filter(it => it.is_pinned and not it.is_in_range)
 
   // A fact that has no value is a problem in both languages, and is reported once.
   live sentences = Set.of(@problems.filter(it => it != :stale).map(it => describe(it, pair)))
