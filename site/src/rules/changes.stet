@@ -163,9 +163,26 @@ pub fn compare(was: Notice, now: Notice) -> Changes? {
     }
   }
 
+  prove every known in earlier {
+    every reading in later {
+      (every at, line in reading.block.lines {
+        known.has_line(reading.words[at + 1])
+          == any pair in known.block.lines { is_said_by(was, pair, now, line) }
+      })
+        and every n, pair in known.block.lines {
+          reading.has_line(known.words[n + 1])
+            == any line in reading.block.lines { is_said_by(was, pair, now, line) }
+        }
+    }
+  }
+
+  prove every place, known in earlier {
+    is_cancelled(known, later) == was_cancelled(was, was.blocks[place], now)
+  }
+
   standing = lines_that_stand(earlier, later)
   blocks = blocks_to_give(earlier, later, places, standing)
-  needed = needed_ids(earlier, later, places) + standing
+  needed = needed_ids(earlier, later, places, standing)
   prove every at, reading in later {
     every place, known in earlier {
       if has_other_words(known, reading, needed) {
@@ -290,6 +307,18 @@ fn is_cancelled(was: Reading, later: [Reading]) -> Bool {
 // The ids of the lines that other sessions share with a cancelled one. They're listed as no longer
 // applying, so they have to be sent where they still do.
 fn lines_that_stand(earlier: [Reading], later: [Reading]) -> List<Int> {
+  claim every was in earlier {
+    every reading in later {
+      every at, line in reading.block.lines {
+        if is_cancelled(was, later)
+            and reading.block.kind == :schedule
+            and was.has_line(reading.words[at + 1]) {
+          result.has(line.id)
+        }
+      }
+    }
+  }
+
   cancelled = earlier.filter(was => is_cancelled(was, later))
   var ids = List<Int>()
   for reading in later {
@@ -318,11 +347,18 @@ fn blocks_to_give(
   }
 
   claim not is_reordered(places) or every reading in later { result.has(reading.block) }
+  claim every reading in later {
+    if reading.block.lines.any(line => standing.has(line.id)) { result.has(reading.block) }
+  }
 
   var given = List<Reading>()
   for at, reading in later {
     invariant every i in 0..at {
       given.has(later[i]) or (places[i] is some(place) and reads_like(earlier[place], later[i]))
+    }
+
+    invariant every done in later[..at] {
+      if done.block.lines.any(line => standing.has(line.id)) { given.has(done) }
     }
 
     is_known = places[at] is some(place) and reads_like(earlier[place], reading)
@@ -370,8 +406,14 @@ fn goes_unlisted(gone: Reading, later: [Reading]) -> Bool {
 }
 
 // A removal that isn't listed only shows by what's missing, so nothing else may be missing then.
-fn needed_ids(earlier: [Reading], later: [Reading], places: [Int?]) -> List<Int> {
+fn needed_ids(earlier: [Reading], later: [Reading], places: [Int?], standing: [Int]) -> List<Int> {
   proved require places.size == later.size
+  claim every id in standing { result.has(id) }
+  claim every at, reading in later {
+    result.has(reading.block.title.id)
+      or (places[at] is some(place) and reads_like(earlier[place], reading))
+  }
+
   claim every at, reading in later {
     is_all_needed(reading.block, result)
       or (places[at] is some(place) and has_other_words(earlier[place], reading, result))
@@ -384,7 +426,7 @@ fn needed_ids(earlier: [Reading], later: [Reading], places: [Int?]) -> List<Int>
   }
 
   has_lost_a_block = any_gone(earlier, places, it => goes_unlisted(it, later))
-  var ids = List<Int>()
+  var ids: List<Int> = copy standing
   for at, reading in later {
     is_moved = has_moved(places, at)
     if is_moved { ids.push(reading.block.title.id) }
@@ -463,6 +505,12 @@ fn removed_lines(
       result.has(pair) or has_words(later, was.words[at]) or any block in given {
         any line in block.pairs() { line.id == pair.id and needed.has(line.id) }
       }
+    }
+  }
+
+  claim every was in earlier {
+    if is_cancelled(was, later) {
+      every pair in was.block.pairs() { result.has(pair) }
     }
   }
 

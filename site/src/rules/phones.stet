@@ -186,6 +186,7 @@ pub fn endings_size(number: [Char], words: [Char]) -> Int {
 
 // Puts a hyphen in place of each underscore that's between two digits, as in 079_555_0123.
 fn with_dashes(chars: [Char]) -> List<Char> {
+  if not chars.has('_') { return chars }
   List.filled_by(chars.size, at => if is_underscore_for_dash(chars, at) { '-' } else { chars[at] })
 }
 

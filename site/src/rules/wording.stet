@@ -156,7 +156,7 @@ pub fn fill(text: Str, language: Language, facts: [Fact], numerals: Numerals) ->
 
   spans = with_figures_held(with_phones_whole(spans))
   prove every part in parts { has_phones_of(spans, part, facts) }
-  if is_mixed { spans = with_lists_and_codes_apart(spans, language) }
+  if has_other_language(text, language) { spans = with_lists_and_codes_apart(spans, language) }
   prove every part in parts { has_phones_of(spans, part, facts) }
   pieces = spans.map(span => span.text)
   pinned = List.filled_by(spans.size, at => if is_mixed {
@@ -171,11 +171,21 @@ pub fn fill(text: Str, language: Language, facts: [Fact], numerals: Numerals) ->
 
 // Chooses the marks for a span, which is `at` among the `pieces` of a line that has Arabic.
 fn with_marks(span: Span, pieces: [Text], at: Int, language: Language) -> Span {
+  proved require not span.is_pinned
+  claim result.text == span.text
+    and result.is_phone == span.is_phone
+    and result.is_fact == span.is_fact
+  claim result.is_pinned
+    == (span.is_phone and not is_part_of_word(pieces, at) and not is_marked_as_code(result))
+
+  begins_with_digit = span.text.bytes.first() is some('0'..='9')
+  if not (span.is_phone or span.is_fact or span.begins_list or begins_with_digit) { return span }
+
   (before, after) = (pieces[..at].join(""), pieces[at + 1..].join(""))
-  begins_code = span.text.bytes.first() is some('0'..='9')
+  begins_code = begins_with_digit
     and (not span.is_phone or span.text.bytes.all(direction.is_in_code))
     and direction.begins_code(before, span.text + after, language)
-  is_pinned = span.is_phone and not is_part_of_word(pieces, at) and not begins_code
+  is_pinned = span.is_phone and not begins_code and not is_part_of_word(pieces, at)
   Span {
     ..span,
     is_pinned,
@@ -237,8 +247,9 @@ fn with_boundary_moved(left: Span, right: Span) -> (Span, Span) {
   }
 }
 
+// No span is pinned until the line's last step.
 spec fn is_only_number(span: Span) -> Bool {
-  if span.is_phone { is_wordless(span.text.char_list()) }
+  not span.is_pinned and if span.is_phone { is_wordless(span.text.char_list()) }
 }
 
 spec fn keeps_phone(was: Span, now: Span) -> Bool {
@@ -301,7 +312,7 @@ fn with_lists_and_codes_apart(spans: [Span], language: Language) -> List<Span> {
 
 fn cut_at_lists_and_codes(words: Str, language: Language) -> List<Span> {
   claim result.flat_map(span => utf8_chars(span.text)) == utf8_chars(words)
-  claim every span in result { not span.is_phone }
+  claim every span in result { not span.is_phone and not span.is_pinned }
 
   chars = words.char_list()
   lists: List<Int> = if language == :english { phones.list_marks(chars) } else { [] }
