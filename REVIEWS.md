@@ -1,5 +1,7 @@
 # Reviews
 
+Bugs 1, 2, 3, 5 and 7 have since been fixed. README.md has 4, 6 and 8 under Limits.
+
 ## 8 January 2027, at 98205d2
 
 I read the code and its claims, and drove the built page in Chromium, reading the order of digits
