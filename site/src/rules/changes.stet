@@ -163,23 +163,6 @@ pub fn compare(was: Notice, now: Notice) -> Changes? {
     }
   }
 
-  prove every known in earlier {
-    every reading in later {
-      (every at, line in reading.block.lines {
-        known.has_line(reading.words[at + 1])
-          == any pair in known.block.lines { is_said_by(was, pair, now, line) }
-      })
-        and every n, pair in known.block.lines {
-          reading.has_line(known.words[n + 1])
-            == any line in reading.block.lines { is_said_by(was, pair, now, line) }
-        }
-    }
-  }
-
-  prove every place, known in earlier {
-    is_cancelled(known, later) == was_cancelled(was, was.blocks[place], now)
-  }
-
   standing = lines_that_stand(earlier, later)
   blocks = blocks_to_give(earlier, later, places, standing)
   needed = needed_ids(earlier, later, places, standing)
@@ -191,6 +174,17 @@ pub fn compare(was: Notice, now: Notice) -> Changes? {
     }
   } by {
     other_words_are_the_rest(was, known, now, reading, needed)
+  }
+
+  // The code and the claims agree on which lines two blocks share, and so on what was cancelled.
+  prove every known in earlier {
+    every reading in later { agree_on_shared_lines(was, known, now, reading) }
+  } by {
+    shared_words_are_shared_lines(was, known, now, reading)
+  }
+
+  prove every place, known in earlier {
+    is_cancelled(known, later) == was_cancelled(was, was.blocks[place], now)
   }
 
   Changes {
@@ -608,6 +602,27 @@ proof fn other_words_are_the_rest(
   }
 
   prove known.words.size == known.block.pairs().size
+}
+
+spec fn agree_on_shared_lines(was: Notice, known: Reading, now: Notice, reading: Reading) -> Bool {
+  (every at, line in reading.block.lines {
+    known.has_line(reading.words[at + 1])
+      == any pair in known.block.lines { is_said_by(was, pair, now, line) }
+  })
+    and every n, pair in known.block.lines {
+      reading.has_line(known.words[n + 1])
+        == any line in reading.block.lines { is_said_by(was, pair, now, line) }
+    }
+}
+
+proof fn shared_words_are_shared_lines(was: Notice, known: Reading, now: Notice, reading: Reading) {
+  require every n, pair in known.block.lines {
+    every at, line in reading.block.lines {
+      is_either_alike(known.words[n + 1], reading.words[at + 1]) == is_said_by(was, pair, now, line)
+    }
+  }
+
+  claim agree_on_shared_lines(was, known, now, reading)
 }
 
 spec fn is_all_needed(block: Block, needed: [Int]) -> Bool {
