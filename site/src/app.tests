@@ -266,10 +266,7 @@ test "962 with no plus, a foreign number with a spaced slash, and 94 444 are hel
 fn drawn_in_arabic(tab: BrowserTab) -> List<Text> {
   lines = tab.texts(css("#poster [data-line='7'] .arabic text")).reversed()
   on_poster = lines.map(line => as_drawn(line, :arabic)).join(" ")
-  tab.click("Text messages")
-  tab.click("Copy: Arabic")
-  tab.click("Poster")
-  sent = ((tab.copied() else "").cut_text("المكان:\n").1 else "").cut('\n').0
+  sent = (steps.full_message(tab, :arabic).cut_text("المكان:\n").1 else "").cut('\n').0
   [on_poster, as_drawn(sent, :arabic)]
 }
 

@@ -66,8 +66,7 @@ test "a removed block can still be brought back after another tab starts a notic
   second = open_tab("/")
   first.click("Remove Checklist")
   wait(1s)
-  second.click("Notices menu")
-  second.click("New notice")
+  steps.choose(second, "New notice")
   wait(1s)
   expect first.is_enabled("Undo")
   first.click("Undo")

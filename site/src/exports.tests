@@ -1,7 +1,7 @@
 import test_tabs { BrowserTab, becomes_true, css, open_tab }
 import url
 import ./pictures { Area, Color, Picture }
-import ./steps { arabic_gate, english_gate, open_ready, rewrite_gate, status }
+import ./steps { arabic_gate, english_gate, full_message, open_ready, rewrite_gate, status }
 
 with test_tabs
 
@@ -94,24 +94,19 @@ test "toasts cover no export, in either language of the page, on a laptop or a p
   }
 }
 
-fn english_message(tab: BrowserTab) -> Text {
-  tab.click("Copy: English")
-  tab.copied() else ""
-}
-
 fn english_cost(tab: BrowserTab) -> Text { tab.texts(css("#message-english small")).join("") }
 
 test "a phone number alone on an English line is marked, and the page says what that costs" {
   tab = open_tab("/")
   tab.click("Text messages")
   rewrite_gate(tab, `{helpline}`, `{الهاتف}`)
-  expect english_message(tab).contains("\n\u{200e}+962 6 555 0123\n")
+  expect full_message(tab, :english).contains("\n\u{200e}+962 6 555 0123\n")
   expect english_cost(tab).contains(" 5 SMS parts. ")
   expect english_cost(tab).ends_with("A word on that line would make the message cheaper.")
 
   for (english, arabic) in [(`Call {helpline}`, `اتصل {الهاتف}`), ("1-250", "1-250")] {
     rewrite_gate(tab, english, arabic)
-    expect not english_message(tab).contains("\u{200e}")
+    expect not full_message(tab, :english).contains("\u{200e}")
     expect english_cost(tab).ends_with(" 2 SMS parts")
   }
 }

@@ -21,9 +21,7 @@ test "Ctrl+Z in a new line takes the line away, and leaves the helpline" {
   tab.click("Add a line: Checklist")
   tab.press("ctrl+z")
   expect tab.value(helpline) == "079 555 0199" and tab.count("Checklist line 3 in English") == 0
-  tab.click("Text messages")
-  tab.click("Copy: English")
-  expect (tab.copied() else "").contains("For help, call 079 555 0199\n")
+  expect steps.full_message(tab, :english).contains("For help, call 079 555 0199\n")
 }
 
 test "Ctrl+Z in another line brings back a removed one, and leaves the helpline" {
@@ -43,8 +41,7 @@ test "Ctrl+Z in a time's field takes back the time, and leaves the helpline" {
 
 test "Ctrl+Z in a new copy has nothing to take back" {
   tab = with_new_helpline()
-  tab.click("Notices menu")
-  tab.click("Make a copy")
+  steps.choose(tab, "Make a copy")
   tab.click("Checklist line 1 in English")
   tab.press("ctrl+z")
   expect tab.value(helpline) == "079 555 0199"
@@ -107,8 +104,7 @@ test "in a dialog, the keys reach the typing in the field that has the focus, an
   tab.click("Cancel")
   expect state(tab) == before
 
-  tab.click("Notices menu")
-  tab.click("Delete this notice")
+  steps.choose(tab, "Delete this notice")
   tab.press("ctrl+z")
   tab.press("escape")
   expect state(tab) == before

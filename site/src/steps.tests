@@ -1,5 +1,6 @@
 // Steps and questions that the page tests share.
-import test_tabs { BrowserTab, css, open_tab }
+import test_tabs { BrowserTab, css, open_tab, wait }
+import url
 import ./rules/direction { without_controls }
 import ./rules/language { Language }
 
@@ -85,4 +86,50 @@ pub fn is_draft(tab: BrowserTab) -> Bool { tab.is_visible(css("#poster .stamp"))
 
 pub fn on_poster(tab: BrowserTab, id: Int, language: Language) -> Text {
   without_controls(tab.texts(css("#poster [data-line='{id}'] .{language.name} text")).join(" "))
+}
+
+// Chooses an item of the menu at the top.
+pub fn choose(tab: BrowserTab, item: Str) {
+  tab.click("Notices menu")
+  tab.click(item)
+}
+
+pub fn open_file(tab: BrowserTab, contents: [u8]) {
+  tab.add_file("draft.json", "application/json", contents)
+  tab.type(css("input[type=file]"), "draft.json")
+  wait(1s)
+}
+
+// Moves a block or a line by the keyboard. Space drops it, and Escape calls the move off.
+pub fn move_up(tab: BrowserTab, name: Str, last_key: Str = "space") {
+  tab.press_in("Move {name}", "space")
+  for key in ["up", last_key] { tab.press(key) }
+}
+
+pub fn full_message(tab: BrowserTab, language: Language) -> Text {
+  copied_from(tab, "Text messages", language)
+}
+
+// Returns its paragraphs.
+pub fn correction(tab: BrowserTab, language: Language) -> List<Text> {
+  copied_from(tab, "Correction", language).split_text("\n\n").list().map(it => "{it}")
+}
+
+// What Copy gives, which the preview and the link have to have too. It then goes back to the
+// preview that was showing.
+fn copied_from(tab: BrowserTab, preview: Str, language: Language) -> Text {
+  showing = tab.texts(css("[role=tab][aria-selected=true]"))[0]
+  if showing != preview { tab.click(preview) }
+
+  card = "#message-{language.name}"
+  label = if language == :english { "Copy: English" } else { "Copy: Arabic" }
+  expect tab.name_of(css("{card} button")) == label
+  tab.click(label)
+  text = tab.copied() else ""
+  link = tab.attribute(css("{card} a"), "href") else ""
+  expect url.find_param(link.cut('?').1 else "", "body") == tab.copied()
+  expect tab.texts(css("{card} p")).join("").words().list() == text.words().list()
+
+  if showing != preview { tab.click(showing) }
+  text
 }

@@ -1,15 +1,9 @@
 import test_tabs { BrowserTab, css, open_tab }
-import ../steps { flags, gate, is_draft, open_ready }
+import ../steps { flags, gate, is_draft, move_up, open_ready }
 
 with test_tabs
 
 fn english_poster(tab: BrowserTab) -> List<Text> { tab.texts(css("#poster .english")) }
-
-fn move_up(tab: BrowserTab, name: Str, last_key: Str) {
-  tab.press_in("Move {name}", "space")
-  tab.press("up")
-  tab.press(last_key)
-}
 
 test "a new block is a draft until it's written in both languages and confirmed" {
   tab = open_ready()
@@ -35,11 +29,11 @@ test "a line is added to its own block, and removed in both languages" {
 
 test "blocks and lines can be moved, and Escape calls a move off" {
   tab = open_ready()
-  move_up(tab, "Address", "escape")
+  move_up(tab, "Address", last_key: "escape")
   expect english_poster(tab)[2] == "When"
-  move_up(tab, "Address", "space")
+  move_up(tab, "Address")
   expect english_poster(tab)[2..4] == ["Where", "Gate 4"]
-  move_up(tab, "Address line 2", "space")
+  move_up(tab, "Address line 2")
   expect english_poster(tab)[4..6] == ["Gate 4", "When"]
   expect tab.texts(css("#poster .arabic"))[4..6] == ["البوابة ٤", "الموعد"] and not is_draft(tab)
 }

@@ -1,18 +1,9 @@
 import test_tabs { BrowserTab, css, open_tab, wait }
-import ../steps { arabic_gate, can_export, english_gate, is_draft, open_posted, open_ready, post }
+import ../steps {
+  arabic_gate, can_export, choose, english_gate, is_draft, open_file, open_posted, open_ready, post,
+}
 
 with test_tabs
-
-fn choose(tab: BrowserTab, item: Str) {
-  tab.click("Notices menu")
-  tab.click(item)
-}
-
-fn open_file(tab: BrowserTab, contents: [u8]) {
-  tab.add_file("draft.json", "application/json", contents)
-  tab.type(css("input[type=file]"), "draft.json")
-  wait(1s)
-}
 
 test "a copy is edited apart from its original, and Undo doesn't cross between them" {
   tab = open_ready()

@@ -1,22 +1,13 @@
 import clock { FakeClock }
 import test_tabs { BrowserTab, css }
-import url
-import ../steps { arabic_gate, english_gate, january_8, labelled, open_posted, post }
+import ../steps {
+  arabic_gate, correction, english_gate, january_8, labelled, move_up, open_posted, post,
+}
 
 with test_tabs
 with Clock = FakeClock { ms: january_8 }
 
 const held_helpline = "\u{200f}\u{202d}+962 6 555 0123\u{202c}\u{200f}"
-
-// The paragraphs that Copy gives, which the link has to have too.
-fn correction(tab: BrowserTab, language: Language) -> List<Text> {
-  tab.click("Correction")
-  tab.click(css("#message-{language.name} button"))
-  link = tab.attribute(css("#message-{language.name} a"), "href") else ""
-  expect url.find_param(link.cut('?').1 else "", "body") == tab.copied()
-  tab.click("Poster")
-  (tab.copied() else "").split_text("\n\n").list().map(it => "{it}")
-}
 
 // The first line of each paragraph after the opening.
 fn titles(tab: BrowserTab, language: Language = :english) -> List<Text> {
@@ -50,9 +41,7 @@ test "a new gate's correction is a draft until it's posted, and then takes one p
     "المكان:\nالمركز المجتمعي في المفرق، البوابة ٦\nللمساعدة اتصلوا على {held_helpline}",
   ]
 
-  tab.click("Text messages")
-  tab.click("Copy: English")
-  expect (tab.copied() else "").starts_with("Winter kit distribution\nFree of charge")
+  expect steps.full_message(tab, :english).starts_with("Winter kit distribution\nFree of charge")
 }
 
 test "a time goes with its day, and one that's put back corrects only the version between" {
@@ -115,11 +104,6 @@ test "a removed block is given as it read, with its old phone number" {
   expect correction(tab, :arabic)[1..] == [
     "لم يعد ساريًا:\nالمكان\nالمركز المجتمعي في المفرق، البوابة ٤\nللمساعدة اتصلوا على {held_helpline}",
   ]
-}
-
-fn move_up(tab: BrowserTab, name: Str) {
-  tab.press_in("Move {name}", "space")
-  for key in ["up", "space"] { tab.press(key) }
 }
 
 test "one language's edit, a moved line and a moved block are each corrected in both" {

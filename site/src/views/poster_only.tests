@@ -1,26 +1,18 @@
 import clock { FakeClock }
 import test_tabs { BrowserTab, css, open_tab, wait }
-import url
 import ../rules/language { Language }
-import ../steps { can_export, flip, january_8, labelled, open_january, open_posted }
+import ../steps {
+  can_export, choose, flip, full_message, january_8, labelled, open_january, open_posted,
+}
 
 with test_tabs
 with Clock = FakeClock { ms: january_8 }
 
 const free_of_charge = "Heading line 1"
 
-// What Copy gives, which the preview and the link have to have too.
-fn sent(tab: BrowserTab, language: Language) -> Text {
-  tab.click("Text messages")
-  tab.click(css("#message-{language.name} button"))
-  text = tab.copied() else ""
-  link = tab.attribute(css("#message-{language.name} a"), "href") else ""
-  expect url.find_param(link.cut('?').1 else "", "body") == text
-  expect tab.texts(css("#message-{language.name} p")).join("").words().list() == text.words().list()
-  text
+fn both_sent(tab: BrowserTab) -> List<Text> {
+  Language.all.map(language => full_message(tab, language))
 }
-
-fn both_sent(tab: BrowserTab) -> List<Text> { Language.all.map(language => sent(tab, language)) }
 
 // What's said to be left out, and then the costs in Arabic and English.
 fn notes(tab: BrowserTab) -> List<Text> {
@@ -31,11 +23,6 @@ fn notes(tab: BrowserTab) -> List<Text> {
 fn poster(tab: BrowserTab) -> List<Text> {
   tab.click("Poster")
   tab.texts(css("#poster text"))
-}
-
-fn choose(tab: BrowserTab, item: Str) {
-  tab.click("Notices menu")
-  tab.click(item)
 }
 
 test "two lines leave both messages, and stay on the poster" {
@@ -51,7 +38,7 @@ test "two lines leave both messages, and stay on the poster" {
     "208 characters, 4 SMS parts",
     "197 characters, 2 SMS parts",
   ]
-  expect sent(tab, :english).ends_with("\nWhat to bring:\n- Your registration certificate")
+  expect full_message(tab, :english).ends_with("\nWhat to bring:\n- Your registration certificate")
   expect poster(tab) == before and can_export(tab)
 }
 
@@ -90,9 +77,7 @@ test "a title goes with its last line, through Undo, a reload, a copy and a file
 
   choose(tab, "Save draft to a file")
   colleague = open_tab("/", browser: "translator")
-  colleague.add_file("draft.json", "application/json", tab.downloads()[0].body)
-  colleague.type(css("input[type=file]"), "draft.json")
-  wait(1s)
+  steps.open_file(colleague, tab.downloads()[0].body)
   expect both_sent(colleague) == shorter
 }
 
@@ -140,6 +125,7 @@ test "a heading's title and an empty block are sent, and the page says when noth
 
   expect both_sent(tab) == ["Winter kit distribution", "توزيع مستلزمات الشتاء"]
 
+  tab.click("Text messages")
   tab.click("Remove Heading")
   expect tab.texts(css(".panel p"))
     == ["6 poster-only lines are left out.", "There’s nothing to send."]
