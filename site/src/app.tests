@@ -1,6 +1,7 @@
 import test_tabs { BrowserTab, css, open_tab }
 import ./rules/digits { Numerals }
 import ./rules/direction { without_controls }
+import ./rules/helpers { with_holds_shown }
 import ./rules/language { Language }
 import ./rules/screen { as_drawn }
 import ./steps
@@ -237,7 +238,7 @@ fn in_arabic_message(tab: BrowserTab) -> Text {
   shown = tab.texts(css("#message-arabic p"))[0]
   tab.click("Poster")
   line = (shown.cut_text("المكان:").1 else "").cut_text("للمساعدة").0.trim()
-  line.replace("\u{200f}\u{202d}", "«").replace("\u{202c}\u{200f}", "»")
+  with_holds_shown(line)
 }
 
 test "962 with no plus, a foreign number with a spaced slash, and 94 444 are held in order" {

@@ -2,18 +2,14 @@
 import sim { one_of }
 import ./digits { Numerals }
 import ./facts { Fact }
+import ./helpers { with_random_digits }
 import ./language { texts }
 import ./phones { split_at_phones }
 import ./screen { as_drawn }
 import ./wording { finished }
 
-// Puts a digit in place of each x.
-fn with_digits(pattern: Str) -> Text {
-  pattern.char_list().map(char => if char == 'x' { "{Sim.below(10)}" } else { "{char}" }).join("")
-}
-
 // Words of both languages and the signs between them, with or without spaces.
-fn drawn_words() -> Text {
+fn random_words() -> Text {
   pieces = ["و", "UN", "a.jo/", " ", " ", ":", "-", "/", "(", ")", "[", "]", "(UN)", "[UN]", "(و"]
   List.filled_by(Sim.below(5), _ => one_of(pieces)).join("")
 }
@@ -23,21 +19,21 @@ test "a phone number shows as it was entered, whatever words and signs are aroun
   numerals: Numerals,
 ) {
   for _ in 0..40 {
-    entry = with_digits(one_of([
+    entry = with_random_digits(one_of([
       "(06) 4xx xxxx", "+962 79 5xx xxxx", "(+962) 6 5xx xxxx", "079-5xx-xxxx", "0795xxxxxx",
     ]))
     shared = Fact { kind: :phone, names: texts("it", "هو"), entry }
     number = numerals.write(one_of([entry, entry.replace("-", "_"), "*123*4#", "06/400 8000"]))
     (typed, shown) = if Sim.below(3) == 0 { (`{it}`, entry) } else { (number, number) }
     (before, after) = (one_of(["", "", "(B2) ", "1-C "]), one_of(["", "", "x", " 1-C"]))
-    line = one_of(["", "و ", "و"]) + drawn_words() + before + typed + after + drawn_words()
+    line = one_of(["", "و ", "و"]) + random_words() + before + typed + after + random_words()
     expect as_drawn(finished(line, language, [shared], numerals), language).contains(shown)
   }
 }
 
-fn drawn_code() -> Text {
+fn random_code() -> Text {
   groups = List.filled_by(1 + Sim.below(3), _ => one_of(["x", "xx", "xxx", "0xxxxx", "xxC", "AB"]))
-  with_digits(groups.join("-") + one_of(["C", "-C", "Cxxxxx", "-C-xx"]))
+  with_random_digits(groups.join("-") + one_of(["C", "-C", "Cxxxxx", "-C-xx"]))
 }
 
 test "a code shows as it's typed, whatever words, signs and numbers are around it" (
@@ -45,22 +41,23 @@ test "a code shows as it's typed, whatever words, signs and numbers are around i
   numerals: Numerals,
 ) {
   for _ in 0..40 {
-    code = drawn_code()
+    code = random_code()
     before = one_of(["", "", "4 ", "1- ", "12 – ", "079 555 0123 ", "079-555-0123,", "1.", "9:30 "])
-    after = one_of(["", "", " 5", " – 24", " 079 555 0123", "/2", ", {drawn_code()}"])
+    after = one_of(["", "", " 5", " – 24", " 079 555 0123", "/2", ", {random_code()}"])
     line = one_of(["", "و ", "و"])
-      + drawn_words().replace("a.jo", "")
+      + random_words().replace("a.jo", "")
       + numerals.write(before)
       + code
       + numerals.write(after)
-      + drawn_words()
+      + random_words()
     expect as_drawn(finished(line, language, [], numerals), language).contains(code)
   }
 }
 
 test "a web address has no mark inside it" (language: Language) {
   for _ in 0..40 {
-    number = with_digits(one_of(["079_5xx_xxxx", "2027-01-1x", "+962795xxxxxx", drawn_code()]))
+    number =
+      with_random_digits(one_of(["079_5xx_xxxx", "2027-01-1x", "+962795xxxxxx", random_code()]))
     address = one_of([
       "wa.me/{number}",
       "https://a.jo/form_(new)/{number}",
@@ -75,7 +72,7 @@ test "a web address has no mark inside it" (language: Language) {
 }
 
 // Its first end, its dash and its other end.
-fn drawn_range() -> List<Text> {
+fn random_range() -> List<Text> {
   times: List<Text> = ["x.xx", "xx.xx", "0x.xx", "x.xxx", "07.xxx"]
   dates: List<Text> = [
     "x.x.2027", "0x.0x.2027", "xx-x-2027", "0x-0x-xxxx", "x-x.2027", "2027-0x-xx",
@@ -86,7 +83,7 @@ fn drawn_range() -> List<Text> {
     (dates, [" - ", " – ", "  -  "])
   }
 
-  [one_of(forms), one_of(dashes), one_of(forms)].map(part => with_digits(part))
+  [one_of(forms), one_of(dashes), one_of(forms)].map(part => with_random_digits(part))
 }
 
 test "a range runs as its line does, and joins no phone number, whatever numbers are beside it" (
@@ -94,8 +91,8 @@ test "a range runs as its line does, and joins no phone number, whatever numbers
 ) {
   phone = numerals.write("079.555.0123")
   for _ in 0..40 {
-    range = drawn_range().map(part => numerals.write(part))
-    other = drawn_range().join("")
+    range = random_range().map(part => numerals.write(part))
+    other = random_range().join("")
     before = one_of(["", "4 ", "2027 ", "4 - ", "12/03 ", "(", "+ ", "{other} / ", "{phone} "])
     after = one_of(["", ".", " 500", " - 24", ")", " (24)", "، {other}", " {other}", " - {phone}"])
     line = numerals.write("و {before}{range.join("")}{after}")

@@ -1,7 +1,7 @@
 import sim { one_of }
 import time
 import unicode
-import ./helpers { example, example_saying, gate }
+import ./helpers { example, example_saying, gate, random_digits }
 import ./language { texts }
 import ./notice { BlockKind }
 import ./versions { Version }
@@ -99,18 +99,16 @@ test "an English line is marked just when it has a phone number and no letter" {
   }
 }
 
-fn drawn_digits(count: Int) -> Text { List.filled_by(count, _ => "{Sim.below(10)}").join("") }
-
 // A web address, an email address or a code, with a number or two in it.
-fn drawn_latin_word() -> Text {
+fn random_latin_word() -> Text {
   if Sim.below(4) == 3 {
-    return drawn_digits(10) + one_of(["AB", "@mail.jo", "-C", ".pdf"])
+    return random_digits(10) + one_of(["AB", "@mail.jo", "-C", ".pdf"])
   }
 
   var word: Text =
     one_of(["https://wa.me/", "unhcr.org/jo/", "JOR-", "199-16C", "help", "a.jo?id="])
   for _ in 0..=Sim.below(2) {
-    word.add(one_of(["0", "+962", "2027-", "00962", "06-"]) + drawn_digits(2 + Sim.below(8)))
+    word.add(one_of(["0", "+962", "2027-", "00962", "06-"]) + random_digits(2 + Sim.below(8)))
     word.add(one_of(["", "/", "@mail.jo", ".pdf", "&to="]))
   }
 
@@ -119,7 +117,7 @@ fn drawn_latin_word() -> Text {
 
 test "an address or a code reaches both messages with nothing put inside it" {
   for _ in 0..20 {
-    word = drawn_latin_word()
+    word = random_latin_word()
     notice = example_saying("See سلمى at {word} now", "راجعوا {word} الآن")
     mark = if word.starts_with("199-16C") or word.ends_with("-C") { "\u{200e}" } else { "" }
     for language in Language.all { expect compose(notice, language).contains(" {mark}{word} ") }

@@ -1,5 +1,6 @@
 import sim { one_of }
 import ./digits { Numerals }
+import ./helpers { with_random_digits }
 
 fn shown(typed: Str) -> Text? { Text.from_chars(try read_phone(typed)) }
 
@@ -21,7 +22,7 @@ test "anything else isn't a phone number" {
 test "a number's digits are counted after its prefix, however it's grouped" {
   for count in 1..=11 {
     for first in ["7", "6", "8"] {
-      number = first + drawn(one_of(["x", " x", "-x"]).repeat(count - 1))
+      number = first + with_random_digits(one_of(["x", " x", "-x"]).repeat(count - 1))
       for prefix in ["0", "(0)", "+962", "(+962) 0", "+962 (0)", "00962 ", "00 962-0"] {
         needed = if first == "7" { 9 } else { 8 }
         expect (prefix + number, is_miscounted(prefix + number))
@@ -71,8 +72,10 @@ test "an underscore counts as a dash just between two digits" (numerals: Numeral
   expect phones_in("4 _079 555 0123_ 24") == ["079 555 0123"]
   expect is_dashed_date("04_03_2027")
   for _ in 0..20 {
-    typed =
-      one_of([drawn("0n-nxx-xxxx"), drawn("nxx-xxxx"), drawn("nx-nxxx"), "+962-79-555-0123/4"])
+    typed = one_of([
+      with_random_digits("0n-nxx-xxxx"), with_random_digits("nxx-xxxx"),
+      with_random_digits("nx-nxxx"), "+962-79-555-0123/4",
+    ])
     found = split_at_phones(numerals.write("اتصل {typed.replace("-", "_")} - 24"))
     expect found.map(it => Stretch { ..it, text: it.text.replace("_", "-") })
       == split_at_phones(numerals.write("اتصل {typed} - 24"))
@@ -211,19 +214,8 @@ test "splitting loses nothing" (picks: List<u8>) {
   expect split_at_phones(sentence).map(stretch => stretch.text).join("") == sentence
 }
 
-// Puts a digit in place of each x, and one that isn't 0 or 1 in place of each n.
-fn drawn(pattern: Str) -> Text {
-  pattern.char_list()
-    .map(char => match char {
-      'x' => "{Sim.below(10)}"
-      'n' => "{2 + Sim.below(8)}"
-      else => "{char}"
-    })
-    .join("")
-}
-
 // A Jordanian number, in any mix of the ways in which people write one.
-fn drawn_number() -> Text {
+fn random_number() -> Text {
   gaps = [" ", "-", ".", "/", " - ", " / ", "/ "]
   area = one_of(["2", "3", "5", "6", "77", "78", "79"])
   country = one_of(["+962", "+ 962", "00962", "(+962)", "(+ 962)", "+ (962)", "( +962 )"])
@@ -232,17 +224,17 @@ fn drawn_number() -> Text {
   local =
     one_of(["nxxxxxx", "nxx{gap}xxxx", "nxx{gap}20xx", "nxxx{gap}xxx", "n xxx xxx", "nxx xx xx"])
   endings = one_of(["/x", "/xx", "/xxxx"]).repeat(Sim.below(4))
-  drawn(code + one_of(gaps) + local + endings)
+  with_random_digits(code + one_of(gaps) + local + endings)
 }
 
-fn drawn_service_code() -> Text {
+fn random_service_code() -> Text {
   start = one_of(["*", "#", "**", "*#"]) + one_of(["xx", "xxx"])
-  drawn(start + one_of(["*x", "*xxxx", "*079 xxx xxxx"]).repeat(Sim.below(3)) + "#")
+  with_random_digits(start + one_of(["*x", "*xxxx", "*079 xxx xxxx"]).repeat(Sim.below(3)) + "#")
 }
 
 test "every phone number is found whole, and takes nothing from its sentence" (numerals: Numerals) {
   for _ in 0..20 {
-    phone = numerals.write(if Sim.below(5) == 4 { drawn_service_code() } else { drawn_number() })
+    phone = numerals.write(if Sim.below(5) == 4 { random_service_code() } else { random_number() })
     before = one_of(["", "اتصل ", "هاتف:", "* ", "9:00 - ", "4/3/2027 ", "24/7 ", "هاتف/"])
     after = one_of(["", ".", "، شكرًا", " 10:30", " 15/3/2027", " 2027/3/15", " / 24", " (24 ساعة)"])
     expect phones_in(numerals.write(before + phone + after)) == [phone]
@@ -256,7 +248,7 @@ test "so is one with any country's code, or with Jordan's and no plus" (numerals
       pattern.add(one_of([" ", "-", "/"]) + group)
     }
 
-    phone = numerals.write(drawn(pattern))
+    phone = numerals.write(with_random_digits(pattern))
     expect phones_in("اتصل {phone}.") == [phone]
   }
 }
@@ -264,7 +256,7 @@ test "so is one with any country's code, or with Jordan's and no plus" (numerals
 test "so is one with brackets around any of its groups" (numerals: Numerals) {
   for _ in 0..20 {
     pattern = one_of(["06 nxx xxxx", "079 nxx xx xx", "+962 79 nxx xxxx", "00963 11 nxx xxxx"])
-    var groups: List<Text> = drawn(pattern).words().list().map(group => "{group}")
+    var groups: List<Text> = with_random_digits(pattern).words().list().map(group => "{group}")
 
     // Brackets around all of it are the sentence's.
     first = Sim.below(groups.size)
@@ -278,7 +270,7 @@ test "so is one with brackets around any of its groups" (numerals: Numerals) {
 
 test "a character that can't be seen changes nothing that's found" (numerals: Numerals) {
   for _ in 0..20 {
-    plain = numerals.write("من 1/3/2027 اتصل {drawn_number()} أو 1000-2000")
+    plain = numerals.write("من 1/3/2027 اتصل {random_number()} أو 1000-2000")
     var pasted = plain.char_list()
     for _ in 0..3 { pasted.insert(Sim.below(pasted.size + 1), '\u{200c}') }
     found = phones_in(Text.from_chars(pasted))
@@ -288,7 +280,7 @@ test "a character that can't be seen changes nothing that's found" (numerals: Nu
 
 test "no phone number is cut in two, whatever numbers are beside it" (numerals: Numerals) {
   for _ in 0..20 {
-    numbers = List.filled_by(1 + Sim.below(3), _ => numerals.write(drawn_number()))
+    numbers = List.filled_by(1 + Sim.below(3), _ => numerals.write(random_number()))
     before = numerals.write(one_of(["", "1- ", "911 - ", "البوابة 2 "]))
     sentence = before + numbers.join(one_of(["/", " / ", " - ", ",", "، "]))
     found = phones_in(sentence).join(" | ")
@@ -302,7 +294,7 @@ test "dates and times with slashes are never taken for a phone number" (numerals
       one_of(["n/n/2027", "0n/0n/2027", "1x/0n/27", "2027/0n/1x", "1448/n/n", "0n/0n", "0n/2027"])
     dates = List.filled_by(1 + Sim.below(3), _ => form).join(one_of([" - ", "-", " ", "، "]))
     time = one_of(["", " 9", " 0n:30", " 08:00/14:00", " الساعة 08.00/14.00"])
-    expect phones_in(numerals.write(drawn(dates + time))) == []
+    expect phones_in(numerals.write(with_random_digits(dates + time))) == []
   }
 }
 
@@ -323,7 +315,7 @@ test "an ending that begins with 0 doesn't cut the number after it at a dash bet
     var second: Text = one_of(["03", "(03)", "079", "(079)", "+962 6", "00962-79"])
     for group in local { second.add(one_of([" ", "-", " - "]) + group) }
 
-    numbers = [first, second].map(pattern => numerals.write(drawn(pattern)))
+    numbers = [first, second].map(pattern => numerals.write(with_random_digits(pattern)))
     found = phones_in("اتصل {numbers.join(" - ")}")
     for number in numbers {
       expect (numbers, found.any(it => it.contains(number))) == (numbers, true)

@@ -1,7 +1,9 @@
 import sim { one_of }
 import ./digits { Numerals }
 import ./direction { without_controls }
-import ./helpers { example, example_saying, gate }
+import ./helpers {
+  example, example_saying, gate, random_digits, with_holds_shown, with_random_digits,
+}
 
 // Every character is half as wide as the type is high.
 fn typewriter(word: Word) -> Int { word.text.char_count() * 50 }
@@ -31,10 +33,6 @@ test "nor is a phone number that has a slash or a spaced plus" {
   expect read_back(broken("Call {phone} now", 8)) == ["Call ", "{phone} ", "now"]
 }
 
-fn drawn_digits() -> Text {
-  List.filled_by(1 + Sim.below(7), _ => "{Sim.below(10)}").join("")
-}
-
 fn is_whole_962(first: Str, rest: Str) -> Bool {
   digits = (first.strip_prefix("962") else return false) + rest
   national = digits.strip_prefix("0") else digits
@@ -43,7 +41,7 @@ fn is_whole_962(first: Str, rest: Str) -> Bool {
 
 test "two whole numbers and a dash are set by one rule, at any length" (numerals: Numerals) {
   for _ in 0..40 {
-    (first, second) = (drawn_digits(), drawn_digits())
+    (first, second) = (random_digits(1 + Sim.below(7)), random_digits(1 + Sim.below(7)))
     is_rising = (first.to_int() else panic("digits")) < (second.to_int() else panic("digits"))
     is_range = is_rising and not first.starts_with("0") and not is_whole_962(first, second)
     could_be_local = first.size == 3 and second.size == 4
@@ -71,14 +69,12 @@ fn set_in_arabic(text: Str) -> (Text, Text) {
   words = break_lines(wording.fill(text, :arabic, [], :western), setting, typewriter)[0].words
   whole = words.map(word => word.text).join("")
   bold = words.filter(word => word.is_bold).map(word => word.text).join("")
-  (whole.replace("\u{200f}\u{202d}", "«").replace("\u{202c}\u{200f}", "»"), without_controls(bold))
+  (with_holds_shown(whole), without_controls(bold))
 }
 
-fn digits_of(count: Int) -> Text { List.filled_by(count, _ => "{Sim.below(10)}").join("") }
-
 // The digits of a Jordanian number after its prefix.
-fn drawn_national() -> Text {
-  one_of(["2", "3", "5", "6", "77", "78", "79"]) + "{2 + Sim.below(8)}" + digits_of(6)
+fn random_national() -> Text {
+  one_of(["2", "3", "5", "6", "77", "78", "79"]) + with_random_digits("nxxxxxx")
 }
 
 // Cuts digits into groups of any size, with one of `gaps` between each two.
@@ -97,7 +93,7 @@ test "a whole number that begins with 962 is a phone number, however it's cut" (
 ) {
   gaps = ["-", "–", " ", " - "]
   for _ in 0..20 {
-    rest = grouped(one_of(["", "0"]) + drawn_national(), gaps)
+    rest = grouped(one_of(["", "0"]) + random_national(), gaps)
     phone = numerals.write("962{one_of(["", "-", "–", " ", " - "])}{rest}")
     expect set_in_arabic("اتصل {phone}.") == ("اتصل «{phone}».", phone)
   }
@@ -111,7 +107,7 @@ test "a short start with a plus goes on across a spaced slash, if it then has ei
       one_of(["+963 11", "+963-1", "+49", "(+963) 11", "+963 (11)", "(+20)", "+49/30", "+4 / 9"])
     count = start.bytes.count(byte => byte.is_digit())
     slash = one_of([" / ", "/ ", " /"])
-    rest = grouped("5" + digits_of(7 - count + Sim.below(5)), [" ", "-"])
+    rest = grouped("5" + random_digits(7 - count + Sim.below(5)), [" ", "-"])
     phone = numerals.write(start + slash + rest)
     expect set_in_arabic("اتصل {phone}.") == ("اتصل «{phone}».", phone)
 
@@ -124,7 +120,8 @@ test "a short start with a plus goes on across a spaced slash, if it then has ei
 test "two short groups are held just when the second has three digits" (numerals: Numerals) {
   for first in 1..=4 {
     for second in 1..=5 - first {
-      number = numerals.write(digits_of(first) + one_of([" ", "\u{a0}"]) + digits_of(second))
+      number =
+        numerals.write(random_digits(first) + one_of([" ", "\u{a0}"]) + random_digits(second))
       (before, after) = one_of([("", ""), ("اتصل ", "."), ("هاتف/", " / 24"), ("(", ") 9:30")])
       shown = if second == 3 { "«{number}»" } else { number }
       expect set_in_arabic(before + number + after) == (before + shown + after, "")
@@ -132,7 +129,7 @@ test "two short groups are held just when the second has three digits" (numerals
   }
 }
 
-fn spaced_dash() -> Text {
+fn random_spaced_dash() -> Text {
   one_of([" ", "\u{a0}", "  "]) + one_of(["-", "–", "—", "\u{2212}", "\u{640}"]) + " "
 }
 
@@ -140,14 +137,15 @@ test "a dash between spaces ends any whole Jordanian number" (numerals: Numerals
   for _ in 0..20 {
     prefix = one_of(["0", "+962 ", "+962 - ", "00962-", "962 ", "(+962) ", "+962 (0)"])
     number = one_of([
-      prefix + grouped(drawn_national(), [" ", "-"]),
-      prefix + grouped(drawn_national().replace("0", "4").replace("96", "95"), [" ", " - "]),
+      prefix + grouped(random_national(), [" ", "-"]),
+      prefix + grouped(random_national().replace("0", "4").replace("96", "95"), [" ", " - "]),
       one_of(["06/400 8000", "06 555 (0123)", "079.555.0123", "0800 - 22222", "079 - 555 - 0123"]),
       "06-5550123" + one_of(["/4", "/24", "/4/5", "/0124", "/0012"]),
     ])
     phone = numerals.write(number)
     (before, closing) = one_of([("اتصل ", ""), ("10:00 - ", ""), ("المكتب (", ")")])
-    after = closing + spaced_dash() + numerals.write(one_of(["24 ساعة", "7", "9 - 11", "24/7"]))
+    after =
+      closing + random_spaced_dash() + numerals.write(one_of(["24 ساعة", "7", "9 - 11", "24/7"]))
 
     // Brackets inside brackets may leave the sentence's first one with the number.
     (shown, bold) = set_in_arabic(before + phone + after)
@@ -162,8 +160,9 @@ test "a dash between spaces ends any whole Jordanian number" (numerals: Numerals
 
 test "whole numbers with just such dashes between them are separate" (numerals: Numerals) {
   for _ in 0..20 {
-    numbers = List.filled_by(2 + Sim.below(5), _ => "{1 + Sim.below(8)}" + digits_of(Sim.below(6)))
-    list = numerals.write(numbers.join(spaced_dash()))
+    numbers =
+      List.filled_by(2 + Sim.below(5), _ => "{1 + Sim.below(8)}" + random_digits(Sim.below(6)))
+    list = numerals.write(numbers.join(random_spaced_dash()))
     is_local_number = numbers.map(number => number.size) == [3, 4]
     shown = if is_local_number { "«{list}»" } else { list }
     expect set_in_arabic("الأرقام {list}.") == ("الأرقام {shown}.", "")

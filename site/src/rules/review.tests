@@ -1,7 +1,7 @@
 import sim { one_of }
 import ./digits { Numerals }
 import ./facts { FactKind }
-import ./helpers { example, example_saying }
+import ./helpers { example, example_saying, with_random_digits }
 import ./language { texts }
 import ./starters
 
@@ -62,12 +62,7 @@ test "a phone number is flagged whichever digit it loses, and not otherwise" (nu
   for _ in 0..10 {
     pattern =
       one_of(["0n nxx xxxx", "07n nxx xx xx", "07n.nxxxxxx", "+962-n-nxx.xxxx", "(0n) nxxxxxx"])
-    whole = Text.from_chars(pattern.char_list().map(char => match char {
-      'x' => one_of("0005".char_list())
-      'n' => one_of("789".char_list())
-      else => char
-    }))
-
+    whole = with_random_digits(pattern, x: "0005", n: "789")
     expect number_mismatch(texts("Call {whole}.", numerals.write("اتصل {whole}"))) is none
     for at in 0..whole.size {
       if not whole[at].is_digit() { continue }

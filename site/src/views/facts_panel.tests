@@ -1,5 +1,6 @@
 import sim { one_of }
 import test_tabs { BrowserTab, css, role, wait }
+import ../rules/helpers { random_digits }
 import ../steps { arabic_gate, flags, gate, is_draft, on_poster, open_ready, rewrite_gate, status }
 
 with test_tabs
@@ -76,7 +77,7 @@ test "a Jordanian number is warned of at every length but its own, however it be
   for (area, needed) in [("7", 9), (one_of(["2", "3", "5", "6", "8"]), 8)] {
     var entry = prefix + area
     for count in 2..=10 {
-      entry.add("{Sim.below(10)}")
+      entry.add(random_digits(1))
       tab.type("Value of helpline", entry)
       expect (entry, status(tab).size > 1) == (entry, count != needed)
     }
