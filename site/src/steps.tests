@@ -133,3 +133,20 @@ fn copied_from(tab: BrowserTab, preview: Str, language: Language) -> Text {
   if showing != preview { tab.click(showing) }
   text
 }
+
+// The words of a line of the poster, in the order that they're seen from left to right.
+pub fn left_to_right(
+  tab: BrowserTab,
+  id: Int,
+  language: Language = :arabic,
+  from_last: Int = 0,
+) -> Text {
+  words =
+    css("#poster [data-line='{id}'] .{language.name} text:nth-last-child({from_last + 1}) tspan")
+  (shown, boxes) = (tab.texts(words), tab.bounding_boxes(words))
+
+  // A word's box takes in the space after it, which may be drawn beyond another word.
+  starts = boxes.map(box => if language == :arabic { box.x + box.width } else { box.x })
+  order = List.filled_by(shown.size, at => at).sorted_by(at => starts[at])
+  order.map(at => without_controls(shown[at])).join(" ")
+}

@@ -5,6 +5,92 @@ import ../steps { january_8, labelled, open_posted, post, rewrite_gate }
 with test_tabs
 with Clock = FakeClock { ms: january_8 }
 
+fn is_near(a: F64, b: F64) -> Bool { (a - b).abs() < 2.0 }
+
+test "the poster and the printout draw every line beside its own partner, in the editor's order" {
+  tab = steps.open_ready()
+  tab.click("Remove Checklist line 1")
+  expected = [
+    ("Winter kit distribution", "توزيع مستلزمات الشتاء"),
+    (
+      "Free of charge: 5 blankets and a heater for each registered family",
+      "مجانًا: ٥ بطانيات ومدفأة لكل أسرة مسجلة",
+    ),
+    ("When", "الموعد"),
+    ("Tuesday 12 January 2027", "الثلاثاء ١٢ كانون الثاني ٢٠٢٧"),
+    ("From 9:00 am to 2:30 pm", "من ٩:٠٠ صباحًا إلى ٢:٣٠ ظهرًا"),
+    ("Where", "المكان"),
+    ("Gate 4", "البوابة ٤"),
+    (
+      "For help, call +962 6 555 0123",
+      "للمساعدة اتصلوا على \u{200f}\u{202d}+962 6 555 0123\u{202c}\u{200f}",
+    ),
+    ("What to bring", "ما يجب إحضاره"),
+    ("ID for everyone over 18", "إثبات شخصية لكل من تجاوز ١٨ عامًا"),
+  ]
+
+  for drawing in ["#poster", "#printout"] {
+    tab.set_printing(drawing == "#printout")
+    expect tab.count(css("{drawing} [data-line]")) == expected.size
+    for at, (english, arabic) in expected {
+      row = "{drawing} > g:nth-of-type({at + 1})"
+      expect tab.texts(css("{row} .english text")).join(" ") == english
+      expect tab.texts(css("{row} .arabic text")).join(" ") == arabic
+    }
+  }
+}
+
+test "on the poster, each line is level with its partner and mirrors it" {
+  tab = open_tab("/")
+  paper = tab.bounding_box(css("#poster > rect:first-child"))
+  english = tab.bounding_boxes(css("#poster .english text:first-of-type"))
+  arabic = tab.bounding_boxes(css("#poster .arabic text:first-of-type"))
+  expect english.size == 11 and arabic.size == 11
+  for at, left in english {
+    right = arabic[at]
+
+    // Arabic's vowel marks stick out of the line's box, so its box surrounds the English one.
+    expect right.y - 0.5 < left.y and left.y + left.height < right.y + right.height + 0.5
+    expect is_near(left.x - paper.x, paper.x + paper.width - right.x - right.width)
+    expect left.x + left.width < paper.x + paper.width / 2.0 < right.x
+  }
+}
+
+test "the poster's tick boxes mirror each other, and each line is below the one before" {
+  tab = open_tab("/")
+  paper = tab.bounding_box(css("#poster > rect:first-child"))
+  left = tab.bounding_box(css("#poster [data-line='10'] .english .box"))
+  right = tab.bounding_box(css("#poster [data-line='10'] .arabic .box"))
+  expect is_near(left.x - paper.x, paper.x + paper.width - right.x - right.width)
+
+  for column in ["english", "arabic"] {
+    lines = tab.bounding_boxes(css("#poster .{column} text"))
+    expect lines.size > 11
+    for at in 1..lines.size {
+      expect lines[at].y + lines[at].height / 2.0 > lines[at - 1].y + lines[at - 1].height
+    }
+  }
+}
+
+test "a notice that's too long says so, and a long word stays in its column" {
+  tab = open_tab("/")
+  expect not tab.has_text(css(".output"), "too long")
+  tab.paste(steps.english_gate, " gate".repeat(900) + " " + "W".repeat(80))
+  expect tab.has_text(css(".output"), "too long")
+  paper = tab.bounding_box(css("#poster > rect:first-child"))
+  for line in tab.bounding_boxes(css("#poster .english text")) {
+    expect line.x + line.width < paper.x + paper.width / 2.0
+  }
+}
+
+test "a long list with no spaces stays in its field, and the page says that it will print small" {
+  tab = open_tab("/")
+  tab.paste(steps.arabic_gate, " " + List.filled_by(40, at => "{101 + at}").join("-"))
+  tab.focus(steps.english_gate)
+  expect tab.has_text(css(".output"), "print very small")
+  expect tab.bounding_box(css("#line-7 .phone")).x >= tab.bounding_box(steps.arabic_gate).x
+}
+
 fn foot(tab: BrowserTab, drawing: Str = "#poster") -> List<Text> {
   tab.texts(css("{drawing} .foot"))
 }
