@@ -69,7 +69,7 @@ test "a removed line is left out if its words are still a line in either languag
   expect outcome(three_sessions(), [:remove(14)]) == ([12], [12], [])
 }
 
-test "if that would leave nothing to say that a block has gone, every block is given" {
+test "every block is given if nothing else would say that one has gone" {
   expect outcome(three_sessions(kind: :address), [:remove(15)]) == ([], [1, 3, 6, 9, 12], [])
 }
 
@@ -280,7 +280,7 @@ fn has_changed_places(id: Int, was: [Int], now: [Int]) -> Bool {
   was.has(id) and ids_before(id, was, now) != ids_before(id, now, was)
 }
 
-test "whichever lines are poster only, a correction sends what has changed, and no more of them" (
+test "a correction sends what has changed, and no more poster-only lines than it has to" (
   before: List<Step>,
   since: List<Step>,
   switches: List<Bool>,

@@ -48,7 +48,7 @@ test "an Arabic line that begins in Latin letters still runs from the right" {
   expect compose(example_saying("UNHCR office", "UNHCR مكتب"), :arabic).contains("\n\u{200f}UNHCR")
 }
 
-test "so does one that has no letters" {
+test "an Arabic line that has no letters runs from the right" {
   dates = "1/3/2027 - 15/3/2027"
   expect compose(example_saying(dates, dates), :arabic).contains("\n\u{200f}{dates}\n")
 }
@@ -124,7 +124,9 @@ test "an address or a code reaches both messages with nothing put inside it" {
   }
 }
 
-test "so does an address that ends in a shared phone number" (language: Language) {
+test "an address that ends in a shared phone number has nothing put inside it" (
+  language: Language,
+) {
   var notice = example_saying(`سلمى wa.me/{helpline}`, `سلمى wa.me/{helpline}`)
   notice.apply(:enter_fact("helpline", "962795550123"))
   expect compose(notice, language).contains(" wa.me/962795550123\n")

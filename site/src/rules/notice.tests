@@ -83,7 +83,7 @@ fn poster_only(notice: Notice) -> List<Int> {
   notice.pairs().filter(pair => pair.is_poster_only).map(pair => pair.id)
 }
 
-test "the switch stays with a line that's edited, confirmed, moved and saved" {
+test "the Poster only switch stays with a line that's edited, confirmed, moved and saved" {
   var notice = outline()
   notice.apply(:set_poster_only(6, true))
   expect not notice.pairs().any(pair => pair.is_stale())
@@ -97,7 +97,7 @@ test "the switch stays with a line that's edited, confirmed, moved and saved" {
   expect poster_only(notice) == []
 }
 
-test "a file from before there was a switch opens with it off" {
+test "a file from before Poster only opens with that switch off" {
   old_file = `{"facts":[],"blocks":[{"kind":"address","title":{"id":1,`
     + `"text":{"english":"Where","arabic":"المكان"},"confirmed":{"english":"Where","arabic":"المكان"}},`
     + `"lines":[{"id":2,"text":{"english":"Gate 4","arabic":""},"confirmed":{"english":"","arabic":""}}]}],`

@@ -94,7 +94,9 @@ test "two dates with a point are flagged just when they differ" (numerals: Numer
   }
 }
 
-test "so are two times, with or without their first zero" (numerals: Numerals) {
+test "two times are flagged just when they differ, with or without their first zero" (
+  numerals: Numerals,
+) {
   times = [(0, 0), (0, 10), (1, 0), (1, 1), (1, 10), (10, 0), (10, 1), (10, 10), (20, 0), (2, 0)]
   for one in times {
     english = "At {one.0.zero_pad(2)}:{one.1.zero_pad(2)}."

@@ -8,14 +8,14 @@ fn phones_in(sentence: Str) -> List<Text> {
   split_at_phones(sentence).filter(stretch => stretch.is_phone).map(stretch => stretch.text)
 }
 
-test "a phone number keeps its groups, in any numerals" {
+test "a phone number's field keeps its groups, in any numerals" {
   expect shown("+962 79 555 0123") == "+962 79 555 0123"
   expect shown("  ٠٧٩  ٥٥٥–٠١٢٣") == "079 555-0123"
   expect shown("\u{202a}(+962)\u{a0}6 555\u{202c}") == "(+962) 6 555"
   expect shown("911") == "911"
 }
 
-test "anything else isn't a phone number" {
+test "a phone number's field refuses words, stray signs, and too few or too many digits" {
   expect shown(each("", "07", "call 079", "079+555", "1234567890123456", "079/555")) is none
 }
 
@@ -86,7 +86,7 @@ test "a range is still one when its spaces don't break" {
   expect phones_in("1000\u{a0}-\u{a0}2000") == []
 }
 
-test "the sentence keeps its own brackets" {
+test "a phone number doesn't take the sentence's own brackets" {
   expect phones_in("المكتب (079 555 0123)") == ["079 555 0123"]
   expect phones_in("079 555 0123 (24 ساعة)") == ["079 555 0123"]
   expect phones_in("079 555 0123 (24)") == ["079 555 0123"]
@@ -114,7 +114,7 @@ test "a phone number with points and dashes has no range inside it, and takes in
   expect phones_in("اتصل {phone}{each("", " 8.30 - 11.30", "/8.30-11.30/12.30-14.30")}") == [phone]
 }
 
-test "nor is a phone number made from a date and the hours after it" {
+test "no phone number is made from a date and the hours after it" {
   expect phones_in("{each("12.03.2027", "12/03")} 8.30-11.30") == []
   expect phones_in("07-12-2027 12.30 - 14.30") == ["07-12-2027"]
 }
@@ -208,7 +208,7 @@ test "a plus, a star or a hash with another meaning isn't part of a phone number
   expect phones_in("اتصل + 963 11 555 0123") == ["+ 963 11 555 0123"]
 }
 
-test "splitting loses nothing" (picks: List<u8>) {
+test "splitting a sentence at its phone numbers loses nothing" (picks: List<u8>) {
   alphabet = "0 1٢(+)-.:/,م".char_list()
   sentence = Text.from_chars(picks.map(pick => alphabet[pick % alphabet.size]))
   expect split_at_phones(sentence).map(stretch => stretch.text).join("") == sentence
@@ -241,7 +241,7 @@ test "every phone number is found whole, and takes nothing from its sentence" (n
   }
 }
 
-test "so is one with any country's code, or with Jordan's and no plus" (numerals: Numerals) {
+test "a number with any country's prefix, or a bare 962, is found whole" (numerals: Numerals) {
   for _ in 0..20 {
     var pattern = one_of(["+nxx", "+ nxx", "00nxx", "+nx", "962"]) + one_of([" ", "-"]) + "nx"
     for group in one_of(["nxxxxxx", "nxx xxxx", "nx xxxxx"]).words() {
@@ -253,7 +253,7 @@ test "so is one with any country's code, or with Jordan's and no plus" (numerals
   }
 }
 
-test "so is one with brackets around any of its groups" (numerals: Numerals) {
+test "a number with brackets around any of its groups is found whole" (numerals: Numerals) {
   for _ in 0..20 {
     pattern = one_of(["06 nxx xxxx", "079 nxx xx xx", "+962 79 nxx xxxx", "00963 11 nxx xxxx"])
     var groups: List<Text> = with_random_digits(pattern).words().list().map(group => "{group}")

@@ -28,7 +28,7 @@ test "facts and phone numbers aren't split, or parted from their punctuation" {
     == ["Call ", "079 555 0123, ", "or come at ", "9:00 am."]
 }
 
-test "nor is a phone number that has a slash or a spaced plus" {
+test "a phone number that has a slash or a spaced plus isn't split" {
   phone = each("06/400 8000", "06 / 400 8000/1", "+ 962 79 555 0123")
   expect read_back(broken("Call {phone} now", 8)) == ["Call ", "{phone} ", "now"]
 }
@@ -158,7 +158,7 @@ test "a dash between spaces ends any whole Jordanian number" (numerals: Numerals
   }
 }
 
-test "whole numbers with just such dashes between them are separate" (numerals: Numerals) {
+test "whole numbers with just spaced dashes between them are separate" (numerals: Numerals) {
   for _ in 0..20 {
     numbers =
       List.filled_by(2 + Sim.below(5), _ => "{1 + Sim.below(8)}" + random_digits(Sim.below(6)))

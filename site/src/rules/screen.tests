@@ -133,7 +133,7 @@ table pull(class: Class) -> Class? {
 }
 
 // Chromium draws each of these so.
-test "the model reverses what a browser does" {
+test "the model draws a line in the order that Chromium does" {
   for (line, drawn) in [
     ("و 079 555 0123", "0123 555 079 و"),
     ("و \u{200f}\u{202d}٠٧٩ ٥٥٥\u{202c}\u{200f} 4", "4 ٠٧٩ ٥٥٥ و"),

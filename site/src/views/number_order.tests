@@ -46,7 +46,7 @@ test "a shared phone number reads from left to right in the poster's Arabic" {
   expect left_to_right(open_tab("/"), 8).starts_with("+962 6 555 0123")
 }
 
-test "so does a typed one, in any numerals, and it leaves its neighbors in their places" {
+test "a typed phone number reads from left to right in any numerals, and moves no neighbor" {
   tab = open_tab("/")
   for phone in ["079 555 0100", "٠٧٩ ٥٥٥ ٠١٠٠", "+۹۶۲ ۶ ۵۵۵"] {
     tab.type(steps.arabic_gate, "هاتف {phone} / 24")
@@ -255,14 +255,14 @@ test "a dash between spaces ends a whole phone number" {
   }
 }
 
-test "such a dash doesn't cut a number that comes after another's ending" {
+test "a spaced dash doesn't cut a number that comes after another's ending" {
   tab = open_tab("/")
   tab.type(steps.arabic_gate, "اتصل 06-5550123/0757 - (03)-8535 - 396")
   expect in_arabic_message(tab) == "اتصل «06-5550123/0757» - «(03)-8535 - 396»"
   expect left_to_right(tab, steps.gate).starts_with("(03)-8535 - 396")
 }
 
-test "whole numbers with such a dash between them run from the right, unless they look dialed" {
+test "whole numbers between spaced dashes run from the right, unless they look dialed" {
   set_time_limit(120s)
   tab = open_tab("/")
   numerals = each(Numerals.western, Numerals.eastern)
@@ -279,7 +279,7 @@ test "whole numbers with such a dash between them run from the right, unless the
   }
 }
 
-test "in English they run from the left, even after an Arabic name" {
+test "in English, numbers between spaced dashes run from the left, even after an Arabic name" {
   tab = open_tab("/")
   for (first, second) in [("٤١٢", "١٥٠"), ("412", "150")] {
     tab.type(steps.english_gate, "Zaatari (الزعتري) {first} - {second} families")
@@ -296,7 +296,7 @@ test "in English they run from the left, even after an Arabic name" {
   expect tab.has_text(css("#line-7 .as-read"), "\u{200e}412 - 150")
 }
 
-test "a long list with such dashes is broken between lines, in the usual type" {
+test "a long list with spaced dashes is broken between lines, in the usual type" {
   set_time_limit(120s)
   tab = open_tab("/")
   numerals = each(Numerals.western, Numerals.eastern)

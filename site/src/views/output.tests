@@ -4,7 +4,7 @@ import ../steps { arabic_gate, english_gate, full_message, open_ready, rewrite_g
 
 with test_tabs
 
-test "the lines in the way are counted, and Show me goes to the first" {
+test "the lines that block an export are counted, and Show me goes to the first" {
   tab = open_tab("/")
   tab.click("Show me")
   expect tab.is_focused(arabic_gate)

@@ -25,7 +25,7 @@ fn poster(tab: BrowserTab) -> List<Text> {
   tab.texts(css("#poster text"))
 }
 
-test "two lines leave both messages, and stay on the poster" {
+test "two poster-only lines leave both messages, and stay on the poster" {
   set_time_limit(120s)
   tab = open_january()
   expect tab.count(css("[role=switch]")) == 7 and tab.count(css(".block-title [role=switch]")) == 0
@@ -98,7 +98,7 @@ test "a poster-only line is checked like any other, but costs nothing" {
   ]
 }
 
-test "the mark goes on the phone number's line, when the one above is left out or dragged away" {
+test "a phone number's line keeps its direction mark, when the one above is left out or dragged away" {
   set_time_limit(120s)
   tab = open_january()
   flip(tab, ["Address line 1"])
@@ -137,7 +137,7 @@ test "a heading's title and an empty block are sent, and the page says when noth
   expect both_sent(tab) == ["What to bring:", "ما يجب إحضاره:"]
 }
 
-test "the switch isn't a change to a posted notice" {
+test "the Poster only switch isn't a change to a posted notice" {
   tab = open_posted()
   flip(tab, [free_of_charge])
   expect can_export(tab) and tab.is_disabled("Post version 2") and labelled(tab) == []
@@ -145,7 +145,7 @@ test "the switch isn't a change to a posted notice" {
   expect notes(tab)[1..] == ["244 characters, 4 SMS parts", "223 characters, 2 SMS parts"]
 }
 
-test "the switch is a step of its own between two runs of typing" {
+test "the Poster only switch is a step of its own between two runs of typing" {
   tab = open_january()
   tab.type(steps.english_gate, "Gate 5")
   flip(tab, ["Address line 1"])

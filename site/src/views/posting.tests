@@ -28,7 +28,7 @@ test "a posted notice stays posted through a reload, a colour, numerals and an u
   expect can_export(tab) and tab.is_disabled("Post version 2")
 }
 
-test "a change makes it a draft until it's confirmed and posted again" {
+test "a change makes a posted notice a draft until it's confirmed and posted again" {
   tab = open_posted()
   changed = "It has changed since version 1 was posted."
   tab.type(english_gate, "Gate 6")

@@ -5,7 +5,7 @@ import ../steps { january_8, open_posted, post, rewrite_gate }
 with test_tabs
 with Clock = FakeClock { ms: january_8 }
 
-test "the list has every version, with its time and the words that it had then" {
+test "the list of versions has each one, with its time and the words that it had then" {
   tab = open_posted()
   wait(4h)
   rewrite_gate(tab, "Gate 6", "البوابة ٦")
