@@ -150,3 +150,5 @@ pub fn left_to_right(
   order = List.filled_by(shown.size, at => at).sorted_by(at => starts[at])
   order.map(at => without_controls(shown[at])).join(" ")
 }
+
+pub fn english_cost(tab: BrowserTab) -> Text { tab.texts(css("#message-english small")).join("") }

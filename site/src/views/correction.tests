@@ -177,6 +177,21 @@ test "a poster-only line that has changed is corrected all the same, and the pag
     == ["1 poster-only line is sent here, so that no change is left out."]
 }
 
+test "a new helpline is corrected though its line is poster only" {
+  set_time_limit(120s)
+  tab = steps.open_january()
+  steps.flip(tab, ["Address line 2"])
+  post(tab, 1)
+  tab.type("Value of helpline", "079 555 0199")
+  post(tab, 2)
+  expect poster_only_notes(tab)
+    == ["1 poster-only line is sent here, so that no change is left out."]
+  expect correction(tab, :english) == [
+    "Update, version 2: Winter kit distribution",
+    "Where:\nMafraq community centre, gate 4\nFor help, call 079 555 0199",
+  ]
+}
+
 // Writes these as a block's lines from number `first` on, adding any that it lacks.
 fn write_lines(tab: BrowserTab, block: Str, lines: [(Str, Str)], first: Int = 1) {
   for at, (english, arabic) in lines {
@@ -193,6 +208,7 @@ fn add_schedule(tab: BrowserTab, name: Str, lines: [(Str, Str)]) {
   write_lines(tab, name, lines)
 }
 
+const wednesday = ("Wednesday 13 January", "الأربعاء ١٣ كانون الثاني")
 const afternoon = ("From 3 to 5 pm", "من ٣ إلى ٥ مساءً")
 const womens_session = [(`{date}`, `{التاريخ}`), afternoon, ("Women only", "للنساء فقط")]
 
@@ -200,7 +216,7 @@ test "a cancelled session is named in full, after those that share a line with i
   set_time_limit(120s)
   count = each(3, 2)
   tab = steps.open_january()
-  add_schedule(tab, "Schedule 2", [("Wednesday 13 January", "الأربعاء ١٣ كانون الثاني"), afternoon])
+  add_schedule(tab, "Schedule 2", [wednesday, afternoon])
   add_schedule(tab, "Schedule 3", womens_session[..count])
   post(tab, 1)
   tab.click("Remove Schedule 3")
@@ -218,6 +234,46 @@ test "a cancelled session is named in full, after those that share a line with i
     "لم يعد ساريًا:\nالموعد\n"
       + ["الثلاثاء ١٢ كانون الثاني ٢٠٢٧", "من ٣ إلى ٥ مساءً", "للنساء فقط"][..count].join("\n"),
   ]
+}
+
+test "a cancelled session has its old hours in the present numerals, and its words as typed" {
+  set_time_limit(120s)
+  tab = steps.open_january()
+  hours = (`From {opens} to {closes}`, `من {البداية} إلى {النهاية}`)
+  add_schedule(tab, "Schedule 2", [wednesday, hours])
+  post(tab, 1)
+  tab.click("Remove Schedule 2")
+  tab.type("Value of opens", "10:00")
+  tab.click("123")
+  post(tab, 2)
+  expect labelled(tab) == [5]
+  expect correction(tab, :english) == [
+    "Update, version 2: Winter kit distribution",
+    "When:\nTuesday 12 January 2027\nFrom 10:00 am to 2:30 pm",
+    "No longer applies:\nWhen\nWednesday 13 January\nFrom 9:00 am to 2:30 pm",
+  ]
+  expect correction(tab, :arabic).last()
+    == "لم يعد ساريًا:\nالموعد\nالأربعاء ١٣ كانون الثاني\nمن 9:00 صباحًا إلى 2:30 ظهرًا"
+}
+
+test "a cancelled session that Ctrl+Z brings back is new, except against the version that had it" {
+  set_time_limit(120s)
+  tab = steps.open_january()
+  add_schedule(tab, "Schedule 2", [wednesday])
+  post(tab, 1)
+  tab.click("Remove Schedule 2")
+  post(tab, 2)
+  tab.click("Checklist line 1 in English")
+  tab.press("ctrl+z")
+  expect tab.value("Schedule 2 line 1 in English") == wednesday.0
+  expect steps.status(tab)[0] == "Post it again to export"
+
+  post(tab, 3)
+  expect labelled(tab) == [12, 13]
+  expect correction(tab, :english)
+    == ["Update, version 3: Winter kit distribution", "When:\nWednesday 13 January"]
+  tab.type("Changes since", "Version 1")
+  expect tab.is_visible("Nothing differs from version 1.")
 }
 
 test "a session whose lines have all gone into one other block isn't cancelled" {

@@ -27,6 +27,14 @@ test "a new value reaches both languages, and nothing goes stale" {
   expect not is_draft(tab)
 }
 
+test "a helpline that's entered with underscores is sent with hyphens, and has no warning" {
+  tab = steps.open_january()
+  tab.type("Value of helpline", "٠٧٩_٥٥٥_٠١٢٣")
+  expect steps.full_message(tab, :english).contains("call 079-555-0123\n")
+  expect steps.full_message(tab, :arabic).contains("\u{202d}079-555-0123\u{202c}")
+  expect remarks(tab)[3] == "In 1 line" and status(tab) == ["Ready to export"]
+}
+
 test "a half-typed phone number makes the notice a draft" {
   tab = open_ready()
   tab.type("Value of helpline", "07")

@@ -33,13 +33,18 @@ fn in_arabic_message(tab: BrowserTab) -> Text {
   with_holds_shown(line)
 }
 
+// The line about the gate in the message that Copy gives.
+fn sent_gate(tab: BrowserTab, language: Language) -> Text {
+  title = if language == :english { "Where:\n" } else { "المكان:\n" }
+  (steps.full_message(tab, language).cut_text(title).1 else "").cut('\n').0
+}
+
 // The line about the gate as it's drawn in Arabic, on the poster and then in the message that Copy
 // gives. The poster's lines are put side by side.
 fn drawn_in_arabic(tab: BrowserTab) -> List<Text> {
   lines = tab.texts(css("#poster [data-line='7'] .arabic text")).reversed()
   on_poster = lines.map(line => as_drawn(line, :arabic)).join(" ")
-  sent = (steps.full_message(tab, :arabic).cut_text("المكان:\n").1 else "").cut('\n').0
-  [on_poster, as_drawn(sent, :arabic)]
+  [on_poster, as_drawn(sent_gate(tab, :arabic), :arabic)]
 }
 
 test "a shared phone number reads from left to right in the poster's Arabic" {
@@ -321,4 +326,48 @@ test "a long list with spaced dashes is broken between lines, in the usual type"
     tab.bounding_boxes(css("#poster [data-line='7'] .arabic tspan")) else panic("it has many words")
   expect first.y == second.y and first.x > second.x
   expect in_arabic_message(tab) == numerals.write("الأرقام {list}")
+}
+
+test "a phone number, a hotline and a possible range are each held, bold and noted in their way" {
+  set_time_limit(120s)
+  tab = steps.open_january()
+  steps.rewrite_gate(
+    tab,
+    "Call 079 555 0123 or 94 444, tokens 751-1000",
+    "اتصلوا ٠٧٩ ٥٥٥ ٠١٢٣ أو ٩٤ ٤٤٤، الأرقام ٧٥١-١٠٠٠",
+  )
+  expect with_holds_shown(sent_gate(tab, :arabic))
+    == "اتصلوا «٠٧٩ ٥٥٥ ٠١٢٣» أو «٩٤ ٤٤٤»، الأرقام «٧٥١-١٠٠٠»"
+  expect bold_words(tab) == ["079", "555", "0123", "٠٧٩", "٥٥٥", "٠١٢٣"]
+  expect steps.flags(tab, steps.gate).size == 3
+  expect phone_notes(tab)
+    == ["٠٧٩ ٥٥٥ ٠١٢٣.", "٩٤ ٤٤٤.", "٧٥١-١٠٠٠. If it’s a range, write it with إلى."]
+}
+
+test "alone on an English line, a range of dates gets no mark, and a hotline does" {
+  set_time_limit(120s)
+  tab = steps.open_january()
+  steps.rewrite_gate(tab, "12-1-2027 - 14-1-2027", "١٢-١-٢٠٢٧ - ١٤-١-٢٠٢٧")
+  expect steps.flags(tab, steps.gate) == [] and bold_words(tab) == []
+  tab.click("Text messages")
+  english = steps.full_message(tab, :english)
+  expect english == without_controls(english)
+  expect steps.english_cost(tab) == "280 characters, 2 SMS parts"
+
+  steps.rewrite_gate(tab, "94 444", "٩٤ ٤٤٤")
+  expect sent_gate(tab, :english) == "\u{200e}94 444"
+  expect steps.english_cost(tab).starts_with("266 characters, 4 SMS parts. ")
+  expect steps.english_cost(tab).ends_with("A word on that line would make the message cheaper.")
+}
+
+test "a case number after an Arabic name has one mark before it, in both messages" {
+  set_time_limit(120s)
+  tab = steps.open_january()
+  steps.rewrite_gate(tab, "Zaatari (الزعتري) 199-12C01234", "الزعتري 199-12C01234")
+  for (language, line) in [
+    (Language.english, "\u{200e}Zaatari (الزعتري) \u{200e}199-12C01234"),
+    (Language.arabic, "الزعتري \u{200e}199-12C01234"),
+  ] {
+    expect sent_gate(tab, language) == line and as_drawn(line, language).contains("199-12C01234")
+  }
 }

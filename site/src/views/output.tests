@@ -1,6 +1,8 @@
 // What the page says beside the exports: whether the notice is ready, and what a message costs.
-import test_tabs { BrowserTab, css, open_tab }
-import ../steps { arabic_gate, english_gate, full_message, open_ready, rewrite_gate, status }
+import test_tabs { css, open_tab }
+import ../steps {
+  arabic_gate, english_cost, english_gate, full_message, open_ready, rewrite_gate, status,
+}
 
 with test_tabs
 
@@ -29,8 +31,6 @@ test "a message's size is counted, and a costly character is named" {
   tab.type(english_gate, "a".repeat(39) + "–")
   expect tab.has_text(css("#message-english small"), "78 characters, 2 SMS parts. Because of “–”")
 }
-
-fn english_cost(tab: BrowserTab) -> Text { tab.texts(css("#message-english small")).join("") }
 
 test "a phone number alone on an English line is marked, and the page says what that costs" {
   tab = open_tab("/")
