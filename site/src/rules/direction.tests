@@ -96,7 +96,7 @@ test "a range runs as its line does, and joins no phone number, whatever numbers
     before = one_of(["", "4 ", "2027 ", "4 - ", "12/03 ", "(", "+ ", "{other} / ", "{phone} "])
     after = one_of(["", ".", " 500", " - 24", ")", " (24)", "، {other}", " {other}", " - {phone}"])
     line = numerals.write("و {before}{range.join("")}{after}")
-    found = split_at_phones(line).filter(it => it.is_phone).map(it => it.text)
+    found = split_at_phones(line).filter(it => it.kind.is_held).map(it => it.text)
     expect found == [before, after].filter(it => it.contains(phone)).map(_ => phone)
 
     // Like 8:30-11:30, one in 0 to 9 with a bare hyphen runs from the left after a held number.

@@ -1,6 +1,6 @@
 // Breaks a poster's text into lines. A shared fact or a phone number always stays on one line.
 import ./language { Language }
-import ./wording { Span }
+import ./spans { Span }
 
 // Words are measured at this size of type, and their widths are scaled from there.
 pub const measured_size = 100
@@ -70,9 +70,8 @@ fn clusters(spans: [Span], setting: Setting) -> List<Cluster> {
       == on_one_line(spans[..at].flat_map(it => it.written(setting.language)))
     invariant every i in 0..at { is_kept(done, open, spans[i], setting.language) }
 
-    is_whole = span.is_fact or span.is_phone
-    is_plain = span.could_be_range or span.could_be_amount or span.is_in_range
-    is_bold = setting.is_bold or (is_whole and not is_plain)
+    is_whole = span.kind.stays_whole()
+    is_bold = setting.is_bold or span.kind.is_bold
     pieces = cut_after_spaces(span.marked(setting.language))
     spec earlier = done.flat_map(it => joined(it.words)) + joined(open.words)
     spec opening = joined(open.words)
@@ -130,7 +129,7 @@ pub spec fn is_unbroken(span: Span, lines: [Line], language: Language) -> Bool {
 }
 
 spec fn must_stay_whole(span: Span) -> Bool {
-  (span.is_fact or span.is_phone) and not span.text.is_empty()
+  (span.kind.is_shared or span.kind.is_held) and not span.text.is_empty()
 }
 
 spec fn has_span(words: [Word], span: Span, language: Language) -> Bool {

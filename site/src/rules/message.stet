@@ -5,7 +5,6 @@ import ./direction { has_other_language, is_right_to_left }
 import ./language { Language }
 import ./notice { Block, Notice }
 import ./pair { Pair, shows_nothing }
-import ./phones { is_dashed_date }
 import ./versions { Edition }
 import ./wording
 
@@ -145,8 +144,7 @@ fn lines_with_phones(notice: Notice, pairs: [Pair], language: Language) -> List<
   var found = List<Int>(), line = 0
   for pair in pairs {
     for span in wording.fill(pair.text.english, :english, notice.facts, notice.numerals) {
-      is_date = span.is_in_range or (not span.is_fact and is_dashed_date(span.text))
-      if span.is_phone and not is_date { found.push(line) }
+      if span.kind.is_dialed { found.push(line) }
       line += span.text.bytes.count(byte => byte == '\n')
     }
 

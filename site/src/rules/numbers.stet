@@ -2,7 +2,7 @@
 import unicode
 import ./digits { Numerals, western }
 import ./language { Both }
-import ./phones { is_dashed_date, split_at_phones }
+import ./phones { split_at_phones }
 
 const arabic_decimal_mark: Char = '\u{66b}'
 const arabic_thousands_mark: Char = '\u{66c}'
@@ -32,9 +32,9 @@ pub fn compare_phones(english: Str, arabic: Str) -> Mismatch? {
 
 fn has_phones_of(text: Str, partner: Str) -> Bool {
   groups = digit_groups(text)
-  split_at_phones(partner).all(stretch => {
-    if not stretch.is_phone or is_dashed_date(stretch.text) { return true }
-    phone = digit_groups(stretch.text)
+  split_at_phones(partner).all(span => {
+    if not span.kind.is_dialed { return true }
+    phone = digit_groups(span.text)
     List.filled_by(groups.size, at => at).any(at => groups[at..].first_items(phone.size) == phone)
   })
 }

@@ -2,6 +2,7 @@
 import unicode
 import ./digits { is_digit, western }
 import ./direction { is_right_to_left }
+import ./spans { Kind, Span }
 
 // Emergency numbers have three digits, and international ones have at most fifteen.
 const fewest_digits = 3
@@ -74,25 +75,16 @@ fn is_full(number: Str) -> Bool {
   number.size == if number.starts_with("7") { 9 } else { 8 }
 }
 
-// A phone number that `could_be_range` is held in order like any other, since that mistake does
-// less harm, but it isn't made to stand out. The same goes for one that `could_be_amount`. A date
-// that `is_in_range` is held too, and is never taken for a phone number in any other way.
-pub data Stretch {
-  text: Text,
-  is_phone: Bool,
-  could_be_range: Bool = false,
-  could_be_amount: Bool = false,
-  is_in_range: Bool = false,
-}
-
 // Cuts a sentence into its phone numbers and the words around them. `with_figures` takes in short
 // ones such as 94 444, which look just like 12 500, and the dates of 12-1-2027 - 14-1-2027.
-pub fn split_at_phones(sentence: Str, with_figures: Bool = false) -> List<Stretch> {
+pub fn split_at_phones(sentence: Str, with_figures: Bool = false) -> List<Span> {
   // No character is lost, added or moved.
-  claim result.flat_map(stretch => utf8_chars(stretch.text)) == utf8_chars(sentence)
-  claim every stretch in result {
-    if stretch.is_phone { is_wordless(stretch.text.char_list()) }
+  claim result.flat_map(span => utf8_chars(span.text)) == utf8_chars(sentence)
+  claim every span in result {
+    if span.kind.is_held { is_wordless(span.text.char_list()) }
   }
+
+  claim every span in result { not span.kind.is_shared and span.marks == :unmarked }
 
   // A plain phone number that stands between words is found whole. A dash that ends a Jordanian
   // number counts as a word, and so does a range of times or dates. Only tests cover a sentence
@@ -119,47 +111,55 @@ pub fn split_at_phones(sentence: Str, with_figures: Bool = false) -> List<Stretc
   prove if is_all_visible { places == range_list(0, chars.size) and visible == spaced }
   seen = with_dashes(visible)
 
-  var stretches = List<Stretch>(), done = 0
+  var pieces = List<Span>(), done = 0
   dialed = find_phones(with_ends_marked(without_ranges(seen)), with_amounts: with_figures)
   dates: List<(Int, Int)> = if with_figures { dashed_range_ends(seen) } else { [] }
   found = (dialed + dates).sorted()
   for count, (at, size) in found {
     invariant 0 <= done <= chars.size
-    invariant stretches.flat_map(stretch => utf8_chars(stretch.text))
-      == utf8_chars(sentence)[..done]
-    invariant every it in stretches {
-      if it.is_phone { is_wordless(it.text.char_list()) }
+    invariant pieces.flat_map(span => utf8_chars(span.text)) == utf8_chars(sentence)[..done]
+    invariant every it in pieces { not it.kind.is_shared and it.marks == :unmarked }
+    invariant every it in pieces {
+      if it.kind.is_held { is_wordless(it.text.char_list()) }
     }
 
     invariant if is_all_visible {
-      every it in found[..count] { has_phone(stretches, sentence, it.0, it.1) }
+      every it in found[..count] { has_phone(pieces, sentence, it.0, it.1) }
     }
 
     (start, end) = (places[at], places[at + size - 1] + 1)
     prove every i in at..at + size { can_be_in_number(chars[places[i]]) }
     proof only_invisibles_between(chars, places, at, size)
-    stretches.push(Stretch { text: Text.from_chars(chars[done..start]), is_phone: false })
-    stretches.push(Stretch {
-      text: Text.from_chars(chars[start..end]),
-      is_phone: true,
-      could_be_range: counts_up(seen[at..at + size]),
-      could_be_amount: is_spaced_amount(seen[at..at + size]),
-      is_in_range: dates.has((at, size)),
-    })
+    kind = if dates.has((at, size)) {
+      Kind.date_in_range
+    } else {
+      kind_of(chars[start..end], seen[at..at + size])
+    }
 
-    prove utf8_chars(stretches[stretches.size - 1].text) == utf8_chars(sentence)[start..end]
+    pieces.push(Span { text: Text.from_chars(chars[done..start]) })
+    pieces.push(Span { text: Text.from_chars(chars[start..end]), kind })
+    prove utf8_chars(pieces[pieces.size - 1].text) == utf8_chars(sentence)[start..end]
     done = end
   }
 
-  stretches.push(Stretch { text: Text.from_chars(chars[done..]), is_phone: false })
-  proof filter_flat_map(stretches, it => not it.text.is_empty(), it => utf8_chars(it.text))
-  kept = stretches.filter(stretch => not stretch.text.is_empty())
-  prove every it in stretches { utf8_chars(it.text).size == 0 or kept.has(it) }
+  pieces.push(Span { text: Text.from_chars(chars[done..]) })
+  proof filter_flat_map(pieces, it => not it.text.is_empty(), it => utf8_chars(it.text))
+  kept = pieces.filter(span => not span.text.is_empty())
+  prove every it in pieces { utf8_chars(it.text).size == 0 or kept.has(it) }
   prove if is_all_visible {
     every it in found { has_phone(kept, sentence, it.0, it.1) }
   }
 
   kept
+}
+
+// Says what a number that has been found could be. `seen` is how it looks.
+fn kind_of(typed: [Char], seen: [Char]) -> Kind {
+  claim result.is_held and not result.is_shared
+
+  if counts_up(seen) { return :phone_or_range }
+  if is_spaced_amount(seen) { return :phone_or_amount }
+  if is_dashed_date(typed) { :dashed_date } else { :typed_phone }
 }
 
 // Where a country's code or an area code begins, in the words before a shared phone number. With no
@@ -822,9 +822,9 @@ fn is_date(figure: [Char]) -> Bool {
     }
 }
 
-// A date such as 04-03-2027 is held in order as a phone number is, but nobody dials it.
-pub fn is_dashed_date(text: Str) -> Bool {
-  is_date(with_dashes(text.char_list()).map(char => if is_dash(char) { '/' } else { char }))
+// A date such as 04-03-2027 has the shape of a phone number, but nobody dials it.
+fn is_dashed_date(chars: [Char]) -> Bool {
+  is_date(with_dashes(chars).map(char => if is_dash(char) { '/' } else { char }))
 }
 
 // Whether the start is a figure that can't be read as the end of a phone number. 4/03/2012 345 can,
@@ -1027,10 +1027,10 @@ spec fn ends_in_digit(chars: [Char], size: Int) -> Bool {
   has_no_words(chars, size) and (size == 0 or is_digit(chars[size - 1]))
 }
 
-spec fn has_phone(stretches: [Stretch], sentence: Str, start: Int, size: Int) -> Bool {
+spec fn has_phone(pieces: [Span], sentence: Str, start: Int, size: Int) -> Bool {
   codes = utf8_chars(sentence)
-  0 <= start < start + size <= codes.size and any it in stretches {
-    it.is_phone and utf8_chars(it.text) == codes[start..start + size]
+  0 <= start < start + size <= codes.size and any it in pieces {
+    it.kind.is_held and utf8_chars(it.text) == codes[start..start + size]
   }
 }
 

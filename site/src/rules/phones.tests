@@ -5,7 +5,7 @@ import ./helpers { with_random_digits }
 fn shown(typed: Str) -> Text? { Text.from_chars(try read_phone(typed)) }
 
 fn phones_in(sentence: Str) -> List<Text> {
-  split_at_phones(sentence).filter(stretch => stretch.is_phone).map(stretch => stretch.text)
+  split_at_phones(sentence).filter(span => span.kind.is_held).map(span => span.text)
 }
 
 test "a phone number's field keeps its groups, in any numerals" {
@@ -70,14 +70,14 @@ test "a pasted phone number is found whole, whatever its spaces and dashes" {
 test "an underscore counts as a dash just between two digits" (numerals: Numerals) {
   expect shown("٠٧٩_٥٥٥_٠١٢٣") == "079-555-0123" and shown("_079 555 0123") is none
   expect phones_in("4 _079 555 0123_ 24") == ["079 555 0123"]
-  expect is_dashed_date("04_03_2027")
+  expect split_at_phones("04_03_2027").map(span => span.kind) == [:dashed_date]
   for _ in 0..20 {
     typed = one_of([
       with_random_digits("0n-nxx-xxxx"), with_random_digits("nxx-xxxx"),
       with_random_digits("nx-nxxx"), "+962-79-555-0123/4",
     ])
     found = split_at_phones(numerals.write("اتصل {typed.replace("-", "_")} - 24"))
-    expect found.map(it => Stretch { ..it, text: it.text.replace("_", "-") })
+    expect found.map(it => Span { ..it, text: it.text.replace("_", "-") })
       == split_at_phones(numerals.write("اتصل {typed} - 24"))
   }
 }
@@ -126,11 +126,11 @@ test "a local number isn't mistaken for a range, or two numbers for a date" {
 
 test "two numbers are a range, or could be one, only if they stand alone" {
   phone = each("079 555-1234", "06/400-8000", "06-40-08000", "555-1234/5", "+962-795550123")
-  expect split_at_phones(phone) == [Stretch { text: phone, is_phone: true }]
+  expect split_at_phones(phone) == [Span { text: phone, kind: :typed_phone }]
 
   schedule = split_at_phones(["1-750", "751-1000", "1001-1250"].join(each("/", "، ")))
-  expect schedule.filter(it => it.is_phone)
-    == [Stretch { text: "751-1000", is_phone: true, could_be_range: true }]
+  expect schedule.filter(it => it.kind.is_held)
+    == [Span { text: "751-1000", kind: :phone_or_range }]
   expect phones_in("1-{"9".repeat(30)}") == []
 }
 
@@ -211,7 +211,7 @@ test "a plus, a star or a hash with another meaning isn't part of a phone number
 test "splitting a sentence at its phone numbers loses nothing" (picks: List<u8>) {
   alphabet = "0 1٢(+)-.:/,م".char_list()
   sentence = Text.from_chars(picks.map(pick => alphabet[pick % alphabet.size]))
-  expect split_at_phones(sentence).map(stretch => stretch.text).join("") == sentence
+  expect split_at_phones(sentence).map(span => span.text).join("") == sentence
 }
 
 // A Jordanian number, in any mix of the ways in which people write one.

@@ -1,9 +1,10 @@
 // What staff type is words, with the names of shared facts in braces. This fills the facts in.
 import ./digits { Numerals }
-import ./direction { after_phone, before_phone, cleaned, has_other_language, without_controls }
+import ./direction { cleaned, has_other_language, without_controls }
 import ./facts { Fact }
 import ./language { Language }
-import ./phones { Stretch, code_start, endings_size, is_wordless, split_at_phones }
+import ./phones { code_start, endings_size, is_wordless, split_at_phones }
+import ./spans { Kind, Marks, Span }
 
 // A mention holds its fact's position in the notice's list. What's `unknown` is a name that no fact
 // has, with its braces, or a brace that has no partner.
@@ -81,43 +82,6 @@ pub fn typed_words(text: Str) -> Text {
   parse(text, []).map(part => if part is :words(words) { words } else { " " }).join("")
 }
 
-// A piece of finished text. One that `is_pinned` is a phone number whose order has to be held. One
-// that `is_set_off` is a date, a time or a list, whose digits would otherwise join an earlier word
-// of the other language, or else it begins a code. What `is_in_code` takes the marks of English.
-pub data Span {
-  text: Text,
-  is_fact: Bool = false,
-  is_phone: Bool = false,
-  could_be_range: Bool = false,
-  could_be_amount: Bool = false,
-  is_in_range: Bool = false,
-  begins_list: Bool = false,
-  is_pinned: Bool = false,
-  is_set_off: Bool = false,
-  is_in_code: Bool = false,
-}
-
-// The text as the poster and the messages both show it.
-pub fn Span.marked(self, language: Language) -> Text {
-  claim result == @written(language)
-
-  side = if @is_in_code { Language.english } else { language }
-  if @is_pinned { return before_phone(side) + @text + after_phone(side) }
-  if @is_set_off { direction.mark(side) + @text } else { @text }
-}
-
-// An override holds a pinned number left to right, between marks of the language's own direction,
-// or of its code's.
-pub spec fn Span.written(self, language: Language) -> [u8] {
-  match (@is_pinned, if @is_in_code { Language.english } else { language }) {
-    (false, :english) if @is_set_off => "\u{200e}{@text}"
-    (false, :arabic) if @is_set_off => "\u{200f}{@text}"
-    (false, _) => @text
-    (true, :english) => "\u{200e}\u{202d}{@text}\u{202c}\u{200e}"
-    (true, :arabic) => "\u{200f}\u{202d}{@text}\u{202c}\u{200f}"
-  }
-}
-
 pub fn fill(text: Str, language: Language, facts: [Fact], numerals: Numerals) -> List<Span> {
   spec parts = parts_of(text.trim(), facts)
 
@@ -130,13 +94,13 @@ pub fn fill(text: Str, language: Language, facts: [Fact], numerals: Numerals) ->
 
   // Only a number is held left to right, since the marks would spell an Arabic word backward.
   claim every span in result {
-    if span.is_phone or span.is_pinned { is_wordless(span.text.char_list()) }
+    if span.kind.is_held or span.is_pinned() { is_wordless(span.text.char_list()) }
   }
 
   claim if language == :arabic or any char in text.char_list() { char is 'ء'..='ي' } {
     every at, span in result {
-      span.is_pinned
-        == (span.is_phone
+      span.is_pinned()
+        == (span.kind.is_held
           and not is_part_of_word(result.map(it => it.text), at)
           and not is_marked_as_code(span))
     }
@@ -160,7 +124,7 @@ pub fn fill(text: Str, language: Language, facts: [Fact], numerals: Numerals) ->
   prove every part in parts { has_phones_of(spans, part, facts) }
   pieces = spans.map(span => span.text)
   pinned = List.filled_by(spans.size, at => if is_mixed {
-    with_marks(spans[at], pieces, at, language)
+    Span { ..spans[at], marks: marks_for(spans[at], pieces, at, language) }
   } else {
     spans[at]
   })
@@ -170,37 +134,38 @@ pub fn fill(text: Str, language: Language, facts: [Fact], numerals: Numerals) ->
 }
 
 // Chooses the marks for a span, which is `at` among the `pieces` of a line that has Arabic.
-fn with_marks(span: Span, pieces: [Text], at: Int, language: Language) -> Span {
-  proved require not span.is_pinned
-  claim result.text == span.text
-    and result.is_phone == span.is_phone
-    and result.is_fact == span.is_fact
-  claim result.is_pinned
-    == (span.is_phone and not is_part_of_word(pieces, at) and not is_marked_as_code(result))
+fn marks_for(span: Span, pieces: [Text], at: Int, language: Language) -> Marks {
+  claim (result is :pinned | :pinned_to_latin)
+    == (span.kind.is_held
+      and not is_part_of_word(pieces, at)
+      and not is_marked_as_code(Span { ..span, marks: result }))
 
   begins_with_digit = span.text.bytes.first() is some('0'..='9')
-  if not (span.is_phone or span.is_fact or span.begins_list or begins_with_digit) { return span }
+  if span.kind == :words and not begins_with_digit { return :unmarked }
 
   (before, after) = (pieces[..at].join(""), pieces[at + 1..].join(""))
-  begins_code = begins_with_digit
-    and (not span.is_phone or span.text.bytes.all(direction.is_in_code))
-    and direction.begins_code(before, span.text + after, language)
-  is_pinned = span.is_phone and not begins_code and not is_part_of_word(pieces, at)
-  Span {
-    ..span,
-    is_pinned,
-    is_set_off: begins_code
-      or ((span.is_fact or span.begins_list)
-        and not span.is_phone
-        and has_other_language(before, language)),
-    is_in_code: begins_code or (is_pinned and direction.runs_into_code(before, span.text, after)),
+  needs_no_pin = not span.kind.is_held or span.text.bytes.all(direction.is_in_code)
+  if begins_with_digit
+      and needs_no_pin
+      and direction.begins_code(before, span.text + after, language) {
+    return :set_off_as_latin
   }
+
+  if span.kind.is_held {
+    if is_part_of_word(pieces, at) { return :unmarked }
+    return if direction.runs_into_code(before, span.text, after) {
+      :pinned_to_latin
+    } else {
+      :pinned
+    }
+  }
+
+  if span.kind != :words and has_other_language(before, language) { :set_off } else { :unmarked }
 }
 
 // Digits in 0 to 9 and the hyphens between them keep their order after a left-to-right mark.
 spec fn is_marked_as_code(span: Span) -> Bool {
-  span.is_set_off
-    and span.is_in_code
+  span.marks == :set_off_as_latin
     and every byte in span.text.bytes { byte is '0'..='9' | '-' | '_' }
 }
 
@@ -230,13 +195,13 @@ fn with_boundary_moved(left: Span, right: Span) -> (Span, Span) {
   claim keeps_phone(left, result.0) and keeps_phone(right, result.1)
 
   (before, after) = (left.text.char_list(), right.text.char_list())
-  if left.is_fact and left.is_phone and not right.is_fact and not right.is_phone {
+  if left.kind == :shared_phone and right.kind == :words {
     size = endings_size(before, after)
     (
       Span { ..left, text: left.text + Text.from_chars(after[..size]) },
       Span { ..right, text: Text.from_chars(after[size..]) },
     )
-  } else if right.is_fact and right.is_phone and not left.is_fact and not left.is_phone {
+  } else if left.kind == :words and right.kind == :shared_phone {
     start = code_start(before, after)
     (
       Span { ..left, text: Text.from_chars(before[..start]) },
@@ -247,16 +212,16 @@ fn with_boundary_moved(left: Span, right: Span) -> (Span, Span) {
   }
 }
 
-// No span is pinned until the line's last step.
+// No span has marks until the line's last step.
 spec fn is_only_number(span: Span) -> Bool {
-  not span.is_pinned and if span.is_phone { is_wordless(span.text.char_list()) }
+  span.marks == :unmarked and if span.kind.is_held { is_wordless(span.text.char_list()) }
 }
 
 spec fn keeps_phone(was: Span, now: Span) -> Bool {
   now == Span { ..was, text: now.text }
     and (if is_only_number(was) { is_only_number(now) })
-    and if was.is_phone {
-      if was.is_fact { now.text.contains(was.text) } else { now.text == was.text }
+    and if was.kind.is_held {
+      if was.kind.is_shared { now.text.contains(was.text) } else { now.text == was.text }
     }
 }
 
@@ -266,7 +231,7 @@ fn with_figures_held(spans: [Span]) -> List<Span> {
   claim result.flat_map(span => utf8_chars(span.text))
     == spans.flat_map(span => utf8_chars(span.text))
   claim every span in spans {
-    if span.is_phone { result.has(span) }
+    if span.kind.is_held { result.has(span) }
   }
 
   claim if every span in spans { is_only_number(span) } {
@@ -275,10 +240,10 @@ fn with_figures_held(spans: [Span]) -> List<Span> {
 
   var done = List<Span>()
   for span in spans {
-    if span.is_fact or span.is_phone or not span.text.char_list().any(digits.is_digit) {
+    if span.kind != :words or not span.text.char_list().any(digits.is_digit) {
       done.push(span)
     } else {
-      done.append(as_spans(split_at_phones(span.text, with_figures: true)))
+      done.append(split_at_phones(span.text, with_figures: true))
     }
   }
 
@@ -291,7 +256,7 @@ fn with_lists_and_codes_apart(spans: [Span], language: Language) -> List<Span> {
   claim result.flat_map(span => utf8_chars(span.text))
     == spans.flat_map(span => utf8_chars(span.text))
   claim every span in spans {
-    if span.is_phone { result.has(span) }
+    if span.kind.is_held { result.has(span) }
   }
 
   claim if every span in spans { is_only_number(span) } {
@@ -300,7 +265,7 @@ fn with_lists_and_codes_apart(spans: [Span], language: Language) -> List<Span> {
 
   var done = List<Span>()
   for span in spans {
-    if span.is_fact or span.is_phone {
+    if span.kind != :words {
       done.push(span)
     } else {
       done.append(cut_at_lists_and_codes(span.text, language))
@@ -312,23 +277,23 @@ fn with_lists_and_codes_apart(spans: [Span], language: Language) -> List<Span> {
 
 fn cut_at_lists_and_codes(words: Str, language: Language) -> List<Span> {
   claim result.flat_map(span => utf8_chars(span.text)) == utf8_chars(words)
-  claim every span in result { not span.is_phone and not span.is_pinned }
+  claim every span in result { not span.kind.is_held and span.marks == :unmarked }
 
   chars = words.char_list()
   lists: List<Int> = if language == :english { phones.list_marks(chars) } else { [] }
   codes = direction.code_starts(chars).filter(at => not lists.has(at))
-  var spans = List<Span>(), start = 0, begins_list = false
+  var spans = List<Span>(), start = 0, kind = Kind.words
   for mark in (lists + codes).sorted() {
     invariant spans.flat_map(span => utf8_chars(span.text)) == utf8_chars(words)[..start]
 
     text = Text.from_chars(chars[start..mark])
     if direction.is_in_latin_word(text, "{chars[mark]}", "") { continue }
-    spans.push(Span { text, begins_list })
+    spans.push(Span { text, kind })
     start = mark
-    begins_list = lists.has(mark)
+    kind = if lists.has(mark) { :list_and_words } else { :words }
   }
 
-  spans.push(Span { text: Text.from_chars(chars[start..]), begins_list })
+  spans.push(Span { text: Text.from_chars(chars[start..]), kind })
   spans
 }
 
@@ -364,15 +329,15 @@ spec fn filled_in(part: Part, language: Language, facts: [Fact], numerals: Numer
 
 spec fn has_phones_of(spans: [Span], part: Part, facts: [Fact]) -> Bool {
   match part {
-    :words(words) | :unknown(words) => every stretch in split_at_phones(without_controls(words)) {
-      if stretch.is_phone {
+    :words(words) | :unknown(words) => every typed in split_at_phones(without_controls(words)) {
+      if typed.kind.is_held {
         any span in spans {
-          span.is_phone and not span.is_fact and span.text == stretch.text
+          span.kind.is_held and not span.kind.is_shared and span.text == typed.text
         }
       }
     }
     :mention(position) => if facts.get(position)?.value() is some(:phone(number)) {
-      any span in spans { span.is_phone and span.text.contains(number) }
+      any span in spans { span.kind.is_held and span.text.contains(number) }
     }
   }
 }
@@ -391,7 +356,7 @@ pub fn finished(text: Str, language: Language, facts: [Fact], numerals: Numerals
         span.text.contains(number)
           and is_wordless(span.text.char_list())
           and result.contains(span.written(language))
-          and (span.is_pinned
+          and (span.is_pinned()
             or is_marked_as_code(span)
             or is_part_of_word(filled.map(it => it.text), at))
       }
@@ -414,33 +379,18 @@ pub fn finished(text: Str, language: Language, facts: [Fact], numerals: Numerals
 fn typed_spans(words: Str) -> List<Span> {
   claim result.flat_map(span => utf8_chars(span.text)) == cleaned(words)
 
-  as_spans(split_at_phones(without_controls(words)))
-}
-
-fn as_spans(stretches: [Stretch]) -> List<Span> {
-  claim result.flat_map(span => utf8_chars(span.text))
-    == stretches.flat_map(stretch => utf8_chars(stretch.text))
-
-  spans = stretches.map(it => Span {
-    text: it.text,
-    is_phone: it.is_phone,
-    could_be_range: it.could_be_range,
-    could_be_amount: it.could_be_amount,
-    is_in_range: it.is_in_range,
-  })
-
-  proof flat_map_same(spans, it => utf8_chars(it.text), stretches, it => utf8_chars(it.text))
-  spans
+  split_at_phones(without_controls(words))
 }
 
 fn fact_span(fact: Fact, language: Language, numerals: Numerals) -> Span {
   claim if fact.value() is some(value) { result.text == value.spelled(language, numerals) }
-  claim result.is_fact == (fact.value() is not none)
-  claim result.is_phone == (fact.value() is some(:phone(_)))
+  claim result.kind.is_shared == (fact.value() is not none)
+  claim result.kind.is_held == (fact.value() is some(:phone(_)))
   claim is_only_number(result)
 
   value = fact.value() else return Span { text: mention_of(fact, language) }
-  Span { text: value.spelled(language, numerals), is_fact: true, is_phone: fact.kind == :phone }
+  kind: Kind = if fact.kind == :phone { :shared_phone } else { :date_or_time }
+  Span { text: value.spelled(language, numerals), kind }
 }
 
 spec fn mentions(text: Str, facts: [Fact], position: Int) -> Bool {

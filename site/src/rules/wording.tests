@@ -12,7 +12,7 @@ fn filled(text: Str, language: Language) -> Text {
 }
 
 fn pinned(text: Str, language: Language) -> List<Text> {
-  fill(text, language, known, :eastern).filter(span => span.is_pinned).map(span => span.text)
+  fill(text, language, known, :eastern).filter(span => span.is_pinned()).map(span => span.text)
 }
 
 test "either name of a fact gives its value, in the text's language" {
@@ -83,13 +83,13 @@ test "a dash between spaces ends a shared number too, after its endings" {
 test "a range of hours beside a shared number isn't taken for its code or its ending" {
   local = Fact { kind: :phone, names: texts("it", "هو"), entry: "555 0123" }
   spans = fill(`و 08.30 - 11.30 {هو}/8.30-11.30`, :arabic, [local], :western)
-  expect spans.filter(span => span.is_pinned).map(span => span.text) == ["555 0123"]
+  expect spans.filter(span => span.is_pinned()).map(span => span.text) == ["555 0123"]
 }
 
 test "a short shared number doesn't take in the words back to an earlier number" {
   short = Fact { kind: :phone, names: texts("it", "هو"), entry: "911" }
   spans = fill("1000\u{200c}00-200000 اتصل " + `{هو}`, :arabic, [short], :western)
-  expect spans.filter(span => span.is_pinned).map(span => span.text) == ["911"]
+  expect spans.filter(span => span.is_pinned()).map(span => span.text) == ["911"]
 }
 
 test "a Latin letter doesn't hold a number that's after a space, before it, or in Eastern digits" {

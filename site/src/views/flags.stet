@@ -14,8 +14,8 @@ import ../rules/wording { mention_of }
 pub view Flags(pair: Pair, name: Str) {
   live problems = review.problems(pair, desk.notice.facts)
   live mismatch = if pair.is_one_sided() { none } else { review.number_mismatch(pair.text) }
-  live typed_phones = wording.fill(pair.text.arabic, :arabic, [], :western)
-    .filter(it => it.is_pinned and not it.is_in_range)
+  live noted = wording.fill(pair.text.arabic, :arabic, [], :western)
+    .filter(it => it.is_pinned() and it.kind.note != :no_note)
 
   // A fact that has no value is a problem in both languages, and is reported once.
   live sentences = Set.of(@problems.filter(it => it != :stale).map(it => describe(it, pair)))
@@ -34,9 +34,9 @@ pub view Flags(pair: Pair, name: Str) {
         <Icon name={icons.arrow_left_right}/>{say(:facts_reordered)}
       </p>
     }
-    for at, phone in @typed_phones key at {
-      number = before_phone(page_language()) + phone.text + after_phone(page_language())
-      advice = if phone.could_be_range { " {say(:range_advice)}" } else { "" }
+    for at, span in @noted key at {
+      number = before_phone(page_language()) + span.text + after_phone(page_language())
+      advice = if span.kind.note == :with_advice { " {say(:range_advice)}" } else { "" }
       <p class="flag quiet"><Icon name={icons.phone}/>"{say(:typed_phone(number))}{advice}"</p>
     }
     if @problems.has(:stale) {

@@ -118,12 +118,12 @@ view Side(pair: Pair, language: Language, name: Str) {
 view AsRead(text: Str, language: Language) {
   live spans = wording.fill(text, language, desk.notice.facts, desk.notice.numerals)
 
-  if @spans.any(span => span.is_fact or span.is_pinned or span.is_set_off) {
+  if @spans.any(span => span.kind.is_shared or span.marks != :unmarked) {
     <div class="as-read" lang={language.code} aria-hidden="true">
       for at, span in @spans key at {
         <span
-          class.shared={span.is_fact}
-          class.phone={span.is_phone}
+          class.shared={span.kind.is_shared}
+          class.phone={span.kind.is_held}
           class.long={span.text.char_count() > longest_phone}
         >
           {span.marked(language)}

@@ -41,7 +41,7 @@ view Words(notice: Notice) {
           spans = wording.fill(pair.text.get(language), language, notice.facts, notice.numerals)
           <p lang={language.code} dir={language.direction}>
             for position, span in spans key position {
-              <span class.phone={span.is_phone and span.text.char_count() <= longest_phone}>
+              <span class.phone={span.kind.is_held and span.text.char_count() <= longest_phone}>
                 {span.marked(language)}
               </span>
             }
