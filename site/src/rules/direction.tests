@@ -4,8 +4,8 @@ import ./digits { Numerals }
 import ./facts { Fact }
 import ./helpers { with_random_digits }
 import ./language { texts }
-import ./phones { split_at_phones }
 import ./screen { as_drawn }
+import ./sentence { split_at_phones }
 import ./wording { finished }
 
 // Words of both languages and the signs between them, with or without spaces.

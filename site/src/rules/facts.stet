@@ -1,10 +1,10 @@
 // A shared fact is a date, a time or a phone number. It has one value, which both languages show.
 import json { Json }
 import time { Date, TimeOfDay }
+import ./dialing { read_phone }
 import ./digits { Numerals }
 import ./direction { without_controls }
 import ./language { Both, Language }
-import ./phones { read_phone }
 
 // Jordan uses the Syriac names of the months, and not Egypt's or the Gulf's.
 const arabic_months = [
@@ -45,7 +45,7 @@ pub fn Fact.value(self) -> Value? {
 
 // This is only warned of, since the number may be of a kind that the page doesn't know.
 pub fn Fact.is_miscounted(self) -> Bool {
-  @value() is some(:phone(number)) and phones.is_miscounted(number)
+  @value() is some(:phone(number)) and dialing.is_miscounted(number)
 }
 
 pub fn Fact.is_named(self, name: Str) -> Bool {

@@ -2,7 +2,7 @@
 import unicode
 import ./digits { Numerals, western }
 import ./language { Both }
-import ./phones { split_at_phones }
+import ./sentence { split_at_phones }
 
 const arabic_decimal_mark: Char = '\u{66b}'
 const arabic_thousands_mark: Char = '\u{66c}'

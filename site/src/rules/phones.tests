@@ -1,6 +1,9 @@
 import sim { one_of }
+import ./dialing { is_miscounted, read_phone }
 import ./digits { Numerals }
 import ./helpers { with_random_digits }
+import ./sentence { split_at_phones }
+import ./spans { Span }
 
 fn shown(typed: Str) -> Text? { Text.from_chars(try read_phone(typed)) }
 

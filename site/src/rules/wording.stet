@@ -2,8 +2,9 @@
 import ./digits { Numerals }
 import ./direction { cleaned, has_other_language, without_controls }
 import ./facts { Fact }
+import ./groups { is_wordless }
 import ./language { Language }
-import ./phones { code_start, endings_size, is_wordless, split_at_phones }
+import ./sentence { code_start, endings_size, split_at_phones }
 import ./spans { Kind, Marks, Span }
 
 // A mention holds its fact's position in the notice's list. What's `unknown` is a name that no fact
@@ -280,7 +281,7 @@ fn cut_at_lists_and_codes(words: Str, language: Language) -> List<Span> {
   claim every span in result { not span.kind.is_held and span.marks == :unmarked }
 
   chars = words.char_list()
-  lists: List<Int> = if language == :english { phones.list_marks(chars) } else { [] }
+  lists: List<Int> = if language == :english { sentence.list_marks(chars) } else { [] }
   codes = direction.code_starts(chars).filter(at => not lists.has(at))
   var spans = List<Span>(), start = 0, kind = Kind.words
   for mark in (lists + codes).sorted() {

@@ -1,0 +1,176 @@
+// Finds the numbers in the words of a line, and says what each of them is.
+import unicode
+import ./dialing { as_dialed, has_prefix, is_international }
+import ./digits { is_digit }
+import ./direction { is_right_to_left }
+import ./figures { is_dashed_date, is_spaced_amount }
+import ./groups { can_be_in_number, group_size, is_dash, is_space, is_wordless, with_dashes }
+import ./lists { list_size }
+import ./phone_ends { with_ends_marked }
+import ./phones { find_phones, first_piece, plain_phone_at }
+import ./ranges { counts_up, dashed_range_ends, find_ranges, without_ranges }
+import ./spans { Kind, Span }
+
+// Cuts a sentence into its phone numbers and the words around them. `with_figures` takes in short
+// ones such as 94 444, which look just like 12 500, and the dates of 12-1-2027 - 14-1-2027.
+pub fn split_at_phones(sentence: Str, with_figures: Bool = false) -> List<Span> {
+  // No character is lost, added or moved.
+  claim result.flat_map(span => utf8_chars(span.text)) == utf8_chars(sentence)
+  claim every span in result {
+    if span.kind.is_held { is_wordless(span.text.char_list()) }
+  }
+
+  claim every span in result { not span.kind.is_shared and span.marks == :unmarked }
+
+  // A plain phone number that stands between words is found whole. A dash that ends a Jordanian
+  // number counts as a word, and so does a range of times or dates. Only tests cover a sentence
+  // that has an invisible character.
+  spec spaced = sentence.char_list().map(char => if is_space(char) { ' ' } else { char })
+  spec is_all_visible = every char in sentence.char_list() {
+    not unicode.is_default_ignorable(char)
+  }
+
+  claim every start in 0..spaced.size {
+    if is_all_visible
+        and plain_phone_at(with_ends_marked(without_ranges(with_dashes(spaced))), start)
+          is some(size) {
+      has_phone(result, sentence, start, size)
+    }
+  }
+
+  chars = sentence.char_list()
+
+  // A number is found by how it looks, and pasted text can have invisible characters anywhere.
+  places =
+    List.filled_by(chars.size, at => at).filter(at => not unicode.is_default_ignorable(chars[at]))
+  visible = places.map(at => if is_space(chars[at]) { ' ' } else { chars[at] })
+  prove if is_all_visible { places == range_list(0, chars.size) and visible == spaced }
+  seen = with_dashes(visible)
+
+  var pieces = List<Span>(), done = 0
+  dialed = find_phones(with_ends_marked(without_ranges(seen)), with_amounts: with_figures)
+  dates: List<(Int, Int)> = if with_figures { dashed_range_ends(seen) } else { [] }
+  found = (dialed + dates).sorted()
+  for count, (at, size) in found {
+    invariant 0 <= done <= chars.size
+    invariant pieces.flat_map(span => utf8_chars(span.text)) == utf8_chars(sentence)[..done]
+    invariant every it in pieces { not it.kind.is_shared and it.marks == :unmarked }
+    invariant every it in pieces {
+      if it.kind.is_held { is_wordless(it.text.char_list()) }
+    }
+
+    invariant if is_all_visible {
+      every it in found[..count] { has_phone(pieces, sentence, it.0, it.1) }
+    }
+
+    (start, end) = (places[at], places[at + size - 1] + 1)
+    prove every i in at..at + size { can_be_in_number(chars[places[i]]) }
+    proof only_invisibles_between(chars, places, at, size)
+    kind = if dates.has((at, size)) {
+      Kind.date_in_range
+    } else {
+      kind_of(chars[start..end], seen[at..at + size])
+    }
+
+    pieces.push(Span { text: Text.from_chars(chars[done..start]) })
+    pieces.push(Span { text: Text.from_chars(chars[start..end]), kind })
+    prove utf8_chars(pieces[pieces.size - 1].text) == utf8_chars(sentence)[start..end]
+    done = end
+  }
+
+  pieces.push(Span { text: Text.from_chars(chars[done..]) })
+  proof filter_flat_map(pieces, it => not it.text.is_empty(), it => utf8_chars(it.text))
+  kept = pieces.filter(span => not span.text.is_empty())
+  prove every it in pieces { utf8_chars(it.text).size == 0 or kept.has(it) }
+  prove if is_all_visible {
+    every it in found { has_phone(kept, sentence, it.0, it.1) }
+  }
+
+  kept
+}
+
+// Says what a number that has been found could be. `seen` is how it looks.
+fn kind_of(typed: [Char], seen: [Char]) -> Kind {
+  claim result.is_held and not result.is_shared
+
+  if counts_up(seen) { return :phone_or_range }
+  if is_spaced_amount(seen) { return :phone_or_amount }
+  if is_dashed_date(typed) { :dashed_date } else { :typed_phone }
+}
+
+// Where a country's code or an area code begins, in the words before a shared phone number. With no
+// code, that's at their end.
+pub fn code_start(words: [Char], number: [Char]) -> Int {
+  claim 0 <= result <= words.size and is_wordless(words[result..])
+
+  (start, size) =
+    find_phones(without_ranges(with_dashes(words + number))).last() else return words.size
+  if not start < words.size < start + size { return words.size }
+  code = words[start..]
+  is_for_country = is_international(code) or as_dialed(code).strip_prefix("00")?.size is some(1..)
+  if is_for_country or (has_prefix(code) and not has_prefix(number)) { start } else { words.size }
+}
+
+// How many characters of the words after a shared phone number are its other endings, such as /4.
+pub fn endings_size(number: [Char], words: [Char]) -> Int {
+  claim 0 <= result <= words.size and is_wordless(words[..result])
+
+  seen = without_ranges(with_dashes(number + words))
+  if seen.get(number.size) is not some(mark) or not (mark == '/' or is_dash(mark)) { return 0 }
+  max(first_piece(with_ends_marked(seen)).0 - number.size, 0)
+}
+
+// Where a mark has to go for each such list to run from the left after an Arabic word: before its
+// first number, and before any that follows one in Eastern digits. A range of times or dates is
+// marked in the same way.
+pub fn list_marks(chars: [Char]) -> List<Int> {
+  places =
+    List.filled_by(chars.size, at => at).filter(at => not unicode.is_default_ignorable(chars[at]))
+  visible = with_dashes(places.map(at => chars[at]))
+  var marks = List<Int>(), at = 0
+  for range in find_ranges(visible) {
+    marks.push(places[range.start])
+    if visible[range.start..range.first_end].any(is_right_to_left) {
+      marks.push(places[range.second])
+    }
+  }
+
+  seen = without_ranges(visible)
+  while at < seen.size {
+    piece = seen[at..at + first_piece(seen[at..]).0]
+    if list_size(piece) is not none {
+      var needs_mark = true
+      for i, char in piece {
+        if is_digit(char) and (i == 0 or is_space(piece[i - 1])) {
+          if needs_mark { marks.push(places[at + i]) }
+          needs_mark = piece[i..i + group_size(piece[i..])].any(is_right_to_left)
+        }
+      }
+    }
+
+    at += piece.size
+  }
+
+  marks.sorted()
+}
+
+// The rest is for the claims alone.
+
+spec fn has_phone(pieces: [Span], sentence: Str, start: Int, size: Int) -> Bool {
+  codes = utf8_chars(sentence)
+  0 <= start < start + size <= codes.size and any it in pieces {
+    it.kind.is_held and utf8_chars(it.text) == codes[start..start + size]
+  }
+}
+
+proof fn only_invisibles_between(chars: [Char], places: [Int], at: Int, size: Int) {
+  require 0 <= at < at + size <= places.size
+  require every i in 0..places.size { 0 <= places[i] < chars.size }
+  require every j in 0..places.size {
+    every i in 0..j { places[i] < places[j] }
+  }
+
+  require every i in 0..chars.size { unicode.is_default_ignorable(chars[i]) or places.has(i) }
+  require every i in at..at + size { can_be_in_number(chars[places[i]]) }
+  claim is_wordless(chars[places[at]..places[at + size - 1] + 1])
+}
