@@ -1,8 +1,12 @@
 import sim { one_of }
 import time { Date }
+import ./direction { without_controls }
 import ./language { texts }
+import ./lines { Setting, Word, break_lines }
 import ./notice { Notice }
+import ./sentence { split_at_phones }
 import ./starters
+import ./wording
 
 // The id of the example's line about the gate.
 pub const gate = 7
@@ -34,4 +38,54 @@ pub fn random_digits(count: Int) -> Text { with_random_digits("x".repeat(count))
 // Shows whatever is held left to right in Arabic between « and ».
 pub fn with_holds_shown(text: Str) -> Text {
   text.replace("\u{200f}\u{202d}", "«").replace("\u{202c}\u{200f}", "»")
+}
+
+// A Jordanian number, in any mix of the ways in which people write one.
+pub fn random_phone() -> Text {
+  gaps = [" ", "-", ".", "/", " - ", " / ", "/ "]
+  area = one_of(["2", "3", "5", "6", "77", "78", "79"])
+  country = one_of(["+962", "+ 962", "00962", "(+962)", "(+ 962)", "+ (962)", "( +962 )"])
+  code = one_of(["0{area}", "(0{area})", "{country}{one_of(gaps)}{area}", "{country} (0){area}"])
+  gap = one_of([" ", "-", ".", "/"])
+  local =
+    one_of(["nxxxxxx", "nxx{gap}xxxx", "nxx{gap}20xx", "nxxx{gap}xxx", "n xxx xxx", "nxx xx xx"])
+  endings = one_of(["/x", "/xx", "/xxxx"]).repeat(Sim.below(4))
+  with_random_digits(code + one_of(gaps) + local + endings)
+}
+
+// The digits of a Jordanian number after its prefix.
+pub fn random_national() -> Text {
+  one_of(["2", "3", "5", "6", "77", "78", "79"]) + with_random_digits("nxxxxxx")
+}
+
+// Cuts digits into groups of any size, with one of `gaps` between each two.
+pub fn grouped(digits: Str, gaps: [Str]) -> Text {
+  var text = ""
+  for at, digit in digits.char_list() {
+    if at > 0 and Sim.below(3) == 0 { text.add(one_of(gaps)) }
+    text.push_char(digit)
+  }
+
+  text
+}
+
+pub fn random_spaced_dash() -> Text {
+  one_of([" ", "\u{a0}", "  "]) + one_of(["-", "–", "—", "\u{2212}", "\u{640}"]) + " "
+}
+
+pub fn phones_in(sentence: Str) -> List<Text> {
+  split_at_phones(sentence).filter(span => span.kind.is_held).map(span => span.text)
+}
+
+// Every character is half as wide as the type is high.
+pub fn typewriter(word: Word) -> Int { word.text.char_count() * 50 }
+
+// An Arabic line as it's set, with « and » around whatever is held left to right, and its bold
+// part.
+pub fn set_in_arabic(text: Str) -> (Text, Text) {
+  setting = Setting { language: :arabic, size: 20, is_bold: false, room: 10_000 }
+  words = break_lines(wording.fill(text, :arabic, [], :western), setting, typewriter)[0].words
+  whole = words.map(word => word.text).join("")
+  bold = words.filter(word => word.is_bold).map(word => word.text).join("")
+  (with_holds_shown(whole), without_controls(bold))
 }
