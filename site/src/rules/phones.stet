@@ -10,7 +10,7 @@ import ./groups {
   is_figure_mark, is_in_word, is_space, lead_size,
 }
 import ./lists { list_size }
-import ./ranges { is_range }
+import ./ranges { is_left_as_range }
 
 // In a sentence, anything shorter than a hotline such as 117 117 may be ordinary numbers.
 const fewest_digits_in_a_sentence = 6
@@ -170,7 +170,7 @@ fn is_another_number(next: [Char], before: [Char]) -> Bool {
   }
 
   could_be_ending = next.has('/') or (group_size(next) < 3 and next.any(is_space))
-  (before.count(is_digit) >= needed or is_range(before)) and not could_be_ending
+  (before.count(is_digit) >= needed or is_left_as_range(before)) and not could_be_ending
 }
 
 // How many characters at the start are groups of digits, as in "(+962) 6 400-8000".
@@ -227,7 +227,7 @@ fn looks_like_phone(run: [Char]) -> Bool {
   claim if is_plain_phone(run) { result }
 
   if complete_number_size(run) is not none { return true }
-  if run.count(is_digit) < fewest_digits_in_a_sentence or is_range(run) { return false }
+  if run.count(is_digit) < fewest_digits_in_a_sentence or is_left_as_range(run) { return false }
   western(run[0]) is '0' | '+' | '(' or run.any(char => is_space(char) or is_dash(char))
 }
 

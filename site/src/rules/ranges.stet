@@ -1,4 +1,9 @@
 // A range is two values and a dash. Arabic reads one from the right, so it's left as it's typed.
+// There are three forms, and the first is found in another way than the rest.
+// - A figure range, such as 8.30 - 11.30, is found in a sentence before any phone number is,
+//   whatever numbers are beside it.
+// - A whole number range, such as 1-10000, and a pointed range, such as 100.5-200.5, have to be all
+//   of a run of digits. They're only asked about when that run might be a phone number.
 import ./dialing {
   complete_number_size, fewest_digits_abroad, is_international, is_whole_jordanian, jordan,
 }
@@ -10,17 +15,17 @@ import ./groups {
 
 // Two times or amounts with points, as in 8.30 - 11.30, or two dates, as in 28.1.2027 - 3.2.2027.
 // `first_end` is where the first of them ends, and `second` is where the other begins.
-pub data Range { start: Int, first_end: Int, second: Int, end: Int }
+pub data FigureRange { start: Int, first_end: Int, second: Int, end: Int }
 
-pub fn find_ranges(chars: [Char]) -> List<Range> {
-  claim every range in result { is_range_of(chars, range) }
+pub fn find_figure_ranges(chars: [Char]) -> List<FigureRange> {
+  claim every range in result { is_figure_range_in(chars, range) }
 
-  var ranges = List<Range>(), at = 0
+  var ranges = List<FigureRange>(), at = 0
   if not chars.any(is_dash) { return ranges }
   while at < chars.size {
     if not is_digit(chars[at]) {
       at += 1
-    } else if range_at(chars, at) is some(range) {
+    } else if figure_range_at(chars, at) is some(range) {
       ranges.push(range)
       at = range.end
     } else {
@@ -31,8 +36,8 @@ pub fn find_ranges(chars: [Char]) -> List<Range> {
   ranges
 }
 
-fn range_at(chars: [Char], start: Int) -> Range? {
-  claim if result is some(range) { is_range_of(chars, range) }
+fn figure_range_at(chars: [Char], start: Int) -> FigureRange? {
+  claim if result is some(range) { is_figure_range_in(chars, range) }
 
   date = full_date_size(chars[start..])
   first_end = start + try (date else decimal_size(chars[start..]))
@@ -44,7 +49,7 @@ fn range_at(chars: [Char], start: Int) -> Range? {
     if is_spaced_dash(chars, dash) { full_date_size(chars[second..]) } else { none }
   }
 
-  Range { start, first_end, second, end: second + try size }
+  FigureRange { start, first_end, second, end: second + try size }
 }
 
 // How many characters from this digit on have to be a phone number's, so that no range begins among
@@ -66,26 +71,26 @@ fn dialed_size(chars: [Char], at: Int) -> Int {
   size
 }
 
-// Puts bars in place of each such range, so that no part of one is found as a phone number or joins
+// Puts bars in place of each range, so that no part of one is found as a phone number or joins
 // one beside it.
-pub fn without_ranges(chars: [Char]) -> List<Char> {
+pub fn without_figure_ranges(chars: [Char]) -> List<Char> {
   claim result.size == chars.size
   claim every at, char in result {
     char == chars[at]
       or (char == '|' and any start in 0..=at {
-        any end in at + 1..=chars.size { could_be_a_range(chars, start, end) }
+        any end in at + 1..=chars.size { could_be_figure_range(chars, start, end) }
       })
   }
 
   var marked: List<Char> = copy chars
-  for range in find_ranges(chars) {
+  for range in find_figure_ranges(chars) {
     for at in range.start..range.end { marked[at] = '|' }
   }
 
   marked
 }
 
-// Where each date of such a range begins, and its size, if either has a dash. Points keep a date's
+// Where each date of a range begins, and its size, if either has a dash. Points keep a date's
 // order in Arabic, but dashes don't.
 pub fn dashed_range_ends(chars: [Char]) -> List<(Int, Int)> {
   claim every it in result {
@@ -93,7 +98,7 @@ pub fn dashed_range_ends(chars: [Char]) -> List<(Int, Int)> {
   }
 
   var dates = List<(Int, Int)>()
-  for range in find_ranges(chars) {
+  for range in find_figure_ranges(chars) {
     ends = [(range.start, range.first_end - range.start), (range.second, range.end - range.second)]
     if ends.any(((start, size)) => chars[start..start + size].any(is_dash)) { dates.extend(ends) }
   }
@@ -101,14 +106,18 @@ pub fn dashed_range_ends(chars: [Char]) -> List<(Int, Int)> {
   dates
 }
 
-// Arabic reads a range such as 1-10000 or 08.00-14.00 from the right, so it's left alone. Three
-// digits and then four could be a local number, such as 555-1234.
-pub fn is_range(run: [Char]) -> Bool {
+// Whether a run is a range, and so isn't a phone number. Three digits and then four could be a
+// local number, such as 555-1234.
+pub fn is_left_as_range(run: [Char]) -> Bool {
   (from, to) = ends_of(run) else return false
-  if not run.has('.') { return counts_up(run) and (from.size, to.size) != (3, 4) }
+  if run.has('.') { return is_pointed_range(from, to) }
+  is_whole_number_range(run) and (from.size, to.size) != (3, 4)
+}
 
-  are_numbers = (from + to).bytes.all(byte => byte is '0'..='9' | '.')
-  are_numbers
+// Whether two ends of digits and points are as long as each other, and count up. This takes what
+// isn't shaped like a figure range, such as 100.5-200.5, or 12.03.27-15.03.27 with its short years.
+fn is_pointed_range(from: Str, to: Str) -> Bool {
+  (from + to).bytes.all(byte => byte is '0'..='9' | '.')
     and from.size == to.size
     and from < to
     and (from.has('.') or not from.starts_with("0"))
@@ -116,7 +125,7 @@ pub fn is_range(run: [Char]) -> Bool {
 
 // Whether it's just two whole numbers and a dash, and the first is smaller and doesn't begin
 // with 0. The two halves of 962-795550123 don't count.
-pub fn counts_up(run: [Char]) -> Bool {
+pub fn is_whole_number_range(run: [Char]) -> Bool {
   claim if run.first() is some(first) and western(first) is '0' | '+' { not result }
 
   (from, to) = ends_of(run) else return false
@@ -137,15 +146,15 @@ fn ends_of(run: [Char]) -> (Text, Text)? {
 
 // The rest is for the claims alone.
 
-// The least that's true of a range, so that no number with just spaces and hyphens can pass for
-// one.
-spec fn could_be_a_range(chars: [Char], start: Int, end: Int) -> Bool {
+// The least that's true of a figure range, so that no number with just spaces and hyphens can pass
+// for one.
+spec fn could_be_figure_range(chars: [Char], start: Int, end: Int) -> Bool {
   0 <= start < end <= chars.size
     and is_figure(chars[start..], end - start)
     and any at in start..end { chars[at] == '.' or is_spaced_dash(chars, at) }
 }
 
-spec fn is_range_of(chars: [Char], range: Range) -> Bool {
+spec fn is_figure_range_in(chars: [Char], range: FigureRange) -> Bool {
   range.start < range.first_end < range.second < range.end
-    and could_be_a_range(chars, range.start, range.end)
+    and could_be_figure_range(chars, range.start, range.end)
 }

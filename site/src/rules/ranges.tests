@@ -67,3 +67,11 @@ test "two whole numbers and a dash are set by one rule, at any length" (numerals
     expect (text, words.any(word => word.text.contains("\u{202d}"))) == (text, is_held)
   }
 }
+
+test "any other two numbers with points are a range only if they're as long, and count up" {
+  for range in ["100.5-200.5", "12.03.27-15.03.27", "1.500.000 - 2.500.000"] {
+    expect phones_in(range) == []
+  }
+
+  for held in ["200.5-100.5", "100.5-1200.5", "0795-55.0"] { expect phones_in(held) == [held] }
+}

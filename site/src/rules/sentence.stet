@@ -8,7 +8,9 @@ import ./groups { can_be_in_number, group_size, is_dash, is_space, is_wordless, 
 import ./lists { list_size }
 import ./phone_ends { with_ends_marked }
 import ./phones { find_phones, first_piece, plain_phone_at }
-import ./ranges { counts_up, dashed_range_ends, find_ranges, without_ranges }
+import ./ranges {
+  is_whole_number_range, dashed_range_ends, find_figure_ranges, without_figure_ranges,
+}
 import ./spans { Kind, Span }
 
 // Cuts a sentence into its phone numbers and the words around them. `with_figures` takes in short
@@ -32,7 +34,7 @@ pub fn split_at_phones(sentence: Str, with_figures: Bool = false) -> List<Span> 
 
   claim every start in 0..spaced.size {
     if is_all_visible
-        and plain_phone_at(with_ends_marked(without_ranges(with_dashes(spaced))), start)
+        and plain_phone_at(with_ends_marked(without_figure_ranges(with_dashes(spaced))), start)
           is some(size) {
       has_phone(result, sentence, start, size)
     }
@@ -48,7 +50,7 @@ pub fn split_at_phones(sentence: Str, with_figures: Bool = false) -> List<Span> 
   seen = with_dashes(visible)
 
   var pieces = List<Span>(), done = 0
-  dialed = find_phones(with_ends_marked(without_ranges(seen)), with_amounts: with_figures)
+  dialed = find_phones(with_ends_marked(without_figure_ranges(seen)), with_amounts: with_figures)
   dates: List<(Int, Int)> = if with_figures { dashed_range_ends(seen) } else { [] }
   found = (dialed + dates).sorted()
   for count, (at, size) in found {
@@ -93,7 +95,7 @@ pub fn split_at_phones(sentence: Str, with_figures: Bool = false) -> List<Span> 
 fn kind_of(typed: [Char], seen: [Char]) -> Kind {
   claim result.is_held and not result.is_shared
 
-  if counts_up(seen) { return :phone_or_range }
+  if is_whole_number_range(seen) { return :phone_or_range }
   if is_spaced_amount(seen) { return :phone_or_amount }
   if is_dashed_date(typed) { :dashed_date } else { :typed_phone }
 }
@@ -104,7 +106,7 @@ pub fn code_start(words: [Char], number: [Char]) -> Int {
   claim 0 <= result <= words.size and is_wordless(words[result..])
 
   (start, size) =
-    find_phones(without_ranges(with_dashes(words + number))).last() else return words.size
+    find_phones(without_figure_ranges(with_dashes(words + number))).last() else return words.size
   if not start < words.size < start + size { return words.size }
   code = words[start..]
   is_for_country = is_international(code) or as_dialed(code).strip_prefix("00")?.size is some(1..)
@@ -115,7 +117,7 @@ pub fn code_start(words: [Char], number: [Char]) -> Int {
 pub fn endings_size(number: [Char], words: [Char]) -> Int {
   claim 0 <= result <= words.size and is_wordless(words[..result])
 
-  seen = without_ranges(with_dashes(number + words))
+  seen = without_figure_ranges(with_dashes(number + words))
   if seen.get(number.size) is not some(mark) or not (mark == '/' or is_dash(mark)) { return 0 }
   max(first_piece(with_ends_marked(seen)).0 - number.size, 0)
 }
@@ -128,14 +130,14 @@ pub fn list_marks(chars: [Char]) -> List<Int> {
     List.filled_by(chars.size, at => at).filter(at => not unicode.is_default_ignorable(chars[at]))
   visible = with_dashes(places.map(at => chars[at]))
   var marks = List<Int>(), at = 0
-  for range in find_ranges(visible) {
+  for range in find_figure_ranges(visible) {
     marks.push(places[range.start])
     if visible[range.start..range.first_end].any(is_right_to_left) {
       marks.push(places[range.second])
     }
   }
 
-  seen = without_ranges(visible)
+  seen = without_figure_ranges(visible)
   while at < seen.size {
     piece = seen[at..at + first_piece(seen[at..]).0]
     if list_size(piece) is not none {
