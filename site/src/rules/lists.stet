@@ -1,7 +1,8 @@
 // A list is whole numbers with only spaced dashes between them, such as 101 - 102 - 103.
 import ./dialing { complete_number_size, is_whole_jordanian, jordan }
 import ./digits { is_digit, western }
-import ./groups { first_group, is_dash, is_space }
+import ./direction { is_right_to_left }
+import ./groups { first_group, group_size, is_dash, is_space }
 
 // How much of a run is a list such as 101 - 102 - 103, which Arabic reads from the right.
 pub fn list_size(run: [Char]) -> Int? {
@@ -29,3 +30,16 @@ pub fn list_size(run: [Char]) -> Int? {
 
 // A number that begins with 0 is more likely to be dialed than counted.
 fn is_listed(word: [Char]) -> Bool { word.all(is_digit) and western(word[0]) != '0' }
+
+// Where the list's first number begins, and each that follows one in Eastern digits.
+pub fn numbers_to_set_off(list: [Char]) -> List<Int> {
+  var starts = List<Int>(), needs_mark = true
+  for at, char in list {
+    if is_digit(char) and (at == 0 or is_space(list[at - 1])) {
+      if needs_mark { starts.push(at) }
+      needs_mark = list[at..at + group_size(list[at..])].any(is_right_to_left)
+    }
+  }
+
+  starts
+}

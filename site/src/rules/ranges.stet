@@ -73,7 +73,8 @@ fn dialed_size(chars: [Char], at: Int) -> Int {
 
 // Puts bars in place of each range, so that no part of one is found as a phone number or joins
 // one beside it.
-pub fn without_figure_ranges(chars: [Char]) -> List<Char> {
+pub fn without_figure_ranges(chars: [Char], ranges: [FigureRange]) -> List<Char> {
+  proved require every range in ranges { is_figure_range_in(chars, range) }
   claim result.size == chars.size
   claim every at, char in result {
     char == chars[at]
@@ -83,7 +84,7 @@ pub fn without_figure_ranges(chars: [Char]) -> List<Char> {
   }
 
   var marked: List<Char> = copy chars
-  for range in find_figure_ranges(chars) {
+  for range in ranges {
     for at in range.start..range.end { marked[at] = '|' }
   }
 
@@ -92,13 +93,14 @@ pub fn without_figure_ranges(chars: [Char]) -> List<Char> {
 
 // Where each date of a range begins, and its size, if either has a dash. Points keep a date's
 // order in Arabic, but dashes don't.
-pub fn dashed_range_ends(chars: [Char]) -> List<(Int, Int)> {
+pub fn dashed_range_ends(chars: [Char], ranges: [FigureRange]) -> List<(Int, Int)> {
+  proved require every range in ranges { is_figure_range_in(chars, range) }
   claim every it in result {
     0 <= it.0 < chars.size and it.1 > 0 and has_no_words(chars[it.0..], it.1)
   }
 
   var dates = List<(Int, Int)>()
-  for range in find_figure_ranges(chars) {
+  for range in ranges {
     ends = [(range.start, range.first_end - range.start), (range.second, range.end - range.second)]
     if ends.any(((start, size)) => chars[start..start + size].any(is_dash)) { dates.extend(ends) }
   }

@@ -1,16 +1,13 @@
 // Finds the numbers in the words of a line, and says what each of them is.
 import unicode
 import ./dialing { as_dialed, has_prefix, is_international }
-import ./digits { is_digit }
 import ./direction { is_right_to_left }
 import ./figures { is_dashed_date, is_spaced_amount }
-import ./groups { can_be_in_number, group_size, is_dash, is_space, is_wordless, with_dashes }
-import ./lists { list_size }
-import ./phone_ends { with_ends_marked }
+import ./groups { can_be_in_number, is_dash, is_space, is_wordless }
+import ./lists { list_size, numbers_to_set_off }
 import ./phones { find_phones, first_piece, plain_phone_at }
-import ./ranges {
-  is_whole_number_range, dashed_range_ends, find_figure_ranges, without_figure_ranges,
-}
+import ./prepared { prepare }
+import ./ranges { dashed_range_ends, is_whole_number_range }
 import ./spans { Kind, Span }
 
 // Cuts a sentence into its phone numbers and the words around them. `with_figures` takes in short
@@ -34,24 +31,25 @@ pub fn split_at_phones(sentence: Str, with_figures: Bool = false) -> List<Span> 
 
   claim every start in 0..spaced.size {
     if is_all_visible
-        and plain_phone_at(with_ends_marked(without_figure_ranges(with_dashes(spaced))), start)
-          is some(size) {
+        and plain_phone_at(prepare(spaced, :ends_marked).searched, start) is some(size) {
       has_phone(result, sentence, start, size)
     }
   }
 
   chars = sentence.char_list()
-
-  // A number is found by how it looks, and pasted text can have invisible characters anywhere.
-  places =
-    List.filled_by(chars.size, at => at).filter(at => not unicode.is_default_ignorable(chars[at]))
+  places = visible_places(chars)
   visible = places.map(at => if is_space(chars[at]) { ' ' } else { chars[at] })
   prove if is_all_visible { places == range_list(0, chars.size) and visible == spaced }
-  seen = with_dashes(visible)
+  text = prepare(visible, :ends_marked)
 
   var pieces = List<Span>(), done = 0
-  dialed = find_phones(with_ends_marked(without_figure_ranges(seen)), with_amounts: with_figures)
-  dates: List<(Int, Int)> = if with_figures { dashed_range_ends(seen) } else { [] }
+  dialed = find_phones(text.searched, with_amounts: with_figures)
+  dates: List<(Int, Int)> = if with_figures {
+    dashed_range_ends(text.dashed, text.ranges)
+  } else {
+    []
+  }
+
   found = (dialed + dates).sorted()
   for count, (at, size) in found {
     invariant 0 <= done <= chars.size
@@ -71,7 +69,7 @@ pub fn split_at_phones(sentence: Str, with_figures: Bool = false) -> List<Span> 
     kind = if dates.has((at, size)) {
       Kind.date_in_range
     } else {
-      kind_of(chars[start..end], seen[at..at + size])
+      kind_of(chars[start..end], text.dashed[at..at + size])
     }
 
     pieces.push(Span { text: Text.from_chars(chars[done..start]) })
@@ -91,6 +89,11 @@ pub fn split_at_phones(sentence: Str, with_figures: Bool = false) -> List<Span> 
   kept
 }
 
+// A number is found by how it looks, and pasted text can have invisible characters anywhere.
+fn visible_places(chars: [Char]) -> List<Int> {
+  List.filled_by(chars.size, at => at).filter(at => not unicode.is_default_ignorable(chars[at]))
+}
+
 // Says what a number that has been found could be. `seen` is how it looks.
 fn kind_of(typed: [Char], seen: [Char]) -> Kind {
   claim result.is_held and not result.is_shared
@@ -101,12 +104,13 @@ fn kind_of(typed: [Char], seen: [Char]) -> Kind {
 }
 
 // Where a country's code or an area code begins, in the words before a shared phone number. With no
-// code, that's at their end.
+// code, that's at their end. An invisible character parts a code from its number.
 pub fn code_start(words: [Char], number: [Char]) -> Int {
   claim 0 <= result <= words.size and is_wordless(words[result..])
 
-  (start, size) =
-    find_phones(without_figure_ranges(with_dashes(words + number))).last() else return words.size
+  // A shared number is never cut, so a dash inside it mustn't make its last part pass for another.
+  text = prepare(words + number, :ends_unmarked)
+  (start, size) = find_phones(text.searched).last() else return words.size
   if not start < words.size < start + size { return words.size }
   code = words[start..]
   is_for_country = is_international(code) or as_dialed(code).strip_prefix("00")?.size is some(1..)
@@ -114,40 +118,34 @@ pub fn code_start(words: [Char], number: [Char]) -> Int {
 }
 
 // How many characters of the words after a shared phone number are its other endings, such as /4.
+// They stop at an invisible character.
 pub fn endings_size(number: [Char], words: [Char]) -> Int {
   claim 0 <= result <= words.size and is_wordless(words[..result])
 
-  seen = without_figure_ranges(with_dashes(number + words))
-  if seen.get(number.size) is not some(mark) or not (mark == '/' or is_dash(mark)) { return 0 }
-  max(first_piece(with_ends_marked(seen)).0 - number.size, 0)
+  if words.first() is not some(mark) or not (mark is '/' | '_' or is_dash(mark)) { return 0 }
+  text = prepare(number + words, :ends_marked)
+  max(first_piece(text.searched).0 - number.size, 0)
 }
 
-// Where a mark has to go for each such list to run from the left after an Arabic word: before its
-// first number, and before any that follows one in Eastern digits. A range of times or dates is
-// marked in the same way.
-pub fn list_marks(chars: [Char]) -> List<Int> {
-  places =
-    List.filled_by(chars.size, at => at).filter(at => not unicode.is_default_ignorable(chars[at]))
-  visible = with_dashes(places.map(at => chars[at]))
+// Where a mark has to go for each list or figure range to run from the left after an Arabic word:
+// before its first number, and before any that follows one in Eastern digits.
+pub fn list_marks(words: [Char]) -> List<Int> {
+  places = visible_places(words)
+
+  // The phone numbers have already been cut out of these words, so there's none to end.
+  text = prepare(places.map(at => words[at]), :ends_unmarked)
   var marks = List<Int>(), at = 0
-  for range in find_figure_ranges(visible) {
+  for range in text.ranges {
     marks.push(places[range.start])
-    if visible[range.start..range.first_end].any(is_right_to_left) {
+    if text.dashed[range.start..range.first_end].any(is_right_to_left) {
       marks.push(places[range.second])
     }
   }
 
-  seen = without_figure_ranges(visible)
-  while at < seen.size {
-    piece = seen[at..at + first_piece(seen[at..]).0]
+  while at < text.searched.size {
+    piece = text.searched[at..at + first_piece(text.searched[at..]).0]
     if list_size(piece) is not none {
-      var needs_mark = true
-      for i, char in piece {
-        if is_digit(char) and (i == 0 or is_space(piece[i - 1])) {
-          if needs_mark { marks.push(places[at + i]) }
-          needs_mark = piece[i..i + group_size(piece[i..])].any(is_right_to_left)
-        }
-      }
+      for start in numbers_to_set_off(piece) { marks.push(places[at + start]) }
     }
 
     at += piece.size

@@ -80,6 +80,12 @@ test "a dash between spaces ends a shared number too, after its endings" {
   expect pinned(`{helpline}/4 - 24 ساعة`, :arabic) == ["06 555 0123/4"]
 }
 
+test "a dash between spaces inside a shared number doesn't part it from its prefix" {
+  two = Fact { kind: :phone, names: texts("it", "هو"), entry: "6 555 0123 - 555 0124" }
+  spans = fill(`و +962 {هو}`, :arabic, [two], :western)
+  expect spans.filter(span => span.is_pinned()).map(span => span.text) == ["+962 {two.entry}"]
+}
+
 test "a range of hours beside a shared number isn't taken for its code or its ending" {
   local = Fact { kind: :phone, names: texts("it", "هو"), entry: "555 0123" }
   spans = fill(`و 08.30 - 11.30 {هو}/8.30-11.30`, :arabic, [local], :western)
