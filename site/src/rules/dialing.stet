@@ -57,7 +57,7 @@ pub fn is_miscounted(phone: Str) -> Bool {
   not dialed.starts_with(jordan) and without_prefix(dialed) is some(number) and not is_full(number)
 }
 
-// Whether it has a 0 or Jordan's code, and then just the digits of a Jordanian number.
+// Whether it has a 0 or Jordan's prefix, and then just the digits of a Jordanian number.
 pub fn is_whole_jordanian(run: [Char]) -> Bool {
   dialed = as_dialed(run)
   foreign_number(dialed) is none and without_prefix(dialed) is some(number) and is_full(number)
@@ -73,7 +73,7 @@ fn foreign_number(dialed: Str) -> Str? {
   if number.starts_with(jordan) { none } else { number }
 }
 
-// Takes off the 0 or the country's code. Returns none if there's neither.
+// Takes off the 0 or the country's prefix. Returns none if there's neither.
 fn without_prefix(dialed: Str) -> Str? {
   abroad = dialed.strip_prefix("+") else dialed.strip_prefix("00") else dialed
   rest = abroad.strip_prefix(jordan) else return dialed.strip_prefix("0")
@@ -86,17 +86,17 @@ fn is_full(number: Str) -> Bool {
 }
 
 pub fn is_international(run: [Char]) -> Bool {
-  code = first_group(run[lead_size(run)..])
-  run.has('+') or code == jordan or (code.starts_with("00") and code.size > 2)
+  first = first_group(run[lead_size(run)..])
+  run.has('+') or first == jordan or (first.starts_with("00") and first.size > 2)
 }
 
 pub fn has_prefix(run: [Char]) -> Bool {
   is_international(run) or first_group(run[lead_size(run)..]).starts_with("0")
 }
 
-// How many characters at the start are a number that has its area code and all of its digits. Such
-// a number is never cut, even where a part of it looks like a date, as in 06 / 555 2010/1/2. Unless
-// it's `in_any_groups`, it has to be grouped as people usually group one.
+// How many characters at the start are a number that has its area prefix and all of its digits.
+// Such a number is never cut, even where a part of it looks like a date, as in 06 / 555 2010/1/2.
+// Unless it's `in_any_groups`, it has to be grouped as people usually group one.
 pub fn complete_number_size(chars: [Char], in_any_groups: Bool = false) -> Int? {
   claim if result is some(size) {
     size > 0 and ends_in_digit(chars, size) and could_begin_number(chars[0])
@@ -128,8 +128,8 @@ pub fn complete_number_size(chars: [Char], in_any_groups: Bool = false) -> Int? 
 // endings, as in 02/3 - 05/3 or /0124 - 06, could otherwise add up to the length of one.
 fn can_go_on(number: Str, group: Str, gap: [Char], rest: [Char], in_any_groups: Bool) -> Bool {
   // Only a mobile's local number can begin with 0.
-  follows_other_code = number.size == 1 or (number.size == 3 and gap.has('/'))
-  if follows_other_code and first_group(rest).starts_with("0") { return false }
+  follows_other_prefix = number.size == 1 or (number.size == 3 and gap.has('/'))
+  if follows_other_prefix and first_group(rest).starts_with("0") { return false }
 
   if number.size <= 2 or group.size == 3 { return true }
   if not gap.has('/') { return gap.size == 1 or in_any_groups }

@@ -17,8 +17,8 @@ pub table mark(language: Language) -> Str {
 pub fn before_phone(language: Language) -> Text { mark(language) + left_to_right_override }
 pub fn after_phone(language: Language) -> Text { end_of_override + mark(language) }
 
-// Whether a number is part of a web address or a code, such as JOR-012345, which marks would cut in
-// two.
+// Whether a number is part of a web address or a reference, such as JOR-012345, which marks would
+// cut in two.
 pub fn is_in_latin_word(before: [u8], number: [u8], after: [u8]) -> Bool {
   // Such a number keeps its order with no marks. It's one group, or else it's in 0 to 9 and takes
   // its direction from a Latin letter before it, from which no line break can part it. Brackets can
@@ -67,72 +67,14 @@ table opening_of(bracket: u8) -> u8? {
   else => none
 }
 
-// Where a word such as 199-12C01234 has its first digit, if that comes before any Latin letter.
-pub fn code_starts(chars: [Char]) -> List<Int> {
-  var starts = List<Int>(), start: Int? = none, has_letter = false
-  for at, char in chars {
-    if char is not '!'..='~' {
-      start = none
-      has_letter = false
-    } else if char is 'a'..='z' | 'A'..='Z' {
-      if start.take() is some(digit) { starts.push(digit) }
-      has_letter = true
-    } else if char is '0'..='9' and start is none and not has_letter {
-      start = at
-    }
-  }
-
-  starts
-}
-
-// Whether `text` begins with a code whose first digits would go with an Arabic word before them,
-// so that 199-12C01234 showed as 12C01234-199. A left-to-right mark keeps them with its letters.
-pub fn begins_code(before: Str, text: [u8], language: Language) -> Bool {
-  word = first_word(text)
-  head = word[..word.find_where(is_latin_letter) else return false]
-
-  // An address may begin with such a code too.
-  lead = head.strip_suffix(".") else head.strip_suffix("@") else head
-  joined = lead[lead.find_last_where(byte => not is_in_code(byte)).map(at => at + 1) else 0..]
-  digits = joined[joined.find_where(byte => byte.is_digit()) else return false..]
-  would_part = digits.any(byte => not byte.is_digit())
-    or (language == :english and lead == head and ends_in_arabic(before))
-  would_part and not last_word(before).any(is_latin_letter) and not ends_in_address(before)
-}
-
-// Whether a number's first or last digits are a part of a code, as in "C01234 ٥".
-pub fn runs_into_code(before: [u8], number: [u8], after: [u8]) -> Bool {
-  (number[0].is_digit() and is_letter(before.last_where(byte => not is_in_code(byte))))
-    or (number[number.size - 1].is_digit()
-      and is_letter(after.first_where(byte => not is_in_code(byte))))
-}
-
-// What a code has besides its letters.
-pub fn is_in_code(byte: u8) -> Bool { byte is '0'..='9' | '-' | '_' }
-
-fn is_letter(byte: u8?) -> Bool { byte is some(it) and is_latin_letter(it) }
-
-fn ends_in_arabic(text: Str) -> Bool {
-  last =
-    text.char_list().last_where(char => char is 'a'..='z' | 'A'..='Z' or is_right_to_left(char))
-  last is some(letter) and is_right_to_left(letter)
-}
-
-// A web address can have Arabic after its host, as in a.jo/ملف/1-C.
-fn ends_in_address(text: [u8]) -> Bool {
-  word = text[text.find_last_where(byte => byte.is_space()).map(at => at + 1) else 0..]
-  parts = word.split('/').list()
-  parts[..parts.size - 1].any(part => part.has('.') and is_letter(part.last()))
-}
-
-fn last_word(text: [u8]) -> [u8] {
+pub fn last_word(text: [u8]) -> [u8] {
   text[text.find_last_where(ends_latin_word).map(at => at + 1) else 0..]
 }
 
-fn first_word(text: [u8]) -> [u8] { text[..text.find_where(ends_latin_word) else text.size] }
+pub fn first_word(text: [u8]) -> [u8] { text[..text.find_where(ends_latin_word) else text.size] }
 
 fn ends_latin_word(byte: u8) -> Bool { byte is not '!'..='~' }
-fn is_latin_letter(byte: u8) -> Bool { byte is 'a'..='z' | 'A'..='Z' }
+pub fn is_latin_letter(byte: u8) -> Bool { byte is 'a'..='z' | 'A'..='Z' }
 
 // Pasted text can carry direction controls, which would reorder the rest of its line. A word
 // processor's other controls, such as its line break, can't be in an SVG, so they become spaces.

@@ -79,7 +79,7 @@ pub fn short_date_size(chars: [Char]) -> Int {
   slash = group_size(chars)
   if slash is not 1..=2 or chars.get(slash) != '/' { return 0 }
 
-  // Either part could be an area code.
+  // Either part could be an area prefix.
   if [0, slash + 1].any(at => complete_number_size(chars[at..]) is not none) { return 0 }
 
   second = chars[slash + 1..].first_items(group_size(chars[slash + 1..]))

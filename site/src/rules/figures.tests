@@ -9,7 +9,7 @@ test "no phone number is made from the ends of dates, times and amounts" {
   expect phones_in("9:00 - 079 555 0100 10:30") == ["079 555 0100"]
 }
 
-test "a list's number and a slash don't make a date out of the area code after them" {
+test "a list's number and a slash don't make a date out of the area prefix after them" {
   phone = each("06 555 0123", "06/400 8000", "06/4008 000", "06/4008000", "06.555.0123")
   expect phones_in("1/{phone}") == [phone]
 }

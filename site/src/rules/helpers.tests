@@ -45,12 +45,12 @@ pub fn random_phone() -> Text {
   gaps = [" ", "-", ".", "/", " - ", " / ", "/ "]
   area = one_of(["2", "3", "5", "6", "77", "78", "79"])
   country = one_of(["+962", "+ 962", "00962", "(+962)", "(+ 962)", "+ (962)", "( +962 )"])
-  code = one_of(["0{area}", "(0{area})", "{country}{one_of(gaps)}{area}", "{country} (0){area}"])
+  prefix = one_of(["0{area}", "(0{area})", "{country}{one_of(gaps)}{area}", "{country} (0){area}"])
   gap = one_of([" ", "-", ".", "/"])
   local =
     one_of(["nxxxxxx", "nxx{gap}xxxx", "nxx{gap}20xx", "nxxx{gap}xxx", "n xxx xxx", "nxx xx xx"])
   endings = one_of(["/x", "/xx", "/xxxx"]).repeat(Sim.below(4))
-  with_random_digits(code + one_of(gaps) + local + endings)
+  with_random_digits(prefix + one_of(gaps) + local + endings)
 }
 
 // The digits of a Jordanian number after its prefix.
@@ -88,4 +88,15 @@ pub fn set_in_arabic(text: Str) -> (Text, Text) {
   whole = words.map(word => word.text).join("")
   bold = words.filter(word => word.is_bold).map(word => word.text).join("")
   (with_holds_shown(whole), without_controls(bold))
+}
+
+pub fn random_reference() -> Text {
+  groups = List.filled_by(1 + Sim.below(3), _ => one_of(["x", "xx", "xxx", "0xxxxx", "xxC", "AB"]))
+  with_random_digits(groups.join("-") + one_of(["C", "-C", "Cxxxxx", "-C-xx"]))
+}
+
+// Words of both languages and the signs between them, with or without spaces.
+pub fn random_words() -> Text {
+  pieces = ["و", "UN", "a.jo/", " ", " ", ":", "-", "/", "(", ")", "[", "]", "(UN)", "[UN]", "(و"]
+  List.filled_by(Sim.below(5), _ => one_of(pieces)).join("")
 }

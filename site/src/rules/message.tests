@@ -99,7 +99,7 @@ test "an English line is marked just when it has a phone number and no letter" {
   }
 }
 
-// A web address, an email address or a code, with a number or two in it.
+// A web address, an email address or a reference, with a number or two in it.
 fn random_latin_word() -> Text {
   if Sim.below(4) == 3 {
     return random_digits(10) + one_of(["AB", "@mail.jo", "-C", ".pdf"])
@@ -115,7 +115,7 @@ fn random_latin_word() -> Text {
   word
 }
 
-test "an address or a code reaches both messages with nothing put inside it" {
+test "an address or a reference reaches both messages with nothing put inside it" {
   for _ in 0..20 {
     word = random_latin_word()
     notice = example_saying("See سلمى at {word} now", "راجعوا {word} الآن")

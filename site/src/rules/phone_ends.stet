@@ -63,7 +63,7 @@ fn jordanian_size(chars: [Char], could_be_ending: Bool = false) -> Int? {
 fn size_before_next_number(chars: [Char]) -> Int {
   if figure_size(chars) > 0 { return figure_size(chars) }
 
-  // What follows another country's code isn't Jordan's, even if it begins with 0.
+  // What follows another country's prefix isn't Jordan's, even if it begins with 0.
   var at = lead_size(chars)
   var digits_owed = if is_international(chars[..at + group_size(chars[at..])]) {
     fewest_digits_abroad

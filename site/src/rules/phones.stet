@@ -52,7 +52,7 @@ pub fn first_piece(chars: [Char]) -> (Int, Bool) {
   // Most characters are letters, so this saves most of the work.
   if not (is_digit(chars[0]) or chars[0] is '(' | '+' | '*' | '#') { return (1, false) }
 
-  if service_code_size(chars) is some(code) { return (code, true) }
+  if keypad_sequence_size(chars) is some(keyed) { return (keyed, true) }
   figure = max(figure_size(chars), short_date_size(chars))
   if figure > 0 { return (figure, false) }
 
@@ -137,8 +137,8 @@ fn size_with_last_brackets(chars: [Char], head: Int) -> Int? {
 // A plus with a space after it only means "and", unless an international number follows.
 fn begins_with_and(run: [Char]) -> Bool {
   if run[0] != '+' or not is_space(run[1]) { return false }
-  code = first_group(run[lead_size(run)..])
-  code != jordan and (run.count(is_digit) <= digits_in_a_mobile or code.starts_with("0"))
+  first = first_group(run[lead_size(run)..])
+  first != jordan and (run.count(is_digit) <= digits_in_a_mobile or first.starts_with("0"))
 }
 
 // Returns the digits after the slash that `rest` begins with, unless they stand by themselves.
@@ -162,7 +162,8 @@ fn is_another_number(next: [Char], before: [Char]) -> Bool {
   if count > digits_in_a_mobile { return first_group(next).starts_with("00{jordan}") }
   if complete_number_size(next) == next.size { return next.count(char => char == '/') <= 1 }
 
-  // With no area code, it may be the rest of the number before, or an ending and what follows that.
+  // With no area prefix, it may be the rest of the number before, or an ending and what follows
+  // that.
   needed = if is_international(before) {
     digits_in_a_mobile + 1
   } else {
@@ -203,8 +204,8 @@ pub fn digit_run_size(chars: [Char]) -> Int {
   chars[..opening].find_last_where(is_digit).map(last => last + 1) else 0
 }
 
-// How many characters at the start are a code for a keypad, such as *123*4# or *#06#.
-fn service_code_size(chars: [Char]) -> Int? {
+// How many characters at the start are a keypad sequence, such as *123*4# or *#06#.
+fn keypad_sequence_size(chars: [Char]) -> Int? {
   claim if result is some(size) {
     size > 0 and has_no_words(chars, size) and chars[0] is '*' | '#'
   }

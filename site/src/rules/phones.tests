@@ -67,14 +67,15 @@ test "a plus, a star or a hash with another meaning isn't part of a phone number
   expect phones_in("اتصل + 963 11 555 0123") == ["+ 963 11 555 0123"]
 }
 
-fn random_service_code() -> Text {
+fn random_keypad_sequence() -> Text {
   start = one_of(["*", "#", "**", "*#"]) + one_of(["xx", "xxx"])
   with_random_digits(start + one_of(["*x", "*xxxx", "*079 xxx xxxx"]).repeat(Sim.below(3)) + "#")
 }
 
 test "every phone number is found whole, and takes nothing from its sentence" (numerals: Numerals) {
   for _ in 0..20 {
-    phone = numerals.write(if Sim.below(5) == 4 { random_service_code() } else { random_phone() })
+    phone =
+      numerals.write(if Sim.below(5) == 4 { random_keypad_sequence() } else { random_phone() })
     before = one_of(["", "اتصل ", "هاتف:", "* ", "9:00 - ", "4/3/2027 ", "24/7 ", "هاتف/"])
     after = one_of(["", ".", "، شكرًا", " 10:30", " 15/3/2027", " 2027/3/15", " / 24", " (24 ساعة)"])
     expect phones_in(numerals.write(before + phone + after)) == [phone]

@@ -1,10 +1,11 @@
 import sim { one_of }
 import ./digits { Numerals }
-import ./helpers { phones_in, random_digits, typewriter }
+import ./helpers { phones_in, random_digits, typewriter, with_random_digits }
 import ./lines { Setting, break_lines }
+import ./screen { as_drawn }
 import ./sentence { split_at_phones }
 import ./spans { Span }
-import ./wording
+import ./wording { finished }
 
 test "ranges, times and short numbers aren't phone numbers" {
   expect phones_in(each("البطاقات 1000-2000", "١٠٠ – ٢٠٠", "08:00 - 14:00", "25 kg", "+(")) == []
@@ -74,4 +75,47 @@ test "any other two numbers with points are a range only if they're as long, and
   }
 
   for held in ["200.5-100.5", "100.5-1200.5", "0795-55.0"] { expect phones_in(held) == [held] }
+}
+
+// Its first end, its dash and its other end.
+fn random_range() -> List<Text> {
+  times: List<Text> = ["x.xx", "xx.xx", "0x.xx", "x.xxx", "07.xxx"]
+  dates: List<Text> = [
+    "x.x.2027", "0x.0x.2027", "xx-x-2027", "0x-0x-xxxx", "x-x.2027", "2027-0x-xx",
+  ]
+  (forms, dashes): (List<Text>, List<Text>) = if Sim.below(2) == 0 {
+    (times, [" - ", "-", "–", " – ", " -", "_"])
+  } else {
+    (dates, [" - ", " – ", "  -  "])
+  }
+
+  [one_of(forms), one_of(dashes), one_of(forms)].map(part => with_random_digits(part))
+}
+
+test "a range runs as its line does, and joins no phone number, whatever numbers are beside it" (
+  numerals: Numerals,
+) {
+  phone = numerals.write("079.555.0123")
+  for _ in 0..40 {
+    range = random_range().map(part => numerals.write(part))
+    other = random_range().join("")
+    before = one_of(["", "4 ", "2027 ", "4 - ", "12/03 ", "(", "+ ", "{other} / ", "{phone} "])
+    after = one_of(["", ".", " 500", " - 24", ")", " (24)", "، {other}", " {other}", " - {phone}"])
+    line = numerals.write("و {before}{range.join("")}{after}")
+    expect phones_in(line) == [before, after].filter(it => it.contains(phone)).map(_ => phone)
+
+    // Like 8:30-11:30, one in 0 to 9 with a bare hyphen runs from the left after a held number.
+    follows_held = finished(before, :arabic, [], numerals).contains("\u{202c}")
+    expected = if numerals == :western and range[1] == "-" and follows_held {
+      range.join("")
+    } else {
+      range[2] + Text.from_chars(range[1].char_list().reversed()) + range[0]
+    }
+
+    expect as_drawn(finished(line, :arabic, [], numerals), :arabic).contains(expected)
+
+    // Eastern digits run together from the right in English too, so a word comes after the range.
+    english = numerals.write("و {before}{range.join("")}") + " at{after}"
+    expect as_drawn(finished(english, :english, [], numerals), :english).contains(range.join(""))
+  }
 }

@@ -103,18 +103,19 @@ fn kind_of(typed: [Char], seen: [Char]) -> Kind {
   if is_dashed_date(typed) { :dashed_date } else { :typed_phone }
 }
 
-// Where a country's code or an area code begins, in the words before a shared phone number. With no
-// code, that's at their end. An invisible character parts a code from its number.
-pub fn code_start(words: [Char], number: [Char]) -> Int {
+// Where a country's or an area's prefix begins, in the words before a shared phone number. With no
+// prefix, that's at their end. An invisible character parts a prefix from its number.
+pub fn prefix_start(words: [Char], number: [Char]) -> Int {
   claim 0 <= result <= words.size and is_wordless(words[result..])
 
   // A shared number is never cut, so a dash inside it mustn't make its last part pass for another.
   text = prepare(words + number, :ends_unmarked)
   (start, size) = find_phones(text.searched).last() else return words.size
   if not start < words.size < start + size { return words.size }
-  code = words[start..]
-  is_for_country = is_international(code) or as_dialed(code).strip_prefix("00")?.size is some(1..)
-  if is_for_country or (has_prefix(code) and not has_prefix(number)) { start } else { words.size }
+  prefix = words[start..]
+  is_for_country =
+    is_international(prefix) or as_dialed(prefix).strip_prefix("00")?.size is some(1..)
+  if is_for_country or (has_prefix(prefix) and not has_prefix(number)) { start } else { words.size }
 }
 
 // How many characters of the words after a shared phone number are its other endings, such as /4.
@@ -157,9 +158,9 @@ pub fn list_marks(words: [Char]) -> List<Int> {
 // The rest is for the claims alone.
 
 spec fn has_phone(pieces: [Span], sentence: Str, start: Int, size: Int) -> Bool {
-  codes = utf8_chars(sentence)
-  0 <= start < start + size <= codes.size and any it in pieces {
-    it.kind.is_held and utf8_chars(it.text) == codes[start..start + size]
+  code_points = utf8_chars(sentence)
+  0 <= start < start + size <= code_points.size and any it in pieces {
+    it.kind.is_held and utf8_chars(it.text) == code_points[start..start + size]
   }
 }
 

@@ -4,7 +4,8 @@ import ./direction { cleaned, has_other_language, without_controls }
 import ./facts { Fact }
 import ./groups { is_wordless }
 import ./language { Language }
-import ./sentence { code_start, endings_size, split_at_phones }
+import ./references { begins_reference, is_digit_or_hyphen, reference_starts, runs_into_reference }
+import ./sentence { endings_size, prefix_start, split_at_phones }
 import ./spans { Kind, Marks, Span }
 
 // A mention holds its fact's position in the notice's list. What's `unknown` is a name that no fact
@@ -103,7 +104,7 @@ pub fn fill(text: Str, language: Language, facts: [Fact], numerals: Numerals) ->
       span.is_pinned()
         == (span.kind.is_held
           and not is_part_of_word(result.map(it => it.text), at)
-          and not is_marked_as_code(span))
+          and not is_marked_as_reference(span))
     }
   }
 
@@ -121,7 +122,7 @@ pub fn fill(text: Str, language: Language, facts: [Fact], numerals: Numerals) ->
 
   spans = with_figures_held(with_phones_whole(spans))
   prove every part in parts { has_phones_of(spans, part, facts) }
-  if has_other_language(text, language) { spans = with_lists_and_codes_apart(spans, language) }
+  if has_other_language(text, language) { spans = with_lists_and_references_apart(spans, language) }
   prove every part in parts { has_phones_of(spans, part, facts) }
   pieces = spans.map(span => span.text)
   pinned = List.filled_by(spans.size, at => if is_mixed {
@@ -139,38 +140,35 @@ fn marks_for(span: Span, pieces: [Text], at: Int, language: Language) -> Marks {
   claim (result is :pinned | :pinned_to_latin)
     == (span.kind.is_held
       and not is_part_of_word(pieces, at)
-      and not is_marked_as_code(Span { ..span, marks: result }))
+      and not is_marked_as_reference(Span { ..span, marks: result }))
 
   begins_with_digit = span.text.bytes.first() is some('0'..='9')
   if span.kind == :words and not begins_with_digit { return :unmarked }
 
   (before, after) = (pieces[..at].join(""), pieces[at + 1..].join(""))
-  needs_no_pin = not span.kind.is_held or span.text.bytes.all(direction.is_in_code)
-  if begins_with_digit
-      and needs_no_pin
-      and direction.begins_code(before, span.text + after, language) {
+
+  // One mark is enough for a held number only if it's all a part of the reference.
+  could_begin_reference =
+    begins_with_digit and (not span.kind.is_held or span.text.bytes.all(is_digit_or_hyphen))
+  if could_begin_reference and begins_reference(before, span.text + after, language) {
     return :set_off_as_latin
   }
 
   if span.kind.is_held {
     if is_part_of_word(pieces, at) { return :unmarked }
-    return if direction.runs_into_code(before, span.text, after) {
-      :pinned_to_latin
-    } else {
-      :pinned
-    }
+    return if runs_into_reference(before, span.text, after) { :pinned_to_latin } else { :pinned }
   }
 
   if span.kind != :words and has_other_language(before, language) { :set_off } else { :unmarked }
 }
 
 // Digits in 0 to 9 and the hyphens between them keep their order after a left-to-right mark.
-spec fn is_marked_as_code(span: Span) -> Bool {
+spec fn is_marked_as_reference(span: Span) -> Bool {
   span.marks == :set_off_as_latin
     and every byte in span.text.bytes { byte is '0'..='9' | '-' | '_' }
 }
 
-// Gives each shared phone number the code and the endings that are typed beside it, as in
+// Gives each shared phone number the prefix and the endings that are typed beside it, as in
 // "+962 {helpline}/4", since they have to be held in order with it.
 fn with_phones_whole(spans: [Span]) -> List<Span> {
   claim result.flat_map(span => utf8_chars(span.text))
@@ -203,7 +201,7 @@ fn with_boundary_moved(left: Span, right: Span) -> (Span, Span) {
       Span { ..right, text: Text.from_chars(after[size..]) },
     )
   } else if left.kind == :words and right.kind == :shared_phone {
-    start = code_start(before, after)
+    start = prefix_start(before, after)
     (
       Span { ..left, text: Text.from_chars(before[..start]) },
       Span { ..right, text: Text.from_chars(before[start..]) + right.text },
@@ -251,9 +249,9 @@ fn with_figures_held(spans: [Span]) -> List<Span> {
   done
 }
 
-// Begins a new span at each code such as 199-12C, and in English at each list such as 412 - 150, so
-// that it can be set off from an Arabic word.
-fn with_lists_and_codes_apart(spans: [Span], language: Language) -> List<Span> {
+// Begins a new span at each reference such as 199-12C, and in English at each list such as
+// 412 - 150, so that it can be set off from an Arabic word.
+fn with_lists_and_references_apart(spans: [Span], language: Language) -> List<Span> {
   claim result.flat_map(span => utf8_chars(span.text))
     == spans.flat_map(span => utf8_chars(span.text))
   claim every span in spans {
@@ -269,22 +267,22 @@ fn with_lists_and_codes_apart(spans: [Span], language: Language) -> List<Span> {
     if span.kind != :words {
       done.push(span)
     } else {
-      done.append(cut_at_lists_and_codes(span.text, language))
+      done.append(cut_at_lists_and_references(span.text, language))
     }
   }
 
   done
 }
 
-fn cut_at_lists_and_codes(words: Str, language: Language) -> List<Span> {
+fn cut_at_lists_and_references(words: Str, language: Language) -> List<Span> {
   claim result.flat_map(span => utf8_chars(span.text)) == utf8_chars(words)
   claim every span in result { not span.kind.is_held and span.marks == :unmarked }
 
   chars = words.char_list()
   lists: List<Int> = if language == :english { sentence.list_marks(chars) } else { [] }
-  codes = direction.code_starts(chars).filter(at => not lists.has(at))
+  references = reference_starts(chars).filter(at => not lists.has(at))
   var spans = List<Span>(), start = 0, kind = Kind.words
-  for mark in (lists + codes).sorted() {
+  for mark in (lists + references).sorted() {
     invariant spans.flat_map(span => utf8_chars(span.text)) == utf8_chars(words)[..start]
 
     text = Text.from_chars(chars[start..mark])
@@ -358,7 +356,7 @@ pub fn finished(text: Str, language: Language, facts: [Fact], numerals: Numerals
           and is_wordless(span.text.char_list())
           and result.contains(span.written(language))
           and (span.is_pinned()
-            or is_marked_as_code(span)
+            or is_marked_as_reference(span)
             or is_part_of_word(filled.map(it => it.text), at))
       }
     }

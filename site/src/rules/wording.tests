@@ -49,7 +49,7 @@ test "a phone number is held the same whether it's all typed or its middle is sh
   numerals: Numerals,
 ) {
   for _ in 0..20 {
-    (code, entry) = one_of([
+    (prefix, entry) = one_of([
       ("", "079 555 0123"),
       ("+", "962 6 555 0123"),
       ("0", "79 555 0123"),
@@ -61,7 +61,7 @@ test "a phone number is held the same whether it's all typed or its middle is sh
     ])
     ending =
       numerals.write(one_of(["/4", "/24", "/0124", "-4", "_4", "/4 500"]).repeat(Sim.below(3)))
-    before = one_of(["", "اتصل ", "هاتف:", "9:00 ", "المكتب ("]) + numerals.write(code)
+    before = one_of(["", "اتصل ", "هاتف:", "9:00 ", "المكتب ("]) + numerals.write(prefix)
     after = ending + one_of(["", ".", " 10:30", ") شكرًا", "/078 555 0101"])
 
     shared = Fact { kind: :phone, names: texts("it", "هو"), entry }
@@ -70,7 +70,7 @@ test "a phone number is held the same whether it's all typed or its middle is sh
   }
 }
 
-test "a short code before a shared number is held with it, and isn't taken for an amount" {
+test "a short prefix before a shared number is held with it, and isn't taken for an amount" {
   expect pinned(`اتصل 00 962 {helpline}`, :arabic) == ["00 962 06 555 0123"]
   expect pinned(`{helpline} أو 94 444`, :arabic) == ["06 555 0123", "94 444"]
 }
@@ -86,7 +86,7 @@ test "a dash between spaces inside a shared number doesn't part it from its pref
   expect spans.filter(span => span.is_pinned()).map(span => span.text) == ["+962 {two.entry}"]
 }
 
-test "a range of hours beside a shared number isn't taken for its code or its ending" {
+test "a range of hours beside a shared number isn't taken for its prefix or its ending" {
   local = Fact { kind: :phone, names: texts("it", "هو"), entry: "555 0123" }
   spans = fill(`و 08.30 - 11.30 {هو}/8.30-11.30`, :arabic, [local], :western)
   expect spans.filter(span => span.is_pinned()).map(span => span.text) == ["555 0123"]
@@ -103,17 +103,6 @@ test "a Latin letter doesn't hold a number that's after a space, before it, or i
   expect pinned("079 555-0100x", :arabic) == ["079 555-0100"]
   expect pinned("Tel:٠٧٩ ٥٥٥ ٠١٠٠", :arabic) == ["٠٧٩ ٥٥٥ ٠١٠٠"]
   expect pinned("Telهاتف:079 555 0100", :arabic) == ["079 555 0100"]
-}
-
-test "a code gets one mark before it, and only if its first digits would part from it" {
-  for (language, typed, marked) in [
-    (Language.arabic, "و 199-12C01234 و(079-555-0100x)", "و ^199-12C01234 و(^079-555-0100x)"),
-    (Language.arabic, "و 5kg JOR-1-C 8:30-11:30am", "و 5kg JOR-1-C 8:30-11:30am"),
-    (Language.english, "سلمى 12C at 12C", "سلمى ^12C at 12C"),
-    (Language.english, "Case 199-12C01234", "Case 199-12C01234"),
-  ] {
-    expect finished(typed, language, [], :western).replace("\u{200e}", "^") == marked
-  }
 }
 
 test "text that names no fact is left as it is" (picks: List<u8>) {

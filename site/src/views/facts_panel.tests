@@ -54,7 +54,7 @@ test "a phone number with a wrong count of digits is warned of, and can still be
   }
 }
 
-test "a whole phone number gets no warning, and nor does a short code" {
+test "a whole phone number gets no warning, and nor does a short one such as 911" {
   tab = open_ready()
   for entry in [
     "079 555 0123", "06 555 0123", "+962 (0)6 555 0123", "00962 79 555 0123", "0800 22 222",

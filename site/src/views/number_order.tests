@@ -90,7 +90,7 @@ test "two full numbers keep their own order, and two dates still run from the ri
   }
 }
 
-test "a shared phone number stays in order with an ending or a code that's typed beside it" {
+test "a shared phone number stays in order with an ending or a prefix that's typed beside it" {
   tab = open_tab("/")
   tab.type("Value of helpline", "6 555 0123")
   for (typed, shown) in [(`{الهاتف}/4`, "6 555 0123/4"), (`+962 {الهاتف}`, "+962 6 555 0123")] {
@@ -99,7 +99,7 @@ test "a shared phone number stays in order with an ending or a code that's typed
   }
 }
 
-test "a web address or a code with a long number in it shows as it's typed in Arabic" {
+test "a web address or a reference with a long number in it shows as it's typed in Arabic" {
   tab = open_tab("/")
   for typed in ["JOR-012345", "a.jo/2027-01-12", "012345AB", "B12 - 079 555 0100"] {
     tab.type(steps.arabic_gate, "رمز {typed}")
@@ -188,7 +188,7 @@ test "962 with no plus, a foreign number with a spaced slash, and 94 444 are hel
   }
 }
 
-test "a number after brackets, one with underscores, a code and an address show as entered" {
+test "a number after brackets, one with underscores, a reference and an address show as entered" {
   set_time_limit(120s)
   (english, arabic, shown) = each(
     (`Call (UNHCR):{helpline}`, `اتصلوا بالمفوضية (UNHCR):{الهاتف}`, "(06) 400 8000"),
