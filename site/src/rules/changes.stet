@@ -6,6 +6,8 @@ import ./notice { Block, BlockKind, Notice }
 import ./pair { Pair }
 import ./wording
 
+part change_claims
+
 // There's one for both languages, so their corrections have the same lines.
 pub type Changes {
   // The ids of the lines that the poster labels.
@@ -37,156 +39,30 @@ pub fn has_changed(was: Notice, now: Notice) -> Bool {
   not are_alike(readings(was, was.numerals), readings(now, was.numerals))
 }
 
+// change_claims.stet says what each of these claims means.
 pub fn compare(was: Notice, now: Notice) -> Changes? {
   claim (result is none) == not has_changed(was, now)
   claim if result is some(found) { found.earlier_facts == was.facts }
 
-  // The blocks that are given are the notice's own, and a reader already has each of the others.
-  claim if result is some(found) {
-    (every block in found.blocks { now.blocks.has(block) }) and every block in now.blocks {
-      found.blocks.has(block) or any known in was.blocks { reads_as(was, known, now, block) }
-    }
-  }
-
-  // Nor have any two of the others changed places.
-  claim if result is some(found) {
-    every second, b in now.blocks {
-      every first in 0..second {
-        found.blocks.has(now.blocks[first]) or found.blocks.has(b) or any q, known in was.blocks {
-          reads_as(was, known, now, b)
-            and any p in 0..q { reads_as(was, was.blocks[p], now, now.blocks[first]) }
-        }
-      }
-    }
-  }
-
-  // What isn't needed of a block, the reader already has in one block, in the same order. Nor have
-  // two blocks changed places, unless the title of one is needed.
-  claim if result is some(found) {
-    every block in now.blocks {
-      is_all_needed(block, found.needed)
-        or any known in was.blocks { has_the_rest(was, known, now, block, found.needed) }
-    }
-  }
-
-  claim if result is some(found) {
-    every second, b in now.blocks {
-      every first in 0..second {
-        found.needed.has(now.blocks[first].title.id)
-          or found.needed.has(b.title.id)
-          or any q, known in was.blocks {
-            has_the_rest(was, known, now, b, found.needed) and any p in 0..q {
-              has_the_rest(was, was.blocks[p], now, now.blocks[first], found.needed)
-            }
-          }
-      }
-    }
-  }
-
-  // No switch keeps from a family the words that it hasn't seen.
-  claim if result is some(found) {
-    every block in now.blocks {
-      every pair in block.pairs() {
-        was_said(was, now, pair) or (found.blocks.has(block) and found.needed.has(pair.id))
-      }
-    }
-  }
-
-  // Nor a block that's new or reads differently, even if it has only lost a line.
-  claim if result is some(found) {
-    every block in now.blocks {
-      (found.blocks.has(block) and block.as_sent(needed: found.needed) is not none)
-        or any known in was.blocks { reads_as(was, known, now, block) }
-    }
-  }
-
-  // A line whose words the reader hasn't seen is labelled.
-  claim if result is some(found) {
-    every block in now.blocks {
-      every pair in block.pairs() { found.labelled.has(pair.id) or was_said(was, now, pair) }
-    }
-  }
-
-  // Nobody is left to go by a line that has gone. It's withdrawn, or given as it now reads, or its
-  // words are still there.
-  claim if result is some(found) {
-    every block in was.blocks {
-      every pair in block.pairs() {
-        found.removed.has(pair) or is_still_said(was, pair, now) or any given in found.blocks {
-          any line in given.pairs() { line.id == pair.id and found.needed.has(line.id) }
-        }
-      }
-    }
-  }
-
-  // Nobody comes to a cancelled session, since all of it is withdrawn. Nor does anyone stay away
-  // from one that stands, since each line that it shares with the cancelled one is sent.
-  claim if result is some(found) {
-    every known in was.blocks {
-      if was_cancelled(was, known, now) {
-        (every pair in known.pairs() { found.removed.has(pair) }) and every block in now.blocks {
-          every line in block.lines {
-            if block.kind == :schedule
-                and any pair in known.lines { is_said_by(was, pair, now, line) } {
-              found.blocks.has(block) and found.needed.has(line.id)
-            }
-          }
-        }
-      }
-    }
-  }
-
-  // Nobody is told that a line no longer applies when it was never posted. Nor when it does apply,
-  // except as a part of a cancelled session.
-  claim if result is some(found) {
-    every pair in found.removed {
-      any block in was.blocks {
-        block.pairs().has(pair)
-          and (not is_still_said(was, pair, now) or was_cancelled(was, block, now))
-      }
-    }
-  }
+  claim if result is some(found) { leaves_out_only_known_blocks(was, now, found) }
+  claim if result is some(found) { leaves_out_no_moved_block(was, now, found) }
+  claim if result is some(found) { needs_all_but_known_lines(was, now, found) }
+  claim if result is some(found) { needs_titles_of_moved_blocks(was, now, found) }
+  claim if result is some(found) { sends_unseen_words(was, now, found) }
+  claim if result is some(found) { sends_changed_blocks(was, now, found) }
+  claim if result is some(found) { labels_unseen_words(was, now, found) }
+  claim if result is some(found) { accounts_for_every_old_line(was, now, found) }
+  claim if result is some(found) { withdraws_cancelled_sessions(was, now, found) }
+  claim if result is some(found) { withdraws_only_what_has_gone(was, now, found) }
 
   (earlier, later) = (readings(was, was.numerals), readings(now, was.numerals))
   if are_alike(earlier, later) { return none }
 
   places = match_up(earlier, later, (a, b) => is_same_block(a.block, b.block), reads_like)
-  prove every at, reading in later {
-    every place, known in earlier {
-      if reads_like(known, reading) { reads_as(was, was.blocks[place], now, now.blocks[at]) }
-    }
-  }
-
-  prove every place, known in earlier {
-    every n, pair in was.blocks[place].pairs() {
-      has_words(later, known.words[n]) == is_still_said(was, pair, now)
-    }
-  }
-
   standing = lines_that_stand(earlier, later)
   blocks = blocks_to_give(earlier, later, places, standing)
   needed = needed_ids(earlier, later, places, standing)
-  prove every at, reading in later {
-    every place, known in earlier {
-      if has_other_words(known, reading, needed) {
-        has_the_rest(was, was.blocks[place], now, now.blocks[at], needed)
-      }
-    }
-  } by {
-    other_words_are_the_rest(was, known, now, reading, needed)
-  }
-
-  // The code and the claims agree on which lines two blocks share, and so on what was cancelled.
-  prove every known in earlier {
-    every reading in later { agree_on_shared_lines(was, known, now, reading) }
-  } by {
-    shared_words_are_shared_lines(was, known, now, reading)
-  }
-
-  prove every place, known in earlier {
-    is_cancelled(known, later) == was_cancelled(was, was.blocks[place], now)
-  }
-
+  proof readings_stand_for_notices(was, earlier, now, later, needed)
   Changes {
     labelled: labels(earlier, later, places),
     blocks,
@@ -197,19 +73,22 @@ pub fn compare(was: Notice, now: Notice) -> Changes? {
 }
 
 fn readings(notice: Notice, numerals: Numerals) -> List<Reading> {
-  claim result.size == notice.blocks.size
-  claim every at, reading in result {
+  claim are_readings_of(result, notice, numerals)
+
+  notice.blocks.map(block => Reading {
+    block,
+    words: block.pairs().map(pair => words_of(pair, notice.facts, numerals)),
+  })
+}
+
+spec fn are_readings_of(all: [Reading], notice: Notice, numerals: Numerals) -> Bool {
+  all.size == notice.blocks.size and every at, reading in all {
     reading.block == notice.blocks[at]
       and reading.words.size == reading.block.pairs().size
       and every n, pair in reading.block.pairs() {
         reading.words[n] == words_of(pair, notice.facts, numerals)
       }
   }
-
-  notice.blocks.map(block => Reading {
-    block,
-    words: block.pairs().map(pair => words_of(pair, notice.facts, numerals)),
-  })
 }
 
 fn words_of(pair: Pair, facts: [Fact], numerals: Numerals) -> Both<Text> {
@@ -295,7 +174,7 @@ fn Reading.lines(self) -> List<Line> {
 fn is_cancelled(was: Reading, later: [Reading]) -> Bool {
   was.block.kind == :schedule
     and not later.any(it => is_same_block(was.block, it.block))
-    and not later.any(it => was.words[1..].all(words => it.has_line(words)))
+    and not later.any(it => was.words[1..].all(words => it.has_line_in_either(words)))
 }
 
 // The ids of the lines that other sessions share with a cancelled one. They're listed as no longer
@@ -306,7 +185,7 @@ fn lines_that_stand(earlier: [Reading], later: [Reading]) -> List<Int> {
       every at, line in reading.block.lines {
         if is_cancelled(was, later)
             and reading.block.kind == :schedule
-            and was.has_line(reading.words[at + 1]) {
+            and was.has_line_in_either(reading.words[at + 1]) {
           result.has(line.id)
         }
       }
@@ -318,7 +197,7 @@ fn lines_that_stand(earlier: [Reading], later: [Reading]) -> List<Int> {
   for reading in later {
     if reading.block.kind != :schedule { continue }
     for at, line in reading.block.lines {
-      if cancelled.any(was => was.has_line(reading.words[at + 1])) { ids.push(line.id) }
+      if cancelled.any(was => was.has_line_in_either(reading.words[at + 1])) { ids.push(line.id) }
     }
   }
 
@@ -390,13 +269,13 @@ fn any_goes_unmentioned(
   given: [Reading],
 ) -> Bool {
   any_gone(earlier, places, reading => {
-    goes_unlisted(reading, later) and not reading.words.all(words => has_words(given, words))
+    goes_unlisted(reading, later) and not reading.words.all(words => says_in_either(given, words))
   })
 }
 
 // Whether nothing of a block that has gone is listed as removed.
 fn goes_unlisted(gone: Reading, later: [Reading]) -> Bool {
-  gone.words.all(words => has_words(later, words)) and not is_cancelled(gone, later)
+  gone.words.all(words => says_in_either(later, words)) and not is_cancelled(gone, later)
 }
 
 // A removal that isn't listed only shows by what's missing, so nothing else may be missing then.
@@ -451,7 +330,7 @@ fn needed_lines(was: Reading, now: Reading, blocks: [Reading]) -> List<Int> {
   if reads_like(was, now) { return [] }
   (earlier, later) = (was.lines(), now.lines())
   places = match_up(earlier, later, (a, b) => a.id == b.id, (a, b) => a.words == b.words)
-  has_lost_a_line = any_gone(earlier, places, line => has_words(blocks, line.words))
+  has_lost_a_line = any_gone(earlier, places, line => says_in_either(blocks, line.words))
   var ids: List<Int> = [now.block.title.id]
   for at, line in later {
     invariant every n in 0..at {
@@ -496,7 +375,7 @@ fn removed_lines(
 ) -> List<Pair> {
   claim every was in earlier {
     every at, pair in was.block.pairs() {
-      result.has(pair) or has_words(later, was.words[at]) or any block in given {
+      result.has(pair) or says_in_either(later, was.words[at]) or any block in given {
         any line in block.pairs() { line.id == pair.id and needed.has(line.id) }
       }
     }
@@ -511,7 +390,7 @@ fn removed_lines(
   claim every pair in result {
     any was in earlier {
       any at, known in was.block.pairs() {
-        known == pair and (not has_words(later, was.words[at]) or is_cancelled(was, later))
+        known == pair and (not says_in_either(later, was.words[at]) or is_cancelled(was, later))
       }
     }
   }
@@ -528,7 +407,7 @@ fn removed_lines(
         and given.any(
           block => is_same_block(was.block, block) and block.pairs().any(it => it.id == pair.id)
         )
-      if not is_given and not has_words(later, was.words[at]) { removed.push(pair) }
+      if not is_given and not says_in_either(later, was.words[at]) { removed.push(pair) }
     }
   }
 
@@ -536,137 +415,15 @@ fn removed_lines(
 }
 
 // Whether some title or line has these words, in either language.
-fn has_words(blocks: [Reading], words: Both<Text>) -> Bool {
-  blocks.any(block => block.words.any(it => is_either_alike(it, words)))
+fn says_in_either(blocks: [Reading], words: Both<Text>) -> Bool {
+  blocks.any(block => block.words.any(it => are_alike_in_either(it, words)))
 }
 
 // The same, of the lines below one title.
-fn Reading.has_line(self, words: Both<Text>) -> Bool {
-  @words[1..].any(it => is_either_alike(it, words))
+fn Reading.has_line_in_either(self, words: Both<Text>) -> Bool {
+  @words[1..].any(it => are_alike_in_either(it, words))
 }
 
-fn is_either_alike(a: Both<Text>, b: Both<Text>) -> Bool {
+fn are_alike_in_either(a: Both<Text>, b: Both<Text>) -> Bool {
   a.english == b.english or a.arabic == b.arabic
-}
-
-// The rest is for the claims alone.
-
-spec fn reads_as(was: Notice, known: Block, now: Notice, block: Block) -> Bool {
-  known.kind == block.kind
-    and known.lines.size == block.lines.size
-    and every at, pair in block.pairs() {
-      every language: Language { says_the_same(was, known.pairs()[at], now, pair, language) }
-    }
-}
-
-// Apart from what's `needed`, each line of the block reads as one of `known`, in the same order.
-spec fn has_the_rest(was: Notice, known: Block, now: Notice, block: Block, needed: [Int]) -> Bool {
-  every second, b in block.pairs() {
-    needed.has(b.id) or any q, it in known.pairs() {
-      reads_the_same(was, it, now, b) and every first in 0..second {
-        needed.has(block.pairs()[first].id) or any p in 0..q {
-          reads_the_same(was, known.pairs()[p], now, block.pairs()[first])
-        }
-      }
-    }
-  }
-}
-
-// The same, of two blocks that have been read.
-spec fn has_other_words(known: Reading, reading: Reading, needed: [Int]) -> Bool {
-  every second, b in reading.block.pairs() {
-    needed.has(b.id) or any q, words in known.words {
-      words == reading.words[second] and every first in 0..second {
-        needed.has(reading.block.pairs()[first].id)
-          or any p in 0..q { known.words[p] == reading.words[first] }
-      }
-    }
-  }
-}
-
-proof fn other_words_are_the_rest(
-  was: Notice,
-  known: Reading,
-  now: Notice,
-  reading: Reading,
-  needed: [Int],
-) {
-  require every n, pair in reading.block.pairs() {
-    every q, it in known.block.pairs() {
-      if known.words[q] == reading.words[n] { reads_the_same(was, it, now, pair) }
-    }
-  }
-
-  claim if has_other_words(known, reading, needed) {
-    has_the_rest(was, known.block, now, reading.block, needed)
-  }
-
-  prove known.words.size == known.block.pairs().size
-}
-
-spec fn agree_on_shared_lines(was: Notice, known: Reading, now: Notice, reading: Reading) -> Bool {
-  (every at, line in reading.block.lines {
-    known.has_line(reading.words[at + 1])
-      == any pair in known.block.lines { is_said_by(was, pair, now, line) }
-  })
-    and every n, pair in known.block.lines {
-      reading.has_line(known.words[n + 1])
-        == any line in reading.block.lines { is_said_by(was, pair, now, line) }
-    }
-}
-
-proof fn shared_words_are_shared_lines(was: Notice, known: Reading, now: Notice, reading: Reading) {
-  require every n, pair in known.block.lines {
-    every at, line in reading.block.lines {
-      is_either_alike(known.words[n + 1], reading.words[at + 1]) == is_said_by(was, pair, now, line)
-    }
-  }
-
-  claim agree_on_shared_lines(was, known, now, reading)
-}
-
-spec fn is_all_needed(block: Block, needed: [Int]) -> Bool {
-  every pair in block.pairs() { needed.has(pair.id) }
-}
-
-spec fn reads_the_same(was: Notice, known: Pair, now: Notice, pair: Pair) -> Bool {
-  says_the_same(was, known, now, pair, :english) and says_the_same(was, known, now, pair, :arabic)
-}
-
-spec fn is_still_said(was: Notice, known: Pair, now: Notice) -> Bool {
-  any block in now.blocks {
-    any pair in block.pairs() { is_said_by(was, known, now, pair) }
-  }
-}
-
-spec fn is_said_by(was: Notice, known: Pair, now: Notice, pair: Pair) -> Bool {
-  says_the_same(was, known, now, pair, :english) or says_the_same(was, known, now, pair, :arabic)
-}
-
-// It's a Schedule block that has gone, and each block that's left lacks one of its lines.
-spec fn was_cancelled(was: Notice, known: Block, now: Notice) -> Bool {
-  known.kind == :schedule and every block in now.blocks {
-    (block.kind != :schedule or block.title.id != known.title.id) and any pair in known.lines {
-      every line in block.lines { not is_said_by(was, pair, now, line) }
-    }
-  }
-}
-
-spec fn was_said(was: Notice, now: Notice, pair: Pair) -> Bool {
-  any block in was.blocks {
-    any known in block.pairs() {
-      every language: Language { says_the_same(was, known, now, pair, language) }
-    }
-  }
-}
-
-spec fn says_the_same(
-  was: Notice,
-  known: Pair,
-  now: Notice,
-  pair: Pair,
-  language: Language,
-) -> Bool {
-  wording.finished(known.text.get(language), language, was.facts, was.numerals)
-    == wording.finished(pair.text.get(language), language, now.facts, was.numerals)
 }
