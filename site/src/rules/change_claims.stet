@@ -56,7 +56,7 @@ spec fn sends_unseen_words(was: Notice, now: Notice, found: Changes) -> Bool {
 // No switch keeps back a block that's new or reads differently, even if it has only lost a line.
 spec fn sends_changed_blocks(was: Notice, now: Notice, found: Changes) -> Bool {
   every block in now.blocks {
-    (found.blocks.has(block) and block.as_sent(needed: found.needed) is not none)
+    (found.blocks.has(block) and as_corrected(block, found.needed) is not none)
       or any known in was.blocks { reads_as(was, known, now, block) }
   }
 }
@@ -131,22 +131,6 @@ spec fn has_the_rest(was: Notice, known: Block, now: Notice, block: Block, neede
       }
     }
   }
-}
-
-// The same, of two blocks that have been read.
-spec fn has_other_words(known: Reading, reading: Reading, needed: [Int]) -> Bool {
-  every second, b in reading.block.pairs() {
-    needed.has(b.id) or any q, words in known.words {
-      words == reading.words[second] and every first in 0..second {
-        needed.has(reading.block.pairs()[first].id)
-          or any p in 0..q { known.words[p] == reading.words[first] }
-      }
-    }
-  }
-}
-
-spec fn is_all_needed(block: Block, needed: [Int]) -> Bool {
-  every pair in block.pairs() { needed.has(pair.id) }
 }
 
 spec fn says_the_same_in_both(was: Notice, known: Pair, now: Notice, pair: Pair) -> Bool {

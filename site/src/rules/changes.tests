@@ -1,6 +1,7 @@
+import ./digits { Numerals }
 import ./helpers { example, gate }
 import ./language { texts }
-import ./notice { Change }
+import ./notice { BlockKind, Change }
 import ./shelf { Shelf }
 
 // These go through a shelf, as the page's do, so that no id is used twice.

@@ -1,6 +1,7 @@
 // Writes a notice or its correction as a text message, and works out how many SMS parts that takes.
 import unicode
 import ./changes { Changes }
+import ./corrections { as_corrected }
 import ./direction { has_other_language, is_right_to_left }
 import ./language { Language }
 import ./notice { Block, Notice }
@@ -44,7 +45,8 @@ pub fn compose(notice: Notice, language: Language) -> Text {
   claim content(result)
     == to_send(notice.blocks, []).flat_map(block => content_of(notice, block, language))
 
-  sent = notice.blocks.filter_map(block => block.as_sent())
+  sent = notice.blocks.filter_map(block => block.in_full_message())
+  proof full_message_needs_nothing(notice.blocks)
   proof sends_the_right_lines(notice.blocks, [])
   paragraphs = sent.map(block => paragraph(notice, block, language))
   proof joining_keeps_content(paragraphs, "\n\n")
@@ -58,7 +60,7 @@ pub fn compose(notice: Notice, language: Language) -> Text {
 }
 
 pub fn is_all_left_out(notice: Notice) -> Bool {
-  notice.blocks.all(block => block.as_sent() is none)
+  notice.blocks.all(block => block.in_full_message() is none)
 }
 
 // A title isn't counted.
@@ -238,16 +240,22 @@ spec fn said(notice: Notice, pair: Pair, language: Language) -> [Int] {
 }
 
 proof fn sends_the_right_lines(blocks: [Block], needed: [Int]) {
-  claim identical(
-    blocks.filter_map(block => block.as_sent(needed: needed)),
-    to_send(blocks, needed),
-  )
+  claim identical(blocks.filter_map(block => as_corrected(block, needed)), to_send(blocks, needed))
 
   if blocks.is_empty() { return }
   (earlier, last) = (blocks[..blocks.size - 1], blocks[blocks.size - 1])
   sends_the_right_lines(earlier, needed)
-  prove (last.as_sent(needed: needed) is not none) == is_sent(last, needed)
-  prove if last.as_sent(needed: needed) is some(sent) { identical(sent, trimmed(last, needed)) }
+  prove (as_corrected(last, needed) is not none) == is_sent(last, needed)
+  prove if as_corrected(last, needed) is some(sent) { identical(sent, trimmed(last, needed)) }
+}
+
+proof fn full_message_needs_nothing(blocks: [Block]) {
+  claim identical(
+    blocks.filter_map(block => block.in_full_message()),
+    blocks.filter_map(block => as_corrected(block, [])),
+  )
+
+  if blocks.size > 0 { full_message_needs_nothing(blocks[..blocks.size - 1]) }
 }
 
 proof fn joining_keeps_content(texts: [Text], gap: Str) {

@@ -19,24 +19,14 @@ pub data Block { kind: BlockKind, title: Pair, lines: List<Pair> }
 
 pub fn Block.pairs(self) -> List<Pair> { [@title] + @lines }
 
-// What a text gives of the block, in either language. A title goes with its lines, unless it's a
-// heading's or has none. If that would leave out a title or a line whose id is `needed`, the block
-// is sent whole.
-pub fn Block.as_sent(self, needed: [Int] = []) -> Block? {
-  // Nobody gets a fragment, such as hours with no day or a title with none of its lines. It's the
-  // whole block, or else just what the full message has of it.
-  claim if result is some(sent) and sent != self {
-    sent == Block { ..self, lines: @lines.filter(line => not line.is_poster_only) }
-      and (@kind == :heading or not sent.lines.is_empty())
-  }
+pub fn Block.ids(self) -> List<Int> { [@title.id] + @lines.map(line => line.id) }
 
-  if @lines.any(line => line.is_poster_only and needed.has(line.id)) { return self }
+// What the full message has of the block, in either language. A title goes with its lines, unless
+// it's a heading's or has none.
+pub fn Block.in_full_message(self) -> Block? {
   lines = @lines.filter(line => not line.is_poster_only)
-  if @kind == :heading or @lines.is_empty() or not lines.is_empty() {
-    return Block { ..self, lines }
-  }
-
-  if needed.has(@title.id) { self } else { none }
+  is_sent = @kind == :heading or @lines.is_empty() or not lines.is_empty()
+  if is_sent { Block { ..self, lines } } else { none }
 }
 
 pub type Ink = teal | blue | red | black
