@@ -6,6 +6,8 @@ import ./groups {
   ends_in_digit, gap_size, group_size, in_western, is_dash, is_figure_mark, is_space, with_dashes,
 }
 
+const longest_date = "31/12/2027".size
+
 // How many characters at the start are a time, a date or an amount, such as 9:30, 4/3/2027 or
 // 10,000. No part of one belongs to a phone number beside it.
 pub fn figure_size(chars: [Char]) -> Int {
@@ -38,7 +40,7 @@ pub fn is_time_or_full_date(chars: [Char]) -> Bool {
 }
 
 fn is_date(figure: [Char]) -> Bool {
-  if figure.size > 10 { return false }
+  if figure.size > longest_date { return false }
   [first, month, last] = figure.split_where(char => char == '/') else return false
   month.size <= 2
     and if is_year(first) {
@@ -50,6 +52,7 @@ fn is_date(figure: [Char]) -> Bool {
 
 // A date such as 04-03-2027 has the shape of a phone number, but nobody dials it.
 pub fn is_dashed_date(chars: [Char]) -> Bool {
+  if chars.size > longest_date or chars.all(is_digit) { return false }
   is_date(with_dashes(chars).map(char => if is_dash(char) { '/' } else { char }))
 }
 
