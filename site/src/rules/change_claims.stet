@@ -22,22 +22,22 @@ spec fn leaves_out_no_moved_block(was: Notice, now: Notice, found: Changes) -> B
 }
 
 // What isn't needed of a block, the reader already has in one block, in the same order.
-spec fn needs_all_but_known_lines(was: Notice, now: Notice, found: Changes) -> Bool {
+spec fn needs_all_but_known_lines(was: Notice, now: Notice, needed: [Int]) -> Bool {
   every block in now.blocks {
-    is_all_needed(block, found.needed)
-      or any known in was.blocks { has_the_rest(was, known, now, block, found.needed) }
+    is_all_needed(block, needed)
+      or any known in was.blocks { has_the_rest(was, known, now, block, needed) }
   }
 }
 
 // No two blocks have changed places, unless the title of one is needed.
-spec fn needs_titles_of_moved_blocks(was: Notice, now: Notice, found: Changes) -> Bool {
+spec fn needs_titles_of_moved_blocks(was: Notice, now: Notice, needed: [Int]) -> Bool {
   every second, b in now.blocks {
     every first in 0..second {
-      found.needed.has(now.blocks[first].title.id)
-        or found.needed.has(b.title.id)
+      needed.has(now.blocks[first].title.id)
+        or needed.has(b.title.id)
         or any q, known in was.blocks {
-          has_the_rest(was, known, now, b, found.needed) and any p in 0..q {
-            has_the_rest(was, was.blocks[p], now, now.blocks[first], found.needed)
+          has_the_rest(was, known, now, b, needed) and any p in 0..q {
+            has_the_rest(was, was.blocks[p], now, now.blocks[first], needed)
           }
         }
     }
@@ -183,12 +183,19 @@ proof fn readings_stand_for_notices(
   earlier: [Reading],
   now: Notice,
   later: [Reading],
-  needed: [Int],
 ) {
   require are_readings_of(earlier, was, was.numerals) and are_readings_of(later, now, was.numerals)
   claim every at, reading in later {
     every place, known in earlier {
       if reads_like(known, reading) { reads_as(was, was.blocks[place], now, now.blocks[at]) }
+    }
+  }
+
+  claim every at, reading in later {
+    every n, pair in now.blocks[at].pairs() {
+      if any known in earlier { known.words.has(reading.words[n]) } {
+        was_said_in_both(was, now, pair)
+      }
     }
   }
 
@@ -198,24 +205,34 @@ proof fn readings_stand_for_notices(
     }
   }
 
-  claim every at, reading in later {
-    every place, known in earlier {
-      if has_other_words(known, reading, needed) {
-        has_the_rest(was, was.blocks[place], now, now.blocks[at], needed)
-      }
-    }
-  }
-
-  claim every known in earlier {
-    every reading in later { agree_on_shared_lines(was, known, now, reading) }
-  }
-
   claim every place, known in earlier {
     is_cancelled(known, later) == was_cancelled(was, was.blocks[place], now)
   }
 
-  prove every at, reading in later {
-    every place, known in earlier {
+  prove every known in earlier {
+    every reading in later { agree_on_shared_lines(was, known, now, reading) }
+  } by {
+    shared_words_are_shared_lines(was, known, now, reading)
+  }
+}
+
+proof fn needed_lines_tell_of_changes(
+  was: Notice,
+  now: Notice,
+  compared: Comparison,
+  needed: [Int],
+) {
+  require are_readings_of(compared.earlier, was, was.numerals)
+  require are_readings_of(compared.later, now, was.numerals)
+  require every at in 0..compared.later.size { tells_of(compared, at, needed) }
+  claim needs_all_but_known_lines(was, now, needed)
+  claim needs_titles_of_moved_blocks(was, now, needed)
+  claim every block in now.blocks {
+    every pair in block.pairs() { was_said_in_both(was, now, pair) or needed.has(pair.id) }
+  }
+
+  prove every at, reading in compared.later {
+    every place, known in compared.earlier {
       if has_other_words(known, reading, needed) {
         has_the_rest(was, was.blocks[place], now, now.blocks[at], needed)
       }
@@ -224,10 +241,44 @@ proof fn readings_stand_for_notices(
     other_words_are_the_rest(was, known, now, reading, needed)
   }
 
-  prove every known in earlier {
-    every reading in later { agree_on_shared_lines(was, known, now, reading) }
-  } by {
-    shared_words_are_shared_lines(was, known, now, reading)
+  prove every at, block in now.blocks {
+    is_all_needed(block, needed)
+      or (compared.places[at] is some(place)
+        and has_the_rest(was, was.blocks[place], now, block, needed))
+  }
+
+  prove every second, b in now.blocks {
+    needed.has(b.title.id) or every first in 0..second {
+      if compared.places[first] is some(p) and compared.places[second] is some(q) { p < q }
+    }
+  }
+}
+
+proof fn shared_lines_stand(was: Notice, now: Notice, compared: Comparison, standing: [Int]) {
+  require are_readings_of(compared.earlier, was, was.numerals)
+  require are_readings_of(compared.later, now, was.numerals)
+  require has_shared_lines(compared, standing)
+  claim every known in was.blocks {
+    every block in now.blocks {
+      every line in block.lines {
+        if was_cancelled(was, known, now)
+            and block.kind == :schedule
+            and any pair in known.lines { says_the_same_in_either(was, pair, now, line) } {
+          standing.has(line.id)
+        }
+      }
+    }
+  }
+
+  proof readings_stand_for_notices(was, compared.earlier, now, compared.later)
+  prove every place, known in was.blocks {
+    every at, block in now.blocks {
+      every n, line in block.lines {
+        if any pair in known.lines { says_the_same_in_either(was, pair, now, line) } {
+          compared.earlier[place].has_line_in_either(compared.later[at].words[n + 1])
+        }
+      }
+    }
   }
 }
 

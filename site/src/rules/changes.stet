@@ -1,7 +1,8 @@
 // Works out what has changed for someone who read an earlier version of a notice.
 import ./comparison { Comparison, has_other_words, is_cancelled }
 import ./corrections {
-  as_corrected, blocks_to_give, is_all_needed, lines_that_stand, needed_ids, removed_lines,
+  as_corrected, blocks_to_give, has_shared_lines, is_all_needed, lines_that_stand, needed_ids,
+  removed_lines, tells_of,
 }
 import ./facts { Fact }
 import ./language { Language }
@@ -48,8 +49,8 @@ pub fn compare(was: Notice, now: Notice) -> Changes? {
 
   claim if result is some(found) { leaves_out_only_known_blocks(was, now, found) }
   claim if result is some(found) { leaves_out_no_moved_block(was, now, found) }
-  claim if result is some(found) { needs_all_but_known_lines(was, now, found) }
-  claim if result is some(found) { needs_titles_of_moved_blocks(was, now, found) }
+  claim if result is some(found) { needs_all_but_known_lines(was, now, found.needed) }
+  claim if result is some(found) { needs_titles_of_moved_blocks(was, now, found.needed) }
   claim if result is some(found) { sends_unseen_words(was, now, found) }
   claim if result is some(found) { sends_changed_blocks(was, now, found) }
   claim if result is some(found) { labels_unseen_words(was, now, found) }
@@ -64,7 +65,9 @@ pub fn compare(was: Notice, now: Notice) -> Changes? {
   standing = lines_that_stand(compared)
   blocks = blocks_to_give(compared, standing)
   needed = needed_ids(compared, standing)
-  proof readings_stand_for_notices(was, compared.earlier, now, compared.later, needed)
+  proof readings_stand_for_notices(was, compared.earlier, now, compared.later)
+  proof needed_lines_tell_of_changes(was, now, compared, needed)
+  proof shared_lines_stand(was, now, compared, standing)
   Changes {
     labelled: labels(compared),
     blocks,

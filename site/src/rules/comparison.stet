@@ -34,11 +34,11 @@ pub type Comparison {
 }
   claim @fates.size == @earlier.size and @states.size == @later.size and @places.size == @later.size
   claim every place, was in @earlier { (@fates[place] == :cancelled) == is_cancelled(was, @later) }
+  claim every found in @places {
+    if found is some(place) { 0 <= place < @earlier.size }
+  }
   claim every at, state in @states {
-    state == :new
-      or (@places[at] is some(place)
-        and 0 <= place < @earlier.size
-        and describes(state, @earlier[place], @later[at]))
+    state == :new or (@places[at] is some(place) and describes(state, @earlier[place], @later[at]))
   }
 
 pub fn Comparison.new(take earlier: List<Reading>, take later: List<Reading>) -> Comparison {

@@ -9,17 +9,7 @@ import ./readings { Reading, reads_like, says_in_either }
 // The ids of the lines that other sessions share with a cancelled one. They're listed as no longer
 // applying, so they have to be sent where they still do.
 pub fn lines_that_stand(compared: Comparison) -> List<Int> {
-  claim every was in compared.earlier {
-    every reading in compared.later {
-      every at, line in reading.block.lines {
-        if is_cancelled(was, compared.later)
-            and reading.block.kind == :schedule
-            and was.has_line_in_either(reading.words[at + 1]) {
-          result.has(line.id)
-        }
-      }
-    }
-  }
+  claim has_shared_lines(compared, result)
 
   cancelled = compared.blocks_that_are(:cancelled)
   var ids = List<Int>()
@@ -91,7 +81,12 @@ pub fn needed_ids(compared: Comparison, standing: [Int]) -> List<Int> {
   claim every at in 0..compared.later.size { tells_of(compared, at, result) }
 
   var ids: List<Int> = copy standing
-  for at in 0..compared.later.size { ids.append(needed_of(compared, at)) }
+  for at in 0..compared.later.size {
+    invariant every done in 0..at { tells_of(compared, done, ids) }
+
+    ids.append(needed_of(compared, at))
+  }
+
   ids
 }
 
@@ -173,6 +168,21 @@ pub fn removed_lines(compared: Comparison, given: [Block], needed: [Int]) -> Lis
 
 // The rest is for the claims alone.
 
+// Whether it has the id of each line that a session shares with a cancelled one.
+pub spec fn has_shared_lines(compared: Comparison, ids: [Int]) -> Bool {
+  every was in compared.earlier {
+    every reading in compared.later {
+      every at, line in reading.block.lines {
+        if is_cancelled(was, compared.later)
+            and reading.block.kind == :schedule
+            and was.has_line_in_either(reading.words[at + 1]) {
+          ids.has(line.id)
+        }
+      }
+    }
+  }
+}
+
 // Whether the later block that's `at` reads as the one that it was.
 spec fn is_known(compared: Comparison, at: Int) -> Bool {
   compared.places[at] is some(place) and reads_like(compared.earlier[place], compared.later[at])
@@ -180,7 +190,7 @@ spec fn is_known(compared: Comparison, at: Int) -> Bool {
 
 // The later block that's `at` has its title `needed` if it differs or has come before another, and
 // any line that the block didn't have in that order.
-spec fn tells_of(compared: Comparison, at: Int, needed: [Int]) -> Bool {
+pub spec fn tells_of(compared: Comparison, at: Int, needed: [Int]) -> Bool {
   reading = compared.later[at]
   has_kept_its_place = every first in 0..at {
     if compared.places[first] is some(p) and compared.places[at] is some(q) { p < q }

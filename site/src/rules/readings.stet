@@ -60,7 +60,10 @@ pub spec fn are_readings_of(all: [Reading], notice: Notice, numerals: Numerals) 
     reading.block == notice.blocks[at]
       and reading.words.size == reading.block.pairs().size
       and every n, pair in reading.block.pairs() {
-        reading.words[n] == words_of(pair, notice.facts, numerals)
+        reading.words[n].english
+            == wording.finished(pair.text.english, :english, notice.facts, numerals)
+          and reading.words[n].arabic
+            == wording.finished(pair.text.arabic, :arabic, notice.facts, numerals)
       }
   }
 }

@@ -372,6 +372,12 @@ pub fn finished(text: Str, language: Language, facts: [Fact], numerals: Numerals
     whole.add(span.marked(language))
   }
 
+  prove every position, fact in facts {
+    if mentions(text, facts, position) and fact.value() is some(:phone(number)) {
+      any span in spans { span.kind.is_held and span.text.contains(number) }
+    }
+  }
+
   whole
 }
 
