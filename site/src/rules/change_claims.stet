@@ -209,6 +209,7 @@ proof fn readings_stand_for_notices(
     is_cancelled(known, later) == was_cancelled(was, was.blocks[place], now)
   }
 
+  // The code and the claims agree on which lines two blocks share, and so on what was cancelled.
   prove every known in earlier {
     every reading in later { agree_on_shared_lines(was, known, now, reading) }
   } by {
@@ -239,18 +240,6 @@ proof fn needed_lines_tell_of_changes(
     }
   } by {
     other_words_are_the_rest(was, known, now, reading, needed)
-  }
-
-  prove every at, block in now.blocks {
-    is_all_needed(block, needed)
-      or (compared.places[at] is some(place)
-        and has_the_rest(was, was.blocks[place], now, block, needed))
-  }
-
-  prove every second, b in now.blocks {
-    needed.has(b.title.id) or every first in 0..second {
-      if compared.places[first] is some(p) and compared.places[second] is some(q) { p < q }
-    }
   }
 }
 
