@@ -1,5 +1,6 @@
 // The page as a whole.
 import test_tabs { css, open_tab }
+import ./rules/direction { without_controls }
 import ./steps { left_to_right }
 
 with test_tabs
@@ -8,6 +9,30 @@ test "the first visit shows the example as a draft" {
   tab = open_tab("/")
   expect tab.is_visible(css("#poster .stamp"))
   expect tab.count(css("#poster [data-line='7'] .unfinished")) == 1
+}
+
+test "the README's example runs as it's shown, from the first visit to a correction" {
+  set_time_limit(120s)
+  tab = open_tab("/")
+  expect tab.texts(css(".stale-tag")) == ["Stale"] and steps.is_draft(tab)
+  tab.type(steps.arabic_gate, "المركز المجتمعي في المفرق، البوابة ٤")
+  tab.click("Confirm: Address line 1")
+  expect steps.status(tab) == ["Ready to export"]
+  steps.post(tab, 1)
+  expect steps.can_export(tab)
+
+  steps.rewrite_gate(tab, "Mafraq community centre, gate 6", "المركز المجتمعي في المفرق، البوابة ٦")
+  expect steps.status(tab)[0] == "Post it again to export"
+  steps.post(tab, 2)
+  expect steps.labelled(tab) == [steps.gate]
+  expect steps.correction(tab, :english) == [
+    "Update, version 2: Winter kit distribution",
+    "Where:\nMafraq community centre, gate 6\nFor help, call +962 6 555 0123",
+  ]
+  expect steps.correction(tab, :arabic).map(it => without_controls(it)) == [
+    "تحديث، النسخة ٢: توزيع مستلزمات الشتاء",
+    "المكان:\nالمركز المجتمعي في المفرق، البوابة ٦\nللمساعدة اتصلوا على +962 6 555 0123",
+  ]
 }
 
 test "in Arabic the page is mirrored, and the notice's languages keep their sides" {
