@@ -19,6 +19,11 @@ pub data Prepared {
 }
 
 pub fn prepare(chars: [Char], ends: Ends) -> Prepared {
+  // The claim that a plain number is found goes by this text, so nothing else may be hidden in it.
+  spec with_hyphens = with_dashes(chars)
+  spec unranged = without_figure_ranges(with_hyphens, find_figure_ranges(with_hyphens))
+  claim result.searched == if ends == :ends_marked { with_ends_marked(unranged) } else { unranged }
+
   dashed = with_dashes(chars)
   ranges = find_figure_ranges(dashed)
   var searched = without_figure_ranges(dashed, ranges)
