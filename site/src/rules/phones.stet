@@ -1,4 +1,4 @@
-// Finds phone numbers by their shape, in text that sentence.stet has prepared.
+// Finds phone numbers by their shape, in text that prepared.stet has got ready.
 import ./dialing {
   complete_number_size, digits_in_a_landline, digits_in_a_mobile, fewest_digits_abroad, has_prefix,
   is_international, jordan,
